@@ -1,6 +1,7 @@
 // Amounts of money, and the two ways to take one from several holders without losing a cent.
 
 pub type Euros = Decimal(2)
+pub type Amount = Euros where it >= 0, "can't be negative"
 
 // Takes `wanted`, or all that there is, in proportion to what each holder has available. Odd cents
 // come from those with the largest remainders, and from the earlier of two that tie.
