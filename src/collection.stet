@@ -1,0 +1,120 @@
+// Decides what can be collected, and who goes short when someone can't pay.
+import ./money { Amount, Euros, Source, take_in_order, take_pro_rata }
+
+// One person's position. An amount is positive if it goes to them, and negative if it's from them.
+pub data Account {
+  for_debts: Euros = 0,
+  for_shares: Euros = 0,
+  paid_already: Euros = 0,
+  limit: Amount,  // the most that they can be asked for now
+}
+
+pub fn Account.balance(self) -> Euros { @for_debts + @for_shares - @paid_already }
+
+pub spec fn balance_of(account: Account) -> Euros {
+  account.for_debts + account.for_shares - account.paid_already
+}
+
+// Each list has an amount for each person.
+pub data Collection {
+  transfers: List<Euros>,      // what they now receive, or pay if it's negative
+  uncollectible: List<Euros>,  // what they owe and can't pay
+  shortfalls: List<Euros>,     // what they go without because others can't pay
+}
+
+// Someone who can't pay everything pays toward the debts first. What they leave unpaid is lost pro
+// rata by those it was meant for: the heirs, the creditors, or whoever is due a refund.
+pub fn collect(accounts: [Account]) -> Collection {
+  proved require accounts.sum(account => balance_of(account)) == 0
+
+  claim result.transfers.size == accounts.size and result.uncollectible.size == accounts.size
+  claim result.shortfalls.size == accounts.size
+
+  claim result.transfers.sum() == 0
+  claim every i in 0..accounts.size { -result.transfers[i] <= accounts[i].limit }
+
+  // Every cent of a balance is either moved or shown, and nothing is written off that can be paid.
+  claim every i in 0..accounts.size {
+    result.transfers[i] == balance_of(accounts[i]) + result.uncollectible[i] - result.shortfalls[i]
+  }
+
+  claim every i in 0..accounts.size {
+    result.uncollectible[i] == max(-balance_of(accounts[i]) - accounts[i].limit, 0)
+  }
+
+  claim every i in 0..accounts.size { result.shortfalls[i] >= 0 }
+  claim result.shortfalls.sum() == result.uncollectible.sum()
+
+  count = accounts.size
+  uncollectible = accounts.map(account => max(-account.balance() - account.limit, 0))
+  due = List.filled_by(count, i => accounts[i].balance() + uncollectible[i])
+  prove due.sum() == accounts.sum(account => balance_of(account)) + uncollectible.sum()
+
+  lost_for_shares =
+    List.filled_by(count, i => { min(uncollectible[i], max(-accounts[i].for_shares, 0)) })
+  lost_for_either = List.filled_by(count, i => {
+    min(uncollectible[i], max(-accounts[i].for_shares, 0) + max(-accounts[i].for_debts, 0))
+  })
+
+  prove 0 <= lost_for_shares.sum() <= lost_for_either.sum() <= uncollectible.sum()
+
+  // An heir may have to pass on to a creditor what's due to them. If it doesn't come, they pay from
+  // their own pocket as far as they can, and the rest of their loss falls on the others.
+  on_heirs = spread_loss(
+    lost_for_shares.sum(),
+    accounts.map(account => max(account.for_shares, 0)),
+    List.filled_by(count, i => due[i] + accounts[i].limit),
+  )
+  on_creditors = spread_loss(
+    lost_for_either.sum() - on_heirs.sum(),
+    accounts.map(account => max(account.for_debts, 0)),
+    List.filled_by(count, i => due[i] + accounts[i].limit - on_heirs[i]),
+  )
+
+  // What's left is mostly an earlier payment that should come back and can't.
+  still_due = List.filled_by(count, i => due[i] - on_heirs[i] - on_creditors[i])
+  prove still_due.sum() == uncollectible.sum() - on_heirs.sum() - on_creditors.sum()
+  refunds_first = List.filled_by(count, i => Source {
+    rank: if accounts[i].paid_already < 0 { 0 } else { 1 },
+    available: max(still_due[i], 0),
+  })
+
+  prove still_due.sum() <= refunds_first.sum(source => source.available)
+  on_the_rest = take_in_order(still_due.sum(), refunds_first)
+  prove on_the_rest.sum() == still_due.sum()
+
+  Collection {
+    transfers: List.filled_by(count, i => still_due[i] - on_the_rest[i]),
+    uncollectible,
+    shortfalls: List.filled_by(count, i => on_heirs[i] + on_creditors[i] + on_the_rest[i]),
+  }
+}
+
+// Spreads as much of a loss as it can in proportion to the claims. Nobody loses more than their
+// claim or their cap.
+fn spread_loss(loss: Euros, claims: [Euros], caps: [Euros]) -> List<Euros> {
+  require loss >= 0, claims.size == caps.size
+  require every amount in claims { amount >= 0 }, every cap in caps { cap >= 0 }
+
+  claim result.size == claims.size and result.sum() <= loss
+  claim every i in 0..result.size { 0 <= result[i] <= caps[i] }
+
+  // Each pass fixes those who would lose too much at their cap, and shares the rest again.
+  var fixed = List.filled(claims.size, Euros(0)), open = copy claims
+  loop {
+    invariant fixed.size == claims.size and open.size == claims.size and fixed.sum() <= loss
+    invariant every i in 0..claims.size {
+      0 <= fixed[i] <= caps[i] and open[i] >= 0 and (fixed[i] == 0 or open[i] == 0)
+    }
+
+    shares = take_pro_rata(loss - fixed.sum(), open)
+    losses = List.filled_by(claims.size, i => fixed[i] + shares[i])
+    prove losses.sum() == fixed.sum() + shares.sum()
+    is_over = List.filled_by(claims.size, i => losses[i] > caps[i])
+    if not is_over.has(true) { return losses }
+
+    fixed = List.filled_by(claims.size, i => if is_over[i] { caps[i] } else { fixed[i] })
+    open = List.filled_by(claims.size, i => if is_over[i] { 0 } else { open[i] })
+    prove fixed.sum() <= losses.sum()
+  }
+}

@@ -1,0 +1,62 @@
+test "heirs share what a donee can't pay, by what each was due" {
+  collection = collect([
+    Account { for_shares: -90, limit: 30 },
+    Account { for_shares: 60, limit: 0 },
+    Account { for_shares: 30, limit: 0 },
+  ])
+
+  expect collection.transfers == [-30, 20, 10]
+  expect collection.uncollectible == [60, 0, 0]
+  expect collection.shortfalls == [0, 40, 20]
+}
+
+test "an heir still pays the creditor when a donee pays nothing" {
+  collection = collect([
+    Account { for_shares: -150, limit: 0 },
+    Account { for_debts: -100, for_shares: 150, limit: 100 },
+    Account { for_debts: 100, limit: 0 },
+  ])
+
+  expect collection.transfers == [0, -100, 100]
+  expect collection.shortfalls == [0, 150, 0]
+}
+
+test "an heir's unpaid part of a debt is the creditor's loss, and not the other heir's" {
+  collection = collect([
+    Account { for_shares: -40, limit: 40 },
+    Account { for_debts: -50, for_shares: 20, limit: 50 },
+    Account { for_debts: -50, for_shares: 20, limit: 0 },
+    Account { for_debts: 100, limit: 0 },
+  ])
+
+  expect collection.transfers == [-40, -30, 0, 70]
+  expect collection.shortfalls == [0, 0, 0, 30]
+}
+
+test "an heir with no cash bears an equal loss for as long as they can" {
+  (pays, expected) = each(
+    (Euros(200), [Euros(0), 50, 50, 0]),
+    (Euros(160), [Euros(0), 50, 90, 0]),
+    (Euros(0), [Euros(0), 50, 150, 100]),
+  )
+  collection = collect([
+    Account { for_shares: -300, limit: pays },
+    Account { for_debts: -100, for_shares: 150, limit: 0 },
+    Account { for_shares: 150, limit: 0 },
+    Account { for_debts: 100, limit: 0 },
+  ])
+
+  expect collection.shortfalls == expected
+}
+
+test "a refund that can't be made is lost by whoever was due it" {
+  collection = collect([
+    Account { paid_already: -50, limit: 0 },
+    Account { paid_already: 50, limit: 10 },
+    Account { for_debts: -70, limit: 70 },
+    Account { for_debts: 70, limit: 0 },
+  ])
+
+  expect collection.transfers == [10, -10, -70, 70]
+  expect collection.shortfalls == [40, 0, 0, 0]
+}
