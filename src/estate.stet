@@ -1,14 +1,17 @@
-// An estate as the rules see it: every name is resolved to a position, and everything has one value.
+// An estate as the rules see it: every name is resolved to a position, and everything has one
+// value.
 import ./money { Amount, Euros }
 
 pub data Estate {
   people: List<Person>,
   gifts: List<Gift>,  // in the order in which they're reduced
   parts: Int,         // the common denominator of everyone's shares
-} where parts >= 1,
-  people.sum(person => person.protected_parts) <= parts,
-  people.sum(person => person.inherited_parts) == parts,
-  every gift in gifts { gift.holder < people.size }
+}
+  where parts >= 1,
+    people.sum(person => person.protected_parts) <= parts,
+    people.sum(person => person.inherited_parts) == parts,
+    people.sum(person => person.paid_already) == 0,
+    every gift in gifts { gift.holder < people.size }
 
 pub type Parts = Int where it >= 0
 
@@ -37,7 +40,8 @@ pub data Gift {
 
 // Adds up the amounts, one for each gift, of the gifts that a person holds.
 pub spec fn held_by(person: Int, gifts: [Gift], amounts: [Euros]) -> Euros {
-  range_list(0, gifts.size).sum(i => if gifts[i].holder == person { amounts.get(i) else 0 } else { 0 })
+  range_list(0, gifts.size)
+    .sum(i => if gifts[i].holder == person { amounts.get(i) else 0 } else { 0 })
 }
 
 // Turns an amount for each gift into an amount for each person.

@@ -48,6 +48,10 @@ pub fn reduce(estate: Estate, inherited: [Euros], values: [Euros]) -> Reduction 
 
   claim result.from_inherited.sum() + result.from_gifts.sum() == result.missing.sum()
 
+  // The gifts lose just their excess over the disposable portion.
+  spec disposable = inherited.sum() + values.sum() - result.protected.sum()
+  claim result.from_gifts.sum() == max(values.sum() - result.sheltered.sum() - disposable, 0)
+
   // Nobody gives more than they have, or any of their own protected share.
   claim every i in 0..people.size { 0 <= result.from_inherited[i] <= inherited[i] }
   claim every i in 0..gifts.size {

@@ -1,0 +1,177 @@
+// Runs an estate through the rules in turn: debts, protected shares, collection and transfers.
+import ./collection { Account, Collection, balance_of, collect }
+import ./debts { Funding, fund }
+import ./estate { Estate, Gift, Person, held_by }
+import ./money { Amount, Euros }
+import ./reduction { Reduction, reduce }
+import ./transfers { Transfer, pair_up, sent_by, sent_to }
+
+pub data Outcome {
+  funding: Funding,
+  mass: Euros,  // what's left after the debts, with the lifetime gifts added back
+  reduction: Reduction,
+  received: List<Euros>,  // for each person, the value that they've had so far
+  collection: Collection,
+  transfers: List<Transfer>,
+}
+
+pub spec fn received_by(i: Int, estate: Estate) -> Euros {
+  person = estate.people.get(i) else return 0
+  person.inherited
+    + person.found
+    + person.paid_already
+    + held_by(i, estate.gifts, estate.gifts.map(gift => Euros(gift.value)))
+}
+
+// Debts can exhaust what the deceased left, but they aren't set against the lifetime gifts.
+pub spec fn mass_of(estate: Estate) -> Euros {
+  left_at_death = estate.people.sum(person => person.inherited)
+    + estate.people.sum(person => person.found)
+    + estate.gifts.sum(gift => if gift.kind == :bequest { gift.value } else { 0 })
+  max(left_at_death - estate.people.sum(person => person.owed), 0)
+    + estate.gifts.sum(gift => if gift.kind == :lifetime_gift { gift.value } else { 0 })
+}
+
+pub fn balance(estate: Estate) -> Outcome {
+  spec people = estate.people
+  spec gifts = estate.gifts
+  spec collection = result.collection
+
+  claim result.mass == mass_of(estate)
+  claim every i in 0..people.size {
+    result.reduction.protected[i].units
+      == mass_of(estate).units * people[i].protected_parts / estate.parts
+  }
+
+  // No gift is cut by more than it's worth, and no debt is met from a lifetime gift.
+  claim every i in 0..gifts.size {
+    result.funding.from_gifts[i] + result.reduction.from_gifts[i] <= gifts[i].value
+  }
+
+  // Nobody returns more than they received, or more than they can pay.
+  claim every i in 0..people.size { result.received[i] == received_by(i, estate) }
+  claim every i in 0..people.size {
+    sent_by(i, result.transfers) <= max(received_by(i, estate), 0)
+  }
+
+  claim every i in 0..people.size {
+    if people[i].can_pay is some(most) { sent_by(i, result.transfers) <= most }
+  }
+
+  // The transfers give each person exactly their amount, and what's paid is what's received.
+  claim every i in 0..people.size {
+    sent_to(i, result.transfers) - sent_by(i, result.transfers) == collection.transfers[i]
+  }
+
+  claim collection.transfers.sum() == 0
+
+  // Everyone ends up with their protected share and what the estate can repay them, apart from a
+  // shortfall that's shown.
+  claim every i in 0..people.size {
+    received_by(i, estate) + collection.transfers[i] + collection.shortfalls[i]
+      >= result.reduction.protected[i] + result.funding.repaid[i]
+  }
+
+  // There's a shortfall only as far as someone who pays all that they can still owes more.
+  claim collection.shortfalls.sum() == collection.uncollectible.sum()
+  claim every i in 0..people.size {
+    if collection.uncollectible[i] != 0 {
+      people[i].can_pay is some(most) and sent_by(i, result.transfers) == most
+    }
+  }
+
+  count = estate.people.size
+  funding = fund(estate)
+  found = List.filled_by(count, i => estate.people[i].found - funding.from_found[i])
+  windfall = share_out(found.sum(), estate)
+  inherited = List.filled_by(count, i => {
+    estate.people[i].inherited - funding.from_inherited[i] + windfall[i]
+  })
+
+  values = List.filled_by(estate.gifts.size, i => estate.gifts[i].value - funding.from_gifts[i])
+  reduction = reduce(estate, inherited, values)
+
+  gifts_held = estate.by_holder(estate.gifts.map(gift => Euros(gift.value)))
+  cut_for_debts = estate.by_holder(funding.from_gifts)
+  cut_for_shares = estate.by_holder(reduction.from_gifts)
+  received = List.filled_by(count, i => {
+    person = estate.people[i]
+    person.inherited + person.found + person.paid_already + gifts_held[i]
+  })
+
+  accounts = List.filled_by(count, i => Account {
+    for_debts: funding.repaid[i]
+      - funding.from_found[i]
+      - funding.from_inherited[i]
+      - cut_for_debts[i],
+    for_shares: windfall[i]
+      + reduction.missing[i]
+      - found[i]
+      - reduction.from_inherited[i]
+      - cut_for_shares[i],
+    paid_already: estate.people[i].paid_already,
+    limit: limit_of(estate.people[i], received[i]),
+  })
+
+  prove found.sum() == people.sum(person => person.found) - funding.from_found.sum()
+  prove inherited.sum()
+    == people.sum(person => person.inherited) - funding.from_inherited.sum() + windfall.sum()
+  prove values.sum() == gifts.sum(gift => gift.value) - funding.from_gifts.sum()
+  prove gifts.sum(gift => gift.value)
+    == gifts.sum(gift => if gift.kind == :bequest { gift.value } else { 0 })
+      + gifts.sum(gift => if gift.kind == :lifetime_gift { gift.value } else { 0 })
+  prove inherited.sum() + values.sum() == mass_of(estate)
+  prove accounts.sum(account => account.for_debts) == 0
+  prove accounts.sum(account => account.for_shares) == 0
+  prove accounts.sum(account => account.paid_already) == 0
+  prove every i in 0..count {
+    cut_for_debts[i] + cut_for_shares[i] + held_by(i, gifts, reduction.sheltered) <= gifts_held[i]
+  } by {
+    parts_fit(
+      i,
+      gifts,
+      funding.from_gifts,
+      reduction.from_gifts,
+      reduction.sheltered,
+      gifts.map(gift => Euros(gift.value)),
+    )
+  }
+
+  prove every i in 0..count {
+    received[i] + balance_of(accounts[i]) >= reduction.protected[i] + funding.repaid[i]
+  }
+
+  collected = collect(accounts)
+  Outcome {
+    funding,
+    mass: inherited.sum() + values.sum(),
+    reduction,
+    received,
+    transfers: pair_up(collected.transfers),
+    collection: collected,
+  }
+}
+
+// Shares what's left of the assets that surfaced among the heirs.
+fn share_out(amount: Euros, estate: Estate) -> List<Euros> {
+  require amount >= 0
+
+  claim result.size == estate.people.size and result.sum() == amount
+  claim every share in result { share >= 0 }
+
+  amount.split_by_weights(estate.people.map(person => Int(person.inherited_parts)))
+    else panic("the heirs' shares add up to the whole")
+}
+
+fn limit_of(person: Person, received: Euros) -> Amount {
+  most = max(received, 0)
+  if person.can_pay is some(means) { min(means, most) } else { most }
+}
+
+// If three parts of each gift fit in it, then they fit in what each person holds.
+proof fn parts_fit(person: Int, gifts: [Gift], a: [Euros], b: [Euros], c: [Euros], whole: [Euros]) {
+  require a.size == gifts.size, b.size == gifts.size, c.size == gifts.size, whole.size == gifts.size
+  require every i in 0..gifts.size { a[i] + b[i] + c[i] <= whole[i] }
+  claim held_by(person, gifts, a) + held_by(person, gifts, b) + held_by(person, gifts, c)
+    <= held_by(person, gifts, whole)
+}
