@@ -1,0 +1,106 @@
+import ./dossier as dossiers
+
+const martin: [u8] = embed "../examples/martin.json"
+
+// Takes in the example, after replacing some of its text.
+fn changed(before: Str, after: Str) -> Intake {
+  take_in(dossiers.read(martin.replace(before, after)))
+}
+
+fn day(text: Str) -> Date { Date.read(text) else panic("that's a date") }
+
+test "takes in the example" {
+  estate = take_in(dossiers.read(martin)).estate
+  expect estate.parts == 6
+  expect estate.people[0] == Person {
+    name: "Anne",
+    protected_parts: 2,
+    inherited_parts: 3,
+    inherited: 180_000,
+    found: 10_000,
+  }
+
+  expect estate.people[3] == Person { name: "Denis", can_pay: 30_000 }
+  expect estate.people[5] == Person { name: "Banque", owed: 70_000 }
+  expect estate.gifts == [
+    Gift { id: "piano", kind: :bequest, holder: 2, rank: 0, value: 10_000, is_advance: false },
+    Gift { id: "painting", kind: :bequest, holder: 4, rank: 0, value: 20_000, is_advance: false },
+    Gift {
+      id: "studio",
+      kind: :lifetime_gift,
+      holder: 3,
+      rank: 1,
+      value: 210_000,
+      is_advance: true,
+    },
+    Gift {
+      id: "deposit",
+      kind: :lifetime_gift,
+      holder: 1,
+      rank: 2,
+      value: 60_000,
+      is_advance: true,
+    },
+  ]
+}
+
+test "the valuation is the latest by the rule table's date, in any order" {
+  valuations = [
+    Valuation { date: day("2021-01-01"), value: 2 },
+    Valuation { date: day("9999-12-31"), value: 3 },
+    Valuation { date: day("2020-01-01"), value: 1 },
+    Valuation { date: day("2021-01-01"), value: 2 },
+  ]
+
+  expect valuation_at(day("2021-01-01"), "x", valuations).value == 2
+  expect valuation_at(day("2020-12-31"), "x", valuations).value == 1
+  expect valuation_at(day("2019-12-31"), "x", valuations) fails :no_valuation(_, _)
+  expect valuation_at(day("2019-12-31"), "x", []) fails :no_valuation(_, _)
+}
+
+test "an heir who bore more than they inherited is a creditor for the rest" {
+  anne = changed(`"amount": 30000`, `"amount": 250000`).estate.people[0]
+  expect anne.inherited == 0 and anne.owed == 40_000
+}
+
+test "the notary can say that a gift is on top of a share" {
+  expect not changed(
+    `"id": "deposit",`,
+    `"id": "deposit", "is_advance": false,`,
+  ).estate.gifts[3].is_advance
+}
+
+test "a dossier that doesn't add up is refused" {
+  cases = [
+    (`{"name": "Claire"}`, `{"name": "Anne"}`, `"Anne" is listed twice among the people`),
+    (`"owed_to": "Banque"`, `"owed_to": "Bank"`, `"Bank" isn't listed among the people`),
+    (`"guarantee"`, `"mortgage"`, `two items have the id "mortgage"`),
+    (`"Bruno", "protected"`, `"Anne", "protected"`, `"Anne" is listed twice among the heirs`),
+    (`2009-06-01`, `2024-03-16`, `"deposit" has no valuation dated 2024-03-15 or earlier`),
+    (`2026-11-02`, `2024-03-15`, `"studio" has two different values on 2024-03-15`),
+    (`"1/3"`, `"2/3"`, "the protected shares add up to more than 1"),
+    (`"1/2"`, `"1/3"`, "the shares that the heirs inherit must add up to 1"),
+    (`"1/2"`, `"2/3"`, "the shares that the heirs inherit must add up to 1"),
+    (
+      `"1/3"`,
+      `"1/9223372036854775807"`,
+      "the shares' common denominator is too large to work with",
+    ),
+    (`["studio"], `, "", `"studio" is missing from the reduction order`),
+    (`["studio"]`, `["studio", "piano"]`, `"piano" is in the reduction order twice`),
+    (
+      `["studio"]`,
+      `["studio", "house"]`,
+      `"house" is in the reduction order, but isn't a bequest or a gift`,
+    ),
+    (
+      `70000`,
+      `90000000000000000`,
+      "the amounts add up to more than 1,000,000,000,000,000.00 euros",
+    ),
+  ]
+
+  for (before, after, message) in cases {
+    expect changed(before, after) fails Problem(problem) and "{problem}" == message
+  }
+}
