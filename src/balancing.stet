@@ -11,6 +11,7 @@ pub data Outcome {
   mass: Euros,  // what's left after the debts, with the lifetime gifts added back
   reduction: Reduction,
   received: List<Euros>,  // for each person, the value that they've had so far
+  accounts: List<Account>,
   collection: Collection,
   transfers: List<Transfer>,
 }
@@ -37,13 +38,16 @@ pub fn balance(estate: Estate) -> Outcome {
   spec gifts = estate.gifts
   spec collection = result.collection
 
+  claim result.received.size == people.size and collection.transfers.size == people.size
+  claim collection.uncollectible.size == people.size and collection.shortfalls.size == people.size
+
   claim result.mass == mass_of(estate)
   claim every i in 0..people.size {
     result.reduction.protected[i].units
       == mass_of(estate).units * people[i].protected_parts / estate.parts
   }
 
-  // No gift is cut by more than it's worth, and no debt is met from a lifetime gift.
+  // No gift is cut by more than it's worth.
   claim every i in 0..gifts.size {
     result.funding.from_gifts[i] + result.reduction.from_gifts[i] <= gifts[i].value
   }
@@ -60,10 +64,13 @@ pub fn balance(estate: Estate) -> Outcome {
 
   // The transfers give each person exactly their amount, and what's paid is what's received.
   claim every i in 0..people.size {
-    sent_to(i, result.transfers) - sent_by(i, result.transfers) == collection.transfers[i]
+    sent_by(i, result.transfers) == max(-collection.transfers[i], 0)
+      and sent_to(i, result.transfers) == max(collection.transfers[i], 0)
   }
 
   claim collection.transfers.sum() == 0
+  claim result.transfers.sum(transfer => transfer.amount)
+    == collection.transfers.sum(net => max(net, 0))
 
   // Everyone ends up with their protected share and what the estate can repay them, apart from a
   // shortfall that's shown.
@@ -147,6 +154,7 @@ pub fn balance(estate: Estate) -> Outcome {
     mass: inherited.sum() + values.sum(),
     reduction,
     received,
+    accounts,
     transfers: pair_up(collected.transfers),
     collection: collected,
   }

@@ -23,6 +23,7 @@ pub fn pair_up(net: [Euros]) -> List<Transfer> {
 
   claim every i in 0..net.size { sent_by(i, result) == max(-net[i], 0) }
   claim every i in 0..net.size { sent_to(i, result) == max(net[i], 0) }
+  claim result.sum(transfer => transfer.amount) == net.sum(amount => max(amount, 0))
 
   var to_pay = net.map(amount => max(-amount, 0)), to_get = net.map(amount => max(amount, 0))
   var transfers = List<Transfer>(), from = 0, to = 0
@@ -35,6 +36,8 @@ pub fn pair_up(net: [Euros]) -> List<Transfer> {
     invariant every i in 0..to { to_get[i] == 0 }
     invariant every i in 0..net.size { sent_by(i, transfers) + to_pay[i] == max(-net[i], 0) }
     invariant every i in 0..net.size { sent_to(i, transfers) + to_get[i] == max(net[i], 0) }
+    invariant transfers.sum(transfer => transfer.amount) + to_get.sum()
+      == net.sum(each => max(each, 0))
 
     amount = min(to_pay[from], to_get[to])
     if amount > 0 {

@@ -1,0 +1,142 @@
+// The library's entry: give `reopen` a dossier, and it returns the settlement to propose.
+import json { Json }
+import time { Date }
+import ./balancing { Outcome, balance }
+import ./dossier { Dossier }
+import ./estate { Estate, Kind }
+import ./intake { Problem, UsedValuation, take_in }
+import ./money { Euros }
+
+pub data Settlement is Json {
+  valuation_date: Date,
+  net_estate: Euros,  // all that was left at death, less the debts, so it may be negative
+  lifetime_gifts: Euros,
+  mass: Euros,  // those two together, with a negative net estate counted as 0
+  protected: Euros,
+  disposable: Euros,      // what could freely be given away
+  gifts: List<GiftLine>,  // in the order of reduction
+  people: List<Statement>,
+  payments: List<Payment>,
+  uncollectible: Euros,   // what's owed by people who can't pay it
+  unfunded_debts: Euros,  // the part of the debts that the whole estate doesn't cover
+  valuations: List<UsedValuation>,
+}
+
+// A bequest or a lifetime gift. The property stays where it is, and a cut is paid in cash.
+pub data GiftLine {
+  id: Text,
+  kind: Kind,
+  to: Text,
+  value: Euros,
+  cut_for_debts: Euros,
+  cut_for_shares: Euros,
+}
+
+// One person's position. It reconciles as
+//   receives - pays == for_debts + for_shares - paid_already + uncollectible - shortfall
+pub data Statement {
+  name: Text,
+  received: Euros,  // the value that they've had so far, with earlier payments counted
+  protected_share: Euros,
+  for_debts: Euros,     // what they're due as a creditor, less the debts that they now bear
+  for_shares: Euros,    // what they're due as an heir, less what they give up to the heirs
+  paid_already: Euros,  // earlier payments to them, less those from them
+  pays: Euros,
+  receives: Euros,
+  uncollectible: Euros,  // what they owe and can't pay
+  shortfall: Euros,      // what they go without because others can't pay
+  unfunded_debt: Euros,  // what they're owed beyond what the estate covers
+}
+
+pub data Payment { from: Text, to: Text, amount: Euros }
+
+pub fn reopen(dossier: Dossier) -> Settlement fails Problem {
+  // The payments match to the cent, and the shortfall is apart from them.
+  claim if succeeds {
+    result.people.sum(person => person.pays) == result.payments.sum(payment => payment.amount)
+      and result.people.sum(person => person.receives)
+        == result.payments.sum(payment => payment.amount)
+  }
+
+  claim if succeeds {
+    result.people.sum(person => person.uncollectible) == result.uncollectible
+      and result.people.sum(person => person.shortfall) == result.uncollectible
+  }
+
+  // Nobody returns more than they received, and every protected share is accounted for.
+  claim if succeeds {
+    every person in result.people { 0 <= person.pays <= max(person.received, 0) }
+  }
+
+  claim if succeeds {
+    every person in result.people {
+      person.received - person.pays + person.receives + person.shortfall >= person.protected_share
+    }
+  }
+
+  claim if succeeds {
+    every gift in result.gifts { gift.cut_for_debts + gift.cut_for_shares <= gift.value }
+  }
+
+  intake = take_in(dossier)
+  estate = intake.estate
+  outcome = balance(estate)
+  people = List.filled_by(estate.people.size, i => statement(i, estate, outcome))
+  spec net = outcome.collection.transfers
+  prove people.sum(person => person.receives) == net.sum(amount => max(amount, 0))
+  prove people.sum(person => person.pays) == net.sum(amount => max(-amount, 0))
+  prove net.sum(amount => max(amount, 0)) - net.sum(amount => max(-amount, 0)) == net.sum()
+  prove every i in 0..people.size { people[i].pays <= max(people[i].received, 0) }
+
+  Settlement {
+    valuation_date: dossier.rules.valuation_date,
+    net_estate: estate.people.sum(person => person.inherited + person.found - person.owed)
+      + total_of(:bequest, estate),
+    lifetime_gifts: total_of(:lifetime_gift, estate),
+    mass: outcome.mass,
+    protected: outcome.reduction.protected.sum(),
+    disposable: outcome.mass - outcome.reduction.protected.sum(),
+    gifts: List.filled_by(estate.gifts.size, i => gift_line(i, estate, outcome)),
+    payments: outcome.transfers.map(transfer => Payment {
+      from: estate.people[transfer.from].name,
+      to: estate.people[transfer.to].name,
+      amount: transfer.amount,
+    }),
+    uncollectible: outcome.collection.uncollectible.sum(),
+    unfunded_debts: people.sum(person => person.unfunded_debt),
+    people,
+    valuations: intake.valuations,
+  }
+}
+
+fn total_of(kind: Kind, estate: Estate) -> Euros {
+  estate.gifts.sum(gift => if gift.kind == kind { gift.value } else { 0 })
+}
+
+fn gift_line(i: Int, estate: Estate, outcome: Outcome) -> GiftLine {
+  gift = estate.gifts[i]
+  GiftLine {
+    id: gift.id,
+    kind: gift.kind,
+    to: estate.people[gift.holder].name,
+    value: gift.value,
+    cut_for_debts: outcome.funding.from_gifts[i],
+    cut_for_shares: outcome.reduction.from_gifts[i],
+  }
+}
+
+fn statement(i: Int, estate: Estate, outcome: Outcome) -> Statement {
+  Statement {
+    name: estate.people[i].name,
+    received: outcome.received[i],
+    protected_share: outcome.reduction.protected[i],
+    for_debts: outcome.accounts[i].for_debts,
+    for_shares: outcome.accounts[i].for_shares,
+    paid_already: outcome.accounts[i].paid_already,
+    pays: max(-outcome.collection.transfers[i], 0),
+    receives: max(outcome.collection.transfers[i], 0),
+    uncollectible: outcome.collection.uncollectible[i],
+    shortfall: outcome.collection.shortfalls[i],
+    unfunded_debt: estate.people[i].owed - outcome.funding.repaid[i],
+  }
+}

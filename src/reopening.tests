@@ -1,0 +1,60 @@
+import ./dossier as dossiers
+
+const martin: [u8] = embed "../examples/martin.json"
+
+// Worked by hand. The net estate is 370,000 less 100,000 of debts, and the gifts are 270,000. The
+// savings meet 10,000 of the guarantee, and Anne and Bruno bear 36,000 and 24,000. That leaves Anne
+// with 144,000 and Bruno with 96,000 and his advance of 60,000, so they lack 36,000 and 24,000.
+test "the Martin estate" {
+  settlement = reopen(dossiers.read(martin))
+  expect (settlement.net_estate, settlement.lifetime_gifts) == (270_000, 270_000)
+  expect (settlement.mass, settlement.protected, settlement.disposable)
+    == (540_000, 360_000, 180_000)
+  expect settlement.gifts.map(gift => gift.cut_for_shares) == [10_000, 20_000, 30_000, 0]
+  expect settlement.payments == [
+    Payment { from: "Anne", to: "Banque", amount: 10_000 },
+    Payment { from: "Claire", to: "Banque", amount: 10_000 },
+    Payment { from: "Denis", to: "Banque", amount: 30_000 },
+    Payment { from: "Musée", to: "Banque", amount: 20_000 },
+  ]
+  expect settlement.uncollectible == 0 and settlement.unfunded_debts == 0
+}
+
+test "what a donee can't pay isn't taken from an earlier gift" {
+  settlement = reopen(dossiers.read(martin.replace(`"can_pay": 30000`, `"can_pay": 20000`)))
+  expect settlement.gifts.map(gift => gift.cut_for_shares) == [10_000, 20_000, 30_000, 0]
+  expect settlement.uncollectible == 10_000
+  expect settlement.people.map(person => person.shortfall) == [6000, 4000, 0, 0, 0, 0]
+  expect settlement.people[5].receives == 70_000
+}
+
+test "debts beyond the estate leave the heirs their share of the lifetime gifts" {
+  settlement =
+    reopen(dossiers.read(martin.replace("70000", "500000").replace(`, "can_pay": 30000`, "")))
+  expect (settlement.net_estate, settlement.mass) == (-160_000, 270_000)
+  expect settlement.unfunded_debts == 160_000 and settlement.people[5].receives == 340_000
+  expect settlement.gifts.map(gift => gift.cut_for_debts) == [10_000, 20_000, 0, 0]
+  expect settlement.gifts.map(gift => gift.cut_for_shares) == [0, 0, 120_000, 0]
+}
+
+test "an asset that surfaces refunds a reduction that's no longer needed" {
+  settlement = reopen(dossiers.read("""
+    \{
+      "people": [\{"name": "Child"}, \{"name": "Friend"}],
+      "rules": \{
+        "valuation_date": "2024-01-01",
+        "heirs": [\{"name": "Child", "protected": "1/2", "inherits": 1}],
+        "reduction_order": [["boat"]]
+      },
+      "division": \{
+        "bequests": [\{"id": "boat", "to": "Friend", "valuations": [\{"date": "2024-01-01", "value": 100}]}]
+      },
+      "payments_made": [\{"from": "Friend", "to": "Child", "amount": 50}],
+      "surfaced": \{
+        "assets": [\{"id": "gold", "held_by": "Child", "valuations": [\{"date": "2024-01-01", "value": 60}]}]
+      }
+    }
+    """))
+  expect settlement.gifts[0].cut_for_shares == 20
+  expect settlement.payments == [Payment { from: "Child", to: "Friend", amount: 30 }]
+}
