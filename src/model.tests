@@ -1,0 +1,286 @@
+// Tries `reopen` on generated estates, against a notary's method and against the rules in NOTES.md.
+import time { Date }
+import ./dossier {
+  Asset, Dossier, Fraction, Heir, Liberality, Party, Rules, SettledDebt, SurfacedDebt, Valuation,
+}
+import ./dossier as dossiers
+import ./money { Amount, Euros }
+import ./reopening { Settlement, reopen }
+
+// There are few people and ranks, so that items often share one.
+type Who = Int where 0 <= it <= 4
+type Rank = Int where 0 <= it <= 2
+type Cents = Int where 0 <= it <= 100_000
+
+data Given { to: Who, cents: Cents, rank: Rank, is_advance: Bool }
+
+type Item =
+  | lot(Who, Cents)
+  | settled_debt(Who, Cents)
+  | asset(Who, Cents)
+  | debt(Who, Cents)
+  | bequest(Given)
+  | gift(Given)
+
+// The first three people's shares, in twelfths.
+table Family          | protected: [Int; 3] | inherits: [Int; 3] {
+  one_child           | [6, 0, 0]           | [12, 0, 0]
+  children_and_spouse | [4, 4, 0]           | [4, 5, 3]
+  three_children      | [3, 3, 3]           | [4, 4, 4]
+  nothing_protected   | [0, 0, 0]           | [6, 6, 0]
+  all_protected       | [6, 3, 3]           | [0, 0, 12]
+}
+
+data Case { family: Family, items: List<Item>, can_pay: [Cents?; 5] }
+
+const names: List<Text> = ["Anne", "Bruno", "Claire", "Denis", "Émile"]
+
+fn amount(cents: Int) -> Amount { Euros.units(cents) }
+
+fn dossier_of(case: Case) -> Dossier {
+  date = Date.of(2024, 3, 15) else panic("that's a date")
+  var dossier = Dossier {
+    people: List.filled_by(5, i => Party {
+      name: names[i],
+      can_pay: case.can_pay[i].map(cents => amount(cents)),
+    }),
+    rules: Rules {
+      valuation_date: date,
+      heirs: List.filled_by(3, i => Heir {
+        name: names[i],
+        protected: Fraction { numerator: case.family.protected[i], denominator: 12 },
+        inherits: Fraction { numerator: case.family.inherits[i], denominator: 12 },
+      }),
+      reduction_order: [[], [], []],
+    },
+  }
+
+  for at, item in case.items {
+    id = "{at}"
+    match item {
+      :lot(who, cents) | :asset(who, cents) => {
+        asset = Asset {
+          id,
+          held_by: names[who],
+          valuations: [Valuation { date, value: amount(cents) }],
+        }
+
+        if item is :lot(_, _) {
+          dossier.division.lots.push(asset)
+        } else {
+          dossier.surfaced.assets.push(asset)
+        }
+      }
+      :settled_debt(who, cents) =>
+        dossier.division.debts.push(SettledDebt { id, amount: amount(cents), borne_by: names[who] })
+      :debt(who, cents) =>
+        dossier.surfaced.debts.push(SurfacedDebt { id, amount: amount(cents), owed_to: names[who] })
+      :bequest(given) | :gift(given) => {
+        dossier.rules.reduction_order[given.rank].push(id)
+        gift = Liberality {
+          id,
+          to: names[given.to],
+          valuations: [Valuation { date, value: amount(given.cents) }],
+          is_advance: given.is_advance,
+        }
+
+        edit list = if item is :gift(_) {
+          if at % 2 == 0 { dossier.division.gifts } else { dossier.surfaced.gifts }
+        } else {
+          if at % 2 == 0 { dossier.division.bequests } else { dossier.surfaced.bequests }
+        }
+
+        list.push(gift)
+      }
+    }
+  }
+
+  dossier
+}
+
+data ModelGift { id: Text, given: Given, is_bequest: Bool, kept: F64 }
+
+// What's left of each gift, and what each person is due in all, in cents that aren't rounded.
+data Model { gifts: List<ModelGift>, due: [F64; 5] }
+
+// The fraction of `asked` that `available` covers.
+fn covered(available: F64, asked: F64) -> F64 {
+  if asked <= available or asked <= 0.0 { 1.0 } else { max(available, 0.0) / asked }
+}
+
+// The library takes what the heirs lack from the first gift onward. This works from the other end,
+// as a notary does: it charges the gifts to the disposable portion from the last one back, and what
+// no longer fits is cut.
+fn model(case: Case) -> Model {
+  var net = [0.0; 5], owed = [0.0; 5], found = 0.0, gifts = List<ModelGift>()
+  for at, item in case.items {
+    match item {
+      :lot(who, cents) => net[who] += F64(cents)
+      :settled_debt(who, cents) => net[who] -= F64(cents)
+      :asset(_, cents) => found += F64(cents)
+      :debt(who, cents) => owed[who] += F64(cents)
+      :bequest(given) | :gift(given) => gifts.push(ModelGift {
+        id: "{at}",
+        given,
+        is_bequest: item is :bequest(_),
+        kept: F64(given.cents),
+      })
+    }
+  }
+
+  for who in 0..5 {
+    owed[who] += max(-net[who], 0.0)
+    net[who] = max(net[who], 0.0)
+  }
+
+  // What the debts leave goes to the bequests from the last one back, and then to the heirs.
+  assets = net.sum() + found + gifts.filter(gift => gift.is_bequest).sum(gift => gift.kept)
+  var left = assets - owed.sum()
+  for rank in reverse 0..3 {
+    asked = gifts.filter(gift => gift.is_bequest and gift.given.rank == rank).sum(gift => gift.kept)
+    for edit gift in gifts {
+      if gift.is_bequest and gift.given.rank == rank { gift.kept *= covered(left, asked) }
+    }
+
+    left -= asked
+  }
+
+  lots = net.sum()
+  for who in 0..5 { net[who] *= covered(left, lots) }
+  for who in 0..3 {
+    net[who] += max(left - lots, 0.0) * F64(case.family.inherits[who]) / 12.0
+  }
+
+  mass = net.sum() + gifts.sum(gift => gift.kept)
+  var reserve = [0.0; 5]
+  for who in 0..3 { reserve[who] = mass * F64(case.family.protected[who]) / 12.0 }
+  var disposable = mass - reserve.sum()
+  for rank in reverse 0..3 {
+    var charged = List.filled(gifts.size, 0.0)
+    for i, gift in reverse gifts {
+      if gift.given.rank != rank { continue }
+      on_reserve = if gift.given.is_advance { min(gift.kept, reserve[gift.given.to]) } else { 0.0 }
+      reserve[gift.given.to] -= on_reserve
+      charged[i] = gift.kept - on_reserve
+    }
+
+    for i in 0..gifts.size {
+      gifts[i].kept -= charged[i] * (1.0 - covered(disposable, charged.sum()))
+    }
+
+    disposable -= charged.sum()
+  }
+
+  spare = List.filled_by(5, who => max(net[who] - reserve[who], 0.0))
+  var due = [0.0; 5]
+  for who in 0..5 {
+    due[who] = reserve[who]
+      + spare[who] * covered(disposable, spare.sum())
+      + owed[who] * covered(assets, owed.sum())
+      + gifts.filter(gift => gift.given.to == who).sum(gift => gift.kept)
+  }
+
+  Model { gifts, due }
+}
+
+test "agrees with a notary's method" (case: Case) {
+  settlement = reopen(dossier_of(case))
+  expected = model(case)
+
+  // The model doesn't round. The library rounds each person's amounts and each gift's by less than
+  // a cent at each step.
+  rounding = F64(10 + 2 * expected.gifts.size)
+  for gift in expected.gifts {
+    line = settlement.gifts.first_where(each => each.id == gift.id) else panic("it's listed")
+    kept = line.value - line.cut_for_debts - line.cut_for_shares
+    expect (F64(kept.units) - gift.kept).abs() < rounding
+  }
+
+  for who, person in settlement.people {
+    due = person.received + person.for_debts + person.for_shares
+    expect (F64(due.units) - expected.due[who]).abs() < rounding
+  }
+}
+
+fn with_payments(case: Case, earlier: [(Who, Who, Cents)]) -> Dossier {
+  Dossier {
+    ..dossier_of(case),
+    payments_made: earlier.map(((from, to, cents)) => {
+      dossiers.Payment { from: names[from], to: names[to], amount: amount(cents) }
+    }),
+  }
+}
+
+fn paid_by(name: Str, settlement: Settlement) -> Euros {
+  settlement.payments.sum(payment => if payment.from == name { payment.amount } else { 0 })
+}
+
+fn paid_to(name: Str, settlement: Settlement) -> Euros {
+  settlement.payments.sum(payment => if payment.to == name { payment.amount } else { 0 })
+}
+
+test "the named payments agree with each statement, and with what each person had" (
+  case: Case,
+  earlier: List<(Who, Who, Cents)>,
+) {
+  settlement = reopen(with_payments(case, earlier))
+  for who, person in settlement.people {
+    expect paid_by(names[who], settlement) == person.pays
+    expect paid_to(names[who], settlement) == person.receives
+    expect person.receives - person.pays
+      == person.for_debts
+        + person.for_shares
+        - person.paid_already
+        + person.uncollectible
+        - person.shortfall
+    if case.can_pay[who] is some(most) { expect person.pays.units <= most }
+
+    var lots = 0, rest = 0
+    for item in case.items {
+      match item {
+        :lot(holder, cents) if holder == who => lots += cents
+        :settled_debt(holder, cents) if holder == who => lots -= cents
+        :asset(holder, cents) if holder == who => rest += cents
+        :bequest(given) | :gift(given) if given.to == who => rest += given.cents
+        else => {}
+      }
+    }
+
+    for (from, to, cents) in earlier {
+      if from == who { rest -= cents }
+      if to == who { rest += cents }
+    }
+
+    expect person.received.units == max(lots, 0) + rest
+  }
+
+  expect settlement.mass == max(settlement.net_estate, 0) + settlement.lifetime_gifts
+  expect settlement.unfunded_debts == max(-settlement.net_estate, 0)
+}
+
+test "once the payments are recorded, reopening proposes no more" (
+  case: Case,
+  earlier: List<(Who, Who, Cents)>,
+  can_spend_receipts: Bool,
+) {
+  var dossier = with_payments(case, earlier)
+  first = reopen(dossier)
+  for payment in first.payments {
+    dossier.payments_made.push(dossiers.Payment {
+      from: payment.from,
+      to: payment.to,
+      amount: payment.amount,
+    })
+  }
+
+  for who, person in first.people {
+    means = dossier.people[who].can_pay else continue
+    dossier.people[who].can_pay = means
+      - person.pays
+      + if can_spend_receipts { person.receives } else { 0 }
+  }
+
+  second = reopen(dossier)
+  expect second.payments.is_empty()
+  expect second.uncollectible == first.uncollectible
+}
