@@ -1,5 +1,5 @@
 // Decides what can be collected, and who goes short when someone can't pay.
-import ./money { Amount, Euros, Source, take_in_order, take_pro_rata }
+import ./money { Amount, Euros, Source, take_in_order }
 
 // One person's position. An amount is positive if it goes to them, and negative if it's from them.
 pub data Account {
@@ -92,6 +92,10 @@ pub fn collect(accounts: [Account]) -> Collection {
 
 // Spreads as much of a loss as it can in proportion to the claims. Nobody loses more than their
 // claim or their cap.
+//
+// Everyone's loss rises with one common level, so a cap that isn't exceeded has no effect. Sharing
+// by largest remainders would let it move a cent, and a second reopening would then propose a
+// payment of that cent.
 fn spread_loss(loss: Euros, claims: [Euros], caps: [Euros]) -> List<Euros> {
   require loss >= 0, claims.size == caps.size
   require every amount in claims { amount >= 0 }, every cap in caps { cap >= 0 }
@@ -99,22 +103,45 @@ fn spread_loss(loss: Euros, claims: [Euros], caps: [Euros]) -> List<Euros> {
   claim result.size == claims.size and result.sum() <= loss
   claim every i in 0..result.size { 0 <= result[i] <= caps[i] }
 
-  // Each pass fixes those who would lose too much at their cap, and shares the rest again.
-  var fixed = List.filled(claims.size, Euros(0)), open = copy claims
-  loop {
-    invariant fixed.size == claims.size and open.size == claims.size and fixed.sum() <= loss
-    invariant every i in 0..claims.size {
-      0 <= fixed[i] <= caps[i] and open[i] >= 0 and (fixed[i] == 0 or open[i] == 0)
+  top = max(claims.sum().units, 1)
+  var above = losses_at(top, top, claims, caps)
+  if above.sum() <= loss { return above }
+
+  var low = 0, high = top, losses = List.filled(claims.size, Euros(0))
+  while high - low > 1 {
+    invariant 0 <= low < high <= top and losses.sum() <= loss
+    invariant losses.size == claims.size and above.size == claims.size
+    invariant every i in 0..claims.size { 0 <= losses[i] <= caps[i] and above[i] <= caps[i] }
+
+    middle = low + (high - low) / 2
+    tried = losses_at(middle, top, claims, caps)
+    if tried.sum() <= loss {
+      low = middle
+      losses = tried
+    } else {
+      high = middle
+      above = tried
     }
-
-    shares = take_pro_rata(loss - fixed.sum(), open)
-    losses = List.filled_by(claims.size, i => fixed[i] + shares[i])
-    prove losses.sum() == fixed.sum() + shares.sum()
-    is_over = List.filled_by(claims.size, i => losses[i] > caps[i])
-    if not is_over.has(true) { return losses }
-
-    fixed = List.filled_by(claims.size, i => if is_over[i] { caps[i] } else { fixed[i] })
-    open = List.filled_by(claims.size, i => if is_over[i] { 0 } else { open[i] })
-    prove fixed.sum() <= losses.sum()
   }
+
+  // One level more would add a cent to too many, so only the first of them get it.
+  var left = loss - losses.sum()
+  for at in 0..claims.size {
+    invariant losses.size == claims.size and left >= 0 and losses.sum() + left == loss
+    invariant every i in 0..claims.size { 0 <= losses[i] <= caps[i] }
+
+    if left > 0 and above[at] > losses[at] {
+      losses[at] += 0.01
+      left -= 0.01
+    }
+  }
+
+  losses
+}
+
+// What each person loses if `level / top` of every claim is lost.
+fn losses_at(level: Int, top: Int, claims: [Euros], caps: [Euros]) -> List<Euros> {
+  List.filled_by(claims.size, i => {
+    min(caps[i], claims[i].mul_div(level, top, :half_up) else panic("the level is at most the top"))
+  })
 }

@@ -60,3 +60,57 @@ test "a refund that can't be made is lost by whoever was due it" {
   expect collection.transfers == [10, -10, -70, 70]
   expect collection.shortfalls == [40, 0, 0, 0]
 }
+
+type Few = Int where -9 <= it <= 9
+
+// Each person is drawn as their cents for debts, for shares and as a limit.
+fn is_settled_by_one_collection(drawn: [(Few, Few, Few)]) -> Bool {
+  var accounts = drawn.map(((debts, shares, limit)) => Account {
+    for_debts: Euros.units(debts),
+    for_shares: Euros.units(shares),
+    limit: Euros.units(max(limit, 0)),
+  })
+
+  accounts.push(Account {
+    for_debts: -accounts.sum(account => account.for_debts),
+    for_shares: -accounts.sum(account => account.for_shares),
+    limit: 0,
+  })
+
+  first = collect(accounts)
+  for i, amount in first.transfers {
+    accounts[i].paid_already = amount
+    accounts[i].limit += min(amount, 0)
+  }
+
+  collect(accounts).transfers.all(amount => amount == 0)
+}
+
+// Amounts of a few cents make the rounding matter.
+test "collecting again moves nothing, even by a cent" (drawn: [(Few, Few, Few); 7]) {
+  expect is_settled_by_one_collection(drawn)
+}
+
+// Sharing a loss by largest remainders moved a cent here.
+expect is_settled_by_one_collection([
+  (3, 0, 0),
+  (1, -1, 0),
+  (3, 0, 0),
+  (1, 0, 0),
+  (-6, 0, 6),
+  (0, 0, 0),
+  (7, -1, 1),
+])
+
+test "a loss is spread in full, as far as the claims and caps go" (
+  loss: u8,
+  drawn: List<(u8, u8)>,
+) {
+  losses = spread_loss(
+    Euros.units(loss),
+    drawn.map(pair => Euros.units(pair.0)),
+    drawn.map(pair => Euros.units(pair.1)),
+  )
+  expect losses.sum().units == min(Int(loss), drawn.sum(pair => Int(min(pair.0, pair.1))))
+  for i, pair in drawn { expect losses[i].units <= pair.0 }
+}
