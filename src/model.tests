@@ -4,6 +4,7 @@ import ./dossier {
   Asset, Dossier, Fraction, Heir, Liberality, Party, Rules, SettledDebt, SurfacedDebt, Valuation,
 }
 import ./dossier as dossiers
+import ./intake { max_total }
 import ./money { Amount, Euros }
 import ./reopening { Settlement, reopen }
 
@@ -37,12 +38,12 @@ const names: List<Text> = ["Anne", "Bruno", "Claire", "Denis", "Émile"]
 
 fn amount(cents: Int) -> Amount { Euros.units(cents) }
 
-fn dossier_of(case: Case) -> Dossier {
+fn dossier_of(case: Case, scale: Int = 1) -> Dossier {
   date = Date.of(2024, 3, 15) else panic("that's a date")
   var dossier = Dossier {
     people: List.filled_by(5, i => Party {
       name: names[i],
-      can_pay: case.can_pay[i].map(cents => amount(cents)),
+      can_pay: case.can_pay[i].map(cents => amount(cents * scale)),
     }),
     rules: Rules {
       valuation_date: date,
@@ -62,7 +63,7 @@ fn dossier_of(case: Case) -> Dossier {
         asset = Asset {
           id,
           held_by: names[who],
-          valuations: [Valuation { date, value: amount(cents) }],
+          valuations: [Valuation { date, value: amount(cents * scale) }],
         }
 
         if item is :lot(_, _) {
@@ -71,16 +72,22 @@ fn dossier_of(case: Case) -> Dossier {
           dossier.surfaced.assets.push(asset)
         }
       }
-      :settled_debt(who, cents) =>
-        dossier.division.debts.push(SettledDebt { id, amount: amount(cents), borne_by: names[who] })
-      :debt(who, cents) =>
-        dossier.surfaced.debts.push(SurfacedDebt { id, amount: amount(cents), owed_to: names[who] })
+      :settled_debt(who, cents) => dossier.division.debts.push(SettledDebt {
+        id,
+        amount: amount(cents * scale),
+        borne_by: names[who],
+      })
+      :debt(who, cents) => dossier.surfaced.debts.push(SurfacedDebt {
+        id,
+        amount: amount(cents * scale),
+        owed_to: names[who],
+      })
       :bequest(given) | :gift(given) => {
         dossier.rules.reduction_order[given.rank].push(id)
         gift = Liberality {
           id,
           to: names[given.to],
-          valuations: [Valuation { date, value: amount(given.cents) }],
+          valuations: [Valuation { date, value: amount(given.cents * scale) }],
           is_advance: given.is_advance,
         }
 
@@ -283,4 +290,15 @@ test "once the payments are recorded, reopening proposes no more" (
   second = reopen(dossier)
   expect second.payments.is_empty()
   expect second.uncollectible == first.uncollectible
+}
+
+test "nothing overflows when the amounts add up to nearly the most that's allowed" (case: Case) {
+  total = case.items.sum(item => match item {
+    :lot(_, cents) | :settled_debt(_, cents) | :asset(_, cents) | :debt(_, cents) => Int(cents)
+    :bequest(given) | :gift(given) => Int(given.cents)
+  })
+
+  // Limits on what people can pay are scaled too, and have to fit in an amount.
+  settlement = reopen(dossier_of(case, max_total.units / max(total, 2000)))
+  expect settlement.mass == max(settlement.net_estate, 0) + settlement.lifetime_gifts
 }
