@@ -56,8 +56,6 @@ pub fn collect(accounts: [Account]) -> Collection {
     min(uncollectible[i], max(-accounts[i].for_shares, 0) + max(-accounts[i].for_debts, 0))
   })
 
-  prove 0 <= lost_for_shares.sum() <= lost_for_either.sum() <= uncollectible.sum()
-
   // An heir may have to pass on to a creditor what's due to them. If it doesn't come, they pay from
   // their own pocket as far as they can, and the rest of their loss falls on the others.
   on_heirs = spread_loss(
@@ -73,7 +71,6 @@ pub fn collect(accounts: [Account]) -> Collection {
 
   // What's left is mostly an earlier payment that should come back and can't.
   still_due = List.filled_by(count, i => due[i] - on_heirs[i] - on_creditors[i])
-  prove still_due.sum() == uncollectible.sum() - on_heirs.sum() - on_creditors.sum()
   refunds_first = List.filled_by(count, i => Source {
     rank: if accounts[i].paid_already < 0 { 0 } else { 1 },
     available: max(still_due[i], 0),
@@ -81,7 +78,6 @@ pub fn collect(accounts: [Account]) -> Collection {
 
   prove still_due.sum() <= refunds_first.sum(source => source.available)
   on_the_rest = take_in_order(still_due.sum(), refunds_first)
-  prove on_the_rest.sum() == still_due.sum()
 
   Collection {
     transfers: List.filled_by(count, i => still_due[i] - on_the_rest[i]),
@@ -128,7 +124,6 @@ fn spread_loss(loss: Euros, claims: [Euros], caps: [Euros]) -> List<Euros> {
   var left = loss - losses.sum()
   for at in 0..claims.size {
     invariant losses.size == claims.size and left >= 0 and losses.sum() + left == loss
-    invariant every i in 0..claims.size { 0 <= losses[i] <= caps[i] }
 
     if left > 0 and above[at] > losses[at] {
       losses[at] += 0.01

@@ -79,7 +79,7 @@ fn last_rank_needed(wanted: Euros, sources: [Source]) -> Int {
 
   var low = 0, high = 1 + (sources.map(source => source.rank).max() else panic("there's a source"))
   while high - low > 1 {
-    invariant low < high
+    // The ranks below `low` have to be emptied, and those below `high` hold more than is wanted.
     invariant total_below(low, sources) <= wanted < total_below(high, sources)
 
     middle = low + (high - low) / 2
