@@ -52,6 +52,20 @@ pub fn balance(estate: Estate) -> Outcome {
     result.funding.from_gifts[i] + result.reduction.from_gifts[i] <= gifts[i].value
   }
 
+  // After the debts, the gifts lose just their excess over the disposable portion, and in order.
+  spec cuts = result.reduction.from_gifts
+  spec exposed = gifts.sum(gift => gift.value)
+    - result.funding.from_gifts.sum()
+    - result.reduction.sheltered.sum()
+  claim cuts.sum() == max(exposed - (mass_of(estate) - result.reduction.protected.sum()), 0)
+  claim every i in 0..gifts.size {
+    every j in 0..gifts.size {
+      if gifts[i].rank < gifts[j].rank and cuts[j] > 0 {
+        result.funding.from_gifts[i] + cuts[i] + result.reduction.sheltered[i] == gifts[i].value
+      }
+    }
+  }
+
   // Nobody returns more than they received, or more than they can pay.
   claim every i in 0..people.size { result.received[i] == received_by(i, estate) }
   claim every i in 0..people.size {

@@ -58,6 +58,7 @@ pub fn reduce(estate: Estate, inherited: [Euros], values: [Euros]) -> Reduction 
     0 <= result.sheltered[i] and 0 <= result.from_gifts[i] <= values[i] - result.sheltered[i]
   }
 
+  claim every i in 0..gifts.size { gifts[i].is_advance or result.sheltered[i] == 0 }
   claim every i in 0..people.size {
     held_by(i, gifts, result.sheltered) == min(result.protected[i], advanced_to(i, gifts, values))
   }
@@ -143,6 +144,7 @@ fn shelter_advances(
   claim result.0.size == values.size and result.1.size == protected.size
   claim result.0.sum() + result.1.sum() == protected.sum()
   claim every i in 0..values.size { 0 <= result.0[i] <= values[i] }
+  claim every i in 0..values.size { gifts[i].is_advance or result.0[i] == 0 }
   claim every i in 0..protected.size {
     result.1[i] == max(protected[i] - advanced_to(i, gifts, values), 0)
   }
