@@ -22,3 +22,23 @@ SPEC.md is silent on these. Each says what the program does today.
 5. Payments made and received match to the cent.
 6. What can't be collected is shown separately, and is never hidden in a payment.
 7. Nobody pays twice: once the payments are made and recorded, reopening proposes no more.
+
+## Other rules
+- A protected share is rounded down to the cent, so equal heirs have equal shares.
+- In a pro rata cut, odd cents fall on the largest remainders, and then on whoever is listed first.
+- Gifts of one rank are cut in proportion to the part of each that can be cut.
+- Of an heir's advances, those that would be reduced last are the ones that make up their share.
+- An unequal original division is left alone, unless it leaves an heir below their protected share.
+- Someone who bore more in debts than they inherited is a creditor for the difference.
+- Creditors of an insolvent estate share pro rata, and nothing from a lifetime gift goes to increase
+  what they're due. One who was repaid at an earlier reopening may have to give some back.
+- If an earlier payment turns out to have been too large, the difference is refunded.
+- Someone who can't pay everything pays toward the debts first. What they leave unpaid is lost pro
+  rata by those it was meant for: the heirs, the creditors, or whoever was due a refund. If an heir
+  can't then pay their part of a debt, their extra loss falls on the other heirs, and then on the
+  creditors.
+- Payers are paired with receivers in the order of `people`, and nobody both pays and receives.
+- A dossier is refused if it has an unknown field or name, a repeated name or id, an item with no
+  valuation by the date, or two different values on the day that would be used.
+- A dossier's amounts may add up to 10^15 euros, and its shares' common denominator has to fit in 63
+  bits. Both limits come from the arithmetic.
