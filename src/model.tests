@@ -6,24 +6,38 @@ import ./dossier {
 import ./dossier as dossiers
 import ./intake { max_total }
 import ./money { Amount, Euros }
-import ./reopening { Settlement, reopen }
+import ./reopening { Settlement, Statement, reopen }
 
 // There are few people and ranks, so that items often share one.
 type Who = Int where 0 <= it <= 4
 type Rank = Int where 0 <= it <= 2
 type Cents = Int where 0 <= it <= 100_000
 
-data Given { to: Who, cents: Cents, rank: Rank, is_advance: Bool }
+type Days = Int where 1 <= it <= 400
+type Place = Int where 0 <= it <= 9
+
+// A valuation that mustn't change an item's value.
+type Decoy =
+  | superseded(Days)  // this long before the one that counts
+  | too_late(Days)    // this long after the valuation date
+  | repeated
+
+type Decoys = List<Decoy> where it.size <= 3
+
+// An item's value, how long before the valuation date it was set, and its place among the decoys.
+data Worth { cents: Cents, age: Days?, decoys: Decoys, place: Place }
+
+data Given { to: Who, worth: Worth, rank: Rank, is_advance: Bool?, has_surfaced: Bool }
 
 type Item =
-  | lot(Who, Cents)
+  | lot(Who, Worth)
   | settled_debt(Who, Cents)
-  | asset(Who, Cents)
+  | asset(Who, Worth)
   | debt(Who, Cents)
   | bequest(Given)
   | gift(Given)
 
-// The first three people's shares, in twelfths.
+// The shares of Anne, Bruno and Claire, in twelfths. One who has neither isn't listed as an heir.
 table Family          | protected: [Int; 3] | inherits: [Int; 3] {
   one_child           | [6, 0, 0]           | [12, 0, 0]
   children_and_spouse | [4, 4, 0]           | [4, 5, 3]
@@ -32,25 +46,60 @@ table Family          | protected: [Int; 3] | inherits: [Int; 3] {
   all_protected       | [6, 3, 3]           | [0, 0, 12]
 }
 
-data Case { family: Family, items: List<Item>, can_pay: [Cents?; 5] }
+// The places say where each person is listed, among the people and among the heirs.
+data Case {
+  family: Family,
+  items: List<Item>,
+  can_pay: [Cents?; 5],
+  people_places: [Place; 5],
+  heir_places: [Place; 3],
+}
 
 const names: List<Text> = ["Anne", "Bruno", "Claire", "Denis", "Émile"]
 
 fn amount(cents: Int) -> Amount { Euros.units(cents) }
 
+// The date that's this many days after the valuation date.
+fn day(offset: Int) -> Date {
+  Date.of(2024, 3, 15)?.plus_days(offset) else panic("that's a date")
+}
+
+fn in_order_of(places: [Place]) -> List<Int> {
+  List.filled_by(places.size, who => Int(who)).sorted_by(who => places[who])
+}
+
+// Shares are given in their lowest terms, so that their denominators differ.
+fn twelfths(count: Int) -> Fraction {
+  Fraction { numerator: count / count.gcd(12), denominator: 12 / count.gcd(12) }
+}
+
+fn valuations_of(worth: Worth, scale: Int) -> List<Valuation> {
+  age: Int = worth.age else 0
+  right = Valuation { date: day(-age), value: amount(worth.cents * scale) }
+  var valuations = worth.decoys.map(decoy => match decoy {
+    :superseded(days) => Valuation { date: day(-age - days), value: amount(250 * days) }
+    :too_late(days) => Valuation { date: day(days), value: amount(250 * days) }
+    :repeated => right
+  })
+
+  valuations.insert(worth.place % (valuations.size + 1), right)
+  valuations
+}
+
 fn dossier_of(case: Case, scale: Int = 1) -> Dossier {
-  date = Date.of(2024, 3, 15) else panic("that's a date")
+  heirs = in_order_of(case.heir_places)
+    .filter(who => case.family.protected[who] + case.family.inherits[who] > 0)
   var dossier = Dossier {
-    people: List.filled_by(5, i => Party {
-      name: names[i],
-      can_pay: case.can_pay[i].map(cents => amount(cents * scale)),
+    people: in_order_of(case.people_places).map(who => Party {
+      name: names[who],
+      can_pay: case.can_pay[who].map(cents => amount(cents * scale)),
     }),
     rules: Rules {
-      valuation_date: date,
-      heirs: List.filled_by(3, i => Heir {
-        name: names[i],
-        protected: Fraction { numerator: case.family.protected[i], denominator: 12 },
-        inherits: Fraction { numerator: case.family.inherits[i], denominator: 12 },
+      valuation_date: day(0),
+      heirs: heirs.map(who => Heir {
+        name: names[who],
+        protected: twelfths(case.family.protected[who]),
+        inherits: twelfths(case.family.inherits[who]),
       }),
       reduction_order: [[], [], []],
     },
@@ -59,13 +108,8 @@ fn dossier_of(case: Case, scale: Int = 1) -> Dossier {
   for at, item in case.items {
     id = "{at}"
     match item {
-      :lot(who, cents) | :asset(who, cents) => {
-        asset = Asset {
-          id,
-          held_by: names[who],
-          valuations: [Valuation { date, value: amount(cents * scale) }],
-        }
-
+      :lot(who, worth) | :asset(who, worth) => {
+        asset = Asset { id, held_by: names[who], valuations: valuations_of(worth, scale) }
         if item is :lot(_, _) {
           dossier.division.lots.push(asset)
         } else {
@@ -87,14 +131,14 @@ fn dossier_of(case: Case, scale: Int = 1) -> Dossier {
         gift = Liberality {
           id,
           to: names[given.to],
-          valuations: [Valuation { date, value: amount(given.cents * scale) }],
+          valuations: valuations_of(given.worth, scale),
           is_advance: given.is_advance,
         }
 
         edit list = if item is :gift(_) {
-          if at % 2 == 0 { dossier.division.gifts } else { dossier.surfaced.gifts }
+          if given.has_surfaced { dossier.surfaced.gifts } else { dossier.division.gifts }
         } else {
-          if at % 2 == 0 { dossier.division.bequests } else { dossier.surfaced.bequests }
+          if given.has_surfaced { dossier.surfaced.bequests } else { dossier.division.bequests }
         }
 
         list.push(gift)
@@ -103,6 +147,10 @@ fn dossier_of(case: Case, scale: Int = 1) -> Dossier {
   }
 
   dossier
+}
+
+fn statement_of(who: Int, settlement: Settlement) -> Statement {
+  settlement.people.first_where(person => person.name == names[who]) else panic("they're listed")
 }
 
 data ModelGift { id: Text, given: Given, is_bequest: Bool, kept: F64 }
@@ -122,15 +170,15 @@ fn model(case: Case) -> Model {
   var net = [0.0; 5], owed = [0.0; 5], found = 0.0, gifts = List<ModelGift>()
   for at, item in case.items {
     match item {
-      :lot(who, cents) => net[who] += F64(cents)
+      :lot(who, worth) => net[who] += F64(worth.cents)
       :settled_debt(who, cents) => net[who] -= F64(cents)
-      :asset(_, cents) => found += F64(cents)
+      :asset(_, worth) => found += F64(worth.cents)
       :debt(who, cents) => owed[who] += F64(cents)
       :bequest(given) | :gift(given) => gifts.push(ModelGift {
         id: "{at}",
         given,
         is_bequest: item is :bequest(_),
-        kept: F64(given.cents),
+        kept: F64(given.worth.cents),
       })
     }
   }
@@ -166,7 +214,8 @@ fn model(case: Case) -> Model {
     var charged = List.filled(gifts.size, 0.0)
     for i, gift in reverse gifts {
       if gift.given.rank != rank { continue }
-      on_reserve = if gift.given.is_advance { min(gift.kept, reserve[gift.given.to]) } else { 0.0 }
+      is_advance = gift.given.is_advance else (not gift.is_bequest)
+      on_reserve = if is_advance { min(gift.kept, reserve[gift.given.to]) } else { 0.0 }
       reserve[gift.given.to] -= on_reserve
       charged[i] = gift.kept - on_reserve
     }
@@ -203,7 +252,8 @@ test "agrees with a notary's method" (case: Case) {
     expect (F64(kept.units) - gift.kept).abs() < rounding
   }
 
-  for who, person in settlement.people {
+  for who in 0..5 {
+    person = statement_of(who, settlement)
     due = person.received + person.for_debts + person.for_shares
     expect (F64(due.units) - expected.due[who]).abs() < rounding
   }
@@ -231,7 +281,8 @@ test "the named payments agree with each statement, and with what each person ha
   earlier: List<(Who, Who, Cents)>,
 ) {
   settlement = reopen(with_payments(case, earlier))
-  for who, person in settlement.people {
+  for who in 0..5 {
+    person = statement_of(who, settlement)
     expect paid_by(names[who], settlement) == person.pays
     expect paid_to(names[who], settlement) == person.receives
     expect person.receives - person.pays
@@ -245,10 +296,10 @@ test "the named payments agree with each statement, and with what each person ha
     var lots = 0, rest = 0
     for item in case.items {
       match item {
-        :lot(holder, cents) if holder == who => lots += cents
+        :lot(holder, worth) if holder == who => lots += worth.cents
         :settled_debt(holder, cents) if holder == who => lots -= cents
-        :asset(holder, cents) if holder == who => rest += cents
-        :bequest(given) | :gift(given) if given.to == who => rest += given.cents
+        :asset(holder, worth) if holder == who => rest += worth.cents
+        :bequest(given) | :gift(given) if given.to == who => rest += given.worth.cents
         else => {}
       }
     }
@@ -280,9 +331,9 @@ test "once the payments are recorded, reopening proposes no more" (
     })
   }
 
-  for who, person in first.people {
-    means = dossier.people[who].can_pay else continue
-    dossier.people[who].can_pay = means
+  for at, person in first.people {
+    means = dossier.people[at].can_pay else continue
+    dossier.people[at].can_pay = means
       - person.pays
       + if can_spend_receipts { person.receives } else { 0 }
   }
@@ -294,8 +345,9 @@ test "once the payments are recorded, reopening proposes no more" (
 
 test "nothing overflows when the amounts add up to nearly the most that's allowed" (case: Case) {
   total = case.items.sum(item => match item {
-    :lot(_, cents) | :settled_debt(_, cents) | :asset(_, cents) | :debt(_, cents) => Int(cents)
-    :bequest(given) | :gift(given) => Int(given.cents)
+    :lot(_, worth) | :asset(_, worth) => Int(worth.cents)
+    :settled_debt(_, cents) | :debt(_, cents) => Int(cents)
+    :bequest(given) | :gift(given) => Int(given.worth.cents)
   })
 
   // Limits on what people can pay are scaled too, and have to fit in an amount.
