@@ -28,6 +28,7 @@ SPEC.md is silent on these. Each says what the program does today.
 - In a pro rata cut, odd cents fall on the largest remainders, and then on whoever is listed first.
 - Gifts of one rank are cut in proportion to the part of each that can be cut.
 - Of an heir's advances, those that would be reduced last are the ones that make up their share.
+  Within a rank, that's the one that's listed last.
 - An unequal original division is left alone, unless it leaves an heir below their protected share.
 - Someone who bore more in debts than they inherited is a creditor for the difference.
 - Creditors of an insolvent estate share pro rata, and nothing from a lifetime gift goes to increase

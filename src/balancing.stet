@@ -3,7 +3,7 @@ import ./collection { Account, Collection, balance_of, collect }
 import ./debts { Funding, fund }
 import ./estate { Estate, Gift, Person, held_by }
 import ./money { Amount, Euros }
-import ./reduction { Reduction, reduce }
+import ./reduction { Reduction, reduce, sheltered_part }
 import ./transfers { Transfer, pair_up, sent_by, sent_to }
 
 pub data Outcome {
@@ -33,6 +33,10 @@ pub spec fn mass_of(estate: Estate) -> Euros {
     + estate.gifts.sum(gift => if gift.kind == :lifetime_gift { gift.value } else { 0 })
 }
 
+pub spec fn left_of(gifts: [Gift], cuts: [Euros]) -> [Euros] {
+  range_list(0, gifts.size).map(i => gifts[i].value - (cuts.get(i) else 0))
+}
+
 pub fn balance(estate: Estate) -> Outcome {
   spec people = estate.people
   spec gifts = estate.gifts
@@ -50,6 +54,14 @@ pub fn balance(estate: Estate) -> Outcome {
   // No gift is cut by more than it's worth.
   claim every i in 0..gifts.size {
     result.funding.from_gifts[i] + result.reduction.from_gifts[i] <= gifts[i].value
+  }
+
+  // All that's sheltered is what an heir's advances make up of their protected share.
+  spec after_debts = left_of(gifts, result.funding.from_gifts)
+  claim result.reduction.sheltered.size == gifts.size
+  claim every i in 0..gifts.size {
+    result.reduction.sheltered[i]
+      == sheltered_part(i, result.reduction.protected[gifts[i].holder], gifts, after_debts)
   }
 
   // After the debts, the gifts lose just their excess over the disposable portion, and in order.

@@ -11,7 +11,8 @@ pub data Estate {
     people.sum(person => person.protected_parts) <= parts,
     people.sum(person => person.inherited_parts) == parts,
     people.sum(person => person.paid_already) == 0,
-    every gift in gifts { gift.holder < people.size }
+    every gift in gifts { gift.holder < people.size },
+    every i in 1..gifts.size { gifts[i - 1].rank <= gifts[i].rank }
 
 pub type Parts = Int where it >= 0
 

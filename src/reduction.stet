@@ -21,6 +21,14 @@ pub spec fn advanced_from(start: Int, person: Int, gifts: [Gift], amounts: [Euro
   })
 }
 
+// The part of a gift that makes up its holder's protected `share`. Only an advance does, and only
+// as far as the holder's advances that are reduced after it leave some of the share to fill.
+pub spec fn sheltered_part(at: Int, share: Euros, gifts: [Gift], values: [Euros]) -> Euros {
+  gift = gifts.get(at) else return 0
+  if not gift.is_advance { return 0 }
+  min(values.get(at) else 0, max(share - advanced_from(at + 1, gift.holder, gifts, values), 0))
+}
+
 // `inherited` has what each person inherits once the debts are met, and `values` what is then left
 // of each gift. What the heirs lack is taken first from inheritances that exceed their owner's
 // protected share, and then from the gifts in the supplied order.
@@ -69,6 +77,19 @@ pub fn reduce(estate: Estate, inherited: [Euros], values: [Euros]) -> Reduction 
         + held_by(i, gifts, result.sheltered)
         + result.missing[i]
       >= result.protected[i]
+  }
+
+  // An heir's share is made up of the advances that would be reduced last.
+  claim every i in 0..gifts.size {
+    result.sheltered[i] == sheltered_part(i, result.protected[gifts[i].holder], gifts, values)
+  }
+
+  claim every i in 0..gifts.size {
+    every j in 0..gifts.size {
+      if gifts[i].holder == gifts[j].holder and gifts[i].rank < gifts[j].rank {
+        if result.sheltered[i] > 0 and gifts[j].is_advance { result.sheltered[j] == values[j] }
+      }
+    }
   }
 
   // A gift is touched only when all that comes before it has given what it can.
@@ -150,6 +171,17 @@ fn shelter_advances(
   }
 
   claim every i in 0..protected.size { held_by(i, gifts, result.0) + result.1[i] == protected[i] }
+  claim every i in 0..values.size {
+    result.0[i] == sheltered_part(i, protected[gifts[i].holder], gifts, values)
+  }
+
+  claim every j in 0..values.size {
+    every i in 0..j {
+      if gifts[i].holder == gifts[j].holder and result.0[i] > 0 and gifts[j].is_advance {
+        result.0[j] == values[j]
+      }
+    }
+  }
 
   var sheltered = List.filled(values.size, Euros(0)), needed = copy protected
   for at, gift in reverse estate.gifts {
@@ -163,6 +195,22 @@ fn shelter_advances(
 
     invariant every i in 0..protected.size {
       held_by(i, gifts, sheltered) + needed[i] == protected[i]
+    }
+
+    invariant every i in at..values.size {
+      sheltered[i] == sheltered_part(i, protected[gifts[i].holder], gifts, values)
+    }
+
+    invariant every j in at..values.size {
+      if gifts[j].is_advance and needed[gifts[j].holder] > 0 { sheltered[j] == values[j] }
+    }
+
+    invariant every j in 0..values.size {
+      every i in 0..j {
+        if gifts[i].holder == gifts[j].holder and sheltered[i] > 0 and gifts[j].is_advance {
+          sheltered[j] == values[j]
+        }
+      }
     }
 
     if not gift.is_advance { continue }

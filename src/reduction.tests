@@ -52,6 +52,11 @@ test "of two advances, the one that's reduced last makes up the share" {
   expect reduction.from_gifts == [60, 40, 0]
 }
 
+test "of two advances of one rank, the one that's listed last makes up the share" {
+  estate = family([(anne, 0, true), (anne, 0, true), (friend, 1, false)])
+  expect reduce(estate, [0, 0, 0], [80, 80, 140]).sheltered == [20, 80, 0]
+}
+
 test "a gift on top of an heir's share doesn't count toward it" {
   reduction = reduce(family([(friend, 0, false), (bruno, 1, false)]), [60, 60, 0], [80, 100])
   expect reduction.missing == [40, 40, 0]
