@@ -38,6 +38,8 @@ SPEC.md is silent on these. Each says what the program does today.
   rata by those it was meant for: the heirs, the creditors, or whoever was due a refund. If an heir
   can't then pay their part of a debt, their extra loss falls on the other heirs, and then on the
   creditors.
+- An overpayment that can't be returned falls on the refunds, in proportion to each refund and not
+  to all that its owner is due. What's beyond them falls pro rata on all that's still to be received.
 - Payers are paired with receivers in the order of `people`, and nobody both pays and receives.
 - A dossier is refused if it has an unknown field or name, a repeated name or id, an item with no
   valuation by the date, or two different values on the day that would be used.

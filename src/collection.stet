@@ -1,5 +1,5 @@
 // Decides what can be collected, and who goes short when someone can't pay.
-import ./money { Amount, Euros, Source, take_in_order }
+import ./money { Amount, Euros, take_pro_rata }
 
 // One person's position. An amount is positive if it goes to them, and negative if it's from them.
 pub data Account {
@@ -69,21 +69,40 @@ pub fn collect(accounts: [Account]) -> Collection {
     List.filled_by(count, i => due[i] + accounts[i].limit - on_heirs[i]),
   )
 
-  // What's left is mostly an earlier payment that should come back and can't.
   still_due = List.filled_by(count, i => due[i] - on_heirs[i] - on_creditors[i])
-  refunds_first = List.filled_by(count, i => Source {
-    rank: if accounts[i].paid_already < 0 { 0 } else { 1 },
-    available: max(still_due[i], 0),
-  })
-
-  prove still_due.sum() <= refunds_first.sum(source => source.available)
-  on_the_rest = take_in_order(still_due.sum(), refunds_first)
+  prove still_due.sum() == uncollectible.sum() - on_heirs.sum() - on_creditors.sum()
+  on_the_rest = spread_the_rest(still_due, accounts)
 
   Collection {
     transfers: List.filled_by(count, i => still_due[i] - on_the_rest[i]),
     uncollectible,
     shortfalls: List.filled_by(count, i => on_heirs[i] + on_creditors[i] + on_the_rest[i]),
   }
+}
+
+// Writes off enough of what's `still_due` to leave as much to receive as to pay. That's mostly an
+// earlier payment that should come back and can't. So it falls on the refunds, and only when
+// they're all lost on whatever else is due.
+fn spread_the_rest(still_due: [Euros], accounts: [Account]) -> List<Euros> {
+  require still_due.size == accounts.size, still_due.sum() >= 0
+
+  claim result.size == accounts.size and result.sum() == still_due.sum()
+  claim every i in 0..accounts.size { 0 <= result[i] <= max(still_due[i], 0) }
+  claim every i in 0..accounts.size {
+    every j in 0..accounts.size {
+      if result[i] > max(-accounts[i].paid_already, 0) {
+        result[j] >= min(still_due[j], -accounts[j].paid_already)
+      }
+    }
+  }
+
+  count = accounts.size
+  refunds = List.filled_by(count, i => max(min(still_due[i], -accounts[i].paid_already), 0))
+  others = List.filled_by(count, i => max(still_due[i], 0) - refunds[i])
+  prove still_due.sum() <= refunds.sum() + others.sum()
+  on_refunds = take_pro_rata(still_due.sum(), refunds)
+  on_others = take_pro_rata(still_due.sum() - on_refunds.sum(), others)
+  List.filled_by(count, i => on_refunds[i] + on_others[i])
 }
 
 // Spreads as much of a loss as it can in proportion to the claims. Nobody loses more than their

@@ -61,6 +61,17 @@ test "a refund that can't be made is lost by whoever was due it" {
   expect collection.shortfalls == [40, 0, 0, 0]
 }
 
+test "what the refunds can't absorb falls on all who still have something to receive" {
+  collection = collect([
+    Account { paid_already: 40, limit: 0 },
+    Account { for_debts: -60, for_shares: -30, paid_already: -30, limit: 60 },
+    Account { for_debts: 60, paid_already: -10, limit: 0 },
+    Account { for_shares: 30, limit: 0 },
+  ])
+
+  expect collection.shortfalls == [0, 0, 30, 10]
+}
+
 type Few = Int where -9 <= it <= 9
 
 // Each person is drawn as their cents for debts, for shares and as a limit.

@@ -58,3 +58,27 @@ test "an asset that surfaces refunds a reduction that's no longer needed" {
   expect settlement.gifts[0].cut_for_shares == 20
   expect settlement.payments == [Payment { from: "Child", to: "Friend", amount: 30 }]
 }
+
+// The bank and the friend paid the child 1 and 100 by mistake, and the child can't give it back.
+test "a creditor who's also due a small refund loses no more than that refund" {
+  settlement = reopen(dossiers.read("""
+    \{
+      "people": [
+        \{"name": "Child", "can_pay": 0}, \{"name": "Office"}, \{"name": "Bank"}, \{"name": "Friend"}
+      ],
+      "rules": \{
+        "valuation_date": "2024-01-01",
+        "heirs": [\{"name": "Child", "protected": "1/2", "inherits": 1}]
+      },
+      "surfaced": \{
+        "assets": [\{"id": "cash", "held_by": "Office", "valuations": [\{"date": "2024-01-01", "value": 900}]}],
+        "debts": [\{"id": "loan", "amount": 900, "owed_to": "Bank"}]
+      },
+      "payments_made": [
+        \{"from": "Bank", "to": "Child", "amount": 1}, \{"from": "Friend", "to": "Child", "amount": 100}
+      ]
+    }
+    """))
+  expect settlement.people.map(person => person.shortfall) == [0, 0, 1, 100]
+  expect settlement.payments == [Payment { from: "Office", to: "Bank", amount: 900 }]
+}
