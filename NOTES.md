@@ -20,7 +20,8 @@ SPEC.md is silent on these. Each says what the program does today.
 3. Every protected heir ends up with their share, or the missing part is shown as a shortfall.
 4. Nobody returns more than the value they received, or is asked for more than they can pay.
 5. Payments made and received match to the cent.
-6. What can't be collected is shown separately, and is never hidden in a payment.
+6. What can't be collected is shown separately, and is never hidden in a payment. It falls only on
+   someone who was due money, and by no more than they were due.
 7. Nobody pays twice: once the payments are made and recorded, reopening proposes no more.
 
 ## Other rules
@@ -38,6 +39,8 @@ SPEC.md is silent on these. Each says what the program does today.
   rata by those it was meant for: the heirs, the creditors, or whoever was due a refund. If an heir
   can't then pay their part of a debt, their extra loss falls on the other heirs, and then on the
   creditors.
+- That loss is shared by what each was due before any payments, so an heir or a creditor who has
+  already been paid in full may have to give some back.
 - An overpayment that can't be returned falls on the refunds, in proportion to each refund and not
   to all that its owner is due. What's beyond them falls pro rata on all that's still to be received.
 - Payers are paired with receivers in the order of `people`, and nobody both pays and receives.

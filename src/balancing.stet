@@ -1,5 +1,5 @@
 // Runs an estate through the rules in turn: debts, protected shares, collection and transfers.
-import ./collection { Account, Collection, balance_of, collect }
+import ./collection { Account, Collection, balance_of, collect, due_to }
 import ./debts { Funding, fund }
 import ./estate { Estate, Gift, Person, held_by }
 import ./money { Amount, Euros }
@@ -112,6 +112,9 @@ pub fn balance(estate: Estate) -> Outcome {
       people[i].can_pay is some(most) and sent_by(i, result.transfers) == most
     }
   }
+
+  // It falls only on someone who was due money, and by no more than they were due.
+  claim every i in 0..people.size { 0 <= collection.shortfalls[i] <= due_to(result.accounts[i]) }
 
   count = estate.people.size
   funding = fund(estate)

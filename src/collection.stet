@@ -15,6 +15,11 @@ pub spec fn balance_of(account: Account) -> Euros {
   account.for_debts + account.for_shares - account.paid_already
 }
 
+// All that a person is due: as a creditor, as an heir, and back from their earlier payments.
+pub spec fn due_to(account: Account) -> Euros {
+  max(account.for_debts, 0) + max(account.for_shares, 0) + max(-account.paid_already, 0)
+}
+
 // Each list has an amount for each person.
 pub data Collection {
   transfers: List<Euros>,      // what they now receive, or pay if it's negative
@@ -42,8 +47,12 @@ pub fn collect(accounts: [Account]) -> Collection {
     result.uncollectible[i] == max(-balance_of(accounts[i]) - accounts[i].limit, 0)
   }
 
-  claim every i in 0..accounts.size { result.shortfalls[i] >= 0 }
   claim result.shortfalls.sum() == result.uncollectible.sum()
+
+  // Nobody goes without more than they were due, or is made to bear another's default on top of
+  // their own.
+  claim every i in 0..accounts.size { 0 <= result.shortfalls[i] <= due_to(accounts[i]) }
+  claim every i in 0..accounts.size { result.shortfalls[i] == 0 or result.uncollectible[i] == 0 }
 
   count = accounts.size
   uncollectible = accounts.map(account => max(-account.balance() - account.limit, 0))
@@ -116,7 +125,7 @@ fn spread_loss(loss: Euros, claims: [Euros], caps: [Euros]) -> List<Euros> {
   require every amount in claims { amount >= 0 }, every cap in caps { cap >= 0 }
 
   claim result.size == claims.size and result.sum() <= loss
-  claim every i in 0..result.size { 0 <= result[i] <= caps[i] }
+  claim every i in 0..result.size { 0 <= result[i] <= min(claims[i], caps[i]) }
 
   top = max(claims.sum().units, 1)
   var above = losses_at(top, top, claims, caps)
@@ -126,7 +135,9 @@ fn spread_loss(loss: Euros, claims: [Euros], caps: [Euros]) -> List<Euros> {
   while high - low > 1 {
     invariant 0 <= low < high <= top and losses.sum() <= loss
     invariant losses.size == claims.size and above.size == claims.size
-    invariant every i in 0..claims.size { 0 <= losses[i] <= caps[i] and above[i] <= caps[i] }
+    invariant every i in 0..claims.size {
+      0 <= losses[i] <= min(claims[i], caps[i]) and above[i] <= min(claims[i], caps[i])
+    }
 
     middle = low + (high - low) / 2
     tried = losses_at(middle, top, claims, caps)
@@ -155,6 +166,12 @@ fn spread_loss(loss: Euros, claims: [Euros], caps: [Euros]) -> List<Euros> {
 
 // What each person loses if `level / top` of every claim is lost.
 fn losses_at(level: Int, top: Int, claims: [Euros], caps: [Euros]) -> List<Euros> {
+  proved require 0 <= level <= top, top > 0, claims.size == caps.size
+  proved require every amount in claims { amount >= 0 }, every cap in caps { cap >= 0 }
+
+  claim result.size == claims.size
+  claim every i in 0..result.size { 0 <= result[i] <= min(claims[i], caps[i]) }
+
   List.filled_by(claims.size, i => {
     min(caps[i], claims[i].mul_div(level, top, :half_up) else panic("the level is at most the top"))
   })

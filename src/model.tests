@@ -316,6 +316,73 @@ test "the named payments agree with each statement, and with what each person ha
   expect settlement.unfunded_debts == max(-settlement.net_estate, 0)
 }
 
+// Shares a loss by the claims, and shares what's beyond anyone's room among the others again.
+fn share_loss(loss: F64, claims: [F64], room: [F64]) -> List<F64> {
+  var lost = List.filled(claims.size, 0.0)
+  for _ in claims {
+    open = List.filled_by(claims.size, i => if lost[i] < room[i] { claims[i] } else { 0.0 })
+    rate = covered(loss - lost.sum(), open.sum())
+    for i in 0..claims.size {
+      lost[i] = min(lost[i] + open[i] * rate, min(claims[i], room[i]))
+    }
+  }
+
+  lost
+}
+
+fn positive_cents(euros: Euros) -> F64 { F64(max(euros.units, 0)) }
+
+// Who goes without what, by the rules in NOTES.md, given each person's position.
+fn model_shortfalls(dossier: Dossier, people: [Statement]) -> List<F64> {
+  var to_creditors = 0.0, to_heirs = 0.0, to_others = 0.0, net = List<F64>(), room = List<F64>()
+  for i, person in people {
+    balance = person.for_debts + person.for_shares - person.paid_already
+    means = max(min(dossier.people[i].can_pay else max_total, person.received), 0)
+    unpaid = positive_cents(-balance - means)
+    net.push(F64(balance.units) + unpaid)
+    room.push(positive_cents(balance + means))
+
+    of_shares = min(unpaid, positive_cents(-person.for_shares))
+    of_debts = min(unpaid - of_shares, positive_cents(-person.for_debts))
+    to_heirs += of_shares
+    to_creditors += of_debts
+    to_others += unpaid - of_shares - of_debts
+  }
+
+  var lost = List.filled(people.size, 0.0), loss = 0.0
+  for turn, added in [to_heirs, to_creditors, to_others, 0.0] {
+    loss += added
+    claims = List.filled_by(people.size, i => match turn {
+      0 => positive_cents(people[i].for_shares)
+      1 => positive_cents(people[i].for_debts)
+      2 => min(positive_cents(-people[i].paid_already), max(net[i] - lost[i], 0.0))
+      else => max(net[i] - lost[i], 0.0)
+    })
+
+    shares =
+      share_loss(loss - lost.sum(), claims, List.filled_by(people.size, i => room[i] - lost[i]))
+    for i, share in shares { lost[i] += share }
+  }
+
+  lost
+}
+
+type Little = Int where 0 <= it <= 300
+
+test "shortfalls fall where a model puts them" (
+  case: Case,
+  earlier: List<(Who, Who, Cents)>,
+  poor: [(Who, Little); 2],
+) {
+  var can_pay = case.can_pay
+  for (who, cents) in poor { can_pay[who] = cents }
+  dossier = with_payments(Case { ..case, can_pay }, earlier.first_items(each(0, 2, 99)))
+  people = reopen(dossier).people
+  for i, expected in model_shortfalls(dossier, people) {
+    expect (F64(people[i].shortfall.units) - expected).abs() < 5.0  // The model doesn't round.
+  }
+}
+
 test "once the payments are recorded, reopening proposes no more" (
   case: Case,
   earlier: List<(Who, Who, Cents)>,
