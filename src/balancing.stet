@@ -3,7 +3,7 @@ import ./collection { Account, Collection, balance_of, collect, due_to }
 import ./debts { Funding, fund }
 import ./estate { Estate, Gift, Person, held_by }
 import ./money { Amount, Euros }
-import ./reduction { Reduction, reduce, sheltered_part }
+import ./reduction { Reduction, advanced_to, reduce, sheltered_part }
 import ./transfers { Transfer, pair_up, sent_by, sent_to }
 
 pub data Outcome {
@@ -33,8 +33,15 @@ pub spec fn mass_of(estate: Estate) -> Euros {
     + estate.gifts.sum(gift => if gift.kind == :lifetime_gift { gift.value } else { 0 })
 }
 
+// What's left of each gift after its cut.
 pub spec fn left_of(gifts: [Gift], cuts: [Euros]) -> [Euros] {
   range_list(0, gifts.size).map(i => gifts[i].value - (cuts.get(i) else 0))
+}
+
+// All that's cut from the gifts that a person holds.
+pub spec fn cut_from(i: Int, estate: Estate, outcome: Outcome) -> Euros {
+  held_by(i, estate.gifts, outcome.funding.from_gifts)
+    + held_by(i, estate.gifts, outcome.reduction.from_gifts)
 }
 
 pub fn balance(estate: Estate) -> Outcome {
@@ -76,6 +83,39 @@ pub fn balance(estate: Estate) -> Outcome {
         result.funding.from_gifts[i] + cuts[i] + result.reduction.sheltered[i] == gifts[i].value
       }
     }
+  }
+
+  // A cut is borne by the gift's holder. Beyond that, a person gives up at most their lots and the
+  // assets that they hold, and is due their repayment and what their advances leave of their share.
+  // If any gift is cut, that's exactly their position.
+  claim result.accounts.size == people.size
+  claim every i in 0..people.size {
+    position = result.accounts[i].for_debts + result.accounts[i].for_shares
+    least = result.funding.repaid[i]
+      + max(result.reduction.protected[i] - advanced_to(i, gifts, after_debts), 0)
+      - people[i].inherited
+      - people[i].found
+      - cut_from(i, estate, result)
+    if result.funding.from_gifts.sum() + cuts.sum() > 0 {
+      position == least
+    } else {
+      position >= least
+    }
+  }
+
+  // What a person pays or receives is their position, apart from what's shown as not collected.
+  claim every i in 0..people.size {
+    result.accounts[i].paid_already == people[i].paid_already
+      and collection.transfers[i]
+        == balance_of(result.accounts[i]) + collection.uncollectible[i] - collection.shortfalls[i]
+  }
+
+  // So nobody is charged for the part of a gift that's shown as uncut, even if others can't pay.
+  claim every i in 0..people.size {
+    sent_by(i, result.transfers) + collection.uncollectible[i] <= max(
+      people[i].inherited + people[i].found + people[i].paid_already + cut_from(i, estate, result),
+      0,
+    )
   }
 
   // Nobody returns more than they received, or more than they can pay.
@@ -177,6 +217,22 @@ pub fn balance(estate: Estate) -> Outcome {
     received[i] + balance_of(accounts[i]) >= reduction.protected[i] + funding.repaid[i]
   }
 
+  prove left_of(gifts, funding.from_gifts) == values
+  prove if funding.from_gifts.sum() > 0 { inherited.sum() == 0 }
+  prove if funding.from_gifts.sum() > 0 {
+    every i in 0..count { inherited[i] == 0 }
+  }
+
+  prove every i in 0..count { cut_for_debts[i] >= 0 and cut_for_shares[i] >= 0 } by {
+    holds_no_less_than_nothing(i, gifts, funding.from_gifts)
+    holds_no_less_than_nothing(i, gifts, reduction.from_gifts)
+  }
+
+  prove every i in 0..count {
+    max(-accounts[i].for_debts, 0) + max(-accounts[i].for_shares, 0)
+      <= people[i].inherited + people[i].found + cut_for_debts[i] + cut_for_shares[i]
+  }
+
   collected = collect(accounts)
   Outcome {
     funding,
@@ -211,4 +267,9 @@ proof fn parts_fit(person: Int, gifts: [Gift], a: [Euros], b: [Euros], c: [Euros
   require every i in 0..gifts.size { a[i] + b[i] + c[i] <= whole[i] }
   claim held_by(person, gifts, a) + held_by(person, gifts, b) + held_by(person, gifts, c)
     <= held_by(person, gifts, whole)
+}
+
+proof fn holds_no_less_than_nothing(person: Int, gifts: [Gift], amounts: [Euros]) {
+  require every amount in amounts { amount >= 0 }
+  claim held_by(person, gifts, amounts) >= 0
 }

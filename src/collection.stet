@@ -54,6 +54,12 @@ pub fn collect(accounts: [Account]) -> Collection {
   claim every i in 0..accounts.size { 0 <= result.shortfalls[i] <= due_to(accounts[i]) }
   claim every i in 0..accounts.size { result.shortfalls[i] == 0 or result.uncollectible[i] == 0 }
 
+  // Nobody pays more than they bear, less what they've already paid.
+  claim every i, account in accounts {
+    borne = max(-account.for_debts, 0) + max(-account.for_shares, 0)
+    max(-result.transfers[i], 0) + result.uncollectible[i] <= max(borne + account.paid_already, 0)
+  }
+
   count = accounts.size
   uncollectible = accounts.map(account => max(-account.balance() - account.limit, 0))
   due = List.filled_by(count, i => accounts[i].balance() + uncollectible[i])
