@@ -1,5 +1,6 @@
 // Decides what can be collected, and who goes short when someone can't pay.
 import ./money { Amount, Euros, take_pro_rata }
+import ./spreading { spread_loss }
 
 // One person's position. An amount is positive if it goes to them, and negative if it's from them.
 pub data Account {
@@ -118,67 +119,4 @@ fn spread_the_rest(still_due: [Euros], accounts: [Account]) -> List<Euros> {
   on_refunds = take_pro_rata(still_due.sum(), refunds)
   on_others = take_pro_rata(still_due.sum() - on_refunds.sum(), others)
   List.filled_by(count, i => on_refunds[i] + on_others[i])
-}
-
-// Spreads as much of a loss as it can in proportion to the claims. Nobody loses more than their
-// claim or their cap.
-//
-// Everyone's loss rises with one common level, so a cap that isn't exceeded has no effect. Sharing
-// by largest remainders would let it move a cent, and a second reopening would then propose a
-// payment of that cent.
-fn spread_loss(loss: Euros, claims: [Euros], caps: [Euros]) -> List<Euros> {
-  require loss >= 0, claims.size == caps.size
-  require every amount in claims { amount >= 0 }, every cap in caps { cap >= 0 }
-
-  claim result.size == claims.size and result.sum() <= loss
-  claim every i in 0..result.size { 0 <= result[i] <= min(claims[i], caps[i]) }
-
-  top = max(claims.sum().units, 1)
-  var above = losses_at(top, top, claims, caps)
-  if above.sum() <= loss { return above }
-
-  var low = 0, high = top, losses = List.filled(claims.size, Euros(0))
-  while high - low > 1 {
-    invariant 0 <= low < high <= top and losses.sum() <= loss
-    invariant losses.size == claims.size and above.size == claims.size
-    invariant every i in 0..claims.size {
-      0 <= losses[i] <= min(claims[i], caps[i]) and above[i] <= min(claims[i], caps[i])
-    }
-
-    middle = low + (high - low) / 2
-    tried = losses_at(middle, top, claims, caps)
-    if tried.sum() <= loss {
-      low = middle
-      losses = tried
-    } else {
-      high = middle
-      above = tried
-    }
-  }
-
-  // One level more would add a cent to too many, so only the first of them get it.
-  var left = loss - losses.sum()
-  for at in 0..claims.size {
-    invariant losses.size == claims.size and left >= 0 and losses.sum() + left == loss
-
-    if left > 0 and above[at] > losses[at] {
-      losses[at] += 0.01
-      left -= 0.01
-    }
-  }
-
-  losses
-}
-
-// What each person loses if `level / top` of every claim is lost.
-fn losses_at(level: Int, top: Int, claims: [Euros], caps: [Euros]) -> List<Euros> {
-  proved require 0 <= level <= top, top > 0, claims.size == caps.size
-  proved require every amount in claims { amount >= 0 }, every cap in caps { cap >= 0 }
-
-  claim result.size == claims.size
-  claim every i in 0..result.size { 0 <= result[i] <= min(claims[i], caps[i]) }
-
-  List.filled_by(claims.size, i => {
-    min(caps[i], claims[i].mul_div(level, top, :half_up) else panic("the level is at most the top"))
-  })
 }
