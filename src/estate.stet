@@ -10,7 +10,6 @@ pub data Estate {
   where parts >= 1,
     people.sum(person => person.protected_parts) <= parts,
     people.sum(person => person.inherited_parts) == parts,
-    people.sum(person => person.paid_already) == 0,
     every gift in gifts { gift.holder < people.size },
     every i in 1..gifts.size { gifts[i - 1].rank <= gifts[i].rank }
 
@@ -23,8 +22,12 @@ pub data Person {
   inherited: Amount = 0,       // their lots in the original division, less the debts that they bore
   found: Amount = 0,           // assets that have surfaced in their hands, and aren't yet shared
   owed: Amount = 0,            // what the estate owes them as a creditor
-  paid_already: Euros = 0,     // balancing payments that they've received, less those they've made
-  can_pay: Amount? = none,     // none if they can pay whatever they owe
+}
+
+// A person's cash. It's kept apart from the estate, since it decides only what can be collected.
+pub data Purse {
+  paid_already: Euros = 0,  // balancing payments that they've received, less those they've made
+  can_pay: Amount? = none,  // none if they can pay whatever they owe
 }
 
 pub type Kind = bequest | lifetime_gift

@@ -1,7 +1,7 @@
 // Checks a dossier, and turns it into the figures that the rules work on.
 import time { Date }
 import ./dossier { Dossier, Fraction, Heir, Liberality, Rules, Valuation }
-import ./estate { Estate, Gift, Kind, Person }
+import ./estate { Estate, Gift, Kind, Person, Purse }
 import ./money { Amount, Euros }
 
 // No sum that the rules make is more than a few times the dossier's total, so below this none of
@@ -46,14 +46,14 @@ pub Problem is Shown {
 // The valuation that was used for an asset, a bequest or a gift.
 pub data UsedValuation { id: Text, date: Date, value: Amount }
 
-pub data Intake { estate: Estate, valuations: List<UsedValuation> }
+pub data Intake { estate: Estate, purses: List<Purse>, valuations: List<UsedValuation> }
 
 pub fn take_in(dossier: Dossier) -> Intake fails Problem {
   var books = Books { date: dossier.rules.valuation_date, ranks: ranks_of(dossier.rules) }
   for party in dossier.people {
     if books.positions.has(party.name) { fail Problem.repeated_person(party.name) }
     books.positions[party.name] = books.people.size
-    books.people.push(Person { name: party.name, can_pay: party.can_pay })
+    books.people.push(Person { name: party.name })
   }
 
   parts = books.add_heirs(dossier.rules.heirs)
@@ -81,10 +81,11 @@ pub fn take_in(dossier: Dossier) -> Intake fails Problem {
     books.person(debt.owed_to).owed += debt.amount
   }
 
+  var purses = dossier.people.map(party => Purse { can_pay: party.can_pay })
   for payment in dossier.payments_made {
     books.add_to_total(payment.amount)
-    books.person(payment.from).paid_already -= payment.amount
-    books.person(payment.to).paid_already += payment.amount
+    purses[books.position(payment.from)].paid_already -= payment.amount
+    purses[books.position(payment.to)].paid_already += payment.amount
   }
 
   books.add_gifts(:bequest, dossier.division.bequests + dossier.surfaced.bequests)
@@ -96,7 +97,11 @@ pub fn take_in(dossier: Dossier) -> Intake fails Problem {
     gifts.push(gifts_by_id.get(id) else fail Problem.unknown_in_order(id))
   }
 
-  Intake { estate: Estate { people: books.people, gifts, parts }, valuations: books.valuations }
+  Intake {
+    estate: Estate { people: books.people, gifts, parts },
+    purses,
+    valuations: books.valuations,
+  }
 }
 
 // Returns each id's rank, in the order in which they're listed.

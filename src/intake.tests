@@ -10,7 +10,7 @@ fn changed(before: Str, after: Str) -> Intake {
 fn day(text: Str) -> Date { Date.read(text) else panic("that's a date") }
 
 test "takes in the example" {
-  estate = take_in(dossiers.read(martin)).estate
+  Intake { estate, purses, .. } = take_in(dossiers.read(martin))
   expect estate.parts == 6
   expect estate.people[0] == Person {
     name: "Anne",
@@ -20,7 +20,7 @@ test "takes in the example" {
     found: 10_000,
   }
 
-  expect estate.people[3] == Person { name: "Denis", can_pay: 30_000 }
+  expect estate.people[3] == Person { name: "Denis" } and purses[3] == Purse { can_pay: 30_000 }
   expect estate.people[5] == Person { name: "Banque", owed: 70_000 }
   expect estate.gifts == [
     Gift { id: "piano", kind: :bequest, holder: 2, rank: 0, value: 10_000, is_advance: false },

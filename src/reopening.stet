@@ -80,7 +80,7 @@ pub fn reopen(dossier: Dossier) -> Settlement fails Problem {
 
   intake = take_in(dossier)
   estate = intake.estate
-  outcome = balance(estate)
+  outcome = balance(estate, intake.purses)
   people = List.filled_by(estate.people.size, i => statement(i, estate, outcome))
   spec net = outcome.collection.transfers
   prove people.sum(person => person.receives) == net.sum(amount => max(amount, 0))
@@ -93,9 +93,9 @@ pub fn reopen(dossier: Dossier) -> Settlement fails Problem {
     net_estate: estate.people.sum(person => person.inherited + person.found - person.owed)
       + total_of(:bequest, estate),
     lifetime_gifts: total_of(:lifetime_gift, estate),
-    mass: outcome.mass,
-    protected: outcome.reduction.protected.sum(),
-    disposable: outcome.mass - outcome.reduction.protected.sum(),
+    mass: outcome.apportionment.mass,
+    protected: outcome.apportionment.reduction.protected.sum(),
+    disposable: outcome.apportionment.mass - outcome.apportionment.reduction.protected.sum(),
     gifts: List.filled_by(estate.gifts.size, i => gift_line(i, estate, outcome)),
     payments: outcome.transfers.map(transfer => Payment {
       from: estate.people[transfer.from].name,
@@ -120,8 +120,8 @@ fn gift_line(i: Int, estate: Estate, outcome: Outcome) -> GiftLine {
     kind: gift.kind,
     to: estate.people[gift.holder].name,
     value: gift.value,
-    cut_for_debts: outcome.funding.from_gifts[i],
-    cut_for_shares: outcome.reduction.from_gifts[i],
+    cut_for_debts: outcome.apportionment.funding.from_gifts[i],
+    cut_for_shares: outcome.apportionment.reduction.from_gifts[i],
   }
 }
 
@@ -129,7 +129,7 @@ fn statement(i: Int, estate: Estate, outcome: Outcome) -> Statement {
   Statement {
     name: estate.people[i].name,
     received: outcome.received[i],
-    protected_share: outcome.reduction.protected[i],
+    protected_share: outcome.apportionment.reduction.protected[i],
     for_debts: outcome.accounts[i].for_debts,
     for_shares: outcome.accounts[i].for_shares,
     paid_already: outcome.accounts[i].paid_already,
@@ -137,6 +137,6 @@ fn statement(i: Int, estate: Estate, outcome: Outcome) -> Statement {
     receives: max(outcome.collection.transfers[i], 0),
     uncollectible: outcome.collection.uncollectible[i],
     shortfall: outcome.collection.shortfalls[i],
-    unfunded_debt: estate.people[i].owed - outcome.funding.repaid[i],
+    unfunded_debt: estate.people[i].owed - outcome.apportionment.funding.repaid[i],
   }
 }
