@@ -1,6 +1,9 @@
 // Runs an estate through the rules in turn: debts, protected shares, collection and transfers.
 import ./apportionment { Apportionment, apportion, cut_from, property_of }
-import ./collection { Account, Collection, balance_of, collect, due_to }
+import ./collection {
+  Account, Collection, balance_of, collect, collecting_again_moves_nothing, due_to,
+  is_account_after,
+}
 import ./estate { Estate, Purse }
 import ./money { Amount, Euros }
 import ./transfers { Transfer, pair_up, sent_by, sent_to }
@@ -87,6 +90,14 @@ pub fn balance(estate: Estate, purses: [Purse]) -> Outcome {
   // It falls only on someone who was due money, and by no more than they were due.
   claim every i in 0..people.size { 0 <= collection.shortfalls[i] <= due_to(result.accounts[i]) }
 
+  // Who bears it is as `collect` claims.
+  claim every i in 0..people.size {
+    result.accounts[i].limit == limit_of(purses[i], result.received[i])
+  }
+
+  claim result.accounts.sum(account => balance_of(account)) == 0
+  claim collection == collect(result.accounts)
+
   apportionment = apportion(estate)
   gifts_held = estate.by_holder(estate.gifts.map(gift => Euros(gift.value)))
   received = List.filled_by(purses.size, i => {
@@ -113,4 +124,37 @@ pub fn balance(estate: Estate, purses: [Purse]) -> Outcome {
 fn limit_of(purse: Purse, received: Euros) -> Amount {
   most = max(received, 0)
   if purse.can_pay is some(means) { min(means, most) } else { most }
+}
+
+// Whether `later` is what someone can pay once they've received `amount`, or paid it if that's
+// negative. What they paid comes off, and any part of what they received may be added.
+pub spec fn is_means_after(amount: Euros, can_pay: Amount?, later: Amount?) -> Bool {
+  most = can_pay else return later is none
+  later is some(left) and min(amount, 0) <= left - most <= amount
+}
+
+// Once the transfers are recorded, balancing again proposes none and shows the same losses.
+pub proof fn balancing_again_moves_nothing(estate: Estate, purses: [Purse], later: [Purse]) {
+  require purses.size == estate.people.size, purses.sum(purse => purse.paid_already) == 0
+  require later.size == estate.people.size, later.sum(purse => purse.paid_already) == 0
+  require balance(estate, purses) returns _, balance(estate, later) returns _
+
+  spec first = balance(estate, purses)
+  spec second = balance(estate, later)
+
+  require every i, amount in first.collection.transfers {
+    later[i].paid_already == purses[i].paid_already + amount
+      and is_means_after(amount, purses[i].can_pay, later[i].can_pay)
+  }
+
+  claim second.transfers.is_empty()
+  claim second.collection.uncollectible == first.collection.uncollectible
+  claim second.collection.shortfalls == first.collection.shortfalls
+
+  prove every i in 0..estate.people.size {
+    is_account_after(first.collection.transfers[i], first.accounts[i], second.accounts[i])
+  }
+
+  collecting_again_moves_nothing(first.accounts, second.accounts)
+  prove second.transfers.sum(transfer => transfer.amount) == 0
 }
