@@ -1,8 +1,11 @@
 // Checks a dossier, and turns it into the figures that the rules work on.
 import time { Date }
-import ./dossier { Dossier, Fraction, Heir, Liberality, Rules, Valuation }
-import ./estate { Estate, Gift, Kind, Person, Purse }
+import ./dossier {
+  Asset, Division, Dossier, Fraction, Heir, Liberality, Rules, Surfaced, Valuation,
+}
+import ./estate { Estate, Gift, Kind, Parts, Person, Purse }
 import ./money { Amount, Euros }
+import ./roster { Roster }
 
 // No sum that the rules make is more than a few times the dossier's total, so below this none of
 // them can overflow.
@@ -49,59 +52,83 @@ pub data UsedValuation { id: Text, date: Date, value: Amount }
 pub data Intake { estate: Estate, purses: List<Purse>, valuations: List<UsedValuation> }
 
 pub fn take_in(dossier: Dossier) -> Intake fails Problem {
-  var books = Books { date: dossier.rules.valuation_date, ranks: ranks_of(dossier.rules) }
-  for party in dossier.people {
-    if books.positions.has(party.name) { fail Problem.repeated_person(party.name) }
-    books.positions[party.name] = books.people.size
-    books.people.push(Person { name: party.name })
-  }
+  property = take_in_property(names_in(dossier), dossier.rules, dossier.division, dossier.surfaced)
+  purses = purses_of(dossier, property.roster, property.total)
+  Intake { estate: property.estate, purses, valuations: property.valuations }
+}
 
-  parts = books.add_heirs(dossier.rules.heirs)
-  for lot in dossier.division.lots {
-    value = books.value_of(lot.id, lot.valuations)
-    books.person(lot.held_by).inherited += value
-  }
+fn names_in(dossier: Dossier) -> List<Text> { dossier.people.map(party => Text(party.name)) }
+
+// All of a dossier but what people have paid and can pay.
+data Property { roster: Roster, estate: Estate, valuations: List<UsedValuation>, total: Euros }
+
+fn take_in_property(
+  names: [Text],
+  rules: Rules,
+  division: Division,
+  surfaced: Surfaced,
+) -> Property {
+  ranks = ranks_of(rules)
+  roster = Roster.of(names) catch e { fail Problem.repeated_person(e.name) }
+  shares = shares_of(rules.heirs, roster)
+
+  var books = Books { date: rules.valuation_date }
+  lots = books.add_assets(division.lots, roster)
+  borne = books.add_debts(
+    division.debts.map(debt => Debt { id: debt.id, amount: debt.amount, person: debt.borne_by }),
+    roster,
+  )
+  found = books.add_assets(surfaced.assets, roster)
+  owed = books.add_debts(
+    surfaced.debts.map(debt => Debt { id: debt.id, amount: debt.amount, person: debt.owed_to }),
+    roster,
+  )
+  bequests = books.add_gifts(:bequest, division.bequests + surfaced.bequests, roster, ranks)
+  lifetime_gifts = books.add_gifts(:lifetime_gift, division.gifts + surfaced.gifts, roster, ranks)
 
   // An heir who bore more in debts than they inherited is owed the difference.
-  for debt in dossier.division.debts {
-    books.enter(debt.id, debt.amount)
-    edit person = books.person(debt.borne_by)
-    covered = min(debt.amount, person.inherited)
-    person.inherited -= covered
-    person.owed += debt.amount - covered
-  }
+  people = List.filled_by(names.size, i => Person {
+    name: names[i],
+    protected_parts: shares.protected[i],
+    inherited_parts: shares.inherited[i],
+    inherited: max(lots[i] - borne[i], 0),
+    found: found[i],
+    owed: max(borne[i] - lots[i], 0) + owed[i],
+  })
 
-  for asset in dossier.surfaced.assets {
-    value = books.value_of(asset.id, asset.valuations)
-    books.person(asset.held_by).found += value
-  }
+  estate = Estate { people, gifts: in_order(bequests + lifetime_gifts, ranks), parts: shares.parts }
+  Property { roster, estate, valuations: books.valuations, total: books.total }
+}
 
-  for debt in dossier.surfaced.debts {
-    books.enter(debt.id, debt.amount)
-    books.person(debt.owed_to).owed += debt.amount
-  }
-
-  var purses = dossier.people.map(party => Purse { can_pay: party.can_pay })
+// `total` is that of the dossier's other amounts.
+fn purses_of(dossier: Dossier, roster: Roster, total: Euros) -> List<Purse> {
+  var purses = dossier.people.map(party => Purse { can_pay: party.can_pay }), so_far = total
   for payment in dossier.payments_made {
-    books.add_to_total(payment.amount)
-    purses[books.position(payment.from)].paid_already -= payment.amount
-    purses[books.position(payment.to)].paid_already += payment.amount
+    so_far = added_to(so_far, payment.amount)
+    purses[position_of(payment.from, roster)].paid_already -= payment.amount
+    purses[position_of(payment.to, roster)].paid_already += payment.amount
   }
 
-  books.add_gifts(:bequest, dossier.division.bequests + dossier.surfaced.bequests)
-  books.add_gifts(:lifetime_gift, dossier.division.gifts + dossier.surfaced.gifts)
+  purses
+}
 
-  gifts_by_id = Map.of(books.gifts, gift => (gift.id, gift))
+fn position_of(name: Str, roster: Roster) -> Size {
+  roster.find(name) else fail Problem.unknown_person(name)
+}
+
+fn added_to(total: Euros, amount: Amount) -> Euros {
+  if amount > max_total - total { fail Problem.too_large }
+  total + amount
+}
+
+fn in_order(listed: [Gift], ranks: Map<Text, Size>) -> List<Gift> {
+  gifts_by_id = Map.of(listed, gift => (gift.id, gift))
   var gifts = List<Gift>()
-  for id, _ in books.ranks {
+  for id, _ in ranks {
     gifts.push(gifts_by_id.get(id) else fail Problem.unknown_in_order(id))
   }
 
-  Intake {
-    estate: Estate { people: books.people, gifts, parts },
-    purses,
-    valuations: books.valuations,
-  }
+  gifts
 }
 
 // Returns each id's rank, in the order in which they're listed.
@@ -149,34 +176,44 @@ fn common_denominator(heirs: [Heir]) -> Int {
 
 fn in_parts(share: Fraction, parts: Int) -> Int { parts / share.denominator * share.numerator }
 
+// Each person's shares, in `parts` of the whole.
+data Shares { parts: Int, protected: List<Parts>, inherited: List<Parts> }
+
+fn shares_of(heirs: [Heir], roster: Roster) -> Shares {
+  parts = common_denominator(heirs)
+  var protected = List.filled(roster.names.size, Parts(0))
+  var inherited = List.filled(roster.names.size, Parts(0))
+  var seen = Set<Text>(), unprotected = parts, unclaimed = parts
+  for heir in heirs {
+    if seen.has(heir.name) { fail Problem.repeated_heir(heir.name) }
+    seen.add(heir.name)
+
+    person = position_of(heir.name, roster)
+    protected[person] = in_parts(heir.protected, parts)
+    inherited[person] = in_parts(heir.inherits, parts)
+    unprotected -= protected[person]
+    unclaimed -= inherited[person]
+    if unprotected < 0 { fail Problem.protected_above_whole }
+    if unclaimed < 0 { fail Problem.inherited_not_whole }
+  }
+
+  if unclaimed > 0 { fail Problem.inherited_not_whole }
+  Shares { parts, protected, inherited }
+}
+
 // What has been taken in so far.
 type Books {
   date: Date,
-  ranks: Map<Text, Size>,
-  people: List<Person> = [],
-  positions: Map<Text, Size> = Map(),
-  gifts: List<Gift> = [],
   ids: Set<Text> = Set(),
   valuations: List<UsedValuation> = [],
   total: Euros = 0,
-}
-
-fn Books.position(self, name: Str) -> Size {
-  @positions.get(name) else fail Problem.unknown_person(name)
-}
-
-fn Books.person(self, name: Str) -> edit Person fails Problem { @people[@position(name)] }
-
-fn Books.add_to_total(edit self, amount: Amount) {
-  if amount > max_total - @total { fail Problem.too_large }
-  @total += amount
 }
 
 // An id that's used twice is refused, since it may be one thing that would be counted twice.
 fn Books.enter(edit self, id: Str, amount: Amount) {
   if @ids.has(id) { fail Problem.repeated_id(id) }
   @ids.add(id)
-  @add_to_total(amount)
+  @total = added_to(@total, amount)
 }
 
 fn Books.value_of(edit self, id: Str, valuations: [Valuation]) -> Amount {
@@ -186,33 +223,46 @@ fn Books.value_of(edit self, id: Str, valuations: [Valuation]) -> Amount {
   valuation.value
 }
 
-// Gives the heirs their shares, and returns the number of parts in the whole.
-fn Books.add_heirs(edit self, heirs: [Heir]) -> Int {
-  parts = common_denominator(heirs)
-  var seen = Set<Text>(), unprotected = parts, unclaimed = parts
-  for heir in heirs {
-    if seen.has(heir.name) { fail Problem.repeated_heir(heir.name) }
-    seen.add(heir.name)
-
-    edit person = @person(heir.name)
-    person.protected_parts = in_parts(heir.protected, parts)
-    person.inherited_parts = in_parts(heir.inherits, parts)
-    unprotected -= person.protected_parts
-    unclaimed -= person.inherited_parts
-    if unprotected < 0 { fail Problem.protected_above_whole }
-    if unclaimed < 0 { fail Problem.inherited_not_whole }
+// Returns the value that each person holds.
+fn Books.add_assets(edit self, assets: [Asset], roster: Roster) -> List<Euros> {
+  var totals = List.filled(roster.names.size, Euros(0))
+  for asset in assets {
+    value = @value_of(asset.id, asset.valuations)
+    totals[position_of(asset.held_by, roster)] += value
   }
 
-  if unclaimed > 0 { fail Problem.inherited_not_whole }
-  parts
+  totals
 }
 
-fn Books.add_gifts(edit self, kind: Kind, gifts: [Liberality]) {
-  for gift in gifts {
-    value = @value_of(gift.id, gift.valuations)
-    holder = @position(gift.to)
-    rank = @ranks.get(gift.id) else fail Problem.not_in_order(gift.id)
-    is_advance = gift.is_advance else (kind == :lifetime_gift)
-    @gifts.push(Gift { id: gift.id, kind, holder, rank, value, is_advance })
+// `person` either bore the debt or is owed it.
+data Debt { id: Text, amount: Amount, person: Text }
+
+// Returns the total for each person.
+fn Books.add_debts(edit self, debts: [Debt], roster: Roster) -> List<Euros> {
+  var totals = List.filled(roster.names.size, Euros(0))
+  for debt in debts {
+    @enter(debt.id, debt.amount)
+    totals[position_of(debt.person, roster)] += debt.amount
   }
+
+  totals
+}
+
+fn Books.add_gifts(
+  edit self,
+  kind: Kind,
+  listed: [Liberality],
+  roster: Roster,
+  ranks: Map<Text, Size>,
+) -> List<Gift> {
+  var gifts = List<Gift>()
+  for gift in listed {
+    value = @value_of(gift.id, gift.valuations)
+    holder = position_of(gift.to, roster)
+    rank = ranks.get(gift.id) else fail Problem.not_in_order(gift.id)
+    is_advance = gift.is_advance else (kind == :lifetime_gift)
+    gifts.push(Gift { id: gift.id, kind, holder, rank, value, is_advance })
+  }
+
+  gifts
 }
