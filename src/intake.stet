@@ -6,6 +6,7 @@ import ./dossier {
 import ./estate { Estate, Gift, Kind, Parts, Person, Purse }
 import ./money { Amount, Euros }
 import ./roster { Roster }
+import ./terms { found_by, is_latest_by, net_lots, owed_to, paid_already, worth, worth_held }
 
 // No sum that the rules make is more than a few times the dossier's total, so below this none of
 // them can overflow.
@@ -51,7 +52,31 @@ pub data UsedValuation { id: Text, date: Date, value: Amount }
 
 pub data Intake { estate: Estate, purses: List<Purse>, valuations: List<UsedValuation> }
 
+pub spec fn has_the_people(estate: Estate, dossier: Dossier) -> Bool {
+  estate.people.size == dossier.people.size
+    and dossier.people.all_distinct(party => party.name)
+    and every i, person in estate.people {
+      person.name == dossier.people[i].name
+        and person.inherited == max(net_lots(person.name, dossier), 0)
+        and person.found == found_by(person.name, dossier)
+        and person.owed == owed_to(person.name, dossier)
+    }
+}
+
+pub spec fn are_the_purses(purses: [Purse], dossier: Dossier) -> Bool {
+  purses.size == dossier.people.size
+    and purses.sum(purse => purse.paid_already) == 0
+    and every i, party in dossier.people {
+      purses[i].can_pay == party.can_pay
+        and purses[i].paid_already == paid_already(party.name, dossier)
+    }
+}
+
 pub fn take_in(dossier: Dossier) -> Intake fails Problem {
+  // Everyone is listed once, with the amounts that the dossier gives under their name.
+  claim if succeeds { has_the_people(result.estate, dossier) }
+  claim if succeeds { are_the_purses(result.purses, dossier) }
+
   property = take_in_property(names_in(dossier), dossier.rules, dossier.division, dossier.surfaced)
   purses = purses_of(dossier, property.roster, property.total)
   Intake { estate: property.estate, purses, valuations: property.valuations }
@@ -102,8 +127,21 @@ fn take_in_property(
 
 // `total` is that of the dossier's other amounts.
 fn purses_of(dossier: Dossier, roster: Roster, total: Euros) -> List<Purse> {
+  spec payments = dossier.payments_made
+
+  proved require roster.names == names_in(dossier)
+  claim if succeeds { are_the_purses(result, dossier) }
+
   var purses = dossier.people.map(party => Purse { can_pay: party.can_pay }), so_far = total
-  for payment in dossier.payments_made {
+  for at, payment in dossier.payments_made {
+    invariant purses.size == dossier.people.size and purses.sum(purse => purse.paid_already) == 0
+    invariant every i, party in dossier.people { purses[i].can_pay == party.can_pay }
+    invariant every i, party in dossier.people {
+      purses[i].paid_already
+        == payments[..at].sum(each => if each.to == party.name { each.amount } else { 0 })
+          - payments[..at].sum(each => if each.from == party.name { each.amount } else { 0 })
+    }
+
     so_far = added_to(so_far, payment.amount)
     purses[position_of(payment.from, roster)].paid_already -= payment.amount
     purses[position_of(payment.to, roster)].paid_already += payment.amount
@@ -153,12 +191,15 @@ fn valuation_at(date: Date, id: Str, valuations: [Valuation]) -> Valuation {
     }
   }
 
+  claim if succeeds { result.value == worth(date, valuations) }
+
   latest = valuations.filter(each => each.date <= date).max_by(each => each.date)
     else fail Problem.no_valuation(id, date)
   if valuations.any(other => other.date == latest.date and other.value != latest.value) {
     fail Problem.conflicting_valuations(id, latest.date)
   }
 
+  prove is_latest_by(date, latest, valuations)
   latest
 }
 
@@ -225,8 +266,21 @@ fn Books.value_of(edit self, id: Str, valuations: [Valuation]) -> Amount {
 
 // Returns the value that each person holds.
 fn Books.add_assets(edit self, assets: [Asset], roster: Roster) -> List<Euros> {
+  claim if succeeds { result.size == roster.names.size }
+  claim if succeeds {
+    result.sum() == assets.sum(asset => worth(@date, asset.valuations))
+  }
+
+  claim if succeeds {
+    every i, name in roster.names { result[i] == worth_held(name, @date, assets) }
+  }
+
   var totals = List.filled(roster.names.size, Euros(0))
-  for asset in assets {
+  for at, asset in assets {
+    invariant totals.size == roster.names.size
+    invariant totals.sum() == assets[..at].sum(each => worth(@date, each.valuations))
+    invariant every i, name in roster.names { totals[i] == worth_held(name, @date, assets[..at]) }
+
     value = @value_of(asset.id, asset.valuations)
     totals[position_of(asset.held_by, roster)] += value
   }
@@ -237,10 +291,24 @@ fn Books.add_assets(edit self, assets: [Asset], roster: Roster) -> List<Euros> {
 // `person` either bore the debt or is owed it.
 data Debt { id: Text, amount: Amount, person: Text }
 
+spec fn total_for(name: Text, debts: [Debt]) -> Euros {
+  debts.sum(debt => if debt.person == name { debt.amount } else { 0 })
+}
+
 // Returns the total for each person.
 fn Books.add_debts(edit self, debts: [Debt], roster: Roster) -> List<Euros> {
+  claim if succeeds { result.size == roster.names.size }
+  claim if succeeds { result.sum() == debts.sum(debt => debt.amount) }
+  claim if succeeds {
+    every i, name in roster.names { result[i] == total_for(name, debts) }
+  }
+
   var totals = List.filled(roster.names.size, Euros(0))
-  for debt in debts {
+  for at, debt in debts {
+    invariant totals.size == roster.names.size
+    invariant totals.sum() == debts[..at].sum(each => each.amount)
+    invariant every i, name in roster.names { totals[i] == total_for(name, debts[..at]) }
+
     @enter(debt.id, debt.amount)
     totals[position_of(debt.person, roster)] += debt.amount
   }
