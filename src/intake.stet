@@ -1,12 +1,16 @@
 // Checks a dossier, and turns it into the figures that the rules work on.
 import time { Date }
+import ./agreement {
+  are_the_purses, gifts_ignore_the_cash, has_the_gift_totals, has_the_gifts, has_the_people,
+  is_read_from, ordering_keeps_the_gifts, ordering_keeps_the_totals,
+}
 import ./dossier {
   Asset, Division, Dossier, Fraction, Heir, Liberality, Rules, Surfaced, Valuation,
 }
 import ./estate { Estate, Gift, Kind, Parts, Person, Purse }
 import ./money { Amount, Euros }
 import ./roster { Roster }
-import ./terms { found_by, is_latest_by, net_lots, owed_to, paid_already, worth, worth_held }
+import ./terms { ids_in_order, is_latest_by, rank_of, worth, worth_held }
 
 // No sum that the rules make is more than a few times the dossier's total, so below this none of
 // them can overflow.
@@ -52,33 +56,18 @@ pub data UsedValuation { id: Text, date: Date, value: Amount }
 
 pub data Intake { estate: Estate, purses: List<Purse>, valuations: List<UsedValuation> }
 
-pub spec fn has_the_people(estate: Estate, dossier: Dossier) -> Bool {
-  estate.people.size == dossier.people.size
-    and dossier.people.all_distinct(party => party.name)
-    and every i, person in estate.people {
-      person.name == dossier.people[i].name
-        and person.inherited == max(net_lots(person.name, dossier), 0)
-        and person.found == found_by(person.name, dossier)
-        and person.owed == owed_to(person.name, dossier)
-    }
-}
-
-pub spec fn are_the_purses(purses: [Purse], dossier: Dossier) -> Bool {
-  purses.size == dossier.people.size
-    and purses.sum(purse => purse.paid_already) == 0
-    and every i, party in dossier.people {
-      purses[i].can_pay == party.can_pay
-        and purses[i].paid_already == paid_already(party.name, dossier)
-    }
-}
-
 pub fn take_in(dossier: Dossier) -> Intake fails Problem {
   // Everyone is listed once, with the amounts that the dossier gives under their name.
   claim if succeeds { has_the_people(result.estate, dossier) }
   claim if succeeds { are_the_purses(result.purses, dossier) }
 
+  // So is each bequest and gift, with its holder, its value and its rank.
+  claim if succeeds { has_the_gifts(result.estate, dossier) }
+  claim if succeeds { has_the_gift_totals(result.estate, dossier) }
+
   property = take_in_property(names_in(dossier), dossier.rules, dossier.division, dossier.surfaced)
   purses = purses_of(dossier, property.roster, property.total)
+  proof gifts_ignore_the_cash(property.estate, dossier)
   Intake { estate: property.estate, purses, valuations: property.valuations }
 }
 
@@ -93,6 +82,10 @@ fn take_in_property(
   division: Division,
   surfaced: Surfaced,
 ) -> Property {
+  spec supplied = Dossier { people: [], rules, division, surfaced }
+  claim if succeeds { has_the_gifts(result.estate, supplied) }
+  claim if succeeds { has_the_gift_totals(result.estate, supplied) }
+
   ranks = ranks_of(rules)
   roster = Roster.of(names) catch e { fail Problem.repeated_person(e.name) }
   shares = shares_of(rules.heirs, roster)
@@ -121,7 +114,11 @@ fn take_in_property(
     owed: max(borne[i] - lots[i], 0) + owed[i],
   })
 
+  spec listed = (bequests, lifetime_gifts)
   estate = Estate { people, gifts: in_order(bequests + lifetime_gifts, ranks), parts: shares.parts }
+  prove estate.people.map(person => person.name) == names
+  proof ordering_keeps_the_gifts(estate, supplied, listed.0, listed.1)
+  proof ordering_keeps_the_totals(estate, supplied, listed.0, listed.1)
   Property { roster, estate, valuations: books.valuations, total: books.total }
 }
 
@@ -160,21 +157,81 @@ fn added_to(total: Euros, amount: Amount) -> Euros {
 }
 
 fn in_order(listed: [Gift], ranks: Map<Text, Size>) -> List<Gift> {
-  gifts_by_id = Map.of(listed, gift => (gift.id, gift))
-  var gifts = List<Gift>()
-  for id, _ in ranks {
-    gifts.push(gifts_by_id.get(id) else fail Problem.unknown_in_order(id))
+  proved require listed.all_distinct(gift => gift.id)
+  proved require every gift in listed { ranks.has(gift.id) }
+
+  claim if succeeds { is_permutation(result, listed) }
+  claim if succeeds {
+    result.map(gift => gift.id) == ranks.entry_list().map(entry => entry.key)
   }
 
+  gifts_by_id = Map.of(listed, gift => (gift.id, gift))
+  prove every id, gift in gifts_by_id { gift.id == id and listed.has(gift) }
+  var gifts = List<Gift>()
+  for at, entry in ranks.entry_list() {
+    invariant gifts.size == at
+    invariant every i in 0..at {
+      gifts[i].id == ranks.entry_list()[i].key and listed.has(gifts[i])
+    }
+
+    gifts.push(gifts_by_id.get(entry.key) else fail Problem.unknown_in_order(entry.key))
+  }
+
+  prove gifts.all_distinct(gift => gift.id)
+  prove every gift in listed { gifts.has(gift) }
+  proof same_gifts_are_a_permutation(gifts, listed)
   gifts
+}
+
+proof fn same_gifts_are_a_permutation(a: [Gift], b: [Gift]) {
+  require a.all_distinct(gift => gift.id), b.all_distinct(gift => gift.id)
+  require every gift in a { b.has(gift) }, every gift in b { a.has(gift) }
+
+  claim is_permutation(a, b)
+
+  prove every gift in a + b { a.count_of(gift) == b.count_of(gift) } by {
+    is_listed_once(gift, a)
+    is_listed_once(gift, b)
+  }
+}
+
+proof fn is_listed_once(gift: Gift, gifts: [Gift]) {
+  require gifts.all_distinct(each => each.id)
+  claim gifts.count_of(gift) == if gifts.has(gift) { 1 } else { 0 }
 }
 
 // Returns each id's rank, in the order in which they're listed.
 fn ranks_of(rules: Rules) -> Map<Text, Size> {
+  spec order = rules.reduction_order
+
+  claim if succeeds {
+    result.entry_list().map(entry => entry.key) == ids_in_order(rules)
+  }
+
+  claim if succeeds {
+    every id, rank in result { rank == rank_of(id, rules) }
+  }
+
   var ranks = Map<Text, Size>()
   for rank, ids in rules.reduction_order {
-    for id in ids {
+    invariant ranks.entry_list().map(entry => entry.key)
+      == order[..rank].flat_map(each => each.map(id => Text(id)))
+    invariant every id, known in ranks { known == rank_of(id, rules) }
+    invariant every earlier in 0..rank {
+      every id in order[earlier] { ranks.has(id) }
+    }
+
+    spec before = ranks.entry_list().map(entry => entry.key)
+    for at, id in ids {
+      invariant ranks.entry_list().map(entry => entry.key)
+        == before + ids[..at].map(each => Text(each))
+      invariant every each, known in ranks { known == rank_of(each, rules) }
+      invariant every earlier in 0..rank {
+        every each in order[earlier] { ranks.has(each) }
+      }
+
       if ranks.has(id) { fail Problem.repeated_in_order(id) }
+      prove rank == rank_of(id, rules)
       ranks[id] = rank
     }
   }
@@ -323,8 +380,30 @@ fn Books.add_gifts(
   roster: Roster,
   ranks: Map<Text, Size>,
 ) -> List<Gift> {
+  claim if succeeds {
+    result.size == listed.size and result.all_distinct(gift => gift.id)
+  }
+
+  claim if succeeds {
+    every gift in result { @ids.has(gift.id) and not (old @ids).has(gift.id) }
+  }
+
+  claim if succeeds {
+    every gift in result { ranks.get(gift.id) == gift.rank }
+  }
+
+  claim if succeeds {
+    every i, gift in result { is_read_from(gift, kind, listed[i], @date, roster.names) }
+  }
+
   var gifts = List<Gift>()
-  for gift in listed {
+  for at, gift in listed {
+    invariant gifts.size == at and gifts.all_distinct(each => each.id)
+    invariant every id in old @ids { @ids.has(id) }
+    invariant every each in gifts { @ids.has(each.id) and not (old @ids).has(each.id) }
+    invariant every each in gifts { ranks.get(each.id) == each.rank }
+    invariant every i, each in gifts { is_read_from(each, kind, listed[i], @date, roster.names) }
+
     value = @value_of(gift.id, gift.valuations)
     holder = position_of(gift.to, roster)
     rank = ranks.get(gift.id) else fail Problem.not_in_order(gift.id)

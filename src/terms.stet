@@ -1,7 +1,8 @@
 // What a dossier says, in the terms that the claims use. These read it by name, and share no code
 // with the program that they judge.
 import time { Date }
-import ./dossier { Asset, Dossier, Valuation }
+import ./dossier { Asset, Dossier, Liberality, Rules, Valuation }
+import ./estate { Kind }
 import ./money { Euros }
 
 pub spec fn is_latest_by(date: Date, valuation: Valuation, valuations: [Valuation]) -> Bool {
@@ -40,4 +41,53 @@ pub spec fn owed_to(name: Text, dossier: Dossier) -> Euros {
 pub spec fn paid_already(name: Text, dossier: Dossier) -> Euros {
   dossier.payments_made.sum(payment => if payment.to == name { payment.amount } else { 0 })
     - dossier.payments_made.sum(payment => if payment.from == name { payment.amount } else { 0 })
+}
+
+// The bequests or the lifetime gifts, whether they were in the division or have surfaced since.
+pub spec fn listed_gifts(kind: Kind, dossier: Dossier) -> [Liberality] {
+  match kind {
+    :bequest => dossier.division.bequests + dossier.surfaced.bequests
+    :lifetime_gift => dossier.division.gifts + dossier.surfaced.gifts
+  }
+}
+
+pub spec fn counts_toward_share(kind: Kind, gift: Liberality) -> Bool {
+  match kind {
+    :bequest => gift.is_advance == true
+    :lifetime_gift => gift.is_advance != false
+  }
+}
+
+pub spec fn ids_in_order(rules: Rules) -> [Text] {
+  rules.reduction_order.flat_map(ids => ids.map(id => Text(id)))
+}
+
+// The position in the reduction order of the inner list that has this id.
+pub spec fn rank_of(id: Text, rules: Rules) -> Int {
+  opaque
+
+  rules.reduction_order.find_where(ids => ids.any(each => each == id)) else -1
+}
+
+pub spec fn total_given(kind: Kind, dossier: Dossier) -> Euros {
+  listed_gifts(kind, dossier).sum(gift => worth(dossier.rules.valuation_date, gift.valuations))
+}
+
+pub spec fn given_to(name: Text, kind: Kind, dossier: Dossier) -> Euros {
+  listed_gifts(kind, dossier).sum(gift => {
+    if gift.to == name { worth(dossier.rules.valuation_date, gift.valuations) } else { 0 }
+  })
+}
+
+// Whether the bequest or gift with this id counts toward its holder's protected share.
+pub spec fn is_advance(id: Text, kind: Kind, dossier: Dossier) -> Bool {
+  any gift in listed_gifts(kind, dossier) { gift.id == id and counts_toward_share(kind, gift) }
+}
+
+// The value of all the property that a person was given or holds.
+pub spec fn property_held(name: Text, dossier: Dossier) -> Euros {
+  max(net_lots(name, dossier), 0)
+    + found_by(name, dossier)
+    + given_to(name, :bequest, dossier)
+    + given_to(name, :lifetime_gift, dossier)
 }

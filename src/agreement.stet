@@ -1,0 +1,164 @@
+// What it means for an estate to agree with the dossier that it came from. Only claims use this.
+import time { Date }
+import ./dossier { Dossier, Liberality }
+import ./estate { Estate, Gift, Kind, Purse, held_by }
+import ./money { Euros }
+import ./roster { are_distinct }
+import ./terms {
+  counts_toward_share, found_by, given_to, ids_in_order, is_advance, listed_gifts, net_lots,
+  owed_to, paid_already, rank_of, total_given, worth,
+}
+
+pub spec fn has_the_people(estate: Estate, dossier: Dossier) -> Bool {
+  estate.people.size == dossier.people.size
+    and dossier.people.all_distinct(party => party.name)
+    and every i, person in estate.people {
+      person.name == dossier.people[i].name
+        and person.inherited == max(net_lots(person.name, dossier), 0)
+        and person.found == found_by(person.name, dossier)
+        and person.owed == owed_to(person.name, dossier)
+    }
+}
+
+pub spec fn are_the_purses(purses: [Purse], dossier: Dossier) -> Bool {
+  purses.size == dossier.people.size
+    and purses.sum(purse => purse.paid_already) == 0
+    and every i, party in dossier.people {
+      purses[i].can_pay == party.can_pay
+        and purses[i].paid_already == paid_already(party.name, dossier)
+    }
+}
+
+pub spec fn is_read_from(
+  gift: Gift,
+  kind: Kind,
+  listed: Liberality,
+  date: Date,
+  names: [Text],
+) -> Bool {
+  gift.id == listed.id
+    and gift.kind == kind
+    and names.get(gift.holder) == listed.to
+    and gift.value == worth(date, listed.valuations)
+    and gift.is_advance == counts_toward_share(kind, listed)
+}
+
+// Whether the estate has each of the dossier's bequests and gifts once, and no others, in the
+// supplied order.
+pub spec fn has_the_gifts(estate: Estate, dossier: Dossier) -> Bool {
+  opaque
+
+  date = dossier.rules.valuation_date
+  names = estate.people.map(person => person.name)
+  estate.gifts.map(gift => gift.id) == ids_in_order(dossier.rules)
+    and estate.gifts.all_distinct(gift => gift.id)
+    and (every gift in estate.gifts { gift.rank == rank_of(gift.id, dossier.rules) })
+    and (every gift in estate.gifts { gift.is_advance == is_advance(gift.id, gift.kind, dossier) })
+    and (every gift in estate.gifts {
+      any listed in listed_gifts(gift.kind, dossier) {
+        is_read_from(gift, gift.kind, listed, date, names)
+      }
+    })
+    and every kind: Kind {
+      every listed in listed_gifts(kind, dossier) {
+        any gift in estate.gifts { is_read_from(gift, kind, listed, date, names) }
+      }
+    }
+}
+
+// Whether the estate's gifts add up to the dossier's, for each kind and for each person.
+pub spec fn has_the_gift_totals(estate: Estate, dossier: Dossier) -> Bool {
+  opaque
+
+  values = estate.gifts.map(gift => Euros(gift.value))
+  total_of_kind(:bequest, estate.gifts) == total_given(:bequest, dossier)
+    and total_of_kind(:lifetime_gift, estate.gifts) == total_given(:lifetime_gift, dossier)
+    and every i, person in estate.people {
+      held_by(i, estate.gifts, values)
+        == given_to(person.name, :bequest, dossier) + given_to(person.name, :lifetime_gift, dossier)
+    }
+}
+
+spec fn total_of_kind(kind: Kind, gifts: [Gift]) -> Euros {
+  gifts.sum(gift => if gift.kind == kind { gift.value } else { 0 })
+}
+
+spec fn total_held(person: Int, gifts: [Gift]) -> Euros {
+  gifts.sum(gift => if gift.holder == person { gift.value } else { 0 })
+}
+
+// Whether `gifts` has the dossier's gifts of this kind, one for one.
+spec fn are_read_from(gifts: [Gift], kind: Kind, dossier: Dossier, names: [Text]) -> Bool {
+  listed = listed_gifts(kind, dossier)
+  gifts.size == listed.size and every i, gift in gifts {
+    is_read_from(gift, kind, listed[i], dossier.rules.valuation_date, names)
+  }
+}
+
+pub proof fn ordering_keeps_the_totals(
+  estate: Estate,
+  dossier: Dossier,
+  bequests: [Gift],
+  lifetime_gifts: [Gift],
+) {
+  spec names = estate.people.map(person => person.name)
+
+  require are_distinct(names), is_permutation(estate.gifts, bequests + lifetime_gifts)
+  require are_read_from(bequests, :bequest, dossier, names)
+  require are_read_from(lifetime_gifts, :lifetime_gift, dossier, names)
+
+  claim has_the_gift_totals(estate, dossier)
+
+  prove every kind: Kind {
+    total_of_kind(kind, estate.gifts)
+      == total_of_kind(kind, bequests) + total_of_kind(kind, lifetime_gifts)
+  }
+
+  prove total_of_kind(:bequest, bequests) == total_given(:bequest, dossier)
+  prove total_of_kind(:lifetime_gift, lifetime_gifts) == total_given(:lifetime_gift, dossier)
+  prove total_of_kind(:bequest, lifetime_gifts) == 0
+    and total_of_kind(:lifetime_gift, bequests) == 0
+  spec values = estate.gifts.map(gift => Euros(gift.value))
+  prove every i, person in estate.people {
+    held_by(i, estate.gifts, values)
+      == given_to(person.name, :bequest, dossier) + given_to(person.name, :lifetime_gift, dossier)
+  } by {
+    prove held_by(i, estate.gifts, values) == total_held(i, estate.gifts)
+    prove total_held(i, estate.gifts) == total_held(i, bequests) + total_held(i, lifetime_gifts)
+    prove total_held(i, bequests) == given_to(person.name, :bequest, dossier)
+    prove total_held(i, lifetime_gifts) == given_to(person.name, :lifetime_gift, dossier)
+  }
+}
+
+pub proof fn ordering_keeps_the_gifts(
+  estate: Estate,
+  dossier: Dossier,
+  bequests: [Gift],
+  lifetime_gifts: [Gift],
+) {
+  spec names = estate.people.map(person => person.name)
+  spec listed = bequests + lifetime_gifts
+
+  require listed.all_distinct(gift => gift.id), is_permutation(estate.gifts, listed)
+  require are_read_from(bequests, :bequest, dossier, names)
+  require are_read_from(lifetime_gifts, :lifetime_gift, dossier, names)
+  require estate.gifts.map(gift => gift.id) == ids_in_order(dossier.rules)
+  require every gift in listed { gift.rank == rank_of(gift.id, dossier.rules) }
+
+  claim has_the_gifts(estate, dossier)
+
+  permutation_has_same_items(estate.gifts, listed)
+  prove every gift in bequests { gift.is_advance == is_advance(gift.id, gift.kind, dossier) }
+
+  prove every gift in lifetime_gifts { gift.is_advance == is_advance(gift.id, gift.kind, dossier) }
+}
+
+pub proof fn gifts_ignore_the_cash(estate: Estate, dossier: Dossier) {
+  spec property = Dossier { ..dossier, people: [], payments_made: [] }
+
+  require has_the_gifts(estate, property), has_the_gift_totals(estate, property)
+
+  claim has_the_gifts(estate, dossier) and has_the_gift_totals(estate, dossier)
+
+  prove every kind: Kind { listed_gifts(kind, property) == listed_gifts(kind, dossier) }
+}
