@@ -1,12 +1,13 @@
 // What it means for an estate to agree with the dossier that it came from. Only claims use this.
 import time { Date }
-import ./dossier { Dossier, Liberality }
+import ./apportionment { mass_of }
+import ./dossier { Dossier, Fraction, Heir, Liberality }
 import ./estate { Estate, Gift, Kind, Purse, held_by }
 import ./money { Euros }
 import ./roster { are_distinct }
 import ./terms {
-  counts_toward_share, found_by, given_to, ids_in_order, is_advance, listed_gifts, net_lots,
-  owed_to, paid_already, rank_of, total_given, worth,
+  counts_toward_share, found_by, given_to, ids_in_order, is_advance, listed_gifts, mass, net_estate,
+  net_lots, owed_to, paid_already, protected_cents, rank_of, total_given, worth,
 }
 
 pub spec fn has_the_people(estate: Estate, dossier: Dossier) -> Bool {
@@ -18,6 +19,36 @@ pub spec fn has_the_people(estate: Estate, dossier: Dossier) -> Bool {
         and person.found == found_by(person.name, dossier)
         and person.owed == owed_to(person.name, dossier)
     }
+}
+
+// Whether `count` of the `parts` in the whole are exactly this fraction of it.
+pub spec fn is_fraction(count: Int, parts: Int, fraction: Fraction) -> Bool {
+  count * fraction.denominator == fraction.numerator * parts
+}
+
+// Whether these are the shares that the rule table gives a person, who has none if they aren't in
+// it.
+pub spec fn are_shares_of(
+  name: Text,
+  protected: Int,
+  inherited: Int,
+  parts: Int,
+  heirs: [Heir],
+) -> Bool {
+  heir = heirs.first_where(each => each.name == name) else return protected == 0 and inherited == 0
+  is_fraction(protected, parts, heir.protected) and is_fraction(inherited, parts, heir.inherits)
+}
+
+pub spec fn has_the_shares(estate: Estate, heirs: [Heir]) -> Bool {
+  every person in estate.people {
+    are_shares_of(person.name, person.protected_parts, person.inherited_parts, estate.parts, heirs)
+  }
+}
+
+pub spec fn has_the_net_estate(estate: Estate, dossier: Dossier) -> Bool {
+  estate.people.sum(person => person.inherited + person.found - person.owed)
+      + total_given(:bequest, dossier)
+    == net_estate(dossier)
 }
 
 pub spec fn are_the_purses(purses: [Purse], dossier: Dossier) -> Bool {
@@ -161,4 +192,40 @@ pub proof fn gifts_ignore_the_cash(estate: Estate, dossier: Dossier) {
   claim has_the_gifts(estate, dossier) and has_the_gift_totals(estate, dossier)
 
   prove every kind: Kind { listed_gifts(kind, property) == listed_gifts(kind, dossier) }
+}
+
+// An estate that agrees with a dossier has the same mass, and so the same protected shares.
+pub proof fn protected_shares_agree(estate: Estate, dossier: Dossier) {
+  require has_the_net_estate(estate, dossier), has_the_gift_totals(estate, dossier)
+  require has_the_shares(estate, dossier.rules.heirs)
+
+  claim mass_of(estate) == mass(dossier)
+  claim every person in estate.people {
+    mass(dossier).units * person.protected_parts / estate.parts
+      == protected_cents(person.name, dossier)
+  } by {
+    if dossier.rules.heirs.first_where(each => each.name == person.name) is some(heir) {
+      equal_fractions_round_alike(
+        mass(dossier).units,
+        person.protected_parts,
+        estate.parts,
+        heir.protected,
+      )
+    }
+  }
+
+  prove mass_of(estate) == mass(dossier)
+  prove mass_of(estate) >= 0
+}
+
+proof fn equal_fractions_round_alike(cents: Int, count: Int, parts: Int, fraction: Fraction) {
+  require cents >= 0, count >= 0, parts >= 1, is_fraction(count, parts, fraction)
+
+  claim cents * count / parts == cents * fraction.numerator / fraction.denominator
+
+  spec share = cents * count / parts
+  spec below = fraction.denominator
+  prove share * parts * below <= cents * count * below < (share + 1) * parts * below
+  prove cents * count * below == cents * fraction.numerator * parts
+  prove share * below <= cents * fraction.numerator < (share + 1) * below
 }

@@ -1,8 +1,9 @@
 // Checks a dossier, and turns it into the figures that the rules work on.
 import time { Date }
 import ./agreement {
-  are_the_purses, gifts_ignore_the_cash, has_the_gift_totals, has_the_gifts, has_the_people,
-  is_read_from, ordering_keeps_the_gifts, ordering_keeps_the_totals,
+  are_shares_of, are_the_purses, gifts_ignore_the_cash, has_the_gift_totals, has_the_gifts,
+  has_the_net_estate, has_the_people, has_the_shares, is_fraction, is_read_from,
+  ordering_keeps_the_gifts, ordering_keeps_the_totals,
 }
 import ./dossier {
   Asset, Division, Dossier, Fraction, Heir, Liberality, Rules, Surfaced, Valuation,
@@ -57,8 +58,10 @@ pub data UsedValuation { id: Text, date: Date, value: Amount }
 pub data Intake { estate: Estate, purses: List<Purse>, valuations: List<UsedValuation> }
 
 pub fn take_in(dossier: Dossier) -> Intake fails Problem {
-  // Everyone is listed once, with the amounts that the dossier gives under their name.
+  // Everyone is listed once, with the shares and amounts that the dossier gives under their name.
   claim if succeeds { has_the_people(result.estate, dossier) }
+  claim if succeeds { has_the_shares(result.estate, dossier.rules.heirs) }
+  claim if succeeds { has_the_net_estate(result.estate, dossier) }
   claim if succeeds { are_the_purses(result.purses, dossier) }
 
   // So is each bequest and gift, with its holder, its value and its rank.
@@ -83,6 +86,8 @@ fn take_in_property(
   surfaced: Surfaced,
 ) -> Property {
   spec supplied = Dossier { people: [], rules, division, surfaced }
+  claim if succeeds { has_the_shares(result.estate, rules.heirs) }
+  claim if succeeds { has_the_net_estate(result.estate, supplied) }
   claim if succeeds { has_the_gifts(result.estate, supplied) }
   claim if succeeds { has_the_gift_totals(result.estate, supplied) }
 
@@ -113,6 +118,9 @@ fn take_in_property(
     found: found[i],
     owed: max(borne[i] - lots[i], 0) + owed[i],
   })
+
+  prove people.sum(person => person.inherited + person.found - person.owed)
+    == lots.sum() + found.sum() - borne.sum() - owed.sum()
 
   spec listed = (bequests, lifetime_gifts)
   estate = Estate { people, gifts: in_order(bequests + lifetime_gifts, ranks), parts: shares.parts }
@@ -261,28 +269,98 @@ fn valuation_at(date: Date, id: Str, valuations: [Valuation]) -> Valuation {
 }
 
 fn common_denominator(heirs: [Heir]) -> Int {
+  claim if succeeds {
+    result >= 1 and every heir in heirs { fits_in(result, heir) }
+  }
+
   var common = 1
-  for heir in heirs {
-    for denominator in [heir.protected.denominator, heir.inherits.denominator] {
-      common =
-        common.checked_mul(denominator / common.gcd(denominator)) else fail Problem.shares_too_fine
-    }
+  for at, heir in heirs {
+    invariant common >= 1 and every i in 0..at { fits_in(common, heirs[i]) }
+
+    common = common_multiple(common, heir.protected.denominator)
+    common = common_multiple(common, heir.inherits.denominator)
   }
 
   common
 }
 
-fn in_parts(share: Fraction, parts: Int) -> Int { parts / share.denominator * share.numerator }
+// Whether an heir's shares are whole numbers of these `parts`.
+spec fn fits_in(parts: Int, heir: Heir) -> Bool {
+  divides(heir.protected.denominator, parts) and divides(heir.inherits.denominator, parts)
+}
+
+spec fn divides(divisor: Int, number: Int) -> Bool {
+  opaque
+
+  divisor >= 1 and number % divisor == 0
+}
+
+fn common_multiple(a: Int, b: Int) -> Int {
+  proved require a >= 1, b >= 1
+  claim if succeeds { result >= 1 and divides(b, result) }
+  claim if succeeds {
+    every divisor: Int {
+      if divides(divisor, a) { divides(divisor, result) }
+    }
+  }
+
+  shared = a.gcd(b)
+  multiple = a.checked_mul(b / shared) else fail Problem.shares_too_fine
+  prove a == a / shared * shared and b == b / shared * shared
+  prove multiple == b * (a / shared)
+  proof divides_a_multiple(b, b, a / shared)
+  prove every divisor: Int {
+    if divides(divisor, a) { divides(divisor, multiple) }
+  } by {
+    divides_a_multiple(divisor, a, b / shared)
+  }
+
+  multiple
+}
+
+proof fn divides_a_multiple(divisor: Int, number: Int, factor: Int) {
+  require number >= 0, factor >= 0, divides(divisor, number)
+  claim divides(divisor, number * factor)
+
+  division_is_unique(number * factor, divisor, number / divisor * factor, 0)
+}
+
+fn in_parts(share: Fraction, parts: Int) -> Int {
+  proved require divides(share.denominator, parts)
+  claim is_fraction(result, parts, share)
+
+  parts / share.denominator * share.numerator
+}
 
 // Each person's shares, in `parts` of the whole.
 data Shares { parts: Int, protected: List<Parts>, inherited: List<Parts> }
 
 fn shares_of(heirs: [Heir], roster: Roster) -> Shares {
+  claim if succeeds {
+    result.protected.size == roster.names.size and result.inherited.size == roster.names.size
+  }
+
+  claim if succeeds {
+    every i, name in roster.names {
+      are_shares_of(name, result.protected[i], result.inherited[i], result.parts, heirs)
+    }
+  }
+
   parts = common_denominator(heirs)
   var protected = List.filled(roster.names.size, Parts(0))
   var inherited = List.filled(roster.names.size, Parts(0))
   var seen = Set<Text>(), unprotected = parts, unclaimed = parts
-  for heir in heirs {
+  for at, heir in heirs {
+    invariant protected.size == roster.names.size and inherited.size == roster.names.size
+    invariant every i in 0..at { seen.has(heirs[i].name) }
+    invariant every i, name in roster.names {
+      if seen.has(name) {
+        are_shares_of(name, protected[i], inherited[i], parts, heirs)
+      } else {
+        protected[i] == 0 and inherited[i] == 0
+      }
+    }
+
     if seen.has(heir.name) { fail Problem.repeated_heir(heir.name) }
     seen.add(heir.name)
 

@@ -91,3 +91,23 @@ pub spec fn property_held(name: Text, dossier: Dossier) -> Euros {
     + given_to(name, :bequest, dossier)
     + given_to(name, :lifetime_gift, dossier)
 }
+
+// All that was left at death, less the debts. It may be negative.
+pub spec fn net_estate(dossier: Dossier) -> Euros {
+  date = dossier.rules.valuation_date
+  dossier.division.lots.sum(lot => worth(date, lot.valuations))
+    + dossier.surfaced.assets.sum(asset => worth(date, asset.valuations))
+    + total_given(:bequest, dossier)
+    - dossier.division.debts.sum(debt => debt.amount)
+    - dossier.surfaced.debts.sum(debt => debt.amount)
+}
+
+pub spec fn mass(dossier: Dossier) -> Euros {
+  max(net_estate(dossier), 0) + total_given(:lifetime_gift, dossier)
+}
+
+// An heir's fraction of the mass in cents, rounded down. Anyone else has none.
+pub spec fn protected_cents(name: Text, dossier: Dossier) -> Int {
+  heir = dossier.rules.heirs.first_where(each => each.name == name) else return 0
+  mass(dossier).units * heir.protected.numerator / heir.protected.denominator
+}
