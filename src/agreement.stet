@@ -1,6 +1,6 @@
 // What it means for an estate to agree with the dossier that it came from. Only claims use this.
 import time { Date }
-import ./apportionment { mass_of }
+import ./apportionment { mass_of, net_of }
 import ./dossier { Dossier, Fraction, Heir, Liberality }
 import ./estate { Estate, Gift, Kind, Purse, held_by }
 import ./money { Euros }
@@ -8,6 +8,15 @@ import ./roster { are_distinct }
 import ./terms {
   counts_toward_share, found_by, given_to, ids_in_order, is_advance, listed_gifts, mass, net_estate,
   net_lots, owed_to, paid_already, protected_cents, rank_of, total_given, worth,
+}
+
+pub spec fn agrees(estate: Estate, purses: [Purse], dossier: Dossier) -> Bool {
+  has_the_people(estate, dossier)
+    and has_the_shares(estate, dossier.rules.heirs)
+    and has_the_net_estate(estate, dossier)
+    and are_the_purses(purses, dossier)
+    and has_the_gifts(estate, dossier)
+    and has_the_gift_totals(estate, dossier)
 }
 
 pub spec fn has_the_people(estate: Estate, dossier: Dossier) -> Bool {
@@ -199,7 +208,7 @@ pub proof fn protected_shares_agree(estate: Estate, dossier: Dossier) {
   require has_the_net_estate(estate, dossier), has_the_gift_totals(estate, dossier)
   require has_the_shares(estate, dossier.rules.heirs)
 
-  claim mass_of(estate) == mass(dossier)
+  claim net_of(estate) == net_estate(dossier) and mass_of(estate) == mass(dossier)
   claim every person in estate.people {
     mass(dossier).units * person.protected_parts / estate.parts
       == protected_cents(person.name, dossier)

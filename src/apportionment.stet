@@ -23,12 +23,17 @@ pub spec fn property_of(i: Int, estate: Estate) -> Euros {
     + held_by(i, estate.gifts, estate.gifts.map(gift => Euros(gift.value)))
 }
 
-// Debts can exhaust what the deceased left, but they aren't set against the lifetime gifts.
-pub spec fn mass_of(estate: Estate) -> Euros {
-  left_at_death = estate.people.sum(person => person.inherited)
+// All that was left at death, less the debts.
+pub spec fn net_of(estate: Estate) -> Euros {
+  estate.people.sum(person => person.inherited)
     + estate.people.sum(person => person.found)
     + estate.gifts.sum(gift => if gift.kind == :bequest { gift.value } else { 0 })
-  max(left_at_death - estate.people.sum(person => person.owed), 0)
+    - estate.people.sum(person => person.owed)
+}
+
+// Debts can exhaust what the deceased left, but they aren't set against the lifetime gifts.
+pub spec fn mass_of(estate: Estate) -> Euros {
+  max(net_of(estate), 0)
     + estate.gifts.sum(gift => if gift.kind == :lifetime_gift { gift.value } else { 0 })
 }
 
@@ -51,11 +56,16 @@ pub fn apportion(estate: Estate) -> Apportionment {
   claim result.for_debts.sum() == 0 and result.for_shares.sum() == 0
   claim result.funding == fund(estate)
 
-  claim result.mass == mass_of(estate)
+  claim result.mass == mass_of(estate) and result.reduction.protected.size == people.size
   claim every i in 0..people.size {
     result.reduction.protected[i].units
       == mass_of(estate).units * people[i].protected_parts / estate.parts
   }
+
+  // Debts go unmet only as far as they exceed the estate.
+  claim result.funding.repaid.size == people.size
+  claim every i in 0..people.size { 0 <= result.funding.repaid[i] <= people[i].owed }
+  claim people.sum(person => person.owed) - result.funding.repaid.sum() == max(-net_of(estate), 0)
 
   // No gift is cut by more than it's worth.
   claim every i in 0..gifts.size {

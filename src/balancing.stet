@@ -68,6 +68,7 @@ pub fn balance(estate: Estate, purses: [Purse]) -> Outcome {
       and sent_to(i, result.transfers) == max(collection.transfers[i], 0)
   }
 
+  claim every transfer in result.transfers { transfer.amount > 0 }
   claim collection.transfers.sum() == 0
   claim result.transfers.sum(transfer => transfer.amount)
     == collection.transfers.sum(net => max(net, 0))
@@ -81,6 +82,7 @@ pub fn balance(estate: Estate, purses: [Purse]) -> Outcome {
 
   // There's a shortfall only as far as someone who pays all that they can still owes more.
   claim collection.shortfalls.sum() == collection.uncollectible.sum()
+  claim every amount in collection.uncollectible { amount >= 0 }
   claim every i in 0..people.size {
     if collection.uncollectible[i] != 0 {
       purses[i].can_pay is some(most) and sent_by(i, result.transfers) == most

@@ -4,7 +4,8 @@ import time { Date }
 import ./balancing { Outcome, balance }
 import ./dossier { Dossier }
 import ./estate { Estate, Kind }
-import ./intake { Problem, UsedValuation, take_in }
+import ./guarantees
+import ./intake { Intake, Problem, UsedValuation, take_in }
 import ./money { Euros }
 
 pub data Settlement is Json {
@@ -50,46 +51,45 @@ pub data Statement {
 
 pub data Payment { from: Text, to: Text, amount: Euros }
 
+// guarantees.stet spells out each of these claims.
 pub fn reopen(dossier: Dossier) -> Settlement fails Problem {
+  // The figures are those of the dossier.
+  claim if succeeds { guarantees.has_true_totals(result, dossier) }
+  claim if succeeds { guarantees.has_true_statements(result, dossier) }
+
+  // The debts and the protected shares are met, and nobody pays more than they received or can pay.
+  claim if succeeds { guarantees.meets_the_debts(result, dossier) }
+  claim if succeeds { guarantees.restores_the_shares(result, dossier) }
+  claim if succeeds { guarantees.keeps_within_means(result, dossier) }
+
   // The payments match to the cent, and the shortfall is apart from them.
-  claim if succeeds {
-    result.people.sum(person => person.pays) == result.payments.sum(payment => payment.amount)
-      and result.people.sum(person => person.receives)
-        == result.payments.sum(payment => payment.amount)
-  }
-
-  claim if succeeds {
-    result.people.sum(person => person.uncollectible) == result.uncollectible
-      and result.people.sum(person => person.shortfall) == result.uncollectible
-  }
-
-  // Nobody returns more than they received, and every protected share is accounted for.
-  claim if succeeds {
-    every person in result.people { 0 <= person.pays <= max(person.received, 0) }
-  }
-
-  claim if succeeds {
-    every person in result.people {
-      person.received - person.pays + person.receives + person.shortfall >= person.protected_share
-    }
-  }
+  claim if succeeds { guarantees.has_matching_payments(result) }
+  claim if succeeds { guarantees.shows_every_loss(result) }
+  claim if succeeds { guarantees.loses_only_what_was_due(result) }
 
   claim if succeeds {
     every gift in result.gifts { gift.cut_for_debts + gift.cut_for_shares <= gift.value }
   }
 
-  intake = take_in(dossier)
-  estate = intake.estate
-  outcome = balance(estate, intake.purses)
-  people = List.filled_by(estate.people.size, i => statement(i, estate, outcome))
-  spec net = outcome.collection.transfers
-  prove people.sum(person => person.receives) == net.sum(amount => max(amount, 0))
-  prove people.sum(person => person.pays) == net.sum(amount => max(-amount, 0))
-  prove net.sum(amount => max(amount, 0)) - net.sum(amount => max(-amount, 0)) == net.sum()
-  prove every i in 0..people.size { people[i].pays <= max(people[i].received, 0) }
+  Intake { estate, purses, valuations } = take_in(dossier)
+  outcome = balance(estate, purses)
+  settlement = settlement_of(estate, outcome, dossier.rules.valuation_date, valuations)
+  proof guarantees.statements_follow(settlement, dossier, estate, purses)
+  proof guarantees.payments_follow(settlement, dossier, estate, purses)
+  settlement
+}
 
+fn settlement_of(
+  estate: Estate,
+  outcome: Outcome,
+  valuation_date: Date,
+  take valuations: List<UsedValuation>,
+) -> Settlement {
+  claim guarantees.shows(result, estate, outcome)
+
+  people = List.filled_by(estate.people.size, i => statement(i, estate, outcome))
   Settlement {
-    valuation_date: dossier.rules.valuation_date,
+    valuation_date,
     net_estate: estate.people.sum(person => person.inherited + person.found - person.owed)
       + total_of(:bequest, estate),
     lifetime_gifts: total_of(:lifetime_gift, estate),
@@ -105,7 +105,7 @@ pub fn reopen(dossier: Dossier) -> Settlement fails Problem {
     uncollectible: outcome.collection.uncollectible.sum(),
     unfunded_debts: people.sum(person => person.unfunded_debt),
     people,
-    valuations: intake.valuations,
+    valuations,
   }
 }
 

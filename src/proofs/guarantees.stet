@@ -1,0 +1,141 @@
+// Carries what's proved of an estate and its outcome over to the dossier and the settlement.
+part of guarantees
+
+// Whether a settlement has the outcome's figures, under the estate's names.
+pub spec fn shows(settlement: Settlement, estate: Estate, outcome: Outcome) -> Bool {
+  shows_the_totals(settlement, estate, outcome)
+    and shows_the_people(settlement, estate, outcome)
+    and shows_the_gifts(settlement, estate, outcome)
+    and shows_the_transfers(settlement, estate, outcome)
+}
+
+spec fn shows_the_totals(settlement: Settlement, estate: Estate, outcome: Outcome) -> Bool {
+  settlement.net_estate
+      == estate.people.sum(person => person.inherited + person.found - person.owed)
+        + estate.gifts.sum(gift => if gift.kind == :bequest { gift.value } else { 0 })
+    and settlement.lifetime_gifts
+      == estate.gifts.sum(gift => if gift.kind == :lifetime_gift { gift.value } else { 0 })
+    and settlement.mass == outcome.apportionment.mass
+    and settlement.protected == outcome.apportionment.reduction.protected.sum()
+    and settlement.disposable == settlement.mass - settlement.protected
+    and settlement.uncollectible == outcome.collection.uncollectible.sum()
+    and settlement.unfunded_debts == settlement.people.sum(person => person.unfunded_debt)
+}
+
+spec fn shows_the_people(settlement: Settlement, estate: Estate, outcome: Outcome) -> Bool {
+  settlement.people.size == estate.people.size and every i, person in settlement.people {
+    person.name == estate.people[i].name
+      and outcome.received.get(i) == person.received
+      and outcome.apportionment.reduction.protected.get(i) == person.protected_share
+      and outcome.accounts.get(i) is some(account)
+      and person.for_debts == account.for_debts
+      and person.for_shares == account.for_shares
+      and person.paid_already == account.paid_already
+      and outcome.collection.transfers.get(i) is some(net)
+      and person.pays == max(-net, 0)
+      and person.receives == max(net, 0)
+      and outcome.collection.uncollectible.get(i) == person.uncollectible
+      and outcome.collection.shortfalls.get(i) == person.shortfall
+      and outcome.apportionment.funding.repaid.get(i) is some(repaid)
+      and person.unfunded_debt == estate.people[i].owed - repaid
+  }
+}
+
+spec fn shows_the_gifts(settlement: Settlement, estate: Estate, outcome: Outcome) -> Bool {
+  settlement.gifts.size == estate.gifts.size and every i, line in settlement.gifts {
+    gift = estate.gifts[i]
+    line.id == gift.id
+      and line.kind == gift.kind
+      and line.to == estate.people[gift.holder].name
+      and line.value == gift.value
+      and outcome.apportionment.funding.from_gifts.get(i) == line.cut_for_debts
+      and outcome.apportionment.reduction.from_gifts.get(i) == line.cut_for_shares
+  }
+}
+
+spec fn shows_the_transfers(settlement: Settlement, estate: Estate, outcome: Outcome) -> Bool {
+  settlement.payments.size == outcome.transfers.size and every i, payment in settlement.payments {
+    transfer = outcome.transfers[i]
+    payment.amount == transfer.amount
+      and transfer.from < estate.people.size
+      and payment.from == estate.people[transfer.from].name
+      and transfer.to < estate.people.size
+      and payment.to == estate.people[transfer.to].name
+  }
+}
+
+pub proof fn statements_follow(
+  settlement: Settlement,
+  dossier: Dossier,
+  estate: Estate,
+  purses: [Purse],
+) {
+  require agrees(estate, purses, dossier), balance(estate, purses) returns _
+
+  spec outcome = balance(estate, purses)
+
+  require shows(settlement, estate, outcome)
+
+  claim has_true_totals(settlement, dossier)
+  claim has_true_statements(settlement, dossier)
+  claim meets_the_debts(settlement, dossier)
+  claim restores_the_shares(settlement, dossier)
+  claim keeps_within_means(settlement, dossier)
+
+  protected_shares_agree(estate, dossier)
+  prove outcome.apportionment == apportion(estate)
+  prove settlement.people.map(person => person.protected_share)
+    == outcome.apportionment.reduction.protected
+  prove settlement.people.sum(person => person.unfunded_debt)
+    == estate.people.sum(person => person.owed) - outcome.apportionment.funding.repaid.sum()
+}
+
+pub proof fn payments_follow(
+  settlement: Settlement,
+  dossier: Dossier,
+  estate: Estate,
+  purses: [Purse],
+) {
+  require agrees(estate, purses, dossier), balance(estate, purses) returns _
+
+  spec outcome = balance(estate, purses)
+
+  require shows(settlement, estate, outcome)
+
+  claim has_matching_payments(settlement)
+  claim shows_every_loss(settlement)
+  claim loses_only_what_was_due(settlement)
+
+  spec net = outcome.collection.transfers
+  gains_less_losses(net)
+  prove settlement.people.map(person => person.uncollectible) == outcome.collection.uncollectible
+  prove settlement.people.map(person => person.shortfall) == outcome.collection.shortfalls
+  prove settlement.people.sum(person => person.receives) == net.sum(amount => max(amount, 0))
+  prove settlement.people.sum(person => person.pays) == net.sum(amount => max(-amount, 0))
+  prove estate.people.all_distinct(person => person.name)
+  prove every i, person in estate.people {
+    total_from(person.name, settlement.payments) == sent_by(i, outcome.transfers)
+      and total_to(person.name, settlement.payments) == sent_to(i, outcome.transfers)
+  } by {
+    names_pick_the_same_payments(i, settlement, estate, outcome)
+  }
+}
+
+proof fn names_pick_the_same_payments(
+  person: Int,
+  settlement: Settlement,
+  estate: Estate,
+  outcome: Outcome,
+) {
+  require 0 <= person < estate.people.size, estate.people.all_distinct(each => each.name)
+  require shows_the_transfers(settlement, estate, outcome)
+
+  spec name = estate.people[person].name
+
+  claim total_from(name, settlement.payments) == sent_by(person, outcome.transfers)
+  claim total_to(name, settlement.payments) == sent_to(person, outcome.transfers)
+}
+
+proof fn gains_less_losses(net: [Euros]) {
+  claim net.sum(amount => max(amount, 0)) - net.sum(amount => max(-amount, 0)) == net.sum()
+}
