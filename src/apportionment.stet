@@ -67,9 +67,32 @@ pub fn apportion(estate: Estate) -> Apportionment {
   claim every i in 0..people.size { 0 <= result.funding.repaid[i] <= people[i].owed }
   claim people.sum(person => person.owed) - result.funding.repaid.sum() == max(-net_of(estate), 0)
 
-  // No gift is cut by more than it's worth.
+  // No gift is cut by more than it's worth, or into the part of it that's sheltered.
+  claim result.funding.from_gifts.size == gifts.size
+    and result.reduction.from_gifts.size == gifts.size
   claim every i in 0..gifts.size {
-    result.funding.from_gifts[i] + result.reduction.from_gifts[i] <= gifts[i].value
+    result.funding.from_gifts[i] + result.reduction.from_gifts[i] + result.reduction.sheltered[i]
+        <= gifts[i].value
+      and result.funding.from_gifts[i] >= 0
+      and result.reduction.from_gifts[i] >= 0
+      and result.reduction.sheltered[i] >= 0
+  }
+
+  // The debts take only from the bequests, in order, and only what the rest of the estate lacks.
+  spec bequeathed = gifts.sum(gift => if gift.kind == :bequest { gift.value } else { 0 })
+  claim result.funding.from_gifts.sum() == max(bequeathed - max(net_of(estate), 0), 0)
+  claim every i in 0..gifts.size {
+    gifts[i].kind == :bequest or result.funding.from_gifts[i] == 0
+  }
+
+  claim every i in 0..gifts.size {
+    every j in 0..gifts.size {
+      if gifts[i].kind == :bequest
+          and gifts[i].rank < gifts[j].rank
+          and result.funding.from_gifts[j] > 0 {
+        result.funding.from_gifts[i] == gifts[i].value
+      }
+    }
   }
 
   // All that's sheltered is what an heir's advances make up of their protected share.

@@ -2,13 +2,14 @@
 // that came out, so it can be judged without reading the code in between.
 part proofs/guarantees
 
-import ./agreement { agrees, protected_shares_agree }
-import ./apportionment { apportion }
+import ./agreement { agrees, has_the_gifts, has_the_people, is_read_from, protected_shares_agree }
+import ./apportionment { apportion, cut_from, left_of }
 import ./balancing { Outcome, balance }
-import ./dossier { Dossier }
-import ./estate { Estate, Purse }
+import ./dossier { Dossier, Liberality }
+import ./estate { Estate, Kind, Purse }
 import ./money { Euros }
-import ./reopening { Payment, Settlement }
+import ./reduction { advanced_from, sheltered_part }
+import ./reopening { GiftLine, Payment, Settlement }
 import ./terms
 import ./transfers { sent_by, sent_to }
 
@@ -32,6 +33,138 @@ pub spec fn has_true_statements(settlement: Settlement, dossier: Dossier) -> Boo
       and person.paid_already == terms.paid_already(person.name, dossier)
       and person.received == terms.property_held(person.name, dossier) + person.paid_already
       and person.protected_share.units == terms.protected_cents(person.name, dossier)
+  }
+}
+
+// Whether a line shows this bequest or gift, with its holder and its value.
+pub spec fn is_line_for(listed: Liberality, line: GiftLine, dossier: Dossier) -> Bool {
+  line.id == listed.id
+    and line.to == listed.to
+    and line.value == terms.worth(dossier.rules.valuation_date, listed.valuations)
+}
+
+// Each bequest and gift has one line, in the supplied order, and nothing else has any.
+pub spec fn has_true_gifts(lines: [GiftLine], dossier: Dossier) -> Bool {
+  opaque
+
+  lines.map(line => line.id) == terms.ids_in_order(dossier.rules)
+    and lines.all_distinct(line => line.id)
+    and (every line in lines {
+      any listed in terms.listed_gifts(line.kind, dossier) { is_line_for(listed, line, dossier) }
+    })
+    and every kind: Kind {
+      every listed in terms.listed_gifts(kind, dossier) {
+        any line in lines { line.kind == kind and is_line_for(listed, line, dossier) }
+      }
+    }
+}
+
+// The debts cut only the bequests, in the supplied order, and just by their excess over the net
+// estate.
+pub spec fn cuts_rightly_for_debts(lines: [GiftLine], dossier: Dossier) -> Bool {
+  opaque
+
+  excess = terms.total_given(:bequest, dossier) - max(terms.net_estate(dossier), 0)
+  lines.sum(line => line.cut_for_debts) == max(excess, 0)
+    and (every line in lines {
+      line.cut_for_debts >= 0 and (line.kind == :bequest or line.cut_for_debts == 0)
+    })
+    and every line in lines {
+      every later in lines {
+        if line.kind == :bequest
+            and comes_before(line, later, dossier)
+            and later.cut_for_debts > 0 {
+          line.cut_for_debts == line.value
+        }
+      }
+    }
+}
+
+pub spec fn comes_before(line: GiftLine, other: GiftLine, dossier: Dossier) -> Bool {
+  terms.rank_of(line.id, dossier.rules) < terms.rank_of(other.id, dossier.rules)
+}
+
+// What the debts leave of a person's advances, counting from the line at `start`.
+pub spec fn advances_of(name: Text, start: Int, lines: [GiftLine], dossier: Dossier) -> Euros {
+  opaque
+
+  range_list(max(start, 0), lines.size).sum(i => {
+    if lines[i].to == name and terms.is_advance(lines[i].id, lines[i].kind, dossier) {
+      lines[i].value - lines[i].cut_for_debts
+    } else {
+      0
+    }
+  })
+}
+
+// How much of a gift can be cut for the heirs. That's what the debts leave of it, less any part of
+// an advance that makes up its holder's own share. Their last advances make it up first.
+pub spec fn reducible(at: Int, lines: [GiftLine], dossier: Dossier) -> Euros {
+  opaque
+
+  line = lines.get(at) else return 0
+  left = line.value - line.cut_for_debts
+  if not terms.is_advance(line.id, line.kind, dossier) { return left }
+  unfilled = terms.protected_share(line.to, dossier) - advances_of(line.to, at + 1, lines, dossier)
+  max(left - max(unfilled, 0), 0)
+}
+
+// No gift is cut for the heirs while one before it in the supplied order has more to give.
+pub spec fn reduces_in_order(lines: [GiftLine], dossier: Dossier) -> Bool {
+  opaque
+
+  every i, line in lines {
+    0 <= line.cut_for_shares <= reducible(i, lines, dossier) and every later in lines {
+      if comes_before(line, later, dossier) and later.cut_for_shares > 0 {
+        line.cut_for_shares == reducible(i, lines, dossier)
+      }
+    }
+  }
+}
+
+// The gifts lose exactly their excess over the disposable portion.
+pub spec fn reduces_just_the_excess(settlement: Settlement, dossier: Dossier) -> Bool {
+  opaque
+
+  lines = settlement.gifts
+  exposed = range_list(0, lines.size).sum(i => reducible(i, lines, dossier))
+  lines.sum(line => line.cut_for_shares) == max(exposed - settlement.disposable, 0)
+}
+
+// All that's cut from the gifts to a person.
+pub spec fn cuts_of(name: Text, lines: [GiftLine]) -> Euros {
+  opaque
+
+  lines.sum(line => if line.to == name { line.cut_for_debts + line.cut_for_shares } else { 0 })
+}
+
+// A cut is borne by the gift's holder, and enriches nobody. If any gift is cut, then besides what's
+// left of their own gifts, each person is due just what the estate repays them and what their
+// advances leave of their protected share. Otherwise they're due at least that.
+pub spec fn charges_the_holders(settlement: Settlement, dossier: Dossier) -> Bool {
+  opaque
+
+  lines = settlement.gifts
+  is_any_cut = lines.sum(line => line.cut_for_debts) + lines.sum(line => line.cut_for_shares) > 0
+  every person in settlement.people {
+    position = person.for_debts + person.for_shares
+    least = terms.owed_to(person.name, dossier)
+      - person.unfunded_debt
+      + max(person.protected_share - advances_of(person.name, 0, lines, dossier), 0)
+      - terms.assets_held(person.name, dossier)
+      - cuts_of(person.name, lines)
+    if is_any_cut { position == least } else { position >= least }
+  }
+}
+
+// Counting what they've already paid, nobody is asked for the part of a gift that's shown as uncut,
+// whoever else can't pay.
+pub spec fn spares_what_is_uncut(settlement: Settlement, dossier: Dossier) -> Bool {
+  opaque
+
+  every person in settlement.people {
+    at_stake = terms.assets_held(person.name, dossier) + cuts_of(person.name, settlement.gifts)
+    person.pays + person.uncollectible <= max(at_stake + person.paid_already, 0)
   }
 }
 

@@ -56,6 +56,19 @@ pub fn reopen(dossier: Dossier) -> Settlement fails Problem {
   // The figures are those of the dossier.
   claim if succeeds { guarantees.has_true_totals(result, dossier) }
   claim if succeeds { guarantees.has_true_statements(result, dossier) }
+  claim if succeeds { guarantees.has_true_gifts(result.gifts, dossier) }
+
+  // Gifts are cut in the supplied order, and only as far as the debts and protected shares require.
+  claim if succeeds { guarantees.cuts_rightly_for_debts(result.gifts, dossier) }
+  claim if succeeds { guarantees.reduces_in_order(result.gifts, dossier) }
+  claim if succeeds { guarantees.reduces_just_the_excess(result, dossier) }
+  claim if succeeds {
+    every gift in result.gifts { gift.cut_for_debts + gift.cut_for_shares <= gift.value }
+  }
+
+  // A gift's holder is charged for its cut, and nobody for the part that isn't cut.
+  claim if succeeds { guarantees.charges_the_holders(result, dossier) }
+  claim if succeeds { guarantees.spares_what_is_uncut(result, dossier) }
 
   // The debts and the protected shares are met, and nobody pays more than they received or can pay.
   claim if succeeds { guarantees.meets_the_debts(result, dossier) }
@@ -67,15 +80,13 @@ pub fn reopen(dossier: Dossier) -> Settlement fails Problem {
   claim if succeeds { guarantees.shows_every_loss(result) }
   claim if succeeds { guarantees.loses_only_what_was_due(result) }
 
-  claim if succeeds {
-    every gift in result.gifts { gift.cut_for_debts + gift.cut_for_shares <= gift.value }
-  }
-
   Intake { estate, purses, valuations } = take_in(dossier)
   outcome = balance(estate, purses)
   settlement = settlement_of(estate, outcome, dossier.rules.valuation_date, valuations)
   proof guarantees.statements_follow(settlement, dossier, estate, purses)
   proof guarantees.payments_follow(settlement, dossier, estate, purses)
+  proof guarantees.cuts_follow(settlement, dossier, estate, purses, outcome)
+  proof guarantees.charges_follow(settlement, dossier, estate, purses)
   settlement
 }
 

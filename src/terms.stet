@@ -84,10 +84,14 @@ pub spec fn is_advance(id: Text, kind: Kind, dossier: Dossier) -> Bool {
   any gift in listed_gifts(kind, dossier) { gift.id == id and counts_toward_share(kind, gift) }
 }
 
+// What a person has from the estate, other than bequests.
+pub spec fn assets_held(name: Text, dossier: Dossier) -> Euros {
+  max(net_lots(name, dossier), 0) + found_by(name, dossier)
+}
+
 // The value of all the property that a person was given or holds.
 pub spec fn property_held(name: Text, dossier: Dossier) -> Euros {
-  max(net_lots(name, dossier), 0)
-    + found_by(name, dossier)
+  assets_held(name, dossier)
     + given_to(name, :bequest, dossier)
     + given_to(name, :lifetime_gift, dossier)
 }
@@ -110,4 +114,10 @@ pub spec fn mass(dossier: Dossier) -> Euros {
 pub spec fn protected_cents(name: Text, dossier: Dossier) -> Int {
   heir = dossier.rules.heirs.first_where(each => each.name == name) else return 0
   mass(dossier).units * heir.protected.numerator / heir.protected.denominator
+}
+
+pub spec fn protected_share(name: Text, dossier: Dossier) -> Euros {
+  claim result.units == protected_cents(name, dossier)
+
+  Euros(0.01) * protected_cents(name, dossier)
 }

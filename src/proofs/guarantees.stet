@@ -139,3 +139,171 @@ proof fn names_pick_the_same_payments(
 proof fn gains_less_losses(net: [Euros]) {
   claim net.sum(amount => max(amount, 0)) - net.sum(amount => max(-amount, 0)) == net.sum()
 }
+
+pub proof fn cuts_follow(
+  settlement: Settlement,
+  dossier: Dossier,
+  estate: Estate,
+  purses: [Purse],
+  outcome: Outcome,
+) {
+  require agrees(estate, purses, dossier), apportion(estate) returns _
+  require outcome.apportionment == apportion(estate), shows(settlement, estate, outcome)
+
+  spec lines = settlement.gifts
+
+  claim has_true_gifts(lines, dossier)
+  claim cuts_rightly_for_debts(lines, dossier)
+  claim reduces_in_order(lines, dossier)
+  claim reduces_just_the_excess(settlement, dossier)
+
+  spec for_debts = outcome.apportionment.funding.from_gifts
+  spec reduction = outcome.apportionment.reduction
+  protected_shares_agree(estate, dossier)
+  lines_are_the_gifts(settlement, dossier, estate, outcome)
+  prove lines.map(line => line.cut_for_debts) == for_debts
+  prove lines.map(line => line.cut_for_shares) == reduction.from_gifts
+  prove every i, gift in estate.gifts {
+    reducible(i, lines, dossier) == gift.value - for_debts[i] - reduction.sheltered[i]
+  } by {
+    prove reduction.protected[gift.holder] == terms.protected_share(lines[i].to, dossier)
+    the_rest_is_reducible(i, settlement, dossier, estate, outcome)
+  }
+
+  prove range_list(0, lines.size).sum(i => reducible(i, lines, dossier))
+    == estate.gifts.sum(gift => gift.value) - for_debts.sum() - reduction.sheltered.sum()
+}
+
+pub proof fn charges_follow(
+  settlement: Settlement,
+  dossier: Dossier,
+  estate: Estate,
+  purses: [Purse],
+) {
+  require agrees(estate, purses, dossier), balance(estate, purses) returns _
+
+  spec outcome = balance(estate, purses)
+
+  require shows(settlement, estate, outcome)
+
+  claim charges_the_holders(settlement, dossier)
+  claim spares_what_is_uncut(settlement, dossier)
+
+  spec lines = settlement.gifts
+  spec apportioned = outcome.apportionment
+  spec left = left_of(estate.gifts, apportioned.funding.from_gifts)
+  prove apportioned == apportion(estate)
+  prove lines.map(line => line.cut_for_debts) == apportioned.funding.from_gifts
+  prove lines.map(line => line.cut_for_shares) == apportioned.reduction.from_gifts
+  prove every i, person in settlement.people {
+    advances_of(person.name, 0, lines, dossier) == advanced_from(0, i, estate.gifts, left)
+      and cuts_of(person.name, lines) == cut_from(i, estate, apportioned)
+  } by {
+    names_pick_the_same_advances(i, 0, settlement, dossier, estate, outcome)
+    names_pick_the_same_cuts(i, settlement, estate, outcome)
+  }
+
+  prove lines.sum(line => line.cut_for_debts) == apportioned.funding.from_gifts.sum()
+  prove lines.sum(line => line.cut_for_shares) == apportioned.reduction.from_gifts.sum()
+  prove every i, person in settlement.people {
+    terms.owed_to(person.name, dossier) - person.unfunded_debt == apportioned.funding.repaid[i]
+      and terms.assets_held(person.name, dossier)
+        == estate.people[i].inherited + estate.people[i].found
+      and person.for_debts + person.for_shares
+        == apportioned.for_debts[i] + apportioned.for_shares[i]
+  }
+}
+
+proof fn lines_are_the_gifts(
+  settlement: Settlement,
+  dossier: Dossier,
+  estate: Estate,
+  outcome: Outcome,
+) {
+  require has_the_gifts(estate, dossier), shows_the_gifts(settlement, estate, outcome)
+
+  spec lines = settlement.gifts
+
+  claim has_true_gifts(lines, dossier)
+  claim every i, line in lines {
+    terms.rank_of(line.id, dossier.rules) == estate.gifts[i].rank
+  }
+
+  spec names = estate.people.map(person => person.name)
+  prove lines.map(line => line.id) == estate.gifts.map(gift => gift.id)
+  prove every i, gift in estate.gifts {
+    every listed in terms.listed_gifts(gift.kind, dossier) {
+      if is_read_from(gift, gift.kind, listed, dossier.rules.valuation_date, names) {
+        lines[i].kind == gift.kind and is_line_for(listed, lines[i], dossier)
+      }
+    }
+  }
+}
+
+proof fn the_rest_is_reducible(
+  at: Int,
+  settlement: Settlement,
+  dossier: Dossier,
+  estate: Estate,
+  outcome: Outcome,
+) {
+  require has_the_people(estate, dossier), has_the_gifts(estate, dossier)
+  require shows_the_gifts(settlement, estate, outcome), 0 <= at < estate.gifts.size
+
+  spec left = left_of(estate.gifts, outcome.apportionment.funding.from_gifts)
+  spec share = terms.protected_share(settlement.gifts[at].to, dossier)
+
+  claim reducible(at, settlement.gifts, dossier)
+    == left[at] - sheltered_part(at, share, estate.gifts, left)
+
+  names_pick_the_same_advances(
+    estate.gifts[at].holder,
+    at + 1,
+    settlement,
+    dossier,
+    estate,
+    outcome,
+  )
+}
+
+proof fn names_pick_the_same_advances(
+  person: Int,
+  start: Int,
+  settlement: Settlement,
+  dossier: Dossier,
+  estate: Estate,
+  outcome: Outcome,
+) {
+  require has_the_people(estate, dossier), has_the_gifts(estate, dossier)
+  require shows_the_gifts(settlement, estate, outcome), 0 <= person < estate.people.size
+
+  spec left = left_of(estate.gifts, outcome.apportionment.funding.from_gifts)
+  spec name = estate.people[person].name
+
+  claim advances_of(name, start, settlement.gifts, dossier)
+    == advanced_from(start, person, estate.gifts, left)
+
+  prove every i, line in settlement.gifts {
+    (line.to == name) == (estate.gifts[i].holder == person)
+      and terms.is_advance(line.id, line.kind, dossier) == estate.gifts[i].is_advance
+      and line.value - line.cut_for_debts == left[i]
+  }
+}
+
+proof fn names_pick_the_same_cuts(
+  person: Int,
+  settlement: Settlement,
+  estate: Estate,
+  outcome: Outcome,
+) {
+  require 0 <= person < estate.people.size, estate.people.all_distinct(each => each.name)
+  require shows_the_gifts(settlement, estate, outcome)
+
+  spec name = estate.people[person].name
+
+  claim cuts_of(name, settlement.gifts) == cut_from(person, estate, outcome.apportionment)
+
+  prove every i, line in settlement.gifts {
+    (line.to == name) == (estate.gifts[i].holder == person)
+  }
+}
