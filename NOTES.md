@@ -22,7 +22,8 @@ SPEC.md is silent on these. Each says what the program does today.
 5. Payments made and received match to the cent.
 6. What can't be collected is shown separately, and is never hidden in a payment. It falls only on
    someone who was due money, and by no more than they were due.
-7. Nobody pays twice: once the payments are made and recorded, reopening proposes no more.
+7. Nobody pays twice: once the payments are made and recorded, reopening proposes no more. Recording
+   them includes taking each off its payer's `can_pay`.
 
 ## Other rules
 - A protected share is rounded down to the cent, so equal heirs have equal shares.

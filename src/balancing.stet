@@ -135,6 +135,13 @@ pub spec fn is_means_after(amount: Euros, can_pay: Amount?, later: Amount?) -> B
   later is some(left) and min(amount, 0) <= left - most <= amount
 }
 
+pub spec fn are_purses_after(net: [Euros], purses: [Purse], later: [Purse]) -> Bool {
+  purses.size == net.size and later.size == net.size and every i, amount in net {
+    later[i].paid_already == purses[i].paid_already + amount
+      and is_means_after(amount, purses[i].can_pay, later[i].can_pay)
+  }
+}
+
 // Once the transfers are recorded, balancing again proposes none and shows the same losses.
 pub proof fn balancing_again_moves_nothing(estate: Estate, purses: [Purse], later: [Purse]) {
   require purses.size == estate.people.size, purses.sum(purse => purse.paid_already) == 0
@@ -144,10 +151,7 @@ pub proof fn balancing_again_moves_nothing(estate: Estate, purses: [Purse], late
   spec first = balance(estate, purses)
   spec second = balance(estate, later)
 
-  require every i, amount in first.collection.transfers {
-    later[i].paid_already == purses[i].paid_already + amount
-      and is_means_after(amount, purses[i].can_pay, later[i].can_pay)
-  }
+  require are_purses_after(first.collection.transfers, purses, later)
 
   claim second.transfers.is_empty()
   claim second.collection.uncollectible == first.collection.uncollectible

@@ -11,7 +11,7 @@ import ./dossier {
 import ./estate { Estate, Gift, Kind, Parts, Person, Purse }
 import ./money { Amount, Euros }
 import ./roster { Roster }
-import ./terms { ids_in_order, is_latest_by, rank_of, worth, worth_held }
+import ./terms { has_same_property, ids_in_order, is_latest_by, rank_of, worth, worth_held }
 
 // No sum that the rules make is more than a few times the dossier's total, so below this none of
 // them can overflow.
@@ -72,6 +72,14 @@ pub fn take_in(dossier: Dossier) -> Intake fails Problem {
   purses = purses_of(dossier, property.roster, property.total)
   proof gifts_ignore_the_cash(property.estate, dossier)
   Intake { estate: property.estate, purses, valuations: property.valuations }
+}
+
+pub proof fn cash_changes_no_estate(dossier: Dossier, later: Dossier) {
+  require take_in(dossier) succeeds, take_in(later) succeeds, has_same_property(dossier, later)
+
+  claim take_in(later).estate == take_in(dossier).estate
+
+  prove names_in(later) == names_in(dossier)
 }
 
 fn names_in(dossier: Dossier) -> List<Text> { dossier.people.map(party => Text(party.name)) }

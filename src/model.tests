@@ -407,7 +407,8 @@ test "once the payments are recorded, reopening proposes no more" (
 
   second = reopen(dossier)
   expect second.payments.is_empty()
-  expect second.uncollectible == first.uncollectible
+  expect second.uncollectible == first.uncollectible and second.gifts == first.gifts
+  expect second.people.map(each => each.shortfall) == first.people.map(each => each.shortfall)
 }
 
 test "nothing overflows when the amounts add up to nearly the most that's allowed" (case: Case) {

@@ -121,3 +121,12 @@ pub spec fn protected_share(name: Text, dossier: Dossier) -> Euros {
 
   Euros(0.01) * protected_cents(name, dossier)
 }
+
+// Whether two dossiers differ only in what people have paid and can pay.
+pub spec fn has_same_property(dossier: Dossier, other: Dossier) -> Bool {
+  other.rules == dossier.rules
+    and other.division == dossier.division
+    and other.surfaced == dossier.surfaced
+    and other.people.size == dossier.people.size
+    and every i, party in dossier.people { other.people[i].name == party.name }
+}
