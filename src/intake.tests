@@ -74,6 +74,17 @@ test "a dossier that doesn't add up is refused" {
   cases = [
     (`{"name": "Claire"}`, `{"name": "Anne"}`, `"Anne" is listed twice among the people`),
     (`"owed_to": "Banque"`, `"owed_to": "Bank"`, `"Bank" isn't listed among the people`),
+    (`"held_by": "Bruno"`, `"held_by": "X"`, `"X" isn't listed among the people`),
+    (`"borne_by": "Anne"`, `"borne_by": "X"`, `"X" isn't listed among the people`),
+    (`"to": "Denis"`, `"to": "X"`, `"X" isn't listed among the people`),
+    (`"Bruno", "protected"`, `"X", "protected"`, `"X" isn't listed among the people`),
+    ("[]", `[{"from": "X", "to": "Anne", "amount": 1}]`, `"X" isn't listed among the people`),
+    ("[]", `[{"from": "Anne", "to": "X", "amount": 1}]`, `"X" isn't listed among the people`),
+    (
+      "[]",
+      `[{"from": "Anne", "to": "Bruno", "amount": 999999999999999}]`,
+      "the amounts add up to more than 1,000,000,000,000,000.00 euros",
+    ),
     (`"guarantee"`, `"mortgage"`, `two items have the id "mortgage"`),
     (`"Bruno", "protected"`, `"Anne", "protected"`, `"Anne" is listed twice among the heirs`),
     (`2009-06-01`, `2024-03-16`, `"deposit" has no valuation dated 2024-03-15 or earlier`),

@@ -7,6 +7,7 @@ import ./dossier as dossiers
 import ./intake { max_total }
 import ./money { Amount, Euros }
 import ./reopening { Settlement, Statement, reopen }
+import ./report
 
 // There are few people and ranks, so that items often share one.
 type Who = Int where 0 <= it <= 4
@@ -259,11 +260,11 @@ test "agrees with a notary's method" (case: Case) {
   }
 }
 
-fn with_payments(case: Case, earlier: [(Who, Who, Cents)]) -> Dossier {
+fn with_payments(case: Case, earlier: [(Who, Who, Cents)], scale: Int = 1) -> Dossier {
   Dossier {
-    ..dossier_of(case),
+    ..dossier_of(case, scale),
     payments_made: earlier.map(((from, to, cents)) => {
-      dossiers.Payment { from: names[from], to: names[to], amount: amount(cents) }
+      dossiers.Payment { from: names[from], to: names[to], amount: amount(cents * scale) }
     }),
   }
 }
@@ -411,14 +412,43 @@ test "once the payments are recorded, reopening proposes no more" (
   expect second.people.map(each => each.shortfall) == first.people.map(each => each.shortfall)
 }
 
-test "nothing overflows when the amounts add up to nearly the most that's allowed" (case: Case) {
-  total = case.items.sum(item => match item {
+test "nothing overflows when the amounts add up to nearly the most that's allowed" (
+  case: Case,
+  payments: List<(Who, Who, Cents)>,
+) {
+  earlier = payments.first_items(each(0, 99))
+  total = earlier.sum(payment => Int(payment.2)) + case.items.sum(item => match item {
     :lot(_, worth) | :asset(_, worth) => Int(worth.cents)
     :settled_debt(_, cents) | :debt(_, cents) => Int(cents)
     :bequest(given) | :gift(given) => Int(given.worth.cents)
   })
 
   // Limits on what people can pay are scaled too, and have to fit in an amount.
-  settlement = reopen(dossier_of(case, max_total.units / max(total, 2000)))
+  settlement = reopen(with_payments(case, earlier, max_total.units / max(total, 2000)))
   expect settlement.mass == max(settlement.net_estate, 0) + settlement.lifetime_gifts
+}
+
+// The words in each row of the report's table with this title, without its header or its commas.
+fn rows_under(title: Str, printed: Str) -> List<Text> {
+  found = printed.split_text("\n\n").first_where(text => text.starts_with(title)) else return []
+  found.replace(",", "").lines()[2..].map(row => row.words().list().join(" "))
+}
+
+test "the report has every payment and every loss" (case: Case, earlier: List<(Who, Who, Cents)>) {
+  settlement = reopen(with_payments(case, earlier))
+  printed = report.render(settlement)
+
+  var payments = settlement.payments.map(payment => "{payment.from} {payment.to} {payment.amount}")
+  expect printed.contains("No payments to propose.") == payments.is_empty()
+  if not payments.is_empty() {
+    payments.push("Total {settlement.people.sum(person => person.pays)}")
+  }
+
+  expect rows_under("Payments", printed) == payments
+
+  losses = settlement.people
+    .filter(person => person.uncollectible + person.shortfall > 0)
+    .map(person => "{person.name} {person.uncollectible} {person.shortfall}")
+  expect printed.contains("Nothing is uncollectible.") == losses.is_empty()
+  expect rows_under("Uncollectible", printed) == losses
 }
