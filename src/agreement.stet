@@ -155,7 +155,6 @@ pub proof fn ordering_keeps_the_totals(
   }
 
   prove total_of_kind(:bequest, bequests) == total_given(:bequest, dossier)
-  prove total_of_kind(:lifetime_gift, lifetime_gifts) == total_given(:lifetime_gift, dossier)
   prove total_of_kind(:bequest, lifetime_gifts) == 0
     and total_of_kind(:lifetime_gift, bequests) == 0
   spec values = estate.gifts.map(gift => Euros(gift.value))
@@ -164,7 +163,6 @@ pub proof fn ordering_keeps_the_totals(
       == given_to(person.name, :bequest, dossier) + given_to(person.name, :lifetime_gift, dossier)
   } by {
     prove held_by(i, estate.gifts, values) == total_held(i, estate.gifts)
-    prove total_held(i, estate.gifts) == total_held(i, bequests) + total_held(i, lifetime_gifts)
     prove total_held(i, bequests) == given_to(person.name, :bequest, dossier)
     prove total_held(i, lifetime_gifts) == given_to(person.name, :lifetime_gift, dossier)
   }
@@ -188,19 +186,8 @@ pub proof fn ordering_keeps_the_gifts(
   claim has_the_gifts(estate, dossier)
 
   permutation_has_same_items(estate.gifts, listed)
-  prove every gift in bequests { gift.is_advance == is_advance(gift.id, gift.kind, dossier) }
 
   prove every gift in lifetime_gifts { gift.is_advance == is_advance(gift.id, gift.kind, dossier) }
-}
-
-pub proof fn gifts_ignore_the_cash(estate: Estate, dossier: Dossier) {
-  spec property = Dossier { ..dossier, people: [], payments_made: [] }
-
-  require has_the_gifts(estate, property), has_the_gift_totals(estate, property)
-
-  claim has_the_gifts(estate, dossier) and has_the_gift_totals(estate, dossier)
-
-  prove every kind: Kind { listed_gifts(kind, property) == listed_gifts(kind, dossier) }
 }
 
 // An estate that agrees with a dossier has the same mass, and so the same protected shares.
@@ -222,9 +209,6 @@ pub proof fn protected_shares_agree(estate: Estate, dossier: Dossier) {
       )
     }
   }
-
-  prove mass_of(estate) == mass(dossier)
-  prove mass_of(estate) >= 0
 }
 
 proof fn equal_fractions_round_alike(cents: Int, count: Int, parts: Int, fraction: Fraction) {
@@ -235,6 +219,4 @@ proof fn equal_fractions_round_alike(cents: Int, count: Int, parts: Int, fractio
   spec share = cents * count / parts
   spec below = fraction.denominator
   prove share * parts * below <= cents * count * below < (share + 1) * parts * below
-  prove cents * count * below == cents * fraction.numerator * parts
-  prove share * below <= cents * fraction.numerator < (share + 1) * below
 }

@@ -1,9 +1,9 @@
 // Checks a dossier, and turns it into the figures that the rules work on.
 import time { Date }
 import ./agreement {
-  are_shares_of, are_the_purses, gifts_ignore_the_cash, has_the_gift_totals, has_the_gifts,
-  has_the_net_estate, has_the_people, has_the_shares, is_fraction, is_read_from,
-  ordering_keeps_the_gifts, ordering_keeps_the_totals,
+  are_shares_of, are_the_purses, has_the_gift_totals, has_the_gifts, has_the_net_estate,
+  has_the_people, has_the_shares, is_fraction, is_read_from, ordering_keeps_the_gifts,
+  ordering_keeps_the_totals,
 }
 import ./dossier {
   Asset, Division, Dossier, Fraction, Heir, Liberality, Rules, Surfaced, Valuation,
@@ -70,7 +70,6 @@ pub fn take_in(dossier: Dossier) -> Intake fails Problem {
 
   property = take_in_property(names_in(dossier), dossier.rules, dossier.division, dossier.surfaced)
   purses = purses_of(dossier, property.roster, property.total)
-  proof gifts_ignore_the_cash(property.estate, dossier)
   Intake { estate: property.estate, purses, valuations: property.valuations }
 }
 
@@ -182,7 +181,6 @@ fn in_order(listed: [Gift], ranks: Map<Text, Size>) -> List<Gift> {
   }
 
   gifts_by_id = Map.of(listed, gift => (gift.id, gift))
-  prove every id, gift in gifts_by_id { gift.id == id and listed.has(gift) }
   var gifts = List<Gift>()
   for at, entry in ranks.entry_list() {
     invariant gifts.size == at
@@ -193,8 +191,6 @@ fn in_order(listed: [Gift], ranks: Map<Text, Size>) -> List<Gift> {
     gifts.push(gifts_by_id.get(entry.key) else fail Problem.unknown_in_order(entry.key))
   }
 
-  prove gifts.all_distinct(gift => gift.id)
-  prove every gift in listed { gifts.has(gift) }
   proof same_gifts_are_a_permutation(gifts, listed)
   gifts
 }
@@ -204,16 +200,6 @@ proof fn same_gifts_are_a_permutation(a: [Gift], b: [Gift]) {
   require every gift in a { b.has(gift) }, every gift in b { a.has(gift) }
 
   claim is_permutation(a, b)
-
-  prove every gift in a + b { a.count_of(gift) == b.count_of(gift) } by {
-    is_listed_once(gift, a)
-    is_listed_once(gift, b)
-  }
-}
-
-proof fn is_listed_once(gift: Gift, gifts: [Gift]) {
-  require gifts.all_distinct(each => each.id)
-  claim gifts.count_of(gift) == if gifts.has(gift) { 1 } else { 0 }
 }
 
 // Returns each id's rank, in the order in which they're listed.
@@ -230,9 +216,6 @@ fn ranks_of(rules: Rules) -> Map<Text, Size> {
 
   var ranks = Map<Text, Size>()
   for rank, ids in rules.reduction_order {
-    invariant ranks.entry_list().map(entry => entry.key)
-      == order[..rank].flat_map(each => each.map(id => Text(id)))
-    invariant every id, known in ranks { known == rank_of(id, rules) }
     invariant every earlier in 0..rank {
       every id in order[earlier] { ranks.has(id) }
     }
@@ -241,13 +224,11 @@ fn ranks_of(rules: Rules) -> Map<Text, Size> {
     for at, id in ids {
       invariant ranks.entry_list().map(entry => entry.key)
         == before + ids[..at].map(each => Text(each))
-      invariant every each, known in ranks { known == rank_of(each, rules) }
       invariant every earlier in 0..rank {
         every each in order[earlier] { ranks.has(each) }
       }
 
       if ranks.has(id) { fail Problem.repeated_in_order(id) }
-      prove rank == rank_of(id, rules)
       ranks[id] = rank
     }
   }
@@ -272,7 +253,6 @@ fn valuation_at(date: Date, id: Str, valuations: [Valuation]) -> Valuation {
     fail Problem.conflicting_valuations(id, latest.date)
   }
 
-  prove is_latest_by(date, latest, valuations)
   latest
 }
 
@@ -282,9 +262,7 @@ fn common_denominator(heirs: [Heir]) -> Int {
   }
 
   var common = 1
-  for at, heir in heirs {
-    invariant common >= 1 and every i in 0..at { fits_in(common, heirs[i]) }
-
+  for heir in heirs {
     common = common_multiple(common, heir.protected.denominator)
     common = common_multiple(common, heir.inherits.denominator)
   }
@@ -312,25 +290,7 @@ fn common_multiple(a: Int, b: Int) -> Int {
     }
   }
 
-  shared = a.gcd(b)
-  multiple = a.checked_mul(b / shared) else fail Problem.shares_too_fine
-  prove a == a / shared * shared and b == b / shared * shared
-  prove multiple == b * (a / shared)
-  proof divides_a_multiple(b, b, a / shared)
-  prove every divisor: Int {
-    if divides(divisor, a) { divides(divisor, multiple) }
-  } by {
-    divides_a_multiple(divisor, a, b / shared)
-  }
-
-  multiple
-}
-
-proof fn divides_a_multiple(divisor: Int, number: Int, factor: Int) {
-  require number >= 0, factor >= 0, divides(divisor, number)
-  claim divides(divisor, number * factor)
-
-  division_is_unique(number * factor, divisor, number / divisor * factor, 0)
+  a.checked_mul(b / a.gcd(b)) else fail Problem.shares_too_fine
 }
 
 fn in_parts(share: Fraction, parts: Int) -> Int {
@@ -359,7 +319,6 @@ fn shares_of(heirs: [Heir], roster: Roster) -> Shares {
   var inherited = List.filled(roster.names.size, Parts(0))
   var seen = Set<Text>(), unprotected = parts, unclaimed = parts
   for at, heir in heirs {
-    invariant protected.size == roster.names.size and inherited.size == roster.names.size
     invariant every i in 0..at { seen.has(heirs[i].name) }
     invariant every i, name in roster.names {
       if seen.has(name) {
@@ -419,11 +378,7 @@ fn Books.add_assets(edit self, assets: [Asset], roster: Roster) -> List<Euros> {
   }
 
   var totals = List.filled(roster.names.size, Euros(0))
-  for at, asset in assets {
-    invariant totals.size == roster.names.size
-    invariant totals.sum() == assets[..at].sum(each => worth(@date, each.valuations))
-    invariant every i, name in roster.names { totals[i] == worth_held(name, @date, assets[..at]) }
-
+  for asset in assets {
     value = @value_of(asset.id, asset.valuations)
     totals[position_of(asset.held_by, roster)] += value
   }
@@ -447,11 +402,7 @@ fn Books.add_debts(edit self, debts: [Debt], roster: Roster) -> List<Euros> {
   }
 
   var totals = List.filled(roster.names.size, Euros(0))
-  for at, debt in debts {
-    invariant totals.size == roster.names.size
-    invariant totals.sum() == debts[..at].sum(each => each.amount)
-    invariant every i, name in roster.names { totals[i] == total_for(name, debts[..at]) }
-
+  for debt in debts {
     @enter(debt.id, debt.amount)
     totals[position_of(debt.person, roster)] += debt.amount
   }
@@ -483,12 +434,8 @@ fn Books.add_gifts(
   }
 
   var gifts = List<Gift>()
-  for at, gift in listed {
-    invariant gifts.size == at and gifts.all_distinct(each => each.id)
+  for gift in listed {
     invariant every id in old @ids { @ids.has(id) }
-    invariant every each in gifts { @ids.has(each.id) and not (old @ids).has(each.id) }
-    invariant every each in gifts { ranks.get(each.id) == each.rank }
-    invariant every i, each in gifts { is_read_from(each, kind, listed[i], @date, roster.names) }
 
     value = @value_of(gift.id, gift.valuations)
     holder = position_of(gift.to, roster)

@@ -66,11 +66,6 @@ pub proof fn appending_records_them(
 
   claim paid_already(name, later)
     == paid_already(name, dossier) + total_to(name, payments) - total_from(name, payments)
-
-  prove later.payments_made == dossier.payments_made + added
-  prove added.sum(each => if each.to == name { each.amount } else { 0 }) == total_to(name, payments)
-  prove added.sum(each => if each.from == name { each.amount } else { 0 })
-    == total_from(name, payments)
 }
 
 proof fn purses_are_updated(

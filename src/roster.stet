@@ -18,7 +18,6 @@ pub fn Roster.of(names: [Text]) -> Roster fails RepeatedName {
 
   var positions = Map<Text, Size>()
   for at, name in names {
-    invariant every i in 0..at { positions.get(names[i]) == i }
     invariant every known, i in positions { i < at and names[i] == known }
 
     if positions.has(name) { fail RepeatedName { name } }

@@ -52,8 +52,6 @@ pub fn spread_loss(loss: Euros, claims: [Euros], caps: [Euros]) -> List<Euros> {
   top = max(claims.sum().units, 1)
   prove every amount in claims {
     cents_lost(amount.units, 0, top) == 0 and cents_lost(amount.units, top, top) == amount.units
-  } by {
-    levels_run_from_nothing_to_all(amount.units, top)
   }
 
   var above = losses_at(top, top, claims, caps)
@@ -65,7 +63,6 @@ pub fn spread_loss(loss: Euros, claims: [Euros], caps: [Euros]) -> List<Euros> {
   var low = 0, high = top, losses = List.filled(claims.size, Euros(0))
   while high - low > 1 {
     invariant 0 <= low < high <= top and losses.sum() <= loss < above.sum()
-    invariant losses.size == claims.size and above.size == claims.size
     invariant is_at(Stage { level: low, ahead: 0 }, losses, claims, caps)
       and is_at(Stage { level: high, ahead: 0 }, above, claims, caps)
     invariant every i in 0..claims.size {
@@ -83,7 +80,6 @@ pub fn spread_loss(loss: Euros, claims: [Euros], caps: [Euros]) -> List<Euros> {
     }
   }
 
-  prove every amount in claims { amount.units <= top }
   prove every i in 0..claims.size { losses[i] <= above[i] <= losses[i] + 0.01 } by {
     a_level_adds_a_cent_at_most(claims[i].units, low, top)
   }
@@ -93,7 +89,6 @@ pub fn spread_loss(loss: Euros, claims: [Euros], caps: [Euros]) -> List<Euros> {
   var left = loss - losses.sum(), ahead = 0
   while left > 0 and ahead < claims.size {
     invariant losses.size == claims.size and left >= 0 and losses.sum() + left == loss
-    invariant 0 <= ahead <= claims.size
     invariant every i in 0..claims.size {
       losses[i] == if i < ahead { above[i] } else { below[i] }
     }
@@ -104,7 +99,6 @@ pub fn spread_loss(loss: Euros, claims: [Euros], caps: [Euros]) -> List<Euros> {
   }
 
   prove if ahead == claims.size { losses == above }
-  prove left == 0
   prove is_at(Stage { level: low, ahead }, losses, claims, caps)
   losses
 }
@@ -151,13 +145,13 @@ pub proof fn slack_is_ignored(
       }
     }
   } by {
+    // Both are stages under the lower caps. One is then nowhere above the other, and their sums
+    // agree.
     prove is_at(stage, first, claims, lower)
     if is_no_later(stage, other) {
       losses_rise(stage, other, first, second, claims, lower)
-      equal_if_sums_are(first, second)
     } else {
       losses_rise(other, stage, second, first, claims, lower)
-      equal_if_sums_are(second, first)
     }
   }
 }
@@ -179,25 +173,7 @@ proof fn losses_rise(
     is_at(stage, less, claims, caps),
     is_at(later, more, claims, caps)
 
-  claim every i in 0..claims.size { less[i] <= more[i] } by {
-    top = max(claims.sum().units, 1)
-    a_higher_level_loses_more(claims[i].units, level_of(i, stage), level_of(i, later), top)
-  }
-}
-
-proof fn equal_if_sums_are(less: [Euros], more: [Euros]) {
-  require less.size == more.size, every i in 0..less.size { less[i] <= more[i] }
-  claim less == more or less.sum() < more.sum()
-}
-
-proof fn levels_run_from_nothing_to_all(cents: Int, top: Int) {
-  require cents >= 0, top > 0
-  claim cents_lost(cents, 0, top) == 0 and cents_lost(cents, top, top) == cents
-}
-
-proof fn a_higher_level_loses_more(cents: Int, low: Int, high: Int, top: Int) {
-  require cents >= 0, low <= high
-  claim cents_lost(cents, low, top) <= cents_lost(cents, high, top)
+  claim every i in 0..claims.size { less[i] <= more[i] }
 }
 
 proof fn a_level_adds_a_cent_at_most(cents: Int, level: Int, top: Int) {

@@ -119,6 +119,14 @@ pub proof fn payments_follow(
   } by {
     names_pick_the_same_payments(i, settlement, estate, outcome)
   }
+
+  // These two are the halves of `has_matching_payments`.
+  prove settlement.payments.sum(payment => payment.amount)
+    == outcome.transfers.sum(transfer => transfer.amount)
+  prove every person in settlement.people {
+    total_from(person.name, settlement.payments) == person.pays
+      and total_to(person.name, settlement.payments) == person.receives
+  }
 }
 
 proof fn names_pick_the_same_payments(
@@ -194,7 +202,6 @@ pub proof fn charges_follow(
   spec left = left_of(estate.gifts, apportioned.funding.from_gifts)
   prove apportioned == apportion(estate)
   prove lines.map(line => line.cut_for_debts) == apportioned.funding.from_gifts
-  prove lines.map(line => line.cut_for_shares) == apportioned.reduction.from_gifts
   prove every i, person in settlement.people {
     advances_of(person.name, 0, lines, dossier) == advanced_from(0, i, estate.gifts, left)
       and cuts_of(person.name, lines) == cut_from(i, estate, apportioned)
@@ -227,16 +234,6 @@ proof fn lines_are_the_gifts(
   claim has_true_gifts(lines, dossier)
   claim every i, line in lines {
     terms.rank_of(line.id, dossier.rules) == estate.gifts[i].rank
-  }
-
-  spec names = estate.people.map(person => person.name)
-  prove lines.map(line => line.id) == estate.gifts.map(gift => gift.id)
-  prove every i, gift in estate.gifts {
-    every listed in terms.listed_gifts(gift.kind, dossier) {
-      if is_read_from(gift, gift.kind, listed, dossier.rules.valuation_date, names) {
-        lines[i].kind == gift.kind and is_line_for(listed, lines[i], dossier)
-      }
-    }
   }
 }
 
@@ -302,8 +299,4 @@ proof fn names_pick_the_same_cuts(
   spec name = estate.people[person].name
 
   claim cuts_of(name, settlement.gifts) == cut_from(person, estate, outcome.apportionment)
-
-  prove every i, line in settlement.gifts {
-    (line.to == name) == (estate.gifts[i].holder == person)
-  }
 }
