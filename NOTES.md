@@ -47,5 +47,5 @@ SPEC.md is silent on these. Each says what the program does today.
 - Payers are paired with receivers in the order of `people`, and nobody both pays and receives.
 - A dossier is refused if it has an unknown field or name, a repeated name or id, an item with no
   valuation by the date, or two different values on the day that would be used.
-- A dossier's amounts may add up to 10^15 euros, and its shares' common denominator has to fit in 63
-  bits. Both limits come from the arithmetic.
+- A dossier's amounts, with its `payments_made`, may add up to 10^15 euros, and its shares' common
+  denominator has to fit in 63 bits. Both limits come from the arithmetic.

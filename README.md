@@ -63,22 +63,39 @@ Start from [examples/martin.json](examples/martin.json). Amounts are in euros, t
    estate are shown apart from that.
 
 ## What's proved, and what's tested
-These are proved for every estate, from the point where its names, ranks and values are resolved:
-- The mass is as described above, and each protected share is its fraction of it, rounded down.
-- Once the debts are met, the gifts lose exactly their excess over the disposable portion. None is
-  touched while an earlier one has anything left, apart from advances that make up an heir's share.
-- Nobody pays more than they've received, or more than they can pay.
-- Each heir ends up with at least their protected share, less any shortfall that's shown for them.
-- The payments add up to the cent to what's paid, and to what's received.
-- The shortfalls add up to what's uncollectible, and only someone who pays all that they can has an
-  uncollectible amount.
+These are proved of `reopen`, for every dossier that it settles. src/guarantees.stet states them in
+terms of the dossier and the settlement alone, and src/terms.stet says how they read a dossier.
+- **The figures are the dossier's.** That covers the mass, what each person has received, and each
+  gift's holder and value, by the latest valuation up to the date. Each protected share is its
+  fraction of the mass, rounded down. Every person and gift is listed once.
+- **Debts** cut only bequests, in the supplied order, and only by what the rest of the estate lacks.
+  They go unmet only as far as they exceed the estate, or as a shortfall that's shown.
+- **Gifts then lose exactly their excess** over the disposable portion. None is touched while an
+  earlier one has anything left, apart from the advances that make up an heir's own share, which are
+  those that would be reduced last.
+- **A cut is charged to the gift's holder.** If any gift is cut, nobody is due more than their
+  protected share, what the estate repays them and what's left of their own gifts. Nobody is asked
+  for the uncut part of a gift, whoever else can't pay.
+- **Nobody pays more than they've received,** or more than their `can_pay`.
+- **Each heir ends up with their protected share** at least, less any shortfall that's shown for them.
+- **The payments match to the cent.** Those that name a person add up to their `pays` and `receives`,
+  which differ from their balance only by what's shown as uncollectible or as a shortfall.
+- **The shortfalls add up to what's uncollectible,** and only someone who pays all their `can_pay` has
+  an uncollectible amount. Nobody's shortfall is more than they were due as a creditor, as an heir
+  and as a refund. That's their due before earlier payments to them are counted.
+- **Nobody pays twice** (src/repeating.stet). Record the payments, and take each off its payer's
+  `can_pay`. Reopening then proposes none, and shows the same cuts and shortfalls. A receiver's
+  `can_pay` may rise by up to what they received.
 
-It's also proved that a valuation that's picked is the latest one by the date.
+The proofs start from a `Dossier` and stop at a `Settlement`. They cover calls that return one, so
+they don't say that a dossier is accepted. These are only tested:
+- Reading the JSON, the command, the report and the settlement's list of the valuations used.
+- That a sound dossier is accepted, and that each kind of faulty one gets its message.
+- The proportions in which people share a debt, a new asset, a cut within one rank, or what an heir
+  lacks. Generated estates are compared with a separate model, which follows a notary's method.
+- The proportions in which a lost refund is shared, also against a model. That heirs and then
+  creditors bear other losses pro rata is proved, but of `collect`, the step that `reopen` calls.
+- That nothing overflows, up to the largest total.
 
-These are only tested:
-- Reading the dossier and resolving it, putting names on the payments, and the report.
-- Who bears what within each step. Generated estates are compared with a separate model, which
-  follows a notary's method. Who bears a shortfall is tested by examples.
-- That reopening proposes nothing more, once the payments are recorded.
-- That nothing overflows, up to the largest total. The proofs cover calls that return, and an
-  overflow is checked at run time, so it would stop the program and not give a wrong figure.
+Overflows are checked at run time, and so are an `Estate`'s conditions: that its gifts are listed by
+rank and its shares add up. A fault there would stop the program, and not give a wrong figure.
