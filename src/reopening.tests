@@ -82,3 +82,48 @@ test "a creditor who's also due a small refund loses no more than that refund" {
   expect settlement.people.map(person => person.shortfall) == [0, 0, 1, 100]
   expect settlement.payments == [Payment { from: "Office", to: "Bank", amount: 900 }]
 }
+
+test "a legatee who bore a debt returns only what's left of the bequest" {
+  settlement = reopen(dossiers.read("""
+    \{
+      "people": [\{"name": "Child"}, \{"name": "Friend"}, \{"name": "Bank"}],
+      "rules": \{
+        "valuation_date": "2024-01-01",
+        "heirs": [\{"name": "Child", "protected": "1/2", "inherits": 1}],
+        "reduction_order": [["boat"]]
+      },
+      "division": \{
+        "bequests": [\{"id": "boat", "to": "Friend", "valuations": [\{"date": "2024-01-01", "value": 100}]}],
+        "debts": [\{"id": "mooring", "amount": 40, "borne_by": "Friend"}]
+      },
+      "surfaced": \{"debts": [\{"id": "loan", "amount": 160, "owed_to": "Bank"}]}
+    }
+    """))
+  expect settlement.payments == [Payment { from: "Friend", to: "Bank", amount: 60 }]
+  expect settlement.people.map(person => person.received) == [0, 60, 0]
+  expect settlement.people.map(person => person.unfunded_debt) == [0, 0, 100]
+}
+
+// The friend has paid the boat's whole value toward a debt, and Anne can't repay it.
+test "a legatee who isn't repaid for a debt doesn't pay an heir from their own pocket" {
+  settlement = reopen(dossiers.read("""
+    \{
+      "people": [\{"name": "Anne", "can_pay": 0}, \{"name": "Bruno"}, \{"name": "Friend"}],
+      "rules": \{
+        "valuation_date": "2024-01-01",
+        "heirs": [
+          \{"name": "Anne", "protected": "1/3", "inherits": "1/2"},
+          \{"name": "Bruno", "protected": "1/3", "inherits": "1/2"}
+        ],
+        "reduction_order": [["boat"]]
+      },
+      "division": \{
+        "lots": [\{"id": "barn", "held_by": "Anne", "valuations": [\{"date": "2024-01-01", "value": 90}]}],
+        "bequests": [\{"id": "boat", "to": "Friend", "valuations": [\{"date": "2024-01-01", "value": 90}]}],
+        "debts": [\{"id": "mooring", "amount": 90, "borne_by": "Friend"}]
+      }
+    }
+    """))
+  expect settlement.payments.is_empty()
+  expect settlement.people.map(person => person.shortfall) == [0, 30, 30]
+}
