@@ -31,7 +31,7 @@ pub spec fn has_true_statements(settlement: Settlement, dossier: Dossier) -> Boo
   settlement.people.size == dossier.people.size and every i, person in settlement.people {
     person.name == dossier.people[i].name
       and person.paid_already == terms.paid_already(person.name, dossier)
-      and person.received == terms.property_held(person.name, dossier) + person.paid_already
+      and person.received == terms.value_received(person.name, dossier) + person.paid_already
       and person.protected_share.units == terms.protected_cents(person.name, dossier)
   }
 }
@@ -186,8 +186,8 @@ pub spec fn restores_the_shares(settlement: Settlement, dossier: Dossier) -> Boo
 
   every person in settlement.people {
     repaid = terms.owed_to(person.name, dossier) - person.unfunded_debt
-    person.received - person.pays + person.receives + person.shortfall
-      >= person.protected_share + repaid
+    held = terms.property_held(person.name, dossier) + person.paid_already
+    held - person.pays + person.receives + person.shortfall >= person.protected_share + repaid
   }
 }
 

@@ -96,6 +96,13 @@ pub spec fn property_held(name: Text, dossier: Dossier) -> Euros {
     + given_to(name, :lifetime_gift, dossier)
 }
 
+// What a person is the richer by: all that they have from the estate, less the debts that they bore
+// out of it, and their lifetime gifts.
+pub spec fn value_received(name: Text, dossier: Dossier) -> Euros {
+  max(net_lots(name, dossier) + found_by(name, dossier) + given_to(name, :bequest, dossier), 0)
+    + given_to(name, :lifetime_gift, dossier)
+}
+
 // All that was left at death, less the debts. It may be negative.
 pub spec fn net_estate(dossier: Dossier) -> Euros {
   date = dossier.rules.valuation_date
