@@ -32,7 +32,9 @@ SPEC.md is silent on these. Each says what the program does today.
 - Of an heir's advances, those that would be reduced last are the ones that make up their share.
   Within a rank, that's the one that's listed last.
 - An unequal original division is left alone, unless it leaves an heir below their protected share.
-- Someone who bore more in debts than they inherited is a creditor for the difference.
+- Someone who bore more in debts than their lots are worth is owed the difference. It's set off in
+  full against the bequests and surfaced assets that they hold, and comes off what they count as
+  having received. For any more they're an ordinary creditor, even if they hold a lifetime gift.
 - Creditors of an insolvent estate share pro rata, and nothing from a lifetime gift goes to increase
   what they're due. One who was repaid at an earlier reopening may have to give some back.
 - If an earlier payment turns out to have been too large, the difference is refunded.

@@ -76,7 +76,8 @@ terms of the dossier and the settlement alone, and src/terms.stet says how they 
 - **A cut is charged to the gift's holder.** If any gift is cut, nobody is due more than their
   protected share, what the estate repays them and what's left of their own gifts. Nobody is asked
   for the uncut part of a gift, whoever else can't pay.
-- **Nobody pays more than they've received,** or more than their `can_pay`.
+- **Nobody pays more than they've received,** or more than their `can_pay`. The debts that they bore
+  at the settlement come off what they received from the estate, but not off a lifetime gift.
 - **Each heir ends up with their protected share** at least, less any shortfall that's shown for them.
 - **The payments match to the cent.** Those that name a person add up to their `pays` and `receives`,
   which differ from their balance only by what's shown as uncollectible or as a shortfall.

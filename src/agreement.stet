@@ -2,7 +2,7 @@
 import time { Date }
 import ./apportionment { mass_of, net_of }
 import ./dossier { Dossier, Fraction, Heir, Liberality }
-import ./estate { Estate, Gift, Kind, Purse, held_by }
+import ./estate { Estate, Gift, Kind, Purse, bequeathed_to, held_by }
 import ./money { Euros }
 import ./roster { are_distinct }
 import ./terms {
@@ -27,6 +27,7 @@ pub spec fn has_the_people(estate: Estate, dossier: Dossier) -> Bool {
         and person.inherited == max(net_lots(person.name, dossier), 0)
         and person.found == found_by(person.name, dossier)
         and person.owed == owed_to(person.name, dossier)
+        and person.outlay == max(-net_lots(person.name, dossier), 0)
     }
 }
 
@@ -115,7 +116,9 @@ pub spec fn has_the_gift_totals(estate: Estate, dossier: Dossier) -> Bool {
     and total_of_kind(:lifetime_gift, estate.gifts) == total_given(:lifetime_gift, dossier)
     and every i, person in estate.people {
       held_by(i, estate.gifts, values)
-        == given_to(person.name, :bequest, dossier) + given_to(person.name, :lifetime_gift, dossier)
+          == given_to(person.name, :bequest, dossier)
+            + given_to(person.name, :lifetime_gift, dossier)
+        and bequeathed_to(i, estate.gifts) == given_to(person.name, :bequest, dossier)
     }
 }
 
@@ -125,6 +128,10 @@ spec fn total_of_kind(kind: Kind, gifts: [Gift]) -> Euros {
 
 spec fn total_held(person: Int, gifts: [Gift]) -> Euros {
   gifts.sum(gift => if gift.holder == person { gift.value } else { 0 })
+}
+
+spec fn bequests_held(person: Int, gifts: [Gift]) -> Euros {
+  gifts.sum(gift => if gift.holder == person and gift.kind == :bequest { gift.value } else { 0 })
 }
 
 // Whether `gifts` has the dossier's gifts of this kind, one for one.
@@ -160,8 +167,12 @@ pub proof fn ordering_keeps_the_totals(
   spec values = estate.gifts.map(gift => Euros(gift.value))
   prove every i, person in estate.people {
     held_by(i, estate.gifts, values)
-      == given_to(person.name, :bequest, dossier) + given_to(person.name, :lifetime_gift, dossier)
+        == given_to(person.name, :bequest, dossier) + given_to(person.name, :lifetime_gift, dossier)
+      and bequeathed_to(i, estate.gifts) == given_to(person.name, :bequest, dossier)
   } by {
+    prove bequeathed_to(i, estate.gifts) == bequests_held(i, estate.gifts)
+    prove bequests_held(i, bequests) == total_held(i, bequests)
+    prove bequests_held(i, lifetime_gifts) == 0
     prove held_by(i, estate.gifts, values) == total_held(i, estate.gifts)
     prove total_held(i, bequests) == given_to(person.name, :bequest, dossier)
     prove total_held(i, lifetime_gifts) == given_to(person.name, :lifetime_gift, dossier)

@@ -145,6 +145,12 @@ pub fn apportion(estate: Estate) -> Apportionment {
       >= result.reduction.protected[i] + result.funding.repaid[i]
   }
 
+  // So nobody gives up more than the debts that they bore have left of their property.
+  claim every i in 0..people.size {
+    -result.for_debts[i] - result.for_shares[i]
+      <= property_of(i, estate) - result.funding.set_off[i]
+  }
+
   count = estate.people.size
   funding = fund(estate)
   found = List.filled_by(count, i => estate.people[i].found - funding.from_found[i])

@@ -53,7 +53,8 @@ pub fn balance(estate: Estate, purses: [Purse]) -> Outcome {
 
   // Nobody returns more than they received, or more than they can pay.
   claim every i in 0..people.size {
-    result.received[i] == property_of(i, estate) + purses[i].paid_already
+    result.received[i]
+      == property_of(i, estate) - apportioned.funding.set_off[i] + purses[i].paid_already
   }
 
   claim every i in 0..people.size { sent_by(i, result.transfers) <= max(result.received[i], 0) }
@@ -76,7 +77,10 @@ pub fn balance(estate: Estate, purses: [Purse]) -> Outcome {
   // Everyone ends up with their protected share and what the estate can repay them, apart from a
   // shortfall that's shown.
   claim every i in 0..people.size {
-    result.received[i] + collection.transfers[i] + collection.shortfalls[i]
+    property_of(i, estate)
+        + purses[i].paid_already
+        + collection.transfers[i]
+        + collection.shortfalls[i]
       >= apportioned.reduction.protected[i] + apportioned.funding.repaid[i]
   }
 
@@ -103,7 +107,8 @@ pub fn balance(estate: Estate, purses: [Purse]) -> Outcome {
   apportionment = apportion(estate)
   gifts_held = estate.by_holder(estate.gifts.map(gift => Euros(gift.value)))
   received = List.filled_by(purses.size, i => {
-    estate.people[i].inherited + estate.people[i].found + gifts_held[i] + purses[i].paid_already
+    held = estate.people[i].inherited + estate.people[i].found + gifts_held[i]
+    held - apportionment.funding.set_off[i] + purses[i].paid_already
   })
 
   accounts = List.filled_by(purses.size, i => Account {

@@ -25,6 +25,7 @@ test "an asset that surfaced pays first, and then the heirs by what they took" {
     from_inherited: [20, 10, 0, 0],
     from_gifts: [0, 0, 0],
     repaid: [0, 0, 40, 0],
+    set_off: [0, 0, 0, 0],
   }
 }
 
@@ -37,6 +38,14 @@ test "creditors share an insolvent estate, and the lifetime gift stays whole" {
   funding = fund(owing(200, 100))
   expect funding.from_gifts == [0, 20, 30]
   expect funding.repaid == [0, 0, 100, 50]
+}
+
+test "a debt that someone bore is set off against their bequests and assets, and not their gifts" {
+  var estate = owing(140)
+  estate.people[0] = Person { name: "Anne", inherited_parts: 1, found: 10, owed: 100, outlay: 100 }
+  funding = fund(estate)
+  expect funding.set_off == [40, 0, 0, 0]
+  expect funding.repaid == [55, 0, 35, 0]
 }
 
 expect owing(0).by_holder([1, 2, 4]) == [5, 2, 0, 0]

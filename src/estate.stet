@@ -22,7 +22,8 @@ pub data Person {
   inherited: Amount = 0,       // their lots in the original division, less the debts that they bore
   found: Amount = 0,           // assets that have surfaced in their hands, and aren't yet shared
   owed: Amount = 0,            // what the estate owes them as a creditor
-}
+  outlay: Amount = 0,          // the part of that for debts that they bore beyond their lots
+} where outlay <= owed
 
 // A person's cash. It's kept apart from the estate, since it decides only what can be collected.
 pub data Purse {
@@ -46,6 +47,11 @@ pub data Gift {
 pub spec fn held_by(person: Int, gifts: [Gift], amounts: [Euros]) -> Euros {
   range_list(0, gifts.size)
     .sum(i => if gifts[i].holder == person { amounts.get(i) else 0 } else { 0 })
+}
+
+pub spec fn bequeathed_to(person: Int, gifts: [Gift]) -> Euros {
+  values = gifts.map(gift => if gift.kind == :bequest { Euros(gift.value) } else { 0 })
+  held_by(person, gifts, values)
 }
 
 // Turns an amount for each gift into an amount for each person.

@@ -3,7 +3,7 @@
 part proofs/guarantees
 
 import ./agreement { agrees, has_the_gifts, has_the_people, is_read_from, protected_shares_agree }
-import ./apportionment { apportion, cut_from, left_of }
+import ./apportionment { apportion, cut_from, left_of, property_of }
 import ./balancing { Outcome, balance }
 import ./dossier { Dossier, Liberality }
 import ./estate { Estate, Kind, Purse }

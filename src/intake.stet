@@ -116,7 +116,7 @@ fn take_in_property(
   bequests = books.add_gifts(:bequest, division.bequests + surfaced.bequests, roster, ranks)
   lifetime_gifts = books.add_gifts(:lifetime_gift, division.gifts + surfaced.gifts, roster, ranks)
 
-  // An heir who bore more in debts than they inherited is owed the difference.
+  // Someone who bore more in debts than their lots are worth is owed the difference.
   people = List.filled_by(names.size, i => Person {
     name: names[i],
     protected_parts: shares.protected[i],
@@ -124,6 +124,7 @@ fn take_in_property(
     inherited: max(lots[i] - borne[i], 0),
     found: found[i],
     owed: max(borne[i] - lots[i], 0) + owed[i],
+    outlay: max(borne[i] - lots[i], 0),
   })
 
   prove people.sum(person => person.inherited + person.found - person.owed)

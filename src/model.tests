@@ -168,12 +168,15 @@ fn covered(available: F64, asked: F64) -> F64 {
 // as a notary does: it charges the gifts to the disposable portion from the last one back, and what
 // no longer fits is cut.
 fn model(case: Case) -> Model {
-  var net = [0.0; 5], owed = [0.0; 5], found = 0.0, gifts = List<ModelGift>()
+  var net = [0.0; 5], owed = [0.0; 5], held = [0.0; 5], found = 0.0, gifts = List<ModelGift>()
   for at, item in case.items {
     match item {
       :lot(who, worth) => net[who] += F64(worth.cents)
       :settled_debt(who, cents) => net[who] -= F64(cents)
-      :asset(_, worth) => found += F64(worth.cents)
+      :asset(who, worth) => {
+        found += F64(worth.cents)
+        held[who] += F64(worth.cents)
+      }
       :debt(who, cents) => owed[who] += F64(cents)
       :bequest(given) | :gift(given) => gifts.push(ModelGift {
         id: "{at}",
@@ -184,7 +187,10 @@ fn model(case: Case) -> Model {
     }
   }
 
+  for gift in gifts.filter(each => each.is_bequest) { held[gift.given.to] += gift.kept }
+  var set_off = [0.0; 5]
   for who in 0..5 {
+    set_off[who] = (-net[who]).clamp(0.0, held[who])
     owed[who] += max(-net[who], 0.0)
     net[who] = max(net[who], 0.0)
   }
@@ -233,7 +239,7 @@ fn model(case: Case) -> Model {
   for who in 0..5 {
     due[who] = reserve[who]
       + spare[who] * covered(disposable, spare.sum())
-      + owed[who] * covered(assets, owed.sum())
+      + (owed[who] - set_off[who]) * covered(assets - set_off.sum(), owed.sum() - set_off.sum())
       + gifts.filter(gift => gift.given.to == who).sum(gift => gift.kept)
   }
 
@@ -294,13 +300,13 @@ test "the named payments agree with each statement, and with what each person ha
         - person.shortfall
     if case.can_pay[who] is some(most) { expect person.pays.units <= most }
 
-    var lots = 0, rest = 0
+    var from_estate = 0, rest = 0
     for item in case.items {
       match item {
-        :lot(holder, worth) if holder == who => lots += worth.cents
-        :settled_debt(holder, cents) if holder == who => lots -= cents
-        :asset(holder, worth) if holder == who => rest += worth.cents
-        :bequest(given) | :gift(given) if given.to == who => rest += given.worth.cents
+        :lot(holder, worth) | :asset(holder, worth) if holder == who => from_estate += worth.cents
+        :settled_debt(holder, cents) if holder == who => from_estate -= cents
+        :bequest(given) if given.to == who => from_estate += given.worth.cents
+        :gift(given) if given.to == who => rest += given.worth.cents
         else => {}
       }
     }
@@ -310,7 +316,7 @@ test "the named payments agree with each statement, and with what each person ha
       if to == who { rest += cents }
     }
 
-    expect person.received.units == max(lots, 0) + rest
+    expect person.received.units == max(from_estate, 0) + rest
   }
 
   expect settlement.mass == max(settlement.net_estate, 0) + settlement.lifetime_gifts

@@ -37,7 +37,7 @@ pub data GiftLine {
 //   receives - pays == for_debts + for_shares - paid_already + uncollectible - shortfall
 pub data Statement {
   name: Text,
-  received: Euros,  // the value that they've had so far, with earlier payments counted
+  received: Euros,  // what they've had so far, counting the debts they bore and earlier payments
   protected_share: Euros,
   for_debts: Euros,     // what they're due as a creditor, less the debts that they now bear
   for_shares: Euros,    // what they're due as an heir, less what they give up to the heirs

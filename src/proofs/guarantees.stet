@@ -84,6 +84,12 @@ pub proof fn statements_follow(
 
   protected_shares_agree(estate, dossier)
   prove outcome.apportionment == apportion(estate)
+  prove every i, person in estate.people {
+    property_of(i, estate) == terms.property_held(person.name, dossier)
+      and property_of(i, estate) - outcome.apportionment.funding.set_off[i]
+        == terms.value_received(person.name, dossier)
+  }
+
   prove settlement.people.map(person => person.protected_share)
     == outcome.apportionment.reduction.protected
   prove settlement.people.sum(person => person.unfunded_debt)
