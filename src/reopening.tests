@@ -127,3 +127,44 @@ test "a legatee who isn't repaid for a debt doesn't pay an heir from their own p
   expect settlement.payments.is_empty()
   expect settlement.people.map(person => person.shortfall) == [0, 30, 30]
 }
+
+// A cousin holds 300 that has surfaced. The child is due 225 of it as a protected share, and the
+// spouse, who has none, is due the other 75.
+fn with_cousin(can_pay: Int, payments_made: Str = "") -> Settlement {
+  reopen(dossiers.read("""
+    \{
+      "people": [
+        \{"name": "Child"}, \{"name": "Spouse"},
+        \{"name": "Cousin", "can_pay": {can_pay}}, \{"name": "Stranger", "can_pay": 0}
+      ],
+      "rules": \{
+        "valuation_date": "2024-01-01",
+        "heirs": [
+          \{"name": "Child", "protected": "1/2", "inherits": "3/4"},
+          \{"name": "Spouse", "protected": 0, "inherits": "1/4"}
+        ]
+      },
+      "division": \{
+        "lots": [\{"id": "flat", "held_by": "Spouse", "valuations": [\{"date": "2024-01-01", "value": 150}]}]
+      },
+      "surfaced": \{
+        "assets": [\{"id": "gold", "held_by": "Cousin", "valuations": [\{"date": "2024-01-01", "value": 300}]}]
+      },
+      "payments_made": [{payments_made}]
+    }
+    """))
+}
+
+test "what can be collected goes to a protected share before anyone's surplus" {
+  expect with_cousin(240).people.map(person => person.receives) == [225, 15, 0, 0]
+  expect with_cousin(200).people.map(person => person.receives) == [200, 0, 0, 0]
+}
+
+test "an heir doesn't give back part of a protected share toward another's surplus" {
+  expect with_cousin(0, `{"from": "Cousin", "to": "Child", "amount": 225}`).payments.is_empty()
+}
+
+test "a mistaken payment that's lost falls on a surplus before a protected share" {
+  settlement = with_cousin(240, `{"from": "Cousin", "to": "Stranger", "amount": 60}`)
+  expect settlement.people.map(person => person.receives) == [225, 15, 0, 0]
+}
