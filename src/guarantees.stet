@@ -9,7 +9,7 @@ import ./dossier { Dossier, Liberality }
 import ./estate { Estate, Kind, Purse }
 import ./money { Euros }
 import ./reduction { advanced_from, sheltered_part }
-import ./reopening { GiftLine, Payment, Settlement }
+import ./reopening { GiftLine, Payment, Settlement, Statement }
 import ./terms
 import ./transfers { sent_by, sent_to }
 
@@ -138,6 +138,17 @@ pub spec fn cuts_of(name: Text, lines: [GiftLine]) -> Euros {
   lines.sum(line => if line.to == name { line.cut_for_debts + line.cut_for_shares } else { 0 })
 }
 
+// What a person would end up with if everyone paid, beyond what the estate repays them, what their
+// advances leave of their protected share, and what's left of their own gifts.
+pub spec fn surplus_of(person: Statement, lines: [GiftLine], dossier: Dossier) -> Euros {
+  least = terms.owed_to(person.name, dossier)
+    - person.unfunded_debt
+    + max(person.protected_share - advances_of(person.name, 0, lines, dossier), 0)
+    - terms.assets_held(person.name, dossier)
+    - cuts_of(person.name, lines)
+  person.for_debts + person.for_shares - least
+}
+
 // A cut is borne by the gift's holder, and enriches nobody. If any gift is cut, then besides what's
 // left of their own gifts, each person is due just what the estate repays them and what their
 // advances leave of their protected share. Otherwise they're due at least that.
@@ -147,13 +158,8 @@ pub spec fn charges_the_holders(settlement: Settlement, dossier: Dossier) -> Boo
   lines = settlement.gifts
   is_any_cut = lines.sum(line => line.cut_for_debts) + lines.sum(line => line.cut_for_shares) > 0
   every person in settlement.people {
-    position = person.for_debts + person.for_shares
-    least = terms.owed_to(person.name, dossier)
-      - person.unfunded_debt
-      + max(person.protected_share - advances_of(person.name, 0, lines, dossier), 0)
-      - terms.assets_held(person.name, dossier)
-      - cuts_of(person.name, lines)
-    if is_any_cut { position == least } else { position >= least }
+    surplus = surplus_of(person, lines, dossier)
+    if is_any_cut { surplus == 0 } else { surplus >= 0 }
   }
 }
 
@@ -247,5 +253,22 @@ pub spec fn loses_only_what_was_due(settlement: Settlement) -> Bool {
   every person in settlement.people {
     due = max(person.for_debts, 0) + max(person.for_shares, 0) + max(-person.paid_already, 0)
     0 <= person.shortfall <= due
+  }
+}
+
+// While a shortfall cuts into what one heir is due toward their protected share, nobody receives a
+// payment without first going without all that they were due as a surplus.
+pub spec fn puts_protected_shares_first(settlement: Settlement, dossier: Dossier) -> Bool {
+  opaque
+
+  lines = settlement.gifts
+  every heir in settlement.people {
+    unprotected =
+      surplus_of(heir, lines, dossier) + max(heir.for_debts, 0) + max(-heir.paid_already, 0)
+    every other in settlement.people {
+      if heir.shortfall > unprotected and other.receives > 0 {
+        other.shortfall >= min(other.for_shares, surplus_of(other, lines, dossier))
+      }
+    }
   }
 }

@@ -202,6 +202,7 @@ pub proof fn charges_follow(
 
   claim charges_the_holders(settlement, dossier)
   claim spares_what_is_uncut(settlement, dossier)
+  claim puts_protected_shares_first(settlement, dossier)
 
   spec lines = settlement.gifts
   spec apportioned = outcome.apportionment
