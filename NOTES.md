@@ -17,7 +17,8 @@ SPEC.md is silent on these. Each says what the program does today.
 ## Rules that must always hold
 1. Gifts are reduced in the supplied order: none is touched while an earlier one has more to give.
 2. Gifts are reduced only as far as the protected shares require.
-3. Every protected heir ends up with their share, or the missing part is shown as a shortfall.
+3. Every protected heir ends up with their share, or the missing part is shown as a shortfall. While
+   one goes short of it, nobody is paid a *surplus*, which is an inheritance beyond their own.
 4. Nobody returns more than the value they received, or is asked for more than they can pay.
 5. Payments made and received match to the cent.
 6. What can't be collected is shown separately, and is never hidden in a payment. It falls only on
@@ -39,13 +40,15 @@ SPEC.md is silent on these. Each says what the program does today.
   what they're due. One who was repaid at an earlier reopening may have to give some back.
 - If an earlier payment turns out to have been too large, the difference is refunded.
 - Someone who can't pay everything pays toward the debts first. What they leave unpaid is lost pro
-  rata by those it was meant for: the heirs, the creditors, or whoever was due a refund. If an heir
-  can't then pay their part of a debt, their extra loss falls on the other heirs, and then on the
+  rata by those it was meant for: the heirs, the creditors, or whoever was due a refund. Among the
+  heirs it falls on the surpluses that are due, and then on the protected shares. If an heir can't
+  then pay their part of a debt, their extra loss falls on the other heirs, and then on the
   creditors.
 - That loss is shared by what each was due before any payments, so an heir or a creditor who has
   already been paid in full may have to give some back.
 - An overpayment that can't be returned falls on the refunds, in proportion to each refund and not
-  to all that its owner is due. What's beyond them falls pro rata on all that's still to be received.
+  to all that its owner is due. What's beyond them falls on the surpluses that are still to be
+  received, and then pro rata on all the rest.
 - Payers are paired with receivers in the order of `people`, and nobody both pays and receives.
 - A dossier is refused if it has an unknown field or name, a repeated name or id, an item with no
   valuation by the date, or two different values on the day that would be used.

@@ -79,6 +79,8 @@ terms of the dossier and the settlement alone, and src/terms.stet says how they 
 - **Nobody pays more than they've received,** or more than their `can_pay`. The debts that they bore
   at the settlement come off what they received from the estate, but not off a lifetime gift.
 - **Each heir ends up with their protected share** at least, less any shortfall that's shown for them.
+  If that's more than they were due as a creditor, as a refund and beyond their share, then anyone
+  who receives a payment has first lost all that they were due as an heir beyond their own share.
 - **The payments match to the cent.** Those that name a person add up to their `pays` and `receives`,
   which differ from their balance only by what's shown as uncollectible or as a shortfall.
 - **The shortfalls add up to what's uncollectible,** and only someone who pays all their `can_pay` has
@@ -94,8 +96,9 @@ they don't say that a dossier is accepted. These are only tested:
 - That a sound dossier is accepted, and that each kind of faulty one gets its message.
 - The proportions in which people share a debt, a new asset, a cut within one rank, or what an heir
   lacks. Generated estates are compared with a separate model, which follows a notary's method.
-- The proportions in which a lost refund is shared, also against a model. That heirs and then
-  creditors bear other losses pro rata is proved, but of `collect`, the step that `reopen` calls.
+- The proportions in which a lost refund is shared, also against a model. That other losses fall
+  pro rata on the heirs' surpluses, their protected shares and then the creditors is proved, but of
+  `collect`, the step that `reopen` calls.
 - That nothing overflows, up to the largest total.
 
 Overflows are checked at run time, and so are an `Estate`'s conditions: that its gifts are listed by

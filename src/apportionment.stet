@@ -119,7 +119,8 @@ pub fn apportion(estate: Estate) -> Apportionment {
 
   // A cut is borne by the gift's holder. Beyond that, a person gives up at most their lots and the
   // assets that they hold, and is due their repayment and what their advances leave of their share.
-  // If any gift is cut, that's exactly their position.
+  // Any more is their surplus, and if a gift is cut they have none.
+  claim result.reduction.surplus.size == people.size
   claim every i in 0..people.size {
     position = result.for_debts[i] + result.for_shares[i]
     least = result.funding.repaid[i]
@@ -127,11 +128,9 @@ pub fn apportion(estate: Estate) -> Apportionment {
       - people[i].inherited
       - people[i].found
       - cut_from(i, estate, result)
-    if result.funding.from_gifts.sum() + cuts.sum() > 0 {
-      position == least
-    } else {
-      position >= least
-    }
+    surplus = result.reduction.surplus[i]
+    position == least + surplus
+      and if result.funding.from_gifts.sum() + cuts.sum() > 0 { surplus == 0 } else { surplus >= 0 }
   }
 
   claim every i in 0..people.size {

@@ -2,7 +2,7 @@
 import ./apportionment { Apportionment, apportion, cut_from, property_of }
 import ./collection {
   Account, Collection, balance_of, collect, collecting_again_moves_nothing, due_to,
-  is_account_after,
+  is_account_after, loses_surpluses_first,
 }
 import ./estate { Estate, Purse }
 import ./money { Amount, Euros }
@@ -35,6 +35,7 @@ pub fn balance(estate: Estate, purses: [Purse]) -> Outcome {
   claim every i in 0..people.size {
     result.accounts[i].for_debts == apportioned.for_debts[i]
       and result.accounts[i].for_shares == apportioned.for_shares[i]
+      and result.accounts[i].surplus == apportioned.reduction.surplus[i]
       and result.accounts[i].paid_already == purses[i].paid_already
       and collection.transfers[i]
         == balance_of(result.accounts[i]) + collection.uncollectible[i] - collection.shortfalls[i]
@@ -97,6 +98,7 @@ pub fn balance(estate: Estate, purses: [Purse]) -> Outcome {
   claim every i in 0..people.size { 0 <= collection.shortfalls[i] <= due_to(result.accounts[i]) }
 
   // Who bears it is as `collect` claims.
+  claim loses_surpluses_first(collection, result.accounts)
   claim every i in 0..people.size {
     result.accounts[i].limit == limit_of(purses[i], result.received[i])
   }
@@ -114,6 +116,7 @@ pub fn balance(estate: Estate, purses: [Purse]) -> Outcome {
   accounts = List.filled_by(purses.size, i => Account {
     for_debts: apportionment.for_debts[i],
     for_shares: apportionment.for_shares[i],
+    surplus: apportionment.reduction.surplus[i],
     paid_already: purses[i].paid_already,
     limit: limit_of(purses[i], received[i]),
   })

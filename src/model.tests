@@ -339,8 +339,28 @@ fn share_loss(loss: F64, claims: [F64], room: [F64]) -> List<F64> {
 
 fn positive_cents(euros: Euros) -> F64 { F64(max(euros.units, 0)) }
 
+// What a person would inherit beyond their protected share, if everyone paid.
+fn surplus_cents(person: Statement, case: Case, settlement: Settlement) -> F64 {
+  if settlement.gifts.any(gift => gift.cut_for_debts + gift.cut_for_shares > 0) { return 0.0 }
+  var inherited = (person.for_debts + person.for_shares + person.unfunded_debt).units
+  var needed = person.protected_share.units
+  for item in case.items {
+    match item {
+      :lot(who, worth) | :asset(who, worth) if names[who] == person.name => inherited += worth.cents
+      :settled_debt(who, cents) | :debt(who, cents) if names[who] == person.name =>
+        inherited -= cents
+      :bequest(given) | :gift(given) if names[given.to] == person.name => {
+        if given.is_advance else (item is :gift(_)) { needed -= given.worth.cents }
+      }
+      else => {}
+    }
+  }
+
+  F64(inherited - max(needed, 0))
+}
+
 // Who goes without what, by the rules in NOTES.md, given each person's position.
-fn model_shortfalls(dossier: Dossier, people: [Statement]) -> List<F64> {
+fn model_shortfalls(dossier: Dossier, people: [Statement], surpluses: [F64]) -> List<F64> {
   var to_creditors = 0.0, to_heirs = 0.0, to_others = 0.0, net = List<F64>(), room = List<F64>()
   for i, person in people {
     balance = person.for_debts + person.for_shares - person.paid_already
@@ -357,18 +377,25 @@ fn model_shortfalls(dossier: Dossier, people: [Statement]) -> List<F64> {
   }
 
   var lost = List.filled(people.size, 0.0), loss = 0.0
-  for turn, added in [to_heirs, to_creditors, to_others, 0.0] {
+  var surplus_due =
+    List.filled_by(people.size, i => min(positive_cents(people[i].for_shares), surpluses[i]))
+  for turn, added in [to_heirs, 0.0, to_creditors, to_others, 0.0, 0.0] {
     loss += added
     claims = List.filled_by(people.size, i => match turn {
-      0 => positive_cents(people[i].for_shares)
-      1 => positive_cents(people[i].for_debts)
-      2 => min(positive_cents(-people[i].paid_already), max(net[i] - lost[i], 0.0))
+      0 => surplus_due[i]
+      1 => max(positive_cents(people[i].for_shares) - surpluses[i], 0.0)
+      2 => positive_cents(people[i].for_debts)
+      3 => min(positive_cents(-people[i].paid_already), max(net[i] - lost[i], 0.0))
+      4 => min(surplus_due[i], max(net[i] - lost[i], 0.0))
       else => max(net[i] - lost[i], 0.0)
     })
 
     shares =
       share_loss(loss - lost.sum(), claims, List.filled_by(people.size, i => room[i] - lost[i]))
-    for i, share in shares { lost[i] += share }
+    for i, share in shares {
+      lost[i] += share
+      if turn == 0 { surplus_due[i] -= share }
+    }
   }
 
   lost
@@ -384,8 +411,10 @@ test "shortfalls fall where a model puts them" (
   var can_pay = case.can_pay
   for (who, cents) in poor { can_pay[who] = cents }
   dossier = with_payments(Case { ..case, can_pay }, earlier.first_items(each(0, 2, 99)))
-  people = reopen(dossier).people
-  for i, expected in model_shortfalls(dossier, people) {
+  settlement = reopen(dossier)
+  people = settlement.people
+  surpluses = people.map(person => surplus_cents(person, case, settlement))
+  for i, expected in model_shortfalls(dossier, people, surpluses) {
     expect (F64(people[i].shortfall.units) - expected).abs() < 5.0  // The model doesn't round.
   }
 }

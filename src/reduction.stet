@@ -3,11 +3,12 @@ import ./estate { Estate, Gift, held_by }
 import ./money { Euros, Source, take_in_order, take_pro_rata }
 
 pub data Reduction {
-  protected: List<Euros>,       // for each person, their protected share
-  missing: List<Euros>,         // for each person, the part of it that they lack
+  protected: List<Euros>,  // for each person, their protected share
+  missing: List<Euros>,  // for each person, the part of it that they lack
   from_inherited: List<Euros>,  // for each person, what they give up of their inheritance
-  sheltered: List<Euros>,       // for each gift, the part that makes up its holder's own share
-  from_gifts: List<Euros>,      // for each gift, how much it's reduced
+  surplus: List<Euros>,  // for each person, what they keep of it beyond their protected share
+  sheltered: List<Euros>,  // for each gift, the part that makes up its holder's own share
+  from_gifts: List<Euros>,  // for each gift, how much it's reduced
 }
 
 // Adds up the amounts, one for each gift, of the advances that a person holds.
@@ -79,6 +80,11 @@ pub fn reduce(estate: Estate, inherited: [Euros], values: [Euros]) -> Reduction 
       >= result.protected[i]
   }
 
+  claim result.surplus.size == people.size and every i, surplus in result.surplus {
+    kept = inherited[i] - result.from_inherited[i] + result.missing[i]
+    surplus >= 0 and surplus == kept - max(result.protected[i] - advanced_to(i, gifts, values), 0)
+  }
+
   // An heir's share is made up of the advances that would be reduced last.
   claim every i in 0..gifts.size {
     result.sheltered[i] == sheltered_part(i, result.protected[gifts[i].holder], gifts, values)
@@ -122,7 +128,8 @@ pub fn reduce(estate: Estate, inherited: [Euros], values: [Euros]) -> Reduction 
 
   from_inherited = take_pro_rata(missing.sum(), spare)
   from_gifts = take_in_order(missing.sum() - from_inherited.sum(), exposed)
-  Reduction { protected, missing, from_inherited, sheltered, from_gifts }
+  surplus = List.filled_by(spare.size, i => spare[i] - from_inherited[i])
+  Reduction { protected, missing, from_inherited, surplus, sheltered, from_gifts }
 }
 
 // Rounding down gives equal heirs equal shares, and never cuts a gift for part of a cent.

@@ -226,6 +226,10 @@ pub proof fn charges_follow(
       and person.for_debts + person.for_shares
         == apportioned.for_debts[i] + apportioned.for_shares[i]
   }
+
+  prove every i, person in settlement.people {
+    surplus_of(person, lines, dossier) == outcome.accounts[i].surplus
+  }
 }
 
 proof fn lines_are_the_gifts(
