@@ -168,3 +168,40 @@ test "a mistaken payment that's lost falls on a surplus before a protected share
   settlement = with_cousin(240, `{"from": "Cousin", "to": "Stranger", "amount": 60}`)
   expect settlement.people.map(person => person.receives) == [225, 15, 0, 0]
 }
+
+// A cousin holds the 30 that should repay the friend, and is 10 short. The friend is already paying
+// all that they can toward the children's shares, so the children lose those 10.
+test "a loss doesn't move to an heir because their payment is the last to be recorded" {
+  var dossier = dossiers.read("""
+    \{
+      "people": [
+        \{"name": "Anne"}, \{"name": "Bruno"},
+        \{"name": "Friend", "can_pay": 30}, \{"name": "Cousin", "can_pay": 20}
+      ],
+      "rules": \{
+        "valuation_date": "2024-01-01",
+        "heirs": [
+          \{"name": "Anne", "protected": "1/3", "inherits": "1/2"},
+          \{"name": "Bruno", "protected": "1/3", "inherits": "1/2"}
+        ],
+        "reduction_order": [["boat"]]
+      },
+      "division": \{
+        "bequests": [\{"id": "boat", "to": "Friend", "valuations": [\{"date": "2024-01-01", "value": 90}]}]
+      },
+      "surfaced": \{
+        "assets": [\{"id": "gold", "held_by": "Cousin", "valuations": [\{"date": "2024-01-01", "value": 30}]}],
+        "debts": [\{"id": "loan", "amount": 30, "owed_to": "Friend"}]
+      }
+    }
+    """)
+  expect reopen(dossier).payments == [
+    Payment { from: "Friend", to: "Anne", amount: 25 },
+    Payment { from: "Friend", to: "Bruno", amount: 5 },
+    Payment { from: "Cousin", to: "Bruno", amount: 20 },
+  ]
+
+  dossier.payments_made.push(dossiers.Payment { from: "Cousin", to: "Bruno", amount: 20 })
+  dossier.people[3].can_pay = 0
+  expect reopen(dossier).people.map(person => person.shortfall) == [5, 5, 0, 0]
+}
