@@ -447,6 +447,40 @@ test "once the payments are recorded, reopening proposes no more" (
   expect second.people.map(each => each.shortfall) == first.people.map(each => each.shortfall)
 }
 
+type Quarters = Int where 0 <= it <= 4
+
+// Each proposed payment is made in full, in part or not at all.
+test "who goes short doesn't depend on which of the payments have been made" (
+  case: Case,
+  earlier: (Who, Who, Cents),
+  poor: [(Who, Little); 2],
+  made: [Quarters; 4],
+) {
+  var can_pay = case.can_pay
+  for (who, cents) in poor { can_pay[who] = cents }
+  var dossier = with_payments(Case { ..case, can_pay }, [earlier].first_items(each(0, 1)))
+  first = reopen(dossier)
+
+  // A dossier doesn't say which payments were refunds. See the open questions in NOTES.md.
+  if first.people.any(person => person.paid_already < 0 and person.receives > 0) { return }
+
+  for at, payment in first.payments {
+    paid = amount(payment.amount.units * made[at] / 4)
+    dossier.payments_made.push(dossiers.Payment {
+      from: payment.from,
+      to: payment.to,
+      amount: paid,
+    })
+
+    for edit party in dossier.people {
+      if party.name == payment.from { party.can_pay = party.can_pay.map(most => most - paid) }
+    }
+  }
+
+  second = reopen(dossier)
+  expect second.people.map(each => each.shortfall) == first.people.map(each => each.shortfall)
+}
+
 test "nothing overflows when the amounts add up to nearly the most that's allowed" (
   case: Case,
   payments: List<(Who, Who, Cents)>,
