@@ -47,8 +47,9 @@ SPEC.md is silent on these. Each says what the program does today.
 - That loss is shared by what each was due before any payments, so an heir or a creditor who has
   already been paid in full may have to give some back.
 - An overpayment that can't be returned falls on the refunds, in proportion to each refund and not
-  to all that its owner is due. What's beyond them falls on the surpluses that are still to be
-  received, and then pro rata on all the rest.
+  to all that its owner is due. So does a loss that the creditors have no means left to bear. What's
+  beyond the refunds falls on the surpluses, and then on all the rest. That too goes by what each
+  was due before any payments, but it only shrinks what someone has still to receive.
 - Payers are paired with receivers in the order of `people`, and nobody both pays and receives.
 - A dossier is refused if it has an unknown field or name, a repeated name or id, an item with no
   valuation by the date, or two different values on the day that would be used.

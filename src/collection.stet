@@ -16,6 +16,9 @@ pub fn Account.balance(self) -> Euros { @for_debts + @for_shares - @paid_already
 // What they're due as an heir, and could go without and still have their protected share.
 fn Account.surplus_due(self) -> Euros { min(max(@for_shares, 0), @surplus) }
 
+// What else they're due as an heir, and all that they're due as a creditor.
+fn Account.other_dues(self) -> Euros { max(@for_shares, 0) - @surplus_due() + max(@for_debts, 0) }
+
 pub spec fn balance_of(account: Account) -> Euros {
   account.for_debts + account.for_shares - account.paid_already
 }
@@ -191,6 +194,7 @@ pub fn collect(accounts: [Account]) -> Collection {
     still_due,
     accounts.map(account => max(-account.paid_already, 0)),
     List.filled_by(count, i => accounts[i].surplus_due() - on_surplus[i]),
+    List.filled_by(count, i => accounts[i].other_dues() - on_protected[i] - on_creditors[i]),
   )
 
   prove every i in 0..count {
@@ -308,10 +312,22 @@ fn spread_over_heirs(
 
 // Writes off enough of what's `still_due` to leave as much to receive as to pay. That's mostly an
 // earlier payment that should come back and can't. So it falls on the refunds, then on the
-// surpluses, and only when those are all lost on whatever else is due.
-fn spread_the_rest(still_due: [Euros], refunds: [Euros], surpluses: [Euros]) -> List<Euros> {
-  require refunds.size == still_due.size, surpluses.size == still_due.size, still_due.sum() >= 0
-  require every amount in refunds { amount >= 0 }, every amount in surpluses { amount >= 0 }
+// surpluses, and only when those are all lost on the `others`. The last two are what people were
+// due before any payments, so it doesn't matter who has been paid first.
+fn spread_the_rest(
+  still_due: [Euros],
+  refunds: [Euros],
+  surpluses: [Euros],
+  others: [Euros],
+) -> List<Euros> {
+  require refunds.size == still_due.size, surpluses.size == still_due.size
+  require others.size == still_due.size, still_due.sum() >= 0
+  proved require every i in 0..still_due.size {
+    refunds[i] >= 0
+      and surpluses[i] >= 0
+      and others[i] >= 0
+      and still_due[i] <= refunds[i] + surpluses[i] + others[i]
+  }
 
   claim result.size == still_due.size and result.sum() == still_due.sum()
   claim every i in 0..result.size { 0 <= result[i] <= max(still_due[i], 0) }
@@ -330,17 +346,26 @@ fn spread_the_rest(still_due: [Euros], refunds: [Euros], surpluses: [Euros]) -> 
   }
 
   count = still_due.size
+  loss = still_due.sum()
   as_refund = List.filled_by(count, i => min(max(still_due[i], 0), refunds[i]))
-  as_surplus = List.filled_by(count, i => min(max(still_due[i], 0) - as_refund[i], surpluses[i]))
-  others = List.filled_by(count, i => max(still_due[i], 0) - as_refund[i] - as_surplus[i])
-  prove still_due.sum() <= as_refund.sum() + as_surplus.sum() + others.sum()
-  on_refunds = take_pro_rata(still_due.sum(), as_refund)
-  on_surplus = take_pro_rata(still_due.sum() - on_refunds.sum(), as_surplus)
-  on_others = take_pro_rata(still_due.sum() - on_refunds.sum() - on_surplus.sum(), others)
-  prove on_refunds.sum() + on_surplus.sum() + on_others.sum() == still_due.sum()
+  on_refunds = take_pro_rata(loss, as_refund)
+  room = List.filled_by(count, i => max(still_due[i], 0) - on_refunds[i])
+  on_surplus = spread_loss(loss - on_refunds.sum(), surpluses, room)
+  room_left = List.filled_by(count, i => room[i] - on_surplus[i])
+  on_others = spread_loss(loss - on_refunds.sum() - on_surplus.sum(), others, room_left)
+
   lost = List.filled_by(count, i => on_refunds[i] + on_surplus[i] + on_others[i])
   prove lost.sum() == on_refunds.sum() + on_surplus.sum() + on_others.sum()
   prove on_refunds == as_refund or (on_surplus.sum() == 0 and on_others.sum() == 0)
-  prove on_surplus == as_surplus or on_others.sum() == 0
+  prove on_others.sum() == 0 or every i in 0..count { on_surplus[i] == min(surpluses[i], room[i]) }
+  prove lost.sum() == loss by {
+    if lost.sum() < loss {
+      prove on_refunds == as_refund
+      prove every i in 0..count { on_surplus[i] == min(surpluses[i], room[i]) }
+      prove every i in 0..count { on_others[i] == min(others[i], room_left[i]) }
+      prove every i in 0..count { lost[i] >= still_due[i] }
+    }
+  }
+
   lost
 }

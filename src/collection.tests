@@ -72,6 +72,17 @@ test "what the refunds can't absorb falls on all who still have something to rec
   expect collection.shortfalls == [0, 0, 30, 10]
 }
 
+test "a creditor who has had part of their due bears such a loss like one who has had none" {
+  collection = collect([
+    Account { for_debts: -200, paid_already: -100, limit: 100 },
+    Account { paid_already: 40, limit: 0 },
+    Account { for_debts: 100, paid_already: 60, limit: 0 },
+    Account { for_debts: 100, limit: 0 },
+  ])
+
+  expect collection.shortfalls == [0, 0, 20, 20]
+}
+
 type Few = Int where -9 <= it <= 9
 
 // Each person is drawn as their cents for debts, for shares and as a limit.

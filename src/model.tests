@@ -376,25 +376,33 @@ fn model_shortfalls(dossier: Dossier, people: [Statement], surpluses: [F64]) -> 
     to_others += unpaid - of_shares - of_debts
   }
 
-  var lost = List.filled(people.size, 0.0), loss = 0.0
   var surplus_due =
     List.filled_by(people.size, i => min(positive_cents(people[i].for_shares), surpluses[i]))
+  var other_dues = List.filled_by(people.size, i => {
+    positive_cents(people[i].for_shares) - surplus_due[i] + positive_cents(people[i].for_debts)
+  })
+
+  var lost = List.filled(people.size, 0.0), loss = 0.0
   for turn, added in [to_heirs, 0.0, to_creditors, to_others, 0.0, 0.0] {
     loss += added
     claims = List.filled_by(people.size, i => match turn {
-      0 => surplus_due[i]
+      0 | 4 => surplus_due[i]
       1 => max(positive_cents(people[i].for_shares) - surpluses[i], 0.0)
       2 => positive_cents(people[i].for_debts)
       3 => min(positive_cents(-people[i].paid_already), max(net[i] - lost[i], 0.0))
-      4 => min(surplus_due[i], max(net[i] - lost[i], 0.0))
-      else => max(net[i] - lost[i], 0.0)
+      else => other_dues[i]
     })
 
-    shares =
-      share_loss(loss - lost.sum(), claims, List.filled_by(people.size, i => room[i] - lost[i]))
+    // From the refunds on, a loss only shrinks what someone receives.
+    most = if turn < 3 { room } else { net }
+    shares = share_loss(
+      loss - lost.sum(),
+      claims,
+      List.filled_by(people.size, i => max(most[i] - lost[i], 0.0)),
+    )
     for i, share in shares {
       lost[i] += share
-      if turn == 0 { surplus_due[i] -= share }
+      if turn == 0 { surplus_due[i] -= share } else if turn < 3 { other_dues[i] -= share }
     }
   }
 
