@@ -14,21 +14,21 @@ shares. No property changes hands. NOTES.md lists where this stops short of the 
 It exits with 1 if the dossier is refused, 2 if it can't be read, and 3 if the output is lost. A
 shortfall isn't an error.
 
-To call the library from a module in src/:
+To call the library from another project, run `stet add THIS_FOLDER notary/estate` there:
 
 ```stet
-import ./dossier
-import ./reopening
+import notary/estate
 
 fn print_payments(source: [u8]) {
-  settlement = reopening.reopen(dossier.read(source))
+  settlement = estate.reopen(estate.read(source))
   for payment in settlement.payments {
     Console.print("{payment.from} pays {payment.to} {payment.amount}")
   }
 }
 ```
 
-You can also build a `Dossier` yourself (src/dossier.stet). src/reopening.stet describes the result.
+You can also build a `Dossier` yourself. estate.stet lists the types, and src/dossier.stet and
+src/reopening.stet describe them.
 
 ## The dossier
 Start from [examples/martin.json](examples/martin.json). Amounts are in euros, to the cent.

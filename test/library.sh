@@ -13,17 +13,19 @@ import notary/estate
 
 fn main() {}
 
-const source = `{
-  "people": [{"name": "Child"}, {"name": "Friend"}],
-  "rules": {
-    "valuation_date": "2024-01-01",
-    "heirs": [{"name": "Child", "protected": "1/2", "inherits": 1}],
-    "reduction_order": [["boat"]]
-  },
-  "surfaced": {
-    "gifts": [{"id": "boat", "to": "Friend", "valuations": [{"date": "2024-01-01", "value": 100}]}]
+const source = `
+  {
+    "people": [{"name": "Child"}, {"name": "Friend"}],
+    "rules": {
+      "valuation_date": "2024-01-01",
+      "heirs": [{"name": "Child", "protected": "1/2", "inherits": 1}],
+      "reduction_order": [["boat"]]
+    },
+    "surfaced": {
+      "gifts": [{"id": "boat", "to": "Friend", "valuations": [{"date": "2024-01-01", "value": 100}]}]
+    }
   }
-}`
+  `
 
 test "a caller can read a dossier, add to it and reopen it" {
   var dossier = estate.read(source)
