@@ -45,7 +45,12 @@ Start from [examples/martin.json](examples/martin.json). Amounts are in euros, t
 
 - A lifetime gift counts toward its holder's protected share, and a bequest comes on top of it. To
   say otherwise, give it `is_advance`.
-- If an heir was bought out (a *soulte*), list the part that they sold as their lot.
+- If an heir was bought out (a *soulte*), list the part that they sold as their lot. Leave the price
+  out of `payments_made`, or it would be refunded.
+- If someone has already paid a debt that surfaced, list it as owed to the creditor, and what they
+  paid in `payments_made`.
+- A bequest counts as property that its legatee already holds, apart from the lots. That goes for one
+  that surfaced too, so don't list a legacy that's still to be paid (see NOTES.md).
 - If a bequest was already reduced, list its full value, and the reduction in `payments_made`.
 - For money that's still in your own account, list the office among the people, as its holder.
 - To reopen an estate again, keep the dossier, add the payments that were made, and update `can_pay`.

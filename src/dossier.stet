@@ -66,7 +66,7 @@ pub data Liberality {
 
 pub data SettledDebt { id: Name, amount: Amount, borne_by: Name }
 
-// If someone has already paid the creditor, the debt is now owed to them.
+// If someone has already paid the creditor, it's still listed, and that's one of `payments_made`.
 pub data SurfacedDebt { id: Name, amount: Amount, owed_to: Name }
 
 pub data Payment is Json { from: Name, to: Name, amount: Amount }

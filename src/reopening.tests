@@ -205,3 +205,26 @@ test "a loss doesn't move to an heir because their payment is the last to be rec
   dossier.people[3].can_pay = 0
   expect reopen(dossier).people.map(person => person.shortfall) == [5, 5, 0, 0]
 }
+
+test "an heir who has paid a surfaced debt with all their inheritance is asked for no more" {
+  settlement = reopen(dossiers.read("""
+    \{
+      "people": [\{"name": "Child"}, \{"name": "Bank"}, \{"name": "Builder"}],
+      "rules": \{
+        "valuation_date": "2024-01-01",
+        "heirs": [\{"name": "Child", "protected": "1/2", "inherits": 1}]
+      },
+      "division": \{
+        "lots": [\{"id": "barn", "held_by": "Child", "valuations": [\{"date": "2024-01-01", "value": 100}]}]
+      },
+      "surfaced": \{
+        "debts": [
+          \{"id": "loan", "amount": 100, "owed_to": "Bank"},
+          \{"id": "roof", "amount": 100, "owed_to": "Builder"}
+        ]
+      },
+      "payments_made": [\{"from": "Child", "to": "Bank", "amount": 100}]
+    }
+    """))
+  expect settlement.payments == [Payment { from: "Bank", to: "Builder", amount: 50 }]
+}
