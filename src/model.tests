@@ -156,8 +156,9 @@ fn statement_of(who: Int, settlement: Settlement) -> Statement {
 
 data ModelGift { id: Text, given: Given, is_bequest: Bool, kept: F64 }
 
-// What's left of each gift, and what each person is due in all, in cents that aren't rounded.
-data Model { gifts: List<ModelGift>, due: [F64; 5] }
+// What's left of each gift, what each person is due in all, and what the debts alone give them or
+// cost them, in cents that aren't rounded.
+data Model { gifts: List<ModelGift>, due: [F64; 5], for_debts: [F64; 5] }
 
 // The fraction of `asked` that `available` covers.
 fn covered(available: F64, asked: F64) -> F64 {
@@ -168,15 +169,12 @@ fn covered(available: F64, asked: F64) -> F64 {
 // as a notary does: it charges the gifts to the disposable portion from the last one back, and what
 // no longer fits is cut.
 fn model(case: Case) -> Model {
-  var net = [0.0; 5], owed = [0.0; 5], held = [0.0; 5], found = 0.0, gifts = List<ModelGift>()
+  var net = [0.0; 5], owed = [0.0; 5], found = [0.0; 5], gifts = List<ModelGift>()
   for at, item in case.items {
     match item {
       :lot(who, worth) => net[who] += F64(worth.cents)
       :settled_debt(who, cents) => net[who] -= F64(cents)
-      :asset(who, worth) => {
-        found += F64(worth.cents)
-        held[who] += F64(worth.cents)
-      }
+      :asset(who, worth) => found[who] += F64(worth.cents)
       :debt(who, cents) => owed[who] += F64(cents)
       :bequest(given) | :gift(given) => gifts.push(ModelGift {
         id: "{at}",
@@ -187,6 +185,7 @@ fn model(case: Case) -> Model {
     }
   }
 
+  var held = copy found
   for gift in gifts.filter(each => each.is_bequest) { held[gift.given.to] += gift.kept }
   var set_off = [0.0; 5]
   for who in 0..5 {
@@ -196,7 +195,9 @@ fn model(case: Case) -> Model {
   }
 
   // What the debts leave goes to the bequests from the last one back, and then to the heirs.
-  assets = net.sum() + found + gifts.filter(gift => gift.is_bequest).sum(gift => gift.kept)
+  assets = net.sum() + found.sum() + gifts.filter(gift => gift.is_bequest).sum(gift => gift.kept)
+  rate = covered(assets - set_off.sum(), owed.sum() - set_off.sum())
+  repaid = List.filled_by(5, who => (owed[who] - set_off[who]) * rate)
   var left = assets - owed.sum()
   for rank in reverse 0..3 {
     asked = gifts.filter(gift => gift.is_bequest and gift.given.rank == rank).sum(gift => gift.kept)
@@ -208,6 +209,14 @@ fn model(case: Case) -> Model {
   }
 
   lots = net.sum()
+  var for_debts = [0.0; 5]
+  for who in 0..5 {
+    kept = net[who] * covered(left, lots)
+      + found[who] * covered(left - lots, found.sum())
+      + gifts.filter(gift => gift.is_bequest and gift.given.to == who).sum(gift => gift.kept)
+    for_debts[who] = set_off[who] + repaid[who] + kept - net[who] - held[who]
+  }
+
   for who in 0..5 { net[who] *= covered(left, lots) }
   for who in 0..3 {
     net[who] += max(left - lots, 0.0) * F64(case.family.inherits[who]) / 12.0
@@ -239,11 +248,11 @@ fn model(case: Case) -> Model {
   for who in 0..5 {
     due[who] = reserve[who]
       + spare[who] * covered(disposable, spare.sum())
-      + (owed[who] - set_off[who]) * covered(assets - set_off.sum(), owed.sum() - set_off.sum())
+      + repaid[who]
       + gifts.filter(gift => gift.given.to == who).sum(gift => gift.kept)
   }
 
-  Model { gifts, due }
+  Model { gifts, due, for_debts }
 }
 
 test "agrees with a notary's method" (case: Case) {
@@ -263,6 +272,7 @@ test "agrees with a notary's method" (case: Case) {
     person = statement_of(who, settlement)
     due = person.received + person.for_debts + person.for_shares
     expect (F64(due.units) - expected.due[who]).abs() < rounding
+    expect (F64(person.for_debts.units) - expected.for_debts[who]).abs() < rounding
   }
 }
 
