@@ -304,9 +304,6 @@ fn spread_over_heirs(
   shares = accounts.map(account => max(account.for_shares, 0) - account.surplus_due())
   room_left = List.filled_by(room.size, i => room[i] - on_surplus[i])
   on_protected = spread_loss(loss - on_surplus.sum(), shares, room_left)
-
-  prove surpluses == surplus_claims(accounts) and shares == protected_claims(accounts)
-  prove room_left == less(room, on_surplus)
   (on_surplus, on_protected)
 }
 

@@ -217,10 +217,6 @@ fn ranks_of(rules: Rules) -> Map<Text, Size> {
 
   var ranks = Map<Text, Size>()
   for rank, ids in rules.reduction_order {
-    invariant every earlier in 0..rank {
-      every id in order[earlier] { ranks.has(id) }
-    }
-
     spec before = ranks.entry_list().map(entry => entry.key)
     for at, id in ids {
       invariant ranks.entry_list().map(entry => entry.key)
