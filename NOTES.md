@@ -4,15 +4,33 @@
 SPEC.md is silent on these. Each says what the program does today.
 
 1. **Should a payment follow later changes in value?** Everything is valued on one date, which the
-   rule table gives. French law also scales an indemnity to the gift's value on the day of the
-   division (Code civil, article 924-2). That isn't done, since someone could then return more than
-   the value that they're shown to have received.
+   rule table gives, and so is what someone has "received". A donee whose gift was worth 100 when
+   it was made, 1,000 at the death and 50 today can be asked for 500. French law also scales an
+   indemnity to the gift's value on the day of the division (Code civil, article 924-2). That isn't
+   done, since someone could then return more than the value that they're shown to have received.
 2. **Should heirs be made equal again (*rapport*)?** They aren't. A gift that surfaces is cut only
    as far as the protected shares require, even if it leaves one child with more than another.
-3. **Should an earlier gift make up for someone who can't pay?** It doesn't. The missing money is
-   shown as a shortfall, and no other gift is cut further.
+3. **Should others make up for an heir's shortfall?** They don't. No earlier gift is cut further, and
+   nobody gives up more of a lot that they already hold, even if it's beyond their own share.
 4. **Do heirs owe debts beyond what they inherited?** Not here, as nobody returns more than they
    received. The rest of the debt is shown separately. An heir who accepted outright may owe it in law.
+5. **Should the heirs make up for a creditor's shortfall?** They don't. Debts fall first on an asset
+   that surfaced, so if its holder can't hand over 100, a bank goes without 100 while the heir keeps
+   a lot of 1,000. Had the asset not surfaced, the heir would have paid the bank.
+6. **Should someone who has been paid give some back when another goes short?** They do. If a donee
+   pays one child 100 and can't pay the other, the first is asked for 50. So is a creditor, when a
+   later debt makes the estate insolvent. The alternative is that a payment that was due is final.
+7. **Should a payment say what it was for?** It doesn't, so a refund that's partly made looks like a
+   smaller refund. Two people who are each due 50 back from someone who has only 50 get 25 each.
+   But if the estate is reopened when just the first has been paid, they end up with 33.33 and
+   16.67. Keeping that steady would need a new field in `payments_made`.
+8. **Is a debt that a legatee or a donee bore theirs to bear?** Not here: the estate owes it back to
+   them. So a child with a lot of 100 pays 20 to a friend who was left 100 and bore 40, though nothing
+   has surfaced. That suits a particular legatee, and not a universal one. And if the estate can't
+   repay a donee, their gift can still be cut in full, so they may be out of pocket by that debt.
+9. **Can a legacy that was never paid surface?** Not as such. A bequest that surfaces is added to
+   the estate as property that its legatee holds, so nobody is told to pay it to them, and they may
+   be asked to pay a cut. The alternative is a field for who holds it now.
 
 ## Rules that must always hold
 1. Gifts are reduced in the supplied order: none is touched while an earlier one has more to give.
