@@ -54,6 +54,7 @@ Start from [examples/martin.json](examples/martin.json). Amounts are in euros, t
 - If a bequest was already reduced, list its full value, and the reduction in `payments_made`.
 - For money that's still in your own account, list the office among the people, as its holder.
 - To reopen an estate again, keep the dossier, add the payments that were made, and update `can_pay`.
+  If a refund can't be made in full, wait until all the proposed payments are in (see NOTES.md).
 
 ## How it decides
 1. **Debts** are met from the assets that surfaced, then from the inheritances in proportion to their
@@ -84,8 +85,8 @@ terms of the dossier and the settlement alone, and src/terms.stet says how they 
 - **Nobody pays more than they've received,** or more than their `can_pay`. The debts that they bore
   at the settlement come off what they received from the estate, but not off a lifetime gift.
 - **Each heir ends up with their protected share** at least, less any shortfall that's shown for them.
-  If that's more than they were due as a creditor, as a refund and beyond their share, then anyone
-  who receives a payment has first lost all that they were due as an heir beyond their own share.
+- **Protected shares come first.** While a shortfall cuts into one, nobody is paid an inheritance
+  beyond their own. Here a shortfall counts first against whatever else that heir was due.
 - **The payments match to the cent.** Those that name a person add up to their `pays` and `receives`,
   which differ from their balance only by what's shown as uncollectible or as a shortfall.
 - **The shortfalls add up to what's uncollectible,** and only someone who pays all their `can_pay` has
@@ -99,12 +100,15 @@ The proofs start from a `Dossier` and stop at a `Settlement`. They cover calls t
 they don't say that a dossier is accepted. These are only tested:
 - Reading the JSON, the command, the report and the settlement's list of the valuations used.
 - That a sound dossier is accepted, and that each kind of faulty one gets its message.
-- The proportions in which people share a debt, a new asset, a cut within one rank, or what an heir
-  lacks. Generated estates are compared with a separate model, which follows a notary's method.
-- The proportions in which a lost refund is shared, also against a model. That other losses fall
-  pro rata on the heirs' surpluses, their protected shares and then the creditors is proved, but of
-  `collect`, the step that `reopen` calls.
+- Who gets a new asset or keeps their lot, beyond the protected shares, and the proportions in which
+  people share a debt, a cut within one rank, or what an heir lacks. So is how a balance divides into
+  `for_debts` and `for_shares`. Generated estates are compared with a model of a notary's method.
+- The proportions in which a shortfall is shared, also against a model. Part of that is proved of
+  `collect`, the step that `reopen` calls: what's unpaid falls pro rata on the heirs or the creditors
+  it was meant for, as far as they can bear it.
+- That recording just some of the payments changes no shortfall, unless someone is being refunded.
 - That nothing overflows, up to the largest total.
 
-Overflows are checked at run time, and so are an `Estate`'s conditions: that its gifts are listed by
-rank and its shares add up. A fault there would stop the program, and not give a wrong figure.
+Overflows are checked at run time, and so are the conditions that the steps rely on, such as that
+the gifts are listed by rank and the shares add up. A fault there would stop the program, and not
+give a wrong figure.
