@@ -92,6 +92,10 @@ pub proof fn statements_follow(
 
   prove settlement.people.map(person => person.protected_share)
     == outcome.apportionment.reduction.protected
+
+  // Without this step, the totals are proved only by a much longer search.
+  prove settlement.people.sum(person => person.protected_share)
+    == outcome.apportionment.reduction.protected.sum()
   prove settlement.people.sum(person => person.unfunded_debt)
     == estate.people.sum(person => person.owed) - outcome.apportionment.funding.repaid.sum()
 }
