@@ -1,4 +1,5 @@
 import ./dossier as dossiers
+import ./money { Amount }
 
 const martin: [u8] = embed "../examples/martin.json"
 
@@ -227,4 +228,128 @@ test "an heir who has paid a surfaced debt with all their inheritance is asked f
     }
     """))
   expect settlement.payments == [Payment { from: "Bank", to: "Builder", amount: 50 }]
+}
+
+// A debt of 120 has surfaced, and so has an asset of 120 that Denis holds.
+fn with_denis(
+  lots: [Int; 2] = [600, 600],
+  denis_can_pay: Amount = 0,
+  bruno_can_pay: Amount? = none,
+) -> Dossier {
+  var dossier = dossiers.read("""
+    \{
+      "people": [
+        \{"name": "Anne"}, \{"name": "Bruno"}, \{"name": "Claire"}, \{"name": "Denis"}, \{"name": "Banque"}
+      ],
+      "rules": \{
+        "valuation_date": "2024-01-01",
+        "heirs": [
+          \{"name": "Anne", "protected": "1/3", "inherits": "1/2"},
+          \{"name": "Bruno", "protected": "1/3", "inherits": "1/2"}
+        ]
+      },
+      "division": \{
+        "lots": [
+          \{"id": "barn", "held_by": "Anne", "valuations": [\{"date": "2024-01-01", "value": {lots[0]}}]},
+          \{"id": "flat", "held_by": "Bruno", "valuations": [\{"date": "2024-01-01", "value": {lots[1]}}]}
+        ]
+      },
+      "surfaced": \{
+        "assets": [\{"id": "gold", "held_by": "Denis", "valuations": [\{"date": "2024-01-01", "value": 120}]}],
+        "debts": [\{"id": "loan", "amount": 120, "owed_to": "Banque"}]
+      }
+    }
+    """)
+  dossier.people[1].can_pay = bruno_can_pay
+  dossier.people[3].can_pay = denis_can_pay
+  dossier
+}
+
+fn Settlement.payment_lines(self) -> List<Text> {
+  @payments.map(payment => "{payment.from} pays {payment.to} {payment.amount}")
+}
+
+fn Settlement.shortfalls(self) -> List<Euros> { @people.map(person => person.shortfall) }
+fn Settlement.unpaid(self) -> List<Euros> { @people.map(person => person.uncollectible) }
+
+test "the heirs pay the creditor when the holder of a surfaced asset can't" {
+  settlement = reopen(with_denis())
+  expect settlement.payment_lines() == ["Anne pays Banque 60.00", "Bruno pays Banque 60.00"]
+  expect settlement.shortfalls() == [60, 60, 0, 0, 0]
+  expect settlement.unpaid() == [0, 0, 0, 120, 0]
+}
+
+test "a creditor who was paid gives nothing back when an asset surfaces and can't be collected" {
+  var dossier = with_denis()
+  dossier.payments_made = [
+    dossiers.Payment { from: "Anne", to: "Banque", amount: 60 },
+    dossiers.Payment { from: "Bruno", to: "Banque", amount: 60 },
+  ]
+  expect reopen(dossier).payments.is_empty()
+  expect reopen(dossier).shortfalls() == [60, 60, 0, 0, 0]
+
+  dossier.people[3].can_pay = 40
+  expect reopen(dossier).payment_lines() == ["Denis pays Anne 20.00", "Denis pays Bruno 20.00"]
+  expect reopen(dossier).shortfalls() == [40, 40, 0, 0, 0]
+}
+
+test "what's missing falls on the surpluses in proportion" {
+  settlement = reopen(with_denis(lots: [700, 500], denis_can_pay: 20))
+  expect settlement.payment_lines()
+    == ["Anne pays Banque 75.00", "Bruno pays Banque 25.00", "Denis pays Banque 20.00"]
+  expect settlement.shortfalls() == [75, 25, 0, 0, 0]
+  expect settlement.unpaid() == [0, 0, 0, 100, 0]
+}
+
+test "what one heir can't bear of what's missing passes to the other" {
+  settlement = reopen(with_denis(bruno_can_pay: 10))
+  expect settlement.payment_lines() == ["Anne pays Banque 110.00", "Bruno pays Banque 10.00"]
+  expect settlement.shortfalls() == [110, 10, 0, 0, 0]
+  expect settlement.unpaid() == [0, 0, 0, 120, 0]
+}
+
+test "what's missing beyond the surpluses falls on the protected part of the lots" {
+  settlement = reopen(with_denis(lots: [100, 50]))
+  expect settlement.payment_lines() == ["Anne pays Banque 85.00", "Bruno pays Banque 35.00"]
+  expect settlement.shortfalls() == [85, 35, 0, 0, 0]
+}
+
+test "what's missing beyond the lots is the creditor's loss, and no gift is cut for it" {
+  var dossier = with_denis(lots: [30, 30])
+  valuation = dossiers.Valuation { date: dossier.rules.valuation_date, value: 540 }
+  dossier.division.gifts = [
+    dossiers.Liberality { id: "boat", to: "Claire", valuations: [valuation] },
+  ]
+  dossier.rules.reduction_order = [["boat"]]
+
+  settlement = reopen(dossier)
+  expect settlement.gifts.map(gift => (gift.cut_for_debts, gift.cut_for_shares)) == [(0, 340)]
+  expect settlement.payment_lines()
+    == ["Claire pays Anne 140.00", "Claire pays Bruno 140.00", "Claire pays Banque 60.00"]
+  expect settlement.shortfalls() == [30, 30, 0, 0, 60]
+}
+
+test "an heir's own unpaid part of a debt is the creditor's loss" {
+  var dossier = with_denis(bruno_can_pay: 10)
+  dossier.surfaced.assets = []
+
+  settlement = reopen(dossier)
+  expect settlement.payment_lines() == ["Anne pays Banque 60.00", "Bruno pays Banque 10.00"]
+  expect settlement.shortfalls() == [0, 0, 0, 0, 50]
+  expect settlement.unpaid() == [0, 50, 0, 0, 0]
+}
+
+// Bruno owes the asset's 40, and 40 from his lot.
+test "no more is missing than the debts take from the asset" {
+  var dossier = with_denis(bruno_can_pay: 10)
+  dossier.surfaced.assets[0].held_by = "Bruno"
+  dossier.surfaced.assets[0].valuations[0].value = 40
+
+  settlement = reopen(dossier)
+  expect settlement.shortfalls() == [40, 0, 0, 0, 30]
+  expect settlement.unpaid() == [0, 70, 0, 0, 0]
+}
+
+test "an odd cent of what's missing falls on the first of two equal heirs" {
+  expect reopen(with_denis(denis_can_pay: 0.01)).shortfalls() == [60, 59.99, 0, 0, 0]
 }
