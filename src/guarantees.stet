@@ -246,6 +246,42 @@ pub spec fn shows_every_loss(settlement: Settlement) -> Bool {
     }
 }
 
+// What a person leaves unpaid toward the debts, up to the value of the surfaced assets that they
+// hold. They pay toward the debts first.
+pub spec fn missing_from(person: Statement, dossier: Dossier) -> Euros {
+  beyond_shares = max(person.uncollectible - max(-person.for_shares, 0), 0)
+  min(min(beyond_shares, max(-person.for_debts, 0)), terms.found_by(person.name, dossier))
+}
+
+// What the debts leave of a person's lots. They take the surfaced assets first.
+pub spec fn lots_left(person: Statement, dossier: Dossier) -> Euros {
+  taken = terms.owed_to(person.name, dossier) - person.unfunded_debt - person.for_debts
+  left = terms.assets_held(person.name, dossier) - taken
+  max(min(terms.net_lots(person.name, dossier), left), 0)
+}
+
+// What a person has to lose before a creditor loses any of what's missing: their surplus, and the
+// part of their protected share that their own lots make up.
+pub spec fn stake_of(person: Statement, lines: [GiftLine], dossier: Dossier) -> Euros {
+  needed = max(person.protected_share - advances_of(person.name, 0, lines, dossier), 0)
+  surplus_of(person, lines, dossier) + min(lots_left(person, dossier), needed)
+}
+
+// The stakes bear all that's missing, unless everyone has lost theirs or pays all that they can.
+pub spec fn puts_creditors_first(settlement: Settlement, dossier: Dossier) -> Bool {
+  opaque
+
+  people = settlement.people
+  lines = settlement.gifts
+  missing = people.sum(person => missing_from(person, dossier))
+  borne = people.sum(person => min(person.shortfall, stake_of(person, lines, dossier)))
+  people.size == dossier.people.size and (borne >= missing or every i, person in people {
+    person.shortfall >= stake_of(person, lines, dossier)
+      or (person.receives == 0
+        and (person.pays >= person.received or dossier.people[i].can_pay == person.pays))
+  })
+}
+
 // A shortfall falls only on someone who was due money, and by no more than they were due.
 pub spec fn loses_only_what_was_due(settlement: Settlement) -> Bool {
   opaque

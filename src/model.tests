@@ -156,9 +156,14 @@ fn statement_of(who: Int, settlement: Settlement) -> Statement {
 
 data ModelGift { id: Text, given: Given, is_bequest: Bool, kept: F64 }
 
-// What's left of each gift, what each person is due in all, and what the debts alone give them or
-// cost them, in cents that aren't rounded.
-data Model { gifts: List<ModelGift>, due: [F64; 5], for_debts: [F64; 5] }
+// What's left of each gift, and amounts for each person, in cents that aren't rounded.
+data Model {
+  gifts: List<ModelGift>,
+  due: [F64; 5],          // what they're due in all
+  for_debts: [F64; 5],    // what the debts alone give them or cost them
+  from_assets: [F64; 5],  // what the debts take from the surfaced assets that they hold
+  lots_left: [F64; 5],    // what the debts leave of their lots
+}
 
 // The fraction of `asked` that `available` covers.
 fn covered(available: F64, asked: F64) -> F64 {
@@ -209,10 +214,12 @@ fn model(case: Case) -> Model {
   }
 
   lots = net.sum()
-  var for_debts = [0.0; 5]
+  var for_debts = [0.0; 5], from_assets = [0.0; 5], lots_left = [0.0; 5]
   for who in 0..5 {
-    kept = net[who] * covered(left, lots)
-      + found[who] * covered(left - lots, found.sum())
+    lots_left[who] = net[who] * covered(left, lots)
+    from_assets[who] = found[who] * (1.0 - covered(left - lots, found.sum()))
+    kept = lots_left[who]
+      + (found[who] - from_assets[who])
       + gifts.filter(gift => gift.is_bequest and gift.given.to == who).sum(gift => gift.kept)
     for_debts[who] = set_off[who] + repaid[who] + kept - net[who] - held[who]
   }
@@ -252,7 +259,7 @@ fn model(case: Case) -> Model {
       + gifts.filter(gift => gift.given.to == who).sum(gift => gift.kept)
   }
 
-  Model { gifts, due, for_debts }
+  Model { gifts, due, for_debts, from_assets, lots_left }
 }
 
 test "agrees with a notary's method" (case: Case) {
@@ -349,40 +356,71 @@ fn share_loss(loss: F64, claims: [F64], room: [F64]) -> List<F64> {
 
 fn positive_cents(euros: Euros) -> F64 { F64(max(euros.units, 0)) }
 
+// What a person's advances leave of their protected share.
+fn needed_cents(person: Statement, case: Case) -> Int {
+  advances = case.items.sum(item => match item {
+    :bequest(given) | :gift(given) if names[given.to] == person.name => {
+      if given.is_advance else (item is :gift(_)) { Int(given.worth.cents) } else { 0 }
+    }
+    else => 0
+  })
+
+  max(person.protected_share.units - advances, 0)
+}
+
 // What a person would inherit beyond their protected share, if everyone paid.
 fn surplus_cents(person: Statement, case: Case, settlement: Settlement) -> F64 {
   if settlement.gifts.any(gift => gift.cut_for_debts + gift.cut_for_shares > 0) { return 0.0 }
   var inherited = (person.for_debts + person.for_shares + person.unfunded_debt).units
-  var needed = person.protected_share.units
   for item in case.items {
     match item {
       :lot(who, worth) | :asset(who, worth) if names[who] == person.name => inherited += worth.cents
       :settled_debt(who, cents) | :debt(who, cents) if names[who] == person.name =>
         inherited -= cents
-      :bequest(given) | :gift(given) if names[given.to] == person.name => {
-        if given.is_advance else (item is :gift(_)) { needed -= given.worth.cents }
-      }
       else => {}
     }
   }
 
-  F64(inherited - max(needed, 0))
+  F64(inherited - needed_cents(person, case))
+}
+
+// What a loss falls on, in order. From the refunds on, it only shrinks what someone receives.
+table Turn          | can_ask_for_cash: Bool {
+  surplus_due       | true
+  protected_due     | true
+  surplus_left      | true
+  protected_lots    | true
+  creditors         | true
+  refunds           | false
+  surplus_still_due | false
+  other_dues        | false
 }
 
 // Who goes without what, by the rules in NOTES.md, given each person's position.
-fn model_shortfalls(dossier: Dossier, people: [Statement], surpluses: [F64]) -> List<F64> {
-  var to_creditors = 0.0, to_heirs = 0.0, to_others = 0.0, net = List<F64>(), room = List<F64>()
-  for i, person in people {
+fn model_shortfalls(case: Case, settlement: Settlement) -> List<F64> {
+  people = settlement.people
+  modeled = model(case)
+  surpluses = people.map(person => surplus_cents(person, case, settlement))
+
+  var to_heirs = 0.0, missing = 0.0, to_creditors = 0.0, to_others = 0.0
+  var net = List<F64>(), room = List<F64>(), in_lots = List<F64>()
+  for person in people {
+    who = names.find(person.name) else panic("they're listed")
+    in_lots.push(min(modeled.lots_left[who], F64(needed_cents(person, case))))
+
     balance = person.for_debts + person.for_shares - person.paid_already
-    means = max(min(dossier.people[i].can_pay else max_total, person.received), 0)
+    means =
+      max(min(case.can_pay[who].map(cents => amount(cents)) else max_total, person.received), 0)
     unpaid = positive_cents(-balance - means)
     net.push(F64(balance.units) + unpaid)
     room.push(positive_cents(balance + means))
 
     of_shares = min(unpaid, positive_cents(-person.for_shares))
     of_debts = min(unpaid - of_shares, positive_cents(-person.for_debts))
+    of_assets = min(of_debts, modeled.from_assets[who])
     to_heirs += of_shares
-    to_creditors += of_debts
+    missing += of_assets
+    to_creditors += of_debts - of_assets
     to_others += unpaid - of_shares - of_debts
   }
 
@@ -393,18 +431,26 @@ fn model_shortfalls(dossier: Dossier, people: [Statement], surpluses: [F64]) -> 
   })
 
   var lost = List.filled(people.size, 0.0), loss = 0.0
-  for turn, added in [to_heirs, 0.0, to_creditors, to_others, 0.0, 0.0] {
-    loss += added
+  for turn in Turn.all {
+    match turn {
+      :surplus_due => loss = to_heirs
+      :surplus_left => loss = lost.sum() + missing
+      :creditors => loss = to_heirs + missing + to_creditors
+      :refunds => loss += to_others
+      else => {}
+    }
+
     claims = List.filled_by(people.size, i => match turn {
-      0 | 4 => surplus_due[i]
-      1 => max(positive_cents(people[i].for_shares) - surpluses[i], 0.0)
-      2 => positive_cents(people[i].for_debts)
-      3 => min(positive_cents(-people[i].paid_already), max(net[i] - lost[i], 0.0))
-      else => other_dues[i]
+      :surplus_due | :surplus_still_due => surplus_due[i]
+      :protected_due => max(positive_cents(people[i].for_shares) - surpluses[i], 0.0)
+      :surplus_left => max(surpluses[i] - lost[i], 0.0)
+      :protected_lots => in_lots[i]
+      :creditors => positive_cents(people[i].for_debts)
+      :refunds => min(positive_cents(-people[i].paid_already), max(net[i] - lost[i], 0.0))
+      :other_dues => other_dues[i]
     })
 
-    // From the refunds on, a loss only shrinks what someone receives.
-    most = if turn < 3 { room } else { net }
+    most = if turn.can_ask_for_cash { room } else { net }
     shares = share_loss(
       loss - lost.sum(),
       claims,
@@ -412,11 +458,23 @@ fn model_shortfalls(dossier: Dossier, people: [Statement], surpluses: [F64]) -> 
     )
     for i, share in shares {
       lost[i] += share
-      if turn == 0 { surplus_due[i] -= share } else if turn < 3 { other_dues[i] -= share }
+      match turn {
+        :surplus_due | :surplus_left => surplus_due[i] = max(surplus_due[i] - share, 0.0)
+        :protected_due | :creditors => other_dues[i] -= share
+        else => {}
+      }
     }
   }
 
   lost
+}
+
+fn expect_model_shortfalls(case: Case, earlier: [(Who, Who, Cents)]) {
+  settlement = reopen(with_payments(case, earlier))
+  people = settlement.people
+  for i, expected in model_shortfalls(case, settlement) {
+    expect (F64(people[i].shortfall.units) - expected).abs() < 5.0  // The model doesn't round.
+  }
 }
 
 type Little = Int where 0 <= it <= 300
@@ -428,13 +486,24 @@ test "shortfalls fall where a model puts them" (
 ) {
   var can_pay = case.can_pay
   for (who, cents) in poor { can_pay[who] = cents }
-  dossier = with_payments(Case { ..case, can_pay }, earlier.first_items(each(0, 2, 99)))
-  settlement = reopen(dossier)
-  people = settlement.people
-  surpluses = people.map(person => surplus_cents(person, case, settlement))
-  for i, expected in model_shortfalls(dossier, people, surpluses) {
-    expect (F64(people[i].shortfall.units) - expected).abs() < 5.0  // The model doesn't round.
-  }
+  expect_model_shortfalls(Case { ..case, can_pay }, earlier.first_items(each(0, 2, 99)))
+}
+
+// Every heir has a lot, and a debt falls on an asset whose holder has little to pay with.
+test "what's missing from a surfaced asset falls where the model puts it" (
+  case: Case,
+  lots: [Worth; 3],
+  asset: (Who, Worth, Little),
+  debt: (Who, Cents),
+  earlier: List<(Who, Who, Cents)>,
+) {
+  (holder, worth, means) = asset
+  var items = copy case.items.first_items(each(0, 2, 99)), can_pay = case.can_pay
+  for who in 0..3 { items.push(:lot(who, lots[who])) }
+  items.push(:asset(holder, worth))
+  items.push(:debt(debt.0, debt.1))
+  can_pay[holder] = means
+  expect_model_shortfalls(Case { ..case, items, can_pay }, earlier.first_items(each(0, 2)))
 }
 
 test "once the payments are recorded, reopening proposes no more" (

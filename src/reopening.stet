@@ -72,6 +72,7 @@ pub fn reopen(dossier: Dossier) -> Settlement fails Problem {
 
   // The debts and the protected shares are met, and nobody pays more than they received or can pay.
   claim if succeeds { guarantees.meets_the_debts(result, dossier) }
+  claim if succeeds { guarantees.puts_creditors_first(result, dossier) }
   claim if succeeds { guarantees.restores_the_shares(result, dossier) }
   claim if succeeds { guarantees.puts_protected_shares_first(result, dossier) }
   claim if succeeds { guarantees.keeps_within_means(result, dossier) }
