@@ -14,9 +14,6 @@ SPEC.md is silent on these. Each says what the program does today.
    nobody gives up more of a lot that they already hold, even if it's beyond their own share.
 4. **Do heirs owe debts beyond what they inherited?** Not here, as nobody returns more than they
    received. The rest of the debt is shown separately. An heir who accepted outright may owe it in law.
-5. **Should the heirs make up for a creditor's shortfall?** They don't. Debts fall first on an asset
-   that surfaced, so if its holder can't hand over 100, a bank goes without 100 while the heir keeps
-   a lot of 1,000. Had the asset not surfaced, the heir would have paid the bank.
 6. **Should someone who has been paid give some back when another goes short?** They do. If a donee
    pays one child 100 and can't pay the other, the first is asked for 50. So is a creditor, when a
    later debt makes the estate insolvent. The alternative is that a payment that was due is final.
@@ -35,14 +32,22 @@ SPEC.md is silent on these. Each says what the program does today.
 ## Rules that must always hold
 1. Gifts are reduced in the supplied order: none is touched while an earlier one has more to give.
 2. Gifts are reduced only as far as the protected shares require.
-3. Every protected heir ends up with their share, or the missing part is shown as a shortfall. While
+3. Every protected heir ends up with their share, or what they lack is shown as a shortfall. While
    one goes short of it, nobody is paid a *surplus*, which is an inheritance beyond their own.
 4. Nobody returns more than the value they received, or is asked for more than they can pay.
 5. Payments made and received match to the cent.
 6. What can't be collected is shown separately, and is never hidden in a payment. It falls only on
-   someone who was due money, and by no more than they were due.
+   someone who was due money, and by no more than they were due. The one exception is what's
+   missing (rule 8), which may also fall on a surplus that's already held, and on protected lots.
 7. Nobody pays twice: once the payments are made and recorded, reopening proposes no more. Recording
    them includes taking each off its payer's `can_pay`.
+8. No creditor loses any of what's *missing* while someone who could still bear more has any surplus
+   or *protected lots* left.
+   - What's missing is what someone leaves unpaid toward the debts, up to what the debts take from
+     the surfaced assets that they hold.
+   - An heir's protected lots are the smaller of what the debts leave of their lots, and what their
+     advances leave of their protected share.
+9. Nobody is asked for the uncut part of a gift.
 
 ## Other rules
 - A protected share is rounded down to the cent, so equal heirs have equal shares.
@@ -61,9 +66,13 @@ SPEC.md is silent on these. Each says what the program does today.
   rata by those it was meant for: the heirs, the creditors, or whoever was due a refund. Among the
   heirs it falls on the surpluses that are due, and then on the protected shares. If an heir can't
   then pay their part of a debt, their extra loss falls on the other heirs, and then on the
-  creditors.
-- That loss is shared by what each was due before any payments, so an heir or a creditor who has
-  already been paid in full may have to give some back.
+  creditors. None of that loss counts as missing, even if that heir holds a surfaced asset.
+- Once the heirs have borne what's unpaid toward the shares, all that's missing falls pro rata on
+  what's left of the surpluses, held or due, then on the protected lots, and then on the creditors.
+  What one person can't bear passes to the others in that step, and then to the next step. Anything
+  else that's unpaid toward the debts, such as an heir's own part, is the creditors' loss.
+- Those losses are shared by what each was due before any payments, so an heir or a creditor who
+  has already been paid in full may have to give some back.
 - An overpayment that can't be returned falls on the refunds, in proportion to each refund and not
   to all that its owner is due. So does a loss that the creditors have no means left to bear. What's
   beyond the refunds falls on the surpluses, and then on all the rest. That too goes by what each

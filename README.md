@@ -67,6 +67,11 @@ Start from [examples/martin.json](examples/martin.json). Amounts are in euros, t
 4. **Payments** settle each person's net balance, so a legatee may pay a creditor in an heir's place.
    What someone can't pay is shown as uncollectible, with who goes without it. Debts that exceed the
    estate are shown apart from that.
+5. **Creditors come before the heirs** when the holder of a surfaced asset can't pay what the debts
+   take from it. What's *missing* falls on what people inherit beyond their protected shares, then on
+   the part of each protected share that the heir's own lots make up, and only then on the creditors.
+   It's shown as a shortfall, even for an heir who was due no payment. No bequest or gift is cut
+   further for it, so a creditor can go short while a legatee or a donee keeps the rest of theirs.
 
 ## What's proved, and what's tested
 These are proved of `reopen`, for every dossier that it settles. src/guarantees.stet states them in
@@ -87,11 +92,16 @@ terms of the dossier and the settlement alone, and src/terms.stet says how they 
 - **Each heir ends up with their protected share** at least, less any shortfall that's shown for them.
 - **Protected shares come first.** While a shortfall cuts into one, nobody is paid an inheritance
   beyond their own. Here a shortfall counts first against whatever else that heir was due.
+- **The heirs bear what's missing.** Counting each shortfall only up to what that person inherits
+  beyond their protected share, plus the part of that share that their lots make up, the shortfalls
+  cover all that's missing. Or else each person has lost that much, or pays all that they can.
 - **The payments match to the cent.** Those that name a person add up to their `pays` and `receives`,
   which differ from their balance only by what's shown as uncollectible or as a shortfall.
 - **The shortfalls add up to what's uncollectible,** and only someone who pays all their `can_pay` has
   an uncollectible amount. Nobody's shortfall is more than they were due as a creditor, as an heir
-  and as a refund. That's their due before earlier payments to them are counted.
+  and as a refund. That's their due before earlier payments to them are counted. The exception is
+  what's missing: shortfalls may exceed those dues by that much in all, and each by no more than
+  that person already holds of the two parts that bear it.
 - **Nobody pays twice** (src/repeating.stet). Record the payments, and take each off its payer's
   `can_pay`. Reopening then proposes none, and shows the same cuts and shortfalls. A receiver's
   `can_pay` may rise by up to what they received.
@@ -105,7 +115,7 @@ they don't say that a dossier is accepted. These are only tested:
   `for_debts` and `for_shares`. Generated estates are compared with a model of a notary's method.
 - The proportions in which a shortfall is shared, also against a model. Part of that is proved of
   `collect`, the step that `reopen` calls: what's unpaid falls pro rata on the heirs or the creditors
-  it was meant for, as far as they can bear it.
+  it was meant for, and what's missing falls pro rata in its three steps, as far as each can bear it.
 - That recording just some of the payments changes no shortfall, unless someone is being refunded.
 - That nothing overflows, up to the largest total.
 

@@ -9,6 +9,7 @@ pub data Apportionment {
   funding: Funding,
   mass: Euros,  // what's left after the debts, with the lifetime gifts added back
   reduction: Reduction,
+  protected_lots: List<Euros>,  // the part of each protected share that the heir's own lots make up
 
   // These have an amount for each person, which is negative if they have to give it up.
   for_debts: List<Euros>,
@@ -133,9 +134,23 @@ pub fn apportion(estate: Estate) -> Apportionment {
       and if result.funding.from_gifts.sum() + cuts.sum() > 0 { surplus == 0 } else { surplus >= 0 }
   }
 
+  // They give up no more than that even if they lose their surplus and their protected lots.
+  claim result.protected_lots.size == people.size
   claim every i in 0..people.size {
-    max(-result.for_debts[i], 0) + max(-result.for_shares[i], 0)
+    max(-result.for_debts[i], 0)
+        + max(result.reduction.surplus[i] - result.for_shares[i], 0)
+        + result.protected_lots[i]
       <= people[i].inherited + people[i].found + cut_from(i, estate, result)
+  }
+
+  // What the debts take from a person comes from the assets that they hold, and then from their
+  // lots.
+  claim every i, person in people {
+    taken = result.funding.repaid[i] - result.for_debts[i]
+    lots_left = max(min(person.inherited, person.inherited + person.found - taken), 0)
+    needed = max(result.reduction.protected[i] - advanced_to(i, gifts, after_debts), 0)
+    result.funding.from_found[i] == min(taken, person.found)
+      and result.protected_lots[i] == min(lots_left, needed)
   }
 
   // Everyone is left with their protected share, and what the estate can repay them.
@@ -160,6 +175,9 @@ pub fn apportion(estate: Estate) -> Apportionment {
 
   values = List.filled_by(estate.gifts.size, i => estate.gifts[i].value - funding.from_gifts[i])
   reduction = reduce(estate, inherited, values)
+  protected_lots = List.filled_by(count, i => {
+    min(estate.people[i].inherited - funding.from_inherited[i], reduction.needed[i])
+  })
 
   cut_for_debts = estate.by_holder(funding.from_gifts)
   cut_for_shares = estate.by_holder(reduction.from_gifts)
@@ -200,7 +218,26 @@ pub fn apportion(estate: Estate) -> Apportionment {
     holds_no_less_than_nothing(i, gifts, reduction.from_gifts)
   }
 
-  Apportionment { funding, mass: inherited.sum() + values.sum(), reduction, for_debts, for_shares }
+  prove funding.from_gifts.sum() == max(bequeathed - max(net_of(estate), 0), 0)
+  prove every i in 0..count {
+    funding.from_found[i] == people[i].found
+      or (funding.from_inherited[i] == 0 and cut_for_debts[i] == 0)
+  } by {
+    holds_no_more_than_all(i, gifts, funding.from_gifts)
+  }
+
+  prove every i in 0..count {
+    cut_for_debts[i] == 0 or funding.from_inherited[i] == people[i].inherited
+  }
+
+  Apportionment {
+    funding,
+    mass: inherited.sum() + values.sum(),
+    reduction,
+    protected_lots,
+    for_debts,
+    for_shares,
+  }
 }
 
 // Shares what's left of the assets that surfaced among the heirs.
@@ -225,4 +262,9 @@ proof fn parts_fit(person: Int, gifts: [Gift], a: [Euros], b: [Euros], c: [Euros
 proof fn holds_no_less_than_nothing(person: Int, gifts: [Gift], amounts: [Euros]) {
   require every amount in amounts { amount >= 0 }
   claim held_by(person, gifts, amounts) >= 0
+}
+
+proof fn holds_no_more_than_all(person: Int, gifts: [Gift], amounts: [Euros]) {
+  require amounts.size == gifts.size, every amount in amounts { amount >= 0 }
+  claim held_by(person, gifts, amounts) <= amounts.sum()
 }

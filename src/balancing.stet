@@ -1,8 +1,8 @@
 // Runs an estate through the rules in turn: debts, protected shares, collection and transfers.
 import ./apportionment { Apportionment, apportion, cut_from, property_of }
 import ./collection {
-  Account, Collection, balance_of, collect, collecting_again_moves_nothing, due_to,
-  is_account_after, loses_surpluses_first,
+  Account, Collection, balance_of, bounds_the_losses, collect, collecting_again_moves_nothing,
+  is_account_after, loses_stakes_first, loses_surpluses_first,
 }
 import ./estate { Estate, Purse }
 import ./money { Amount, Euros }
@@ -36,6 +36,8 @@ pub fn balance(estate: Estate, purses: [Purse]) -> Outcome {
     result.accounts[i].for_debts == apportioned.for_debts[i]
       and result.accounts[i].for_shares == apportioned.for_shares[i]
       and result.accounts[i].surplus == apportioned.reduction.surplus[i]
+      and result.accounts[i].protected_lots == apportioned.protected_lots[i]
+      and result.accounts[i].from_found == apportioned.funding.from_found[i]
       and result.accounts[i].paid_already == purses[i].paid_already
       and collection.transfers[i]
         == balance_of(result.accounts[i]) + collection.uncollectible[i] - collection.shortfalls[i]
@@ -94,11 +96,10 @@ pub fn balance(estate: Estate, purses: [Purse]) -> Outcome {
     }
   }
 
-  // It falls only on someone who was due money, and by no more than they were due.
-  claim every i in 0..people.size { 0 <= collection.shortfalls[i] <= due_to(result.accounts[i]) }
-
   // Who bears it is as `collect` claims.
+  claim bounds_the_losses(collection, result.accounts)
   claim loses_surpluses_first(collection, result.accounts)
+  claim loses_stakes_first(collection, result.accounts)
   claim every i in 0..people.size {
     result.accounts[i].limit == limit_of(purses[i], result.received[i])
   }
@@ -117,6 +118,8 @@ pub fn balance(estate: Estate, purses: [Purse]) -> Outcome {
     for_debts: apportionment.for_debts[i],
     for_shares: apportionment.for_shares[i],
     surplus: apportionment.reduction.surplus[i],
+    protected_lots: apportionment.protected_lots[i],
+    from_found: apportionment.funding.from_found[i],
     paid_already: purses[i].paid_already,
     limit: limit_of(purses[i], received[i]),
   })

@@ -6,7 +6,9 @@ import ./spreading { is_spread, slack_is_ignored, spread_loss }
 pub data Account {
   for_debts: Euros = 0,
   for_shares: Euros = 0,
-  surplus: Amount = 0,  // what they'd inherit beyond their protected share, if everyone paid
+  surplus: Amount = 0,         // what they'd inherit beyond their protected share, if everyone paid
+  protected_lots: Amount = 0,  // the part of their protected share that their own lots make up
+  from_found: Amount = 0,      // what the debts take from the surfaced assets that they hold
   paid_already: Euros = 0,
   limit: Amount,  // the most that they can be asked for now
 }
@@ -33,6 +35,14 @@ pub spec fn borne_by(account: Account) -> Euros {
   max(-account.for_debts, 0) + max(-account.for_shares, 0)
 }
 
+// What a person has to lose before a creditor loses any of what's missing.
+pub spec fn stake_in(account: Account) -> Euros { account.surplus + account.protected_lots }
+
+// The part of that which they already hold.
+pub spec fn stake_held(account: Account) -> Euros {
+  max(account.surplus - max(account.for_shares, 0), 0) + account.protected_lots
+}
+
 spec fn unpaid_by(account: Account) -> Euros { max(-balance_of(account) - account.limit, 0) }
 
 spec fn unpaid_of_shares(accounts: [Account]) -> Euros {
@@ -43,12 +53,28 @@ spec fn unpaid_of_either(accounts: [Account]) -> Euros {
   accounts.sum(account => min(unpaid_by(account), borne_by(account)))
 }
 
+// What a person leaves unpaid toward the debts, up to what those take from their surfaced assets.
+pub spec fn missing_in(account: Account) -> Euros {
+  beyond_shares = max(unpaid_by(account) - max(-account.for_shares, 0), 0)
+  min(min(beyond_shares, max(-account.for_debts, 0)), account.from_found)
+}
+
+spec fn all_missing(accounts: [Account]) -> Euros { accounts.sum(account => missing_in(account)) }
+
 spec fn surplus_claims(accounts: [Account]) -> [Euros] {
   accounts.map(account => max(min(account.for_shares, account.surplus), 0))
 }
 
 spec fn protected_claims(accounts: [Account]) -> [Euros] {
   accounts.map(account => max(account.for_shares - account.surplus, 0))
+}
+
+spec fn surpluses_left(accounts: [Account], lost: [Euros]) -> [Euros] {
+  less(accounts.map(account => Euros(account.surplus)), lost)
+}
+
+spec fn lots_claims(accounts: [Account]) -> [Euros] {
+  accounts.map(account => Euros(account.protected_lots))
 }
 
 spec fn creditors_claims(accounts: [Account]) -> [Euros] {
@@ -69,9 +95,37 @@ pub data Collection {
   transfers: List<Euros>,      // what they now receive, or pay if it's negative
   uncollectible: List<Euros>,  // what they owe and can't pay
   shortfalls: List<Euros>,     // what they go without because others can't pay
-  on_surplus: List<Euros>,     // the part of that which they lose of their surplus
-  on_protected: List<Euros>,   // the part that they lose of their protected share
-  on_creditors: List<Euros>,   // the part that they lose as a creditor
+
+  // These are parts of the shortfalls, by what they fall on.
+  on_surplus: List<Euros>,       // a surplus that's due
+  on_protected: List<Euros>,     // a protected share that's due
+  on_surplus_left: List<Euros>,  // the rest of a surplus, held or due, for what's missing
+  on_lots: List<Euros>,          // protected lots, for what's missing
+  on_creditors: List<Euros>,     // what's due to a creditor
+}
+
+// Whether nobody goes without more than they were due, unless it's to bear what's missing out of a
+// stake that they hold.
+pub spec fn bounds_the_losses(collection: Collection, accounts: [Account]) -> Bool {
+  shortfalls = collection.shortfalls
+  shortfalls.size == accounts.size
+    and (every i, account in accounts {
+      0 <= shortfalls[i] <= due_to(account) + stake_held(account)
+    })
+    and range_list(0, accounts.size).sum(i => max(shortfalls[i] - due_to(accounts[i]), 0))
+      <= all_missing(accounts)
+}
+
+// Whether the stakes bear all that's missing, unless everyone has lost theirs or pays their limit.
+pub spec fn loses_stakes_first(collection: Collection, accounts: [Account]) -> Bool {
+  shortfalls = collection.shortfalls
+  shortfalls.size == accounts.size
+    and collection.transfers.size == accounts.size
+    and (range_list(0, accounts.size).sum(i => min(shortfalls[i], stake_in(accounts[i])))
+        >= all_missing(accounts)
+      or every i, account in accounts {
+        shortfalls[i] >= stake_in(account) or -collection.transfers[i] == account.limit
+      })
 }
 
 // Whether a protected share goes short only once all who still receive anything have lost the
@@ -93,6 +147,9 @@ pub spec fn loses_surpluses_first(collection: Collection, accounts: [Account]) -
 // Someone who can't pay everything pays toward the debts first. What they leave unpaid is lost pro
 // rata by those it was meant for: the heirs, the creditors, or whoever is due a refund. The heirs
 // lose their surpluses before any of them loses part of a protected share.
+//
+// But what a surfaced asset should have paid toward the debts, and doesn't, is *missing*. The heirs
+// bear that before the creditors do, even out of what they already hold.
 pub fn collect(accounts: [Account]) -> Collection {
   proved require accounts.sum(account => balance_of(account)) == 0
 
@@ -113,20 +170,25 @@ pub fn collect(accounts: [Account]) -> Collection {
 
   claim result.shortfalls.sum() == result.uncollectible.sum()
 
-  // Nobody goes without more than they were due, or is made to bear another's default on top of
-  // their own.
-  claim every i in 0..accounts.size { 0 <= result.shortfalls[i] <= due_to(accounts[i]) }
+  // Nobody is made to bear another's default on top of their own.
   claim every i in 0..accounts.size { result.shortfalls[i] == 0 or result.uncollectible[i] == 0 }
 
+  claim bounds_the_losses(result, accounts)
   claim loses_surpluses_first(result, accounts)
+  claim loses_stakes_first(result, accounts)
 
   // What's unpaid of the shares falls pro rata on the surpluses, and then on the protected shares.
-  // What the heirs can't bear falls on the creditors, with what's unpaid of the debts. Any other
-  // loss only shrinks what someone receives.
+  // What's missing falls on what's left of the surpluses, and then on the protected lots. What the
+  // heirs can't bear falls on the creditors, with what else is unpaid of the debts. Any other loss
+  // only shrinks what someone receives.
   spec surpluses = result.on_surplus
   spec shares = result.on_protected
+  spec left = result.on_surplus_left
+  spec lots = result.on_lots
   spec creditors = result.on_creditors
+  spec room_after_shares = less(less(room_of(accounts), surpluses), shares)
   claim surpluses.size == accounts.size and shares.size == accounts.size
+  claim left.size == accounts.size and lots.size == accounts.size
   claim creditors.size == accounts.size
   claim is_spread(
     surpluses,
@@ -141,23 +203,37 @@ pub fn collect(accounts: [Account]) -> Collection {
     less(room_of(accounts), surpluses),
   )
   claim is_spread(
+    left,
+    all_missing(accounts),
+    surpluses_left(accounts, surpluses),
+    room_after_shares,
+  )
+  claim is_spread(
+    lots,
+    all_missing(accounts) - left.sum(),
+    lots_claims(accounts),
+    less(room_after_shares, left),
+  )
+  claim is_spread(
     creditors,
-    unpaid_of_either(accounts) - surpluses.sum() - shares.sum(),
+    unpaid_of_either(accounts) - surpluses.sum() - shares.sum() - left.sum() - lots.sum(),
     creditors_claims(accounts),
-    less(less(room_of(accounts), surpluses), shares),
+    less(less(room_after_shares, left), lots),
   )
   claim every i in 0..accounts.size {
-    other = result.shortfalls[i] - surpluses[i] - shares[i] - creditors[i]
+    other = result.shortfalls[i] - surpluses[i] - shares[i] - left[i] - lots[i] - creditors[i]
     surpluses[i] >= 0
       and shares[i] >= 0
+      and left[i] >= 0
+      and lots[i] >= 0
       and creditors[i] >= 0
       and (other == 0 or (other > 0 and result.transfers[i] >= 0))
   }
 
-  // Nobody pays more than they bear, less what they've already paid.
+  // Nobody pays more than they bear and the stake that they hold, less what they've already paid.
   claim every i, account in accounts {
     max(-result.transfers[i], 0) + result.uncollectible[i]
-      <= max(borne_by(account) + account.paid_already, 0)
+      <= max(borne_by(account) + stake_held(account) + account.paid_already, 0)
   }
 
   count = accounts.size
@@ -171,12 +247,31 @@ pub fn collect(accounts: [Account]) -> Collection {
     min(uncollectible[i], max(-accounts[i].for_shares, 0) + max(-accounts[i].for_debts, 0))
   })
 
+  missing =
+    List.filled_by(count, i => min(lost_for_either[i] - lost_for_shares[i], accounts[i].from_found))
+
   // An heir may have to pass on to a creditor what's due to them. If it doesn't come, they pay from
   // their own pocket as far as they can, and the rest of their loss falls on the others.
   room = List.filled_by(count, i => due[i] + accounts[i].limit)
-  (on_surplus, on_protected) = spread_over_heirs(lost_for_shares.sum(), accounts, room)
-  on_heirs = List.filled_by(count, i => on_surplus[i] + on_protected[i])
-  prove on_heirs.sum() == on_surplus.sum() + on_protected.sum()
+  surpluses_due = accounts.map(account => account.surplus_due())
+  shares_due = accounts.map(account => max(account.for_shares, 0) - account.surplus_due())
+  prove surpluses_due == surplus_claims(accounts) and shares_due == protected_claims(accounts)
+  (on_surplus, on_protected) =
+    spread_over_heirs(lost_for_shares.sum(), surpluses_due, shares_due, room)
+
+  // What's missing comes next, and reaches what the heirs already hold.
+  surplus_left = List.filled_by(count, i => accounts[i].surplus - on_surplus[i])
+  protected_lots = accounts.map(account => Euros(account.protected_lots))
+  room_for_missing = List.filled_by(count, i => room[i] - on_surplus[i] - on_protected[i])
+  prove surplus_left == surpluses_left(accounts, on_surplus)
+    and protected_lots == lots_claims(accounts)
+  (on_surplus_left, on_lots) =
+    spread_over_heirs(missing.sum(), surplus_left, protected_lots, room_for_missing)
+
+  on_heirs =
+    List.filled_by(count, i => on_surplus[i] + on_protected[i] + on_surplus_left[i] + on_lots[i])
+  prove on_heirs.sum()
+    == on_surplus.sum() + on_protected.sum() + on_surplus_left.sum() + on_lots.sum()
   room_left = List.filled_by(count, i => room[i] - on_heirs[i])
   on_creditors = spread_loss(
     lost_for_either.sum() - on_heirs.sum(),
@@ -186,34 +281,66 @@ pub fn collect(accounts: [Account]) -> Collection {
 
   prove lost_for_shares.sum() == unpaid_of_shares(accounts)
   prove lost_for_either.sum() == unpaid_of_either(accounts)
-  prove room == room_of(accounts) and room_left == less(less(room, on_surplus), on_protected)
+  prove missing.sum() == all_missing(accounts)
+  prove room == room_of(accounts) and room_for_missing == less(less(room, on_surplus), on_protected)
+  prove room_left == less(less(room_for_missing, on_surplus_left), on_lots)
 
   still_due = List.filled_by(count, i => due[i] - on_heirs[i] - on_creditors[i])
   prove still_due.sum() == uncollectible.sum() - on_heirs.sum() - on_creditors.sum()
   on_the_rest = spread_the_rest(
     still_due,
     accounts.map(account => max(-account.paid_already, 0)),
-    List.filled_by(count, i => accounts[i].surplus_due() - on_surplus[i]),
+    List.filled_by(count, i => max(surpluses_due[i] - on_surplus[i] - on_surplus_left[i], 0)),
     List.filled_by(count, i => accounts[i].other_dues() - on_protected[i] - on_creditors[i]),
   )
 
   prove every i in 0..count {
     every j in 0..count {
       beyond_refund = on_the_rest[i] - max(-accounts[i].paid_already, 0)
-      if on_surplus[i] + beyond_refund > accounts[i].surplus and on_the_rest[j] < still_due[j] {
-        on_surplus[j] + on_the_rest[j] >= accounts[j].surplus_due()
+      if on_surplus[i] + on_surplus_left[i] + beyond_refund > accounts[i].surplus
+          and on_the_rest[j] < still_due[j] {
+        on_surplus[j] + on_surplus_left[j] + on_the_rest[j] >= accounts[j].surplus_due()
       }
     }
   }
 
+  prove on_surplus_left.sum() + on_lots.sum() == missing.sum() or every i, account in accounts {
+    on_heirs[i] >= stake_in(account) or still_due[i] - on_the_rest[i] == -account.limit
+  }
+
+  shortfalls = List.filled_by(count, i => on_heirs[i] + on_creditors[i] + on_the_rest[i])
+  proof stakes_bear_what_is_taken(shortfalls, on_surplus_left, on_lots, accounts)
   Collection {
     transfers: List.filled_by(count, i => still_due[i] - on_the_rest[i]),
     uncollectible,
-    shortfalls: List.filled_by(count, i => on_heirs[i] + on_creditors[i] + on_the_rest[i]),
+    shortfalls,
     on_surplus,
     on_protected,
+    on_surplus_left,
+    on_lots,
     on_creditors,
   }
+}
+
+// All that's taken for what's missing is borne by the stakes, and nothing else exceeds a due.
+proof fn stakes_bear_what_is_taken(
+  shortfalls: [Euros],
+  on_surplus: [Euros],
+  on_lots: [Euros],
+  accounts: [Account],
+) {
+  spec count = accounts.size
+
+  require shortfalls.size == count, on_surplus.size == count, on_lots.size == count
+  require every i, account in accounts {
+    max(shortfalls[i] - due_to(account), 0)
+      <= on_surplus[i] + on_lots[i]
+      <= min(shortfalls[i], stake_in(account))
+  }
+
+  spec taken = on_surplus.sum() + on_lots.sum()
+  claim range_list(0, count).sum(i => min(shortfalls[i], stake_in(accounts[i]))) >= taken
+  claim range_list(0, count).sum(i => max(shortfalls[i] - due_to(accounts[i]), 0)) <= taken
 }
 
 // Whether `later` is the account once it has received `amount`, or paid it if that's negative. What
@@ -222,6 +349,8 @@ pub spec fn is_account_after(amount: Euros, account: Account, later: Account) ->
   later.for_debts == account.for_debts
     and later.for_shares == account.for_shares
     and later.surplus == account.surplus
+    and later.protected_lots == account.protected_lots
+    and later.from_found == account.from_found
     and later.paid_already == account.paid_already + amount
     and min(amount, 0) <= later.limit - account.limit <= amount
 }
@@ -245,8 +374,11 @@ pub proof fn collecting_again_moves_nothing(accounts: [Account], later: [Account
   prove every i in 0..accounts.size { unpaid_by(later[i]) == unpaid_by(accounts[i]) }
   prove unpaid_of_shares(later) == unpaid_of_shares(accounts)
   prove unpaid_of_either(later) == unpaid_of_either(accounts)
+  prove all_missing(later) == all_missing(accounts)
   prove surplus_claims(later) == surplus_claims(accounts)
   prove protected_claims(later) == protected_claims(accounts)
+  prove surpluses_left(later, first.on_surplus) == surpluses_left(accounts, first.on_surplus)
+  prove lots_claims(later) == lots_claims(accounts)
   prove creditors_claims(later) == creditors_claims(accounts)
 
   slack_is_ignored(
@@ -265,13 +397,36 @@ pub proof fn collecting_again_moves_nothing(accounts: [Account], later: [Account
     less(room_of(accounts), first.on_surplus),
     less(room_of(later), first.on_surplus),
   )
+
+  spec room = less(less(room_of(accounts), first.on_surplus), first.on_protected)
+  spec later_room = less(less(room_of(later), first.on_surplus), first.on_protected)
+  slack_is_ignored(
+    first.on_surplus_left,
+    second.on_surplus_left,
+    all_missing(accounts),
+    surpluses_left(accounts, first.on_surplus),
+    room,
+    later_room,
+  )
+  slack_is_ignored(
+    first.on_lots,
+    second.on_lots,
+    all_missing(accounts) - first.on_surplus_left.sum(),
+    lots_claims(accounts),
+    less(room, first.on_surplus_left),
+    less(later_room, first.on_surplus_left),
+  )
   slack_is_ignored(
     first.on_creditors,
     second.on_creditors,
-    unpaid_of_either(accounts) - first.on_surplus.sum() - first.on_protected.sum(),
+    unpaid_of_either(accounts)
+      - first.on_surplus.sum()
+      - first.on_protected.sum()
+      - first.on_surplus_left.sum()
+      - first.on_lots.sum(),
     creditors_claims(accounts),
-    less(less(room_of(accounts), first.on_surplus), first.on_protected),
-    less(less(room_of(later), first.on_surplus), first.on_protected),
+    less(less(room, first.on_surplus_left), first.on_lots),
+    less(less(later_room, first.on_surplus_left), first.on_lots),
   )
   prove every i in 0..accounts.size { second.transfers[i] >= 0 }
   prove every i in 0..accounts.size { second.transfers[i] == 0 }
@@ -280,28 +435,30 @@ pub proof fn collecting_again_moves_nothing(accounts: [Account], later: [Account
 // Returns what each heir loses of their surplus, and then of their protected share.
 fn spread_over_heirs(
   loss: Euros,
-  accounts: [Account],
+  surpluses: [Euros],
+  shares: [Euros],
   room: [Euros],
 ) -> (List<Euros>, List<Euros>) {
-  require loss >= 0, room.size == accounts.size, every amount in room { amount >= 0 }
+  require loss >= 0, surpluses.size == room.size, shares.size == room.size
+  require every i in 0..room.size { surpluses[i] >= 0 and shares[i] >= 0 and room[i] >= 0 }
 
-  claim result.0.size == accounts.size and result.1.size == accounts.size
+  claim result.0.size == room.size and result.1.size == room.size
   claim result.0.sum() + result.1.sum() <= loss
-  claim every i, account in accounts {
-    0 <= result.0[i] <= account.surplus_due()
-      and 0 <= result.1[i] <= max(account.for_shares, 0) - account.surplus_due()
+  claim every i in 0..room.size {
+    0 <= result.0[i] <= surpluses[i]
+      and 0 <= result.1[i] <= shares[i]
       and result.0[i] + result.1[i] <= room[i]
   }
 
-  claim is_spread(result.0, loss, surplus_claims(accounts), room)
-  claim is_spread(result.1, loss - result.0.sum(), protected_claims(accounts), less(room, result.0))
+  claim is_spread(result.0, loss, surpluses, room)
+  claim is_spread(result.1, loss - result.0.sum(), shares, less(room, result.0))
   claim (every amount in result.1 { amount == 0 })
-    or every i, account in accounts { result.0[i] == min(account.surplus_due(), room[i]) }
+    or every i in 0..room.size { result.0[i] == min(surpluses[i], room[i]) }
+  claim result.0.sum() + result.1.sum() == loss or every i in 0..room.size {
+    result.0[i] + result.1[i] == min(surpluses[i] + shares[i], room[i])
+  }
 
-  surpluses = accounts.map(account => account.surplus_due())
   on_surplus = spread_loss(loss, surpluses, room)
-
-  shares = accounts.map(account => max(account.for_shares, 0) - account.surplus_due())
   room_left = List.filled_by(room.size, i => room[i] - on_surplus[i])
   on_protected = spread_loss(loss - on_surplus.sum(), shares, room_left)
   (on_surplus, on_protected)

@@ -49,6 +49,30 @@ test "an heir with no cash bears an equal loss for as long as they can" {
   expect collection.shortfalls == expected
 }
 
+// The first heir's surplus of 100 is all due, and 60 of it doesn't come. The second holds 120.
+test "what's missing is shared by what the unpaid shares leave of each surplus" {
+  collection = collect([
+    Account { for_debts: -80, from_found: 80, limit: 0 },
+    Account { for_shares: -100, limit: 40 },
+    Account { for_shares: 100, surplus: 100, limit: 0 },
+    Account { surplus: 120, limit: 120 },
+    Account { for_debts: 80, limit: 0 },
+  ])
+
+  expect collection.shortfalls == [0, 0, 80, 60, 0]
+}
+
+test "an unpaid share isn't missing, even if the heir who can't bear it holds a surfaced asset" {
+  collection = collect([
+    Account { for_shares: -200, limit: 0 },
+    Account { for_debts: -120, from_found: 120, for_shares: 200, limit: 0 },
+    Account { protected_lots: 200, limit: 200 },
+    Account { for_debts: 120, limit: 0 },
+  ])
+
+  expect collection.shortfalls == [0, 80, 0, 120]
+}
+
 test "a refund that can't be made is lost by whoever was due it" {
   collection = collect([
     Account { paid_already: -50, limit: 0 },

@@ -45,6 +45,10 @@ pub fn fund(estate: Estate) -> Funding {
   claim result.repaid.sum()
     == result.from_found.sum() + result.from_inherited.sum() + result.from_gifts.sum()
 
+  // The assets that surfaced are used up before anything else is touched.
+  claim (result.from_inherited.sum() == 0 and result.from_gifts.sum() == 0)
+    or every i, person in people { result.from_found[i] == person.found }
+
   // A bequest shrinks only when nothing else is left, and in its turn.
   claim if result.from_gifts.sum() > 0 {
     result.from_found.sum() == people.sum(person => person.found)

@@ -5,6 +5,9 @@ part proofs/guarantees
 import ./agreement { agrees, has_the_gifts, has_the_people, is_read_from, protected_shares_agree }
 import ./apportionment { apportion, cut_from, left_of, property_of }
 import ./balancing { Outcome, balance }
+import ./collection {
+  Account, bounds_the_losses, collect, due_to, loses_stakes_first, missing_in, stake_in,
+}
 import ./dossier { Dossier, Liberality }
 import ./estate { Estate, Kind, Purse }
 import ./money { Euros }
@@ -275,20 +278,34 @@ pub spec fn puts_creditors_first(settlement: Settlement, dossier: Dossier) -> Bo
   lines = settlement.gifts
   missing = people.sum(person => missing_from(person, dossier))
   borne = people.sum(person => min(person.shortfall, stake_of(person, lines, dossier)))
-  people.size == dossier.people.size and (borne >= missing or every i, person in people {
-    person.shortfall >= stake_of(person, lines, dossier)
-      or (person.receives == 0
-        and (person.pays >= person.received or dossier.people[i].can_pay == person.pays))
-  })
+  people.size == dossier.people.size
+    and (borne >= missing or every i, person in people {
+      person.shortfall >= stake_of(person, lines, dossier)
+        or (person.receives == 0
+          and (person.pays >= person.received or dossier.people[i].can_pay == person.pays))
+    })
 }
 
-// A shortfall falls only on someone who was due money, and by no more than they were due.
-pub spec fn loses_only_what_was_due(settlement: Settlement) -> Bool {
+// All that a person is due: as a creditor, as an heir, and back from their earlier payments.
+pub spec fn all_due_to(person: Statement) -> Euros {
+  max(person.for_debts, 0) + max(person.for_shares, 0) + max(-person.paid_already, 0)
+}
+
+// A shortfall falls only on someone who was due money, and by no more than they were due. The one
+// exception is what's missing, which may also come out of the stakes that people already hold.
+pub spec fn loses_only_what_was_due_or_is_missing(
+  settlement: Settlement,
+  dossier: Dossier,
+) -> Bool {
   opaque
 
-  every person in settlement.people {
-    due = max(person.for_debts, 0) + max(person.for_shares, 0) + max(-person.paid_already, 0)
-    0 <= person.shortfall <= due
+  people = settlement.people
+  lines = settlement.gifts
+  beyond_dues = people.sum(person => max(person.shortfall - all_due_to(person), 0))
+  beyond_dues <= people.sum(person => missing_from(person, dossier)) and every person in people {
+    surplus_due = min(max(person.for_shares, 0), surplus_of(person, lines, dossier))
+    held = stake_of(person, lines, dossier) - surplus_due
+    0 <= person.shortfall <= all_due_to(person) + held
   }
 }
 

@@ -4,6 +4,7 @@ import ./money { Euros, Source, take_in_order, take_pro_rata }
 
 pub data Reduction {
   protected: List<Euros>,  // for each person, their protected share
+  needed: List<Euros>,  // for each person, what their advances leave of it
   missing: List<Euros>,  // for each person, the part of it that they lack
   from_inherited: List<Euros>,  // for each person, what they give up of their inheritance
   surplus: List<Euros>,  // for each person, what they keep of it beyond their protected share
@@ -48,6 +49,10 @@ pub fn reduce(estate: Estate, inherited: [Euros], values: [Euros]) -> Reduction 
   claim every i in 0..people.size {
     result.protected[i].units
       == (inherited.sum() + values.sum()).units * people[i].protected_parts / estate.parts
+  }
+
+  claim result.needed.size == people.size and every i, needed in result.needed {
+    needed == max(result.protected[i] - advanced_to(i, gifts, values), 0)
   }
 
   // Exactly what the heirs lack is taken, and not a cent more.
@@ -129,7 +134,7 @@ pub fn reduce(estate: Estate, inherited: [Euros], values: [Euros]) -> Reduction 
   from_inherited = take_pro_rata(missing.sum(), spare)
   from_gifts = take_in_order(missing.sum() - from_inherited.sum(), exposed)
   surplus = List.filled_by(spare.size, i => spare[i] - from_inherited[i])
-  Reduction { protected, missing, from_inherited, surplus, sheltered, from_gifts }
+  Reduction { protected, needed, missing, from_inherited, surplus, sheltered, from_gifts }
 }
 
 // Rounding down gives equal heirs equal shares, and never cuts a gift for part of a cent.

@@ -80,7 +80,9 @@ pub fn reopen(dossier: Dossier) -> Settlement fails Problem {
   // The payments match to the cent, and the shortfall is apart from them.
   claim if succeeds { guarantees.has_matching_payments(result) }
   claim if succeeds { guarantees.shows_every_loss(result) }
-  claim if succeeds { guarantees.loses_only_what_was_due(result) }
+  claim if succeeds {
+    guarantees.loses_only_what_was_due_or_is_missing(result, dossier)
+  }
 
   Intake { estate, purses, valuations } = take_in(dossier)
   outcome = balance(estate, purses)
@@ -89,6 +91,7 @@ pub fn reopen(dossier: Dossier) -> Settlement fails Problem {
   proof guarantees.payments_follow(settlement, dossier, estate, purses)
   proof guarantees.cuts_follow(settlement, dossier, estate, purses, outcome)
   proof guarantees.charges_follow(settlement, dossier, estate, purses)
+  proof guarantees.losses_follow(settlement, dossier, estate, outcome)
   settlement
 }
 

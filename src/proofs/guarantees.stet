@@ -114,7 +114,6 @@ pub proof fn payments_follow(
 
   claim has_matching_payments(settlement)
   claim shows_every_loss(settlement)
-  claim loses_only_what_was_due(settlement)
 
   spec net = outcome.collection.transfers
   gains_less_losses(net)
@@ -192,6 +191,20 @@ pub proof fn cuts_follow(
     == estate.gifts.sum(gift => gift.value) - for_debts.sum() - reduction.sheltered.sum()
 }
 
+// Whether the accounts agree with the claims on each stake and limit, and on what's missing.
+pub spec fn has_the_stakes(settlement: Settlement, dossier: Dossier, accounts: [Account]) -> Bool {
+  opaque
+
+  settlement.people.size == accounts.size
+    and dossier.people.size == accounts.size
+    and every i, person in settlement.people {
+      surplus_of(person, settlement.gifts, dossier) == accounts[i].surplus
+        and stake_of(person, settlement.gifts, dossier) == stake_in(accounts[i])
+        and (accounts[i].limit >= person.received or dossier.people[i].can_pay == accounts[i].limit)
+        and missing_from(person, dossier) == missing_in(accounts[i])
+    }
+}
+
 pub proof fn charges_follow(
   settlement: Settlement,
   dossier: Dossier,
@@ -207,6 +220,7 @@ pub proof fn charges_follow(
   claim charges_the_holders(settlement, dossier)
   claim spares_what_is_uncut(settlement, dossier)
   claim puts_protected_shares_first(settlement, dossier)
+  claim has_the_stakes(settlement, dossier, outcome.accounts)
 
   spec lines = settlement.gifts
   spec apportioned = outcome.apportionment
@@ -234,6 +248,37 @@ pub proof fn charges_follow(
   prove every i, person in settlement.people {
     surplus_of(person, lines, dossier) == outcome.accounts[i].surplus
   }
+
+  prove outcome.collection == collect(outcome.accounts)
+  prove every i, person in settlement.people {
+    missing_from(person, dossier) == missing_in(outcome.accounts[i])
+  }
+}
+
+pub proof fn losses_follow(
+  settlement: Settlement,
+  dossier: Dossier,
+  estate: Estate,
+  outcome: Outcome,
+) {
+  spec accounts = outcome.accounts
+
+  require shows_the_people(settlement, estate, outcome),
+    has_the_stakes(settlement, dossier, accounts)
+  require bounds_the_losses(outcome.collection, accounts),
+    loses_stakes_first(outcome.collection, accounts)
+
+  claim puts_creditors_first(settlement, dossier)
+  claim loses_only_what_was_due_or_is_missing(settlement, dossier)
+
+  spec people = settlement.people
+  spec shortfalls = outcome.collection.shortfalls
+  prove people.sum(person => missing_from(person, dossier))
+    == accounts.sum(account => missing_in(account))
+  prove people.sum(person => min(person.shortfall, stake_of(person, settlement.gifts, dossier)))
+    == range_list(0, accounts.size).sum(i => min(shortfalls[i], stake_in(accounts[i])))
+  prove people.sum(person => max(person.shortfall - all_due_to(person), 0))
+    == range_list(0, accounts.size).sum(i => max(shortfalls[i] - due_to(accounts[i]), 0))
 }
 
 proof fn lines_are_the_gifts(
