@@ -70,3 +70,72 @@ test "each failure has its exit code, and prints no settlement" with scenarios {
     expect run_command("--help").stdout.contains("usage")
   })
 }
+
+const two_lots = `
+  {
+    "people": [
+      {"name": "Anne"}, {"name": "Bruno"}, {"name": "Claire"}, {"name": "Denis"}, {"name": "Banque"}
+    ],
+    "rules": {
+      "valuation_date": "2024-01-01",
+      "heirs": [
+        {"name": "Anne", "protected": "1/3", "inherits": "1/2"},
+        {"name": "Bruno", "protected": "1/3", "inherits": "1/2"}
+      ],
+      "reduction_order": [["codicil"]]
+    },
+    "division": {
+      "lots": [
+        {"id": "barn", "held_by": "Anne", "valuations": [{"date": "2024-01-01", "value": 150}]},
+        {"id": "flat", "held_by": "Bruno", "valuations": [{"date": "2024-01-01", "value": 150}]}
+      ]
+    },
+    "surfaced": {"debts": []}
+  }
+  `
+
+// Adds 300 for Claire to one of that dossier's lists, with any further `fields`.
+fn with_codicil(fields: Str, section: Str = "surfaced", list: Str = "bequests") -> Text {
+  codicil = `"id": "codicil", "to": "Claire", "valuations": [{"date": "2024-01-01", "value": 300}]`
+  opening = "\"{section}\": \{"
+  two_lots.replace(opening, "{opening}\"{list}\": [\{{fields}{codicil}}], ")
+}
+
+test "a legacy that's still to be paid is refused" with scenarios {
+  with_tool(() => {
+    for fields in ["", `"delivered": false, `] {
+      expect run_command("", input: with_codicil(fields)) == CommandResult {
+        exit_code: 1,
+        stderr: "estate: the bequest \"codicil\" isn't marked as delivered, and a legacy still to be "
+          + "paid can't be settled here. If the legatee already holds it, mark it \"delivered\": true\n",
+      }
+    }
+  })
+}
+
+test "a legacy that's held is cut alike, whether or not it surfaced" with scenarios {
+  with_tool(() => {
+    for input in [with_codicil(`"delivered": true, `), with_codicil("", "division")] {
+      printed = run_command("--json", input: input).stdout
+      expect json.decode_strict<reopening.Settlement>(printed).payments == [
+        reopening.Payment { from: "Claire", to: "Anne", amount: 50 },
+        reopening.Payment { from: "Claire", to: "Bruno", amount: 50 },
+      ]
+    }
+  })
+}
+
+test "only a bequest that surfaced may say whether it's delivered" with scenarios {
+  with_tool(() => {
+    for (section, list) in [
+      ("division", "bequests"),
+      ("division", "gifts"),
+      ("surfaced", "gifts"),
+    ] {
+      for value in ["true", "false", "null"] {
+        refused = run_command("", input: with_codicil("\"delivered\": {value}, ", section, list))
+        expect refused.exit_code == 1 and refused.stderr.contains("{section}.{list}[0]")
+      }
+    }
+  })
+}
