@@ -23,6 +23,7 @@ pub type Division = dossier.Division
 pub type Surfaced = dossier.Surfaced
 pub type Asset = dossier.Asset
 pub type Liberality = dossier.Liberality
+pub type SurfacedBequest = dossier.SurfacedBequest
 pub type Valuation = dossier.Valuation
 pub type SettledDebt = dossier.SettledDebt
 pub type SurfacedDebt = dossier.SurfacedDebt

@@ -45,7 +45,7 @@ pub data Division {
 // All that has come to light since then.
 pub data Surfaced {
   assets: List<Asset> = [],
-  bequests: List<Liberality> = [],
+  bequests: List<SurfacedBequest> = [],
   gifts: List<Liberality> = [],
   debts: List<SurfacedDebt> = [],
 }
@@ -62,6 +62,19 @@ pub data Liberality {
   // Whether it counts toward the holder's protected share. French law presumes that a lifetime gift
   // does, and that a bequest doesn't.
   is_advance: Bool? = none,
+}
+
+// A bequest that has come to light. Its other fields are those of a Liberality.
+pub data SurfacedBequest {
+  id: Name,
+  to: Name,
+  valuations: List<Valuation>,
+  is_advance: Bool? = none,
+  delivered: Bool = false,  // whether the legatee already holds it. If not, the dossier is refused
+}
+
+pub fn SurfacedBequest.liberality(self) -> Liberality {
+  Liberality { id: @id, to: @to, valuations: @valuations, is_advance: @is_advance }
 }
 
 pub data SettledDebt { id: Name, amount: Amount, borne_by: Name }

@@ -113,7 +113,8 @@ fn take_in_property(
     surfaced.debts.map(debt => Debt { id: debt.id, amount: debt.amount, person: debt.owed_to }),
     roster,
   )
-  bequests = books.add_gifts(:bequest, division.bequests + surfaced.bequests, roster, ranks)
+  new_bequests = surfaced.bequests.map(bequest => bequest.liberality())
+  bequests = books.add_gifts(:bequest, division.bequests + new_bequests, roster, ranks)
   lifetime_gifts = books.add_gifts(:lifetime_gift, division.gifts + surfaced.gifts, roster, ranks)
 
   // Someone who bore more in debts than their lots are worth is owed the difference.

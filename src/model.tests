@@ -1,10 +1,11 @@
 // Tries `reopen` on generated estates, against a notary's method and against the rules in NOTES.md.
 import time { Date }
 import ./dossier {
-  Asset, Dossier, Fraction, Heir, Liberality, Party, Rules, SettledDebt, SurfacedDebt, Valuation,
+  Asset, Dossier, Fraction, Heir, Liberality, Party, Rules, SettledDebt, SurfacedBequest,
+  SurfacedDebt, Valuation,
 }
 import ./dossier as dossiers
-import ./intake { max_total }
+import ./intake { Problem, max_total }
 import ./money { Amount, Euros }
 import ./reopening { Settlement, Statement, reopen }
 import ./report
@@ -129,20 +130,21 @@ fn dossier_of(case: Case, scale: Int = 1) -> Dossier {
       })
       :bequest(given) | :gift(given) => {
         dossier.rules.reduction_order[given.rank].push(id)
-        gift = Liberality {
-          id,
-          to: names[given.to],
-          valuations: valuations_of(given.worth, scale),
-          is_advance: given.is_advance,
+        to = names[given.to]
+        valuations = valuations_of(given.worth, scale)
+        gift = Liberality { id, to, valuations, is_advance: given.is_advance }
+        match item {
+          :gift(_) if given.has_surfaced => dossier.surfaced.gifts.push(gift)
+          :gift(_) => dossier.division.gifts.push(gift)
+          :bequest(_) if given.has_surfaced => dossier.surfaced.bequests.push(SurfacedBequest {
+            id,
+            to,
+            valuations,
+            is_advance: given.is_advance,
+            delivered: true,
+          })
+          else => dossier.division.bequests.push(gift)
         }
-
-        edit list = if item is :gift(_) {
-          if given.has_surfaced { dossier.surfaced.gifts } else { dossier.division.gifts }
-        } else {
-          if given.has_surfaced { dossier.surfaced.bequests } else { dossier.division.bequests }
-        }
-
-        list.push(gift)
       }
     }
   }
@@ -281,6 +283,21 @@ test "agrees with a notary's method" (case: Case) {
     expect (F64(due.units) - expected.due[who]).abs() < rounding
     expect (F64(person.for_debts.units) - expected.for_debts[who]).abs() < rounding
   }
+}
+
+test "any legacy that's still to be paid is refused by name" (
+  case: Case,
+  given: Given,
+  place: Place,
+) {
+  var items = case.items
+  items.push(:bequest(Given { ..given, has_surfaced: true }))
+  var dossier = dossier_of(Case { ..case, items })
+  at = place % dossier.surfaced.bequests.size
+  dossier.surfaced.bequests[at].delivered = false
+
+  id = dossier.surfaced.bequests[at].id
+  expect reopen(dossier) fails Problem(problem) and "{problem}".contains("bequest \"{id}\"")
 }
 
 fn with_payments(case: Case, earlier: [(Who, Who, Cents)], scale: Int = 1) -> Dossier {

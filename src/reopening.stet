@@ -58,6 +58,11 @@ pub fn reopen(dossier: Dossier) -> Settlement fails Problem {
   claim if succeeds { guarantees.has_true_statements(result, dossier) }
   claim if succeeds { guarantees.has_true_gifts(result.gifts, dossier) }
 
+  // A legacy that's still to be paid is never counted as property, or charged for a cut.
+  claim if succeeds {
+    every bequest in dossier.surfaced.bequests { bequest.delivered }
+  }
+
   // Gifts are cut in the supplied order, and only as far as the debts and protected shares require.
   claim if succeeds { guarantees.cuts_rightly_for_debts(result.gifts, dossier) }
   claim if succeeds { guarantees.reduces_in_order(result.gifts, dossier) }

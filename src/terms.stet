@@ -46,7 +46,12 @@ pub spec fn paid_already(name: Text, dossier: Dossier) -> Euros {
 // The bequests or the lifetime gifts, whether they were in the division or have surfaced since.
 pub spec fn listed_gifts(kind: Kind, dossier: Dossier) -> [Liberality] {
   match kind {
-    :bequest => dossier.division.bequests + dossier.surfaced.bequests
+    :bequest => dossier.division.bequests + dossier.surfaced.bequests.map(each => Liberality {
+      id: each.id,
+      to: each.to,
+      valuations: each.valuations,
+      is_advance: each.is_advance,
+    })
     :lifetime_gift => dossier.division.gifts + dossier.surfaced.gifts
   }
 }
