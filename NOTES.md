@@ -25,9 +25,6 @@ SPEC.md is silent on these. Each says what the program does today.
    them. So a child with a lot of 100 pays 20 to a friend who was left 100 and bore 40, though nothing
    has surfaced. That suits a particular legatee, and not a universal one. And if the estate can't
    repay a donee, their gift can still be cut in full, so they may be out of pocket by that debt.
-9. **Can a legacy that was never paid surface?** Not as such. A bequest that surfaces is added to
-   the estate as property that its legatee holds, so nobody is told to pay it to them, and they may
-   be asked to pay a cut. The alternative is a field for who holds it now.
 
 ## Rules that must always hold
 1. Gifts are reduced in the supplied order: none is touched while an earlier one has more to give.
@@ -48,6 +45,8 @@ SPEC.md is silent on these. Each says what the program does today.
    - An heir's protected lots are the smaller of what the debts leave of their lots, and what their
      advances leave of their protected share.
 9. Nobody is asked for the uncut part of a gift.
+10. A legacy that's still to be paid is never settled. A dossier is refused unless each bequest that
+    surfaced is marked `delivered`.
 
 ## Other rules
 - A protected share is rounded down to the cent, so equal heirs have equal shares.

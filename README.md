@@ -49,8 +49,9 @@ Start from [examples/martin.json](examples/martin.json). Amounts are in euros, t
   out of `payments_made`, or it would be refunded.
 - If someone has already paid a debt that surfaced, list it as owed to the creditor, and what they
   paid in `payments_made`.
-- A bequest counts as property that its legatee already holds, apart from the lots. That goes for one
-  that surfaced too, so don't list a legacy that's still to be paid (see NOTES.md).
+- A bequest counts as property that its legatee already holds, apart from the lots. So a legacy
+  that's still to be paid can't be settled here. A bequest under `surfaced` needs `"delivered": true`
+  to say that the legatee holds it, or the dossier is refused. That field is refused anywhere else.
 - If a bequest was already reduced, list its full value, and the reduction in `payments_made`.
 - For money that's still in your own account, list the office among the people, as its holder.
 - To reopen an estate again, keep the dossier, add the payments that were made, and update `can_pay`.
@@ -79,6 +80,7 @@ terms of the dossier and the settlement alone, and src/terms.stet says how they 
 - **The figures are the dossier's.** That covers the mass, what each person has received, and each
   gift's holder and value, by the latest valuation up to the date. Each protected share is its
   fraction of the mass, rounded down. Every person and gift is listed once.
+- **Every bequest that surfaced is marked `delivered`.**
 - **Debts** cut only bequests, in the supplied order, and only by what the rest of the estate lacks.
   They go unmet only as far as they exceed the estate, or as a shortfall that's shown.
 - **Gifts then lose exactly their excess** over the disposable portion. None is touched while an

@@ -30,6 +30,7 @@ pub type Problem =
   | not_in_order(Text)
   | repeated_in_order(Text)
   | unknown_in_order(Text)
+  | not_delivered(Text)
   | too_large
 
 pub Problem is Shown {
@@ -47,6 +48,9 @@ pub Problem is Shown {
       :not_in_order(id) => "\"{id}\" is missing from the reduction order"
       :repeated_in_order(id) => "\"{id}\" is in the reduction order twice"
       :unknown_in_order(id) => "\"{id}\" is in the reduction order, but isn't a bequest or a gift"
+      :not_delivered(id) => "the bequest \"{id}\" isn't marked as delivered, and a legacy still "
+        + "to be paid can't be settled here. If the legatee already holds it, mark it "
+        + `"delivered": true`
       :too_large => "the amounts add up to more than {max_total.text().with_commas()} euros"
     }
   }
@@ -67,6 +71,12 @@ pub fn take_in(dossier: Dossier) -> Intake fails Problem {
   // So is each bequest and gift, with its holder, its value and its rank.
   claim if succeeds { has_the_gifts(result.estate, dossier) }
   claim if succeeds { has_the_gift_totals(result.estate, dossier) }
+
+  // The rules take a bequest as property that its legatee holds, apart from the lots. One that's
+  // still in the lots would be counted twice.
+  if dossier.surfaced.bequests.first_where(bequest => not bequest.delivered) is some(unpaid) {
+    fail Problem.not_delivered(unpaid.id)
+  }
 
   property = take_in_property(names_in(dossier), dossier.rules, dossier.division, dossier.surfaced)
   purses = purses_of(dossier, property.roster, property.total)

@@ -35,6 +35,18 @@ test "a caller can read a dossier, add to it and reopen it" {
   dossier.payments_made.push(estate.PaymentMade { from: "Friend", to: "Child", amount: 50 })
   expect estate.reopen(dossier).payments.is_empty()
 
+  dossier.rules.reduction_order.insert(0, ["codicil"])
+  dossier.surfaced.bequests.push(estate.SurfacedBequest {
+    id: "codicil",
+    to: "Friend",
+    valuations: dossier.surfaced.gifts[0].valuations,
+  })
+  expect estate.reopen(dossier) fails estate.Problem.not_delivered("codicil")
+
+  dossier.surfaced.bequests[0].delivered = true
+  expect estate.reopen(dossier).payments
+    == [estate.Payment { from: "Friend", to: "Child", amount: 50 }]
+
   dossier.people.push(estate.Party { name: "Child" })
   expect estate.reopen(dossier) fails estate.Problem.repeated_person(_)
 }

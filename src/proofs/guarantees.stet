@@ -173,6 +173,7 @@ pub proof fn cuts_follow(
   claim cuts_rightly_for_debts(lines, dossier)
   claim reduces_in_order(lines, dossier)
   claim reduces_just_the_excess(settlement, dossier)
+  claim every line in lines { line.cut_for_debts + line.cut_for_shares <= line.value }
 
   spec for_debts = outcome.apportionment.funding.from_gifts
   spec reduction = outcome.apportionment.reduction
