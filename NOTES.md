@@ -1,31 +1,5 @@
 # Notes
 
-## Open questions
-SPEC.md is silent on these. Each says what the program does today.
-
-1. **Should a payment follow later changes in value?** Everything is valued on one date, which the
-   rule table gives, and so is what someone has "received". A donee whose gift was worth 100 when
-   it was made, 1,000 at the death and 50 today can be asked for 500. French law also scales an
-   indemnity to the gift's value on the day of the division (Code civil, article 924-2). That isn't
-   done, since someone could then return more than the value that they're shown to have received.
-2. **Should heirs be made equal again (*rapport*)?** They aren't. A gift that surfaces is cut only
-   as far as the protected shares require, even if it leaves one child with more than another.
-3. **Should others make up for an heir's shortfall?** They don't. No earlier gift is cut further, and
-   nobody gives up more of a lot that they already hold, even if it's beyond their own share.
-4. **Do heirs owe debts beyond what they inherited?** Not here, as nobody returns more than they
-   received. The rest of the debt is shown separately. An heir who accepted outright may owe it in law.
-6. **Should someone who has been paid give some back when another goes short?** They do. If a donee
-   pays one child 100 and can't pay the other, the first is asked for 50. So is a creditor, when a
-   later debt makes the estate insolvent. The alternative is that a payment that was due is final.
-7. **Should a payment say what it was for?** It doesn't, so a refund that's partly made looks like a
-   smaller refund. Two people who are each due 50 back from someone who has only 50 get 25 each.
-   But if the estate is reopened when just the first has been paid, they end up with 33.33 and
-   16.67. Keeping that steady would need a new field in `payments_made`.
-8. **Is a debt that a legatee or a donee bore theirs to bear?** Not here: the estate owes it back to
-   them. So a child with a lot of 100 pays 20 to a friend who was left 100 and bore 40, though nothing
-   has surfaced. That suits a particular legatee, and not a universal one. And if the estate can't
-   repay a donee, their gift can still be cut in full, so they may be out of pocket by that debt.
-
 ## Rules that must always hold
 1. Gifts are reduced in the supplied order: none is touched while an earlier one has more to give.
 2. Gifts are reduced only as far as the protected shares require.
@@ -58,7 +32,9 @@ SPEC.md is silent on these. Each says what the program does today.
 - Someone who bore more in debts than their lots are worth is owed the difference. It's set off in
   full against the bequests and surfaced assets that they hold, and comes off what they count as
   having received. For any more they're an ordinary creditor, even if they hold a lifetime gift.
-- Creditors of an insolvent estate share pro rata, and nothing from a lifetime gift goes to increase
+- So a debt that a legatee or a donee bore is owed back to them, even if nothing has surfaced. If
+  the estate can't repay a donee, their gift can still be cut in full.
+ estate share pro rata, and nothing from a lifetime gift goes to increase
   what they're due. One who was repaid at an earlier reopening may have to give some back.
 - If an earlier payment turns out to have been too large, the difference is refunded.
 - Someone who can't pay everything pays toward the debts first. What they leave unpaid is lost pro
@@ -70,8 +46,8 @@ SPEC.md is silent on these. Each says what the program does today.
   what's left of the surpluses, held or due, then on the protected lots, and then on the creditors.
   What one person can't bear passes to the others in that step, and then to the next step. Anything
   else that's unpaid toward the debts, such as an heir's own part, is the creditors' loss.
-- Those losses are shared by what each was due before any payments, so an heir or a creditor who
-  has already been paid in full may have to give some back.
+- Equals bear a loss equally, whoever was paid first, since it's shared by what each had or was due
+  before any payments. So an heir or a creditor who was paid in full may have to give some back.
 - An overpayment that can't be returned falls on the refunds, in proportion to each refund and not
   to all that its owner is due. So does a loss that the creditors have no means left to bear. What's
   beyond the refunds falls on the surpluses, and then on all the rest. That too goes by what each
@@ -81,3 +57,17 @@ SPEC.md is silent on these. Each says what the program does today.
   valuation by the date, or two different values on the day that would be used.
 - A dossier's amounts, with its `payments_made`, may add up to 10^15 euros, and its shares' common
   denominator has to fit in 63 bits. Both limits come from the arithmetic.
+
+### Limits
+- **There's one valuation date,** which the rule table gives, even for what someone has "received".
+  A donee whose gift was worth 1,000 at the death and 50 today can be asked for 500. An indemnity
+  isn't scaled to the gift's value on the day of the division (Code civil, article 924-2).
+- **There's no *rapport*.** A gift that surfaces is cut only as far as the protected shares require,
+  even if it leaves one child with more than another.
+- **Nobody makes up for what's unpaid toward an heir's share.** It's shown as a shortfall. No earlier
+  gift is cut further for it, and nobody gives up more of a lot that they already hold.
+- **Heirs owe no debts beyond what they received.** The rest of the debt is shown separately, though
+  an heir who accepted outright may owe it in law.
+- **A payment doesn't say what it was for,** so a refund that's partly made looks like a smaller
+  refund. Two people who are each due 50 back from someone who has only 50 get 25 each. But if the
+  estate is reopened when just the first has been paid, they end up with 33.33 and 16.67.

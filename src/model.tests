@@ -565,7 +565,7 @@ test "who goes short doesn't depend on which of the payments have been made" (
   var dossier = with_payments(Case { ..case, can_pay }, [earlier].first_items(each(0, 1)))
   first = reopen(dossier)
 
-  // A dossier doesn't say which payments were refunds. See the open questions in NOTES.md.
+  // A dossier doesn't say which payments were refunds. See the limits in NOTES.md.
   if first.people.any(person => person.paid_already < 0 and person.receives > 0) { return }
 
   for at, payment in first.payments {
