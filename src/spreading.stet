@@ -61,6 +61,11 @@ pub fn spread_loss(loss: Euros, claims: [Euros], caps: [Euros]) -> List<Euros> {
   }
 
   var low = 0, high = top, losses = List.filled(claims.size, Euros(0))
+  if loss == 0 {
+    prove is_at(Stage { level: 0, ahead: 0 }, losses, claims, caps)
+    return losses
+  }
+
   while high - low > 1 {
     invariant 0 <= low < high <= top and losses.sum() <= loss < above.sum()
     invariant is_at(Stage { level: low, ahead: 0 }, losses, claims, caps)

@@ -50,6 +50,29 @@ write_dossier 2 500000000000000.01
 expect_exit 1 "$PROGRAM" dossier.json
 expect_text err 'the amounts add up to more than'
 
+# The largest total again. What's missing takes the surpluses of 100,000 heirs, and a third of
+# their protected shares.
+awk -v count=100000 'BEGIN {
+  valued = "\"valuations\": [{\"date\": \"2024-03-15\", \"value\": "
+  printf "{\"people\": [{\"name\": \"holder\", \"can_pay\": 0}, {\"name\": \"bank\"}"
+  for (i = 0; i < count; i++) printf ", {\"name\": \"p%d\"}", i
+  printf "], \"rules\": {\"valuation_date\": \"2024-03-15\", \"heirs\": ["
+  for (i = 0; i < count; i++) {
+    printf "%s{\"name\": \"p%d\", ", (i ? ", " : ""), i
+    printf "\"protected\": \"3/%d\", \"inherits\": \"1/%d\"}", 4 * count, count
+  }
+  printf "]}, \"division\": {\"lots\": ["
+  for (i = 0; i < count; i++) {
+    printf "%s{\"id\": \"l%d\", \"held_by\": \"p%d\", %s5000000000}]}", (i ? ", " : ""), i, i, valued
+  }
+  printf "]}, \"surfaced\": {"
+  printf "\"assets\": [{\"id\": \"gold\", \"held_by\": \"holder\", %s250000000000000}]}], ", valued
+  print "\"debts\": [{\"id\": \"loan\", \"amount\": 250000000000000, \"owed_to\": \"bank\"}]}}"
+}' > dossier.json
+expect_exit 0 "$PROGRAM" dossier.json
+payments=$(grep -c ' bank  *2,500,000,000.00$' out || true)
+[ "$payments" = 100000 ] || { echo "expected every heir to pay the bank, but $payments do"; exit 1; }
+
 expect_exit 2 "$PROGRAM" missing
 expect_text err 'no such file or folder'
 
