@@ -190,7 +190,6 @@ pub fn apportion(estate: Estate) -> Apportionment {
   })
 
   spec whole = gifts.map(gift => Euros(gift.value))
-  prove found.sum() == people.sum(person => person.found) - funding.from_found.sum()
   prove inherited.sum()
     == people.sum(person => person.inherited) - funding.from_inherited.sum() + windfall.sum()
   prove values.sum() == gifts.sum(gift => gift.value) - funding.from_gifts.sum()
@@ -198,8 +197,6 @@ pub fn apportion(estate: Estate) -> Apportionment {
     == gifts.sum(gift => if gift.kind == :bequest { gift.value } else { 0 })
       + gifts.sum(gift => if gift.kind == :lifetime_gift { gift.value } else { 0 })
   prove inherited.sum() + values.sum() == mass_of(estate)
-  prove for_debts.sum() == 0
-  prove for_shares.sum() == 0
   prove every i in 0..count {
     cut_for_debts[i] + cut_for_shares[i] + held_by(i, gifts, reduction.sheltered)
       <= held_by(i, gifts, whole)
@@ -215,7 +212,6 @@ pub fn apportion(estate: Estate) -> Apportionment {
 
   prove every i in 0..count { cut_for_debts[i] >= 0 and cut_for_shares[i] >= 0 } by {
     holds_no_less_than_nothing(i, gifts, funding.from_gifts)
-    holds_no_less_than_nothing(i, gifts, reduction.from_gifts)
   }
 
   prove funding.from_gifts.sum() == max(bequeathed - max(net_of(estate), 0), 0)

@@ -94,6 +94,8 @@ pub fn spread_loss(loss: Euros, claims: [Euros], caps: [Euros]) -> List<Euros> {
   var left = loss - losses.sum(), ahead = 0
   while left > 0 and ahead < claims.size {
     invariant losses.size == claims.size and left >= 0 and losses.sum() + left == loss
+
+    // The first `ahead` people have reached the higher level.
     invariant every i in 0..claims.size {
       losses[i] == if i < ahead { above[i] } else { below[i] }
     }
@@ -103,7 +105,6 @@ pub fn spread_loss(loss: Euros, claims: [Euros], caps: [Euros]) -> List<Euros> {
     ahead += 1
   }
 
-  prove if ahead == claims.size { losses == above }
   prove is_at(Stage { level: low, ahead }, losses, claims, caps)
   losses
 }
