@@ -51,7 +51,8 @@
 - An overpayment that can't be returned falls on the refunds, in proportion to each refund and not
   to all that its owner is due. So does a loss that the creditors have no means left to bear. What's
   beyond the refunds falls on the surpluses, and then on all the rest. That too goes by what each
-  was due before any payments, but it only shrinks what someone has still to receive.
+  was due before any payments, but it only shrinks what someone has still to receive. It comes after
+  what's missing, so it can reach a creditor while the heirs keep a surplus.
 - Payers are paired with receivers in the order of `people`, and nobody both pays and receives.
 - A dossier is refused if it has an unknown field or name, a repeated name or id, an item with no
   valuation by the date, or two different values on the day that would be used.

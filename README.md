@@ -80,7 +80,7 @@ terms of the dossier and the settlement alone, and src/terms.stet says how they 
 - **The figures are the dossier's.** That covers the mass, what each person has received, and each
   gift's holder and value, by the latest valuation up to the date. Each protected share is its
   fraction of the mass, rounded down. Every person and gift is listed once.
-- **Every bequest that surfaced is marked `delivered`.**
+- **An unpaid legacy is never settled:** every bequest that surfaced is marked `delivered`.
 - **Debts** cut only bequests, in the supplied order, and only by what the rest of the estate lacks.
   They go unmet only as far as they exceed the estate, or as a shortfall that's shown.
 - **Gifts then lose exactly their excess** over the disposable portion. None is touched while an
@@ -97,6 +97,7 @@ terms of the dossier and the settlement alone, and src/terms.stet says how they 
 - **The heirs bear what's missing.** Counting each shortfall only up to what that person inherits
   beyond their protected share, plus the part of that share that their lots make up, the shortfalls
   cover all that's missing. Or else each person has lost that much, or pays all that they can.
+  This counts a shortfall whatever its cause, and a creditor may still bear a loss of another kind.
 - **The payments match to the cent.** Those that name a person add up to their `pays` and `receives`,
   which differ from their balance only by what's shown as uncollectible or as a shortfall.
 - **The shortfalls add up to what's uncollectible,** and only someone who pays all their `can_pay` has

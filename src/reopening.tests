@@ -353,3 +353,14 @@ test "no more is missing than the debts take from the asset" {
 test "an odd cent of what's missing falls on the first of two equal heirs" {
   expect reopen(with_denis(denis_can_pay: 0.01)).shortfalls() == [60, 59.99, 0, 0, 0]
 }
+
+// Anne paid Claire 100 by mistake, and it's gone. That loss only shrinks what people receive.
+test "a lost overpayment costs the creditor the same as if the asset hadn't surfaced" {
+  var dossier = with_denis()
+  dossier.people[2].can_pay = 0
+  dossier.payments_made = [dossiers.Payment { from: "Anne", to: "Claire", amount: 100 }]
+  expect reopen(dossier).shortfalls() == [100, 60, 0, 0, 60]
+
+  dossier.surfaced.assets = []
+  expect reopen(dossier).shortfalls() == [40, 0, 0, 0, 60]
+}
