@@ -5,11 +5,12 @@
 2. Gifts are reduced only as far as the protected shares require.
 3. Every protected heir ends up with their share, or what they lack is shown as a shortfall. While
    one goes short of it, nobody is paid a *surplus*, which is an inheritance beyond their own.
+   Rapport that's due counts as a surplus, here and in rule 8.
 4. Nobody returns more than the value they received, or is asked for more than they can pay.
 5. Payments made and received match to the cent.
 6. What can't be collected is shown separately, and is never hidden in a payment. It falls only on
-   someone who was due money, and by no more than they were due. The one exception is what's
-   missing (rule 8), which may also fall on a surplus that's already held, and on protected lots.
+   someone who was due money, and by no more than they were due, rapport included. The one exception
+   is what's missing (rule 8), which may also fall on a surplus that's held, and on protected lots.
 7. Nobody pays twice: once the payments are made and recorded, reopening proposes no more. Recording
    them includes taking each off its payer's `can_pay`.
 8. No creditor loses any of what's *missing* while someone who could still bear more has any surplus
@@ -18,9 +19,14 @@
      the surfaced assets that they hold.
    - An heir's protected lots are the smaller of what the debts leave of their lots, and what their
      advances leave of their protected share.
-9. Nobody is asked for the uncut part of a gift.
+9. Nobody is asked for the uncut part of a gift, beyond the rapport that they owe.
 10. A legacy that's still to be paid is never settled. A dossier is refused unless each bequest that
     surfaced is marked `delivered`.
+11. Rapport is between the *sharing heirs* alone, who are those whose `inherits` is above 0. It adds
+    up to 0 among them, and changes no cut, no protected share and nobody else's balance. There's
+    none unless `rules.rapport` is true.
+12. No heir owes rapport out of their protected share, or beyond what they *bring back*, which is
+    what the cuts leave of their advances that surfaced.
 
 ## Other rules
 - A protected share is rounded down to the cent, so equal heirs have equal shares.
@@ -34,14 +40,21 @@
   having received. For any more they're an ordinary creditor, even if they hold a lifetime gift.
 - So a debt that a legatee or a donee bore is owed back to them, even if nothing has surfaced. If
   the estate can't repay a donee, their gift can still be cut in full.
- estate share pro rata, and nothing from a lifetime gift goes to increase
+- Creditors of an insolvent estate share pro rata, and nothing from a lifetime gift goes to increase
   what they're due. One who was repaid at an earlier reopening may have to give some back.
 - If an earlier payment turns out to have been too large, the difference is refunded.
-- Someone who can't pay everything pays toward the debts first. What they leave unpaid is lost pro
-  rata by those it was meant for: the heirs, the creditors, or whoever was due a refund. Among the
-  heirs it falls on the surpluses that are due, and then on the protected shares. If an heir can't
-  then pay their part of a debt, their extra loss falls on the other heirs, and then on the
-  creditors. None of that loss counts as missing, even if that heir holds a surfaced asset.
+- Someone who can't pay everything pays toward the debts, then the shares, and rapport last. What
+  they leave unpaid is lost pro rata by those it was meant for: the heirs, the creditors, or whoever
+  was due a refund.
+- Unpaid rapport falls on the rapport that's due, even for an heir who is a payer on balance. What
+  those heirs can't bear falls as an unpaid share does.
+- An unpaid share falls on the surpluses that are due, then on what's left of the rapport that's
+  due, and then on the protected shares. If an heir can't then pay their part of a debt, their extra
+  loss falls on the other heirs, and then on the creditors. None of that loss counts as missing,
+  even if that heir holds a surfaced asset.
+- For what's missing, and for any later loss, what's left of the rapport due to someone counts as a
+  surplus due to them. For every loss, the rapport that an heir owes comes off their surplus, down
+  to 0. What they're due for the shares beyond that surplus ranks with the protected shares.
 - Once the heirs have borne what's unpaid toward the shares, all that's missing falls pro rata on
   what's left of the surpluses, held or due, then on the protected lots, and then on the creditors.
   What one person can't bear passes to the others in that step, and then to the next step. Anything
@@ -63,8 +76,8 @@
 - **There's one valuation date,** which the rule table gives, even for what someone has "received".
   A donee whose gift was worth 1,000 at the death and 50 today can be asked for 500. An indemnity
   isn't scaled to the gift's value on the day of the division (Code civil, article 924-2).
-- **There's no *rapport*.** A gift that surfaces is cut only as far as the protected shares require,
-  even if it leaves one child with more than another.
+- **Rapport covers only the advances that surfaced.** Those under `division` are taken to have been
+  allowed for at the settlement, even if that left one child with more than another.
 - **Nobody makes up for what's unpaid toward an heir's share.** It's shown as a shortfall. No earlier
   gift is cut further for it, and nobody gives up more of a lot that they already hold.
 - **Heirs owe no debts beyond what they received.** The rest of the debt is shown separately, though
