@@ -26,6 +26,8 @@ pub data Rules {
   // The ids of all the bequests and gifts, with the first to be reduced first. Those in the same
   // inner list are reduced together, pro rata.
   reduction_order: List<List<Name>> = [],
+
+  rapport: Bool = false,  // whether the heirs share the advances that have surfaced
 }
 
 pub data Heir {

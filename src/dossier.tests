@@ -16,6 +16,7 @@ test "says where a mistake is" {
     (`"2009-06-01"`, `"2009-02-30"`, "division.gifts[0].valuations[0].date"),
     (`"name": "Claire"`, `"name": " "`, "people[2].name"),
     (`"can_pay"`, `"canpay"`, "people[3].canpay"),
+    (`"heirs"`, `"rapport": "yes", "heirs"`, "rules.rapport"),
   )
   expect read(martin.replace(right, wrong)) fails json.Error(problem) and problem.path == place
 }

@@ -6,6 +6,7 @@ pub data Estate {
   people: List<Person>,
   gifts: List<Gift>,  // in the order in which they're reduced
   parts: Int,         // the common denominator of everyone's shares
+  has_rapport: Bool = false,
 }
   where parts >= 1,
     people.sum(person => person.protected_parts) <= parts,
@@ -41,6 +42,7 @@ pub data Gift {
   rank: Size,    // lower ranks are reduced first, and equal ones pro rata
   value: Amount,
   is_advance: Bool,  // whether it counts toward the holder's protected share
+  has_surfaced: Bool = false,
 }
 
 // Adds up the amounts, one for each gift, of the gifts that a person holds.

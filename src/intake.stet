@@ -124,8 +124,8 @@ fn take_in_property(
     roster,
   )
   new_bequests = surfaced.bequests.map(bequest => bequest.liberality())
-  bequests = books.add_gifts(:bequest, division.bequests + new_bequests, roster, ranks)
-  lifetime_gifts = books.add_gifts(:lifetime_gift, division.gifts + surfaced.gifts, roster, ranks)
+  bequests = books.add_gifts(:bequest, division.bequests, new_bequests, roster, ranks)
+  lifetime_gifts = books.add_gifts(:lifetime_gift, division.gifts, surfaced.gifts, roster, ranks)
 
   // Someone who bore more in debts than their lots are worth is owed the difference.
   people = List.filled_by(names.size, i => Person {
@@ -142,7 +142,13 @@ fn take_in_property(
     == lots.sum() + found.sum() - borne.sum() - owed.sum()
 
   spec listed = (bequests, lifetime_gifts)
-  estate = Estate { people, gifts: in_order(bequests + lifetime_gifts, ranks), parts: shares.parts }
+  estate = Estate {
+    people,
+    gifts: in_order(bequests + lifetime_gifts, ranks),
+    parts: shares.parts,
+    has_rapport: rules.rapport,
+  }
+
   prove estate.people.map(person => person.name) == names
   proof ordering_keeps_the_gifts(estate, supplied, listed.0, listed.1)
   proof ordering_keeps_the_totals(estate, supplied, listed.0, listed.1)
@@ -421,10 +427,13 @@ fn Books.add_debts(edit self, debts: [Debt], roster: Roster) -> List<Euros> {
 fn Books.add_gifts(
   edit self,
   kind: Kind,
-  listed: [Liberality],
+  settled: [Liberality],
+  surfaced: [Liberality],
   roster: Roster,
   ranks: Map<Text, Size>,
 ) -> List<Gift> {
+  spec listed = settled + surfaced
+
   claim if succeeds {
     result.size == listed.size and result.all_distinct(gift => gift.id)
   }
@@ -442,14 +451,15 @@ fn Books.add_gifts(
   }
 
   var gifts = List<Gift>()
-  for gift in listed {
+  for at, gift in settled + surfaced {
     invariant every id in old @ids { @ids.has(id) }
 
     value = @value_of(gift.id, gift.valuations)
     holder = position_of(gift.to, roster)
     rank = ranks.get(gift.id) else fail Problem.not_in_order(gift.id)
     is_advance = gift.is_advance else (kind == :lifetime_gift)
-    gifts.push(Gift { id: gift.id, kind, holder, rank, value, is_advance })
+    has_surfaced = at >= settled.size
+    gifts.push(Gift { id: gift.id, kind, holder, rank, value, is_advance, has_surfaced })
   }
 
   gifts

@@ -32,6 +32,7 @@ test "takes in the example" {
       rank: 1,
       value: 210_000,
       is_advance: true,
+      has_surfaced: true,
     },
     Gift {
       id: "deposit",
@@ -68,6 +69,11 @@ test "the notary can say that a gift is on top of a share" {
     `"id": "deposit",`,
     `"id": "deposit", "is_advance": false,`,
   ).estate.gifts[3].is_advance
+}
+
+test "there's rapport only if the rules ask for it" {
+  expect changed(`"heirs"`, `"rapport": true, "heirs"`).estate.has_rapport
+  expect not changed(`"heirs"`, each(`"rapport": false, "heirs"`, `"heirs"`)).estate.has_rapport
 }
 
 test "a dossier that doesn't add up is refused" {
