@@ -236,8 +236,8 @@ pub fn apportion(estate: Estate) -> Apportionment {
   }
 }
 
-// Shares what's left of the assets that surfaced among the heirs.
-fn share_out(amount: Euros, estate: Estate) -> List<Euros> {
+// Shares an amount among the heirs, by what each inherits.
+pub fn share_out(amount: Euros, estate: Estate) -> List<Euros> {
   require amount >= 0
 
   claim result.size == estate.people.size and result.sum() == amount
