@@ -6,14 +6,15 @@ import ./spreading { is_spread, slack_is_ignored, spread_loss }
 pub data Account {
   for_debts: Euros = 0,
   for_shares: Euros = 0,
-  surplus: Amount = 0,         // what they'd inherit beyond their protected share, if everyone paid
+  for_rapport: Euros = 0,
+  surplus: Amount = 0,  // what they'd inherit beyond their protected share, less rapport owed
   protected_lots: Amount = 0,  // the part of their protected share that their own lots make up
-  from_found: Amount = 0,      // what the debts take from the surfaced assets that they hold
+  from_found: Amount = 0,  // what the debts take from the surfaced assets that they hold
   paid_already: Euros = 0,
   limit: Amount,  // the most that they can be asked for now
 }
 
-pub fn Account.balance(self) -> Euros { @for_debts + @for_shares - @paid_already }
+pub fn Account.balance(self) -> Euros { @for_debts + @for_shares + @for_rapport - @paid_already }
 
 // What they're due as an heir, and could go without and still have their protected share.
 fn Account.surplus_due(self) -> Euros { min(max(@for_shares, 0), @surplus) }
@@ -21,8 +22,10 @@ fn Account.surplus_due(self) -> Euros { min(max(@for_shares, 0), @surplus) }
 // What else they're due as an heir, and all that they're due as a creditor.
 fn Account.other_dues(self) -> Euros { max(@for_shares, 0) - @surplus_due() + max(@for_debts, 0) }
 
+fn Account.owed_to_heirs(self) -> Euros { max(-@for_shares, 0) + max(-@for_rapport, 0) }
+
 pub spec fn balance_of(account: Account) -> Euros {
-  account.for_debts + account.for_shares - account.paid_already
+  account.for_debts + account.for_shares + account.for_rapport - account.paid_already
 }
 
 // All that a person is due: as a creditor, as an heir, and back from their earlier payments.
@@ -97,7 +100,9 @@ pub data Collection {
   shortfalls: List<Euros>,     // what they go without because others can't pay
 
   // These are parts of the shortfalls, by what they fall on.
+  on_rapport: List<Euros>,       // rapport that's due, for the rapport that's unpaid
   on_surplus: List<Euros>,       // a surplus that's due
+  on_rapport_left: List<Euros>,  // the rest of the rapport that's due
   on_protected: List<Euros>,     // a protected share that's due
   on_surplus_left: List<Euros>,  // the rest of a surplus, held or due, for what's missing
   on_lots: List<Euros>,          // protected lots, for what's missing
@@ -144,9 +149,10 @@ pub spec fn loses_surpluses_first(collection: Collection, accounts: [Account]) -
     }
 }
 
-// Someone who can't pay everything pays toward the debts first. What they leave unpaid is lost pro
-// rata by those it was meant for: the heirs, the creditors, or whoever is due a refund. The heirs
-// lose their surpluses before any of them loses part of a protected share.
+// Someone who can't pay everything pays toward the debts, then the shares, and rapport last. What
+// they leave unpaid is lost pro rata by those it was meant for: the heirs, the creditors, or
+// whoever is due a refund. The heirs lose their surpluses, and then their rapport, before any of
+// them loses part of a protected share.
 //
 // But what a surfaced asset should have paid toward the debts, and doesn't, is *missing*. The heirs
 // bear that before the creditors do, even out of what they already hold.
@@ -241,35 +247,52 @@ pub fn collect(accounts: [Account]) -> Collection {
   due = List.filled_by(count, i => accounts[i].balance() + uncollectible[i])
   prove due.sum() == accounts.sum(account => balance_of(account)) + uncollectible.sum()
 
-  lost_for_shares =
-    List.filled_by(count, i => { min(uncollectible[i], max(-accounts[i].for_shares, 0)) })
+  lost_for_rapport =
+    List.filled_by(count, i => min(uncollectible[i], max(-accounts[i].for_rapport, 0)))
+  lost_for_heirs = List.filled_by(count, i => min(uncollectible[i], accounts[i].owed_to_heirs()))
   lost_for_either = List.filled_by(count, i => {
-    min(uncollectible[i], max(-accounts[i].for_shares, 0) + max(-accounts[i].for_debts, 0))
+    min(uncollectible[i], accounts[i].owed_to_heirs() + max(-accounts[i].for_debts, 0))
   })
 
   missing =
-    List.filled_by(count, i => min(lost_for_either[i] - lost_for_shares[i], accounts[i].from_found))
+    List.filled_by(count, i => min(lost_for_either[i] - lost_for_heirs[i], accounts[i].from_found))
 
   // An heir may have to pass on to a creditor what's due to them. If it doesn't come, they pay from
   // their own pocket as far as they can, and the rest of their loss falls on the others.
   room = List.filled_by(count, i => due[i] + accounts[i].limit)
+  rapport_due = accounts.map(account => max(account.for_rapport, 0))
+  on_rapport = spread_loss(lost_for_rapport.sum(), rapport_due, room)
+
+  // What those heirs can't bear of the unpaid rapport falls as an unpaid share does.
+  lost_as_shares = lost_for_heirs.sum() - on_rapport.sum()
   surpluses_due = accounts.map(account => account.surplus_due())
+  rapport_left = List.filled_by(count, i => rapport_due[i] - on_rapport[i])
+  room_for_surpluses = List.filled_by(count, i => room[i] - on_rapport[i])
+  (on_surplus, on_rapport_left) =
+    spread_over_heirs(lost_as_shares, surpluses_due, rapport_left, room_for_surpluses)
+
+  on_unprotected = List.filled_by(count, i => on_rapport[i] + on_surplus[i] + on_rapport_left[i])
   shares_due = accounts.map(account => max(account.for_shares, 0) - account.surplus_due())
   prove surpluses_due == surplus_claims(accounts) and shares_due == protected_claims(accounts)
-  (on_surplus, on_protected) =
-    spread_over_heirs(lost_for_shares.sum(), surpluses_due, shares_due, room)
+  room_for_shares = List.filled_by(count, i => room[i] - on_unprotected[i])
+  on_protected =
+    spread_loss(lost_for_heirs.sum() - on_unprotected.sum(), shares_due, room_for_shares)
 
-  // What's missing comes next, and reaches what the heirs already hold.
-  surplus_left = List.filled_by(count, i => accounts[i].surplus - on_surplus[i])
+  // What's missing comes next, and reaches what the heirs already hold. From here on, what's left
+  // of the rapport that's due counts as a surplus that's due.
+  surplus_left =
+    List.filled_by(count, i => accounts[i].surplus + rapport_due[i] - on_unprotected[i])
   protected_lots = accounts.map(account => Euros(account.protected_lots))
-  room_for_missing = List.filled_by(count, i => room[i] - on_surplus[i] - on_protected[i])
+  room_for_missing = List.filled_by(count, i => room_for_shares[i] - on_protected[i])
   prove surplus_left == surpluses_left(accounts, on_surplus)
     and protected_lots == lots_claims(accounts)
   (on_surplus_left, on_lots) =
     spread_over_heirs(missing.sum(), surplus_left, protected_lots, room_for_missing)
 
-  on_heirs =
-    List.filled_by(count, i => on_surplus[i] + on_protected[i] + on_surplus_left[i] + on_lots[i])
+  on_heirs = List.filled_by(
+    count,
+    i => on_unprotected[i] + on_protected[i] + on_surplus_left[i] + on_lots[i],
+  )
   prove on_heirs.sum()
     == on_surplus.sum() + on_protected.sum() + on_surplus_left.sum() + on_lots.sum()
   room_left = List.filled_by(count, i => room[i] - on_heirs[i])
@@ -279,7 +302,7 @@ pub fn collect(accounts: [Account]) -> Collection {
     room_left,
   )
 
-  prove lost_for_shares.sum() == unpaid_of_shares(accounts)
+  prove lost_for_heirs.sum() == unpaid_of_shares(accounts)
   prove lost_for_either.sum() == unpaid_of_either(accounts)
   prove missing.sum() == all_missing(accounts)
   prove room == room_of(accounts) and room_for_missing == less(less(room, on_surplus), on_protected)
@@ -290,7 +313,9 @@ pub fn collect(accounts: [Account]) -> Collection {
   on_the_rest = spread_the_rest(
     still_due,
     accounts.map(account => max(-account.paid_already, 0)),
-    List.filled_by(count, i => max(surpluses_due[i] - on_surplus[i] - on_surplus_left[i], 0)),
+    List.filled_by(count, i => {
+      max(surpluses_due[i] + rapport_due[i] - on_unprotected[i] - on_surplus_left[i], 0)
+    }),
     List.filled_by(count, i => accounts[i].other_dues() - on_protected[i] - on_creditors[i]),
   )
 
@@ -314,7 +339,9 @@ pub fn collect(accounts: [Account]) -> Collection {
     transfers: List.filled_by(count, i => still_due[i] - on_the_rest[i]),
     uncollectible,
     shortfalls,
+    on_rapport,
     on_surplus,
+    on_rapport_left,
     on_protected,
     on_surplus_left,
     on_lots,
@@ -432,36 +459,36 @@ pub proof fn collecting_again_moves_nothing(accounts: [Account], later: [Account
   prove every i in 0..accounts.size { second.transfers[i] == 0 }
 }
 
-// Returns what each heir loses of their surplus, and then of their protected share.
+// Returns what each heir loses of their `first` claim, and then of their `second`.
 fn spread_over_heirs(
   loss: Euros,
-  surpluses: [Euros],
-  shares: [Euros],
+  first: [Euros],
+  second: [Euros],
   room: [Euros],
 ) -> (List<Euros>, List<Euros>) {
-  require loss >= 0, surpluses.size == room.size, shares.size == room.size
-  require every i in 0..room.size { surpluses[i] >= 0 and shares[i] >= 0 and room[i] >= 0 }
+  require loss >= 0, first.size == room.size, second.size == room.size
+  require every i in 0..room.size { first[i] >= 0 and second[i] >= 0 and room[i] >= 0 }
 
   claim result.0.size == room.size and result.1.size == room.size
   claim result.0.sum() + result.1.sum() <= loss
   claim every i in 0..room.size {
-    0 <= result.0[i] <= surpluses[i]
-      and 0 <= result.1[i] <= shares[i]
+    0 <= result.0[i] <= first[i]
+      and 0 <= result.1[i] <= second[i]
       and result.0[i] + result.1[i] <= room[i]
   }
 
-  claim is_spread(result.0, loss, surpluses, room)
-  claim is_spread(result.1, loss - result.0.sum(), shares, less(room, result.0))
+  claim is_spread(result.0, loss, first, room)
+  claim is_spread(result.1, loss - result.0.sum(), second, less(room, result.0))
   claim (every amount in result.1 { amount == 0 })
-    or every i in 0..room.size { result.0[i] == min(surpluses[i], room[i]) }
+    or every i in 0..room.size { result.0[i] == min(first[i], room[i]) }
   claim result.0.sum() + result.1.sum() == loss or every i in 0..room.size {
-    result.0[i] + result.1[i] == min(surpluses[i] + shares[i], room[i])
+    result.0[i] + result.1[i] == min(first[i] + second[i], room[i])
   }
 
-  on_surplus = spread_loss(loss, surpluses, room)
-  room_left = List.filled_by(room.size, i => room[i] - on_surplus[i])
-  on_protected = spread_loss(loss - on_surplus.sum(), shares, room_left)
-  (on_surplus, on_protected)
+  on_first = spread_loss(loss, first, room)
+  room_left = List.filled_by(room.size, i => room[i] - on_first[i])
+  on_second = spread_loss(loss - on_first.sum(), second, room_left)
+  (on_first, on_second)
 }
 
 // Writes off enough of what's `still_due` to leave as much to receive as to pay. That's mostly an

@@ -107,6 +107,77 @@ test "a creditor who has had part of their due bears such a loss like one who ha
   expect collection.shortfalls == [0, 0, 20, 20]
 }
 
+test "someone who can't pay everything pays the debts, then the shares, and rapport last" {
+  (pays, expected) = each(
+    (Euros(80), [Euros(0), 0, 0, 10]),
+    (Euros(50), [Euros(0), 0, 10, 30]),
+    (Euros(20), [Euros(0), 10, 30, 30]),
+  )
+  collection = collect([
+    Account { for_debts: -30, for_shares: -30, for_rapport: -30, limit: pays },
+    Account { for_debts: 30, limit: 0 },
+    Account { for_shares: 30, surplus: 30, limit: 0 },
+    Account { for_rapport: 30, limit: 0 },
+  ])
+
+  expect collection.shortfalls == expected
+}
+
+// The second heir has no cash, and needs 40 of the rapport to pay their part of a debt.
+test "unpaid rapport that an heir can't bear falls as an unpaid share does" {
+  collection = collect([
+    Account { for_rapport: -60, limit: 0 },
+    Account { for_debts: -40, for_rapport: 60, limit: 0 },
+    Account { for_shares: 30, surplus: 30, limit: 0 },
+    Account { for_shares: 30, limit: 0 },
+    Account { for_shares: -60, limit: 60 },
+    Account { for_debts: 40, limit: 0 },
+  ])
+
+  expect collection.shortfalls == [0, 20, 30, 10, 0, 0]
+}
+
+test "an unpaid share falls on the surpluses, then on the rapport, and then on protected shares" {
+  (pays, expected) = each(
+    (Euros(70), [Euros(0), 20, 0, 0, 0]),
+    (Euros(50), [Euros(0), 30, 10, 0, 0]),
+    (Euros(20), [Euros(0), 30, 25, 15, 0]),
+  )
+  collection = collect([
+    Account { for_shares: -90, limit: pays },
+    Account { for_shares: 30, surplus: 30, limit: 0 },
+    Account { for_rapport: 25, limit: 0 },
+    Account { for_shares: 60, limit: 0 },
+    Account { for_rapport: -25, limit: 25 },
+  ])
+
+  expect collection.shortfalls == expected
+}
+
+test "what's missing is shared by the surpluses and by what's left of the rapport" {
+  collection = collect([
+    Account { for_debts: -80, from_found: 80, limit: 0 },
+    Account { for_rapport: -100, limit: 40 },
+    Account { for_rapport: 100, limit: 0 },
+    Account { surplus: 120, limit: 120 },
+    Account { for_debts: 80, limit: 0 },
+  ])
+
+  expect collection.shortfalls == [0, 0, 80, 60, 0]
+}
+
+test "a lost overpayment falls alike on rapport and a surplus, before a protected share" {
+  collection = collect([
+    Account { paid_already: 40, limit: 0 },
+    Account { for_shares: -50, for_rapport: -60, paid_already: -40, limit: 70 },
+    Account { for_rapport: 60, limit: 0 },
+    Account { for_shares: 20, surplus: 20, limit: 0 },
+    Account { for_shares: 30, limit: 0 },
+  ])
+
+  expect collection.shortfalls == [0, 0, 30, 10, 0]
+}
+
 type Few = Int where -9 <= it <= 9
 
 // Each person is drawn as their cents for debts, for shares and as a limit.
