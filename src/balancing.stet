@@ -1,4 +1,5 @@
-// Runs an estate through the rules in turn: debts, protected shares, collection and transfers.
+// Runs an estate through the rules in turn: debts, protected shares, rapport, collection and
+// transfers.
 import ./apportionment { Apportionment, apportion, cut_from, property_of }
 import ./collection {
   Account, Collection, balance_of, bounds_the_losses, collect, collecting_again_moves_nothing,
@@ -6,10 +7,12 @@ import ./collection {
 }
 import ./estate { Estate, Purse }
 import ./money { Amount, Euros }
+import ./rapport { Rapport, share_advances }
 import ./transfers { Transfer, pair_up, sent_by, sent_to }
 
 pub data Outcome {
   apportionment: Apportionment,
+  rapport: Rapport,
   received: List<Euros>,  // for each person, the value that they've had so far
   accounts: List<Account>,
   collection: Collection,
@@ -108,6 +111,7 @@ pub fn balance(estate: Estate, purses: [Purse]) -> Outcome {
   claim collection == collect(result.accounts)
 
   apportionment = apportion(estate)
+  rapport = share_advances(estate, apportionment)
   gifts_held = estate.by_holder(estate.gifts.map(gift => Euros(gift.value)))
   received = List.filled_by(purses.size, i => {
     held = estate.people[i].inherited + estate.people[i].found + gifts_held[i]
@@ -117,7 +121,8 @@ pub fn balance(estate: Estate, purses: [Purse]) -> Outcome {
   accounts = List.filled_by(purses.size, i => Account {
     for_debts: apportionment.for_debts[i],
     for_shares: apportionment.for_shares[i],
-    surplus: apportionment.reduction.surplus[i],
+    for_rapport: rapport.for_rapport[i],
+    surplus: max(apportionment.reduction.surplus[i] - max(-rapport.for_rapport[i], 0), 0),
     protected_lots: apportionment.protected_lots[i],
     from_found: apportionment.funding.from_found[i],
     paid_already: purses[i].paid_already,
@@ -127,6 +132,7 @@ pub fn balance(estate: Estate, purses: [Purse]) -> Outcome {
   collected = collect(accounts)
   Outcome {
     apportionment,
+    rapport,
     received,
     accounts,
     transfers: pair_up(collected.transfers),

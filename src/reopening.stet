@@ -34,13 +34,16 @@ pub data GiftLine {
 }
 
 // One person's position. It reconciles as
-//   receives - pays == for_debts + for_shares - paid_already + uncollectible - shortfall
+//   receives - pays == for_debts + for_shares + for_rapport - paid_already
+//     + uncollectible - shortfall
 pub data Statement {
   name: Text,
   received: Euros,  // what they've had so far, counting the debts they bore and earlier payments
   protected_share: Euros,
+  brought_back: Euros,  // what the cuts leave of their advances that surfaced, if they share them
   for_debts: Euros,     // what they're due as a creditor, less the debts that they now bear
   for_shares: Euros,    // what they're due as an heir, less what they give up to the heirs
+  for_rapport: Euros,   // what they're due of the advances that surfaced, or owe if it's negative
   paid_already: Euros,  // earlier payments to them, less those from them
   pays: Euros,
   receives: Euros,
@@ -151,8 +154,10 @@ fn statement(i: Int, estate: Estate, outcome: Outcome) -> Statement {
     name: estate.people[i].name,
     received: outcome.received[i],
     protected_share: outcome.apportionment.reduction.protected[i],
+    brought_back: outcome.rapport.brought_back[i],
     for_debts: outcome.accounts[i].for_debts,
     for_shares: outcome.accounts[i].for_shares,
+    for_rapport: outcome.accounts[i].for_rapport,
     paid_already: outcome.accounts[i].paid_already,
     pays: max(-outcome.collection.transfers[i], 0),
     receives: max(outcome.collection.transfers[i], 0),

@@ -364,3 +364,200 @@ test "a lost overpayment costs the creditor the same as if the asset hadn't surf
   dossier.surfaced.assets = []
   expect reopen(dossier).shortfalls() == [40, 0, 0, 0, 60]
 }
+
+fn Dossier.valued_at(self, value: Amount) -> List<dossiers.Valuation> {
+  [dossiers.Valuation { date: @rules.valuation_date, value }]
+}
+
+// Adds a lifetime gift that has surfaced, and is the first to be reduced.
+fn Dossier.add_gift(edit self, to: Str, value: Amount) {
+  id = "gift to {to}"
+  @surfaced.gifts.push(dossiers.Liberality { id, to, valuations: @valued_at(value) })
+  @rules.reduction_order.insert(0, [id])
+}
+
+fn Dossier.record(edit self, payments: [Payment]) {
+  @payments_made += payments.map(each => dossiers.Payment {
+    from: each.from,
+    to: each.to,
+    amount: each.amount,
+  })
+}
+
+// Rapport is on, each lot is that of one of the equal heirs, and an advance to Bruno has surfaced.
+fn with_advance(lots: [Amount], advance: Amount) -> Dossier {
+  var dossier = Dossier { ..with_denis(), surfaced: dossiers.Surfaced {} }
+  dossier.people[3].can_pay = none
+  dossier.rules.rapport = true
+  dossier.rules.heirs = List.filled_by(lots.size, i => dossiers.Heir {
+    name: dossier.people[i].name,
+    protected: dossiers.Fraction { numerator: 1, denominator: lots.size + 1 },
+    inherits: dossiers.Fraction { numerator: 1, denominator: lots.size },
+  })
+
+  dossier.division.lots = List.filled_by(lots.size, i => dossiers.Asset {
+    id: "lot {i}",
+    held_by: dossier.people[i].name,
+    valuations: dossier.valued_at(lots[i]),
+  })
+
+  dossier.add_gift("Bruno", advance)
+  dossier
+}
+
+fn Dossier.set_quarters_inherited(edit self, quarters: [Int]) {
+  for i, numerator in quarters {
+    @rules.heirs[i].inherits = dossiers.Fraction { numerator, denominator: 4 }
+  }
+}
+
+fn Settlement.brought_back(self) -> List<Euros> { @people.map(person => person.brought_back) }
+fn Settlement.for_rapport(self) -> List<Euros> { @people.map(person => person.for_rapport) }
+
+fn Settlement.cuts(self) -> List<Euros> {
+  @gifts.map(gift => gift.cut_for_debts + gift.cut_for_shares)
+}
+
+test "the heirs share an advance that touches no protected share, and only once" {
+  var dossier = with_advance([200, 200], 180)
+  settlement = reopen(dossier)
+  expect settlement.brought_back() == [0, 180, 0, 0, 0]
+  expect settlement.for_rapport() == [90, -90, 0, 0, 0]
+  expect settlement.cuts() == [0]
+  expect settlement.payment_lines() == ["Bruno pays Anne 90.00"]
+
+  dossier.record(settlement.payments)
+  expect reopen(dossier).payments.is_empty()
+}
+
+test "an odd cent of an advance goes to the first of two equal heirs" {
+  expect reopen(with_advance([200, 200], 180.01)).payment_lines() == ["Bruno pays Anne 90.01"]
+}
+
+test "an advance is shared by what each heir inherits" {
+  var dossier = with_advance([200, 200], 180)
+  dossier.set_quarters_inherited([3, 1])
+  expect reopen(dossier).payment_lines() == ["Bruno pays Anne 135.00"]
+}
+
+type NoRapport = turned_off | not_an_advance | in_the_division | not_a_sharing_heir
+
+test "there's rapport only if it's on, and for a sharing heir's advance that surfaced" {
+  var dossier = with_advance([200, 200], 180)
+  match each(NoRapport.all) {
+    :turned_off => dossier.rules.rapport = false
+    :not_an_advance => dossier.surfaced.gifts[0].is_advance = false
+    :in_the_division => dossier.division.gifts = replace(edit dossier.surfaced.gifts, [])
+    :not_a_sharing_heir => dossier.set_quarters_inherited([4, 0])
+  }
+
+  settlement = reopen(dossier)
+  expect settlement.brought_back() == [0, 0, 0, 0, 0]
+  expect settlement.for_rapport() == [0, 0, 0, 0, 0]
+  expect settlement.payments.is_empty()
+}
+
+test "what the reduction takes from an inheritance isn't owed again in rapport" {
+  settlement = reopen(with_advance([100, 100], 400))
+  expect (settlement.people[0].for_shares, settlement.people[0].for_rapport) == (100, 100)
+  expect settlement.payment_lines() == ["Bruno pays Anne 200.00"]
+}
+
+test "what's cut from an advance isn't brought back" {
+  settlement = reopen(with_advance([0, 0], 600))
+  expect settlement.cuts() == [200]
+  expect settlement.brought_back() == [0, 400, 0, 0, 0]
+  expect settlement.for_rapport() == [100, -100, 0, 0, 0]
+  expect settlement.payment_lines() == ["Bruno pays Anne 300.00"]
+}
+
+fn with_legatee(advance: Amount) -> Settlement {
+  var dossier = with_advance([50, 50], advance)
+  dossier.division.bequests = [
+    dossiers.Liberality { id: "boat", to: "Denis", valuations: dossier.valued_at(200) },
+  ]
+  dossier.rules.reduction_order.insert(0, ["boat"])
+  reopen(dossier)
+}
+
+test "a legatee gains nothing by rapport" {
+  large = with_legatee(300)
+  expect large.cuts() == [100, 0] and large.for_rapport() == [50, -50, 0, 0, 0]
+  expect large.payment_lines() == ["Bruno pays Anne 100.00", "Denis pays Anne 100.00"]
+
+  small = with_legatee(150)
+  expect small.cuts() == [50, 0] and small.for_rapport() == [0, 0, 0, 0, 0]
+  expect small.payment_lines() == ["Bruno pays Anne 50.00", "Denis pays Anne 50.00"]
+}
+
+test "rapport doesn't undo an unequal division" {
+  expect reopen(with_advance([340, 140], 120)).payment_lines() == ["Bruno pays Anne 60.00"]
+}
+
+test "rapport leaves an heir their protected share" {
+  settlement = reopen(with_advance([360, 120], 120))
+  expect settlement.payment_lines() == ["Bruno pays Anne 40.00"]
+  expect settlement.people[1].protected_share == 200 and settlement.uncollectible == 0
+}
+
+test "two advances are shared among three heirs" {
+  var dossier = with_advance([300, 300, 300], 150)
+  dossier.add_gift("Claire", 30)
+  expect reopen(dossier).payment_lines() == ["Bruno pays Anne 60.00", "Bruno pays Claire 30.00"]
+}
+
+test "unpaid rapport is the heirs' loss, even if that leaves them paying the creditor" {
+  var dossier = with_advance([300, 300, 300], 150)
+  dossier.add_gift("Claire", 30)
+  dossier.surfaced.debts = [dossiers.SurfacedDebt { id: "loan", amount: 90, owed_to: "Banque" }]
+  dossier.people[1].can_pay = 60
+
+  settlement = reopen(dossier)
+  expect settlement.for_rapport() == [60, -90, 30, 0, 0]
+  expect settlement.payment_lines()
+    == ["Anne pays Banque 10.00", "Bruno pays Banque 60.00", "Claire pays Banque 20.00"]
+  expect settlement.unpaid() == [0, 60, 0, 0, 0]
+  expect settlement.shortfalls() == [40, 0, 20, 0, 0]
+
+  dossier.record(settlement.payments)
+  dossier.people[1].can_pay = 0
+  expect reopen(dossier).payments.is_empty()
+  expect reopen(dossier).shortfalls() == [40, 0, 20, 0, 0]
+}
+
+test "what a donee can't pay falls on the rapport before a protected share" {
+  var dossier = with_advance([300, 0, 240], 480)
+  dossier.add_gift("Denis", 180)
+  dossier.people[3].can_pay = 0
+
+  settlement = reopen(dossier)
+  expect settlement.cuts() == [60, 0]
+  expect settlement.for_rapport() == [108, -180, 72, 0, 0]
+  expect settlement.payment_lines() == ["Bruno pays Anne 72.00", "Bruno pays Claire 108.00"]
+  expect settlement.unpaid() == [0, 0, 0, 60, 0]
+  expect settlement.shortfalls() == [36, 0, 24, 0, 0]
+}
+
+test "what's missing falls on the surpluses as rapport leaves them" {
+  var dossier = with_denis()
+  dossier.rules.rapport = true
+  dossier.add_gift("Bruno", 180)
+
+  settlement = reopen(dossier)
+  expect settlement.payment_lines() == ["Bruno pays Anne 30.00", "Bruno pays Banque 120.00"]
+  expect settlement.shortfalls() == [60, 60, 0, 0, 0]
+}
+
+// Each heir is due 150 of the asset. Bruno owes 30 in rapport, so his surplus is 60 and not 90. The
+// surpluses and the rapport bear 120, and the other 180 falls on her 120 and his 90. See NOTES.md.
+test "rapport that's owed comes off a surplus that's due, too" {
+  var dossier = with_denis(lots: [0, 0])
+  dossier.rules.rapport = true
+  dossier.surfaced.debts = []
+  dossier.surfaced.assets[0].valuations[0].value = 300
+  dossier.add_gift("Bruno", 60)
+
+  settlement = reopen(dossier)
+  expect settlement.shortfalls() == [162.86, 137.14, 0, 0, 0]
+  expect settlement.payment_lines() == ["Bruno pays Anne 17.14"]
+}
