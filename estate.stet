@@ -33,6 +33,7 @@ pub type PaymentMade = dossier.Payment
 pub type Settlement = reopening.Settlement
 pub type GiftLine = reopening.GiftLine
 pub type Kind = estate.Kind
+pub type RapportLine = reopening.RapportLine
 pub type Statement = reopening.Statement
 pub type Payment = reopening.Payment
 pub type UsedValuation = intake.UsedValuation

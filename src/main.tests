@@ -3,6 +3,8 @@ import server/scenarios { CommandResult, run_command }
 
 const martin: [u8] = embed "../examples/martin.json"
 const martin_report: [u8] = embed "../examples/martin.txt"
+const rapport: [u8] = embed "../examples/rapport.json"
+const rapport_report: [u8] = embed "../examples/rapport.txt"
 
 fn text_of(bytes: [u8]) -> Text { bytes.utf8() else panic("the examples are UTF-8") }
 
@@ -24,6 +26,37 @@ test "prints the whole settlement as JSON" with scenarios {
     printed = run_command("--json martin.json").stdout
     expect json.decode_strict<reopening.Settlement>(printed)
       == reopening.reopen(dossier.read(martin))
+  })
+}
+
+test "the report explains the rapport" with scenarios {
+  with_tool(() => {
+    expect run_command("", input: text_of(rapport))
+      == CommandResult { stdout: text_of(rapport_report) }
+  })
+}
+
+test "rapport that's off or left out shows only as zeros in the statements" with scenarios {
+  with_tool(() => {
+    for rule in [`"rapport": false,`, ""] {
+      input = text_of(rapport).replace(`"rapport": true,`, rule)
+      printed = run_command("", input: input).stdout
+      expect printed.contains("No payments to propose.")
+      expect not printed.lower_ascii().contains("rapport")
+
+      encoded = run_command("--json", input: input).stdout
+      expect encoded.count(`"brought_back": 0.00`) == 2
+        and encoded.count(`"for_rapport": 0.00`) == 2
+      expect not encoded.contains(`"rapport"`)
+    }
+  })
+}
+
+test "rapport has to be true or false" with scenarios {
+  with_tool(() => {
+    refused = run_command("", input: text_of(rapport).replace("true", `"yes"`))
+    expect refused.exit_code == 1 and refused.stdout.is_empty()
+    expect refused.stderr.contains("rules.rapport")
   })
 }
 

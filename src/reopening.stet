@@ -7,6 +7,7 @@ import ./estate { Estate, Kind }
 import ./guarantees
 import ./intake { Intake, Problem, UsedValuation, take_in }
 import ./money { Euros }
+import ./rapport { Rapport, is_sharing }
 
 pub data Settlement is Json {
   valuation_date: Date,
@@ -14,8 +15,9 @@ pub data Settlement is Json {
   lifetime_gifts: Euros,
   mass: Euros,  // those two together, with a negative net estate counted as 0
   protected: Euros,
-  disposable: Euros,      // what could freely be given away
-  gifts: List<GiftLine>,  // in the order of reduction
+  disposable: Euros,            // what could freely be given away
+  gifts: List<GiftLine>,        // in the order of reduction
+  rapport: List<RapportLine>?,  // one for each sharing heir, or none if rapport is off
   people: List<Statement>,
   payments: List<Payment>,
   uncollectible: Euros,   // what's owed by people who can't pay it
@@ -31,6 +33,15 @@ pub data GiftLine {
   value: Euros,
   cut_for_debts: Euros,
   cut_for_shares: Euros,
+}
+
+// How a sharing heir's rapport comes about.
+pub data RapportLine {
+  name: Text,
+  brought_back: Euros,
+  gain: Euros,  // that, plus what the reduction gives them, less what it takes of their inheritance
+  part: Euros,  // their share of all the gains
+  for_rapport: Euros,
 }
 
 // One person's position. It reconciles as
@@ -121,6 +132,7 @@ fn settlement_of(
     protected: outcome.apportionment.reduction.protected.sum(),
     disposable: outcome.apportionment.mass - outcome.apportionment.reduction.protected.sum(),
     gifts: List.filled_by(estate.gifts.size, i => gift_line(i, estate, outcome)),
+    rapport: if estate.has_rapport { rapport_lines(estate, outcome.rapport) } else { none },
     payments: outcome.transfers.map(transfer => Payment {
       from: estate.people[transfer.from].name,
       to: estate.people[transfer.to].name,
@@ -147,6 +159,22 @@ fn gift_line(i: Int, estate: Estate, outcome: Outcome) -> GiftLine {
     cut_for_debts: outcome.apportionment.funding.from_gifts[i],
     cut_for_shares: outcome.apportionment.reduction.from_gifts[i],
   }
+}
+
+fn rapport_lines(estate: Estate, rapport: Rapport) -> List<RapportLine> {
+  var lines = List<RapportLine>()
+  for i, person in estate.people {
+    if not is_sharing(i, estate) { continue }
+    lines.push(RapportLine {
+      name: person.name,
+      brought_back: rapport.brought_back[i],
+      gain: rapport.gains[i],
+      part: rapport.parts[i],
+      for_rapport: rapport.for_rapport[i],
+    })
+  }
+
+  lines
 }
 
 fn statement(i: Int, estate: Estate, outcome: Outcome) -> Statement {

@@ -414,6 +414,10 @@ fn Dossier.set_quarters_inherited(edit self, quarters: [Int]) {
 fn Settlement.brought_back(self) -> List<Euros> { @people.map(person => person.brought_back) }
 fn Settlement.for_rapport(self) -> List<Euros> { @people.map(person => person.for_rapport) }
 
+fn Settlement.gains_and_parts(self) -> List<(Euros, Euros)> {
+  (@rapport else panic("rapport is on")).map(heir => (heir.gain, heir.part))
+}
+
 fn Settlement.cuts(self) -> List<Euros> {
   @gifts.map(gift => gift.cut_for_debts + gift.cut_for_shares)
 }
@@ -460,6 +464,7 @@ test "there's rapport only if it's on, and for a sharing heir's advance that sur
 test "what the reduction takes from an inheritance isn't owed again in rapport" {
   settlement = reopen(with_advance([100, 100], 400))
   expect (settlement.people[0].for_shares, settlement.people[0].for_rapport) == (100, 100)
+  expect settlement.gains_and_parts() == [(100, 200), (300, 200)]
   expect settlement.payment_lines() == ["Bruno pays Anne 200.00"]
 }
 
@@ -532,6 +537,7 @@ test "what a donee can't pay falls on the rapport before a protected share" {
 
   settlement = reopen(dossier)
   expect settlement.cuts() == [60, 0]
+  expect settlement.gains_and_parts() == [(0, 180), (480, 180), (60, 180)]
   expect settlement.for_rapport() == [108, -180, 72, 0, 0]
   expect settlement.payment_lines() == ["Bruno pays Anne 72.00", "Bruno pays Claire 108.00"]
   expect settlement.unpaid() == [0, 0, 0, 60, 0]

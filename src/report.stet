@@ -8,6 +8,7 @@ pub fn render(settlement: Settlement) -> Text {
   [
     totals(settlement),
     gifts(settlement),
+    rapport(settlement),
     balances(settlement),
     payments(settlement),
     shortfalls(settlement),
@@ -47,20 +48,37 @@ table kind_name(kind: Kind) -> Str {
   :lifetime_gift => "gift"
 }
 
-fn balances(settlement: Settlement) -> Text {
-  header: List<Text> = [
-    "Person", "Received", "Protected", "For debts", "For shares", "Already paid", "Balance",
-  ]
-  section("Balances (negative if owed by the person)", header, 1, settlement.people.map(person => {
+fn rapport(settlement: Settlement) -> Text {
+  heirs = settlement.rapport else return ""
+  header: List<Text> = ["Heir", "Brought back", "Gain", "Part", "Rapport"]
+  section("Rapport (negative if owed by the heir)", header, 1, heirs.map(heir => {
     [
+      heir.name,
+      euros(heir.brought_back),
+      euros(heir.gain),
+      euros(heir.part),
+      euros(heir.for_rapport),
+    ]
+  }))
+}
+
+fn balances(settlement: Settlement) -> Text {
+  has_rapport = settlement.rapport is not none
+  var header: List<Text> = ["Person", "Received", "Protected", "For debts", "For shares"]
+  if has_rapport { header.push("For rapport") }
+  header.append(["Already paid", "Balance"])
+  section("Balances (negative if owed by the person)", header, 1, settlement.people.map(person => {
+    var row: List<Text> = [
       person.name,
       euros(person.received),
       euros(person.protected_share),
       euros(person.for_debts),
       euros(person.for_shares),
-      euros(person.paid_already),
-      euros(person.for_debts + person.for_shares - person.paid_already),
     ]
+    if has_rapport { row.push(euros(person.for_rapport)) }
+    row.push(euros(person.paid_already))
+    row.push(euros(person.for_debts + person.for_shares + person.for_rapport - person.paid_already))
+    row
   }))
 }
 
