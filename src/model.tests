@@ -46,11 +46,13 @@ table Family          | protected: [Int; 3] | inherits: [Int; 3] {
   three_children      | [3, 3, 3]           | [4, 4, 4]
   nothing_protected   | [0, 0, 0]           | [6, 6, 0]
   all_protected       | [6, 3, 3]           | [0, 0, 12]
+  one_child_left_out  | [3, 3, 3]           | [8, 4, 0]
 }
 
 // The places say where each person is listed, among the people and among the heirs.
 data Case {
   family: Family,
+  has_rapport: Bool,
   items: List<Item>,
   can_pay: [Cents?; 5],
   people_places: [Place; 5],
@@ -104,6 +106,7 @@ fn dossier_of(case: Case, scale: Int = 1) -> Dossier {
         inherits: twelfths(case.family.inherits[who]),
       }),
       reduction_order: [[], [], []],
+      rapport: case.has_rapport,
     },
   }
 
@@ -161,10 +164,45 @@ data ModelGift { id: Text, given: Given, is_bequest: Bool, kept: F64 }
 // What's left of each gift, and amounts for each person, in cents that aren't rounded.
 data Model {
   gifts: List<ModelGift>,
-  due: [F64; 5],          // what they're due in all
+  due: [F64; 5],          // what they're due in all, before any rapport
   for_debts: [F64; 5],    // what the debts alone give them or cost them
   from_assets: [F64; 5],  // what the debts take from the surfaced assets that they hold
   lots_left: [F64; 5],    // what the debts leave of their lots
+  rapport: List<ModelRapport>,
+}
+
+data ModelRapport { brought_back: F64 = 0.0, gain: F64 = 0.0, part: F64 = 0.0, due: F64 = 0.0 }
+
+// `before` and `after` are what each person inherits, before and after the reduction.
+fn model_rapport(
+  case: Case,
+  gifts: [ModelGift],
+  mass: F64,
+  before: [F64],
+  after: [F64],
+) -> List<ModelRapport> {
+  var people = List.filled(5, ModelRapport {})
+  sharing = [0, 1, 2].filter(who => case.has_rapport and case.family.inherits[who] > 0)
+  advances = gifts.filter(gift => gift.given.is_advance else (not gift.is_bequest))
+  for who in sharing {
+    surfaced = advances.filter(gift => gift.given.to == who and gift.given.has_surfaced)
+    people[who].brought_back = surfaced.sum(gift => gift.kept)
+    people[who].gain = people[who].brought_back + after[who] - before[who]
+  }
+
+  pool = max(people.sum(person => person.gain), 0.0)
+  for who in sharing {
+    edit heir = people[who]
+    heir.part = pool * F64(case.family.inherits[who]) / 12.0
+    held = after[who] + advances.filter(gift => gift.given.to == who).sum(gift => gift.kept)
+    unprotected = held - mass * F64(case.family.protected[who]) / 12.0
+    heir.due = -max(min(heir.gain - heir.part, min(heir.brought_back, unprotected)), 0.0)
+  }
+
+  gaps = people.map(person => max(person.part - person.gain, 0.0))
+  rate = covered(-people.sum(person => person.due), gaps.sum())
+  for who in sharing { people[who].due += gaps[who] * rate }
+  people
 }
 
 // The fraction of `asked` that `available` covers.
@@ -253,18 +291,19 @@ fn model(case: Case) -> Model {
   }
 
   spare = List.filled_by(5, who => max(net[who] - reserve[who], 0.0))
+  inherited = List.filled_by(5, who => reserve[who] + spare[who] * covered(disposable, spare.sum()))
   var due = [0.0; 5]
   for who in 0..5 {
-    due[who] = reserve[who]
-      + spare[who] * covered(disposable, spare.sum())
+    due[who] = inherited[who]
       + repaid[who]
       + gifts.filter(gift => gift.given.to == who).sum(gift => gift.kept)
   }
 
-  Model { gifts, due, for_debts, from_assets, lots_left }
+  rapport = model_rapport(case, gifts, mass, net, inherited)
+  Model { gifts, due, for_debts, from_assets, lots_left, rapport }
 }
 
-test "agrees with a notary's method" (case: Case) {
+fn expect_model_dues(case: Case) {
   settlement = reopen(dossier_of(case))
   expected = model(case)
 
@@ -282,6 +321,54 @@ test "agrees with a notary's method" (case: Case) {
     due = person.received + person.for_debts + person.for_shares
     expect (F64(due.units) - expected.due[who]).abs() < rounding
     expect (F64(person.for_debts.units) - expected.for_debts[who]).abs() < rounding
+
+    rapport = expected.rapport[who]
+    expect (F64(person.brought_back.units) - rapport.brought_back).abs() < rounding
+    expect (F64(person.for_rapport.units) - rapport.due).abs() < rounding
+
+    lines = (settlement.rapport else []).filter(line => line.name == person.name)
+    is_sharing = case.has_rapport and who < 3 and case.family.inherits[who] > 0
+    expect lines.size == if is_sharing { 1 } else { 0 }
+    for line in lines {
+      expect (line.brought_back, line.for_rapport) == (person.brought_back, person.for_rapport)
+      expect (F64(line.gain.units) - rapport.gain).abs() < rounding
+      expect (F64(line.part.units) - rapport.part).abs() < rounding
+    }
+  }
+}
+
+test "agrees with a notary's method" (case: Case) { expect_model_dues(case) }
+
+type Child = Int where 0 <= it <= 2
+
+// A case in which some rapport is usually owed.
+data RapportCase { case: Case, lots: [Worth?; 3], to: Child, advance: Given }
+
+fn RapportCase.with_items(self, count: Size) -> Case {
+  var items = copy @case.items.first_items(count)
+  for who in 0..3 {
+    if @lots[who] is some(worth) { items.push(:lot(who, worth)) }
+  }
+
+  items.push(:gift(Given { ..@advance, to: @to, is_advance: true, has_surfaced: true }))
+  Case { ..@case, items, has_rapport: true }
+}
+
+test "rapport agrees with a notary's method" (drawn: RapportCase) {
+  expect_model_dues(drawn.with_items(each(0, 3, 99)))
+}
+
+test "rapport changes no cut, no protected share and no other part of a balance" (
+  drawn: RapportCase,
+) {
+  case = drawn.with_items(each(3, 99))
+  on = reopen(dossier_of(case))
+  off = reopen(dossier_of(Case { ..case, has_rapport: false }))
+  expect on.gifts == off.gifts
+  for i, person in on.people {
+    without = off.people[i]
+    expect person.protected_share == without.protected_share
+    expect (person.for_debts, person.for_shares) == (without.for_debts, without.for_shares)
   }
 }
 
@@ -329,6 +416,7 @@ test "the named payments agree with each statement, and with what each person ha
     expect person.receives - person.pays
       == person.for_debts
         + person.for_shares
+        + person.for_rapport
         - person.paid_already
         + person.uncollectible
         - person.shortfall
@@ -385,7 +473,7 @@ fn needed_cents(person: Statement, case: Case) -> Int {
   max(person.protected_share.units - advances, 0)
 }
 
-// What a person would inherit beyond their protected share, if everyone paid.
+// What a person would inherit beyond their protected share if everyone paid, less rapport owed.
 fn surplus_cents(person: Statement, case: Case, settlement: Settlement) -> F64 {
   if settlement.gifts.any(gift => gift.cut_for_debts + gift.cut_for_shares > 0) { return 0.0 }
   var inherited = (person.for_debts + person.for_shares + person.unfunded_debt).units
@@ -398,12 +486,14 @@ fn surplus_cents(person: Statement, case: Case, settlement: Settlement) -> F64 {
     }
   }
 
-  F64(inherited - needed_cents(person, case))
+  max(F64(inherited - needed_cents(person, case)) - positive_cents(-person.for_rapport), 0.0)
 }
 
 // What a loss falls on, in order. From the refunds on, it only shrinks what someone receives.
 table Turn          | can_ask_for_cash: Bool {
+  rapport_due       | true
   surplus_due       | true
+  rapport_left      | true
   protected_due     | true
   surplus_left      | true
   protected_lots    | true
@@ -419,30 +509,33 @@ fn model_shortfalls(case: Case, settlement: Settlement) -> List<F64> {
   modeled = model(case)
   surpluses = people.map(person => surplus_cents(person, case, settlement))
 
-  var to_heirs = 0.0, missing = 0.0, to_creditors = 0.0, to_others = 0.0
+  var to_rapport = 0.0, to_heirs = 0.0, missing = 0.0, to_creditors = 0.0, to_others = 0.0
   var net = List<F64>(), room = List<F64>(), in_lots = List<F64>()
   for person in people {
     who = names.find(person.name) else panic("they're listed")
     in_lots.push(min(modeled.lots_left[who], F64(needed_cents(person, case))))
 
-    balance = person.for_debts + person.for_shares - person.paid_already
+    balance = person.for_debts + person.for_shares + person.for_rapport - person.paid_already
     means =
       max(min(case.can_pay[who].map(cents => amount(cents)) else max_total, person.received), 0)
     unpaid = positive_cents(-balance - means)
     net.push(F64(balance.units) + unpaid)
     room.push(positive_cents(balance + means))
 
-    of_shares = min(unpaid, positive_cents(-person.for_shares))
-    of_debts = min(unpaid - of_shares, positive_cents(-person.for_debts))
+    of_rapport = min(unpaid, positive_cents(-person.for_rapport))
+    of_shares = min(unpaid - of_rapport, positive_cents(-person.for_shares))
+    of_debts = min(unpaid - of_rapport - of_shares, positive_cents(-person.for_debts))
     of_assets = min(of_debts, modeled.from_assets[who])
-    to_heirs += of_shares
+    to_rapport += of_rapport
+    to_heirs += of_rapport + of_shares
     missing += of_assets
     to_creditors += of_debts - of_assets
-    to_others += unpaid - of_shares - of_debts
+    to_others += unpaid - of_rapport - of_shares - of_debts
   }
 
   var surplus_due =
     List.filled_by(people.size, i => min(positive_cents(people[i].for_shares), surpluses[i]))
+  var rapport_due = people.map(person => positive_cents(person.for_rapport))
   var other_dues = List.filled_by(people.size, i => {
     positive_cents(people[i].for_shares) - surplus_due[i] + positive_cents(people[i].for_debts)
   })
@@ -450,17 +543,22 @@ fn model_shortfalls(case: Case, settlement: Settlement) -> List<F64> {
   var lost = List.filled(people.size, 0.0), loss = 0.0
   for turn in Turn.all {
     match turn {
+      :rapport_due => loss = to_rapport
       :surplus_due => loss = to_heirs
-      :surplus_left => loss = lost.sum() + missing
+      :surplus_left => {
+        loss = lost.sum() + missing
+        for i, left in rapport_due { surplus_due[i] += left }
+      }
       :creditors => loss = to_heirs + missing + to_creditors
       :refunds => loss += to_others
       else => {}
     }
 
     claims = List.filled_by(people.size, i => match turn {
+      :rapport_due | :rapport_left => rapport_due[i]
       :surplus_due | :surplus_still_due => surplus_due[i]
       :protected_due => max(positive_cents(people[i].for_shares) - surpluses[i], 0.0)
-      :surplus_left => max(surpluses[i] - lost[i], 0.0)
+      :surplus_left => max(surpluses[i] + positive_cents(people[i].for_rapport) - lost[i], 0.0)
       :protected_lots => in_lots[i]
       :creditors => positive_cents(people[i].for_debts)
       :refunds => min(positive_cents(-people[i].paid_already), max(net[i] - lost[i], 0.0))
@@ -476,6 +574,7 @@ fn model_shortfalls(case: Case, settlement: Settlement) -> List<F64> {
     for i, share in shares {
       lost[i] += share
       match turn {
+        :rapport_due | :rapport_left => rapport_due[i] -= share
         :surplus_due | :surplus_left => surplus_due[i] = max(surplus_due[i] - share, 0.0)
         :protected_due | :creditors => other_dues[i] -= share
         else => {}
@@ -521,6 +620,21 @@ test "what's missing from a surfaced asset falls where the model puts it" (
   items.push(:debt(debt.0, debt.1))
   can_pay[holder] = means
   expect_model_shortfalls(Case { ..case, items, can_pay }, earlier.first_items(each(0, 2)))
+}
+
+// An asset and a debt have surfaced too, and the asset's holder or the heir has little to pay with.
+test "with rapport, shortfalls fall where the model puts them" (
+  drawn: RapportCase,
+  asset: (Who, Worth),
+  debt: (Who, Cents),
+  means: Little,
+  earlier: List<(Who, Who, Cents)>,
+) {
+  var case = drawn.with_items(each(0, 3))
+  case.items.push(:asset(asset.0, asset.1))
+  case.items.push(:debt(debt.0, debt.1))
+  case.can_pay[each(asset.0, Who(drawn.to))] = means
+  expect_model_shortfalls(case, earlier.first_items(each(0, 2)))
 }
 
 test "once the payments are recorded, reopening proposes no more" (

@@ -73,6 +73,27 @@ expect_exit 0 "$PROGRAM" dossier.json
 payments=$(grep -c ' bank  *2,500,000,000.00$' out || true)
 [ "$payments" = 100000 ] || { echo "expected every heir to pay the bank, but $payments do"; exit 1; }
 
+# The largest total, with rapport. Every second heir of 100,000 had an advance, and owes half of it.
+awk -v count=100000 'BEGIN {
+  printf "{\"people\": ["
+  for (i = 0; i < count; i++) printf "%s{\"name\": \"p%d\"}", (i ? ", " : ""), i
+  printf "], \"rules\": {\"valuation_date\": \"2024-03-15\", \"rapport\": true, \"heirs\": ["
+  for (i = 0; i < count; i++) {
+    printf "%s{\"name\": \"p%d\", \"protected\": 0, \"inherits\": \"1/%d\"}", (i ? ", " : ""), i, count
+  }
+  printf "], \"reduction_order\": ["
+  for (i = 0; i < count; i += 2) printf "%s[\"g%d\"]", (i ? ", " : ""), i
+  printf "]}, \"surfaced\": {\"gifts\": ["
+  for (i = 0; i < count; i += 2) {
+    printf "%s{\"id\": \"g%d\", \"to\": \"p%d\", ", (i ? ", " : ""), i, i
+    printf "\"valuations\": [{\"date\": \"2024-03-15\", \"value\": 20000000000}]}"
+  }
+  print "]}}"
+}' > dossier.json
+expect_exit 0 "$PROGRAM" dossier.json
+payments=$(grep -c '^  p[0-9]*[02468]  *p[0-9]*[13579]  *10,000,000,000.00$' out || true)
+[ "$payments" = 50000 ] || { echo "expected 50000 payments of rapport, but got $payments"; exit 1; }
+
 expect_exit 2 "$PROGRAM" missing
 expect_text err 'no such file or folder'
 
