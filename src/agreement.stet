@@ -6,8 +6,9 @@ import ./estate { Estate, Gift, Kind, Purse, bequeathed_to, held_by }
 import ./money { Euros }
 import ./roster { are_distinct }
 import ./terms {
-  counts_toward_share, found_by, given_to, ids_in_order, is_advance, listed_gifts, mass, net_estate,
-  net_lots, owed_to, paid_already, protected_cents, rank_of, total_given, worth,
+  counts_toward_share, found_by, given_to, has_surfaced, ids_in_order, is_advance, is_sharing_heir,
+  listed_gifts, mass, net_estate, net_lots, owed_to, paid_already, protected_cents, rank_of,
+  total_given, worth,
 }
 
 pub spec fn agrees(estate: Estate, purses: [Purse], dossier: Dossier) -> Bool {
@@ -17,6 +18,7 @@ pub spec fn agrees(estate: Estate, purses: [Purse], dossier: Dossier) -> Bool {
     and are_the_purses(purses, dossier)
     and has_the_gifts(estate, dossier)
     and has_the_gift_totals(estate, dossier)
+    and has_the_rapport_terms(estate, dossier)
 }
 
 pub spec fn has_the_people(estate: Estate, dossier: Dossier) -> Bool {
@@ -122,6 +124,23 @@ pub spec fn has_the_gift_totals(estate: Estate, dossier: Dossier) -> Bool {
     }
 }
 
+// Whether the estate has rapport just if the dossier does, and knows which gifts surfaced.
+pub spec fn has_the_rapport_terms(estate: Estate, dossier: Dossier) -> Bool {
+  opaque
+
+  estate.has_rapport == dossier.rules.rapport and are_marked(estate.gifts, dossier)
+}
+
+spec fn are_marked(gifts: [Gift], dossier: Dossier) -> Bool {
+  every gift in gifts {
+    gift.has_surfaced == has_surfaced(gift.id, gift.kind, dossier)
+  }
+}
+
+pub spec fn have_surfaced_from(start: Int, gifts: [Gift]) -> Bool {
+  every i, gift in gifts { gift.has_surfaced == (i >= start) }
+}
+
 spec fn total_of_kind(kind: Kind, gifts: [Gift]) -> Euros {
   gifts.sum(gift => if gift.kind == kind { gift.value } else { 0 })
 }
@@ -199,6 +218,48 @@ pub proof fn ordering_keeps_the_gifts(
   permutation_has_same_items(estate.gifts, listed)
 
   prove every gift in lifetime_gifts { gift.is_advance == is_advance(gift.id, gift.kind, dossier) }
+}
+
+pub proof fn ordering_keeps_the_marks(
+  estate: Estate,
+  dossier: Dossier,
+  bequests: [Gift],
+  lifetime_gifts: [Gift],
+) {
+  spec names = estate.people.map(person => person.name)
+
+  require estate.has_rapport == dossier.rules.rapport
+  require is_permutation(estate.gifts, bequests + lifetime_gifts)
+  require are_read_from(bequests, :bequest, dossier, names)
+  require are_read_from(lifetime_gifts, :lifetime_gift, dossier, names)
+  require bequests.all_distinct(gift => gift.id), lifetime_gifts.all_distinct(gift => gift.id)
+  require have_surfaced_from(dossier.division.bequests.size, bequests)
+  require have_surfaced_from(dossier.division.gifts.size, lifetime_gifts)
+
+  claim has_the_rapport_terms(estate, dossier)
+
+  prove are_marked(bequests, dossier) by {
+    prove every i, bequest in dossier.surfaced.bequests {
+      bequest.id == bequests[dossier.division.bequests.size + i].id
+    }
+  }
+
+  prove are_marked(lifetime_gifts, dossier) by {
+    prove every i, gift in dossier.surfaced.gifts {
+      gift.id == lifetime_gifts[dossier.division.gifts.size + i].id
+    }
+  }
+
+  permutation_has_same_items(estate.gifts, bequests + lifetime_gifts)
+}
+
+pub proof fn sharing_heirs_agree(estate: Estate, dossier: Dossier) {
+  require has_the_shares(estate, dossier.rules.heirs), has_the_rapport_terms(estate, dossier)
+
+  claim every person in estate.people {
+    is_sharing_heir(person.name, dossier.rules)
+      == (estate.has_rapport and person.inherited_parts > 0)
+  }
 }
 
 // An estate that agrees with a dossier has the same mass, and so the same protected shares.

@@ -104,6 +104,10 @@ pub fn apportion(estate: Estate) -> Apportionment {
       == sheltered_part(i, result.reduction.protected[gifts[i].holder], gifts, after_debts)
   }
 
+  claim result.reduction.needed.size == people.size and every i, needed in result.reduction.needed {
+    needed == max(result.reduction.protected[i] - advanced_to(i, gifts, after_debts), 0)
+  }
+
   // After the debts, the gifts lose just their excess over the disposable portion, and in order.
   spec cuts = result.reduction.from_gifts
   spec exposed = gifts.sum(gift => gift.value)
@@ -242,13 +246,21 @@ pub fn share_out(amount: Euros, estate: Estate) -> List<Euros> {
 
   claim result.size == estate.people.size and result.sum() == amount
   claim every share in result { share >= 0 }
+  claim every i, person in estate.people { person.inherited_parts > 0 or result[i] == 0 }
 
   amount.split_by_weights(estate.people.map(person => Int(person.inherited_parts)))
     else panic("the heirs' shares add up to the whole")
 }
 
 // If three parts of each gift fit in it, then they fit in what each person holds.
-proof fn parts_fit(person: Int, gifts: [Gift], a: [Euros], b: [Euros], c: [Euros], whole: [Euros]) {
+pub proof fn parts_fit(
+  person: Int,
+  gifts: [Gift],
+  a: [Euros],
+  b: [Euros],
+  c: [Euros],
+  whole: [Euros],
+) {
   require a.size == gifts.size, b.size == gifts.size, c.size == gifts.size, whole.size == gifts.size
   require every i in 0..gifts.size { a[i] + b[i] + c[i] <= whole[i] }
   claim held_by(person, gifts, a) + held_by(person, gifts, b) + held_by(person, gifts, c)

@@ -7,7 +7,7 @@ import ./collection {
 }
 import ./estate { Estate, Purse }
 import ./money { Amount, Euros }
-import ./rapport { Rapport, share_advances }
+import ./rapport { Rapport, advances_are_kept, share_advances }
 import ./transfers { Transfer, pair_up, sent_by, sent_to }
 
 pub data Outcome {
@@ -33,12 +33,15 @@ pub fn balance(estate: Estate, purses: [Purse]) -> Outcome {
 
   // The cuts and the positions are those that `apportion` claims, whatever is in the purses.
   claim apportioned == apportion(estate)
+  claim result.rapport == share_advances(estate, apportioned)
 
   // What a person pays or receives is their position, apart from what's shown as not collected.
   claim every i in 0..people.size {
     result.accounts[i].for_debts == apportioned.for_debts[i]
       and result.accounts[i].for_shares == apportioned.for_shares[i]
-      and result.accounts[i].surplus == apportioned.reduction.surplus[i]
+      and result.accounts[i].for_rapport == result.rapport.for_rapport[i]
+      and result.accounts[i].surplus
+        == max(apportioned.reduction.surplus[i] - max(-result.rapport.for_rapport[i], 0), 0)
       and result.accounts[i].protected_lots == apportioned.protected_lots[i]
       and result.accounts[i].from_found == apportioned.funding.from_found[i]
       and result.accounts[i].paid_already == purses[i].paid_already
@@ -46,13 +49,15 @@ pub fn balance(estate: Estate, purses: [Purse]) -> Outcome {
         == balance_of(result.accounts[i]) + collection.uncollectible[i] - collection.shortfalls[i]
   }
 
-  // So nobody is charged for the part of a gift that's shown as uncut, even if others can't pay.
+  // So nobody is charged for the part of a gift that's shown as uncut, beyond the rapport that they
+  // owe, even if others can't pay.
   claim every i in 0..people.size {
     sent_by(i, result.transfers) + collection.uncollectible[i] <= max(
       people[i].inherited
         + people[i].found
         + purses[i].paid_already
-        + cut_from(i, estate, apportioned),
+        + cut_from(i, estate, apportioned)
+        + max(-result.rapport.for_rapport[i], 0),
       0,
     )
   }
@@ -112,6 +117,7 @@ pub fn balance(estate: Estate, purses: [Purse]) -> Outcome {
 
   apportionment = apportion(estate)
   rapport = share_advances(estate, apportionment)
+  proof advances_are_kept(estate)
   gifts_held = estate.by_holder(estate.gifts.map(gift => Euros(gift.value)))
   received = List.filled_by(purses.size, i => {
     held = estate.people[i].inherited + estate.people[i].found + gifts_held[i]

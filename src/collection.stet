@@ -1,6 +1,9 @@
 // Decides what can be collected, and who goes short when someone can't pay.
 import ./money { Amount, Euros, take_pro_rata }
-import ./spreading { is_spread, slack_is_ignored, spread_loss }
+import ./spreading { is_spread, less, slack_is_ignored, spread_loss }
+import ./surpluses {
+  SurplusLosses, is_spread_over_surpluses, spare_room_is_ignored, spread_over_surpluses,
+}
 
 // One person's position. An amount is positive if it goes to them, and negative if it's from them.
 pub data Account {
@@ -22,7 +25,8 @@ fn Account.surplus_due(self) -> Euros { min(max(@for_shares, 0), @surplus) }
 // What else they're due as an heir, and all that they're due as a creditor.
 fn Account.other_dues(self) -> Euros { max(@for_shares, 0) - @surplus_due() + max(@for_debts, 0) }
 
-fn Account.owed_to_heirs(self) -> Euros { max(-@for_shares, 0) + max(-@for_rapport, 0) }
+fn Account.rapport_due(self) -> Euros { max(@for_rapport, 0) }
+fn Account.unpaid(self) -> Euros { max(-@balance() - @limit, 0) }
 
 pub spec fn balance_of(account: Account) -> Euros {
   account.for_debts + account.for_shares + account.for_rapport - account.paid_already
@@ -30,16 +34,31 @@ pub spec fn balance_of(account: Account) -> Euros {
 
 // All that a person is due: as a creditor, as an heir, and back from their earlier payments.
 pub spec fn due_to(account: Account) -> Euros {
-  max(account.for_debts, 0) + max(account.for_shares, 0) + max(-account.paid_already, 0)
+  max(account.for_debts, 0)
+    + max(account.for_shares, 0)
+    + max(account.for_rapport, 0)
+    + max(-account.paid_already, 0)
 }
 
 // All that a person has to give up, toward the debts and to the heirs.
 pub spec fn borne_by(account: Account) -> Euros {
-  max(-account.for_debts, 0) + max(-account.for_shares, 0)
+  max(-account.for_debts, 0) + borne_for_heirs(account)
+}
+
+spec fn borne_for_heirs(account: Account) -> Euros {
+  max(-account.for_shares, 0) + max(-account.for_rapport, 0)
+}
+
+// A person's surplus, counting the rapport that they're due.
+spec fn whole_surplus(account: Account) -> Euros { account.surplus + max(account.for_rapport, 0) }
+
+// The part of that which has still to come to them.
+spec fn whole_surplus_due(account: Account) -> Euros {
+  min(max(account.for_shares, 0), account.surplus) + max(account.for_rapport, 0)
 }
 
 // What a person has to lose before a creditor loses any of what's missing.
-pub spec fn stake_in(account: Account) -> Euros { account.surplus + account.protected_lots }
+pub spec fn stake_in(account: Account) -> Euros { whole_surplus(account) + account.protected_lots }
 
 // The part of that which they already hold.
 pub spec fn stake_held(account: Account) -> Euros {
@@ -48,8 +67,12 @@ pub spec fn stake_held(account: Account) -> Euros {
 
 spec fn unpaid_by(account: Account) -> Euros { max(-balance_of(account) - account.limit, 0) }
 
-spec fn unpaid_of_shares(accounts: [Account]) -> Euros {
-  accounts.sum(account => min(unpaid_by(account), max(-account.for_shares, 0)))
+spec fn unpaid_of_rapport(accounts: [Account]) -> Euros {
+  accounts.sum(account => min(unpaid_by(account), max(-account.for_rapport, 0)))
+}
+
+spec fn unpaid_to_heirs(accounts: [Account]) -> Euros {
+  accounts.sum(account => min(unpaid_by(account), borne_for_heirs(account)))
 }
 
 spec fn unpaid_of_either(accounts: [Account]) -> Euros {
@@ -58,11 +81,15 @@ spec fn unpaid_of_either(accounts: [Account]) -> Euros {
 
 // What a person leaves unpaid toward the debts, up to what those take from their surfaced assets.
 pub spec fn missing_in(account: Account) -> Euros {
-  beyond_shares = max(unpaid_by(account) - max(-account.for_shares, 0), 0)
-  min(min(beyond_shares, max(-account.for_debts, 0)), account.from_found)
+  beyond_heirs = max(unpaid_by(account) - borne_for_heirs(account), 0)
+  min(min(beyond_heirs, max(-account.for_debts, 0)), account.from_found)
 }
 
 spec fn all_missing(accounts: [Account]) -> Euros { accounts.sum(account => missing_in(account)) }
+
+spec fn rapport_claims(accounts: [Account]) -> [Euros] {
+  accounts.map(account => max(account.for_rapport, 0))
+}
 
 spec fn surplus_claims(accounts: [Account]) -> [Euros] {
   accounts.map(account => max(min(account.for_shares, account.surplus), 0))
@@ -73,7 +100,7 @@ spec fn protected_claims(accounts: [Account]) -> [Euros] {
 }
 
 spec fn surpluses_left(accounts: [Account], lost: [Euros]) -> [Euros] {
-  less(accounts.map(account => Euros(account.surplus)), lost)
+  less(accounts.map(account => whole_surplus(account)), lost)
 }
 
 spec fn lots_claims(accounts: [Account]) -> [Euros] {
@@ -89,10 +116,6 @@ spec fn room_of(accounts: [Account]) -> [Euros] {
   accounts.map(account => max(balance_of(account) + account.limit, 0))
 }
 
-spec fn less(room: [Euros], lost: [Euros]) -> [Euros] {
-  range_list(0, room.size).map(i => room[i] - (lost.get(i) else 0))
-}
-
 // Each list has an amount for each person.
 pub data Collection {
   transfers: List<Euros>,      // what they now receive, or pay if it's negative
@@ -100,9 +123,7 @@ pub data Collection {
   shortfalls: List<Euros>,     // what they go without because others can't pay
 
   // These are parts of the shortfalls, by what they fall on.
-  on_rapport: List<Euros>,       // rapport that's due, for the rapport that's unpaid
-  on_surplus: List<Euros>,       // a surplus that's due
-  on_rapport_left: List<Euros>,  // the rest of the rapport that's due
+  on_surplus: SurplusLosses,     // a surplus or rapport that's due
   on_protected: List<Euros>,     // a protected share that's due
   on_surplus_left: List<Euros>,  // the rest of a surplus, held or due, for what's missing
   on_lots: List<Euros>,          // protected lots, for what's missing
@@ -134,16 +155,16 @@ pub spec fn loses_stakes_first(collection: Collection, accounts: [Account]) -> B
 }
 
 // Whether a protected share goes short only once all who still receive anything have lost the
-// surplus that they were due.
+// surplus and the rapport that they were due.
 pub spec fn loses_surpluses_first(collection: Collection, accounts: [Account]) -> Bool {
   shortfalls = collection.shortfalls
   shortfalls.size == accounts.size
     and collection.transfers.size == accounts.size
     and every i, heir in accounts {
-      unprotected = heir.surplus + max(heir.for_debts, 0) + max(-heir.paid_already, 0)
+      unprotected = whole_surplus(heir) + max(heir.for_debts, 0) + max(-heir.paid_already, 0)
       every j, other in accounts {
         if shortfalls[i] > unprotected and collection.transfers[j] > 0 {
-          shortfalls[j] >= min(other.for_shares, other.surplus)
+          shortfalls[j] >= whole_surplus_due(other)
         }
       }
     }
@@ -183,11 +204,12 @@ pub fn collect(accounts: [Account]) -> Collection {
   claim loses_surpluses_first(result, accounts)
   claim loses_stakes_first(result, accounts)
 
-  // What's unpaid of the shares falls pro rata on the surpluses, and then on the protected shares.
+  // Unpaid rapport falls pro rata on the rapport that's due. The rest of what's unpaid to the heirs
+  // falls on the surpluses, then on the rest of the rapport, and then on the protected shares.
   // What's missing falls on what's left of the surpluses, and then on the protected lots. What the
   // heirs can't bear falls on the creditors, with what else is unpaid of the debts. Any other loss
   // only shrinks what someone receives.
-  spec surpluses = result.on_surplus
+  spec surpluses = result.on_surplus.in_all
   spec shares = result.on_protected
   spec left = result.on_surplus_left
   spec lots = result.on_lots
@@ -196,15 +218,17 @@ pub fn collect(accounts: [Account]) -> Collection {
   claim surpluses.size == accounts.size and shares.size == accounts.size
   claim left.size == accounts.size and lots.size == accounts.size
   claim creditors.size == accounts.size
-  claim is_spread(
-    surpluses,
-    unpaid_of_shares(accounts),
+  claim is_spread_over_surpluses(
+    result.on_surplus,
+    unpaid_to_heirs(accounts),
+    unpaid_of_rapport(accounts),
+    rapport_claims(accounts),
     surplus_claims(accounts),
     room_of(accounts),
   )
   claim is_spread(
     shares,
-    unpaid_of_shares(accounts) - surpluses.sum(),
+    unpaid_to_heirs(accounts) - surpluses.sum(),
     protected_claims(accounts),
     less(room_of(accounts), surpluses),
   )
@@ -243,68 +267,39 @@ pub fn collect(accounts: [Account]) -> Collection {
   }
 
   count = accounts.size
-  uncollectible = accounts.map(account => max(-account.balance() - account.limit, 0))
+  uncollectible = accounts.map(account => account.unpaid())
   due = List.filled_by(count, i => accounts[i].balance() + uncollectible[i])
   prove due.sum() == accounts.sum(account => balance_of(account)) + uncollectible.sum()
-
-  lost_for_rapport =
-    List.filled_by(count, i => min(uncollectible[i], max(-accounts[i].for_rapport, 0)))
-  lost_for_heirs = List.filled_by(count, i => min(uncollectible[i], accounts[i].owed_to_heirs()))
-  lost_for_either = List.filled_by(count, i => {
-    min(uncollectible[i], accounts[i].owed_to_heirs() + max(-accounts[i].for_debts, 0))
-  })
-
-  missing =
-    List.filled_by(count, i => min(lost_for_either[i] - lost_for_heirs[i], accounts[i].from_found))
 
   // An heir may have to pass on to a creditor what's due to them. If it doesn't come, they pay from
   // their own pocket as far as they can, and the rest of their loss falls on the others.
   room = List.filled_by(count, i => due[i] + accounts[i].limit)
-  rapport_due = accounts.map(account => max(account.for_rapport, 0))
-  on_rapport = spread_loss(lost_for_rapport.sum(), rapport_due, room)
-
-  // What those heirs can't bear of the unpaid rapport falls as an unpaid share does.
-  lost_as_shares = lost_for_heirs.sum() - on_rapport.sum()
-  surpluses_due = accounts.map(account => account.surplus_due())
-  rapport_left = List.filled_by(count, i => rapport_due[i] - on_rapport[i])
-  room_for_surpluses = List.filled_by(count, i => room[i] - on_rapport[i])
-  (on_surplus, on_rapport_left) =
-    spread_over_heirs(lost_as_shares, surpluses_due, rapport_left, room_for_surpluses)
-
-  on_unprotected = List.filled_by(count, i => on_rapport[i] + on_surplus[i] + on_rapport_left[i])
-  shares_due = accounts.map(account => max(account.for_shares, 0) - account.surplus_due())
-  prove surpluses_due == surplus_claims(accounts) and shares_due == protected_claims(accounts)
-  room_for_shares = List.filled_by(count, i => room[i] - on_unprotected[i])
-  on_protected =
-    spread_loss(lost_for_heirs.sum() - on_unprotected.sum(), shares_due, room_for_shares)
+  unpaid = unpaid_in(accounts)
+  (surplus_losses, on_protected) = spread_over_dues(unpaid, accounts, room)
+  on_surplus = surplus_losses.in_all
 
   // What's missing comes next, and reaches what the heirs already hold. From here on, what's left
   // of the rapport that's due counts as a surplus that's due.
   surplus_left =
-    List.filled_by(count, i => accounts[i].surplus + rapport_due[i] - on_unprotected[i])
+    List.filled_by(count, i => accounts[i].surplus + accounts[i].rapport_due() - on_surplus[i])
   protected_lots = accounts.map(account => Euros(account.protected_lots))
-  room_for_missing = List.filled_by(count, i => room_for_shares[i] - on_protected[i])
+  room_for_missing = List.filled_by(count, i => room[i] - on_surplus[i] - on_protected[i])
   prove surplus_left == surpluses_left(accounts, on_surplus)
     and protected_lots == lots_claims(accounts)
   (on_surplus_left, on_lots) =
-    spread_over_heirs(missing.sum(), surplus_left, protected_lots, room_for_missing)
+    spread_over_heirs(unpaid.missing, surplus_left, protected_lots, room_for_missing)
 
-  on_heirs = List.filled_by(
-    count,
-    i => on_unprotected[i] + on_protected[i] + on_surplus_left[i] + on_lots[i],
-  )
+  on_heirs =
+    List.filled_by(count, i => on_surplus[i] + on_protected[i] + on_surplus_left[i] + on_lots[i])
   prove on_heirs.sum()
     == on_surplus.sum() + on_protected.sum() + on_surplus_left.sum() + on_lots.sum()
   room_left = List.filled_by(count, i => room[i] - on_heirs[i])
   on_creditors = spread_loss(
-    lost_for_either.sum() - on_heirs.sum(),
+    unpaid.of_either - on_heirs.sum(),
     accounts.map(account => max(account.for_debts, 0)),
     room_left,
   )
 
-  prove lost_for_heirs.sum() == unpaid_of_shares(accounts)
-  prove lost_for_either.sum() == unpaid_of_either(accounts)
-  prove missing.sum() == all_missing(accounts)
   prove room == room_of(accounts) and room_for_missing == less(less(room, on_surplus), on_protected)
   prove room_left == less(less(room_for_missing, on_surplus_left), on_lots)
 
@@ -314,7 +309,10 @@ pub fn collect(accounts: [Account]) -> Collection {
     still_due,
     accounts.map(account => max(-account.paid_already, 0)),
     List.filled_by(count, i => {
-      max(surpluses_due[i] + rapport_due[i] - on_unprotected[i] - on_surplus_left[i], 0)
+      max(
+        accounts[i].surplus_due() + accounts[i].rapport_due() - on_surplus[i] - on_surplus_left[i],
+        0,
+      )
     }),
     List.filled_by(count, i => accounts[i].other_dues() - on_protected[i] - on_creditors[i]),
   )
@@ -322,14 +320,15 @@ pub fn collect(accounts: [Account]) -> Collection {
   prove every i in 0..count {
     every j in 0..count {
       beyond_refund = on_the_rest[i] - max(-accounts[i].paid_already, 0)
-      if on_surplus[i] + on_surplus_left[i] + beyond_refund > accounts[i].surplus
+      if on_surplus[i] + on_surplus_left[i] + beyond_refund > whole_surplus(accounts[i])
           and on_the_rest[j] < still_due[j] {
-        on_surplus[j] + on_surplus_left[j] + on_the_rest[j] >= accounts[j].surplus_due()
+        on_surplus[j] + on_surplus_left[j] + on_the_rest[j]
+          >= accounts[j].surplus_due() + accounts[j].rapport_due()
       }
     }
   }
 
-  prove on_surplus_left.sum() + on_lots.sum() == missing.sum() or every i, account in accounts {
+  prove on_surplus_left.sum() + on_lots.sum() == unpaid.missing or every i, account in accounts {
     on_heirs[i] >= stake_in(account) or still_due[i] - on_the_rest[i] == -account.limit
   }
 
@@ -339,9 +338,7 @@ pub fn collect(accounts: [Account]) -> Collection {
     transfers: List.filled_by(count, i => still_due[i] - on_the_rest[i]),
     uncollectible,
     shortfalls,
-    on_rapport,
-    on_surplus,
-    on_rapport_left,
+    on_surplus: surplus_losses,
     on_protected,
     on_surplus_left,
     on_lots,
@@ -375,6 +372,7 @@ proof fn stakes_bear_what_is_taken(
 pub spec fn is_account_after(amount: Euros, account: Account, later: Account) -> Bool {
   later.for_debts == account.for_debts
     and later.for_shares == account.for_shares
+    and later.for_rapport == account.for_rapport
     and later.surplus == account.surplus
     and later.protected_lots == account.protected_lots
     and later.from_found == account.from_found
@@ -399,19 +397,44 @@ pub proof fn collecting_again_moves_nothing(accounts: [Account], later: [Account
   claim second.uncollectible == first.uncollectible and second.shortfalls == first.shortfalls
 
   prove every i in 0..accounts.size { unpaid_by(later[i]) == unpaid_by(accounts[i]) }
-  prove unpaid_of_shares(later) == unpaid_of_shares(accounts)
+  prove unpaid_to_heirs(later) == unpaid_to_heirs(accounts)
   prove unpaid_of_either(later) == unpaid_of_either(accounts)
   prove all_missing(later) == all_missing(accounts)
   prove surplus_claims(later) == surplus_claims(accounts)
   prove protected_claims(later) == protected_claims(accounts)
-  prove surpluses_left(later, first.on_surplus) == surpluses_left(accounts, first.on_surplus)
+  prove unpaid_of_rapport(later) == unpaid_of_rapport(accounts)
+  prove rapport_claims(later) == rapport_claims(accounts)
+  spec surpluses = first.on_surplus.in_all
+  prove surpluses_left(later, surpluses) == surpluses_left(accounts, surpluses)
   prove lots_claims(later) == lots_claims(accounts)
   prove creditors_claims(later) == creditors_claims(accounts)
 
-  slack_is_ignored(
+  prove every i in 0..accounts.size {
+    first.shortfalls[i]
+        - surpluses[i]
+        - first.on_protected[i]
+        - first.on_surplus_left[i]
+        - first.on_lots[i]
+        - first.on_creditors[i]
+      >= 0
+  }
+
+  prove every i in 0..accounts.size {
+    surpluses[i]
+        + first.on_protected[i]
+        + first.on_surplus_left[i]
+        + first.on_lots[i]
+        + first.on_creditors[i]
+      <= room_of(later)[i]
+      <= room_of(accounts)[i]
+  }
+
+  spare_room_is_ignored(
     first.on_surplus,
     second.on_surplus,
-    unpaid_of_shares(accounts),
+    unpaid_to_heirs(accounts),
+    unpaid_of_rapport(accounts),
+    rapport_claims(accounts),
     surplus_claims(accounts),
     room_of(accounts),
     room_of(later),
@@ -419,19 +442,19 @@ pub proof fn collecting_again_moves_nothing(accounts: [Account], later: [Account
   slack_is_ignored(
     first.on_protected,
     second.on_protected,
-    unpaid_of_shares(accounts) - first.on_surplus.sum(),
+    unpaid_to_heirs(accounts) - surpluses.sum(),
     protected_claims(accounts),
-    less(room_of(accounts), first.on_surplus),
-    less(room_of(later), first.on_surplus),
+    less(room_of(accounts), surpluses),
+    less(room_of(later), surpluses),
   )
 
-  spec room = less(less(room_of(accounts), first.on_surplus), first.on_protected)
-  spec later_room = less(less(room_of(later), first.on_surplus), first.on_protected)
+  spec room = less(less(room_of(accounts), surpluses), first.on_protected)
+  spec later_room = less(less(room_of(later), surpluses), first.on_protected)
   slack_is_ignored(
     first.on_surplus_left,
     second.on_surplus_left,
     all_missing(accounts),
-    surpluses_left(accounts, first.on_surplus),
+    surpluses_left(accounts, surpluses),
     room,
     later_room,
   )
@@ -447,7 +470,7 @@ pub proof fn collecting_again_moves_nothing(accounts: [Account], later: [Account
     first.on_creditors,
     second.on_creditors,
     unpaid_of_either(accounts)
-      - first.on_surplus.sum()
+      - surpluses.sum()
       - first.on_protected.sum()
       - first.on_surplus_left.sum()
       - first.on_lots.sum(),
@@ -459,36 +482,118 @@ pub proof fn collecting_again_moves_nothing(accounts: [Account], later: [Account
   prove every i in 0..accounts.size { second.transfers[i] == 0 }
 }
 
-// Returns what each heir loses of their `first` claim, and then of their `second`.
+// All that's left unpaid, by what it was meant for.
+data Unpaid {
+  of_rapport: Euros = 0,
+  to_heirs: Euros = 0,   // that, and what's unpaid of the shares
+  of_either: Euros = 0,  // those, and what's unpaid of the debts
+  missing: Euros = 0,
+}
+
+fn unpaid_in(accounts: [Account]) -> Unpaid {
+  claim result.of_rapport == unpaid_of_rapport(accounts)
+  claim result.to_heirs == unpaid_to_heirs(accounts)
+  claim result.of_either == unpaid_of_either(accounts)
+  claim result.missing == all_missing(accounts)
+
+  var total = Unpaid {}
+  for at, account in accounts {
+    invariant total.of_rapport == unpaid_of_rapport(accounts[..at])
+    invariant total.to_heirs == unpaid_to_heirs(accounts[..at])
+    invariant total.of_either == unpaid_of_either(accounts[..at])
+    invariant total.missing == all_missing(accounts[..at])
+
+    unpaid = account.unpaid()
+    of_rapport = min(unpaid, max(-account.for_rapport, 0))
+    of_shares = min(unpaid - of_rapport, max(-account.for_shares, 0))
+    of_debts = min(unpaid - of_rapport - of_shares, max(-account.for_debts, 0))
+    total.of_rapport += of_rapport
+    total.to_heirs += of_rapport + of_shares
+    total.of_either += of_rapport + of_shares + of_debts
+    total.missing += min(of_debts, account.from_found)
+  }
+
+  total
+}
+
+// Returns what each heir loses of the surplus and the rapport that they're due, and then of the
+// protected share that they're due.
+fn spread_over_dues(
+  unpaid: Unpaid,
+  accounts: [Account],
+  room: [Euros],
+) -> (SurplusLosses, List<Euros>) {
+  require room.size == accounts.size, every amount in room { amount >= 0 }
+
+  spec first = result.0.in_all
+  claim first.size == room.size and result.1.size == room.size
+  claim first.sum() + result.1.sum() <= unpaid.to_heirs
+  claim every i, account in accounts {
+    0 <= first[i] <= whole_surplus_due(account)
+      and 0 <= result.1[i] <= max(account.for_shares - account.surplus, 0)
+      and first[i] + result.1[i] <= room[i]
+  }
+
+  claim is_spread_over_surpluses(
+    result.0,
+    unpaid.to_heirs,
+    unpaid.of_rapport,
+    rapport_claims(accounts),
+    surplus_claims(accounts),
+    room,
+  )
+  claim is_spread(
+    result.1,
+    unpaid.to_heirs - first.sum(),
+    protected_claims(accounts),
+    less(room, first),
+  )
+  claim (every amount in result.1 { amount == 0 })
+    or every i, account in accounts { first[i] == min(whole_surplus_due(account), room[i]) }
+
+  rapport = accounts.map(account => account.rapport_due())
+  surpluses = accounts.map(account => account.surplus_due())
+  shares = accounts.map(account => max(account.for_shares, 0) - account.surplus_due())
+  prove rapport == rapport_claims(accounts)
+  prove surpluses == surplus_claims(accounts) and shares == protected_claims(accounts)
+
+  on_surplus = spread_over_surpluses(unpaid.to_heirs, unpaid.of_rapport, rapport, surpluses, room)
+  room_left = List.filled_by(room.size, i => room[i] - on_surplus.in_all[i])
+  prove room_left == less(room, on_surplus.in_all)
+  on_protected = spread_loss(unpaid.to_heirs - on_surplus.in_all.sum(), shares, room_left)
+  (on_surplus, on_protected)
+}
+
+// Returns what each heir loses of their surplus, and then of their protected share.
 fn spread_over_heirs(
   loss: Euros,
-  first: [Euros],
-  second: [Euros],
+  surpluses: [Euros],
+  shares: [Euros],
   room: [Euros],
 ) -> (List<Euros>, List<Euros>) {
-  require loss >= 0, first.size == room.size, second.size == room.size
-  require every i in 0..room.size { first[i] >= 0 and second[i] >= 0 and room[i] >= 0 }
+  require loss >= 0, surpluses.size == room.size, shares.size == room.size
+  require every i in 0..room.size { surpluses[i] >= 0 and shares[i] >= 0 and room[i] >= 0 }
 
   claim result.0.size == room.size and result.1.size == room.size
   claim result.0.sum() + result.1.sum() <= loss
   claim every i in 0..room.size {
-    0 <= result.0[i] <= first[i]
-      and 0 <= result.1[i] <= second[i]
+    0 <= result.0[i] <= surpluses[i]
+      and 0 <= result.1[i] <= shares[i]
       and result.0[i] + result.1[i] <= room[i]
   }
 
-  claim is_spread(result.0, loss, first, room)
-  claim is_spread(result.1, loss - result.0.sum(), second, less(room, result.0))
+  claim is_spread(result.0, loss, surpluses, room)
+  claim is_spread(result.1, loss - result.0.sum(), shares, less(room, result.0))
   claim (every amount in result.1 { amount == 0 })
-    or every i in 0..room.size { result.0[i] == min(first[i], room[i]) }
+    or every i in 0..room.size { result.0[i] == min(surpluses[i], room[i]) }
   claim result.0.sum() + result.1.sum() == loss or every i in 0..room.size {
-    result.0[i] + result.1[i] == min(first[i] + second[i], room[i])
+    result.0[i] + result.1[i] == min(surpluses[i] + shares[i], room[i])
   }
 
-  on_first = spread_loss(loss, first, room)
-  room_left = List.filled_by(room.size, i => room[i] - on_first[i])
-  on_second = spread_loss(loss - on_first.sum(), second, room_left)
-  (on_first, on_second)
+  on_surplus = spread_loss(loss, surpluses, room)
+  room_left = List.filled_by(room.size, i => room[i] - on_surplus[i])
+  on_protected = spread_loss(loss - on_surplus.sum(), shares, room_left)
+  (on_surplus, on_protected)
 }
 
 // Writes off enough of what's `still_due` to leave as much to receive as to pay. That's mostly an

@@ -2,15 +2,20 @@
 // that came out, so it can be judged without reading the code in between.
 part proofs/guarantees
 
-import ./agreement { agrees, has_the_gifts, has_the_people, is_read_from, protected_shares_agree }
+import ./agreement {
+  agrees, has_the_gifts, has_the_people, has_the_rapport_terms, is_read_from,
+  protected_shares_agree, sharing_heirs_agree,
+}
 import ./apportionment { apportion, cut_from, left_of, property_of }
 import ./balancing { Outcome, balance }
 import ./collection {
-  Account, bounds_the_losses, collect, due_to, loses_stakes_first, missing_in, stake_in,
+  Account, bounds_the_losses, collect, due_to, loses_stakes_first, loses_surpluses_first,
+  missing_in, stake_in,
 }
 import ./dossier { Dossier, Liberality }
-import ./estate { Estate, Kind, Purse }
+import ./estate { Estate, Kind, Purse, held_by }
 import ./money { Euros }
+import ./rapport { share_advances, uncut_advances }
 import ./reduction { advanced_from, sheltered_part }
 import ./reopening { GiftLine, Payment, Settlement, Statement }
 import ./terms
@@ -142,11 +147,11 @@ pub spec fn cuts_of(name: Text, lines: [GiftLine]) -> Euros {
 }
 
 // What a person would end up with if everyone paid, beyond what the estate repays them, what their
-// advances leave of their protected share, and what's left of their own gifts.
+// advances leave of their protected share, and what's left of their own gifts. It's before rapport.
 pub spec fn surplus_of(person: Statement, lines: [GiftLine], dossier: Dossier) -> Euros {
   least = terms.owed_to(person.name, dossier)
     - person.unfunded_debt
-    + max(person.protected_share - advances_of(person.name, 0, lines, dossier), 0)
+    + needed_by(person, lines, dossier)
     - terms.assets_held(person.name, dossier)
     - cuts_of(person.name, lines)
   person.for_debts + person.for_shares - least
@@ -166,14 +171,72 @@ pub spec fn charges_the_holders(settlement: Settlement, dossier: Dossier) -> Boo
   }
 }
 
+// What the cuts leave of a person's advances, or of just those that surfaced.
+pub spec fn advances_kept(
+  name: Text,
+  only_surfaced: Bool,
+  lines: [GiftLine],
+  dossier: Dossier,
+) -> Euros {
+  opaque
+
+  lines.sum(line => {
+    counts = line.to == name
+      and terms.is_advance(line.id, line.kind, dossier)
+      and (terms.has_surfaced(line.id, line.kind, dossier) or not only_surfaced)
+    if counts { line.value - line.cut_for_debts - line.cut_for_shares } else { 0 }
+  })
+}
+
+// The sharing heirs bring back what's left of their advances that surfaced. Rapport adds up to 0
+// among them, and nobody else has any.
+pub spec fn keeps_rapport_among_heirs(settlement: Settlement, dossier: Dossier) -> Bool {
+  opaque
+
+  settlement.people.sum(person => person.for_rapport) == 0 and every person in settlement.people {
+    if terms.is_sharing_heir(person.name, dossier.rules) {
+      person.brought_back == advances_kept(person.name, true, settlement.gifts, dossier)
+    } else {
+      person.brought_back == 0 and person.for_rapport == 0
+    }
+  }
+}
+
+pub spec fn rapport_owed(person: Statement) -> Euros { max(-person.for_rapport, 0) }
+pub spec fn rapport_due(person: Statement) -> Euros { max(person.for_rapport, 0) }
+
+// What a person's advances leave of their protected share.
+pub spec fn needed_by(person: Statement, lines: [GiftLine], dossier: Dossier) -> Euros {
+  max(person.protected_share - advances_of(person.name, 0, lines, dossier), 0)
+}
+
+// Nobody owes more rapport than they bring back, and their inheritance and their advances still
+// make up their protected share once it's paid.
+pub spec fn bounds_the_rapport(settlement: Settlement, dossier: Dossier) -> Bool {
+  opaque
+
+  lines = settlement.gifts
+  every person in settlement.people {
+    inheritance = needed_by(person, lines, dossier) + surplus_of(person, lines, dossier)
+    held = inheritance + advances_kept(person.name, false, lines, dossier)
+    rapport_owed(person) <= min(person.brought_back, held - person.protected_share)
+  }
+}
+
+// A person's surplus, less the rapport that they owe.
+pub spec fn surplus_kept(person: Statement, lines: [GiftLine], dossier: Dossier) -> Euros {
+  max(surplus_of(person, lines, dossier) - rapport_owed(person), 0)
+}
+
 // Counting what they've already paid, nobody is asked for the part of a gift that's shown as uncut,
-// whoever else can't pay.
+// beyond the rapport that they owe, whoever else can't pay.
 pub spec fn spares_what_is_uncut(settlement: Settlement, dossier: Dossier) -> Bool {
   opaque
 
   every person in settlement.people {
     at_stake = terms.assets_held(person.name, dossier) + cuts_of(person.name, settlement.gifts)
-    person.pays + person.uncollectible <= max(at_stake + person.paid_already, 0)
+    person.pays + person.uncollectible
+      <= max(at_stake + rapport_owed(person) + person.paid_already, 0)
   }
 }
 
@@ -243,7 +306,7 @@ pub spec fn shows_every_loss(settlement: Settlement) -> Bool {
   settlement.people.sum(person => person.uncollectible) == settlement.uncollectible
     and settlement.people.sum(person => person.shortfall) == settlement.uncollectible
     and every person in settlement.people {
-      position = person.for_debts + person.for_shares - person.paid_already
+      position = person.for_debts + person.for_shares + person.for_rapport - person.paid_already
       person.uncollectible >= 0
         and person.receives - person.pays == position + person.uncollectible - person.shortfall
     }
@@ -252,8 +315,8 @@ pub spec fn shows_every_loss(settlement: Settlement) -> Bool {
 // What a person leaves unpaid toward the debts, up to the value of the surfaced assets that they
 // hold. They pay toward the debts first.
 pub spec fn missing_from(person: Statement, dossier: Dossier) -> Euros {
-  beyond_shares = max(person.uncollectible - max(-person.for_shares, 0), 0)
-  min(min(beyond_shares, max(-person.for_debts, 0)), terms.found_by(person.name, dossier))
+  beyond_heirs = max(person.uncollectible - rapport_owed(person) - max(-person.for_shares, 0), 0)
+  min(min(beyond_heirs, max(-person.for_debts, 0)), terms.found_by(person.name, dossier))
 }
 
 // What the debts leave of a person's lots. They take the surfaced assets first.
@@ -263,11 +326,11 @@ pub spec fn lots_left(person: Statement, dossier: Dossier) -> Euros {
   max(min(terms.net_lots(person.name, dossier), left), 0)
 }
 
-// What a person has to lose before a creditor loses any of what's missing: their surplus, and the
-// part of their protected share that their own lots make up.
+// What a person has to lose before a creditor loses any of what's missing: their surplus after
+// rapport, and the part of their protected share that their own lots make up.
 pub spec fn stake_of(person: Statement, lines: [GiftLine], dossier: Dossier) -> Euros {
-  needed = max(person.protected_share - advances_of(person.name, 0, lines, dossier), 0)
-  surplus_of(person, lines, dossier) + min(lots_left(person, dossier), needed)
+  protected_lots = min(lots_left(person, dossier), needed_by(person, lines, dossier))
+  surplus_kept(person, lines, dossier) + rapport_due(person) + protected_lots
 }
 
 // The stakes bear all that's missing, unless everyone has lost theirs or pays all that they can.
@@ -288,7 +351,10 @@ pub spec fn puts_creditors_first(settlement: Settlement, dossier: Dossier) -> Bo
 
 // All that a person is due: as a creditor, as an heir, and back from their earlier payments.
 pub spec fn all_due_to(person: Statement) -> Euros {
-  max(person.for_debts, 0) + max(person.for_shares, 0) + max(-person.paid_already, 0)
+  max(person.for_debts, 0)
+    + max(person.for_shares, 0)
+    + rapport_due(person)
+    + max(-person.paid_already, 0)
 }
 
 // A shortfall falls only on someone who was due money, and by no more than they were due. The one
@@ -303,24 +369,27 @@ pub spec fn loses_only_what_was_due_or_is_missing(
   lines = settlement.gifts
   beyond_dues = people.sum(person => max(person.shortfall - all_due_to(person), 0))
   beyond_dues <= people.sum(person => missing_from(person, dossier)) and every person in people {
-    surplus_due = min(max(person.for_shares, 0), surplus_of(person, lines, dossier))
-    held = stake_of(person, lines, dossier) - surplus_due
+    surplus_due = min(max(person.for_shares, 0), surplus_kept(person, lines, dossier))
+    held = stake_of(person, lines, dossier) - surplus_due - rapport_due(person)
     0 <= person.shortfall <= all_due_to(person) + held
   }
 }
 
 // While a shortfall cuts into what one heir is due toward their protected share, nobody receives a
-// payment without first going without all that they were due as a surplus.
+// payment without first going without all that they were due as a surplus or in rapport.
 pub spec fn puts_protected_shares_first(settlement: Settlement, dossier: Dossier) -> Bool {
   opaque
 
   lines = settlement.gifts
   every heir in settlement.people {
-    unprotected =
-      surplus_of(heir, lines, dossier) + max(heir.for_debts, 0) + max(-heir.paid_already, 0)
+    unprotected = surplus_kept(heir, lines, dossier)
+      + rapport_due(heir)
+      + max(heir.for_debts, 0)
+      + max(-heir.paid_already, 0)
     every other in settlement.people {
       if heir.shortfall > unprotected and other.receives > 0 {
-        other.shortfall >= min(other.for_shares, surplus_of(other, lines, dossier))
+        surplus_due = min(max(other.for_shares, 0), surplus_kept(other, lines, dossier))
+        other.shortfall >= surplus_due + rapport_due(other)
       }
     }
   }

@@ -2,8 +2,8 @@
 import time { Date }
 import ./agreement {
   are_shares_of, are_the_purses, has_the_gift_totals, has_the_gifts, has_the_net_estate,
-  has_the_people, has_the_shares, is_fraction, is_read_from, ordering_keeps_the_gifts,
-  ordering_keeps_the_totals,
+  has_the_people, has_the_rapport_terms, has_the_shares, have_surfaced_from, is_fraction,
+  is_read_from, ordering_keeps_the_gifts, ordering_keeps_the_marks, ordering_keeps_the_totals,
 }
 import ./dossier {
   Asset, Division, Dossier, Fraction, Heir, Liberality, Rules, Surfaced, Valuation,
@@ -71,6 +71,7 @@ pub fn take_in(dossier: Dossier) -> Intake fails Problem {
   // So is each bequest and gift, with its holder, its value and its rank.
   claim if succeeds { has_the_gifts(result.estate, dossier) }
   claim if succeeds { has_the_gift_totals(result.estate, dossier) }
+  claim if succeeds { has_the_rapport_terms(result.estate, dossier) }
 
   // The rules take a bequest as property that its legatee holds, apart from the lots. One that's
   // still in the lots would be counted twice.
@@ -107,6 +108,7 @@ fn take_in_property(
   claim if succeeds { has_the_net_estate(result.estate, supplied) }
   claim if succeeds { has_the_gifts(result.estate, supplied) }
   claim if succeeds { has_the_gift_totals(result.estate, supplied) }
+  claim if succeeds { has_the_rapport_terms(result.estate, supplied) }
 
   ranks = ranks_of(rules)
   roster = Roster.of(names) catch e { fail Problem.repeated_person(e.name) }
@@ -152,6 +154,7 @@ fn take_in_property(
   prove estate.people.map(person => person.name) == names
   proof ordering_keeps_the_gifts(estate, supplied, listed.0, listed.1)
   proof ordering_keeps_the_totals(estate, supplied, listed.0, listed.1)
+  proof ordering_keeps_the_marks(estate, supplied, listed.0, listed.1)
   Property { roster, estate, valuations: books.valuations, total: books.total }
 }
 
@@ -449,6 +452,8 @@ fn Books.add_gifts(
   claim if succeeds {
     every i, gift in result { is_read_from(gift, kind, listed[i], @date, roster.names) }
   }
+
+  claim if succeeds { have_surfaced_from(settled.size, result) }
 
   var gifts = List<Gift>()
   for at, gift in settled + surfaced {

@@ -85,9 +85,13 @@ pub fn reopen(dossier: Dossier) -> Settlement fails Problem {
     every gift in result.gifts { gift.cut_for_debts + gift.cut_for_shares <= gift.value }
   }
 
-  // A gift's holder is charged for its cut, and nobody for the part that isn't cut.
+  // A gift's holder is charged for its cut, and nobody for the rest of it, except in rapport.
   claim if succeeds { guarantees.charges_the_holders(result, dossier) }
   claim if succeeds { guarantees.spares_what_is_uncut(result, dossier) }
+
+  // Rapport is between the sharing heirs alone, and none owes it out of their protected share.
+  claim if succeeds { guarantees.keeps_rapport_among_heirs(result, dossier) }
+  claim if succeeds { guarantees.bounds_the_rapport(result, dossier) }
 
   // The debts and the protected shares are met, and nobody pays more than they received or can pay.
   claim if succeeds { guarantees.meets_the_debts(result, dossier) }
@@ -110,6 +114,7 @@ pub fn reopen(dossier: Dossier) -> Settlement fails Problem {
   proof guarantees.payments_follow(settlement, dossier, estate, purses)
   proof guarantees.cuts_follow(settlement, dossier, estate, purses, outcome)
   proof guarantees.charges_follow(settlement, dossier, estate, purses)
+  proof guarantees.rapport_follows(settlement, dossier, estate, purses)
   proof guarantees.losses_follow(settlement, dossier, estate, outcome)
   settlement
 }

@@ -35,6 +35,11 @@ pub spec fn is_spread(losses: [Euros], loss: Euros, claims: [Euros], caps: [Euro
     and any stage: Stage { is_at(stage, losses, claims, caps) }
 }
 
+// What's left of each claim or cap after a loss.
+pub spec fn less(room: [Euros], lost: [Euros]) -> [Euros] {
+  range_list(0, room.size).map(i => room[i] - (lost.get(i) else 0))
+}
+
 // Spreads as much of a loss as it can in proportion to the claims. Nobody loses more than their
 // claim or their cap.
 //

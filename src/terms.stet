@@ -89,6 +89,22 @@ pub spec fn is_advance(id: Text, kind: Kind, dossier: Dossier) -> Bool {
   any gift in listed_gifts(kind, dossier) { gift.id == id and counts_toward_share(kind, gift) }
 }
 
+// Whether the bequest or gift with this id is listed under `surfaced`.
+pub spec fn has_surfaced(id: Text, kind: Kind, dossier: Dossier) -> Bool {
+  opaque
+
+  match kind {
+    :bequest => any bequest in dossier.surfaced.bequests { bequest.id == id }
+    :lifetime_gift => any gift in dossier.surfaced.gifts { gift.id == id }
+  }
+}
+
+// Whether rapport is on, and this is an heir who inherits something.
+pub spec fn is_sharing_heir(name: Text, rules: Rules) -> Bool {
+  heir = rules.heirs.first_where(each => each.name == name) else return false
+  rules.rapport and heir.inherits.numerator > 0
+}
+
 // What a person has from the estate, other than bequests.
 pub spec fn assets_held(name: Text, dossier: Dossier) -> Euros {
   max(net_lots(name, dossier), 0) + found_by(name, dossier)

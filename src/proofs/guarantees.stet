@@ -30,6 +30,8 @@ spec fn shows_the_people(settlement: Settlement, estate: Estate, outcome: Outcom
       and outcome.accounts.get(i) is some(account)
       and person.for_debts == account.for_debts
       and person.for_shares == account.for_shares
+      and outcome.rapport.brought_back.get(i) == person.brought_back
+      and person.for_rapport == account.for_rapport
       and person.paid_already == account.paid_already
       and outcome.collection.transfers.get(i) is some(net)
       and person.pays == max(-net, 0)
@@ -117,11 +119,17 @@ pub proof fn payments_follow(
 
   spec net = outcome.collection.transfers
   gains_less_losses(net)
-  prove settlement.people.map(person => person.uncollectible) == outcome.collection.uncollectible
-  prove settlement.people.map(person => person.shortfall) == outcome.collection.shortfalls
+  prove settlement.people.sum(person => person.uncollectible)
+    == outcome.collection.uncollectible.sum()
+  prove settlement.people.sum(person => person.shortfall) == outcome.collection.shortfalls.sum()
+  prove every i, person in settlement.people {
+    position = person.for_debts + person.for_shares + person.for_rapport - person.paid_already
+    net[i] == position + person.uncollectible - person.shortfall
+  }
+
   prove settlement.people.sum(person => person.receives) == net.sum(amount => max(amount, 0))
   prove settlement.people.sum(person => person.pays) == net.sum(amount => max(-amount, 0))
-  prove estate.people.all_distinct(person => person.name)
+  names_are_distinct(estate, dossier)
   prove every i, person in estate.people {
     total_from(person.name, settlement.payments) == sent_by(i, outcome.transfers)
       and total_to(person.name, settlement.payments) == sent_to(i, outcome.transfers)
@@ -136,6 +144,11 @@ pub proof fn payments_follow(
     total_from(person.name, settlement.payments) == person.pays
       and total_to(person.name, settlement.payments) == person.receives
   }
+}
+
+proof fn names_are_distinct(estate: Estate, dossier: Dossier) {
+  require has_the_people(estate, dossier)
+  claim estate.people.all_distinct(person => person.name)
 }
 
 proof fn names_pick_the_same_payments(
@@ -199,11 +212,26 @@ pub spec fn has_the_stakes(settlement: Settlement, dossier: Dossier, accounts: [
   settlement.people.size == accounts.size
     and dossier.people.size == accounts.size
     and every i, person in settlement.people {
-      surplus_of(person, settlement.gifts, dossier) == accounts[i].surplus
+      surplus_kept(person, settlement.gifts, dossier) == accounts[i].surplus
         and stake_of(person, settlement.gifts, dossier) == stake_in(accounts[i])
         and (accounts[i].limit >= person.received or dossier.people[i].can_pay == accounts[i].limit)
         and missing_from(person, dossier) == missing_in(accounts[i])
     }
+}
+
+// Whether the reduction agrees with the claims on what each person inherits.
+pub spec fn has_the_inheritances(
+  settlement: Settlement,
+  dossier: Dossier,
+  outcome: Outcome,
+) -> Bool {
+  opaque
+
+  reduction = outcome.apportionment.reduction
+  every i, person in settlement.people {
+    reduction.needed.get(i) == needed_by(person, settlement.gifts, dossier)
+      and reduction.surplus.get(i) == surplus_of(person, settlement.gifts, dossier)
+  }
 }
 
 pub proof fn charges_follow(
@@ -220,7 +248,7 @@ pub proof fn charges_follow(
 
   claim charges_the_holders(settlement, dossier)
   claim spares_what_is_uncut(settlement, dossier)
-  claim puts_protected_shares_first(settlement, dossier)
+  claim has_the_inheritances(settlement, dossier, outcome)
   claim has_the_stakes(settlement, dossier, outcome.accounts)
 
   spec lines = settlement.gifts
@@ -247,12 +275,73 @@ pub proof fn charges_follow(
   }
 
   prove every i, person in settlement.people {
-    surplus_of(person, lines, dossier) == outcome.accounts[i].surplus
+    surplus_of(person, lines, dossier) == apportioned.reduction.surplus[i]
+      and needed_by(person, lines, dossier) == apportioned.reduction.needed[i]
+  }
+
+  prove every i, person in settlement.people {
+    surplus_kept(person, lines, dossier) == outcome.accounts[i].surplus
   }
 
   prove outcome.collection == collect(outcome.accounts)
   prove every i, person in settlement.people {
     missing_from(person, dossier) == missing_in(outcome.accounts[i])
+  }
+}
+
+pub proof fn rapport_follows(
+  settlement: Settlement,
+  dossier: Dossier,
+  estate: Estate,
+  purses: [Purse],
+) {
+  require agrees(estate, purses, dossier), balance(estate, purses) returns _
+
+  spec outcome = balance(estate, purses)
+
+  require shows(settlement, estate, outcome), has_the_inheritances(settlement, dossier, outcome)
+
+  claim keeps_rapport_among_heirs(settlement, dossier)
+  claim bounds_the_rapport(settlement, dossier)
+
+  spec apportioned = outcome.apportionment
+  sharing_heirs_agree(estate, dossier)
+  prove outcome.rapport == share_advances(estate, apportioned)
+  prove settlement.people.map(person => person.for_rapport) == outcome.rapport.for_rapport
+  prove settlement.people.sum(person => person.for_rapport) == outcome.rapport.for_rapport.sum()
+  prove every i, person in settlement.people {
+    advances_kept(person.name, true, settlement.gifts, dossier)
+        == held_by(i, estate.gifts, uncut_advances(true, estate, apportioned))
+      and advances_kept(person.name, false, settlement.gifts, dossier)
+        == held_by(i, estate.gifts, uncut_advances(false, estate, apportioned))
+  } by {
+    names_pick_the_same_uncut_advances(i, true, settlement, dossier, estate, outcome)
+    names_pick_the_same_uncut_advances(i, false, settlement, dossier, estate, outcome)
+  }
+}
+
+proof fn names_pick_the_same_uncut_advances(
+  person: Int,
+  only_surfaced: Bool,
+  settlement: Settlement,
+  dossier: Dossier,
+  estate: Estate,
+  outcome: Outcome,
+) {
+  require has_the_people(estate, dossier), has_the_gifts(estate, dossier)
+  require has_the_rapport_terms(estate, dossier)
+  require shows_the_gifts(settlement, estate, outcome), 0 <= person < estate.people.size
+
+  spec uncut = uncut_advances(only_surfaced, estate, outcome.apportionment)
+  spec name = estate.people[person].name
+
+  claim advances_kept(name, only_surfaced, settlement.gifts, dossier)
+    == held_by(person, estate.gifts, uncut)
+
+  prove every i, line in settlement.gifts {
+    (line.to == name) == (estate.gifts[i].holder == person)
+      and terms.is_advance(line.id, line.kind, dossier) == estate.gifts[i].is_advance
+      and terms.has_surfaced(line.id, line.kind, dossier) == estate.gifts[i].has_surfaced
   }
 }
 
@@ -268,7 +357,9 @@ pub proof fn losses_follow(
     has_the_stakes(settlement, dossier, accounts)
   require bounds_the_losses(outcome.collection, accounts),
     loses_stakes_first(outcome.collection, accounts)
+  require loses_surpluses_first(outcome.collection, accounts)
 
+  claim puts_protected_shares_first(settlement, dossier)
   claim puts_creditors_first(settlement, dossier)
   claim loses_only_what_was_due_or_is_missing(settlement, dossier)
 
