@@ -1,5 +1,13 @@
 # Notes
 
+## Open question
+**Should an heir who goes short of their own protected share still pay toward rapport?** The rapport
+that an heir owes comes off their surplus "throughout", so more of what they're due for the shares
+ranks as protected, and bears a loss with the other protected shares. Say that two equal children
+had no lots, Bruno's advance of 60 surfaces, and so does an asset of 300 whose holder can pay
+nothing. Each is protected for 120, and Bruno owes 30 in rapport. Today he pays Anne 17.14, and both
+go short. He'd pay nothing if only what was protected before rapport bore that loss.
+
 ## Rules that must always hold
 1. Gifts are reduced in the supplied order: none is touched while an earlier one has more to give.
 2. Gifts are reduced only as far as the protected shares require.

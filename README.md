@@ -3,7 +3,8 @@
 A library, with a small command, for a French notary who has to revisit a settled estate because an
 asset, a debt or an earlier gift has surfaced. It recomputes what could freely be given away, cuts
 back the excess in the order that you supply, and proposes cash payments that restore the protected
-shares. No property changes hands. NOTES.md lists where this stops short of the Code civil.
+shares. It can also have the heirs share an advance that surfaces (*rapport*). No property changes
+hands. NOTES.md lists where this stops short of the Code civil.
 
 ## Running it
 
@@ -39,6 +40,7 @@ Start from [examples/martin.json](examples/martin.json). Amounts are in euros, t
 | `rules.valuation_date` | Usually the date of death. Each item takes its latest valuation dated then or earlier, and the report points out the earlier ones. |
 | `rules.heirs` | Each heir's `protected` share, and `inherits`, their share of an asset that surfaces. The first add up to 1 at most, and the second to exactly 1. |
 | `rules.reduction_order` | The id of every bequest and gift, starting with the first to be reduced. Those in one inner list are reduced pro rata. |
+| `rules.rapport` | `true` if the heirs share the advances that have surfaced. It's off if it's left out. |
 | `division` | The original `lots`, `bequests` and lifetime `gifts`, and the `debts` with who bore them. |
 | `surfaced` | New `assets` with who holds them, `bequests`, `gifts`, and `debts` with who they're owed to. |
 | `payments_made` | Balancing payments that were made at the settlement or since, each with `from`, `to` and `amount`. |
@@ -65,14 +67,47 @@ Start from [examples/martin.json](examples/martin.json). Amounts are in euros, t
    added back. The rest of the mass is disposable.
 3. **What an heir lacks** comes first from what others inherited above their own protected share, and
    then from the bequests and gifts in order. An advance is never cut below its holder's own share.
-4. **Payments** settle each person's net balance, so a legatee may pay a creditor in an heir's place.
+4. **Rapport,** if it's on, shares the advances that surfaced among the heirs. See below.
+5. **Payments** settle each person's net balance, so a legatee may pay a creditor in an heir's place.
    What someone can't pay is shown as uncollectible, with who goes without it. Debts that exceed the
    estate are shown apart from that.
-5. **Creditors come before the heirs** when the holder of a surfaced asset can't pay what the debts
+6. **Creditors come before the heirs** when the holder of a surfaced asset can't pay what the debts
    take from it. What's *missing* falls on what people inherit beyond their protected shares, then on
    the part of each protected share that the heir's own lots make up, and only then on the creditors.
    It's shown as a shortfall, even for an heir who was due no payment. No bequest or gift is cut
    further for it, so a creditor can go short while a legatee or a donee keeps the rest of theirs.
+
+## Rapport
+Anne and Bruno had lots of 200,000 each, and an advance of 180,000 to Bruno surfaces. No protected
+share is touched, so nothing is cut. With `"rapport": true` in `rules`, he pays her 90,000:
+
+    tmp/main examples/rapport.json          # prints examples/rapport.txt, which has this table
+
+    Rapport (negative if owed by the heir)
+      Heir   Brought back        Gain       Part     Rapport
+      Anne           0.00        0.00  90,000.00   90,000.00
+      Bruno    180,000.00  180,000.00  90,000.00  -90,000.00
+
+The *sharing heirs* are those whose `inherits` is above 0. Rapport comes after the debts and the
+reduction, at the same valuations, and ignores what anyone has paid or can pay.
+1. Each *brings back* what the cuts leave of their advances under `surfaced`, whether gifts or
+   bequests. Those under `division` were allowed for at the settlement.
+2. Their *gain* is that, plus what the reduction gives them for what they lacked, less what it takes
+   from their inheritance. It may be negative.
+3. The sum of the gains, or 0 if that's negative, is divided by `inherits`. That's each one's *part*.
+4. An heir owes what their gain exceeds their part by, but no more than they bring back, nor than
+   they'd have above their protected share. That counts their inheritance after the reduction and
+   what the cuts leave of all their advances, and no other gift.
+5. All that's owed is due to those whose gain is below their part, in proportion to those gaps.
+
+Odd cents go to the largest remainders, and then to whoever is first in `people`.
+
+Rapport joins each balance, so it's netted, paid and recorded with the rest. Someone who can't pay
+everything pays it last, and what's unpaid falls on the rapport that's due. Rapport also bears other
+losses before a protected share does, in the order that NOTES.md gives.
+
+Every statement has `brought_back` and `for_rapport`, which are 0 where rapport doesn't apply. With
+rapport on, the settlement also has the table above, as `rapport`.
 
 ## What's proved, and what's tested
 These are proved of `reopen`, for every dossier that it settles. src/guarantees.stet states them in
@@ -87,13 +122,20 @@ terms of the dossier and the settlement alone, and src/terms.stet says how they 
   earlier one has anything left, apart from the advances that make up an heir's own share, which are
   those that would be reduced last.
 - **A cut is charged to the gift's holder.** If any gift is cut, nobody is due more than their
-  protected share, what the estate repays them and what's left of their own gifts. Nobody is asked
-  for the uncut part of a gift, whoever else can't pay.
+  protected share, what the estate repays them and what's left of their own gifts, apart from
+  rapport. Nobody is asked for the uncut part of a gift, beyond the rapport that they owe, whoever
+  else can't pay.
+- **Rapport is between the sharing heirs alone.** Each brings back what the cuts leave of their
+  advances that surfaced, and it adds up to 0. Nobody else has any, and nobody does if it's off.
+- **No heir owes rapport out of their protected share,** or beyond what they bring back. That's
+  judged as if everyone paid, so an heir who has a shortfall may still owe it.
 - **Nobody pays more than they've received,** or more than their `can_pay`. The debts that they bore
   at the settlement come off what they received from the estate, but not off a lifetime gift.
 - **Each heir ends up with their protected share** at least, less any shortfall that's shown for them.
 - **Protected shares come first.** While a shortfall cuts into one, nobody is paid an inheritance
-  beyond their own. Here a shortfall counts first against whatever else that heir was due.
+  beyond their own, or any rapport. Here a shortfall counts first against whatever else that heir
+  was due. Here and below, what someone inherits beyond their protected share includes the rapport
+  that they're due, and the rapport that they owe comes off it, down to 0.
 - **The heirs bear what's missing.** Counting each shortfall only up to what that person inherits
   beyond their protected share, plus the part of that share that their lots make up, the shortfalls
   cover all that's missing. Or else each person has lost that much, or pays all that they can.
@@ -101,10 +143,10 @@ terms of the dossier and the settlement alone, and src/terms.stet says how they 
 - **The payments match to the cent.** Those that name a person add up to their `pays` and `receives`,
   which differ from their balance only by what's shown as uncollectible or as a shortfall.
 - **The shortfalls add up to what's uncollectible,** and only someone who pays all their `can_pay` has
-  an uncollectible amount. Nobody's shortfall is more than they were due as a creditor, as an heir
-  and as a refund. That's their due before earlier payments to them are counted. The exception is
-  what's missing: shortfalls may exceed those dues by that much in all, and each by no more than
-  that person already holds of the two parts that bear it.
+  an uncollectible amount. Nobody's shortfall is more than they were due as a creditor, as an heir,
+  in rapport and as a refund. That's their due before earlier payments to them are counted. The
+  exception is what's missing: shortfalls may exceed those dues by that much in all, and each by no
+  more than that person already holds of the two parts that bear it.
 - **Nobody pays twice** (src/repeating.stet). Record the payments, and take each off its payer's
   `can_pay`. Reopening then proposes none, and shows the same cuts and shortfalls. A receiver's
   `can_pay` may rise by up to what they received.
@@ -116,6 +158,8 @@ they don't say that a dossier is accepted. These are only tested:
 - Who gets a new asset or keeps their lot, beyond the protected shares, and the proportions in which
   people share a debt, a cut within one rank, or what an heir lacks. So is how a balance divides into
   `for_debts` and `for_shares`. Generated estates are compared with a model of a notary's method.
+- How much rapport each heir owes or is due within those bounds, and the table of gains and parts,
+  against the same model. So is that turning rapport on changes no cut and no other part of a balance.
 - The proportions in which a shortfall is shared, also against a model. Part of that is proved of
   `collect`, the step that `reopen` calls: what's unpaid falls pro rata on the heirs or the creditors
   it was meant for, and what's missing falls pro rata in its three steps, as far as each can bear it.
