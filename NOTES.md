@@ -1,12 +1,18 @@
 # Notes
 
-## Open question
+## Open questions
 **Should an heir who goes short of their own protected share still pay toward rapport?** The rapport
 that an heir owes comes off their surplus "throughout", so more of what they're due for the shares
 ranks as protected, and bears a loss with the other protected shares. Say that two equal children
 had no lots, Bruno's advance of 60 surfaces, and so does an asset of 300 whose holder can pay
 nothing. Each is protected for 120, and Bruno owes 30 in rapport. Today he pays Anne 17.14, and both
 go short. He'd pay nothing if only what was protected before rapport bore that loss.
+
+**Should unpaid rapport be able to cost a creditor?** Say that three equal children had lots of 300,
+and Bruno's advance of 180 surfaces, with a debt of 60 and an asset of 60 that Anne holds. Neither
+of them can pay. Without rapport, her 60 is missing, and Claire pays the creditor. With it, her 60
+is netted against rapport that never comes. That falls as an unpaid share does, which isn't missing,
+so today the creditor gets nothing and Claire keeps her lot.
 
 ## Rules that must always hold
 1. Gifts are reduced in the supplied order: none is touched while an earlier one has more to give.

@@ -567,3 +567,19 @@ test "rapport that's owed comes off a surplus that's due, too" {
   expect settlement.shortfalls() == [162.86, 137.14, 0, 0, 0]
   expect settlement.payment_lines() == ["Bruno pays Anne 17.14"]
 }
+
+// Anne holds the asset, and could pay the debt only out of the rapport. See NOTES.md.
+test "unpaid rapport isn't missing, even if the heir who can't bear it holds a surfaced asset" {
+  var dossier = with_advance([300, 300, 300], 180)
+  dossier.surfaced.assets = [
+    dossiers.Asset { id: "gold", held_by: "Anne", valuations: dossier.valued_at(60) },
+  ]
+  dossier.surfaced.debts = [dossiers.SurfacedDebt { id: "loan", amount: 60, owed_to: "Banque" }]
+  dossier.people[0].can_pay = 0
+  dossier.people[1].can_pay = 0
+  expect reopen(dossier).payments.is_empty()
+  expect reopen(dossier).shortfalls() == [0, 0, 60, 0, 60]
+
+  dossier.rules.rapport = false
+  expect reopen(dossier).payment_lines() == ["Claire pays Banque 60.00"]
+}
