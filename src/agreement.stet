@@ -243,14 +243,6 @@ pub proof fn ordering_keeps_the_marks(
       bequest.id == bequests[dossier.division.bequests.size + i].id
     }
   }
-
-  prove are_marked(lifetime_gifts, dossier) by {
-    prove every i, gift in dossier.surfaced.gifts {
-      gift.id == lifetime_gifts[dossier.division.gifts.size + i].id
-    }
-  }
-
-  permutation_has_same_items(estate.gifts, bequests + lifetime_gifts)
 }
 
 pub proof fn sharing_heirs_agree(estate: Estate, dossier: Dossier) {

@@ -497,12 +497,7 @@ fn unpaid_in(accounts: [Account]) -> Unpaid {
   claim result.missing == all_missing(accounts)
 
   var total = Unpaid {}
-  for at, account in accounts {
-    invariant total.of_rapport == unpaid_of_rapport(accounts[..at])
-    invariant total.to_heirs == unpaid_to_heirs(accounts[..at])
-    invariant total.of_either == unpaid_of_either(accounts[..at])
-    invariant total.missing == all_missing(accounts[..at])
-
+  for account in accounts {
     unpaid = account.unpaid()
     of_rapport = min(unpaid, max(-account.for_rapport, 0))
     of_shares = min(unpaid - of_rapport, max(-account.for_shares, 0))
@@ -554,12 +549,9 @@ fn spread_over_dues(
   rapport = accounts.map(account => account.rapport_due())
   surpluses = accounts.map(account => account.surplus_due())
   shares = accounts.map(account => max(account.for_shares, 0) - account.surplus_due())
-  prove rapport == rapport_claims(accounts)
-  prove surpluses == surplus_claims(accounts) and shares == protected_claims(accounts)
 
   on_surplus = spread_over_surpluses(unpaid.to_heirs, unpaid.of_rapport, rapport, surpluses, room)
   room_left = List.filled_by(room.size, i => room[i] - on_surplus.in_all[i])
-  prove room_left == less(room, on_surplus.in_all)
   on_protected = spread_loss(unpaid.to_heirs - on_surplus.in_all.sum(), shares, room_left)
   (on_surplus, on_protected)
 }

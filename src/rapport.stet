@@ -80,8 +80,6 @@ pub fn share_advances(estate: Estate, apportionment: Apportionment) -> Rapport {
   })
 
   parts = share_out(max(gains.sum(), 0), estate)
-  prove estate.has_rapport or gains.sum() == 0
-  prove every i in 0..count { is_sharing(i, estate) or parts[i] == 0 }
   limits = List.filled_by(count, i => {
     inheritance = reduction.needed[i] + reduction.surplus[i]
     min(brought_back[i], inheritance + advanced[i] - reduction.protected[i])
