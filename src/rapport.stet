@@ -1,6 +1,6 @@
 // Shares the advances that surfaced among the heirs (*rapport*). It comes after the debts and the
 // reduction, and doesn't see what anyone has paid or can pay.
-import ./apportionment { Apportionment, apportion, cut_from, parts_fit, property_of, share_out }
+import ./apportionment { Apportionment, apportion, parts_fit, property_of, share_out }
 import ./estate { Estate, held_by }
 import ./money { Euros, take_pro_rata }
 

@@ -108,6 +108,10 @@ pub fn reopen(dossier: Dossier) -> Settlement fails Problem {
   }
 
   Intake { estate, purses, valuations } = take_in(dossier)
+
+  // Without this step, the claim on legacies is proved only by a much longer search.
+  prove every bequest in dossier.surfaced.bequests { bequest.delivered }
+
   outcome = balance(estate, purses)
   settlement = settlement_of(estate, outcome, dossier.rules.valuation_date, valuations)
   proof guarantees.statements_follow(settlement, dossier, estate, purses)

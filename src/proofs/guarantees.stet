@@ -260,6 +260,8 @@ pub proof fn charges_follow(
     advances_of(person.name, 0, lines, dossier) == advanced_from(0, i, estate.gifts, left)
       and cuts_of(person.name, lines) == cut_from(i, estate, apportioned)
   } by {
+    // The lemmas speak of the estate's names.
+    prove person.name == estate.people[i].name
     names_pick_the_same_advances(i, 0, settlement, dossier, estate, outcome)
     names_pick_the_same_cuts(i, settlement, estate, outcome)
   }
