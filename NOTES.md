@@ -1,18 +1,13 @@
 # Notes
 
 ## Open questions
-**Should an heir who goes short of their own protected share still pay toward rapport?** The rapport
-that an heir owes comes off their surplus "throughout", so more of what they're due for the shares
-ranks as protected, and bears a loss with the other protected shares. Say that two equal children
-had no lots, Bruno's advance of 60 surfaces, and so does an asset of 300 whose holder can pay
-nothing. Each is protected for 120, and Bruno owes 30 in rapport. Today he pays Anne 17.14, and both
-go short. He'd pay nothing if only what was protected before rapport bore that loss.
-
-**Should unpaid rapport be able to cost a creditor?** Say that three equal children had lots of 300,
-and Bruno's advance of 180 surfaces, with a debt of 60 and an asset of 60 that Anne holds. Neither
-of them can pay. Without rapport, her 60 is missing, and Claire pays the creditor. With it, her 60
-is netted against rapport that never comes. That falls as an unpaid share does, which isn't missing,
-so today the creditor gets nothing and Claire keeps her lot.
+**Should what an heir has above their protected share be valued at `rapport_date` too?** It limits
+the rapport that they owe. Today it's at `valuation_date`, like the share itself and `received`,
+which keeps rules 3, 4 and 12. Say that two equal children had lots of 200, and Bruno's advance was
+worth 180 and is now worth 1,000. Each part is 500, but he pays Anne only 186.67, which is his 380
+less his protected 193.33. At the new value he'd owe 500, more than he's shown to have received. It
+works the other way too: with lots of 360 and 120, and an advance that fell from 120 to 60, he pays
+30, though his lot and the advance now come to less than his protected 200.
 
 ## Rules that must always hold
 1. Gifts are reduced in the supplied order: none is touched while an earlier one has more to give.
@@ -39,8 +34,12 @@ so today the creditor gets nothing and Claire keeps her lot.
 11. Rapport is between the *sharing heirs* alone, who are those whose `inherits` is above 0. It adds
     up to 0 among them, and changes no cut, no protected share and nobody else's balance. There's
     none unless `rules.rapport` is true.
-12. No heir owes rapport out of their protected share, or beyond what they *bring back*, which is
-    what the cuts leave of their advances that surfaced.
+12. No heir owes rapport out of their protected share, judged at `valuation_date` and as if everyone
+    paid, or beyond what they *bring back*. For each of their advances that surfaced, that's its
+    value less its cuts, or 0 if they exceed it. The value is that at `rapport_date`, if there's one.
+13. The rapport date changes no cut, no protected share, and no part of a balance but the rapport.
+    The mass, each gift's `value` and each person's `received` stay at `valuation_date`. If the two
+    dates are equal, every figure is as it is without a rapport date.
 
 ## Other rules
 - A protected share is rounded down to the cent, so equal heirs have equal shares.
@@ -69,6 +68,8 @@ so today the creditor gets nothing and Claire keeps her lot.
 - For what's missing, and for any later loss, what's left of the rapport due to someone counts as a
   surplus due to them. For every loss, the rapport that an heir owes comes off their surplus, down
   to 0. What they're due for the shares beyond that surplus ranks with the protected shares.
+- So an heir who goes short because someone else defaults may still pay toward rapport, even if the
+  shortfall cuts into their own protected share.
 - Once the heirs have borne what's unpaid toward the shares, all that's missing falls pro rata on
   what's left of the surpluses, held or due, then on the protected lots, and then on the creditors.
   What one person can't bear passes to the others in that step, and then to the next step. Anything
@@ -83,15 +84,23 @@ so today the creditor gets nothing and Claire keeps her lot.
 - Payers are paired with receivers in the order of `people`, and nobody both pays and receives.
 - A dossier is refused if it has an unknown field or name, a repeated name or id, an item with no
   valuation by the date, or two different values on the day that would be used.
+- A `rapport_date` is refused if it's before `valuation_date`, or if rapport isn't on. Only the
+  advances that are brought back are valued at that date, so only their values can clash there.
 - A dossier's amounts, with its `payments_made`, may add up to 10^15 euros, and its shares' common
-  denominator has to fit in 63 bits. Both limits come from the arithmetic.
+  denominator has to fit in 63 bits. Both limits come from the arithmetic. An advance that's valued
+  at both dates counts at the larger of its two values.
 
 ### Limits
-- **There's one valuation date,** which the rule table gives, even for what someone has "received".
+- **Apart from rapport, there's one valuation date,** even for what someone has "received".
   A donee whose gift was worth 1,000 at the death and 50 today can be asked for 500. An indemnity
   isn't scaled to the gift's value on the day of the division (Code civil, article 924-2).
 - **Rapport covers only the advances that surfaced.** Those under `division` are taken to have been
   allowed for at the settlement, even if that left one child with more than another.
+- **Unpaid rapport can cost a creditor.** It shouldn't, and that's to be mended separately. Say that
+  three equal children had lots of 300, and Bruno's advance of 180 surfaces, with a debt of 60 and an
+  asset of 60 that Anne holds. Neither of them can pay. Without rapport, her 60 is missing, and
+  Claire pays the creditor. With it, her 60 is netted against rapport that never comes. That falls as
+  an unpaid share does, which isn't missing, so the creditor gets nothing and Claire keeps her lot.
 - **Nobody makes up for what's unpaid toward an heir's share.** It's shown as a shortfall. No earlier
   gift is cut further for it, and nobody gives up more of a lot that they already hold.
 - **Heirs owe no debts beyond what they received.** The rest of the debt is shown separately, though
