@@ -27,7 +27,8 @@ pub data Rules {
   // inner list are reduced together, pro rata.
   reduction_order: List<List<Name>> = [],
 
-  rapport: Bool = false,  // whether the heirs share the advances that have surfaced
+  rapport: Bool = false,       // whether the heirs share the advances that have surfaced
+  rapport_date: Date? = none,  // the date to value those at for rapport, if not `valuation_date`
 }
 
 pub data Heir {

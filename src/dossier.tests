@@ -17,6 +17,7 @@ test "says where a mistake is" {
     (`"name": "Claire"`, `"name": " "`, "people[2].name"),
     (`"can_pay"`, `"canpay"`, "people[3].canpay"),
     (`"heirs"`, `"rapport": "yes", "heirs"`, "rules.rapport"),
+    (`"heirs"`, `"rapport_date": "2026-02-30", "heirs"`, "rules.rapport_date"),
   )
   expect read(martin.replace(right, wrong)) fails json.Error(problem) and problem.path == place
 }

@@ -1,5 +1,6 @@
-// An estate as the rules see it: every name is resolved to a position, and everything has one
-// value.
+// An estate as the rules see it: every name is resolved to a position, and each valuation has been
+// chosen.
+import ./dossier { Valuation }
 import ./money { Amount, Euros }
 
 pub data Estate {
@@ -43,6 +44,7 @@ pub data Gift {
   value: Amount,
   is_advance: Bool,  // whether it counts toward the holder's protected share
   has_surfaced: Bool = false,
+  revalued: Valuation? = none,  // at the rapport date, if there's one and this is brought back
 }
 
 // Adds up the amounts, one for each gift, of the gifts that a person holds.

@@ -31,6 +31,8 @@ pub type Problem =
   | repeated_in_order(Text)
   | unknown_in_order(Text)
   | not_delivered(Text)
+  | rapport_date_without_rapport
+  | rapport_date_too_early(Date, Date)
   | too_large
 
 pub Problem is Shown {
@@ -51,6 +53,10 @@ pub Problem is Shown {
       :not_delivered(id) => "the bequest \"{id}\" isn't marked as delivered, and a legacy still "
         + "to be paid can't be settled here. If the legatee already holds it, mark it "
         + `"delivered": true`
+      :rapport_date_without_rapport => "there's a rapport_date, but rapport isn't on. "
+        + `Set "rapport": true, or leave the date out`
+      :rapport_date_too_early(date, valuation_date) =>
+        "the rapport_date, {date}, is before the valuation_date, {valuation_date}"
       :too_large => "the amounts add up to more than {max_total.text().with_commas()} euros"
     }
   }
@@ -114,7 +120,7 @@ fn take_in_property(
   roster = Roster.of(names) catch e { fail Problem.repeated_person(e.name) }
   shares = shares_of(rules.heirs, roster)
 
-  var books = Books { date: rules.valuation_date }
+  var books = Books { date: rules.valuation_date, rapport_date: rapport_date_of(rules) }
   lots = books.add_assets(division.lots, roster)
   borne = books.add_debts(
     division.debts.map(debt => Debt { id: debt.id, amount: debt.amount, person: debt.borne_by }),
@@ -126,8 +132,9 @@ fn take_in_property(
     roster,
   )
   new_bequests = surfaced.bequests.map(bequest => bequest.liberality())
-  bequests = books.add_gifts(:bequest, division.bequests, new_bequests, roster, ranks)
-  lifetime_gifts = books.add_gifts(:lifetime_gift, division.gifts, surfaced.gifts, roster, ranks)
+  bequests = books.add_gifts(:bequest, division.bequests, new_bequests, roster, ranks, shares)
+  lifetime_gifts =
+    books.add_gifts(:lifetime_gift, division.gifts, surfaced.gifts, roster, ranks, shares)
 
   // Someone who bore more in debts than their lots are worth is owed the difference.
   people = List.filled_by(names.size, i => Person {
@@ -156,6 +163,16 @@ fn take_in_property(
   proof ordering_keeps_the_totals(estate, supplied, listed.0, listed.1)
   proof ordering_keeps_the_marks(estate, supplied, listed.0, listed.1)
   Property { roster, estate, valuations: books.valuations, total: books.total }
+}
+
+fn rapport_date_of(rules: Rules) -> Date? {
+  date = try rules.rapport_date
+  if not rules.rapport { fail Problem.rapport_date_without_rapport }
+  if date < rules.valuation_date {
+    fail Problem.rapport_date_too_early(date, rules.valuation_date)
+  }
+
+  date
 }
 
 // `total` is that of the dossier's other amounts.
@@ -364,6 +381,7 @@ fn shares_of(heirs: [Heir], roster: Roster) -> Shares {
 // What has been taken in so far.
 type Books {
   date: Date,
+  rapport_date: Date?,
   ids: Set<Text> = Set(),
   valuations: List<UsedValuation> = [],
   total: Euros = 0,
@@ -381,6 +399,14 @@ fn Books.value_of(edit self, id: Str, valuations: [Valuation]) -> Amount {
   @enter(id, valuation.value)
   @valuations.push(UsedValuation { id, date: valuation.date, value: valuation.value })
   valuation.value
+}
+
+// Values an advance again at the rapport date, if there's one. It has been entered at `value`, and
+// counts toward the total at the larger of the two.
+fn Books.revalue(edit self, advance: Liberality, value: Amount) -> Valuation? {
+  valuation = valuation_at(try @rapport_date, advance.id, advance.valuations)
+  @total = added_to(@total, max(valuation.value - value, 0))
+  valuation
 }
 
 // Returns the value that each person holds.
@@ -434,6 +460,7 @@ fn Books.add_gifts(
   surfaced: [Liberality],
   roster: Roster,
   ranks: Map<Text, Size>,
+  shares: Shares,
 ) -> List<Gift> {
   spec listed = settled + surfaced
 
@@ -464,7 +491,9 @@ fn Books.add_gifts(
     rank = ranks.get(gift.id) else fail Problem.not_in_order(gift.id)
     is_advance = gift.is_advance else (kind == :lifetime_gift)
     has_surfaced = at >= settled.size
-    gifts.push(Gift { id: gift.id, kind, holder, rank, value, is_advance, has_surfaced })
+    is_brought_back = is_advance and has_surfaced and shares.inherited[holder] > 0
+    revalued = if is_brought_back { @revalue(gift, value) } else { none }
+    gifts.push(Gift { id: gift.id, kind, holder, rank, value, is_advance, has_surfaced, revalued })
   }
 
   gifts

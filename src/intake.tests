@@ -76,6 +76,68 @@ test "there's rapport only if the rules ask for it" {
   expect not changed(`"heirs"`, each(`"rapport": false, "heirs"`, `"heirs"`)).estate.has_rapport
 }
 
+// The example with a rapport date, and with the studio as an advance to Bruno.
+fn with_rapport_date(date: Str = "2026-12-01") -> Dossier {
+  var dossier = dossiers.read(martin)
+  dossier.rules.rapport = true
+  dossier.rules.rapport_date = day(date)
+  dossier.surfaced.gifts[0].to = "Bruno"
+  dossier
+}
+
+fn revalued_in(dossier: Dossier) -> List<Valuation> {
+  take_in(dossier).estate.gifts.filter_map(gift => gift.revalued)
+}
+
+test "an advance that's brought back also takes its latest valuation by the rapport date" {
+  expect revalued_in(with_rapport_date(each("2026-11-02", "9999-12-31")))
+    == [Valuation { date: day("2026-11-02"), value: 225_000 }]
+  expect revalued_in(with_rapport_date(each("2024-03-15", "2026-11-01")))
+    == [Valuation { date: day("2024-03-15"), value: 210_000 }]
+}
+
+test "a rapport date is refused if it's too early, or if rapport isn't on" {
+  expect take_in(with_rapport_date("2024-03-14")) fails Problem(early)
+    and "{early}" == "the rapport_date, 2024-03-14, is before the valuation_date, 2024-03-15"
+
+  rules = each(`"rapport": false, `, "") + `"rapport_date": "2026-12-01", "heirs"`
+  expect changed(`"heirs"`, rules) fails Problem(off)
+    and "{off}"
+      == `there's a rapport_date, but rapport isn't on. Set "rapport": true, or leave the date out`
+}
+
+test "two later values are refused only where rapport would use them" {
+  var dossier = with_rapport_date()
+  dossier.surfaced.gifts[0].valuations.push(Valuation { date: day("2026-11-02"), value: 270_000 })
+  expect take_in(dossier) fails Problem(problem)
+    and "{problem}" == `"studio" has two different values on 2026-11-02`
+
+  dossier.surfaced.gifts[0].to = "Denis"
+  expect revalued_in(dossier).is_empty()
+
+  latest = Valuation { date: day("2026-11-03"), value: 280_000 }
+  dossier.surfaced.gifts[0].to = "Bruno"
+  dossier.surfaced.gifts[0].valuations.push(latest)
+  expect revalued_in(dossier) == [latest]
+}
+
+test "an advance counts toward the total at the larger of its two values" {
+  var dossier = with_rapport_date()
+  larger = each(0, 1)
+  dossier.surfaced.gifts[0].valuations =
+    ["2024-03-15", "2026-11-02"].map(date => Valuation { date: day(date), value: 1 })
+
+  // The example's other amounts add up to 530,000.
+  dossier.surfaced.gifts[0].valuations[larger].value = max_total - 530_000
+  expect revalued_in(dossier).size == 1
+
+  cent = dossiers.Payment { from: "Anne", to: "Bruno", amount: 0.01 }
+  expect take_in(Dossier { ..dossier, payments_made: [cent] }) fails :too_large
+
+  dossier.surfaced.gifts[0].valuations[larger].value += 0.01
+  expect take_in(dossier) fails :too_large
+}
+
 test "a dossier that doesn't add up is refused" {
   cases = [
     (`{"name": "Claire"}`, `{"name": "Anne"}`, `"Anne" is listed twice among the people`),
