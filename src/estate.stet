@@ -47,6 +47,8 @@ pub data Gift {
   revalued: Valuation? = none,  // at the rapport date, if there's one and this is brought back
 }
 
+pub fn Gift.value_for_rapport(self) -> Amount { @revalued?.value else @value }
+
 // Adds up the amounts, one for each gift, of the gifts that a person holds.
 pub spec fn held_by(person: Int, gifts: [Gift], amounts: [Euros]) -> Euros {
   range_list(0, gifts.size)

@@ -61,13 +61,23 @@ pub fn share_advances(estate: Estate, apportionment: Apportionment) -> Rapport {
 
   count = estate.people.size
   reduction = apportionment.reduction
-  advances = List.filled_by(estate.gifts.size, i => {
-    cut = apportionment.funding.from_gifts[i] + reduction.from_gifts[i]
-    if estate.gifts[i].is_advance { estate.gifts[i].value - cut } else { 0 }
+  cuts = List.filled_by(estate.gifts.size, i => {
+    apportionment.funding.from_gifts[i] + reduction.from_gifts[i]
   })
 
-  new_advances =
-    List.filled_by(advances.size, i => if estate.gifts[i].has_surfaced { advances[i] } else { 0 })
+  advances = List.filled_by(cuts.size, i => {
+    if estate.gifts[i].is_advance { estate.gifts[i].value - cuts[i] } else { 0 }
+  })
+
+  new_advances = List.filled_by(cuts.size, i => {
+    gift = estate.gifts[i]
+    if gift.is_advance and gift.has_surfaced {
+      max(gift.value_for_rapport() - cuts[i], 0)
+    } else {
+      0
+    }
+  })
+
   prove advances == uncut_advances(false, estate, apportionment)
   prove new_advances == uncut_advances(true, estate, apportionment)
 
@@ -80,6 +90,8 @@ pub fn share_advances(estate: Estate, apportionment: Apportionment) -> Rapport {
   })
 
   parts = share_out(max(gains.sum(), 0), estate)
+
+  // A protected share is at the valuation date, so what an heir has above it is too. See NOTES.md.
   limits = List.filled_by(count, i => {
     inheritance = reduction.needed[i] + reduction.surplus[i]
     min(brought_back[i], inheritance + advanced[i] - reduction.protected[i])

@@ -583,3 +583,118 @@ test "unpaid rapport isn't missing, even if the heir who can't bear it holds a s
   dossier.rules.rapport = false
   expect reopen(dossier).payment_lines() == ["Claire pays Banque 60.00"]
 }
+
+fn day(text: Str) -> Date { Date.read(text) else panic("that's a date") }
+
+fn later(value: Amount) -> dossiers.Valuation {
+  dossiers.Valuation { date: day("2026-11-02"), value }
+}
+
+// As `with_advance`, and by the rapport date the advance is worth `now`.
+fn with_revalued(lots: [Amount], advance: Amount, now: Amount) -> Dossier {
+  var dossier = with_advance(lots, advance)
+  dossier.rules.valuation_date = day("2024-03-15")
+  dossier.rules.rapport_date = day("2026-12-01")
+  dossier.surfaced.gifts[0].valuations = dossier.valued_at(advance) + [later(now)]
+  dossier
+}
+
+test "an advance is brought back at what it's worth by the rapport date" {
+  settlement = reopen(with_revalued([200, 200], 180, 260))
+  expect settlement.mass == 580 and settlement.gifts[0].value == 180
+  expect settlement.people.map(person => person.protected_share) == [193.33, 193.33, 0, 0, 0]
+  expect settlement.people[1].received == 380
+  expect settlement.brought_back() == [0, 260, 0, 0, 0]
+  expect settlement.payment_lines() == ["Bruno pays Anne 130.00"]
+
+  expect reopen(with_revalued([200, 200], 180, 100)).payment_lines() == ["Bruno pays Anne 50.00"]
+}
+
+test "a valuation counts for rapport from its own day" {
+  var dossier = with_revalued([200, 200], 180, 260)
+  dossier.rules.rapport_date = day("2026-11-02")
+  expect reopen(dossier).payment_lines() == ["Bruno pays Anne 130.00"]
+
+  dossier.rules.rapport_date = day(each("2026-11-01", "2024-03-15"))
+  expect reopen(dossier).payment_lines() == ["Bruno pays Anne 90.00"]
+
+  dossier.rules.rapport_date = none
+  expect reopen(dossier).payment_lines() == ["Bruno pays Anne 90.00"]
+}
+
+test "rapport that was paid at the old value is topped up or refunded" {
+  var risen = with_revalued([200, 200], 180, 260), fallen = with_revalued([200, 200], 180, 100)
+  paid = Payment { from: "Bruno", to: "Anne", amount: 90 }
+  risen.record([paid])
+  expect reopen(risen).payment_lines() == ["Bruno pays Anne 40.00"]
+  risen.record(reopen(risen).payments)
+  expect reopen(risen).payments.is_empty()
+
+  fallen.record([paid])
+  expect reopen(fallen).payment_lines() == ["Anne pays Bruno 40.00"]
+}
+
+test "a cut stays as it was, and comes off the new value" {
+  settlement = reopen(with_revalued([0, 0], 600, 700))
+  expect settlement.cuts() == [200]
+  expect settlement.brought_back() == [0, 500, 0, 0, 0]
+  expect settlement.gains_and_parts() == [(200, 350), (500, 350)]
+  expect settlement.for_rapport() == [150, -150, 0, 0, 0]
+  expect settlement.payment_lines() == ["Bruno pays Anne 350.00"]
+}
+
+test "an advance that's now worth less than its cut brings back 0, and takes nothing off another" {
+  var dossier = with_revalued([0, 0], 540, 150)
+  dossier.surfaced.gifts.push(dossiers.Liberality {
+    id: "boat",
+    to: "Bruno",
+    valuations: dossier.valued_at(60),
+  })
+
+  dossier.rules.reduction_order.push(["boat"])
+
+  settlement = reopen(dossier)
+  expect settlement.cuts() == [200, 0]
+  expect settlement.brought_back() == [0, 60, 0, 0, 0]
+  expect settlement.payment_lines() == ["Bruno pays Anne 200.00"]
+}
+
+test "one advance may fall while another rises" {
+  var dossier = with_revalued([300, 300, 300], 150, 90)
+  dossier.add_gift("Claire", 30)
+  dossier.surfaced.gifts[1].valuations.push(later(120))
+
+  settlement = reopen(dossier)
+  expect settlement.gains_and_parts() == [(0, 70), (90, 70), (120, 70)]
+  expect settlement.payment_lines() == ["Bruno pays Anne 20.00", "Claire pays Anne 50.00"]
+}
+
+test "neither a lot nor a stranger's gift is valued at the rapport date" {
+  var dossier = with_revalued([200, 200], 180, 260)
+  dossier.division.lots[0].valuations.push(later(900))
+  dossier.add_gift("Denis", 20)
+  dossier.surfaced.gifts[1].valuations.push(later(500))
+
+  settlement = reopen(dossier)
+  expect settlement.mass == 600 and settlement.cuts() == [0, 0]
+  expect settlement.payment_lines() == ["Bruno pays Anne 130.00"]
+}
+
+test "what an heir can't pay of the new rapport is a shortfall" {
+  var dossier = with_revalued([200, 200], 180, 260)
+  dossier.people[1].can_pay = 100
+
+  settlement = reopen(dossier)
+  expect settlement.payment_lines() == ["Bruno pays Anne 100.00"]
+  expect settlement.unpaid() == [0, 30, 0, 0, 0]
+  expect settlement.shortfalls() == [30, 0, 0, 0, 0]
+}
+
+// See the open question in NOTES.md.
+test "what an heir has above their protected share stays at the valuation date" {
+  risen = reopen(with_revalued([200, 200], 180, 1000))
+  expect risen.gains_and_parts() == [(0, 500), (1000, 500)]
+  expect risen.payment_lines() == ["Bruno pays Anne 186.67"] and risen.uncollectible == 0
+
+  expect reopen(with_revalued([360, 120], 120, 60)).payment_lines() == ["Bruno pays Anne 30.00"]
+}
