@@ -5,6 +5,8 @@ const martin: [u8] = embed "../examples/martin.json"
 const martin_report: [u8] = embed "../examples/martin.txt"
 const rapport: [u8] = embed "../examples/rapport.json"
 const rapport_report: [u8] = embed "../examples/rapport.txt"
+const rapport_date: [u8] = embed "../examples/rapport_date.json"
+const rapport_date_report: [u8] = embed "../examples/rapport_date.txt"
 
 fn text_of(bytes: [u8]) -> Text { bytes.utf8() else panic("the examples are UTF-8") }
 
@@ -57,6 +59,50 @@ test "rapport has to be true or false" with scenarios {
     refused = run_command("", input: text_of(rapport).replace("true", `"yes"`))
     expect refused.exit_code == 1 and refused.stdout.is_empty()
     expect refused.stderr.contains("rules.rapport")
+  })
+}
+
+test "the report shows the valuations used for rapport" with scenarios {
+  with_tool(() => {
+    expect run_command("", input: text_of(rapport_date))
+      == CommandResult { stdout: text_of(rapport_date_report) }
+
+    encoded = run_command("--json", input: text_of(rapport_date)).stdout.words().list().join("")
+    expect encoded.contains(`"rapport_date":"2026-12-01"`)
+    expect encoded.contains(
+      `"rapport_valuations":[{"id":"studio","date":"2026-11-02","value":260000.00}]`
+    )
+  })
+}
+
+test "without a rapport date, a later valuation shows nowhere" with scenarios {
+  with_tool(() => {
+    input = text_of(rapport_date).replace(`"rapport_date": "2026-12-01",`, "")
+    expect run_command("", input: input) == CommandResult { stdout: text_of(rapport_report) }
+
+    encoded = run_command("--json", input: input)
+    expect encoded == run_command("--json", input: text_of(rapport))
+    expect not encoded.stdout.contains("rapport_date")
+    expect not encoded.stdout.contains("rapport_valuations")
+  })
+}
+
+test "a dossier whose rapport date can't be used is refused, with the reason" with scenarios {
+  with_tool(() => {
+    for (before, after, reason) in [
+      ("2026-12-01", "2024-03-14", "2024-03-14, is before the valuation_date"),
+      ("true", "false", "rapport isn't on"),
+      (`"rapport": true,`, "", "rapport isn't on"),
+      (
+        `260000}`,
+        `260000}, {"date": "2026-11-02", "value": 270000}`,
+        `"studio" has two different values on 2026-11-02`,
+      ),
+    ] {
+      refused = run_command("", input: text_of(rapport_date).replace(before, after))
+      expect refused.exit_code == 1 and refused.stdout.is_empty()
+      expect refused.stderr.contains(reason)
+    }
   })
 }
 

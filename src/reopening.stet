@@ -2,7 +2,7 @@
 import json { Json }
 import time { Date }
 import ./balancing { Outcome, balance }
-import ./dossier { Dossier }
+import ./dossier { Dossier, Rules }
 import ./estate { Estate, Kind }
 import ./guarantees
 import ./intake { Intake, Problem, UsedValuation, take_in }
@@ -11,6 +11,7 @@ import ./rapport { Rapport, is_sharing }
 
 pub data Settlement is Json {
   valuation_date: Date,
+  rapport_date: Date?,
   net_estate: Euros,  // all that was left at death, less the debts, so it may be negative
   lifetime_gifts: Euros,
   mass: Euros,  // those two together, with a negative net estate counted as 0
@@ -23,6 +24,10 @@ pub data Settlement is Json {
   uncollectible: Euros,   // what's owed by people who can't pay it
   unfunded_debts: Euros,  // the part of the debts that the whole estate doesn't cover
   valuations: List<UsedValuation>,
+
+  // One for each advance that's brought back, in the order of reduction, or none if there's no
+  // rapport date.
+  rapport_valuations: List<UsedValuation>?,
 }
 
 // A bequest or a lifetime gift. The property stays where it is, and a cut is paid in cash.
@@ -113,7 +118,7 @@ pub fn reopen(dossier: Dossier) -> Settlement fails Problem {
   prove every bequest in dossier.surfaced.bequests { bequest.delivered }
 
   outcome = balance(estate, purses)
-  settlement = settlement_of(estate, outcome, dossier.rules.valuation_date, valuations)
+  settlement = settlement_of(estate, outcome, dossier.rules, valuations)
   proof guarantees.statements_follow(settlement, dossier, estate, purses)
   proof guarantees.payments_follow(settlement, dossier, estate, purses)
   proof guarantees.cuts_follow(settlement, dossier, estate, purses, outcome)
@@ -126,14 +131,15 @@ pub fn reopen(dossier: Dossier) -> Settlement fails Problem {
 fn settlement_of(
   estate: Estate,
   outcome: Outcome,
-  valuation_date: Date,
+  rules: Rules,
   take valuations: List<UsedValuation>,
 ) -> Settlement {
   claim guarantees.shows(result, estate, outcome)
 
   people = List.filled_by(estate.people.size, i => statement(i, estate, outcome))
   Settlement {
-    valuation_date,
+    valuation_date: rules.valuation_date,
+    rapport_date: rules.rapport_date,
     net_estate: estate.people.sum(person => person.inherited + person.found - person.owed)
       + total_of(:bequest, estate),
     lifetime_gifts: total_of(:lifetime_gift, estate),
@@ -151,6 +157,7 @@ fn settlement_of(
     unfunded_debts: people.sum(person => person.unfunded_debt),
     people,
     valuations,
+    rapport_valuations: if rules.rapport_date is none { none } else { rapport_valuations(estate) },
   }
 }
 
@@ -184,6 +191,13 @@ fn rapport_lines(estate: Estate, rapport: Rapport) -> List<RapportLine> {
   }
 
   lines
+}
+
+fn rapport_valuations(estate: Estate) -> List<UsedValuation> {
+  estate.gifts.filter_map(gift => {
+    valuation = try gift.revalued
+    UsedValuation { id: gift.id, date: valuation.date, value: valuation.value }
+  })
 }
 
 fn statement(i: Int, estate: Estate, outcome: Outcome) -> Statement {

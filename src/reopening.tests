@@ -599,12 +599,19 @@ fn with_revalued(lots: [Amount], advance: Amount, now: Amount) -> Dossier {
   dossier
 }
 
+fn Settlement.valued_for_rapport(self) -> List<Text> {
+  valuations = @rapport_valuations else panic("there's a rapport date")
+  valuations.map(used => "{used.id}: {used.value} on {used.date}")
+}
+
 test "an advance is brought back at what it's worth by the rapport date" {
   settlement = reopen(with_revalued([200, 200], 180, 260))
   expect settlement.mass == 580 and settlement.gifts[0].value == 180
   expect settlement.people.map(person => person.protected_share) == [193.33, 193.33, 0, 0, 0]
   expect settlement.people[1].received == 380
   expect settlement.brought_back() == [0, 260, 0, 0, 0]
+  expect settlement.rapport_date == day("2026-12-01")
+  expect settlement.valued_for_rapport() == ["gift to Bruno: 260.00 on 2026-11-02"]
   expect settlement.payment_lines() == ["Bruno pays Anne 130.00"]
 
   expect reopen(with_revalued([200, 200], 180, 100)).payment_lines() == ["Bruno pays Anne 50.00"]
@@ -617,9 +624,11 @@ test "a valuation counts for rapport from its own day" {
 
   dossier.rules.rapport_date = day(each("2026-11-01", "2024-03-15"))
   expect reopen(dossier).payment_lines() == ["Bruno pays Anne 90.00"]
+  expect reopen(dossier).valued_for_rapport() == ["gift to Bruno: 180.00 on 2024-03-15"]
 
   dossier.rules.rapport_date = none
   expect reopen(dossier).payment_lines() == ["Bruno pays Anne 90.00"]
+  expect reopen(dossier).rapport_date is none and reopen(dossier).rapport_valuations is none
 }
 
 test "rapport that was paid at the old value is topped up or refunded" {
@@ -667,6 +676,10 @@ test "one advance may fall while another rises" {
   settlement = reopen(dossier)
   expect settlement.gains_and_parts() == [(0, 70), (90, 70), (120, 70)]
   expect settlement.payment_lines() == ["Bruno pays Anne 20.00", "Claire pays Anne 50.00"]
+
+  // Claire's is listed second in the dossier, but is the first to be reduced.
+  expect settlement.valued_for_rapport()
+    == ["gift to Claire: 120.00 on 2026-11-02", "gift to Bruno: 90.00 on 2026-11-02"]
 }
 
 test "neither a lot nor a stranger's gift is valued at the rapport date" {
@@ -677,6 +690,7 @@ test "neither a lot nor a stranger's gift is valued at the rapport date" {
 
   settlement = reopen(dossier)
   expect settlement.mass == 600 and settlement.cuts() == [0, 0]
+  expect settlement.valued_for_rapport() == ["gift to Bruno: 260.00 on 2026-11-02"]
   expect settlement.payment_lines() == ["Bruno pays Anne 130.00"]
 }
 

@@ -1,6 +1,7 @@
 // Writes a settlement for a person to read.
 import unicode { Align, format_table }
 import ./estate { Kind }
+import ./intake { UsedValuation }
 import ./money { Euros }
 import ./reopening { Settlement }
 
@@ -8,6 +9,7 @@ pub fn render(settlement: Settlement) -> Text {
   [
     totals(settlement),
     gifts(settlement),
+    rapport_valuations(settlement),
     rapport(settlement),
     balances(settlement),
     payments(settlement),
@@ -46,6 +48,12 @@ fn gifts(settlement: Settlement) -> Text {
 table kind_name(kind: Kind) -> Str {
   :bequest       => "bequest"
   :lifetime_gift => "gift"
+}
+
+fn rapport_valuations(settlement: Settlement) -> Text {
+  date = settlement.rapport_date else return ""
+  valuations = settlement.rapport_valuations else return ""
+  valuation_table("Valued for rapport at {date}", valuations)
 }
 
 fn rapport(settlement: Settlement) -> Text {
@@ -114,12 +122,15 @@ fn unfunded_debts(settlement: Settlement) -> Text {
 // An old figure is right for a sum of money and may be far off for a house, so it's pointed out.
 fn older_valuations(settlement: Settlement) -> Text {
   older = settlement.valuations.filter(used => used.date < settlement.valuation_date)
-  section(
-    "Valued before {settlement.valuation_date}",
-    ["Item", "Date", "Value"],
-    2,
-    older.map(used => [used.id, "{used.date}", euros(used.value)]),
-  )
+  valuation_table("Valued before {settlement.valuation_date}", older)
+}
+
+fn valuation_table(title: Str, valuations: [UsedValuation]) -> Text {
+  section(title, ["Item", "Date", "Value"], 2, valuations.map(used => [
+    used.id,
+    "{used.date}",
+    euros(used.value),
+  ]))
 }
 
 // A titled table whose first columns are words, and the rest amounts. It's empty if it has no rows.
