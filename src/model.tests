@@ -16,9 +16,10 @@ type Rank = Int where 0 <= it <= 2
 type Cents = Int where 0 <= it <= 100_000
 
 type Days = Int where 1 <= it <= 400
+type Delay = Int where 0 <= it <= 400
 type Place = Int where 0 <= it <= 9
 
-// A valuation that mustn't change an item's value.
+// A valuation that mustn't change an item's value at the valuation date.
 type Decoy =
   | superseded(Days)  // this long before the one that counts
   | too_late(Days)    // this long after the valuation date
@@ -53,6 +54,7 @@ table Family          | protected: [Int; 3] | inherits: [Int; 3] {
 data Case {
   family: Family,
   has_rapport: Bool,
+  rapport_delay: Delay?,  // the days from the valuation date to the rapport date, if rapport is on
   items: List<Item>,
   can_pay: [Cents?; 5],
   people_places: [Place; 5],
@@ -82,7 +84,7 @@ fn valuations_of(worth: Worth, scale: Int) -> List<Valuation> {
   right = Valuation { date: day(-age), value: amount(worth.cents * scale) }
   var valuations = worth.decoys.map(decoy => match decoy {
     :superseded(days) => Valuation { date: day(-age - days), value: amount(250 * days) }
-    :too_late(days) => Valuation { date: day(days), value: amount(250 * days) }
+    :too_late(days) => Valuation { date: day(days), value: amount(250 * days * scale) }
     :repeated => right
   })
 
@@ -107,6 +109,7 @@ fn dossier_of(case: Case, scale: Int = 1) -> Dossier {
       }),
       reduction_order: [[], [], []],
       rapport: case.has_rapport,
+      rapport_date: if case.has_rapport { case.rapport_delay.map(days => day(days)) } else { none },
     },
   }
 
@@ -173,6 +176,21 @@ data Model {
 
 data ModelRapport { brought_back: F64 = 0.0, gain: F64 = 0.0, part: F64 = 0.0, due: F64 = 0.0 }
 
+fn is_brought_back(given: Given, is_bequest: Bool, case: Case) -> Bool {
+  is_sharing = case.has_rapport and given.to < 3 and case.family.inherits[given.to] > 0
+  is_sharing and given.has_surfaced and (given.is_advance else (not is_bequest))
+}
+
+// The date and the cents of an item's latest valuation by the rapport date.
+fn valued_for_rapport(worth: Worth, case: Case) -> (Date, Int) {
+  for days in reverse 1..=(case.rapport_delay else 0) {
+    if worth.decoys.has(:too_late(days)) { return (day(days), 250 * days) }
+  }
+
+  age: Int = worth.age else 0
+  (day(-age), worth.cents)
+}
+
 // `before` and `after` are what each person inherits, before and after the reduction.
 fn model_rapport(
   case: Case,
@@ -186,7 +204,11 @@ fn model_rapport(
   advances = gifts.filter(gift => gift.given.is_advance else (not gift.is_bequest))
   for who in sharing {
     surfaced = advances.filter(gift => gift.given.to == who and gift.given.has_surfaced)
-    people[who].brought_back = surfaced.sum(gift => gift.kept)
+    people[who].brought_back = surfaced.sum(gift => {
+      cuts = F64(gift.given.worth.cents) - gift.kept
+      max(F64(valued_for_rapport(gift.given.worth, case).1) - cuts, 0.0)
+    })
+
     people[who].gain = people[who].brought_back + after[who] - before[who]
   }
 
@@ -342,7 +364,13 @@ test "agrees with a notary's method" (case: Case) { expect_model_dues(case) }
 type Child = Int where 0 <= it <= 2
 
 // A case in which some rapport is usually owed.
-data RapportCase { case: Case, lots: [Worth?; 3], to: Child, advance: Given }
+data RapportCase {
+  case: Case,
+  lots: [Worth?; 3],
+  to: Child,
+  advance: Given,
+  revalued_after: Days,  // when the advance is valued again, if it has room for another decoy
+}
 
 fn RapportCase.with_items(self, count: Size) -> Case {
   var items = copy @case.items.first_items(count)
@@ -350,7 +378,10 @@ fn RapportCase.with_items(self, count: Size) -> Case {
     if @lots[who] is some(worth) { items.push(:lot(who, worth)) }
   }
 
-  items.push(:gift(Given { ..@advance, to: @to, is_advance: true, has_surfaced: true }))
+  var decoys: List<Decoy> = copy @advance.worth.decoys
+  if decoys.size < 3 { decoys.push(:too_late(@revalued_after)) }
+  worth = Worth { ..@advance.worth, decoys }
+  items.push(:gift(Given { ..@advance, to: @to, worth, is_advance: true, has_surfaced: true }))
   Case { ..@case, items, has_rapport: true }
 }
 
@@ -370,6 +401,50 @@ test "rapport changes no cut, no protected share and no other part of a balance"
     expect person.protected_share == without.protected_share
     expect (person.for_debts, person.for_shares) == (without.for_debts, without.for_shares)
   }
+}
+
+test "rapport at a later date agrees with a notary's method" (drawn: RapportCase, delay: Delay) {
+  case = Case { ..drawn.with_items(each(0, 3, 99)), rapport_delay: each(delay, 400) }
+  expect_model_dues(case)
+
+  advances = model(case).gifts.filter(gift => is_brought_back(gift.given, gift.is_bequest, case))
+  expected = advances.sorted_by(gift => gift.given.rank).map(gift => {
+    (date, cents) = valued_for_rapport(gift.given.worth, case)
+    "{gift.id} {date} {amount(cents)}"
+  })
+
+  settlement = reopen(dossier_of(case))
+  listed = settlement.rapport_valuations else panic("there's a rapport date")
+  expect listed.map(used => "{used.id} {used.date} {used.value}") == expected
+  expect rows_under("Valued for rapport at", report.render(settlement)) == expected
+}
+
+test "the rapport date changes no cut, no protected share and no other part of a balance" (
+  drawn: RapportCase,
+  earlier: List<(Who, Who, Cents)>,
+  delay: Delay,
+) {
+  case = drawn.with_items(each(3, 99))
+  dated = reopen(with_payments(Case { ..case, rapport_delay: each(delay, 400) }, earlier))
+  plain = reopen(with_payments(Case { ..case, rapport_delay: none }, earlier))
+  expect dated.mass == plain.mass and dated.gifts == plain.gifts
+  expect dated.valuations == plain.valuations
+  for i, person in dated.people {
+    without = plain.people[i]
+    expect person.protected_share == without.protected_share
+    expect (person.for_debts, person.for_shares) == (without.for_debts, without.for_shares)
+    expect (person.received, person.paid_already) == (without.received, without.paid_already)
+  }
+}
+
+test "a rapport date that equals the valuation date changes no figure" (
+  drawn: RapportCase,
+  earlier: List<(Who, Who, Cents)>,
+) {
+  case = drawn.with_items(each(3, 99))
+  dated = reopen(with_payments(Case { ..case, rapport_delay: 0 }, earlier))
+  expect Settlement { ..dated, rapport_date: none, rapport_valuations: none }
+    == reopen(with_payments(Case { ..case, rapport_delay: none }, earlier))
 }
 
 test "any legacy that's still to be paid is refused by name" (
@@ -707,6 +782,8 @@ test "nothing overflows when the amounts add up to nearly the most that's allowe
   total = earlier.sum(payment => Int(payment.2)) + case.items.sum(item => match item {
     :lot(_, worth) | :asset(_, worth) => Int(worth.cents)
     :settled_debt(_, cents) | :debt(_, cents) => Int(cents)
+    :bequest(given) | :gift(given) if is_brought_back(given, item is :bequest(_), case) =>
+      max(given.worth.cents, valued_for_rapport(given.worth, case).1)
     :bequest(given) | :gift(given) => Int(given.worth.cents)
   })
 

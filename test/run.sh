@@ -94,6 +94,21 @@ expect_exit 0 "$PROGRAM" dossier.json
 payments=$(grep -c '^  p[0-9]*[02468]  *p[0-9]*[13579]  *10,000,000,000.00$' out || true)
 [ "$payments" = 50000 ] || { echo "expected 50000 payments of rapport, but got $payments"; exit 1; }
 
+# The same, but each advance was worth 1, and reaches that value only by the rapport date.
+sed -e 's/"rapport": true/&, "rapport_date": "2026-12-01"/' \
+  -e 's/"value": /&1}, {"date": "2026-11-02", &/g' dossier.json > risen.json
+expect_exit 0 "$PROGRAM" risen.json
+valued=$(grep -c '^  g[0-9]*  *2026-11-02  *20,000,000,000.00$' out || true)
+[ "$valued" = 50000 ] || { echo "expected 50000 valuations for rapport, but got $valued"; exit 1; }
+
+# Nobody pays more than the 1 that they received.
+payments=$(grep -c '^  p[0-9]*[02468]  *p[0-9]*[13579]  *1.00$' out || true)
+[ "$payments" = 50000 ] || { echo "expected 50000 payments of 1, but got $payments"; exit 1; }
+
+sed 's/20000000000/&.01/' risen.json > dossier.json
+expect_exit 1 "$PROGRAM" dossier.json
+expect_text err 'the amounts add up to more than'
+
 expect_exit 2 "$PROGRAM" missing
 expect_text err 'no such file or folder'
 
