@@ -2,13 +2,13 @@
 import time { Date }
 import ./apportionment { mass_of, net_of }
 import ./dossier { Dossier, Fraction, Heir, Liberality }
-import ./estate { Estate, Gift, Kind, Purse, bequeathed_to, held_by }
+import ./estate { Estate, Gift, Kind, Parts, Purse, bequeathed_to, held_by }
 import ./money { Euros }
 import ./roster { are_distinct }
 import ./terms {
   counts_toward_share, found_by, given_to, has_surfaced, ids_in_order, is_advance, is_sharing_heir,
   listed_gifts, mass, net_estate, net_lots, owed_to, paid_already, protected_cents, rank_of,
-  total_given, worth,
+  total_given, worth, worth_for_rapport,
 }
 
 pub spec fn agrees(estate: Estate, purses: [Purse], dossier: Dossier) -> Bool {
@@ -124,11 +124,40 @@ pub spec fn has_the_gift_totals(estate: Estate, dossier: Dossier) -> Bool {
     }
 }
 
-// Whether the estate has rapport just if the dossier does, and knows which gifts surfaced.
+// Whether the estate has rapport just if the dossier does, knows which gifts surfaced, and values
+// those that are brought back as the dossier says.
 pub spec fn has_the_rapport_terms(estate: Estate, dossier: Dossier) -> Bool {
   opaque
 
-  estate.has_rapport == dossier.rules.rapport and are_marked(estate.gifts, dossier)
+  estate.has_rapport == dossier.rules.rapport
+    and are_marked(estate.gifts, dossier)
+    and are_valued_for_rapport(estate.gifts, inherited_parts_in(estate), dossier)
+}
+
+spec fn inherited_parts_in(estate: Estate) -> [Parts] {
+  estate.people.map(person => person.inherited_parts)
+}
+
+// `inherited` has the share that each person inherits.
+spec fn is_brought_back(gift: Gift, inherited: [Parts]) -> Bool {
+  gift.is_advance and gift.has_surfaced and inherited.get(gift.holder) is some(parts) and parts > 0
+}
+
+spec fn are_valued_for_rapport(gifts: [Gift], inherited: [Parts], dossier: Dossier) -> Bool {
+  every gift in gifts {
+    if is_brought_back(gift, inherited) {
+      gift.value_for_rapport() == worth_for_rapport(gift.id, gift.kind, dossier)
+    }
+  }
+}
+
+pub spec fn is_revalued_from(
+  gift: Gift,
+  listed: Liberality,
+  date: Date,
+  inherited: [Parts],
+) -> Bool {
+  if is_brought_back(gift, inherited) { gift.value_for_rapport() == worth(date, listed.valuations) }
 }
 
 spec fn are_marked(gifts: [Gift], dossier: Dossier) -> Bool {
@@ -220,6 +249,26 @@ pub proof fn ordering_keeps_the_gifts(
   prove every gift in lifetime_gifts { gift.is_advance == is_advance(gift.id, gift.kind, dossier) }
 }
 
+spec fn are_revalued_from(gifts: [Gift], kind: Kind, dossier: Dossier, inherited: [Parts]) -> Bool {
+  listed = listed_gifts(kind, dossier)
+  date = dossier.rules.rapport_date else dossier.rules.valuation_date
+  gifts.size == listed.size
+    and every i, gift in gifts { is_revalued_from(gift, listed[i], date, inherited) }
+}
+
+proof fn ids_pick_the_same_values(
+  gifts: [Gift],
+  kind: Kind,
+  dossier: Dossier,
+  names: [Text],
+  inherited: [Parts],
+) {
+  require gifts.all_distinct(gift => gift.id), are_read_from(gifts, kind, dossier, names)
+  require are_revalued_from(gifts, kind, dossier, inherited)
+
+  claim are_valued_for_rapport(gifts, inherited, dossier)
+}
+
 pub proof fn ordering_keeps_the_marks(
   estate: Estate,
   dossier: Dossier,
@@ -227,6 +276,7 @@ pub proof fn ordering_keeps_the_marks(
   lifetime_gifts: [Gift],
 ) {
   spec names = estate.people.map(person => person.name)
+  spec inherited = inherited_parts_in(estate)
 
   require estate.has_rapport == dossier.rules.rapport
   require is_permutation(estate.gifts, bequests + lifetime_gifts)
@@ -235,14 +285,23 @@ pub proof fn ordering_keeps_the_marks(
   require bequests.all_distinct(gift => gift.id), lifetime_gifts.all_distinct(gift => gift.id)
   require have_surfaced_from(dossier.division.bequests.size, bequests)
   require have_surfaced_from(dossier.division.gifts.size, lifetime_gifts)
+  require are_revalued_from(bequests, :bequest, dossier, inherited)
+  require are_revalued_from(lifetime_gifts, :lifetime_gift, dossier, inherited)
 
   claim has_the_rapport_terms(estate, dossier)
 
+  ids_pick_the_same_values(bequests, :bequest, dossier, names, inherited)
+  ids_pick_the_same_values(lifetime_gifts, :lifetime_gift, dossier, names, inherited)
   prove are_marked(bequests, dossier) by {
     prove every i, bequest in dossier.surfaced.bequests {
       bequest.id == bequests[dossier.division.bequests.size + i].id
     }
   }
+}
+
+pub proof fn rapport_terms_ignore_cash(estate: Estate, dossier: Dossier) {
+  require has_the_rapport_terms(estate, Dossier { ..dossier, people: [], payments_made: [] })
+  claim has_the_rapport_terms(estate, dossier)
 }
 
 pub proof fn sharing_heirs_agree(estate: Estate, dossier: Dossier) {

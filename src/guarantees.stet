@@ -15,7 +15,7 @@ import ./collection {
 import ./dossier { Dossier, Liberality }
 import ./estate { Estate, Kind, Purse, held_by }
 import ./money { Euros }
-import ./rapport { share_advances, uncut_advances }
+import ./rapport { advances_to_bring_back, share_advances, uncut_advances }
 import ./reduction { advanced_from, sheltered_part }
 import ./reopening { GiftLine, Payment, Settlement, Statement }
 import ./terms
@@ -171,20 +171,26 @@ pub spec fn charges_the_holders(settlement: Settlement, dossier: Dossier) -> Boo
   }
 }
 
-// What the cuts leave of a person's advances, or of just those that surfaced.
-pub spec fn advances_kept(
-  name: Text,
-  only_surfaced: Bool,
-  lines: [GiftLine],
-  dossier: Dossier,
-) -> Euros {
+// What the cuts leave of a person's advances, at the valuation date.
+pub spec fn advances_kept(name: Text, lines: [GiftLine], dossier: Dossier) -> Euros {
+  opaque
+
+  lines.sum(line => {
+    counts = line.to == name and terms.is_advance(line.id, line.kind, dossier)
+    if counts { line.value - line.cut_for_debts - line.cut_for_shares } else { 0 }
+  })
+}
+
+// What the cuts leave of a person's advances that surfaced, as each is valued for rapport.
+pub spec fn brought_back_by(name: Text, lines: [GiftLine], dossier: Dossier) -> Euros {
   opaque
 
   lines.sum(line => {
     counts = line.to == name
       and terms.is_advance(line.id, line.kind, dossier)
-      and (terms.has_surfaced(line.id, line.kind, dossier) or not only_surfaced)
-    if counts { line.value - line.cut_for_debts - line.cut_for_shares } else { 0 }
+      and terms.has_surfaced(line.id, line.kind, dossier)
+    value = terms.worth_for_rapport(line.id, line.kind, dossier)
+    if counts { max(value - line.cut_for_debts - line.cut_for_shares, 0) } else { 0 }
   })
 }
 
@@ -195,7 +201,7 @@ pub spec fn keeps_rapport_among_heirs(settlement: Settlement, dossier: Dossier) 
 
   settlement.people.sum(person => person.for_rapport) == 0 and every person in settlement.people {
     if terms.is_sharing_heir(person.name, dossier.rules) {
-      person.brought_back == advances_kept(person.name, true, settlement.gifts, dossier)
+      person.brought_back == brought_back_by(person.name, settlement.gifts, dossier)
     } else {
       person.brought_back == 0 and person.for_rapport == 0
     }
@@ -218,7 +224,7 @@ pub spec fn bounds_the_rapport(settlement: Settlement, dossier: Dossier) -> Bool
   lines = settlement.gifts
   every person in settlement.people {
     inheritance = needed_by(person, lines, dossier) + surplus_of(person, lines, dossier)
-    held = inheritance + advances_kept(person.name, false, lines, dossier)
+    held = inheritance + advances_kept(person.name, lines, dossier)
     rapport_owed(person) <= min(person.brought_back, held - person.protected_share)
   }
 }

@@ -3,7 +3,8 @@ import time { Date }
 import ./agreement {
   are_shares_of, are_the_purses, has_the_gift_totals, has_the_gifts, has_the_net_estate,
   has_the_people, has_the_rapport_terms, has_the_shares, have_surfaced_from, is_fraction,
-  is_read_from, ordering_keeps_the_gifts, ordering_keeps_the_marks, ordering_keeps_the_totals,
+  is_read_from, is_revalued_from, ordering_keeps_the_gifts, ordering_keeps_the_marks,
+  ordering_keeps_the_totals, rapport_terms_ignore_cash,
 }
 import ./dossier {
   Asset, Division, Dossier, Fraction, Heir, Liberality, Rules, Surfaced, Valuation,
@@ -11,7 +12,9 @@ import ./dossier {
 import ./estate { Estate, Gift, Kind, Parts, Person, Purse }
 import ./money { Amount, Euros }
 import ./roster { Roster }
-import ./terms { has_same_property, ids_in_order, is_latest_by, rank_of, worth, worth_held }
+import ./terms {
+  has_same_property, has_sound_dates, ids_in_order, is_latest_by, rank_of, worth, worth_held,
+}
 
 // No sum that the rules make is more than a few times the dossier's total, so below this none of
 // them can overflow.
@@ -78,6 +81,7 @@ pub fn take_in(dossier: Dossier) -> Intake fails Problem {
   claim if succeeds { has_the_gifts(result.estate, dossier) }
   claim if succeeds { has_the_gift_totals(result.estate, dossier) }
   claim if succeeds { has_the_rapport_terms(result.estate, dossier) }
+  claim if succeeds { has_sound_dates(dossier.rules) }
 
   // The rules take a bequest as property that its legatee holds, apart from the lots. One that's
   // still in the lots would be counted twice.
@@ -86,6 +90,7 @@ pub fn take_in(dossier: Dossier) -> Intake fails Problem {
   }
 
   property = take_in_property(names_in(dossier), dossier.rules, dossier.division, dossier.surfaced)
+  proof rapport_terms_ignore_cash(property.estate, dossier)
   purses = purses_of(dossier, property.roster, property.total)
   Intake { estate: property.estate, purses, valuations: property.valuations }
 }
@@ -110,11 +115,13 @@ fn take_in_property(
   surfaced: Surfaced,
 ) -> Property {
   spec supplied = Dossier { people: [], rules, division, surfaced }
+  claim if succeeds { result.roster.names == names }
   claim if succeeds { has_the_shares(result.estate, rules.heirs) }
   claim if succeeds { has_the_net_estate(result.estate, supplied) }
   claim if succeeds { has_the_gifts(result.estate, supplied) }
   claim if succeeds { has_the_gift_totals(result.estate, supplied) }
   claim if succeeds { has_the_rapport_terms(result.estate, supplied) }
+  claim if succeeds { has_sound_dates(rules) }
 
   ranks = ranks_of(rules)
   roster = Roster.of(names) catch e { fail Problem.repeated_person(e.name) }
@@ -159,6 +166,7 @@ fn take_in_property(
   }
 
   prove estate.people.map(person => person.name) == names
+  prove estate.people.map(person => person.inherited_parts) == shares.inherited
   proof ordering_keeps_the_gifts(estate, supplied, listed.0, listed.1)
   proof ordering_keeps_the_totals(estate, supplied, listed.0, listed.1)
   proof ordering_keeps_the_marks(estate, supplied, listed.0, listed.1)
@@ -481,6 +489,11 @@ fn Books.add_gifts(
   }
 
   claim if succeeds { have_surfaced_from(settled.size, result) }
+  claim if succeeds {
+    every i, gift in result {
+      is_revalued_from(gift, listed[i], @rapport_date else @date, shares.inherited)
+    }
+  }
 
   var gifts = List<Gift>()
   for at, gift in settled + surfaced {

@@ -6,7 +6,7 @@ import ./money { Euros, take_pro_rata }
 
 // Each list has an amount for each person, which is 0 for all but the sharing heirs.
 pub data Rapport {
-  brought_back: List<Euros>,  // what the cuts leave of their advances that surfaced
+  brought_back: List<Euros>,  // their advances that surfaced, as valued for rapport, less the cuts
   gains: List<Euros>,         // that, with what the reduction does to their inheritance
   parts: List<Euros>,         // their share of all the gains
   for_rapport: List<Euros>,   // what they're due, or owe if it's negative
@@ -16,17 +16,24 @@ pub fn is_sharing(person: Int, estate: Estate) -> Bool {
   estate.has_rapport and estate.people[person].inherited_parts > 0
 }
 
-// What the cuts leave of each advance, or of each that surfaced. It's 0 for any other gift.
-pub spec fn uncut_advances(
-  only_surfaced: Bool,
-  estate: Estate,
-  apportionment: Apportionment,
-) -> [Euros] {
+spec fn cut_of(at: Int, apportionment: Apportionment) -> Euros {
+  (apportionment.funding.from_gifts.get(at) else 0)
+    + (apportionment.reduction.from_gifts.get(at) else 0)
+}
+
+// What the cuts leave of each advance. It's 0 for any other gift.
+pub spec fn uncut_advances(estate: Estate, apportionment: Apportionment) -> [Euros] {
+  range_list(0, estate.gifts.size).map(i => {
+    if estate.gifts[i].is_advance { estate.gifts[i].value - cut_of(i, apportionment) } else { 0 }
+  })
+}
+
+// The same for each advance that surfaced, as it's valued for rapport.
+pub spec fn advances_to_bring_back(estate: Estate, apportionment: Apportionment) -> [Euros] {
   range_list(0, estate.gifts.size).map(i => {
     gift = estate.gifts[i]
-    cut = (apportionment.funding.from_gifts.get(i) else 0)
-      + (apportionment.reduction.from_gifts.get(i) else 0)
-    if gift.is_advance and (gift.has_surfaced or not only_surfaced) { gift.value - cut } else { 0 }
+    left = max(gift.value_for_rapport() - cut_of(i, apportionment), 0)
+    if gift.is_advance and gift.has_surfaced { left } else { 0 }
   })
 }
 
@@ -45,7 +52,7 @@ pub fn share_advances(estate: Estate, apportionment: Apportionment) -> Rapport {
   claim result.for_rapport.sum() == 0
   claim every i, person in people {
     if estate.has_rapport and person.inherited_parts > 0 {
-      result.brought_back[i] == held_by(i, gifts, uncut_advances(true, estate, apportionment))
+      result.brought_back[i] == held_by(i, gifts, advances_to_bring_back(estate, apportionment))
     } else {
       result.brought_back[i] == 0 and result.for_rapport[i] == 0
     }
@@ -54,7 +61,7 @@ pub fn share_advances(estate: Estate, apportionment: Apportionment) -> Rapport {
   // Nobody owes more than they bring back, or any of their protected share.
   claim every i in 0..people.size { max(-result.for_rapport[i], 0) <= result.brought_back[i] }
   claim every i in 0..people.size {
-    kept = held_by(i, gifts, uncut_advances(false, estate, apportionment))
+    kept = held_by(i, gifts, uncut_advances(estate, apportionment))
     max(-result.for_rapport[i], 0)
       <= reduced.needed[i] + reduced.surplus[i] + kept - reduced.protected[i]
   }
@@ -78,8 +85,8 @@ pub fn share_advances(estate: Estate, apportionment: Apportionment) -> Rapport {
     }
   })
 
-  prove advances == uncut_advances(false, estate, apportionment)
-  prove new_advances == uncut_advances(true, estate, apportionment)
+  prove advances == uncut_advances(estate, apportionment)
+  prove new_advances == advances_to_bring_back(estate, apportionment)
 
   advanced = estate.by_holder(advances)
   surfaced = estate.by_holder(new_advances)
@@ -127,7 +134,7 @@ pub proof fn advances_are_kept(estate: Estate) {
 
   spec apportioned = apportion(estate)
   spec reduced = apportioned.reduction
-  spec kept = uncut_advances(false, estate, apportioned)
+  spec kept = uncut_advances(estate, apportioned)
 
   claim every i in 0..estate.people.size {
     property_of(i, estate) + apportioned.for_debts[i] + apportioned.for_shares[i]

@@ -8,6 +8,7 @@ import ./guarantees
 import ./intake { Intake, Problem, UsedValuation, take_in }
 import ./money { Euros }
 import ./rapport { Rapport, is_sharing }
+import ./terms { has_sound_dates }
 
 pub data Settlement is Json {
   valuation_date: Date,
@@ -56,7 +57,7 @@ pub data Statement {
   name: Text,
   received: Euros,  // what they've had so far, counting the debts they bore and earlier payments
   protected_share: Euros,
-  brought_back: Euros,  // what the cuts leave of their advances that surfaced, if they share them
+  brought_back: Euros,  // their advances that surfaced, as valued for rapport, less the cuts
   for_debts: Euros,     // what they're due as a creditor, less the debts that they now bear
   for_shares: Euros,    // what they're due as an heir, less what they give up to the heirs
   for_rapport: Euros,   // what they're due of the advances that surfaced, or owe if it's negative
@@ -97,6 +98,9 @@ pub fn reopen(dossier: Dossier) -> Settlement fails Problem {
   // Rapport is between the sharing heirs alone, and none owes it out of their protected share.
   claim if succeeds { guarantees.keeps_rapport_among_heirs(result, dossier) }
   claim if succeeds { guarantees.bounds_the_rapport(result, dossier) }
+
+  // A rapport date is never accepted without rapport, or before the valuation date.
+  claim if succeeds { has_sound_dates(dossier.rules) }
 
   // The debts and the protected shares are met, and nobody pays more than they received or can pay.
   claim if succeeds { guarantees.meets_the_debts(result, dossier) }

@@ -99,6 +99,21 @@ pub spec fn has_surfaced(id: Text, kind: Kind, dossier: Dossier) -> Bool {
   }
 }
 
+// The value of the bequest or gift with this id at the rapport date, or without one at the
+// valuation date.
+pub spec fn worth_for_rapport(id: Text, kind: Kind, dossier: Dossier) -> Euros {
+  opaque
+
+  gift = listed_gifts(kind, dossier).first_where(each => each.id == id) else return 0
+  worth(dossier.rules.rapport_date else dossier.rules.valuation_date, gift.valuations)
+}
+
+// Whether any rapport date comes with rapport on, and isn't before the valuation date.
+pub spec fn has_sound_dates(rules: Rules) -> Bool {
+  date = rules.rapport_date else return true
+  rules.rapport and date >= rules.valuation_date
+}
+
 // Whether rapport is on, and this is an heir who inherits something.
 pub spec fn is_sharing_heir(name: Text, rules: Rules) -> Bool {
   heir = rules.heirs.first_where(each => each.name == name) else return false

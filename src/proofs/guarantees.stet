@@ -312,19 +312,24 @@ pub proof fn rapport_follows(
   prove settlement.people.map(person => person.for_rapport) == outcome.rapport.for_rapport
   prove settlement.people.sum(person => person.for_rapport) == outcome.rapport.for_rapport.sum()
   prove every i, person in settlement.people {
-    advances_kept(person.name, true, settlement.gifts, dossier)
-        == held_by(i, estate.gifts, uncut_advances(true, estate, apportioned))
-      and advances_kept(person.name, false, settlement.gifts, dossier)
-        == held_by(i, estate.gifts, uncut_advances(false, estate, apportioned))
+    advances_kept(person.name, settlement.gifts, dossier)
+      == held_by(i, estate.gifts, uncut_advances(estate, apportioned))
   } by {
-    names_pick_the_same_uncut_advances(i, true, settlement, dossier, estate, outcome)
-    names_pick_the_same_uncut_advances(i, false, settlement, dossier, estate, outcome)
+    names_pick_the_same_uncut_advances(i, settlement, dossier, estate, outcome)
+  }
+
+  prove every i, person in settlement.people {
+    if estate.people[i].inherited_parts > 0 {
+      brought_back_by(person.name, settlement.gifts, dossier)
+        == held_by(i, estate.gifts, advances_to_bring_back(estate, apportioned))
+    }
+  } by {
+    names_pick_the_same_uncut_advances(i, settlement, dossier, estate, outcome)
   }
 }
 
 proof fn names_pick_the_same_uncut_advances(
   person: Int,
-  only_surfaced: Bool,
   settlement: Settlement,
   dossier: Dossier,
   estate: Estate,
@@ -334,11 +339,14 @@ proof fn names_pick_the_same_uncut_advances(
   require has_the_rapport_terms(estate, dossier)
   require shows_the_gifts(settlement, estate, outcome), 0 <= person < estate.people.size
 
-  spec uncut = uncut_advances(only_surfaced, estate, outcome.apportionment)
+  spec uncut = uncut_advances(estate, outcome.apportionment)
+  spec brought_back = advances_to_bring_back(estate, outcome.apportionment)
   spec name = estate.people[person].name
 
-  claim advances_kept(name, only_surfaced, settlement.gifts, dossier)
-    == held_by(person, estate.gifts, uncut)
+  claim advances_kept(name, settlement.gifts, dossier) == held_by(person, estate.gifts, uncut)
+  claim if estate.people[person].inherited_parts > 0 {
+    brought_back_by(name, settlement.gifts, dossier) == held_by(person, estate.gifts, brought_back)
+  }
 
   prove every i, line in settlement.gifts {
     (line.to == name) == (estate.gifts[i].holder == person)
