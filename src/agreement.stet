@@ -291,7 +291,10 @@ pub proof fn ordering_keeps_the_marks(
   claim has_the_rapport_terms(estate, dossier)
 
   ids_pick_the_same_values(bequests, :bequest, dossier, names, inherited)
+
+  // An id is looked up within its kind, so the lifetime gifts are a case of their own.
   ids_pick_the_same_values(lifetime_gifts, :lifetime_gift, dossier, names, inherited)
+
   prove are_marked(bequests, dossier) by {
     prove every i, bequest in dossier.surfaced.bequests {
       bequest.id == bequests[dossier.division.bequests.size + i].id

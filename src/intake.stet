@@ -166,7 +166,6 @@ fn take_in_property(
   }
 
   prove estate.people.map(person => person.name) == names
-  prove estate.people.map(person => person.inherited_parts) == shares.inherited
   proof ordering_keeps_the_gifts(estate, supplied, listed.0, listed.1)
   proof ordering_keeps_the_totals(estate, supplied, listed.0, listed.1)
   proof ordering_keeps_the_marks(estate, supplied, listed.0, listed.1)

@@ -85,7 +85,6 @@ pub fn share_advances(estate: Estate, apportionment: Apportionment) -> Rapport {
     }
   })
 
-  prove advances == uncut_advances(estate, apportionment)
   prove new_advances == advances_to_bring_back(estate, apportionment)
 
   advanced = estate.by_holder(advances)

@@ -255,7 +255,6 @@ pub proof fn charges_follow(
   spec apportioned = outcome.apportionment
   spec left = left_of(estate.gifts, apportioned.funding.from_gifts)
   prove apportioned == apportion(estate)
-  prove lines.map(line => line.cut_for_debts) == apportioned.funding.from_gifts
   prove every i, person in settlement.people {
     advances_of(person.name, 0, lines, dossier) == advanced_from(0, i, estate.gifts, left)
       and cuts_of(person.name, lines) == cut_from(i, estate, apportioned)
