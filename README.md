@@ -41,6 +41,7 @@ Start from [examples/martin.json](examples/martin.json). Amounts are in euros, t
 | `rules.heirs` | Each heir's `protected` share, and `inherits`, their share of an asset that surfaces. The first add up to 1 at most, and the second to exactly 1. |
 | `rules.reduction_order` | The id of every bequest and gift, starting with the first to be reduced. Those in one inner list are reduced pro rata. |
 | `rules.rapport` | `true` if the heirs share the advances that have surfaced. It's off if it's left out. |
+| `rules.rapport_date` | Usually the day of the division. If it's given, those advances are brought back at what they're worth then. |
 | `division` | The original `lots`, `bequests` and lifetime `gifts`, and the `debts` with who bore them. |
 | `surfaced` | New `assets` with who holds them, `bequests`, `gifts`, and `debts` with who they're owed to. |
 | `payments_made` | Balancing payments that were made at the settlement or since, each with `from`, `to` and `amount`. |
@@ -89,7 +90,8 @@ share is touched, so nothing is cut. With `"rapport": true` in `rules`, he pays 
       Bruno    180,000.00  180,000.00  90,000.00  -90,000.00
 
 The *sharing heirs* are those whose `inherits` is above 0. Rapport comes after the debts and the
-reduction, at the same valuations, and ignores what anyone has paid or can pay.
+reduction, at the same valuations unless there's a `rapport_date`, and ignores what anyone has paid
+or can pay.
 1. Each *brings back* what the cuts leave of their advances under `surfaced`, whether gifts or
    bequests. Those under `division` were allowed for at the settlement.
 2. Their *gain* is that, plus what the reduction gives them for what they lacked, less what it takes
@@ -109,6 +111,32 @@ losses before a protected share does, in the order that NOTES.md gives.
 Every statement has `brought_back` and `for_rapport`, which are 0 where rapport doesn't apply. With
 rapport on, the settlement also has the table above, as `rapport`.
 
+### At what an advance is worth now
+Rapport goes by the value on the day of the division (Code civil, article 860). Say that Bruno's
+studio is now worth 260,000. Add that valuation, and `"rapport_date": "2026-12-01"` to `rules`, and
+he pays Anne 130,000:
+
+    tmp/main examples/rapport_date.json     # prints examples/rapport_date.txt, which has this table
+
+    Valued for rapport at 2026-12-01
+      Item    Date             Value
+      studio  2026-11-02  260,000.00
+
+- Each advance that a sharing heir brings back takes its latest valuation dated then or earlier.
+  What's brought back for it is that value less its cuts, or 0 if they exceed it. The gains, the
+  parts and the rapport follow from those amounts.
+- The mass, the protected shares, the cuts, each gift's `value` and each person's `received` stay at
+  `valuation_date`.
+- So does what an heir has above their protected share, in step 4. However far the studio rises,
+  Bruno owes no more than 186,666.67, which is his 380,000 less his protected 193,333.33.
+- The dossier is refused if `rapport_date` is before `valuation_date`, if rapport isn't on, or if such
+  an advance has two different values on the day that would be used.
+- Toward the limit on a dossier's total, such an advance counts at the larger of its two values.
+
+Only when the date is given, the settlement has `rapport_date` and `rapport_valuations`, which lists
+the `id`, `date` and `value` used for each such advance, in the order of reduction. If there's no such
+advance, that list is empty and the report leaves the table out.
+
 ## What's proved, and what's tested
 These are proved of `reopen`, for every dossier that it settles. src/guarantees.stet states them in
 terms of the dossier and the settlement alone, and src/terms.stet says how they read a dossier.
@@ -127,6 +155,9 @@ terms of the dossier and the settlement alone, and src/terms.stet says how they 
   else can't pay.
 - **Rapport is between the sharing heirs alone.** Each brings back what the cuts leave of their
   advances that surfaced, and it adds up to 0. Nobody else has any, and nobody does if it's off.
+- **With a rapport date, an advance is brought back at its latest value by then,** less its cuts and
+  never below 0. Every other value in this list is at `valuation_date`. A rapport date is never
+  accepted if it's before that, or if rapport is off.
 - **No heir owes rapport out of their protected share,** or beyond what they bring back. That's
   judged as if everyone paid, so an heir who has a shortfall may still owe it.
 - **Nobody pays more than they've received,** or more than their `can_pay`. The debts that they bore
@@ -153,13 +184,15 @@ terms of the dossier and the settlement alone, and src/terms.stet says how they 
 
 The proofs start from a `Dossier` and stop at a `Settlement`. They cover calls that return one, so
 they don't say that a dossier is accepted. These are only tested:
-- Reading the JSON, the command, the report and the settlement's list of the valuations used.
+- Reading the JSON, the command, the report and the settlement's lists of the valuations used.
 - That a sound dossier is accepted, and that each kind of faulty one gets its message.
 - Who gets a new asset or keeps their lot, beyond the protected shares, and the proportions in which
   people share a debt, a cut within one rank, or what an heir lacks. So is how a balance divides into
   `for_debts` and `for_shares`. Generated estates are compared with a model of a notary's method.
 - How much rapport each heir owes or is due within those bounds, and the table of gains and parts,
   against the same model. So is that turning rapport on changes no cut and no other part of a balance.
+- That a rapport date leaves each cut and every other part of a balance exactly as it was, and that
+  one equal to `valuation_date` changes no figure. Generated estates are settled with and without it.
 - The proportions in which a shortfall is shared, also against a model. Part of that is proved of
   `collect`, the step that `reopen` calls: what's unpaid falls pro rata on the heirs or the creditors
   it was meant for, and what's missing falls pro rata in its three steps, as far as each can bear it.
