@@ -140,12 +140,15 @@ advance, that list is empty and the report leaves the table out.
 ## What's proved, and what's tested
 These are proved of `reopen`, for every dossier that it settles. src/guarantees.stet states them in
 terms of the dossier and the settlement alone, and src/terms.stet says how they read a dossier.
+Apart from what's brought back in rapport, every value is at `valuation_date`, whatever the property
+is worth today.
 - **The figures are the dossier's.** That covers the mass, what each person has received, and each
   gift's holder and value, by the latest valuation up to the date. Each protected share is its
   fraction of the mass, rounded down. Every person and gift is listed once.
 - **An unpaid legacy is never settled:** every bequest that surfaced is marked `delivered`.
-- **Debts** cut only bequests, in the supplied order, and only by what the rest of the estate lacks.
-  They go unmet only as far as they exceed the estate, or as a shortfall that's shown.
+- **Debts never cut a lifetime gift.** They cut bequests in the supplied order, and only by what the
+  rest of the estate lacks. They go unmet only as far as they exceed the estate, or as a shortfall
+  that's shown.
 - **Gifts then lose exactly their excess** over the disposable portion. None is touched while an
   earlier one has anything left, apart from the advances that make up an heir's own share, which are
   those that would be reduced last.
@@ -156,31 +159,40 @@ terms of the dossier and the settlement alone, and src/terms.stet says how they 
 - **Rapport is between the sharing heirs alone.** Each brings back what the cuts leave of their
   advances that surfaced, and it adds up to 0. Nobody else has any, and nobody does if it's off.
 - **With a rapport date, an advance is brought back at its latest value by then,** less its cuts and
-  never below 0. Every other value in this list is at `valuation_date`. A rapport date is never
-  accepted if it's before that, or if rapport is off.
+  never below 0. That date is never accepted if it's before `valuation_date`, or if rapport is off.
 - **No heir owes rapport out of their protected share,** or beyond what they bring back. That's
   judged as if everyone paid, so an heir who has a shortfall may still owe it.
 - **Nobody pays more than they've received,** or more than their `can_pay`. The debts that they bore
   at the settlement come off what they received from the estate, but not off a lifetime gift.
 - **Each heir ends up with their protected share** at least, less any shortfall that's shown for them.
-- **Protected shares come first.** While a shortfall cuts into one, nobody is paid an inheritance
-  beyond their own, or any rapport. Here a shortfall counts first against whatever else that heir
-  was due. Here and below, what someone inherits beyond their protected share includes the rapport
-  that they're due, and the rapport that they owe comes off it, down to 0.
-- **The heirs bear what's missing.** Counting each shortfall only up to what that person inherits
-  beyond their protected share, plus the part of that share that their lots make up, the shortfalls
-  cover all that's missing. Or else each person has lost that much, or pays all that they can.
-  This counts a shortfall whatever its cause, and a creditor may still bear a loss of another kind.
 - **The payments match to the cent.** Those that name a person add up to their `pays` and `receives`,
   which differ from their balance only by what's shown as uncollectible or as a shortfall.
 - **The shortfalls add up to what's uncollectible,** and only someone who pays all their `can_pay` has
-  an uncollectible amount. Nobody's shortfall is more than they were due as a creditor, as an heir,
-  in rapport and as a refund. That's their due before earlier payments to them are counted. The
-  exception is what's missing: shortfalls may exceed those dues by that much in all, and each by no
-  more than that person already holds of the two parts that bear it.
+  an uncollectible amount.
 - **Nobody pays twice** (src/repeating.stet). Record the payments, and take each off its payer's
   `can_pay`. Reopening then proposes none, and shows the same cuts and shortfalls. A receiver's
   `can_pay` may rise by up to what they received.
+
+**Who bears a loss is only partly proved.** Here a *surplus* is what someone inherits beyond their
+protected share, plus the rapport that they're due, or less what they owe of it, down to 0. Their
+*protected lots* are the part of that share that their own lots make up.
+- **Protected shares come first.** While a shortfall cuts into one, no proposed payment gives anyone
+  a surplus. An heir's shortfall counts first against their own surplus, what they're due as a
+  creditor, and their refund.
+- **The heirs bear what's missing** (step 6 of "How it decides"). Their shortfalls cover it, out of
+  their surpluses and protected lots, unless each has lost all of those or pays all that they can.
+  This counts a shortfall whatever its cause. Only what's shown as uncollectible from the asset's
+  holder can be missing, so any other loss may reach a creditor while the heirs keep their lots.
+- **Nobody's shortfall is more than they were due** before any earlier payments, plus their refund.
+  Only what's missing can go beyond that, and only onto the surplus and protected lots that they
+  already hold.
+
+Those three rules share two gaps:
+- They take someone's *refund* to be all that they've paid, less what they've been paid, even if they
+  rightly owed it. So an heir who has paid their part of a debt can lose that much of their protected
+  share while others are paid. Nor is it proved that a lost refund falls on whoever was due it, and
+  today it can fall on a creditor. REVIEWS.md has a case of each.
+- They rely on how a balance divides into `for_debts` and `for_shares`, which is only tested.
 
 The proofs start from a `Dossier` and stop at a `Settlement`. They cover calls that return one, so
 they don't say that a dossier is accepted. These are only tested:
@@ -194,9 +206,10 @@ they don't say that a dossier is accepted. These are only tested:
 - That a rapport date leaves each cut and every other part of a balance exactly as it was, and that
   one equal to `valuation_date` changes no figure. Generated estates are settled with and without it.
 - The proportions in which a shortfall is shared, also against a model. Part of that is proved of
-  `collect`, the step that `reopen` calls: what's unpaid falls pro rata on the heirs or the creditors
-  it was meant for, and what's missing falls pro rata in its three steps, as far as each can bear it.
-- That recording just some of the payments changes no shortfall, unless someone is being refunded.
+  `collect`, the step that `reopen` calls: what it counts as unpaid to the heirs or to the creditors
+  falls on them pro rata, and so does what's missing in its three steps, as far as each can bear it.
+- That recording just some of the payments changes no shortfall, unless one of them goes to someone
+  who has so far paid more than they've been paid.
 - That nothing overflows, up to the largest total.
 
 Overflows are checked at run time, and so are the conditions that the steps rely on, such as that
