@@ -122,3 +122,82 @@ These follow the rules as written, but could hurt a user. Each was run.
   None panicked or was refused. One with 100,000 heirs and 100,000 gifts took 2 s.
 - Odd amounts, fractions and dates, repeated keys, a file cut short or given twice, other encodings,
   deep nesting, control characters in names, a full disk, and the program's output as its input.
+
+## 2027-01-08, second review, at 6eb6dae
+One new bug was found. The code hasn't changed since the review above, so its two bugs are still open.
+This one looked at people who have two roles, at the library from another project, and at how the
+answer moves when one thing in a dossier changes. The heirs are again Anne and Bruno.
+
+### Bug 3: an heir who is also a creditor is paid in full, and the bank bears the whole loss
+The estate owes 120 to Anne, who had lent it to her father, and 120 to Banque. Each heir's part is
+120, which is 60 of each debt. Bruno can pay nothing. No earlier payment is involved.
+
+```json
+{
+  "people": [{"name": "Anne"}, {"name": "Bruno", "can_pay": 0}, {"name": "Banque"}],
+  "rules": {
+    "valuation_date": "2024-03-15",
+    "heirs": [{"name": "Anne", "protected": "1/3", "inherits": "1/2"},
+              {"name": "Bruno", "protected": "1/3", "inherits": "1/2"}]
+  },
+  "division": {"lots": [
+    {"id": "house", "held_by": "Anne", "valuations": [{"date": "2024-03-15", "value": 300}]},
+    {"id": "shares", "held_by": "Bruno", "valuations": [{"date": "2024-03-15", "value": 300}]}]},
+  "surfaced": {"debts": [{"id": "family loan", "amount": 120, "owed_to": "Anne"},
+                         {"id": "bank loan", "amount": 120, "owed_to": "Banque"}]}
+}
+```
+
+- **Right answer:** Anne pays Banque 60, and each of them has a shortfall of 60. NOTES.md says that
+  what someone leaves unpaid "is lost pro rata by those it was meant for", and that "equals bear a
+  loss equally". The only set-off that it gives a creditor is for debts borne at the settlement. The
+  program itself shares the loss 60 and 60 if the family loan is owed to Denis, who is no heir.
+- **The program:** "No payments to propose." Banque goes without all 120, and Anne loses nothing. She
+  has no limit on what she can pay, and isn't asked even for her own half of the bank's loan.
+
+It shows in these ways too:
+- If she has rightly paid Banque her 60, and that's recorded, Banque is told to give it back to her.
+- With three equal heirs and lots of 300, Anne is owed 180, Banque is owed 90, and Claire can't pay her
+  90. They should lose 60 and 30. Each loses 45.
+- It isn't only heirs. With lots of 300, Denis holds a surfaced asset of 120 and is owed 120, Banque is
+  owed 120, and Bruno can't pay his 60. Each creditor should lose 30. Banque loses all 60.
+
+The proved bound on a shortfall takes what a creditor "was due" to be their `for_debts`, which is 0
+for Anne. So it forbids the right answer, and will have to change with the fix.
+
+### More gaps for the owner to decide
+These follow the rules as written, but could hurt a user. Each was run. The first matters most.
+
+8. **An heir who happens to hold a surfaced asset bears none of a loss.** There are no lots. Anne and
+   Denis each hold a surfaced asset of 120, and he can pay nothing. She keeps 120, which is 40 above
+   her protected share, and Bruno gets nothing of his 80. If the office holds her 120, each gets 60.
+   Likewise if Anne and Denis have bequests of 300 in one rank: she keeps the 200 that's cut from hers,
+   and Bruno loses all his 200. Rule 6 allows this, since on balance she's due nothing, but it goes
+   against "equals bear a loss equally". It's best decided with bug 3.
+9. **A surfaced asset can still make a paid bank give everything back.** There are no lots, and Claire's
+   bequest of 120 went to pay a debt of 120. Then an asset of 120 surfaces, held by Denis, who can pay
+   nothing. Banque is told to pay 40 each to Anne, Bruno and Claire. It's like gap 3, but here what the
+   heirs get is a bequest, which the debts should reach before they do.
+10. **A new debt makes equal heirs unequal.** Anne's lot was 300, and Bruno's was 100 because he'd had
+    an advance of 200. Of a debt of 80 she bears 60 and he 20, though each `inherits` 1/2 and a new
+    asset would be shared equally. README.md says so, but a notary may expect 40 each.
+11. **A debt that the heirs chose to pay in full is clawed back.** The lots are 30 each, and each heir
+    has paid 60 of a debt of 120, recorded as README.md says. Banque, the only creditor, is told to
+    refund 30 to each, and is then shown as owed 60 beyond the estate.
+12. **Slips in the dossier pass without a word.** With lots of 300 and a debt of 120, Anne's payment of
+    60 listed twice has Bruno pay her, and Banque gets no more. A payment from Anne to Anne is accepted.
+    So are both "Anne" and "Anne " in `people`, and the report then has Anne pay Anne.
+
+### What else was tried
+- Batches of 20,000 and 30,000 random dossiers, rerun with one change. Nothing moved by over 5 cents
+  when an asset or a debt was split in two, a limit wasn't reached, payments went round in a circle,
+  only some payments were recorded, or a defaulter paid later. Nobody lost by a defaulter's paying more.
+  A dearer advance never lowered its holder's rapport, though once that's capped (gap 6), it can shift
+  some of it from one of the other heirs to another.
+- The library, added to a new project. README.md's sample runs, and the dossiers and settlements of
+  two of the examples come back the same after being written as JSON and read again.
+- 100,000 each of people, gifts in one rank, debts, recorded payments and valuations of one asset, all
+  in one dossier, with and without ties. Each run took under 2 s.
+- Null, empty and mistyped fields, a byte order mark, CRLF, wide and combining characters, negative
+  cents in the report, and bad arguments. One blemish: the message for an unknown field gives its line
+  number twice.
