@@ -384,11 +384,11 @@ fn Dossier.record(edit self, payments: [Payment]) {
   })
 }
 
-// Rapport is on, each lot is that of one of the equal heirs, and an advance to Bruno has surfaced.
-fn with_advance(lots: [Amount], advance: Amount) -> Dossier {
+// Each lot is that of one of the equal heirs, and nothing has surfaced.
+fn with_lots(lots: [Amount]) -> Dossier {
   var dossier = Dossier { ..with_denis(), surfaced: dossiers.Surfaced {} }
   dossier.people[3].can_pay = none
-  dossier.rules.rapport = true
+  dossier.rules.valuation_date = day("2024-03-15")
   dossier.rules.heirs = List.filled_by(lots.size, i => dossiers.Heir {
     name: dossier.people[i].name,
     protected: dossiers.Fraction { numerator: 1, denominator: lots.size + 1 },
@@ -401,6 +401,13 @@ fn with_advance(lots: [Amount], advance: Amount) -> Dossier {
     valuations: dossier.valued_at(lots[i]),
   })
 
+  dossier
+}
+
+// As `with_lots`, but rapport is on, and an advance to Bruno has surfaced.
+fn with_advance(lots: [Amount], advance: Amount) -> Dossier {
+  var dossier = with_lots(lots)
+  dossier.rules.rapport = true
   dossier.add_gift("Bruno", advance)
   dossier
 }
@@ -593,7 +600,6 @@ fn later(value: Amount) -> dossiers.Valuation {
 // As `with_advance`, and by the rapport date the advance is worth `now`.
 fn with_revalued(lots: [Amount], advance: Amount, now: Amount) -> Dossier {
   var dossier = with_advance(lots, advance)
-  dossier.rules.valuation_date = day("2024-03-15")
   dossier.rules.rapport_date = day("2026-12-01")
   dossier.surfaced.gifts[0].valuations = dossier.valued_at(advance) + [later(now)]
   dossier
@@ -711,4 +717,72 @@ test "what an heir has above their protected share stays at the valuation date" 
   expect risen.payment_lines() == ["Bruno pays Anne 186.67"] and risen.uncollectible == 0
 
   expect reopen(with_revalued([360, 120], 120, 60)).payment_lines() == ["Bruno pays Anne 30.00"]
+}
+
+fn Dossier.add_debt(edit self, owed_to: Str, amount: Amount) {
+  @surfaced.debts.push(dossiers.SurfacedDebt { id: "debt to {owed_to}", amount, owed_to })
+}
+
+fn Dossier.add_payment(edit self, from: Str, to: Str, amount: Amount) {
+  @payments_made.push(dossiers.Payment { from, to, amount })
+}
+
+test "a bank that was paid in full doesn't pay for rapport that can't be refunded" {
+  var dossier = with_revalued([200, 200], 180, 100)
+  dossier.add_debt("Banque", 120)
+  dossier.people[0].can_pay = 0
+  if each(true, false) {
+    dossier.add_payment("Bruno", "Anne", 30)
+    dossier.add_payment("Bruno", "Banque", 120)
+  } else {
+    dossier.add_payment("Bruno", "Anne", 90)
+    dossier.add_payment("Bruno", "Banque", 60)
+    dossier.add_payment("Anne", "Banque", 60)
+  }
+
+  settlement = reopen(dossier)
+  expect settlement.payment_lines() == []
+  expect settlement.unpaid() == [40, 0, 0, 0, 0]
+  expect settlement.shortfalls() == [0, 40, 0, 0, 0]
+}
+
+test "a bank that was paid in full doesn't pay for a share that can't be refunded" {
+  var dossier = with_lots([500, 100])
+  dossier.add_debt("Banque", 60)
+  dossier.add_gift("Bruno", 150)
+  dossier.add_payment("Anne", "Bruno", 90)
+  dossier.add_payment("Anne", "Banque", 50)
+  dossier.add_payment("Bruno", "Banque", 10)
+  dossier.people[1].can_pay = 0
+
+  expect reopen(dossier).payment_lines() == []
+  expect reopen(dossier).shortfalls() == [90, 0, 0, 0, 0]
+}
+
+test "a bank that was paid in full shares a loss with another bank, and not with an heir" {
+  var dossier = with_lots([300, 300])
+  dossier.add_debt("Banque", 120)
+  dossier.add_payment("Bruno", "Banque", 120)
+  dossier.people[0].can_pay = 0
+  expect reopen(dossier).payment_lines() == []
+  expect reopen(dossier).shortfalls() == [0, 60, 0, 0, 0]
+
+  dossier.people.push(dossiers.Party { name: "Caisse" })
+  dossier.add_debt("Caisse", 120)
+  expect reopen(dossier).payment_lines() == ["Banque pays Caisse 60.00"]
+  expect reopen(dossier).shortfalls() == [0, 0, 0, 0, 60, 60]
+}
+
+// Denis is an outside creditor too. Anne pays nothing, and keeps 30 that was meant for Claire.
+test "what a bank gives back for another outside creditor doesn't go to a protected share" {
+  var dossier = with_lots([300, 300, 0])
+  dossier.add_debt("Banque", 120)
+  dossier.add_debt("Denis", 120)
+  dossier.add_payment("Bruno", "Banque", 120)
+  dossier.add_payment("Bruno", "Anne", 30)
+  dossier.people[0].can_pay = 0
+
+  settlement = reopen(dossier)
+  expect settlement.payment_lines() == ["Bruno pays Claire 15.00", "Banque pays Denis 60.00"]
+  expect settlement.shortfalls() == [0, 0, 75, 60, 60]
 }
