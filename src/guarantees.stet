@@ -318,6 +318,22 @@ pub spec fn shows_every_loss(settlement: Settlement) -> Bool {
     }
 }
 
+// Taken together, the outside creditors go without no more than they still have to receive. So if
+// they lose anything, they pay out no more than they're paid.
+pub spec fn spares_outside_creditors(settlement: Settlement, dossier: Dossier) -> Bool {
+  opaque
+
+  lost = settlement.people.sum(person => {
+    if terms.is_outside_creditor(person.name, dossier) { person.shortfall } else { 0 }
+  })
+
+  gained = settlement.people.sum(person => {
+    if terms.is_outside_creditor(person.name, dossier) { person.receives - person.pays } else { 0 }
+  })
+
+  lost == 0 or gained >= 0
+}
+
 // What a person leaves unpaid toward the debts, up to the value of the surfaced assets that they
 // hold. They pay toward the debts first.
 pub spec fn missing_from(person: Statement, dossier: Dossier) -> Euros {

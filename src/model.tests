@@ -712,6 +712,57 @@ test "with rapport, shortfalls fall where the model puts them" (
   expect_model_shortfalls(case, earlier.first_items(each(0, 2)))
 }
 
+// A case in which each heir has a lot, one has little to pay with, and some debts have been paid.
+// Denis and Émile are outside creditors, unless one of the case's own items is theirs.
+data DebtCase {
+  case: Case,
+  lots: [Worth; 3],
+  debts: [(Cents, Child?); 2],  // what each of those two is owed, and who has paid it
+  family_loan: (Child, Cents)?,
+  poor: (Child, Little),
+  earlier: List<(Who, Who, Cents)>,
+}
+
+// Returns the case and its earlier payments, with up to `count` other items and other payments.
+fn DebtCase.with_others(self, count: Size) -> (Case, List<(Who, Who, Cents)>) {
+  var case = Case { ..@case, items: @case.items.first_items(count) }
+  var earlier = copy @earlier.first_items(count)
+  case.can_pay[@poor.0] = @poor.1
+  for who in 0..3 { case.items.push(:lot(who, @lots[who])) }
+  if @family_loan is some((lender, cents)) { case.items.push(:debt(lender, cents)) }
+  for i, (cents, paid_by) in @debts {
+    case.items.push(:debt(3 + i, cents))
+    if paid_by is some(heir) { earlier.push((heir, 3 + i, cents)) }
+  }
+
+  (case, earlier)
+}
+
+fn is_outside_creditor(name: Str, case: Case) -> Bool {
+  who = names.find(name) else panic("they're listed")
+  if who < 3 and case.family.protected[who] + case.family.inherits[who] > 0 { return false }
+
+  var owed = 0
+  for item in case.items {
+    match item {
+      :lot(holder, _) | :asset(holder, _) if holder == who => return false
+      :bequest(given) | :gift(given) if given.to == who => return false
+      :settled_debt(creditor, cents) | :debt(creditor, cents) if creditor == who => owed += cents
+      else => {}
+    }
+  }
+
+  owed > 0
+}
+
+test "outside creditors together give back only what they were overpaid" (drawn: DebtCase) {
+  (case, earlier) = drawn.with_others(each(0, 1, 3))
+  outside =
+    reopen(with_payments(case, earlier)).people.filter(each => is_outside_creditor(each.name, case))
+  overpaid = outside.sum(creditor => creditor.paid_already - creditor.for_debts)
+  expect outside.sum(creditor => creditor.pays - creditor.receives) <= max(overpaid, 0)
+}
+
 test "once the payments are recorded, reopening proposes no more" (
   case: Case,
   earlier: List<(Who, Who, Cents)>,

@@ -109,6 +109,9 @@ pub fn reopen(dossier: Dossier) -> Settlement fails Problem {
   claim if succeeds { guarantees.puts_protected_shares_first(result, dossier) }
   claim if succeeds { guarantees.keeps_within_means(result, dossier) }
 
+  // Outside creditors, taken together, never give back what they were due.
+  claim if succeeds { guarantees.spares_outside_creditors(result, dossier) }
+
   // The payments match to the cent, and the shortfall is apart from them.
   claim if succeeds { guarantees.has_matching_payments(result) }
   claim if succeeds { guarantees.shows_every_loss(result) }

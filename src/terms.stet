@@ -120,6 +120,23 @@ pub spec fn is_sharing_heir(name: Text, rules: Rules) -> Bool {
   rules.rapport and heir.inherits.numerator > 0
 }
 
+// Whether this is an heir, or someone who holds a lot, an asset, a bequest or a gift.
+pub spec fn is_insider(name: Text, dossier: Dossier) -> Bool {
+  dossier.rules.heirs.any(heir => heir.name == name)
+    or dossier.division.lots.any(lot => lot.held_by == name)
+    or dossier.division.bequests.any(bequest => bequest.to == name)
+    or dossier.division.gifts.any(gift => gift.to == name)
+    or dossier.surfaced.assets.any(asset => asset.held_by == name)
+    or dossier.surfaced.bequests.any(bequest => bequest.to == name)
+    or dossier.surfaced.gifts.any(gift => gift.to == name)
+}
+
+pub spec fn is_outside_creditor(name: Text, dossier: Dossier) -> Bool {
+  opaque
+
+  owed_to(name, dossier) > 0 and not is_insider(name, dossier)
+}
+
 // What a person has from the estate, other than bequests.
 pub spec fn assets_held(name: Text, dossier: Dossier) -> Euros {
   max(net_lots(name, dossier), 0) + found_by(name, dossier)
