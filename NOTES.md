@@ -40,6 +40,8 @@ works the other way too: with lots of 360 and 120, and an advance that fell from
 13. The rapport date changes no cut, no protected share, and no part of a balance but the rapport.
     The mass, each gift's `value` and each person's `received` stay at `valuation_date`. If the two
     dates are equal, every figure is as it is without a rapport date.
+14. *Outside creditors*, taken together, never give back what they were due. They're the creditors
+    who aren't among the heirs, and hold no lot, asset, bequest or gift, even one that's worth 0.
 
 ## Other rules
 - A protected share is rounded down to the cent, so equal heirs have equal shares.
@@ -76,8 +78,10 @@ works the other way too: with lots of 360 and 120, and an advance that fell from
   else that's unpaid toward the debts, such as an heir's own part, is the creditors' loss.
 - Equals bear a loss equally, whoever was paid first, since it's shared by what each had or was due
   before any payments. So an heir or a creditor who was paid in full may have to give some back.
+- But the outside creditors together lose no more than they still have to receive, less any
+  overpayment that they return. The rest of the creditors' loss falls on the other creditors.
 - An overpayment that can't be returned falls on the refunds, in proportion to each refund and not
-  to all that its owner is due. So does a loss that the creditors have no means left to bear. What's
+  to all that its owner is due. So does a loss that the creditors can't be made to bear. What's
   beyond the refunds falls on the surpluses, and then on all the rest. That too goes by what each
   was due before any payments, but it only shrinks what someone has still to receive. It comes after
   what's missing, so it can reach a creditor while the heirs keep a surplus.

@@ -6,9 +6,9 @@ import ./estate { Estate, Gift, Kind, Parts, Purse, bequeathed_to, held_by }
 import ./money { Euros }
 import ./roster { are_distinct }
 import ./terms {
-  counts_toward_share, found_by, given_to, has_surfaced, ids_in_order, is_advance, is_sharing_heir,
-  listed_gifts, mass, net_estate, net_lots, owed_to, paid_already, protected_cents, rank_of,
-  total_given, worth, worth_for_rapport,
+  counts_toward_share, found_by, given_to, has_surfaced, ids_in_order, is_advance,
+  is_outside_creditor, is_sharing_heir, listed_gifts, mass, net_estate, net_lots, owed_to,
+  paid_already, protected_cents, rank_of, total_given, worth, worth_for_rapport,
 }
 
 pub spec fn agrees(estate: Estate, purses: [Purse], dossier: Dossier) -> Bool {
@@ -30,6 +30,7 @@ pub spec fn has_the_people(estate: Estate, dossier: Dossier) -> Bool {
         and person.found == found_by(person.name, dossier)
         and person.owed == owed_to(person.name, dossier)
         and person.outlay == max(-net_lots(person.name, dossier), 0)
+        and person.is_outside_creditor == is_outside_creditor(person.name, dossier)
     }
 }
 

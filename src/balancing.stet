@@ -3,7 +3,7 @@
 import ./apportionment { Apportionment, apportion, cut_from, property_of }
 import ./collection {
   Account, Collection, balance_of, bounds_the_losses, collect, collecting_again_moves_nothing,
-  is_account_after, loses_stakes_first, loses_surpluses_first,
+  is_account_after, loses_stakes_first, loses_surpluses_first, spares_the_outsiders,
 }
 import ./estate { Estate, Purse }
 import ./money { Amount, Euros }
@@ -108,8 +108,10 @@ pub fn balance(estate: Estate, purses: [Purse]) -> Outcome {
   claim bounds_the_losses(collection, result.accounts)
   claim loses_surpluses_first(collection, result.accounts)
   claim loses_stakes_first(collection, result.accounts)
+  claim spares_the_outsiders(collection, result.accounts)
   claim every i in 0..people.size {
     result.accounts[i].limit == limit_of(purses[i], result.received[i])
+      and result.accounts[i].is_outside_creditor == people[i].is_outside_creditor
   }
 
   claim result.accounts.sum(account => balance_of(account)) == 0
@@ -131,6 +133,7 @@ pub fn balance(estate: Estate, purses: [Purse]) -> Outcome {
     surplus: max(apportionment.reduction.surplus[i] - max(-rapport.for_rapport[i], 0), 0),
     protected_lots: apportionment.protected_lots[i],
     from_found: apportionment.funding.from_found[i],
+    is_outside_creditor: estate.people[i].is_outside_creditor,
     paid_already: purses[i].paid_already,
     limit: limit_of(purses[i], received[i]),
   })

@@ -1,6 +1,9 @@
 // Decides what can be collected, and who goes short when someone can't pay.
 import ./money { Amount, Euros, take_pro_rata }
-import ./spreading { is_spread, less, slack_is_ignored, spread_loss }
+import ./spreading {
+  group_slack_is_ignored, is_room_within, is_spread, less, members_total, members_total_rises, only,
+  room_within, slack_is_ignored, spread_loss,
+}
 import ./surpluses {
   SurplusLosses, is_spread_over_surpluses, spare_room_is_ignored, spread_over_surpluses,
 }
@@ -13,9 +16,12 @@ pub data Account {
   surplus: Amount = 0,  // what they'd inherit beyond their protected share, less rapport owed
   protected_lots: Amount = 0,  // the part of their protected share that their own lots make up
   from_found: Amount = 0,  // what the debts take from the surfaced assets that they hold
+  is_outside_creditor: Bool = false,
   paid_already: Euros = 0,
   limit: Amount,  // the most that they can be asked for now
 }
+  where not is_outside_creditor
+    or (for_shares == 0 and for_rapport == 0 and surplus == 0 and protected_lots == 0)
 
 pub fn Account.balance(self) -> Euros { @for_debts + @for_shares + @for_rapport - @paid_already }
 
@@ -116,6 +122,19 @@ spec fn room_of(accounts: [Account]) -> [Euros] {
   accounts.map(account => max(balance_of(account) + account.limit, 0))
 }
 
+spec fn outsiders_in(accounts: [Account]) -> [Bool] {
+  accounts.map(account => account.is_outside_creditor)
+}
+
+pub spec fn outsiders_total(accounts: [Account], amounts: [Euros]) -> Euros {
+  only(outsiders_in(accounts), amounts).sum()
+}
+
+// What the outside creditors have still to receive, less any overpayments that they'll return.
+spec fn due_to_outsiders(accounts: [Account]) -> Euros {
+  outsiders_total(accounts, accounts.map(account => balance_of(account) + unpaid_by(account)))
+}
+
 // Each list has an amount for each person.
 pub data Collection {
   transfers: List<Euros>,      // what they now receive, or pay if it's negative
@@ -128,6 +147,16 @@ pub data Collection {
   on_surplus_left: List<Euros>,  // the rest of a surplus, held or due, for what's missing
   on_lots: List<Euros>,          // protected lots, for what's missing
   on_creditors: List<Euros>,     // what's due to a creditor
+
+  creditors_room: List<Euros>,  // the most that could have fallen on each of them as a creditor
+}
+
+// Whether the outside creditors, if they lose anything, pay out no more than they're paid.
+pub spec fn spares_the_outsiders(collection: Collection, accounts: [Account]) -> Bool {
+  collection.shortfalls.size == accounts.size
+    and collection.transfers.size == accounts.size
+    and (outsiders_total(accounts, collection.shortfalls) == 0
+      or outsiders_total(accounts, collection.transfers) >= 0)
 }
 
 // Whether nobody goes without more than they were due, unless it's to bear what's missing out of a
@@ -177,6 +206,8 @@ pub spec fn loses_surpluses_first(collection: Collection, accounts: [Account]) -
 //
 // But what a surfaced asset should have paid toward the debts, and doesn't, is *missing*. The heirs
 // bear that before the creditors do, even out of what they already hold.
+//
+// The outside creditors together lose no more than they still have to receive.
 pub fn collect(accounts: [Account]) -> Collection {
   proved require accounts.sum(account => balance_of(account)) == 0
 
@@ -203,6 +234,8 @@ pub fn collect(accounts: [Account]) -> Collection {
   claim bounds_the_losses(result, accounts)
   claim loses_surpluses_first(result, accounts)
   claim loses_stakes_first(result, accounts)
+  claim spares_the_outsiders(result, accounts)
+  claim outsiders_total(accounts, result.shortfalls) <= max(due_to_outsiders(accounts), 0)
 
   // Unpaid rapport falls pro rata on the rapport that's due. The rest of what's unpaid to the heirs
   // falls on the surpluses, then on the rest of the rapport, and then on the protected shares.
@@ -247,6 +280,13 @@ pub fn collect(accounts: [Account]) -> Collection {
   claim is_spread(
     creditors,
     unpaid_of_either(accounts) - surpluses.sum() - shares.sum() - left.sum() - lots.sum(),
+    creditors_claims(accounts),
+    result.creditors_room,
+  )
+  claim is_room_within(
+    result.creditors_room,
+    max(due_to_outsiders(accounts), 0),
+    outsiders_in(accounts),
     creditors_claims(accounts),
     less(less(room_after_shares, left), lots),
   )
@@ -294,12 +334,17 @@ pub fn collect(accounts: [Account]) -> Collection {
   prove on_heirs.sum()
     == on_surplus.sum() + on_protected.sum() + on_surplus_left.sum() + on_lots.sum()
   room_left = List.filled_by(count, i => room[i] - on_heirs[i])
-  on_creditors = spread_loss(
-    unpaid.of_either - on_heirs.sum(),
-    accounts.map(account => max(account.for_debts, 0)),
-    room_left,
-  )
 
+  // One outside creditor may give some back to share a loss with another, but with nobody else.
+  outsiders = accounts.map(account => account.is_outside_creditor)
+  owed = accounts.map(account => max(account.for_debts, 0))
+  outsiders_due = members_total(outsiders, due)
+  creditors_room = room_within(max(outsiders_due, 0), outsiders, owed, room_left)
+  on_creditors = spread_loss(unpaid.of_either - on_heirs.sum(), owed, creditors_room)
+
+  prove due == accounts.map(account => balance_of(account) + unpaid_by(account))
+  prove outsiders == outsiders_in(accounts) and owed == creditors_claims(accounts)
+  prove outsiders_due == due_to_outsiders(accounts)
   prove room == room_of(accounts) and room_for_missing == less(less(room, on_surplus), on_protected)
   prove room_left == less(less(room_for_missing, on_surplus_left), on_lots)
 
@@ -307,6 +352,7 @@ pub fn collect(accounts: [Account]) -> Collection {
   prove still_due.sum() == uncollectible.sum() - on_heirs.sum() - on_creditors.sum()
   on_the_rest = spread_the_rest(
     still_due,
+    outsiders,
     accounts.map(account => max(-account.paid_already, 0)),
     List.filled_by(count, i => {
       max(
@@ -334,8 +380,12 @@ pub fn collect(accounts: [Account]) -> Collection {
 
   shortfalls = List.filled_by(count, i => on_heirs[i] + on_creditors[i] + on_the_rest[i])
   proof stakes_bear_what_is_taken(shortfalls, on_surplus_left, on_lots, accounts)
+  transfers = List.filled_by(count, i => still_due[i] - on_the_rest[i])
+  proof outsiders_lose_only_their_due(
+    outsiders, due, creditors_room, on_creditors, still_due, on_the_rest, shortfalls, transfers,
+  )
   Collection {
-    transfers: List.filled_by(count, i => still_due[i] - on_the_rest[i]),
+    transfers,
     uncollectible,
     shortfalls,
     on_surplus: surplus_losses,
@@ -343,7 +393,46 @@ pub fn collect(accounts: [Account]) -> Collection {
     on_surplus_left,
     on_lots,
     on_creditors,
+    creditors_room,
   }
+}
+
+// The outside creditors lose in two steps, and each takes no more than they have left to receive.
+proof fn outsiders_lose_only_their_due(
+  outsiders: [Bool],
+  due: [Euros],
+  room: [Euros],
+  first: [Euros],
+  still_due: [Euros],
+  second: [Euros],
+  shortfalls: [Euros],
+  transfers: [Euros],
+) {
+  spec count = outsiders.size
+
+  require due.size == count, room.size == count, first.size == count, still_due.size == count
+  require second.size == count, shortfalls.size == count, transfers.size == count
+  require every i in 0..count {
+    if outsiders[i] {
+      0 <= first[i] <= room[i]
+        and second[i] >= 0
+        and still_due[i] == due[i] - first[i]
+        and shortfalls[i] == first[i] + second[i]
+        and transfers[i] == due[i] - shortfalls[i]
+    }
+  }
+
+  require only(outsiders, room).sum() <= max(only(outsiders, due).sum(), 0)
+  require only(outsiders, second).sum() <= max(only(outsiders, still_due).sum(), 0)
+
+  spec lost = only(outsiders, shortfalls).sum()
+  claim 0 <= lost <= max(only(outsiders, due).sum(), 0)
+  claim only(outsiders, transfers).sum() == only(outsiders, due).sum() - lost
+
+  prove 0 <= only(outsiders, first).sum() <= only(outsiders, room).sum()
+  prove only(outsiders, still_due).sum()
+    == only(outsiders, due).sum() - only(outsiders, first).sum()
+  prove lost == only(outsiders, first).sum() + only(outsiders, second).sum()
 }
 
 // All that's taken for what's missing is borne by the stakes, and nothing else exceeds a due.
@@ -376,6 +465,7 @@ pub spec fn is_account_after(amount: Euros, account: Account, later: Account) ->
     and later.surplus == account.surplus
     and later.protected_lots == account.protected_lots
     and later.from_found == account.from_found
+    and later.is_outside_creditor == account.is_outside_creditor
     and later.paid_already == account.paid_already + amount
     and min(amount, 0) <= later.limit - account.limit <= amount
 }
@@ -466,17 +556,25 @@ pub proof fn collecting_again_moves_nothing(accounts: [Account], later: [Account
     less(room, first.on_surplus_left),
     less(later_room, first.on_surplus_left),
   )
-  slack_is_ignored(
-    first.on_creditors,
-    second.on_creditors,
+
+  prove outsiders_in(later) == outsiders_in(accounts)
+  prove later.map(account => balance_of(account) + unpaid_by(account)) == first.shortfalls
+  members_total_rises(outsiders_in(accounts), first.on_creditors, first.shortfalls)
+  group_slack_is_ignored(
+    (first.on_creditors, second.on_creditors),
+    (first.creditors_room, second.creditors_room),
+    (max(due_to_outsiders(accounts), 0), max(due_to_outsiders(later), 0)),
+    (
+      less(less(room, first.on_surplus_left), first.on_lots),
+      less(less(later_room, first.on_surplus_left), first.on_lots),
+    ),
     unpaid_of_either(accounts)
       - surpluses.sum()
       - first.on_protected.sum()
       - first.on_surplus_left.sum()
       - first.on_lots.sum(),
+    outsiders_in(accounts),
     creditors_claims(accounts),
-    less(less(room, first.on_surplus_left), first.on_lots),
-    less(less(later_room, first.on_surplus_left), first.on_lots),
   )
   prove every i in 0..accounts.size { second.transfers[i] >= 0 }
   prove every i in 0..accounts.size { second.transfers[i] == 0 }
@@ -591,33 +689,37 @@ fn spread_over_heirs(
 // Writes off enough of what's `still_due` to leave as much to receive as to pay. That's mostly an
 // earlier payment that should come back and can't. So it falls on the refunds, then on the
 // surpluses, and only when those are all lost on the `others`. The last two are what people were
-// due before any payments, so it doesn't matter who has been paid first.
+// due before any payments, so it doesn't matter who has been paid first. The `outsiders` together
+// lose no more than they're still due together.
 fn spread_the_rest(
   still_due: [Euros],
+  outsiders: [Bool],
   refunds: [Euros],
   surpluses: [Euros],
   others: [Euros],
 ) -> List<Euros> {
   require refunds.size == still_due.size, surpluses.size == still_due.size
-  require others.size == still_due.size, still_due.sum() >= 0
+  require others.size == still_due.size, outsiders.size == still_due.size, still_due.sum() >= 0
   proved require every i in 0..still_due.size {
     refunds[i] >= 0
       and surpluses[i] >= 0
       and others[i] >= 0
       and still_due[i] <= refunds[i] + surpluses[i] + others[i]
+      and (surpluses[i] == 0 or not outsiders[i])
   }
 
   claim result.size == still_due.size and result.sum() == still_due.sum()
   claim every i in 0..result.size { 0 <= result[i] <= max(still_due[i], 0) }
+  claim only(outsiders, result).sum() <= max(only(outsiders, still_due).sum(), 0)
   claim every i in 0..result.size {
     every j in 0..result.size {
-      if result[i] > refunds[i] { result[j] >= min(still_due[j], refunds[j]) }
+      if result[i] > refunds[i] and not outsiders[j] { result[j] >= min(still_due[j], refunds[j]) }
     }
   }
 
   claim every i in 0..result.size {
     every j in 0..result.size {
-      if result[i] > refunds[i] + surpluses[i] {
+      if result[i] > refunds[i] + surpluses[i] and not outsiders[j] {
         result[j] >= min(still_due[j], refunds[j] + surpluses[j])
       }
     }
@@ -625,23 +727,42 @@ fn spread_the_rest(
 
   count = still_due.size
   loss = still_due.sum()
-  as_refund = List.filled_by(count, i => min(max(still_due[i], 0), refunds[i]))
+  most = max(members_total(outsiders, still_due), 0)
+  prove most == max(only(outsiders, still_due).sum(), 0)
+  refunds_due = List.filled_by(count, i => min(max(still_due[i], 0), refunds[i]))
+  as_refund = room_within(most, outsiders, refunds_due, refunds_due)
   on_refunds = take_pro_rata(loss, as_refund)
   room = List.filled_by(count, i => max(still_due[i], 0) - on_refunds[i])
   on_surplus = spread_loss(loss - on_refunds.sum(), surpluses, room)
-  room_left = List.filled_by(count, i => room[i] - on_surplus[i])
+  prove only(outsiders, on_refunds).sum() <= only(outsiders, as_refund).sum()
+  most_left = most - members_total(outsiders, on_refunds)
+  room_left =
+    room_within(most_left, outsiders, others, List.filled_by(count, i => room[i] - on_surplus[i]))
   on_others = spread_loss(loss - on_refunds.sum() - on_surplus.sum(), others, room_left)
 
   lost = List.filled_by(count, i => on_refunds[i] + on_surplus[i] + on_others[i])
   prove lost.sum() == on_refunds.sum() + on_surplus.sum() + on_others.sum()
+  prove only(outsiders, lost).sum()
+    == only(outsiders, on_refunds).sum() + only(outsiders, on_others).sum()
+  prove 0 <= only(outsiders, on_others).sum() <= only(outsiders, room_left).sum()
+  prove only(outsiders, lost).sum() <= most
   prove on_refunds == as_refund or (on_surplus.sum() == 0 and on_others.sum() == 0)
+  prove on_refunds == as_refund or every i in 0..count { lost[i] <= refunds[i] }
   prove on_others.sum() == 0 or every i in 0..count { on_surplus[i] == min(surpluses[i], room[i]) }
-  prove lost.sum() == loss by {
+  prove lost.sum() <= loss
+  prove lost.sum() >= loss by {
     if lost.sum() < loss {
       prove on_refunds == as_refund
       prove every i in 0..count { on_surplus[i] == min(surpluses[i], room[i]) }
       prove every i in 0..count { on_others[i] == min(others[i], room_left[i]) }
+      prove only(outsiders, on_others) == only(outsiders, room_left)
+      prove every i in 0..count { outsiders[i] or lost[i] >= still_due[i] }
+      prove lost.sum() - only(outsiders, lost).sum()
+        >= still_due.sum() - only(outsiders, still_due).sum()
+      prove only(outsiders, lost).sum() < most
+      prove every i in 0..count { as_refund[i] == refunds_due[i] }
       prove every i in 0..count { lost[i] >= still_due[i] }
+      prove lost.sum() >= still_due.sum()
     }
   }
 

@@ -21,10 +21,11 @@ pub data Person {
   name: Text,
   protected_parts: Parts = 0,  // their protected share
   inherited_parts: Parts = 0,  // their share of what the will doesn't dispose of
-  inherited: Amount = 0,       // their lots in the original division, less the debts that they bore
-  found: Amount = 0,           // assets that have surfaced in their hands, and aren't yet shared
-  owed: Amount = 0,            // what the estate owes them as a creditor
-  outlay: Amount = 0,          // the part of that for debts that they bore beyond their lots
+  inherited: Amount = 0,  // their lots in the original division, less the debts that they bore
+  found: Amount = 0,  // assets that have surfaced in their hands, and aren't yet shared
+  owed: Amount = 0,  // what the estate owes them as a creditor
+  outlay: Amount = 0,  // the part of that for debts that they bore beyond their lots
+  is_outside_creditor: Bool = false,  // a creditor who is no heir, and holds no property or gift
 } where outlay <= owed
 
 // A person's cash. It's kept apart from the estate, since it decides only what can be collected.

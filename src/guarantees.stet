@@ -10,7 +10,7 @@ import ./apportionment { apportion, cut_from, left_of, property_of }
 import ./balancing { Outcome, balance }
 import ./collection {
   Account, bounds_the_losses, collect, due_to, loses_stakes_first, loses_surpluses_first,
-  missing_in, stake_in,
+  missing_in, outsiders_total, spares_the_outsiders, stake_in,
 }
 import ./dossier { Dossier, Liberality }
 import ./estate { Estate, Kind, Purse, held_by }

@@ -13,7 +13,8 @@ import ./estate { Estate, Gift, Kind, Parts, Person, Purse }
 import ./money { Amount, Euros }
 import ./roster { Roster }
 import ./terms {
-  has_same_property, has_sound_dates, ids_in_order, is_latest_by, rank_of, worth, worth_held,
+  has_same_property, has_sound_dates, ids_in_order, is_insider, is_latest_by, rank_of, worth,
+  worth_held,
 }
 
 // No sum that the rules make is more than a few times the dossier's total, so below this none of
@@ -143,6 +144,8 @@ fn take_in_property(
   lifetime_gifts =
     books.add_gifts(:lifetime_gift, division.gifts, surfaced.gifts, roster, ranks, shares)
 
+  insiders = insiders_of(rules, division, surfaced)
+
   // Someone who bore more in debts than their lots are worth is owed the difference.
   people = List.filled_by(names.size, i => Person {
     name: names[i],
@@ -152,6 +155,7 @@ fn take_in_property(
     found: found[i],
     owed: max(borne[i] - lots[i], 0) + owed[i],
     outlay: max(borne[i] - lots[i], 0),
+    is_outside_creditor: (borne[i] > lots[i] or owed[i] > 0) and not insiders.has(names[i]),
   })
 
   prove people.sum(person => person.inherited + person.found - person.owed)
@@ -170,6 +174,22 @@ fn take_in_property(
   proof ordering_keeps_the_totals(estate, supplied, listed.0, listed.1)
   proof ordering_keeps_the_marks(estate, supplied, listed.0, listed.1)
   Property { roster, estate, valuations: books.valuations, total: books.total }
+}
+
+// The heirs, and all who hold a lot, an asset, a bequest or a gift, whatever it's worth.
+fn insiders_of(rules: Rules, division: Division, surfaced: Surfaced) -> Set<Text> {
+  spec supplied = Dossier { people: [], rules, division, surfaced }
+  claim every name: Text { result.has(name) == is_insider(name, supplied) }
+
+  Set.of(
+    rules.heirs.map(heir => Text(heir.name))
+      + division.lots.map(lot => Text(lot.held_by))
+      + division.bequests.map(bequest => Text(bequest.to))
+      + division.gifts.map(gift => Text(gift.to))
+      + surfaced.assets.map(asset => Text(asset.held_by))
+      + surfaced.bequests.map(bequest => Text(bequest.to))
+      + surfaced.gifts.map(gift => Text(gift.to))
+  )
 }
 
 fn rapport_date_of(rules: Rules) -> Date? {

@@ -21,7 +21,7 @@ test "takes in the example" {
   }
 
   expect estate.people[3] == Person { name: "Denis" } and purses[3] == Purse { can_pay: 30_000 }
-  expect estate.people[5] == Person { name: "Banque", owed: 70_000 }
+  expect estate.people[5] == Person { name: "Banque", owed: 70_000, is_outside_creditor: true }
   expect estate.gifts == [
     Gift { id: "piano", kind: :bequest, holder: 2, rank: 0, value: 10_000, is_advance: false },
     Gift { id: "painting", kind: :bequest, holder: 4, rank: 0, value: 20_000, is_advance: false },
@@ -182,4 +182,16 @@ test "a dossier that doesn't add up is refused" {
   for (before, after, message) in cases {
     expect changed(before, after) fails Problem(problem) and "{problem}" == message
   }
+}
+
+test "a creditor who holds anything or is an heir isn't an outside creditor" {
+  (before, after) = each(
+    (`"house", "held_by": "Anne"`, `"house", "held_by": "Banque"`),
+    (`"savings", "held_by": "Anne"`, `"savings", "held_by": "Banque"`),
+    (`"to": "Claire"`, `"to": "Banque"`),
+    (`"to": "Bruno"`, `"to": "Banque"`),
+    (`"to": "Denis"`, `"to": "Banque"`),
+    (`"heirs": [`, `"heirs": [{"name": "Banque", "protected": 0, "inherits": 0},`),
+  )
+  expect not changed(before, after).estate.people[5].is_outside_creditor
 }

@@ -534,6 +534,18 @@ fn share_loss(loss: F64, claims: [F64], room: [F64]) -> List<F64> {
   lost
 }
 
+// As `share_loss`, but the outside creditors share no more than `most`, and the others the rest.
+fn share_sparing(loss: F64, claims: [F64], room: [F64], outside: [Bool], most: F64) -> List<F64> {
+  theirs = min(kept_where(outside, share_loss(loss, claims, room)).sum(), most)
+  on_them = share_loss(theirs, kept_where(outside, claims), room)
+  on_others = share_loss(loss - theirs, kept_where(outside.map(each => not each), claims), room)
+  List.filled_by(claims.size, i => on_them[i] + on_others[i])
+}
+
+fn kept_where(is_kept: [Bool], amounts: [F64]) -> List<F64> {
+  List.filled_by(amounts.size, i => if is_kept[i] { amounts[i] } else { 0.0 })
+}
+
 fn positive_cents(euros: Euros) -> F64 { F64(max(euros.units, 0)) }
 
 // What a person's advances leave of their protected share.
@@ -583,6 +595,7 @@ fn model_shortfalls(case: Case, settlement: Settlement) -> List<F64> {
   people = settlement.people
   modeled = model(case)
   surpluses = people.map(person => surplus_cents(person, case, settlement))
+  outside = people.map(person => is_outside_creditor(person.name, case))
 
   var to_rapport = 0.0, to_heirs = 0.0, missing = 0.0, to_creditors = 0.0, to_others = 0.0
   var net = List<F64>(), room = List<F64>(), in_lots = List<F64>()
@@ -629,7 +642,7 @@ fn model_shortfalls(case: Case, settlement: Settlement) -> List<F64> {
       else => {}
     }
 
-    claims = List.filled_by(people.size, i => match turn {
+    var claims = List.filled_by(people.size, i => match turn {
       :rapport_due | :rapport_left => rapport_due[i]
       :surplus_due | :surplus_still_due => surplus_due[i]
       :protected_due => max(positive_cents(people[i].for_shares) - surpluses[i], 0.0)
@@ -640,11 +653,22 @@ fn model_shortfalls(case: Case, settlement: Settlement) -> List<F64> {
       :other_dues => other_dues[i]
     })
 
+    // The outside creditors' refunds, like anyone's, count up to what they still have to receive.
+    to_receive = max(kept_where(outside, net).sum() - kept_where(outside, lost).sum(), 0.0)
+    if turn == :refunds {
+      rate = covered(to_receive, kept_where(outside, claims).sum())
+      for i in 0..people.size {
+        if outside[i] { claims[i] *= rate }
+      }
+    }
+
     most = if turn.can_ask_for_cash { room } else { net }
-    shares = share_loss(
+    shares = share_sparing(
       loss - lost.sum(),
       claims,
       List.filled_by(people.size, i => max(most[i] - lost[i], 0.0)),
+      outside,
+      to_receive,
     )
     for i, share in shares {
       lost[i] += share
@@ -763,11 +787,12 @@ test "outside creditors together give back only what they were overpaid" (drawn:
   expect outside.sum(creditor => creditor.pays - creditor.receives) <= max(overpaid, 0)
 }
 
-test "once the payments are recorded, reopening proposes no more" (
-  case: Case,
-  earlier: List<(Who, Who, Cents)>,
-  can_spend_receipts: Bool,
-) {
+test "with debts that have been paid, shortfalls fall where the model puts them" (drawn: DebtCase) {
+  (case, earlier) = drawn.with_others(each(0, 1, 3))
+  expect_model_shortfalls(case, earlier)
+}
+
+fn expect_settled_at_once(case: Case, earlier: [(Who, Who, Cents)], can_spend_receipts: Bool) {
   var dossier = with_payments(case, earlier)
   first = reopen(dossier)
   for payment in first.payments {
@@ -791,22 +816,38 @@ test "once the payments are recorded, reopening proposes no more" (
   expect second.people.map(each => each.shortfall) == first.people.map(each => each.shortfall)
 }
 
+test "once the payments are recorded, reopening proposes no more" (
+  case: Case,
+  earlier: List<(Who, Who, Cents)>,
+  can_spend_receipts: Bool,
+) {
+  expect_settled_at_once(case, earlier, can_spend_receipts)
+}
+
+test "nor does it once the creditors have shared a loss" (drawn: DebtCase) {
+  (case, earlier) = drawn.with_others(each(0, 1, 3))
+  expect_settled_at_once(case, earlier, each(true, false))
+}
+
 type Quarters = Int where 0 <= it <= 4
 
 // Each proposed payment is made in full, in part or not at all.
-test "who goes short doesn't depend on which of the payments have been made" (
-  case: Case,
-  earlier: (Who, Who, Cents),
-  poor: [(Who, Little); 2],
-  made: [Quarters; 4],
-) {
-  var can_pay = case.can_pay
-  for (who, cents) in poor { can_pay[who] = cents }
-  var dossier = with_payments(Case { ..case, can_pay }, [earlier].first_items(each(0, 1)))
+fn expect_same_shortfalls_midway(case: Case, earlier: [(Who, Who, Cents)], made: [Quarters; 4]) {
+  var dossier = with_payments(case, earlier)
   first = reopen(dossier)
 
   // A dossier doesn't say which payments were refunds. See the limits in NOTES.md.
   if first.people.any(person => person.paid_already < 0 and person.receives > 0) { return }
+
+  // Nor does it say that someone paid one outside creditor in another's place.
+  crossing = first.payments.filter(payment => {
+    is_outside_creditor(payment.from, case) != is_outside_creditor(payment.to, case)
+  })
+
+  if crossing.any(payment => is_outside_creditor(payment.from, case))
+      and crossing.any(payment => is_outside_creditor(payment.to, case)) {
+    return
+  }
 
   for at, payment in first.payments {
     paid = amount(payment.amount.units * made[at] / 4)
@@ -823,6 +864,22 @@ test "who goes short doesn't depend on which of the payments have been made" (
 
   second = reopen(dossier)
   expect second.people.map(each => each.shortfall) == first.people.map(each => each.shortfall)
+}
+
+test "who goes short doesn't depend on which of the payments have been made" (
+  case: Case,
+  earlier: (Who, Who, Cents),
+  poor: [(Who, Little); 2],
+  made: [Quarters; 4],
+) {
+  var can_pay = case.can_pay
+  for (who, cents) in poor { can_pay[who] = cents }
+  expect_same_shortfalls_midway(Case { ..case, can_pay }, [earlier].first_items(each(0, 1)), made)
+}
+
+test "nor does which of the creditors goes short" (drawn: DebtCase, made: [Quarters; 4]) {
+  (case, earlier) = drawn.with_others(each(0, 1, 3))
+  expect_same_shortfalls_midway(case, earlier, made)
 }
 
 test "nothing overflows when the amounts add up to nearly the most that's allowed" (

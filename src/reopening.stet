@@ -132,6 +132,7 @@ pub fn reopen(dossier: Dossier) -> Settlement fails Problem {
   proof guarantees.charges_follow(settlement, dossier, estate, purses)
   proof guarantees.rapport_follows(settlement, dossier, estate, purses)
   proof guarantees.losses_follow(settlement, dossier, estate, outcome)
+  proof guarantees.sparing_follows(settlement, dossier, estate, outcome)
   settlement
 }
 

@@ -786,3 +786,19 @@ test "what a bank gives back for another outside creditor doesn't go to a protec
   expect settlement.payment_lines() == ["Bruno pays Claire 15.00", "Banque pays Denis 60.00"]
   expect settlement.shortfalls() == [0, 0, 75, 60, 60]
 }
+
+// Banque is listed first, so it pays Claire for Bruno, who pays Denis for it. See NOTES.md.
+test "a loss can move if the estate is reopened before an outside creditor has paid on" {
+  var dossier = with_lots([300, 300, 0])
+  dossier.add_debt("Banque", 120)
+  dossier.add_debt("Denis", 120)
+  dossier.add_payment("Bruno", "Banque", 120)
+  dossier.people[0].can_pay = 0
+  dossier.people.swap(0, 4)
+  expect reopen(dossier).payment_lines()
+    == ["Banque pays Claire 45.00", "Banque pays Denis 15.00", "Bruno pays Denis 45.00"]
+  expect reopen(dossier).shortfalls() == [60, 0, 45, 60, 0]
+
+  dossier.add_payment("Bruno", "Denis", 45)
+  expect reopen(dossier).shortfalls() == [37.5, 0, 90, 37.5, 0]
+}

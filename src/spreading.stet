@@ -1,4 +1,6 @@
 // Spreads a loss over claims, in a way that a second reopening will repeat to the cent.
+part groups
+
 import ./money { Euros }
 
 // The cents that are lost when `level / top` of a claim is, to the nearest cent.

@@ -382,6 +382,36 @@ pub proof fn losses_follow(
     == range_list(0, accounts.size).sum(i => max(shortfalls[i] - due_to(accounts[i]), 0))
 }
 
+pub proof fn sparing_follows(
+  settlement: Settlement,
+  dossier: Dossier,
+  estate: Estate,
+  outcome: Outcome,
+) {
+  spec accounts = outcome.accounts
+
+  require has_the_people(estate, dossier), shows_the_people(settlement, estate, outcome)
+  require spares_the_outsiders(outcome.collection, accounts), accounts.size == estate.people.size
+  require every i, person in estate.people {
+    accounts[i].is_outside_creditor == person.is_outside_creditor
+  }
+
+  claim spares_outside_creditors(settlement, dossier)
+
+  prove every i, person in settlement.people {
+    terms.is_outside_creditor(person.name, dossier) == accounts[i].is_outside_creditor
+  }
+
+  prove outsiders_total(accounts, outcome.collection.shortfalls)
+    == settlement.people.sum(person => {
+      if terms.is_outside_creditor(person.name, dossier) { person.shortfall } else { 0 }
+    })
+
+  prove outsiders_total(accounts, outcome.collection.transfers) == settlement.people.sum(person => {
+    if terms.is_outside_creditor(person.name, dossier) { person.receives - person.pays } else { 0 }
+  })
+}
+
 proof fn lines_are_the_gifts(
   settlement: Settlement,
   dossier: Dossier,

@@ -1,0 +1,212 @@
+// Limits what a group of people lose together, where `spread_loss` limits only what each one loses.
+// In each function, `group` says whether each person is a member.
+part of spreading
+
+// The members' amounts, with 0 for everyone else.
+pub spec fn only(group: [Bool], amounts: [Euros]) -> [Euros] {
+  range_list(0, amounts.size).map(i => if group.get(i) == true { amounts[i] } else { 0 })
+}
+
+pub fn members_total(group: [Bool], amounts: [Euros]) -> Euros {
+  require group.size == amounts.size
+  claim result == only(group, amounts).sum()
+
+  members_amounts(group, amounts).sum()
+}
+
+fn members_amounts(group: [Bool], amounts: [Euros]) -> List<Euros> {
+  require group.size == amounts.size
+  claim result == only(group, amounts)
+
+  List.filled_by(amounts.size, i => if group[i] { amounts[i] } else { 0 })
+}
+
+pub proof fn members_total_rises(group: [Bool], lower: [Euros], higher: [Euros]) {
+  require lower.size == higher.size, every i in 0..lower.size { lower[i] <= higher[i] }
+  claim only(group, lower).sum() <= only(group, higher).sum()
+}
+
+// Whether `caps` spreads `most` over the members, and leaves everyone else their room.
+pub spec fn is_room_within(
+  caps: [Euros],
+  most: Euros,
+  group: [Bool],
+  claims: [Euros],
+  room: [Euros],
+) -> Bool {
+  opaque
+
+  caps.size == room.size
+    and group.size == room.size
+    and is_spread(only(group, caps), most, claims, only(group, room))
+    and every i, cap in caps { 0 <= cap <= room[i] and (group[i] or cap == room[i]) }
+}
+
+// Cuts each member's room down to their part of `most`. However large a loss is then spread over
+// the same claims, the members share it pro rata, and lose no more than `most` together.
+pub fn room_within(most: Euros, group: [Bool], claims: [Euros], room: [Euros]) -> List<Euros> {
+  require most >= 0, group.size == room.size, claims.size == room.size
+  require every amount in claims { amount >= 0 }, every amount in room { amount >= 0 }
+
+  claim result.size == room.size and only(group, result).sum() <= most
+  claim every i, cap in result { 0 <= cap <= room[i] and (group[i] or cap == room[i]) }
+  claim every i, cap in result {
+    if group[i] { cap <= claims[i] }
+  }
+
+  claim only(group, result).sum() == most
+    or every i, cap in result { cap >= min(claims[i], room[i]) }
+  claim is_room_within(result, most, group, claims, room)
+
+  parts = spread_loss(most, claims, members_amounts(group, room))
+  caps = List.filled_by(room.size, i => if group[i] { parts[i] } else { room[i] })
+  prove only(group, caps) == parts
+  caps
+}
+
+// Less room changes nothing, for the group or for anyone, if the losses still fit in it.
+pub proof fn group_slack_is_ignored(
+  losses: ([Euros], [Euros]),
+  caps: ([Euros], [Euros]),
+  most: (Euros, Euros),
+  room: ([Euros], [Euros]),
+  loss: Euros,
+  group: [Bool],
+  claims: [Euros],
+) {
+  spec count = claims.size
+
+  require losses.0.size == count, room.0.size == count, room.1.size == count
+  require every amount in claims { amount >= 0 }
+  require is_room_within(caps.0, most.0, group, claims, room.0)
+  require is_room_within(caps.1, most.1, group, claims, room.1)
+  require is_spread(losses.0, loss, claims, caps.0), is_spread(losses.1, loss, claims, caps.1)
+  require every i in 0..count { 0 <= losses.0[i] <= room.1[i] <= room.0[i] }
+  require only(group, losses.0).sum() <= most.1 <= most.0
+
+  claim losses.1 == losses.0
+
+  spec lost = only(group, losses.0)
+  spec parts = only(group, caps.0)
+  spec later_parts = only(group, caps.1)
+  prove caps.0.size == count and caps.1.size == count and group.size == count
+  prove losses.1.size == count
+  prove is_spread(parts, most.0, claims, only(group, room.0))
+  prove is_spread(later_parts, most.1, claims, only(group, room.1))
+  prove every i in 0..count {
+    0 <= caps.0[i] <= room.0[i] and (group[i] or caps.0[i] == room.0[i])
+  }
+
+  prove every i in 0..count {
+    0 <= caps.1[i] <= room.1[i] and (group[i] or caps.1[i] == room.1[i])
+  }
+
+  if lost == parts {
+    // The members lost all that they could, so each has the same part again.
+    prove is_spread(parts, most.1, claims, only(group, room.0))
+    slack_is_ignored(parts, later_parts, most.1, claims, only(group, room.0), only(group, room.1))
+    prove every i in 0..count { losses.0[i] <= caps.1[i] <= caps.0[i] } by {
+      prove lost[i] == parts[i] and later_parts[i] == parts[i]
+    }
+
+    slack_is_ignored(losses.0, losses.1, loss, claims, caps.0, caps.1)
+  } else {
+    // The group's limit had no effect, and each member's new part still covers their loss.
+    unreached_limit_is_ignored(losses.0, caps.0, most.0, room.0, loss, group, claims)
+    parts_cover_the_losses(losses.0, later_parts, most.1, room.0, room.1, loss, group, claims)
+    prove every i in 0..count { losses.0[i] <= caps.1[i] <= room.0[i] } by {
+      prove lost[i] <= later_parts[i]
+    }
+
+    slack_is_ignored(losses.0, losses.1, loss, claims, room.0, caps.1)
+  }
+}
+
+proof fn unreached_limit_is_ignored(
+  losses: [Euros],
+  caps: [Euros],
+  most: Euros,
+  room: [Euros],
+  loss: Euros,
+  group: [Bool],
+  claims: [Euros],
+) {
+  spec count = claims.size
+  spec parts = only(group, caps)
+
+  require losses.size == count, caps.size == count, room.size == count, group.size == count
+  require every amount in claims { amount >= 0 }
+  require every i, cap in caps { 0 <= cap <= room[i] and (group[i] or cap == room[i]) }
+  require is_spread(parts, most, claims, only(group, room)), is_spread(losses, loss, claims, caps)
+  require only(group, losses) != parts
+
+  claim is_spread(losses, loss, claims, room)
+
+  prove every i in 0..count {
+    if group[i] { caps[i] == parts[i] and parts[i] <= claims[i] }
+  }
+
+  prove losses.sum() == loss
+  prove every stage: Stage {
+    every last: Stage {
+      if is_at(stage, losses, claims, caps) and is_at(last, parts, claims, only(group, room)) {
+        is_at(stage, losses, claims, room)
+      }
+    }
+  } by {
+    if is_no_later(stage, last) {
+      levels_rise(stage, last, claims)
+    } else {
+      levels_rise(last, stage, claims)
+      prove every i in 0..count { only(group, losses)[i] == parts[i] }
+    }
+  }
+}
+
+proof fn parts_cover_the_losses(
+  losses: [Euros],
+  parts: [Euros],
+  most: Euros,
+  room: [Euros],
+  lower: [Euros],
+  loss: Euros,
+  group: [Bool],
+  claims: [Euros],
+) {
+  spec count = claims.size
+  spec lost = only(group, losses)
+
+  require losses.size == count, parts.size == count, room.size == count, lower.size == count
+  require group.size == count, every amount in claims { amount >= 0 }
+  require is_spread(losses, loss, claims, room), is_spread(parts, most, claims, only(group, lower))
+  require every i in 0..count { 0 <= losses[i] <= lower[i] <= room[i] }, lost.sum() <= most
+
+  claim every i in 0..count { lost[i] <= parts[i] }
+
+  prove every stage: Stage {
+    every last: Stage {
+      if is_at(stage, losses, claims, room) and is_at(last, parts, claims, only(group, lower)) {
+        every i in 0..count { lost[i] <= parts[i] }
+      }
+    }
+  } by {
+    prove is_at(stage, lost, claims, only(group, lower))
+    if is_no_later(stage, last) {
+      losses_rise(stage, last, lost, parts, claims, only(group, lower))
+    } else {
+      losses_rise(last, stage, parts, lost, claims, only(group, lower))
+      prove lost == parts
+    }
+  }
+}
+
+proof fn levels_rise(stage: Stage, later: Stage, claims: [Euros]) {
+  spec top = max(claims.sum().units, 1)
+
+  require every amount in claims { amount >= 0 }, is_no_later(stage, later)
+
+  claim every i, amount in claims {
+    cents_lost(amount.units, level_of(i, stage), top)
+      <= cents_lost(amount.units, level_of(i, later), top)
+  }
+}
