@@ -723,6 +723,14 @@ fn Dossier.add_debt(edit self, owed_to: Str, amount: Amount) {
   @surfaced.debts.push(dossiers.SurfacedDebt { id: "debt to {owed_to}", amount, owed_to })
 }
 
+fn Dossier.add_asset(edit self, held_by: Str, value: Amount) {
+  @surfaced.assets.push(dossiers.Asset {
+    id: "asset of {held_by}",
+    held_by,
+    valuations: @valued_at(value),
+  })
+}
+
 fn Dossier.add_payment(edit self, from: Str, to: Str, amount: Amount) {
   @payments_made.push(dossiers.Payment { from, to, amount })
 }
@@ -801,4 +809,56 @@ test "a loss can move if the estate is reopened before an outside creditor has p
 
   dossier.add_payment("Bruno", "Denis", 45)
   expect reopen(dossier).shortfalls() == [37.5, 0, 90, 37.5, 0]
+}
+
+test "an heir who is a creditor shares a loss with the bank, unless she has paid it in full" {
+  var dossier = with_lots([300, 300])
+  dossier.add_debt("Anne", 120)
+  dossier.add_debt("Banque", 120)
+  dossier.people[1].can_pay = 0
+  expect reopen(dossier).payment_lines() == ["Anne pays Banque 60.00"]
+  expect reopen(dossier).shortfalls() == [60, 0, 0, 0, 60]
+
+  dossier.add_payment("Anne", "Banque", 60)
+  expect reopen(dossier).payment_lines() == []
+  expect reopen(dossier).shortfalls() == [60, 0, 0, 0, 60]
+
+  dossier.add_payment("Anne", "Banque", 60)
+  expect reopen(dossier).payment_lines() == []
+  expect reopen(dossier).shortfalls() == [120, 0, 0, 0, 0]
+}
+
+test "creditors share a loss by what they're owed, before their own part of the debts" {
+  var dossier = with_lots([300, 300, 300])
+  dossier.add_debt("Anne", 180)
+  dossier.add_debt("Banque", 90)
+  dossier.people[2].can_pay = 0
+
+  expect reopen(dossier).payment_lines() == ["Bruno pays Anne 30.00", "Bruno pays Banque 60.00"]
+  expect reopen(dossier).shortfalls() == [60, 0, 0, 0, 30]
+}
+
+test "a creditor who holds a surfaced asset shares a loss, except for a debt that he bore" {
+  var dossier = with_lots([300, 300])
+  dossier.add_asset("Denis", 120)
+  dossier.add_debt("Denis", 120)
+  dossier.add_debt("Banque", 120)
+  dossier.people[1].can_pay = 0
+  expect reopen(dossier).payment_lines() == ["Anne pays Banque 60.00", "Denis pays Banque 30.00"]
+  expect reopen(dossier).shortfalls() == [0, 0, 0, 30, 30]
+
+  (borne, his_loss) = each((Amount(120), Euros(0)), (Amount(60), Euros(20)))
+  dossier.surfaced.debts[0].amount = 120 - borne
+  dossier.division.debts = [dossiers.SettledDebt { id: "roof", amount: borne, borne_by: "Denis" }]
+  expect reopen(dossier).shortfalls() == [0, 0, 0, his_loss, 60 - his_loss]
+}
+
+// Claire has paid her part of the debts to Denis by mistake, and it's gone.
+test "creditors share a lost overpayment by what they're owed, too" {
+  var dossier = with_lots([300, 300, 300])
+  dossier.add_debt("Anne", 180)
+  dossier.add_debt("Banque", 90)
+  dossier.add_payment("Claire", "Denis", 90)
+  dossier.people[3].can_pay = 0
+  expect reopen(dossier).shortfalls() == [60, 0, 0, 0, 30]
 }
