@@ -779,12 +779,45 @@ fn is_outside_creditor(name: Str, case: Case) -> Bool {
   owed > 0
 }
 
+fn owed_cents(name: Str, case: Case) -> Int {
+  case.items.sum(item => match item {
+    :debt(who, cents) if names[who] == name => Int(cents)
+    else => 0
+  })
+}
+
 test "outside creditors together give back only what they were overpaid" (drawn: DebtCase) {
   (case, earlier) = drawn.with_others(each(0, 1, 3))
   outside =
     reopen(with_payments(case, earlier)).people.filter(each => is_outside_creditor(each.name, case))
   overpaid = outside.sum(creditor => creditor.paid_already - creditor.for_debts)
   expect outside.sum(creditor => creditor.pays - creditor.receives) <= max(overpaid, 0)
+}
+
+// Only one heir has a limit, and nothing has been paid or set off. What the estate should repay
+// each creditor is read from the debts, and not from a balance.
+test "creditors lose the same fraction of their debts, whatever else they hold or bear" (
+  drawn: DebtCase,
+  asset: (Who, Worth)?,
+) {
+  var case = drawn.with_others(each(0, 1, 3)).0
+  case.items.retain(item => item is not :settled_debt(_, _))
+  if asset is some((holder, worth)) { case.items.push(:asset(holder, worth)) }
+  case.family = :nothing_protected
+  case.has_rapport = false
+  case.can_pay = [0, none, none, none, none]
+
+  settlement = reopen(dossier_of(case))
+  others = [1, 2, 3, 4].map(who => statement_of(who, settlement))
+
+  // An unpaid share or a missing asset would add losses that aren't a creditor's.
+  if others.any(person => person.for_shares != 0) or model(case).from_assets[0] > 0.0 { return }
+
+  owed = others.map(person => F64(owed_cents(person.name, case) - person.unfunded_debt.units))
+  fraction = covered(F64(settlement.uncollectible.units), owed.sum())
+  for i, person in others {
+    expect (F64(person.shortfall.units) - owed[i] * fraction).abs() < 2.0  // Losses are rounded.
+  }
 }
 
 test "with debts that have been paid, shortfalls fall where the model puts them" (drawn: DebtCase) {
