@@ -20,6 +20,8 @@ works the other way too: with lots of 360 and 120, and an advance that fell from
 6. What can't be collected is shown separately, and is never hidden in a payment. It falls only on
    someone who was due money, and by no more than they were due, rapport included. The one exception
    is what's missing (rule 8), which may also fall on a surplus that's held, and on protected lots.
+   A creditor is due their *repayment*: what the estate should repay them, before their own part of
+   the debts comes off. Only the debts that they bore at the settlement are set off.
 7. Nobody pays twice: once the payments are made and recorded, reopening proposes no more. Recording
    them includes taking each off its payer's `can_pay`.
 8. No creditor loses any of what's *missing* while someone who could still bear more has any surplus
@@ -78,8 +80,9 @@ works the other way too: with lots of 360 and 120, and an advance that fell from
   else that's unpaid toward the debts, such as an heir's own part, is the creditors' loss.
 - Equals bear a loss equally, whoever was paid first, since it's shared by what each had or was due
   before any payments. So an heir or a creditor who was paid in full may have to give some back.
-- But the outside creditors together lose no more than they still have to receive, less any
-  overpayment that they return. The rest of the creditors' loss falls on the other creditors.
+- Creditors share a loss by their repayments. But the outside creditors together lose no more than
+  they still have to receive, less any overpayment that they return. The rest of the creditors' loss
+  falls on the other creditors.
 - An overpayment that can't be returned falls on the refunds, in proportion to each refund and not
   to all that its owner is due. So does a loss that the creditors can't be made to bear. What's
   beyond the refunds falls on the surpluses, and then on all the rest. That too goes by what each

@@ -11,6 +11,9 @@ pub data Apportionment {
   reduction: Reduction,
   protected_lots: List<Euros>,  // the part of each protected share that the heir's own lots make up
 
+  // How much of a creditor's repayment their own part of the debts cancels, beyond any set-off.
+  netted: List<Euros>,
+
   // These have an amount for each person, which is negative if they have to give it up.
   for_debts: List<Euros>,
   for_shares: List<Euros>,
@@ -138,10 +141,12 @@ pub fn apportion(estate: Estate) -> Apportionment {
       and if result.funding.from_gifts.sum() + cuts.sum() > 0 { surplus == 0 } else { surplus >= 0 }
   }
 
-  // They give up no more than that even if they lose their surplus and their protected lots.
-  claim result.protected_lots.size == people.size
+  // They give up no more than that even if they lose their repayment, their surplus and their
+  // protected lots.
+  claim result.protected_lots.size == people.size and result.netted.size == people.size
   claim every i in 0..people.size {
     max(-result.for_debts[i], 0)
+        + result.netted[i]
         + max(result.reduction.surplus[i] - result.for_shares[i], 0)
         + result.protected_lots[i]
       <= people[i].inherited + people[i].found + cut_from(i, estate, result)
@@ -155,6 +160,8 @@ pub fn apportion(estate: Estate) -> Apportionment {
     needed = max(result.reduction.protected[i] - advanced_to(i, gifts, after_debts), 0)
     result.funding.from_found[i] == min(taken, person.found)
       and result.protected_lots[i] == min(lots_left, needed)
+      and result.netted[i]
+        == max(min(result.funding.repaid[i], taken) - result.funding.set_off[i], 0)
   }
 
   // Everyone is left with their protected share, and what the estate can repay them.
@@ -185,9 +192,10 @@ pub fn apportion(estate: Estate) -> Apportionment {
 
   cut_for_debts = estate.by_holder(funding.from_gifts)
   cut_for_shares = estate.by_holder(reduction.from_gifts)
-  for_debts = List.filled_by(count, i => {
-    funding.repaid[i] - funding.from_found[i] - funding.from_inherited[i] - cut_for_debts[i]
-  })
+  taken =
+    List.filled_by(count, i => funding.from_found[i] + funding.from_inherited[i] + cut_for_debts[i])
+  for_debts = List.filled_by(count, i => funding.repaid[i] - taken[i])
+  netted = List.filled_by(count, i => max(min(funding.repaid[i], taken[i]) - funding.set_off[i], 0))
 
   for_shares = List.filled_by(count, i => {
     windfall[i] + reduction.missing[i] - found[i] - reduction.from_inherited[i] - cut_for_shares[i]
@@ -235,6 +243,7 @@ pub fn apportion(estate: Estate) -> Apportionment {
     mass: inherited.sum() + values.sum(),
     reduction,
     protected_lots,
+    netted,
     for_debts,
     for_shares,
   }

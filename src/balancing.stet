@@ -44,6 +44,7 @@ pub fn balance(estate: Estate, purses: [Purse]) -> Outcome {
         == max(apportioned.reduction.surplus[i] - max(-result.rapport.for_rapport[i], 0), 0)
       and result.accounts[i].protected_lots == apportioned.protected_lots[i]
       and result.accounts[i].from_found == apportioned.funding.from_found[i]
+      and result.accounts[i].netted == apportioned.netted[i]
       and result.accounts[i].paid_already == purses[i].paid_already
       and collection.transfers[i]
         == balance_of(result.accounts[i]) + collection.uncollectible[i] - collection.shortfalls[i]
@@ -133,6 +134,7 @@ pub fn balance(estate: Estate, purses: [Purse]) -> Outcome {
     surplus: max(apportionment.reduction.surplus[i] - max(-rapport.for_rapport[i], 0), 0),
     protected_lots: apportionment.protected_lots[i],
     from_found: apportionment.funding.from_found[i],
+    netted: apportionment.netted[i],
     is_outside_creditor: estate.people[i].is_outside_creditor,
     paid_already: purses[i].paid_already,
     limit: limit_of(purses[i], received[i]),

@@ -16,6 +16,7 @@ pub data Account {
   surplus: Amount = 0,  // what they'd inherit beyond their protected share, less rapport owed
   protected_lots: Amount = 0,  // the part of their protected share that their own lots make up
   from_found: Amount = 0,  // what the debts take from the surfaced assets that they hold
+  netted: Amount = 0,  // what `for_debts` cancels out of both their repayment and their own part
   is_outside_creditor: Bool = false,
   paid_already: Euros = 0,
   limit: Amount,  // the most that they can be asked for now
@@ -28,8 +29,11 @@ pub fn Account.balance(self) -> Euros { @for_debts + @for_shares + @for_rapport 
 // What they're due as an heir, and could go without and still have their protected share.
 fn Account.surplus_due(self) -> Euros { min(max(@for_shares, 0), @surplus) }
 
+// What they're due as a creditor, before their own part of the debts comes off.
+fn Account.repayment(self) -> Euros { max(@for_debts, 0) + @netted }
+
 // What else they're due as an heir, and all that they're due as a creditor.
-fn Account.other_dues(self) -> Euros { max(@for_shares, 0) - @surplus_due() + max(@for_debts, 0) }
+fn Account.other_dues(self) -> Euros { max(@for_shares, 0) - @surplus_due() + @repayment() }
 
 fn Account.rapport_due(self) -> Euros { max(@for_rapport, 0) }
 fn Account.unpaid(self) -> Euros { max(-@balance() - @limit, 0) }
@@ -38,9 +42,12 @@ pub spec fn balance_of(account: Account) -> Euros {
   account.for_debts + account.for_shares + account.for_rapport - account.paid_already
 }
 
+pub spec fn repayment_in(account: Account) -> Euros { max(account.for_debts, 0) + account.netted }
+pub spec fn own_part_in(account: Account) -> Euros { max(-account.for_debts, 0) + account.netted }
+
 // All that a person is due: as a creditor, as an heir, and back from their earlier payments.
 pub spec fn due_to(account: Account) -> Euros {
-  max(account.for_debts, 0)
+  repayment_in(account)
     + max(account.for_shares, 0)
     + max(account.for_rapport, 0)
     + max(-account.paid_already, 0)
@@ -114,7 +121,7 @@ spec fn lots_claims(accounts: [Account]) -> [Euros] {
 }
 
 spec fn creditors_claims(accounts: [Account]) -> [Euros] {
-  accounts.map(account => max(account.for_debts, 0))
+  accounts.map(account => repayment_in(account))
 }
 
 // How much each person can lose, before they'd have to pay more than their limit.
@@ -190,7 +197,7 @@ pub spec fn loses_surpluses_first(collection: Collection, accounts: [Account]) -
   shortfalls.size == accounts.size
     and collection.transfers.size == accounts.size
     and every i, heir in accounts {
-      unprotected = whole_surplus(heir) + max(heir.for_debts, 0) + max(-heir.paid_already, 0)
+      unprotected = whole_surplus(heir) + repayment_in(heir) + max(-heir.paid_already, 0)
       every j, other in accounts {
         if shortfalls[i] > unprotected and collection.transfers[j] > 0 {
           shortfalls[j] >= whole_surplus_due(other)
@@ -207,7 +214,8 @@ pub spec fn loses_surpluses_first(collection: Collection, accounts: [Account]) -
 // But what a surfaced asset should have paid toward the debts, and doesn't, is *missing*. The heirs
 // bear that before the creditors do, even out of what they already hold.
 //
-// The outside creditors together lose no more than they still have to receive.
+// Creditors share a loss by their repayments, but the outside creditors together lose no more than
+// they still have to receive.
 pub fn collect(accounts: [Account]) -> Collection {
   proved require accounts.sum(account => balance_of(account)) == 0
 
@@ -302,8 +310,10 @@ pub fn collect(accounts: [Account]) -> Collection {
 
   // Nobody pays more than they bear and the stake that they hold, less what they've already paid.
   claim every i, account in accounts {
-    max(-result.transfers[i], 0) + result.uncollectible[i]
-      <= max(borne_by(account) + stake_held(account) + account.paid_already, 0)
+    max(-result.transfers[i], 0) + result.uncollectible[i] <= max(
+      own_part_in(account) + borne_for_heirs(account) + stake_held(account) + account.paid_already,
+      0,
+    )
   }
 
   count = accounts.size
@@ -337,7 +347,7 @@ pub fn collect(accounts: [Account]) -> Collection {
 
   // One outside creditor may give some back to share a loss with another, but with nobody else.
   outsiders = accounts.map(account => account.is_outside_creditor)
-  owed = accounts.map(account => max(account.for_debts, 0))
+  owed = accounts.map(account => account.repayment())
   outsiders_due = members_total(outsiders, due)
   creditors_room = room_within(max(outsiders_due, 0), outsiders, owed, room_left)
   on_creditors = spread_loss(unpaid.of_either - on_heirs.sum(), owed, creditors_room)
@@ -465,6 +475,7 @@ pub spec fn is_account_after(amount: Euros, account: Account, later: Account) ->
     and later.surplus == account.surplus
     and later.protected_lots == account.protected_lots
     and later.from_found == account.from_found
+    and later.netted == account.netted
     and later.is_outside_creditor == account.is_outside_creditor
     and later.paid_already == account.paid_already + amount
     and min(amount, 0) <= later.limit - account.limit <= amount

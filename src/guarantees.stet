@@ -3,15 +3,16 @@
 part proofs/guarantees
 
 import ./agreement {
-  agrees, has_the_gifts, has_the_people, has_the_rapport_terms, is_read_from,
+  agrees, has_the_gift_totals, has_the_gifts, has_the_people, has_the_rapport_terms, is_read_from,
   protected_shares_agree, sharing_heirs_agree,
 }
 import ./apportionment { apportion, cut_from, left_of, property_of }
 import ./balancing { Outcome, balance }
 import ./collection {
   Account, bounds_the_losses, collect, due_to, loses_stakes_first, loses_surpluses_first,
-  missing_in, outsiders_total, spares_the_outsiders, stake_in,
+  missing_in, outsiders_total, repayment_in, spares_the_outsiders, stake_in,
 }
+import ./debts { fund }
 import ./dossier { Dossier, Liberality }
 import ./estate { Estate, Kind, Purse, held_by }
 import ./money { Euros }
@@ -371,9 +372,17 @@ pub spec fn puts_creditors_first(settlement: Settlement, dossier: Dossier) -> Bo
     })
 }
 
+// What the estate should repay a person, before their own part of the debts comes off. Only the
+// debts that they bore at the settlement are set off.
+pub spec fn repayment_to(person: Statement, dossier: Dossier) -> Euros {
+  repaid = terms.owed_to(person.name, dossier) - person.unfunded_debt
+  taken = repaid - person.for_debts
+  repaid - min(terms.set_off(person.name, dossier), taken)
+}
+
 // All that a person is due: as a creditor, as an heir, and back from their earlier payments.
-pub spec fn all_due_to(person: Statement) -> Euros {
-  max(person.for_debts, 0)
+pub spec fn all_due_to(person: Statement, dossier: Dossier) -> Euros {
+  repayment_to(person, dossier)
     + max(person.for_shares, 0)
     + rapport_due(person)
     + max(-person.paid_already, 0)
@@ -389,11 +398,11 @@ pub spec fn loses_only_what_was_due_or_is_missing(
 
   people = settlement.people
   lines = settlement.gifts
-  beyond_dues = people.sum(person => max(person.shortfall - all_due_to(person), 0))
+  beyond_dues = people.sum(person => max(person.shortfall - all_due_to(person, dossier), 0))
   beyond_dues <= people.sum(person => missing_from(person, dossier)) and every person in people {
     surplus_due = min(max(person.for_shares, 0), surplus_kept(person, lines, dossier))
     held = stake_of(person, lines, dossier) - surplus_due - rapport_due(person)
-    0 <= person.shortfall <= all_due_to(person) + held
+    0 <= person.shortfall <= all_due_to(person, dossier) + held
   }
 }
 
@@ -406,7 +415,7 @@ pub spec fn puts_protected_shares_first(settlement: Settlement, dossier: Dossier
   every heir in settlement.people {
     unprotected = surplus_kept(heir, lines, dossier)
       + rapport_due(heir)
-      + max(heir.for_debts, 0)
+      + repayment_to(heir, dossier)
       + max(-heir.paid_already, 0)
     every other in settlement.people {
       if heir.shortfall > unprotected and other.receives > 0 {

@@ -169,6 +169,7 @@ data Model {
   gifts: List<ModelGift>,
   due: [F64; 5],          // what they're due in all, before any rapport
   for_debts: [F64; 5],    // what the debts alone give them or cost them
+  repayment: [F64; 5],    // what they're repaid, less what's set off for the debts that they bore
   from_assets: [F64; 5],  // what the debts take from the surfaced assets that they hold
   lots_left: [F64; 5],    // what the debts leave of their lots
   rapport: List<ModelRapport>,
@@ -276,14 +277,16 @@ fn model(case: Case) -> Model {
   }
 
   lots = net.sum()
-  var for_debts = [0.0; 5], from_assets = [0.0; 5], lots_left = [0.0; 5]
+  var for_debts = [0.0; 5], repayment = [0.0; 5], from_assets = [0.0; 5], lots_left = [0.0; 5]
   for who in 0..5 {
     lots_left[who] = net[who] * covered(left, lots)
     from_assets[who] = found[who] * (1.0 - covered(left - lots, found.sum()))
     kept = lots_left[who]
       + (found[who] - from_assets[who])
       + gifts.filter(gift => gift.is_bequest and gift.given.to == who).sum(gift => gift.kept)
-    for_debts[who] = set_off[who] + repaid[who] + kept - net[who] - held[who]
+    taken = net[who] + held[who] - kept
+    for_debts[who] = set_off[who] + repaid[who] - taken
+    repayment[who] = max(set_off[who] - taken, 0.0) + repaid[who]
   }
 
   for who in 0..5 { net[who] *= covered(left, lots) }
@@ -322,7 +325,7 @@ fn model(case: Case) -> Model {
   }
 
   rapport = model_rapport(case, gifts, mass, net, inherited)
-  Model { gifts, due, for_debts, from_assets, lots_left, rapport }
+  Model { gifts, due, for_debts, repayment, from_assets, lots_left, rapport }
 }
 
 fn expect_model_dues(case: Case) {
@@ -598,10 +601,11 @@ fn model_shortfalls(case: Case, settlement: Settlement) -> List<F64> {
   outside = people.map(person => is_outside_creditor(person.name, case))
 
   var to_rapport = 0.0, to_heirs = 0.0, missing = 0.0, to_creditors = 0.0, to_others = 0.0
-  var net = List<F64>(), room = List<F64>(), in_lots = List<F64>()
+  var net = List<F64>(), room = List<F64>(), in_lots = List<F64>(), repayments = List<F64>()
   for person in people {
     who = names.find(person.name) else panic("they're listed")
     in_lots.push(min(modeled.lots_left[who], F64(needed_cents(person, case))))
+    repayments.push(modeled.repayment[who])
 
     balance = person.for_debts + person.for_shares + person.for_rapport - person.paid_already
     means =
@@ -625,7 +629,7 @@ fn model_shortfalls(case: Case, settlement: Settlement) -> List<F64> {
     List.filled_by(people.size, i => min(positive_cents(people[i].for_shares), surpluses[i]))
   var rapport_due = people.map(person => positive_cents(person.for_rapport))
   var other_dues = List.filled_by(people.size, i => {
-    positive_cents(people[i].for_shares) - surplus_due[i] + positive_cents(people[i].for_debts)
+    positive_cents(people[i].for_shares) - surplus_due[i] + repayments[i]
   })
 
   var lost = List.filled(people.size, 0.0), loss = 0.0
@@ -648,7 +652,7 @@ fn model_shortfalls(case: Case, settlement: Settlement) -> List<F64> {
       :protected_due => max(positive_cents(people[i].for_shares) - surpluses[i], 0.0)
       :surplus_left => max(surpluses[i] + positive_cents(people[i].for_rapport) - lost[i], 0.0)
       :protected_lots => in_lots[i]
-      :creditors => positive_cents(people[i].for_debts)
+      :creditors => repayments[i]
       :refunds => min(positive_cents(-people[i].paid_already), max(net[i] - lost[i], 0.0))
       :other_dues => other_dues[i]
     })

@@ -131,6 +131,7 @@ pub fn reopen(dossier: Dossier) -> Settlement fails Problem {
   proof guarantees.cuts_follow(settlement, dossier, estate, purses, outcome)
   proof guarantees.charges_follow(settlement, dossier, estate, purses)
   proof guarantees.rapport_follows(settlement, dossier, estate, purses)
+  proof guarantees.dues_follow(settlement, dossier, estate, purses)
   proof guarantees.losses_follow(settlement, dossier, estate, outcome)
   proof guarantees.sparing_follows(settlement, dossier, estate, outcome)
   settlement

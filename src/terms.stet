@@ -142,6 +142,11 @@ pub spec fn assets_held(name: Text, dossier: Dossier) -> Euros {
   max(net_lots(name, dossier), 0) + found_by(name, dossier)
 }
 
+// The debts that a person bore beyond their lots, up to the assets and bequests that they hold.
+pub spec fn set_off(name: Text, dossier: Dossier) -> Euros {
+  min(max(-net_lots(name, dossier), 0), found_by(name, dossier) + given_to(name, :bequest, dossier))
+}
+
 // The value of all the property that a person was given or holds.
 pub spec fn property_held(name: Text, dossier: Dossier) -> Euros {
   assets_held(name, dossier)

@@ -354,6 +354,56 @@ proof fn names_pick_the_same_uncut_advances(
   }
 }
 
+// Whether the accounts agree with the claims on what each person is due as a creditor.
+pub spec fn has_the_dues(settlement: Settlement, dossier: Dossier, accounts: [Account]) -> Bool {
+  opaque
+
+  settlement.people.size == accounts.size and every i, person in settlement.people {
+    repayment_to(person, dossier) == repayment_in(accounts[i])
+      and terms.is_outside_creditor(person.name, dossier) == accounts[i].is_outside_creditor
+  }
+}
+
+pub proof fn dues_follow(
+  settlement: Settlement,
+  dossier: Dossier,
+  estate: Estate,
+  purses: [Purse],
+) {
+  require agrees(estate, purses, dossier), balance(estate, purses) returns _
+
+  spec outcome = balance(estate, purses)
+
+  require shows(settlement, estate, outcome)
+
+  claim has_the_dues(settlement, dossier, outcome.accounts)
+
+  spec funding = outcome.apportionment.funding
+  prove outcome.apportionment == apportion(estate)
+  set_offs_agree(estate, dossier)
+  prove funding == fund(estate)
+  prove every i, person in settlement.people {
+    terms.owed_to(person.name, dossier) - person.unfunded_debt == funding.repaid[i]
+      and terms.set_off(person.name, dossier) == funding.set_off[i]
+      and terms.is_outside_creditor(person.name, dossier) == outcome.accounts[i].is_outside_creditor
+  } by {
+    prove person.name == estate.people[i].name
+  }
+
+  prove every i, person in settlement.people {
+    repayment_to(person, dossier) == repayment_in(outcome.accounts[i])
+  }
+}
+
+proof fn set_offs_agree(estate: Estate, dossier: Dossier) {
+  require has_the_people(estate, dossier), has_the_gift_totals(estate, dossier)
+  require fund(estate) returns _
+
+  claim every i, person in estate.people {
+    terms.set_off(person.name, dossier) == fund(estate).set_off[i]
+  }
+}
+
 pub proof fn losses_follow(
   settlement: Settlement,
   dossier: Dossier,
@@ -367,6 +417,7 @@ pub proof fn losses_follow(
   require bounds_the_losses(outcome.collection, accounts),
     loses_stakes_first(outcome.collection, accounts)
   require loses_surpluses_first(outcome.collection, accounts)
+  require has_the_dues(settlement, dossier, accounts)
 
   claim puts_protected_shares_first(settlement, dossier)
   claim puts_creditors_first(settlement, dossier)
@@ -378,7 +429,7 @@ pub proof fn losses_follow(
     == accounts.sum(account => missing_in(account))
   prove people.sum(person => min(person.shortfall, stake_of(person, settlement.gifts, dossier)))
     == range_list(0, accounts.size).sum(i => min(shortfalls[i], stake_in(accounts[i])))
-  prove people.sum(person => max(person.shortfall - all_due_to(person), 0))
+  prove people.sum(person => max(person.shortfall - all_due_to(person, dossier), 0))
     == range_list(0, accounts.size).sum(i => max(shortfalls[i] - due_to(accounts[i]), 0))
 }
 
@@ -390,11 +441,8 @@ pub proof fn sparing_follows(
 ) {
   spec accounts = outcome.accounts
 
-  require has_the_people(estate, dossier), shows_the_people(settlement, estate, outcome)
-  require spares_the_outsiders(outcome.collection, accounts), accounts.size == estate.people.size
-  require every i, person in estate.people {
-    accounts[i].is_outside_creditor == person.is_outside_creditor
-  }
+  require shows_the_people(settlement, estate, outcome), has_the_dues(settlement, dossier, accounts)
+  require spares_the_outsiders(outcome.collection, accounts)
 
   claim spares_outside_creditors(settlement, dossier)
 
