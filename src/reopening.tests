@@ -862,3 +862,59 @@ test "creditors share a lost overpayment by what they're owed, too" {
   dossier.people[3].can_pay = 0
   expect reopen(dossier).shortfalls() == [60, 0, 0, 0, 30]
 }
+
+// Denis's bequest was reduced by 300 for Bruno, whose advance of 300 has now surfaced.
+fn with_refund_to_denis(lots: [Amount], anne_paid: Amount, bruno_can_pay: Amount) -> Settlement {
+  var dossier = with_lots(lots)
+  dossier.add_debt("Banque", 120)
+  dossier.add_gift("Bruno", 300)
+  dossier.division.bequests = [
+    dossiers.Liberality { id: "boat", to: "Denis", valuations: dossier.valued_at(600) },
+  ]
+  dossier.rules.reduction_order.insert(0, ["boat"])
+  dossier.add_payment("Denis", "Bruno", 300)
+  dossier.add_payment("Anne", "Banque", anne_paid)
+  dossier.people[1].can_pay = bruno_can_pay
+  reopen(dossier)
+}
+
+test "an heir who has paid her part of a debt bears none of a legatee's lost refund" {
+  two = with_refund_to_denis([300, 0], anne_paid: 120, bruno_can_pay: 180)
+  expect two.payment_lines() == ["Bruno pays Anne 180.00"]
+  expect two.shortfalls() == [0, 0, 0, 60, 0]
+
+  three = with_refund_to_denis([300, 0, 300], anne_paid: 60, bruno_can_pay: 210)
+  expect three.payment_lines()
+    == ["Bruno pays Anne 105.00", "Bruno pays Claire 45.00", "Bruno pays Banque 60.00"]
+  expect three.shortfalls() == [0, 0, 0, 45, 0]
+}
+
+// Claire has paid Denis 30 by mistake, and it's gone.
+fn Dossier.add_lost_overpayment(edit self) {
+  @add_payment("Claire", "Denis", 30)
+  @people[3].can_pay = 0
+}
+
+test "what a creditor has paid for the shares or in rapport isn't a refund" {
+  var dossier = with_advance([100, 100], 400)
+  dossier.add_debt("Bruno", 60)
+  dossier.add_asset("Anne", 60)
+  dossier.add_payment("Bruno", "Anne", 200)
+  dossier.add_lost_overpayment()
+  expect reopen(dossier).shortfalls() == [0, 0, 30, 0, 0]
+}
+
+// Anne's part of the debts is 120.
+test "only what a creditor has kept counts as paid toward someone's part of the debts" {
+  var dossier = with_lots([300, 300])
+  dossier.add_debt("Anne", 120)
+  dossier.add_debt("Banque", 120)
+  dossier.add_payment("Anne", "Banque", 60)
+  dossier.add_lost_overpayment()
+  expect reopen(dossier).shortfalls() == [0, 0, 30, 0, 0]
+
+  dossier.add_payment("Banque", "Anne", 60)
+  dossier.add_payment("Anne", "Anne", 60)
+  dossier.add_payment("Anne", "Denis", 60)
+  expect reopen(dossier).shortfalls() == [60, 0, 30, 0, 0]
+}
