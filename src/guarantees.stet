@@ -380,12 +380,40 @@ pub spec fn repayment_to(person: Statement, dossier: Dossier) -> Euros {
   repaid - min(terms.set_off(person.name, dossier), taken)
 }
 
-// All that a person is due: as a creditor, as an heir, and back from their earlier payments.
+// What a person has overpaid. That leaves out what they owe for the shares and for rapport, and
+// what they've paid creditors toward their own part of the debts.
+pub spec fn refund_to(person: Statement, dossier: Dossier) -> Euros {
+  own_part = repayment_to(person, dossier) - person.for_debts
+  toward_debts = min(terms.paid_to_creditors(person.name, dossier), own_part)
+  max(-person.paid_already - max(-person.for_shares, 0) - rapport_owed(person) - toward_debts, 0)
+}
+
+// What a person can't pay beyond all that they owe, which is an overpayment that they can't return.
+pub spec fn unreturned_by(person: Statement) -> Euros {
+  owed = max(-person.for_debts, 0) + max(-person.for_shares, 0) + rapport_owed(person)
+  max(person.uncollectible - owed, 0)
+}
+
+// What people overpaid bears every overpayment that can't be returned, unless all who receive
+// anything have lost the whole of theirs. An outside creditor may be spared by their own rule.
+pub spec fn loses_overpayments_first(settlement: Settlement, dossier: Dossier) -> Bool {
+  opaque
+
+  people = settlement.people
+  borne = people.sum(person => min(person.shortfall, refund_to(person, dossier)))
+  borne >= people.sum(person => unreturned_by(person)) or every person in people {
+    person.shortfall >= refund_to(person, dossier)
+      or person.receives == 0
+      or terms.is_outside_creditor(person.name, dossier)
+  }
+}
+
+// All that a person is due: as a creditor, as an heir, and as a refund.
 pub spec fn all_due_to(person: Statement, dossier: Dossier) -> Euros {
   repayment_to(person, dossier)
     + max(person.for_shares, 0)
     + rapport_due(person)
-    + max(-person.paid_already, 0)
+    + refund_to(person, dossier)
 }
 
 // A shortfall falls only on someone who was due money, and by no more than they were due. The one
@@ -416,7 +444,7 @@ pub spec fn puts_protected_shares_first(settlement: Settlement, dossier: Dossier
     unprotected = surplus_kept(heir, lines, dossier)
       + rapport_due(heir)
       + repayment_to(heir, dossier)
-      + max(-heir.paid_already, 0)
+      + refund_to(heir, dossier)
     every other in settlement.people {
       if heir.shortfall > unprotected and other.receives > 0 {
         surplus_due = min(max(other.for_shares, 0), surplus_kept(other, lines, dossier))

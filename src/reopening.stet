@@ -112,6 +112,9 @@ pub fn reopen(dossier: Dossier) -> Settlement fails Problem {
   // Outside creditors, taken together, never give back what they were due.
   claim if succeeds { guarantees.spares_outside_creditors(result, dossier) }
 
+  // A lost refund falls first on what people overpaid, and not on what they rightly paid.
+  claim if succeeds { guarantees.loses_overpayments_first(result, dossier) }
+
   // The payments match to the cent, and the shortfall is apart from them.
   claim if succeeds { guarantees.has_matching_payments(result) }
   claim if succeeds { guarantees.shows_every_loss(result) }

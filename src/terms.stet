@@ -43,6 +43,24 @@ pub spec fn paid_already(name: Text, dossier: Dossier) -> Euros {
     - dossier.payments_made.sum(payment => if payment.from == name { payment.amount } else { 0 })
 }
 
+pub spec fn paid_between(from: Text, to: Text, dossier: Dossier) -> Euros {
+  dossier.payments_made.sum(each => if each.from == from and each.to == to {
+    each.amount
+  } else {
+    0
+  })
+}
+
+// What a person has paid each creditor, beyond what that creditor has paid them.
+pub spec fn paid_to_creditors(name: Text, dossier: Dossier) -> Euros {
+  opaque
+
+  dossier.people.sum(other => {
+    net = paid_between(name, other.name, dossier) - paid_between(other.name, name, dossier)
+    if owed_to(other.name, dossier) > 0 { max(net, 0) } else { 0 }
+  })
+}
+
 // The bequests or the lifetime gifts, whether they were in the division or have surfaced since.
 pub spec fn listed_gifts(kind: Kind, dossier: Dossier) -> [Liberality] {
   match kind {
