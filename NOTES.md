@@ -44,6 +44,9 @@ works the other way too: with lots of 360 and 120, and an advance that fell from
     dates are equal, every figure is as it is without a rapport date.
 14. *Outside creditors*, taken together, never give back what they were due. They're the creditors
     who aren't among the heirs, and hold no lot, asset, bequest or gift, even one that's worth 0.
+15. Nobody loses more as a *refund* than they overpaid. That's what they've paid, less what they've
+    been paid, what they owe for the shares and for rapport, and what they've paid creditors toward
+    their own part of the debts.
 
 ## Other rules
 - A protected share is rounded down to the cent, so equal heirs have equal shares.
@@ -60,6 +63,8 @@ works the other way too: with lots of 360 and 120, and an advance that fell from
 - Creditors of an insolvent estate share pro rata, and nothing from a lifetime gift goes to increase
   what they're due. One who was repaid at an earlier reopening may have to give some back.
 - If an earlier payment turns out to have been too large, the difference is refunded.
+- Any payment to a creditor counts toward the payer's own part of the debts, until that's covered.
+  What the same creditor has paid them comes off it.
 - Someone who can't pay everything pays toward the debts, then the shares, and rapport last. What
   they leave unpaid is lost pro rata by those it was meant for: the heirs, the creditors, or whoever
   was due a refund.

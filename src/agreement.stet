@@ -1,15 +1,17 @@
 // What it means for an estate to agree with the dossier that it came from. Only claims use this.
 import time { Date }
 import ./apportionment { mass_of, net_of }
-import ./dossier { Dossier, Fraction, Heir, Liberality }
+import ./dossier { Dossier, Fraction, Heir, Liberality, Payment }
 import ./estate { Estate, Gift, Kind, Parts, Purse, bequeathed_to, held_by }
 import ./money { Euros }
 import ./roster { are_distinct }
 import ./terms {
   counts_toward_share, found_by, given_to, has_surfaced, ids_in_order, is_advance,
   is_outside_creditor, is_sharing_heir, listed_gifts, mass, net_estate, net_lots, owed_to,
-  paid_already, protected_cents, rank_of, total_given, worth, worth_for_rapport,
+  paid_already, paid_between, paid_to_creditors, protected_cents, rank_of, total_given, worth,
+  worth_for_rapport,
 }
+import ./transfers { Transfer, kept_by_group, sent_between }
 
 pub spec fn agrees(estate: Estate, purses: [Purse], dossier: Dossier) -> Bool {
   has_the_people(estate, dossier)
@@ -70,7 +72,42 @@ pub spec fn are_the_purses(purses: [Purse], dossier: Dossier) -> Bool {
     and every i, party in dossier.people {
       purses[i].can_pay == party.can_pay
         and purses[i].paid_already == paid_already(party.name, dossier)
+        and purses[i].paid_to_creditors == paid_to_creditors(party.name, dossier)
     }
+}
+
+pub spec fn are_the_creditors(creditors: [Bool], dossier: Dossier) -> Bool {
+  creditors.size == dossier.people.size
+    and every i, party in dossier.people { creditors[i] == (owed_to(party.name, dossier) > 0) }
+}
+
+pub spec fn is_transfer_for(payment: Payment, transfer: Transfer, names: [Text]) -> Bool {
+  names.get(transfer.from) == payment.from
+    and names.get(transfer.to) == payment.to
+    and transfer.amount == payment.amount
+}
+
+pub proof fn names_pick_the_same_creditors(
+  made: [Transfer],
+  creditors: [Bool],
+  names: [Text],
+  dossier: Dossier,
+) {
+  require are_the_creditors(creditors, dossier), are_distinct(names)
+  require names.size == dossier.people.size,
+    every i, party in dossier.people { names[i] == party.name }
+  require made.size == dossier.payments_made.size
+  require every i, payment in dossier.payments_made { is_transfer_for(payment, made[i], names) }
+
+  claim every i, name in names {
+    kept_by_group(i, creditors, made) == paid_to_creditors(name, dossier)
+  }
+
+  prove every i, name in names {
+    every j, other in names {
+      sent_between(i, j, made) == paid_between(name, other, dossier)
+    }
+  }
 }
 
 pub spec fn is_read_from(

@@ -3,7 +3,8 @@
 import ./apportionment { Apportionment, apportion, cut_from, property_of }
 import ./collection {
   Account, Collection, balance_of, bounds_the_losses, collect, collecting_again_moves_nothing,
-  is_account_after, loses_stakes_first, loses_surpluses_first, spares_the_outsiders,
+  is_account_after, loses_refunds_first, loses_stakes_first, loses_surpluses_first,
+  spares_the_outsiders,
 }
 import ./estate { Estate, Purse }
 import ./money { Amount, Euros }
@@ -46,6 +47,7 @@ pub fn balance(estate: Estate, purses: [Purse]) -> Outcome {
       and result.accounts[i].from_found == apportioned.funding.from_found[i]
       and result.accounts[i].netted == apportioned.netted[i]
       and result.accounts[i].paid_already == purses[i].paid_already
+      and result.accounts[i].paid_to_creditors == purses[i].paid_to_creditors
       and collection.transfers[i]
         == balance_of(result.accounts[i]) + collection.uncollectible[i] - collection.shortfalls[i]
   }
@@ -109,6 +111,7 @@ pub fn balance(estate: Estate, purses: [Purse]) -> Outcome {
   claim bounds_the_losses(collection, result.accounts)
   claim loses_surpluses_first(collection, result.accounts)
   claim loses_stakes_first(collection, result.accounts)
+  claim loses_refunds_first(collection, result.accounts)
   claim spares_the_outsiders(collection, result.accounts)
   claim every i in 0..people.size {
     result.accounts[i].limit == limit_of(purses[i], result.received[i])
@@ -137,6 +140,7 @@ pub fn balance(estate: Estate, purses: [Purse]) -> Outcome {
     netted: apportionment.netted[i],
     is_outside_creditor: estate.people[i].is_outside_creditor,
     paid_already: purses[i].paid_already,
+    paid_to_creditors: purses[i].paid_to_creditors,
     limit: limit_of(purses[i], received[i]),
   })
 

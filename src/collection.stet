@@ -19,6 +19,7 @@ pub data Account {
   netted: Amount = 0,  // what `for_debts` cancels out of both their repayment and their own part
   is_outside_creditor: Bool = false,
   paid_already: Euros = 0,
+  paid_to_creditors: Amount = 0,
   limit: Amount,  // the most that they can be asked for now
 }
   where not is_outside_creditor
@@ -35,6 +36,13 @@ fn Account.repayment(self) -> Euros { max(@for_debts, 0) + @netted }
 // What else they're due as an heir, and all that they're due as a creditor.
 fn Account.other_dues(self) -> Euros { max(@for_shares, 0) - @surplus_due() + @repayment() }
 
+// What they've overpaid. That leaves out what they owe for the shares and for rapport, and what
+// they've paid creditors toward their own part of the debts.
+fn Account.refund(self) -> Euros {
+  toward_debts = min(@paid_to_creditors, @repayment() - @for_debts)
+  max(-@paid_already - max(-@for_shares, 0) - max(-@for_rapport, 0) - toward_debts, 0)
+}
+
 fn Account.rapport_due(self) -> Euros { max(@for_rapport, 0) }
 fn Account.unpaid(self) -> Euros { max(-@balance() - @limit, 0) }
 
@@ -45,12 +53,17 @@ pub spec fn balance_of(account: Account) -> Euros {
 pub spec fn repayment_in(account: Account) -> Euros { max(account.for_debts, 0) + account.netted }
 pub spec fn own_part_in(account: Account) -> Euros { max(-account.for_debts, 0) + account.netted }
 
-// All that a person is due: as a creditor, as an heir, and back from their earlier payments.
+pub spec fn refund_in(account: Account) -> Euros {
+  rightly_paid = borne_for_heirs(account) + min(account.paid_to_creditors, own_part_in(account))
+  max(-account.paid_already - rightly_paid, 0)
+}
+
+// All that a person is due: as a creditor, as an heir, and as a refund.
 pub spec fn due_to(account: Account) -> Euros {
   repayment_in(account)
     + max(account.for_shares, 0)
     + max(account.for_rapport, 0)
-    + max(-account.paid_already, 0)
+    + refund_in(account)
 }
 
 // All that a person has to give up, toward the debts and to the heirs.
@@ -79,6 +92,11 @@ pub spec fn stake_held(account: Account) -> Euros {
 }
 
 spec fn unpaid_by(account: Account) -> Euros { max(-balance_of(account) - account.limit, 0) }
+
+// The part of that which is an overpayment that they can't return.
+pub spec fn unreturned_in(account: Account) -> Euros {
+  max(unpaid_by(account) - borne_by(account), 0)
+}
 
 spec fn unpaid_of_rapport(accounts: [Account]) -> Euros {
   accounts.sum(account => min(unpaid_by(account), max(-account.for_rapport, 0)))
@@ -190,6 +208,21 @@ pub spec fn loses_stakes_first(collection: Collection, accounts: [Account]) -> B
       })
 }
 
+// Whether the refunds bear all that isn't returned, unless all who receive anything have lost
+// theirs or are outside creditors.
+pub spec fn loses_refunds_first(collection: Collection, accounts: [Account]) -> Bool {
+  shortfalls = collection.shortfalls
+  shortfalls.size == accounts.size
+    and collection.transfers.size == accounts.size
+    and (range_list(0, accounts.size).sum(i => min(shortfalls[i], refund_in(accounts[i])))
+        >= accounts.sum(account => unreturned_in(account))
+      or every i, account in accounts {
+        shortfalls[i] >= refund_in(account)
+          or collection.transfers[i] <= 0
+          or account.is_outside_creditor
+      })
+}
+
 // Whether a protected share goes short only once all who still receive anything have lost the
 // surplus and the rapport that they were due.
 pub spec fn loses_surpluses_first(collection: Collection, accounts: [Account]) -> Bool {
@@ -197,7 +230,7 @@ pub spec fn loses_surpluses_first(collection: Collection, accounts: [Account]) -
   shortfalls.size == accounts.size
     and collection.transfers.size == accounts.size
     and every i, heir in accounts {
-      unprotected = whole_surplus(heir) + repayment_in(heir) + max(-heir.paid_already, 0)
+      unprotected = whole_surplus(heir) + repayment_in(heir) + refund_in(heir)
       every j, other in accounts {
         if shortfalls[i] > unprotected and collection.transfers[j] > 0 {
           shortfalls[j] >= whole_surplus_due(other)
@@ -242,6 +275,7 @@ pub fn collect(accounts: [Account]) -> Collection {
   claim bounds_the_losses(result, accounts)
   claim loses_surpluses_first(result, accounts)
   claim loses_stakes_first(result, accounts)
+  claim loses_refunds_first(result, accounts)
   claim spares_the_outsiders(result, accounts)
   claim outsiders_total(accounts, result.shortfalls) <= max(due_to_outsiders(accounts), 0)
 
@@ -360,10 +394,11 @@ pub fn collect(accounts: [Account]) -> Collection {
 
   still_due = List.filled_by(count, i => due[i] - on_heirs[i] - on_creditors[i])
   prove still_due.sum() == uncollectible.sum() - on_heirs.sum() - on_creditors.sum()
+  refunds = accounts.map(account => account.refund())
   on_the_rest = spread_the_rest(
     still_due,
     outsiders,
-    accounts.map(account => max(-account.paid_already, 0)),
+    refunds,
     List.filled_by(count, i => {
       max(
         accounts[i].surplus_due() + accounts[i].rapport_due() - on_surplus[i] - on_surplus_left[i],
@@ -375,7 +410,7 @@ pub fn collect(accounts: [Account]) -> Collection {
 
   prove every i in 0..count {
     every j in 0..count {
-      beyond_refund = on_the_rest[i] - max(-accounts[i].paid_already, 0)
+      beyond_refund = on_the_rest[i] - refunds[i]
       if on_surplus[i] + on_surplus_left[i] + beyond_refund > whole_surplus(accounts[i])
           and on_the_rest[j] < still_due[j] {
         on_surplus[j] + on_surplus_left[j] + on_the_rest[j]
@@ -390,6 +425,8 @@ pub fn collect(accounts: [Account]) -> Collection {
 
   shortfalls = List.filled_by(count, i => on_heirs[i] + on_creditors[i] + on_the_rest[i])
   proof stakes_bear_what_is_taken(shortfalls, on_surplus_left, on_lots, accounts)
+  proof refunds_bear_the_rest(shortfalls, on_the_rest, refunds, accounts)
+  prove on_the_rest.sum() >= accounts.sum(account => unreturned_in(account))
   transfers = List.filled_by(count, i => still_due[i] - on_the_rest[i])
   proof outsiders_lose_only_their_due(
     outsiders, due, creditors_room, on_creditors, still_due, on_the_rest, shortfalls, transfers,
@@ -405,6 +442,27 @@ pub fn collect(accounts: [Account]) -> Collection {
     on_creditors,
     creditors_room,
   }
+}
+
+// What the last step puts on a refund is part of a shortfall, and all that isn't returned is left
+// for that step.
+proof fn refunds_bear_the_rest(
+  shortfalls: [Euros],
+  last: [Euros],
+  refunds: [Euros],
+  accounts: [Account],
+) {
+  spec count = accounts.size
+
+  require shortfalls.size == count, last.size == count, refunds.size == count
+  require every i, account in accounts {
+    last[i] <= shortfalls[i] and refunds[i] == refund_in(account)
+  }
+
+  claim range_list(0, count).sum(i => min(shortfalls[i], refund_in(accounts[i])))
+    >= range_list(0, count).sum(i => min(last[i], refunds[i]))
+  claim accounts.sum(account => unreturned_in(account))
+    == accounts.sum(account => unpaid_by(account)) - unpaid_of_either(accounts)
 }
 
 // The outside creditors lose in two steps, and each takes no more than they have left to receive.
@@ -722,6 +780,8 @@ fn spread_the_rest(
   claim result.size == still_due.size and result.sum() == still_due.sum()
   claim every i in 0..result.size { 0 <= result[i] <= max(still_due[i], 0) }
   claim only(outsiders, result).sum() <= max(only(outsiders, still_due).sum(), 0)
+  claim range_list(0, result.size).sum(i => min(result[i], refunds[i])) == result.sum()
+    or every i, lost in result { lost >= min(still_due[i], refunds[i]) or outsiders[i] }
   claim every i in 0..result.size {
     every j in 0..result.size {
       if result[i] > refunds[i] and not outsiders[j] { result[j] >= min(still_due[j], refunds[j]) }

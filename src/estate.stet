@@ -31,6 +31,7 @@ pub data Person {
 // A person's cash. It's kept apart from the estate, since it decides only what can be collected.
 pub data Purse {
   paid_already: Euros = 0,  // balancing payments that they've received, less those they've made
+  paid_to_creditors: Amount = 0,  // those they've made to each creditor, beyond what came back
   can_pay: Amount? = none,  // none if they can pay whatever they owe
 }
 

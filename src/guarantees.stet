@@ -9,8 +9,9 @@ import ./agreement {
 import ./apportionment { apportion, cut_from, left_of, property_of }
 import ./balancing { Outcome, balance }
 import ./collection {
-  Account, bounds_the_losses, collect, due_to, loses_stakes_first, loses_surpluses_first,
-  missing_in, outsiders_total, repayment_in, spares_the_outsiders, stake_in,
+  Account, bounds_the_losses, collect, due_to, loses_refunds_first, loses_stakes_first,
+  loses_surpluses_first, missing_in, outsiders_total, refund_in, repayment_in, spares_the_outsiders,
+  stake_in, unreturned_in,
 }
 import ./debts { fund }
 import ./dossier { Dossier, Liberality }

@@ -1,10 +1,11 @@
 // Checks a dossier, and turns it into the figures that the rules work on.
 import time { Date }
 import ./agreement {
-  are_shares_of, are_the_purses, has_the_gift_totals, has_the_gifts, has_the_net_estate,
-  has_the_people, has_the_rapport_terms, has_the_shares, have_surfaced_from, is_fraction,
-  is_read_from, is_revalued_from, ordering_keeps_the_gifts, ordering_keeps_the_marks,
-  ordering_keeps_the_totals, rapport_terms_ignore_cash,
+  are_shares_of, are_the_creditors, are_the_purses, has_the_gift_totals, has_the_gifts,
+  has_the_net_estate, has_the_people, has_the_rapport_terms, has_the_shares, have_surfaced_from,
+  is_fraction, is_read_from, is_revalued_from, is_transfer_for, names_pick_the_same_creditors,
+  ordering_keeps_the_gifts, ordering_keeps_the_marks, ordering_keeps_the_totals,
+  rapport_terms_ignore_cash,
 }
 import ./dossier {
   Asset, Division, Dossier, Fraction, Heir, Liberality, Rules, Surfaced, Valuation,
@@ -16,6 +17,7 @@ import ./terms {
   has_same_property, has_sound_dates, ids_in_order, is_insider, is_latest_by, rank_of, worth,
   worth_held,
 }
+import ./transfers { Transfer, net_sent_to }
 
 // No sum that the rules make is more than a few times the dossier's total, so below this none of
 // them can overflow.
@@ -92,7 +94,8 @@ pub fn take_in(dossier: Dossier) -> Intake fails Problem {
 
   property = take_in_property(names_in(dossier), dossier.rules, dossier.division, dossier.surfaced)
   proof rapport_terms_ignore_cash(property.estate, dossier)
-  purses = purses_of(dossier, property.roster, property.total)
+  creditors = property.estate.people.map(person => person.owed > 0)
+  purses = purses_of(dossier, property.roster, creditors, property.total)
   Intake { estate: property.estate, purses, valuations: property.valuations }
 }
 
@@ -202,28 +205,42 @@ fn rapport_date_of(rules: Rules) -> Date? {
   date
 }
 
-// `total` is that of the dossier's other amounts.
-fn purses_of(dossier: Dossier, roster: Roster, total: Euros) -> List<Purse> {
+// `creditors` says whether each person is one, and `total` is that of the dossier's other amounts.
+fn purses_of(dossier: Dossier, roster: Roster, creditors: [Bool], total: Euros) -> List<Purse> {
   spec payments = dossier.payments_made
 
-  proved require roster.names == names_in(dossier)
+  proved require roster.names == names_in(dossier), are_the_creditors(creditors, dossier)
   claim if succeeds { are_the_purses(result, dossier) }
 
-  var purses = dossier.people.map(party => Purse { can_pay: party.can_pay }), so_far = total
+  var paid = List.filled(dossier.people.size, Euros(0)), made = List<Transfer>(), so_far = total
   for at, payment in dossier.payments_made {
-    invariant purses.size == dossier.people.size and purses.sum(purse => purse.paid_already) == 0
-    invariant every i, party in dossier.people { purses[i].can_pay == party.can_pay }
+    invariant paid.size == dossier.people.size and paid.sum() == 0
     invariant every i, party in dossier.people {
-      purses[i].paid_already
+      paid[i]
         == payments[..at].sum(each => if each.to == party.name { each.amount } else { 0 })
           - payments[..at].sum(each => if each.from == party.name { each.amount } else { 0 })
     }
 
+    invariant made.size == at
+      and every i in 0..at { is_transfer_for(payments[i], made[i], roster.names) }
+
     so_far = added_to(so_far, payment.amount)
-    purses[position_of(payment.from, roster)].paid_already -= payment.amount
-    purses[position_of(payment.to, roster)].paid_already += payment.amount
+    from = position_of(payment.from, roster)
+    to = position_of(payment.to, roster)
+    paid[from] -= payment.amount
+    paid[to] += payment.amount
+    made.push(Transfer { from, to, amount: payment.amount })
   }
 
+  to_creditors = net_sent_to(creditors, made)
+  proof names_pick_the_same_creditors(made, creditors, roster.names, dossier)
+  purses = List.filled_by(paid.size, i => Purse {
+    paid_already: paid[i],
+    paid_to_creditors: to_creditors[i],
+    can_pay: dossier.people[i].can_pay,
+  })
+
+  prove purses.sum(purse => purse.paid_already) == paid.sum()
   purses
 }
 

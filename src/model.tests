@@ -169,6 +169,7 @@ data Model {
   gifts: List<ModelGift>,
   due: [F64; 5],          // what they're due in all, before any rapport
   for_debts: [F64; 5],    // what the debts alone give them or cost them
+  owed: [F64; 5],         // what the estate owes them
   repayment: [F64; 5],    // what they're repaid, less what's set off for the debts that they bore
   from_assets: [F64; 5],  // what the debts take from the surfaced assets that they hold
   lots_left: [F64; 5],    // what the debts leave of their lots
@@ -325,7 +326,7 @@ fn model(case: Case) -> Model {
   }
 
   rapport = model_rapport(case, gifts, mass, net, inherited)
-  Model { gifts, due, for_debts, repayment, from_assets, lots_left, rapport }
+  Model { gifts, due, for_debts, owed, repayment, from_assets, lots_left, rapport }
 }
 
 fn expect_model_dues(case: Case) {
@@ -593,19 +594,32 @@ table Turn          | can_ask_for_cash: Bool {
   other_dues        | false
 }
 
+fn cents_paid(from: Int, to: Int, earlier: [(Who, Who, Cents)]) -> Int {
+  earlier.filter(payment => payment.0 == from and payment.1 == to).sum(payment => Int(payment.2))
+}
+
 // Who goes without what, by the rules in NOTES.md, given each person's position.
-fn model_shortfalls(case: Case, settlement: Settlement) -> List<F64> {
+fn model_shortfalls(case: Case, earlier: [(Who, Who, Cents)], settlement: Settlement) -> List<F64> {
   people = settlement.people
   modeled = model(case)
   surpluses = people.map(person => surplus_cents(person, case, settlement))
   outside = people.map(person => is_outside_creditor(person.name, case))
 
   var to_rapport = 0.0, to_heirs = 0.0, missing = 0.0, to_creditors = 0.0, to_others = 0.0
-  var net = List<F64>(), room = List<F64>(), in_lots = List<F64>(), repayments = List<F64>()
+  var net = List<F64>(), room = List<F64>(), in_lots = List<F64>()
+  var repayments = List<F64>(), refunds = List<F64>()
   for person in people {
     who = names.find(person.name) else panic("they're listed")
     in_lots.push(min(modeled.lots_left[who], F64(needed_cents(person, case))))
     repayments.push(modeled.repayment[who])
+
+    own_part = modeled.repayment[who] - modeled.for_debts[who]
+    creditors = [0, 1, 2, 3, 4].filter(other => modeled.owed[other] > 0.0)
+    to_them = creditors.sum(
+      other => max(cents_paid(who, other, earlier) - cents_paid(other, who, earlier), 0)
+    )
+    paid_beyond = min(person.for_shares, 0) + min(person.for_rapport, 0) - person.paid_already
+    refunds.push(max(F64(paid_beyond.units) - min(F64(to_them), own_part), 0.0))
 
     balance = person.for_debts + person.for_shares + person.for_rapport - person.paid_already
     means =
@@ -653,7 +667,7 @@ fn model_shortfalls(case: Case, settlement: Settlement) -> List<F64> {
       :surplus_left => max(surpluses[i] + positive_cents(people[i].for_rapport) - lost[i], 0.0)
       :protected_lots => in_lots[i]
       :creditors => repayments[i]
-      :refunds => min(positive_cents(-people[i].paid_already), max(net[i] - lost[i], 0.0))
+      :refunds => min(refunds[i], max(net[i] - lost[i], 0.0))
       :other_dues => other_dues[i]
     })
 
@@ -691,7 +705,7 @@ fn model_shortfalls(case: Case, settlement: Settlement) -> List<F64> {
 fn expect_model_shortfalls(case: Case, earlier: [(Who, Who, Cents)]) {
   settlement = reopen(with_payments(case, earlier))
   people = settlement.people
-  for i, expected in model_shortfalls(case, settlement) {
+  for i, expected in model_shortfalls(case, earlier, settlement) {
     expect (F64(people[i].shortfall.units) - expected).abs() < 5.0  // The model doesn't round.
   }
 }

@@ -136,6 +136,7 @@ pub fn reopen(dossier: Dossier) -> Settlement fails Problem {
   proof guarantees.rapport_follows(settlement, dossier, estate, purses)
   proof guarantees.dues_follow(settlement, dossier, estate, purses)
   proof guarantees.losses_follow(settlement, dossier, estate, outcome)
+  proof guarantees.refunds_follow(settlement, dossier, estate, outcome)
   proof guarantees.sparing_follows(settlement, dossier, estate, outcome)
   settlement
 }

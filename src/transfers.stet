@@ -53,3 +53,89 @@ pub fn pair_up(net: [Euros]) -> List<Transfer> {
   prove every i in 0..net.size { to_pay[i] == 0 and to_get[i] == 0 }
   transfers
 }
+
+pub spec fn sent_between(from: Int, to: Int, transfers: [Transfer]) -> Euros {
+  transfers.sum(each => if each.from == from and each.to == to { each.amount } else { 0 })
+}
+
+// What one person has sent another, beyond what came back.
+pub spec fn kept_from(from: Int, to: Int, transfers: [Transfer]) -> Euros {
+  max(sent_between(from, to, transfers) - sent_between(to, from, transfers), 0)
+}
+
+pub spec fn kept_by_group(from: Int, group: [Bool], transfers: [Transfer]) -> Euros {
+  opaque
+
+  range_list(0, group.size).sum(to => if group[to] { kept_from(from, to, transfers) } else { 0 })
+}
+
+// Returns what each person has sent to the members of a group, beyond what each of those sent back.
+pub fn net_sent_to(group: [Bool], transfers: [Transfer]) -> List<Euros> {
+  require every transfer in transfers {
+    transfer.from < group.size and transfer.to < group.size and transfer.amount >= 0
+  }
+
+  claim result.size == group.size
+  claim every i, total in result { total == kept_by_group(i, group, transfers) }
+
+  var totals = List.filled(group.size, Euros(0)), sent = Map<(Int, Int), Euros>()
+  for at, transfer in transfers {
+    invariant totals.size == group.size
+    invariant every i, total in totals { total == kept_by_group(i, group, transfers[..at]) }
+    invariant every i in 0..group.size {
+      every j in 0..group.size {
+        (sent.get((i, j)) else 0) == sent_between(i, j, transfers[..at])
+      }
+    }
+
+    Transfer { from, to, amount } = transfer
+    proof one_more_transfer(at, group, transfers)
+    so_far = sent.get((from, to)) else 0
+    sent_back = min(amount, max((sent.get((to, from)) else 0) - so_far, 0))
+    sent[(from, to)] = so_far + amount
+    if from == to { continue }
+    if group[from] { totals[to] -= sent_back }
+    if group[to] { totals[from] += amount - sent_back }
+  }
+
+  totals
+}
+
+proof fn one_more_transfer(at: Int, group: [Bool], transfers: [Transfer]) {
+  require 0 <= at < transfers.size
+
+  spec from = transfers[at].from
+  spec to = transfers[at].to
+  spec amount = transfers[at].amount
+  spec before = transfers[..at]
+  spec after = transfers[..at + 1]
+
+  require from < group.size, to < group.size, amount >= 0
+
+  spec sent_back = min(amount, kept_from(to, from, before))
+  claim every i in 0..group.size {
+    change = kept_by_group(i, group, after) - kept_by_group(i, group, before)
+    change
+      == (if i == from and i != to and group[to] { amount - sent_back } else { 0 })
+        - (if i == to and i != from and group[from] { sent_back } else { 0 })
+  } by {
+    only_one_member_changes(i, if i == from { to } else { from }, group, before, after)
+  }
+}
+
+proof fn only_one_member_changes(
+  from: Int,
+  to: Int,
+  group: [Bool],
+  before: [Transfer],
+  after: [Transfer],
+) {
+  require 0 <= to < group.size
+  require every other in 0..group.size {
+    other == to or kept_from(from, other, after) == kept_from(from, other, before)
+  }
+
+  spec change = kept_from(from, to, after) - kept_from(from, to, before)
+  claim kept_by_group(from, group, after)
+    == kept_by_group(from, group, before) + if group[to] { change } else { 0 }
+}

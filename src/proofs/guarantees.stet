@@ -216,6 +216,7 @@ pub spec fn has_the_stakes(settlement: Settlement, dossier: Dossier, accounts: [
         and stake_of(person, settlement.gifts, dossier) == stake_in(accounts[i])
         and (accounts[i].limit >= person.received or dossier.people[i].can_pay == accounts[i].limit)
         and missing_from(person, dossier) == missing_in(accounts[i])
+        and unreturned_by(person) == unreturned_in(accounts[i])
     }
 }
 
@@ -287,6 +288,7 @@ pub proof fn charges_follow(
   prove outcome.collection == collect(outcome.accounts)
   prove every i, person in settlement.people {
     missing_from(person, dossier) == missing_in(outcome.accounts[i])
+      and unreturned_by(person) == unreturned_in(outcome.accounts[i])
   }
 }
 
@@ -354,12 +356,14 @@ proof fn names_pick_the_same_uncut_advances(
   }
 }
 
-// Whether the accounts agree with the claims on what each person is due as a creditor.
+// Whether the accounts agree with the claims on what each person is due as a creditor or as a
+// refund.
 pub spec fn has_the_dues(settlement: Settlement, dossier: Dossier, accounts: [Account]) -> Bool {
   opaque
 
   settlement.people.size == accounts.size and every i, person in settlement.people {
     repayment_to(person, dossier) == repayment_in(accounts[i])
+      and refund_to(person, dossier) == refund_in(accounts[i])
       and terms.is_outside_creditor(person.name, dossier) == accounts[i].is_outside_creditor
   }
 }
@@ -392,6 +396,12 @@ pub proof fn dues_follow(
 
   prove every i, person in settlement.people {
     repayment_to(person, dossier) == repayment_in(outcome.accounts[i])
+  }
+
+  prove every i, person in settlement.people {
+    refund_to(person, dossier) == refund_in(outcome.accounts[i])
+  } by {
+    prove terms.paid_to_creditors(person.name, dossier) == outcome.accounts[i].paid_to_creditors
   }
 }
 
@@ -431,6 +441,28 @@ pub proof fn losses_follow(
     == range_list(0, accounts.size).sum(i => min(shortfalls[i], stake_in(accounts[i])))
   prove people.sum(person => max(person.shortfall - all_due_to(person, dossier), 0))
     == range_list(0, accounts.size).sum(i => max(shortfalls[i] - due_to(accounts[i]), 0))
+}
+
+pub proof fn refunds_follow(
+  settlement: Settlement,
+  dossier: Dossier,
+  estate: Estate,
+  outcome: Outcome,
+) {
+  spec accounts = outcome.accounts
+
+  require shows_the_people(settlement, estate, outcome), has_the_dues(settlement, dossier, accounts)
+  require has_the_stakes(settlement, dossier, accounts),
+    loses_refunds_first(outcome.collection, accounts)
+
+  claim loses_overpayments_first(settlement, dossier)
+
+  spec people = settlement.people
+  spec shortfalls = outcome.collection.shortfalls
+  prove people.sum(person => unreturned_by(person))
+    == accounts.sum(account => unreturned_in(account))
+  prove people.sum(person => min(person.shortfall, refund_to(person, dossier)))
+    == range_list(0, accounts.size).sum(i => min(shortfalls[i], refund_in(accounts[i])))
 }
 
 pub proof fn sparing_follows(
