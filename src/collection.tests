@@ -62,15 +62,20 @@ test "what's missing is shared by what the unpaid shares leave of each surplus" 
   expect collection.shortfalls == [0, 0, 80, 60, 0]
 }
 
-test "an unpaid share isn't missing, even if the heir who can't bear it holds a surfaced asset" {
+test "an unpaid share that an asset's holder can't bear is missing, up to what the debts take of it" {
+  (from_found, expected) = each(
+    (Amount(120), [Euros(0), 80, 120, 0]),
+    (Amount(50), [Euros(0), 80, 50, 70]),
+    (Amount(0), [Euros(0), 80, 0, 120]),
+  )
   collection = collect([
     Account { for_shares: -200, limit: 0 },
-    Account { for_debts: -120, from_found: 120, for_shares: 200, limit: 0 },
+    Account { for_debts: -120, from_found, for_shares: 200, limit: 0 },
     Account { protected_lots: 200, limit: 200 },
     Account { for_debts: 120, limit: 0 },
   ])
 
-  expect collection.shortfalls == [0, 80, 0, 120]
+  expect collection.shortfalls == expected
 }
 
 test "a refund that can't be made is lost by whoever was due it" {

@@ -575,20 +575,35 @@ test "rapport that's owed comes off a surplus that's due, too" {
   expect settlement.payment_lines() == ["Bruno pays Anne 17.14"]
 }
 
-// Anne holds the asset, and could pay the debt only out of the rapport. See NOTES.md.
-test "unpaid rapport isn't missing, even if the heir who can't bear it holds a surfaced asset" {
+// Anne holds the asset, and could pay the debt only out of the rapport.
+test "what an asset's holder can't pay for want of rapport is missing" {
   var dossier = with_advance([300, 300, 300], 180)
-  dossier.surfaced.assets = [
-    dossiers.Asset { id: "gold", held_by: "Anne", valuations: dossier.valued_at(60) },
-  ]
-  dossier.surfaced.debts = [dossiers.SurfacedDebt { id: "loan", amount: 60, owed_to: "Banque" }]
+  dossier.add_asset("Anne", 60)
+  dossier.add_debt("Banque", 60)
   dossier.people[0].can_pay = 0
   dossier.people[1].can_pay = 0
-  expect reopen(dossier).payments.is_empty()
-  expect reopen(dossier).shortfalls() == [0, 0, 60, 0, 60]
+
+  settlement = reopen(dossier)
+  expect settlement.payment_lines() == ["Claire pays Banque 60.00"]
+  expect settlement.unpaid() == [0, 120, 0, 0, 0]
+  expect settlement.shortfalls() == [0, 0, 120, 0, 0]
 
   dossier.rules.rapport = false
   expect reopen(dossier).payment_lines() == ["Claire pays Banque 60.00"]
+}
+
+test "what an asset's holder can't pay for want of a share is missing" {
+  var dossier = with_lots([0, 300])
+  dossier.add_asset("Anne", 60)
+  dossier.add_debt("Banque", 60)
+  dossier.add_gift("Denis", 600)
+  dossier.people[0].can_pay = 0
+  dossier.people[3].can_pay = 0
+
+  settlement = reopen(dossier)
+  expect settlement.payment_lines() == ["Bruno pays Banque 60.00"]
+  expect settlement.unpaid() == [0, 0, 0, 300, 0]
+  expect settlement.shortfalls() == [240, 60, 0, 0, 0]
 }
 
 fn day(text: Str) -> Date { Date.read(text) else panic("that's a date") }
