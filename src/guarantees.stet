@@ -336,11 +336,43 @@ pub spec fn spares_outside_creditors(settlement: Settlement, dossier: Dossier) -
   lost == 0 or gained >= 0
 }
 
-// What a person leaves unpaid toward the debts, up to the value of the surfaced assets that they
-// hold. They pay toward the debts first.
-pub spec fn missing_from(person: Statement, dossier: Dossier) -> Euros {
-  beyond_heirs = max(person.uncollectible - rapport_owed(person) - max(-person.for_shares, 0), 0)
+// The part of what a person leaves `unpaid` that was for the debts, up to the value of the surfaced
+// assets that they hold. They pay toward the debts first.
+pub spec fn missing_from(person: Statement, unpaid: Euros, dossier: Dossier) -> Euros {
+  beyond_heirs = max(unpaid - rapport_owed(person) - max(-person.for_shares, 0), 0)
   min(min(beyond_heirs, max(-person.for_debts, 0)), terms.found_by(person.name, dossier))
+}
+
+pub spec fn due_as_heir(person: Statement) -> Euros {
+  max(person.for_shares, 0) + rapport_due(person)
+}
+
+// The part of that without which a person couldn't pay what they owe.
+pub spec fn relied_on(person: Statement, dossier: Dossier) -> Euros {
+  opaque
+
+  position = person.for_debts + person.for_shares + person.for_rapport - person.paid_already
+  means = max(min(terms.can_pay(person.name, dossier) else person.received, person.received), 0)
+  max(due_as_heir(person) - max(position + means, 0), 0)
+}
+
+// All that the holders of surfaced assets can't pay toward the debts. That includes what they would
+// have paid out of a share or rapport, as far as the heirs can't otherwise bear what's unpaid of
+// those.
+pub spec fn total_missing(people: [Statement], dossier: Dossier) -> Euros {
+  opaque
+
+  unpaid = people.sum(person => {
+    min(person.uncollectible, max(-person.for_shares, 0) + rapport_owed(person))
+  })
+
+  bearable = people.sum(person => due_as_heir(person) - relied_on(person, dossier))
+  least = people.sum(person => missing_from(person, person.uncollectible, dossier))
+  most = people.sum(person => {
+    missing_from(person, person.uncollectible + relied_on(person, dossier), dossier)
+  })
+
+  min(least + max(unpaid - bearable, 0), most)
 }
 
 // What the debts leave of a person's lots. They take the surfaced assets first.
@@ -363,7 +395,7 @@ pub spec fn puts_creditors_first(settlement: Settlement, dossier: Dossier) -> Bo
 
   people = settlement.people
   lines = settlement.gifts
-  missing = people.sum(person => missing_from(person, dossier))
+  missing = total_missing(people, dossier)
   borne = people.sum(person => min(person.shortfall, stake_of(person, lines, dossier)))
   people.size == dossier.people.size
     and (borne >= missing or every i, person in people {
@@ -428,7 +460,7 @@ pub spec fn loses_only_what_was_due_or_is_missing(
   people = settlement.people
   lines = settlement.gifts
   beyond_dues = people.sum(person => max(person.shortfall - all_due_to(person, dossier), 0))
-  beyond_dues <= people.sum(person => missing_from(person, dossier)) and every person in people {
+  beyond_dues <= total_missing(people, dossier) and every person in people {
     surplus_due = min(max(person.for_shares, 0), surplus_kept(person, lines, dossier))
     held = stake_of(person, lines, dossier) - surplus_due - rapport_due(person)
     0 <= person.shortfall <= all_due_to(person, dossier) + held

@@ -754,6 +754,50 @@ test "with rapport, shortfalls fall where the model puts them" (
   expect_model_shortfalls(case, earlier.first_items(each(0, 2)))
 }
 
+// Anne's asset just covers the debt. She may be due a share or rapport from
+// Bruno or Denis, who can pay as little as she can.
+test "a creditor loses none of a surfaced asset while an heir can make it up from her lot" (
+  lots: [Cents; 2],
+  gifts: [Cents; 2],
+  debt: Cents,
+  means: [Little; 3],
+  has_rapport: Bool,
+) {
+  settlement = reopen(dossier_of(Case {
+    family: :three_children,
+    has_rapport,
+    rapport_delay: none,
+    items: [
+      :lot(0, worth_of(lots[0])),
+      :lot(2, worth_of(lots[1])),
+      :asset(0, worth_of(debt)),
+      :debt(4, debt),
+      :gift(Given {
+        to: 1,
+        worth: worth_of(gifts[0]),
+        rank: 0,
+        is_advance: none,
+        has_surfaced: true,
+      }),
+      :gift(Given {
+        to: 3,
+        worth: worth_of(gifts[1]),
+        rank: 0,
+        is_advance: none,
+        has_surfaced: true,
+      }),
+    ],
+    can_pay: [means[0], means[1], none, means[2], none],
+    people_places: [0; 5],
+    heir_places: [0; 3],
+  }))
+
+  lot_left = amount(lots[1]) + min(statement_of(2, settlement).for_shares, 0)
+  expect statement_of(4, settlement).shortfall <= max(amount(debt) - lot_left, 0)
+}
+
+fn worth_of(cents: Cents) -> Worth { Worth { cents, age: none, decoys: [], place: 0 } }
+
 // A case in which each heir has a lot, one has little to pay with, and some debts have been paid.
 // Denis and Émile are outside creditors, unless one of the case's own items is theirs.
 data DebtCase {

@@ -37,6 +37,11 @@ pub spec fn owed_to(name: Text, dossier: Dossier) -> Euros {
     + dossier.surfaced.debts.sum(debt => if debt.owed_to == name { debt.amount } else { 0 })
 }
 
+pub spec fn can_pay(name: Text, dossier: Dossier) -> Euros? {
+  party = try dossier.people.first_where(each => each.name == name)
+  Euros(try party.can_pay)
+}
+
 // The earlier payments to a person, less those from them.
 pub spec fn paid_already(name: Text, dossier: Dossier) -> Euros {
   dossier.payments_made.sum(payment => if payment.to == name { payment.amount } else { 0 })

@@ -215,7 +215,7 @@ pub spec fn has_the_stakes(settlement: Settlement, dossier: Dossier, accounts: [
       surplus_kept(person, settlement.gifts, dossier) == accounts[i].surplus
         and stake_of(person, settlement.gifts, dossier) == stake_in(accounts[i])
         and (accounts[i].limit >= person.received or dossier.people[i].can_pay == accounts[i].limit)
-        and missing_from(person, dossier) == missing_in(accounts[i])
+        and missing_from(person, person.uncollectible, dossier) == missing_in(accounts[i])
         and unreturned_by(person) == unreturned_in(accounts[i])
     }
 }
@@ -287,7 +287,7 @@ pub proof fn charges_follow(
 
   prove outcome.collection == collect(outcome.accounts)
   prove every i, person in settlement.people {
-    missing_from(person, dossier) == missing_in(outcome.accounts[i])
+    missing_from(person, person.uncollectible, dossier) == missing_in(outcome.accounts[i])
       and unreturned_by(person) == unreturned_in(outcome.accounts[i])
   }
 }
@@ -435,7 +435,7 @@ pub proof fn losses_follow(
 
   spec people = settlement.people
   spec shortfalls = outcome.collection.shortfalls
-  prove people.sum(person => missing_from(person, dossier))
+  prove people.sum(person => missing_from(person, person.uncollectible, dossier))
     == accounts.sum(account => missing_in(account))
   prove people.sum(person => min(person.shortfall, stake_of(person, settlement.gifts, dossier)))
     == range_list(0, accounts.size).sum(i => min(shortfalls[i], stake_in(accounts[i])))
