@@ -26,8 +26,8 @@ works the other way too: with lots of 360 and 120, and an advance that fell from
    them includes taking each off its payer's `can_pay`.
 8. No creditor loses any of what's *missing* while someone who could still bear more has any surplus
    or *protected lots* left.
-   - What's missing is what someone leaves unpaid toward the debts, up to what the debts take from
-     the surfaced assets that they hold.
+   - What's missing is what someone can't pay toward the debts, up to what the debts take from the
+     surfaced assets that they hold, even if that's because a share or rapport never comes to them.
    - An heir's protected lots are the smaller of what the debts leave of their lots, and what their
      advances leave of their protected share.
 9. Nobody is asked for the uncut part of a gift, beyond the rapport that they owe.
@@ -72,8 +72,8 @@ works the other way too: with lots of 360 and 120, and an advance that fell from
   those heirs can't bear falls as an unpaid share does.
 - An unpaid share falls on the surpluses that are due, then on what's left of the rapport that's
   due, and then on the protected shares. If an heir can't then pay their part of a debt, their extra
-  loss falls on the other heirs, and then on the creditors. None of that loss counts as missing,
-  even if that heir holds a surfaced asset.
+  loss falls on what the other heirs are due. The rest is missing as far as it keeps the holders of
+  surfaced assets from paying, and any more falls on the creditors.
 - For what's missing, and for any later loss, what's left of the rapport due to someone counts as a
   surplus due to them. For every loss, the rapport that an heir owes comes off their surplus, down
   to 0. What they're due for the shares beyond that surplus ranks with the protected shares.

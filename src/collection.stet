@@ -40,11 +40,23 @@ fn Account.other_dues(self) -> Euros { max(@for_shares, 0) - @surplus_due() + @r
 // they've paid creditors toward their own part of the debts.
 fn Account.refund(self) -> Euros {
   toward_debts = min(@paid_to_creditors, @repayment() - @for_debts)
-  max(-@paid_already - max(-@for_shares, 0) - max(-@for_rapport, 0) - toward_debts, 0)
+  max(-@paid_already - @owed_to_heirs() - toward_debts, 0)
 }
 
 fn Account.rapport_due(self) -> Euros { max(@for_rapport, 0) }
 fn Account.unpaid(self) -> Euros { max(-@balance() - @limit, 0) }
+fn Account.due_as_heir(self) -> Euros { max(@for_shares, 0) + @rapport_due() }
+fn Account.owed_to_heirs(self) -> Euros { max(-@for_shares, 0) + max(-@for_rapport, 0) }
+
+// How much of what they're due as an heir they need, in order to pay what they owe.
+fn Account.relied_on(self) -> Euros { max(@due_as_heir() - max(@balance() + @limit, 0), 0) }
+
+// The part of what they leave `unpaid` that was for the debts, which they pay first.
+fn Account.of_debts(self, unpaid: Euros) -> Euros {
+  min(max(unpaid - @owed_to_heirs(), 0), max(-@for_debts, 0))
+}
+
+fn Account.missing(self, unpaid: Euros) -> Euros { min(@of_debts(unpaid), @from_found) }
 
 pub spec fn balance_of(account: Account) -> Euros {
   account.for_debts + account.for_shares + account.for_rapport - account.paid_already
@@ -91,7 +103,7 @@ pub spec fn stake_held(account: Account) -> Euros {
   max(account.surplus - max(account.for_shares, 0), 0) + account.protected_lots
 }
 
-spec fn unpaid_by(account: Account) -> Euros { max(-balance_of(account) - account.limit, 0) }
+pub spec fn unpaid_by(account: Account) -> Euros { max(-balance_of(account) - account.limit, 0) }
 
 // The part of that which is an overpayment that they can't return.
 pub spec fn unreturned_in(account: Account) -> Euros {
@@ -102,7 +114,7 @@ spec fn unpaid_of_rapport(accounts: [Account]) -> Euros {
   accounts.sum(account => min(unpaid_by(account), max(-account.for_rapport, 0)))
 }
 
-spec fn unpaid_to_heirs(accounts: [Account]) -> Euros {
+pub spec fn unpaid_to_heirs(accounts: [Account]) -> Euros {
   accounts.sum(account => min(unpaid_by(account), borne_for_heirs(account)))
 }
 
@@ -110,13 +122,37 @@ spec fn unpaid_of_either(accounts: [Account]) -> Euros {
   accounts.sum(account => min(unpaid_by(account), borne_by(account)))
 }
 
-// What a person leaves unpaid toward the debts, up to what those take from their surfaced assets.
-pub spec fn missing_in(account: Account) -> Euros {
-  beyond_heirs = max(unpaid_by(account) - borne_for_heirs(account), 0)
+// The part of what a person leaves `unpaid` that was for the debts, up to what those take from
+// their surfaced assets.
+spec fn missing_in(account: Account, unpaid: Euros) -> Euros {
+  beyond_heirs = max(unpaid - borne_for_heirs(account), 0)
   min(min(beyond_heirs, max(-account.for_debts, 0)), account.from_found)
 }
 
-spec fn all_missing(accounts: [Account]) -> Euros { accounts.sum(account => missing_in(account)) }
+spec fn heirs_dues(account: Account) -> Euros {
+  max(account.for_shares, 0) + max(account.for_rapport, 0)
+}
+
+// How much of that a person can go without, and still pay what they owe.
+pub spec fn bearable_by(account: Account) -> Euros {
+  min(heirs_dues(account), max(balance_of(account) + account.limit, 0))
+}
+
+pub spec fn least_missing_in(account: Account) -> Euros { missing_in(account, unpaid_by(account)) }
+
+pub spec fn most_missing_in(account: Account) -> Euros {
+  missing_in(account, unpaid_by(account) + heirs_dues(account) - bearable_by(account))
+}
+
+pub spec fn all_missing(accounts: [Account]) -> Euros {
+  opaque
+
+  unborne = max(unpaid_to_heirs(accounts) - accounts.sum(account => bearable_by(account)), 0)
+  min(
+    accounts.sum(account => least_missing_in(account)) + unborne,
+    accounts.sum(account => most_missing_in(account)),
+  )
+}
 
 spec fn rapport_claims(accounts: [Account]) -> [Euros] {
   accounts.map(account => max(account.for_rapport, 0))
@@ -244,8 +280,9 @@ pub spec fn loses_surpluses_first(collection: Collection, accounts: [Account]) -
 // whoever is due a refund. The heirs lose their surpluses, and then their rapport, before any of
 // them loses part of a protected share.
 //
-// But what a surfaced asset should have paid toward the debts, and doesn't, is *missing*. The heirs
-// bear that before the creditors do, even out of what they already hold.
+// But what a surfaced asset should have paid toward the debts, and doesn't, is *missing*, even if
+// that's because a share or rapport never comes to its holder. The heirs bear it before the
+// creditors do, even out of what they already hold.
 //
 // Creditors share a loss by their repayments, but the outside creditors together lose no more than
 // they still have to receive.
@@ -307,6 +344,9 @@ pub fn collect(accounts: [Account]) -> Collection {
     protected_claims(accounts),
     less(room_of(accounts), surpluses),
   )
+  claim surpluses.sum() + shares.sum() == unpaid_to_heirs(accounts)
+    or every i, account in accounts { surpluses[i] + shares[i] == bearable_by(account) }
+  claim every i, account in accounts { surpluses[i] + shares[i] <= bearable_by(account) }
   claim is_spread(
     left,
     all_missing(accounts),
@@ -364,6 +404,7 @@ pub fn collect(accounts: [Account]) -> Collection {
 
   // What's missing comes next, and reaches what the heirs already hold. From here on, what's left
   // of the rapport that's due counts as a surplus that's due.
+  missing = total_missing(accounts, unpaid)
   surplus_left =
     List.filled_by(count, i => accounts[i].surplus + accounts[i].rapport_due() - on_surplus[i])
   protected_lots = accounts.map(account => Euros(account.protected_lots))
@@ -371,7 +412,7 @@ pub fn collect(accounts: [Account]) -> Collection {
   prove surplus_left == surpluses_left(accounts, on_surplus)
     and protected_lots == lots_claims(accounts)
   (on_surplus_left, on_lots) =
-    spread_over_heirs(unpaid.missing, surplus_left, protected_lots, room_for_missing)
+    spread_over_heirs(missing, surplus_left, protected_lots, room_for_missing)
 
   on_heirs =
     List.filled_by(count, i => on_surplus[i] + on_protected[i] + on_surplus_left[i] + on_lots[i])
@@ -419,13 +460,15 @@ pub fn collect(accounts: [Account]) -> Collection {
     }
   }
 
-  prove on_surplus_left.sum() + on_lots.sum() == unpaid.missing or every i, account in accounts {
+  prove on_surplus_left.sum() + on_lots.sum() == missing or every i, account in accounts {
     on_heirs[i] >= stake_in(account) or still_due[i] - on_the_rest[i] == -account.limit
   }
 
   shortfalls = List.filled_by(count, i => on_heirs[i] + on_creditors[i] + on_the_rest[i])
   proof stakes_bear_what_is_taken(shortfalls, on_surplus_left, on_lots, accounts)
   proof refunds_bear_the_rest(shortfalls, on_the_rest, refunds, accounts)
+  prove uncollectible.sum() == accounts.sum(account => unpaid_by(account))
+  prove on_the_rest.sum() >= uncollectible.sum() - unpaid_of_either(accounts)
   prove on_the_rest.sum() >= accounts.sum(account => unreturned_in(account))
   transfers = List.filled_by(count, i => still_due[i] - on_the_rest[i])
   proof outsiders_lose_only_their_due(
@@ -558,7 +601,13 @@ pub proof fn collecting_again_moves_nothing(accounts: [Account], later: [Account
   prove every i in 0..accounts.size { unpaid_by(later[i]) == unpaid_by(accounts[i]) }
   prove unpaid_to_heirs(later) == unpaid_to_heirs(accounts)
   prove unpaid_of_either(later) == unpaid_of_either(accounts)
-  prove all_missing(later) == all_missing(accounts)
+  prove every i in 0..accounts.size {
+    first.on_surplus.in_all[i] + first.on_protected[i]
+      <= bearable_by(later[i])
+      <= bearable_by(accounts[i])
+  }
+
+  the_same_is_missing(accounts, later, first.transfers, first.on_surplus.in_all, first.on_protected)
   prove surplus_claims(later) == surplus_claims(accounts)
   prove protected_claims(later) == protected_claims(accounts)
   prove unpaid_of_rapport(later) == unpaid_of_rapport(accounts)
@@ -649,33 +698,80 @@ pub proof fn collecting_again_moves_nothing(accounts: [Account], later: [Account
   prove every i in 0..accounts.size { second.transfers[i] == 0 }
 }
 
+// Someone who has been paid may have less room, but still has room for the losses that they bore.
+proof fn the_same_is_missing(
+  accounts: [Account],
+  later: [Account],
+  transfers: [Euros],
+  surpluses: [Euros],
+  shares: [Euros],
+) {
+  spec count = accounts.size
+
+  require later.size == count,
+    transfers.size == count,
+    surpluses.size == count,
+    shares.size == count
+  require every i, account in accounts {
+    is_account_after(transfers[i], account, later[i])
+      and unpaid_by(later[i]) == unpaid_by(account)
+      and surpluses[i] + shares[i] <= bearable_by(later[i]) <= bearable_by(account)
+  }
+
+  require surpluses.sum() + shares.sum() == unpaid_to_heirs(accounts)
+    or every i, account in accounts { surpluses[i] + shares[i] == bearable_by(account) }
+
+  claim all_missing(later) == all_missing(accounts)
+
+  prove unpaid_to_heirs(later) == unpaid_to_heirs(accounts)
+  prove later.sum(each => least_missing_in(each)) == accounts.sum(each => least_missing_in(each))
+  if surpluses.sum() + shares.sum() == unpaid_to_heirs(accounts) {
+    prove surpluses.sum() + shares.sum() <= later.sum(each => bearable_by(each))
+    prove surpluses.sum() + shares.sum() <= accounts.sum(each => bearable_by(each))
+    prove later.sum(each => least_missing_in(each)) <= later.sum(each => most_missing_in(each))
+    prove accounts.sum(each => least_missing_in(each))
+      <= accounts.sum(each => most_missing_in(each))
+  } else {
+    prove later.sum(each => bearable_by(each)) == accounts.sum(each => bearable_by(each))
+    prove later.sum(each => most_missing_in(each)) == accounts.sum(each => most_missing_in(each))
+  }
+}
+
 // All that's left unpaid, by what it was meant for.
 data Unpaid {
   of_rapport: Euros = 0,
   to_heirs: Euros = 0,   // that, and what's unpaid of the shares
   of_either: Euros = 0,  // those, and what's unpaid of the debts
-  missing: Euros = 0,
 }
 
 fn unpaid_in(accounts: [Account]) -> Unpaid {
   claim result.of_rapport == unpaid_of_rapport(accounts)
   claim result.to_heirs == unpaid_to_heirs(accounts)
   claim result.of_either == unpaid_of_either(accounts)
-  claim result.missing == all_missing(accounts)
 
   var total = Unpaid {}
   for account in accounts {
     unpaid = account.unpaid()
-    of_rapport = min(unpaid, max(-account.for_rapport, 0))
-    of_shares = min(unpaid - of_rapport, max(-account.for_shares, 0))
-    of_debts = min(unpaid - of_rapport - of_shares, max(-account.for_debts, 0))
-    total.of_rapport += of_rapport
-    total.to_heirs += of_rapport + of_shares
-    total.of_either += of_rapport + of_shares + of_debts
-    total.missing += min(of_debts, account.from_found)
+    to_heirs = min(unpaid, account.owed_to_heirs())
+    total.of_rapport += min(unpaid, max(-account.for_rapport, 0))
+    total.to_heirs += to_heirs
+    total.of_either += to_heirs + account.of_debts(unpaid)
   }
 
   total
+}
+
+// What the holders of surfaced assets can't pay toward the debts. If more is unpaid to the heirs
+// than they can go without, then the rest is money that they needed for what they owe.
+fn total_missing(accounts: [Account], unpaid: Unpaid) -> Euros {
+  proved require unpaid.to_heirs == unpaid_to_heirs(accounts)
+  claim result == all_missing(accounts) and result >= 0
+
+  // These are what's missing if the holders get all that they're due as heirs, or none of it.
+  least = accounts.sum(account => account.missing(account.unpaid()))
+  most = accounts.sum(account => account.missing(account.unpaid() + account.relied_on()))
+  bearable = accounts.sum(account => account.due_as_heir() - account.relied_on())
+  min(least + max(unpaid.to_heirs - bearable, 0), most)
 }
 
 // Returns what each heir loses of the surplus and the rapport that they're due, and then of the
@@ -690,6 +786,8 @@ fn spread_over_dues(
   spec first = result.0.in_all
   claim first.size == room.size and result.1.size == room.size
   claim first.sum() + result.1.sum() <= unpaid.to_heirs
+  claim first.sum() + result.1.sum() == unpaid.to_heirs
+    or every i, account in accounts { first[i] + result.1[i] == min(heirs_dues(account), room[i]) }
   claim every i, account in accounts {
     0 <= first[i] <= whole_surplus_due(account)
       and 0 <= result.1[i] <= max(account.for_shares - account.surplus, 0)

@@ -652,7 +652,18 @@ fn model_shortfalls(case: Case, earlier: [(Who, Who, Cents)], settlement: Settle
       :rapport_due => loss = to_rapport
       :surplus_due => loss = to_heirs
       :surplus_left => {
-        loss = lost.sum() + missing
+        // What the heirs couldn't bear leaves some of them unable to pay toward the debts.
+        from_holders = List.filled_by(people.size, i => {
+          person = people[i]
+          who = names.find(person.name) else panic("they're listed")
+          never_comes =
+            positive_cents(person.for_shares) + positive_cents(person.for_rapport) - lost[i]
+          paid_last = positive_cents(-person.for_shares) + positive_cents(-person.for_rapport)
+          cap = min(positive_cents(-person.for_debts), modeled.from_assets[who])
+          (F64(person.uncollectible.units) + never_comes - paid_last).clamp(0.0, cap)
+        })
+
+        loss = min(to_heirs + missing, lost.sum() + from_holders.sum())
         for i, left in rapport_due { surplus_due[i] += left }
       }
       :creditors => loss = to_heirs + missing + to_creditors

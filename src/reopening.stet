@@ -135,6 +135,7 @@ pub fn reopen(dossier: Dossier) -> Settlement fails Problem {
   proof guarantees.charges_follow(settlement, dossier, estate, purses)
   proof guarantees.rapport_follows(settlement, dossier, estate, purses)
   proof guarantees.dues_follow(settlement, dossier, estate, purses)
+  proof guarantees.what_is_missing_follows(settlement, dossier, estate, purses)
   proof guarantees.losses_follow(settlement, dossier, estate, outcome)
   proof guarantees.refunds_follow(settlement, dossier, estate, outcome)
   proof guarantees.sparing_follows(settlement, dossier, estate, outcome)

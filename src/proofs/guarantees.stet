@@ -205,7 +205,7 @@ pub proof fn cuts_follow(
     == estate.gifts.sum(gift => gift.value) - for_debts.sum() - reduction.sheltered.sum()
 }
 
-// Whether the accounts agree with the claims on each stake and limit, and on what's missing.
+// Whether the accounts agree with the claims on each stake, limit and unreturned overpayment.
 pub spec fn has_the_stakes(settlement: Settlement, dossier: Dossier, accounts: [Account]) -> Bool {
   opaque
 
@@ -215,7 +215,6 @@ pub spec fn has_the_stakes(settlement: Settlement, dossier: Dossier, accounts: [
       surplus_kept(person, settlement.gifts, dossier) == accounts[i].surplus
         and stake_of(person, settlement.gifts, dossier) == stake_in(accounts[i])
         and (accounts[i].limit >= person.received or dossier.people[i].can_pay == accounts[i].limit)
-        and missing_from(person, person.uncollectible, dossier) == missing_in(accounts[i])
         and unreturned_by(person) == unreturned_in(accounts[i])
     }
 }
@@ -287,8 +286,7 @@ pub proof fn charges_follow(
 
   prove outcome.collection == collect(outcome.accounts)
   prove every i, person in settlement.people {
-    missing_from(person, person.uncollectible, dossier) == missing_in(outcome.accounts[i])
-      and unreturned_by(person) == unreturned_in(outcome.accounts[i])
+    unreturned_by(person) == unreturned_in(outcome.accounts[i])
   }
 }
 
@@ -414,6 +412,68 @@ proof fn set_offs_agree(estate: Estate, dossier: Dossier) {
   }
 }
 
+pub proof fn what_is_missing_follows(
+  settlement: Settlement,
+  dossier: Dossier,
+  estate: Estate,
+  purses: [Purse],
+) {
+  require agrees(estate, purses, dossier), balance(estate, purses) returns _
+
+  spec outcome = balance(estate, purses)
+
+  require shows(settlement, estate, outcome)
+
+  claim total_missing(settlement.people, dossier) == all_missing(outcome.accounts)
+
+  prove outcome.apportionment == apportion(estate)
+  prove outcome.collection == collect(outcome.accounts)
+  prove every i, person in settlement.people {
+    terms.can_pay(person.name, dossier) == purses[i].can_pay
+  } by {
+    prove person.name == dossier.people[i].name
+  }
+
+  prove every i, person in settlement.people { is_account_of(person, outcome.accounts[i], dossier) }
+  same_accounts_miss_the_same(settlement.people, outcome.accounts, dossier)
+}
+
+// Whether an account has the figures that decide what's missing.
+spec fn is_account_of(person: Statement, account: Account, dossier: Dossier) -> Bool {
+  means = terms.can_pay(person.name, dossier) else person.received
+  owed = max(-person.for_debts, 0)
+  account.for_debts == person.for_debts
+    and account.for_shares == person.for_shares
+    and account.for_rapport == person.for_rapport
+    and account.paid_already == person.paid_already
+    and account.limit == max(min(means, person.received), 0)
+    and unpaid_by(account) == person.uncollectible
+    and min(account.from_found, owed) == min(terms.found_by(person.name, dossier), owed)
+}
+
+proof fn same_accounts_miss_the_same(people: [Statement], accounts: [Account], dossier: Dossier) {
+  require people.size == accounts.size
+  require every i, person in people { is_account_of(person, accounts[i], dossier) }
+
+  claim total_missing(people, dossier) == all_missing(accounts)
+
+  prove every i, person in people {
+    due_as_heir(person) - relied_on(person, dossier) == bearable_by(accounts[i])
+  }
+
+  prove unpaid_to_heirs(accounts) == people.sum(person => {
+    min(person.uncollectible, max(-person.for_shares, 0) + rapport_owed(person))
+  })
+
+  prove accounts.sum(account => bearable_by(account))
+    == people.sum(person => due_as_heir(person) - relied_on(person, dossier))
+  prove accounts.sum(account => least_missing_in(account))
+    == people.sum(person => missing_from(person, person.uncollectible, dossier))
+  prove accounts.sum(account => most_missing_in(account)) == people.sum(person => {
+    missing_from(person, person.uncollectible + relied_on(person, dossier), dossier)
+  })
+}
+
 pub proof fn losses_follow(
   settlement: Settlement,
   dossier: Dossier,
@@ -428,6 +488,7 @@ pub proof fn losses_follow(
     loses_stakes_first(outcome.collection, accounts)
   require loses_surpluses_first(outcome.collection, accounts)
   require has_the_dues(settlement, dossier, accounts)
+  require total_missing(settlement.people, dossier) == all_missing(accounts)
 
   claim puts_protected_shares_first(settlement, dossier)
   claim puts_creditors_first(settlement, dossier)
@@ -435,8 +496,6 @@ pub proof fn losses_follow(
 
   spec people = settlement.people
   spec shortfalls = outcome.collection.shortfalls
-  prove people.sum(person => missing_from(person, person.uncollectible, dossier))
-    == accounts.sum(account => missing_in(account))
   prove people.sum(person => min(person.shortfall, stake_of(person, settlement.gifts, dossier)))
     == range_list(0, accounts.size).sum(i => min(shortfalls[i], stake_in(accounts[i])))
   prove people.sum(person => max(person.shortfall - all_due_to(person, dossier), 0))
