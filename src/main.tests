@@ -62,6 +62,48 @@ test "rapport has to be true or false" with scenarios {
   })
 }
 
+test "an amount with three digits after the point is refused by name" with scenarios {
+  with_tool(() => {
+    advance = "surfaced.gifts[0].valuations[0].value"
+    for (before, after, field) in [
+      ("180000", "180.000", advance),
+      ("180000", `"180.000"`, advance),
+      ("180000", "180.500", advance),
+      (`{"name": "Bruno"}`, `{"name": "Bruno", "can_pay": 1.000}`, "people[1].can_pay"),
+      (
+        `"surfaced": {`,
+        `"surfaced": {"debts": [{"id": "loan", "amount": 1.000, "owed_to": "Anne"}],`,
+        "surfaced.debts[0].amount",
+      ),
+      (
+        `"surfaced"`,
+        `"payments_made": [{"from": "Bruno", "to": "Anne", "amount": 1.000}], "surfaced"`,
+        "payments_made[0].amount",
+      ),
+    ] {
+      refused = run_command("", input: text_of(rapport).replace(before, after))
+      expect refused.exit_code == 1 and refused.stdout.is_empty()
+      expect refused.stderr.contains("\"{field}\": must have at most 2 digits after the point")
+    }
+  })
+}
+
+test "an amount may have up to two digits after the point, or an exponent" with scenarios {
+  with_tool(() => {
+    for (written, paid) in [
+      ("180000", "90000.00"),
+      (`"180000.00"`, "90000.00"),
+      ("1.8e5", "90000.00"),
+      ("1.80000E+5", "90000.00"),
+      ("180.5", "90.25"),
+    ] {
+      printed = run_command("--json", input: text_of(rapport).replace("180000", written)).stdout
+      payments = json.decode_strict<reopening.Settlement>(printed).payments
+      expect payments.map(each => "{each.from} {each.to} {each.amount}") == ["Bruno Anne {paid}"]
+    }
+  })
+}
+
 test "the report shows the valuations used for rapport" with scenarios {
   with_tool(() => {
     expect run_command("", input: text_of(rapport_date))
