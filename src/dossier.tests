@@ -22,6 +22,28 @@ test "says where a mistake is" {
   expect read(martin.replace(right, wrong)) fails json.Error(problem) and problem.path == place
 }
 
+type Zeros = Int where 1 <= it <= 20
+
+// Every amount is written with a point and two digits, so this finds them in any field.
+test "no amount may have more than two digits after the point" (paid: Amount, zeros: Zeros) {
+  payment = Payment { from: "Anne", to: "Banque", amount: paid }
+  dossier = Dossier { ..read(martin), payments_made: [payment] }
+  source = json.encode(dossier)
+  quote = each("", `"`)
+  for point, byte in source.bytes {
+    if byte != '.' { continue }
+    start = 1 + (source[..point].find_last(':') else panic("an amount is a field"))
+    before = "{source[..start]}{quote}{source[start..point + 3]}"
+    after = "{quote}{source[point + 3..]}"
+
+    expect read("{before}{after}") == dossier
+    expect read("{before}{"0".repeat(zeros)}{after}") fails json.Error(problem)
+      and problem.offset == start
+  }
+}
+
+expect read(martin.replace("70000", `"70\u002e000"`)) fails json.Error(_)
+
 expect Fraction.read("0") == Fraction { numerator: 0, denominator: 1 }
 expect Fraction.read("1") == Fraction { numerator: 1, denominator: 1 }
 expect Fraction.read(each("", "0/0", "-1/2", "-1/-2", "2", "0.5", "1/", "1/2/3")) is none
