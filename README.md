@@ -32,7 +32,9 @@ You can also build a `Dossier` yourself. estate.stet lists the types, and src/do
 src/reopening.stet describe them.
 
 ## The dossier
-Start from [examples/martin.json](examples/martin.json). Amounts are in euros, to the cent.
+Start from [examples/martin.json](examples/martin.json). Amounts are in euros, to the cent. One
+that's written with more than two digits after the point and no exponent, such as `180.000` or
+`"180.000"`, is refused, and the message names its field.
 
 | Field | What it holds |
 |-|-|

@@ -1,7 +1,35 @@
 // Amounts of money, and the two ways to take one from several holders without losing a cent.
+import format
+import json { Json }
 
 pub type Euros = Decimal(2)
 pub type Amount = Euros where it >= 0, "can't be negative"
+
+// The standard reader takes 180.000 for 180, though a notary may mean 180,000. So this one also
+// looks at how the amount is written.
+pub Euros is Json {
+  fn put_to(self, edit out: json.Out, _: format.Levels) { out.put_units(@units, 2) }
+
+  fn get_from<I: format.Reader of json.In>(edit input: I, _: format.Levels) -> Euros? {
+    written = try input.own(here => {
+      var ahead = copy here
+      json.get<json.RawJson>(edit ahead)
+    })
+
+    amount = Euros.units(try input.units(2))
+    input.read_or_unfit(
+      if has_extra_places(written.text()) { none } else { amount },
+      "must have at most 2 digits after the point",
+    )
+  }
+}
+
+// Whether a JSON number or string has more than two digits after its point, and no exponent.
+fn has_extra_places(source: Str) -> Bool {
+  number = json.unquote(source) else source
+  places = number.cut('.').1 else return false
+  places.size > 2 and places.bytes.all(byte => byte.is_digit())
+}
 
 // Takes `wanted`, or all that there is, in proportion to what each holder has available. Odd cents
 // come from those with the largest remainders, and from the earlier of two that tie.
