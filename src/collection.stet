@@ -2,7 +2,7 @@
 import ./money { Amount, Euros, take_pro_rata }
 import ./spreading {
   group_slack_is_ignored, is_room_within, is_spread, less, members_total, members_total_rises, only,
-  room_within, slack_is_ignored, spread_loss,
+  room_within, slack_is_ignored, spread_loss, take_within,
 }
 import ./surpluses {
   SurplusLosses, is_spread_over_surpluses, spare_room_is_ignored, spread_over_surpluses,
@@ -898,12 +898,10 @@ fn spread_the_rest(
   loss = still_due.sum()
   most = max(members_total(outsiders, still_due), 0)
   prove most == max(only(outsiders, still_due).sum(), 0)
-  refunds_due = List.filled_by(count, i => min(max(still_due[i], 0), refunds[i]))
-  as_refund = room_within(most, outsiders, refunds_due, refunds_due)
-  on_refunds = take_pro_rata(loss, as_refund)
+  as_refund = List.filled_by(count, i => min(max(still_due[i], 0), refunds[i]))
+  on_refunds = take_within(most, outsiders, loss, as_refund)
   room = List.filled_by(count, i => max(still_due[i], 0) - on_refunds[i])
   on_surplus = spread_loss(loss - on_refunds.sum(), surpluses, room)
-  prove only(outsiders, on_refunds).sum() <= only(outsiders, as_refund).sum()
   most_left = most - members_total(outsiders, on_refunds)
   room_left =
     room_within(most_left, outsiders, others, List.filled_by(count, i => room[i] - on_surplus[i]))
@@ -915,13 +913,13 @@ fn spread_the_rest(
     == only(outsiders, on_refunds).sum() + only(outsiders, on_others).sum()
   prove 0 <= only(outsiders, on_others).sum() <= only(outsiders, room_left).sum()
   prove only(outsiders, lost).sum() <= most
-  prove on_refunds == as_refund or (on_surplus.sum() == 0 and on_others.sum() == 0)
-  prove on_refunds == as_refund or every i in 0..count { lost[i] <= refunds[i] }
+  prove on_refunds.sum() < loss or (on_surplus.sum() == 0 and on_others.sum() == 0)
+  prove on_refunds.sum() < loss or every i in 0..count { lost[i] <= refunds[i] }
   prove on_others.sum() == 0 or every i in 0..count { on_surplus[i] == min(surpluses[i], room[i]) }
   prove lost.sum() <= loss
   prove lost.sum() >= loss by {
     if lost.sum() < loss {
-      prove on_refunds == as_refund
+      prove on_refunds.sum() < loss
       prove every i in 0..count { on_surplus[i] == min(surpluses[i], room[i]) }
       prove every i in 0..count { on_others[i] == min(others[i], room_left[i]) }
       prove only(outsiders, on_others) == only(outsiders, room_left)
@@ -929,7 +927,7 @@ fn spread_the_rest(
       prove lost.sum() - only(outsiders, lost).sum()
         >= still_due.sum() - only(outsiders, still_due).sum()
       prove only(outsiders, lost).sum() < most
-      prove every i in 0..count { as_refund[i] == refunds_due[i] }
+      prove every i in 0..count { on_refunds[i] == as_refund[i] }
       prove every i in 0..count { lost[i] >= still_due[i] }
       prove lost.sum() >= still_due.sum()
     }

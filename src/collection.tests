@@ -183,6 +183,19 @@ test "a lost overpayment falls alike on rapport and a surplus, before a protecte
   expect collection.shortfalls == [0, 0, 30, 10, 0]
 }
 
+// One outside creditor is due 100 back and another returns 60, so together they can lose 40.
+test "an outside creditor's refund bears its full part of a loss, up to what they can lose together" {
+  (limit, expected) = each((Euros(80), [Euros(0), 30, 0, 30]), (Euros(40), [Euros(0), 40, 0, 60]))
+  collection = collect([
+    Account { paid_already: 140, limit },
+    Account { paid_already: -100, is_outside_creditor: true, limit: 0 },
+    Account { paid_already: 60, is_outside_creditor: true, limit: 60 },
+    Account { paid_already: -100, limit: 0 },
+  ])
+
+  expect collection.shortfalls == expected
+}
+
 type Few = Int where -9 <= it <= 9
 
 // Each person is drawn as their cents for debts, for shares and as a limit.

@@ -64,6 +64,33 @@ pub fn room_within(most: Euros, group: [Bool], claims: [Euros], room: [Euros]) -
   caps
 }
 
+// As `take_pro_rata`, but the members give no more than `most` together, and the others the rest.
+pub fn take_within(most: Euros, group: [Bool], wanted: Euros, available: [Euros]) -> List<Euros> {
+  require most >= 0, group.size == available.size
+  require wanted >= 0, every amount in available { amount >= 0 }
+
+  claim result.size == available.size and result.sum() <= wanted
+  claim every i, taken in result { 0 <= taken <= available[i] }
+  claim only(group, result).sum() <= most
+  claim result.sum() == wanted or every i, taken in result {
+    taken == available[i] or (group[i] and only(group, result).sum() == most)
+  }
+
+  shared = take_pro_rata(wanted, available)
+  if members_total(group, shared) <= most { return shared }
+
+  members = members_amounts(group, available)
+  others = List.filled_by(available.size, i => available[i] - members[i])
+  proof members_total_rises(group, shared, available)
+  prove only(group, shared).sum() <= shared.sum()
+  from_members = take_pro_rata(most, members)
+  from_others = take_pro_rata(wanted - most, others)
+  taken = List.filled_by(available.size, i => from_members[i] + from_others[i])
+  prove only(group, taken) == from_members
+  prove taken.sum() == from_members.sum() + from_others.sum()
+  taken
+}
+
 // Less room changes nothing, for the group or for anyone, if the losses still fit in it.
 pub proof fn group_slack_is_ignored(
   losses: ([Euros], [Euros]),

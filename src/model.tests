@@ -671,7 +671,7 @@ fn model_shortfalls(case: Case, earlier: [(Who, Who, Cents)], settlement: Settle
       else => {}
     }
 
-    var claims = List.filled_by(people.size, i => match turn {
+    claims = List.filled_by(people.size, i => match turn {
       :rapport_due | :rapport_left => rapport_due[i]
       :surplus_due | :surplus_still_due => surplus_due[i]
       :protected_due => max(positive_cents(people[i].for_shares) - surpluses[i], 0.0)
@@ -682,15 +682,7 @@ fn model_shortfalls(case: Case, earlier: [(Who, Who, Cents)], settlement: Settle
       :other_dues => other_dues[i]
     })
 
-    // The outside creditors' refunds, like anyone's, count up to what they still have to receive.
     to_receive = max(kept_where(outside, net).sum() - kept_where(outside, lost).sum(), 0.0)
-    if turn == :refunds {
-      rate = covered(to_receive, kept_where(outside, claims).sum())
-      for i in 0..people.size {
-        if outside[i] { claims[i] *= rate }
-      }
-    }
-
     most = if turn.can_ask_for_cash { room } else { net }
     shares = share_sparing(
       loss - lost.sum(),

@@ -1,7 +1,7 @@
 // Spreads a loss over claims, in a way that a second reopening will repeat to the cent.
 part groups
 
-import ./money { Euros }
+import ./money { Euros, take_pro_rata }
 
 // The cents that are lost when `level / top` of a claim is, to the nearest cent.
 spec fn cents_lost(cents: Int, level: Int, top: Int) -> Int {
