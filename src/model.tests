@@ -170,7 +170,7 @@ data Model {
   due: [F64; 5],          // what they're due in all, before any rapport
   for_debts: [F64; 5],    // what the debts alone give them or cost them
   owed: [F64; 5],         // what the estate owes them
-  repayment: [F64; 5],    // what they're repaid, less what's set off for the debts that they bore
+  set_off: [F64; 5],      // the part of that which they keep back from what they hold
   from_assets: [F64; 5],  // what the debts take from the surfaced assets that they hold
   lots_left: [F64; 5],    // what the debts leave of their lots
   rapport: List<ModelRapport>,
@@ -278,16 +278,14 @@ fn model(case: Case) -> Model {
   }
 
   lots = net.sum()
-  var for_debts = [0.0; 5], repayment = [0.0; 5], from_assets = [0.0; 5], lots_left = [0.0; 5]
+  var for_debts = [0.0; 5], from_assets = [0.0; 5], lots_left = [0.0; 5]
   for who in 0..5 {
     lots_left[who] = net[who] * covered(left, lots)
     from_assets[who] = found[who] * (1.0 - covered(left - lots, found.sum()))
     kept = lots_left[who]
       + (found[who] - from_assets[who])
       + gifts.filter(gift => gift.is_bequest and gift.given.to == who).sum(gift => gift.kept)
-    taken = net[who] + held[who] - kept
-    for_debts[who] = set_off[who] + repaid[who] - taken
-    repayment[who] = max(set_off[who] - taken, 0.0) + repaid[who]
+    for_debts[who] = set_off[who] + repaid[who] + kept - net[who] - held[who]
   }
 
   for who in 0..5 { net[who] *= covered(left, lots) }
@@ -326,7 +324,7 @@ fn model(case: Case) -> Model {
   }
 
   rapport = model_rapport(case, gifts, mass, net, inherited)
-  Model { gifts, due, for_debts, owed, repayment, from_assets, lots_left, rapport }
+  Model { gifts, due, for_debts, owed, set_off, from_assets, lots_left, rapport }
 }
 
 fn expect_model_dues(case: Case) {
@@ -611,9 +609,12 @@ fn model_shortfalls(case: Case, earlier: [(Who, Who, Cents)], settlement: Settle
   for person in people {
     who = names.find(person.name) else panic("they're listed")
     in_lots.push(min(modeled.lots_left[who], F64(needed_cents(person, case))))
-    repayments.push(modeled.repayment[who])
 
-    own_part = modeled.repayment[who] - modeled.for_debts[who]
+    repaid = modeled.owed[who] - F64(person.unfunded_debt.units)
+    taken = repaid - F64(person.for_debts.units)
+    repayments.push(repaid - min(modeled.set_off[who], taken))
+
+    own_part = max(taken - modeled.set_off[who], 0.0)
     creditors = [0, 1, 2, 3, 4].filter(other => modeled.owed[other] > 0.0)
     to_them = creditors.sum(
       other => max(cents_paid(who, other, earlier) - cents_paid(other, who, earlier), 0)
