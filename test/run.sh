@@ -109,6 +109,30 @@ sed 's/20000000000/&.01/' risen.json > dossier.json
 expect_exit 1 "$PROGRAM" dossier.json
 expect_text err 'the amounts add up to more than'
 
+# The largest total, with 100,000 outside creditors. Bruno has paid half of them, and Anne can't pay
+# the rest, so each one who was paid gives half to one who wasn't.
+awk -v count=100000 'BEGIN {
+  valued = "\"valuations\": [{\"date\": \"2024-03-15\", \"value\": 200000000000000}]"
+  shares = "\"protected\": \"1/3\", \"inherits\": \"1/2\""
+  printf "{\"people\": [{\"name\": \"Anne\", \"can_pay\": 0}, {\"name\": \"Bruno\"}"
+  for (i = 0; i < count; i++) printf ", {\"name\": \"p%d\"}", i
+  printf "], \"rules\": {\"valuation_date\": \"2024-03-15\", \"heirs\": ["
+  printf "{\"name\": \"Anne\", %s}, {\"name\": \"Bruno\", %s}]}, ", shares, shares
+  printf "\"division\": {\"lots\": [{\"id\": \"barn\", \"held_by\": \"Anne\", %s}, ", valued
+  printf "{\"id\": \"flat\", \"held_by\": \"Bruno\", %s}]}, \"surfaced\": {\"debts\": [", valued
+  for (i = 0; i < count; i++) {
+    printf "%s{\"id\": \"d%d\", \"amount\": 4000000000, \"owed_to\": \"p%d\"}", (i ? ", " : ""), i, i
+  }
+  printf "]}, \"payments_made\": ["
+  for (i = 0; i < count; i += 2) {
+    printf "%s{\"from\": \"Bruno\", \"to\": \"p%d\", \"amount\": 4000000000}", (i ? ", " : ""), i
+  }
+  print "]}"
+}' > dossier.json
+expect_exit 0 "$PROGRAM" dossier.json
+payments=$(grep -c '^  p[0-9]*[02468]  *p[0-9]*[13579]  *2,000,000,000.00$' out || true)
+[ "$payments" = 50000 ] || { echo "expected 50000 creditors to share, but $payments do"; exit 1; }
+
 expect_exit 2 "$PROGRAM" missing
 expect_text err 'no such file or folder'
 
