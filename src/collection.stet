@@ -649,7 +649,6 @@ fn spread_the_rest(
   count = still_due.size
   loss = still_due.sum()
   most = max(members_total(outsiders, still_due), 0)
-  prove most == max(only(outsiders, still_due).sum(), 0)
   as_refund = List.filled_by(count, i => min(max(still_due[i], 0), refunds[i]))
   on_refunds = take_within(most, outsiders, loss, as_refund)
   room = List.filled_by(count, i => max(still_due[i], 0) - on_refunds[i])
@@ -668,20 +667,17 @@ fn spread_the_rest(
   prove on_refunds.sum() < loss or (on_surplus.sum() == 0 and on_others.sum() == 0)
   prove on_refunds.sum() < loss or every i in 0..count { lost[i] <= refunds[i] }
   prove on_others.sum() == 0 or every i in 0..count { on_surplus[i] == min(surpluses[i], room[i]) }
-  prove lost.sum() <= loss
   prove lost.sum() >= loss by {
     if lost.sum() < loss {
-      prove on_refunds.sum() < loss
-      prove every i in 0..count { on_surplus[i] == min(surpluses[i], room[i]) }
       prove every i in 0..count { on_others[i] == min(others[i], room_left[i]) }
       prove only(outsiders, on_others) == only(outsiders, room_left)
       prove every i in 0..count { outsiders[i] or lost[i] >= still_due[i] }
       prove lost.sum() - only(outsiders, lost).sum()
         >= still_due.sum() - only(outsiders, still_due).sum()
+
+      // So the outsiders' limit wasn't reached, and they too have lost all that they were due.
       prove only(outsiders, lost).sum() < most
-      prove every i in 0..count { on_refunds[i] == as_refund[i] }
       prove every i in 0..count { lost[i] >= still_due[i] }
-      prove lost.sum() >= still_due.sum()
     }
   }
 

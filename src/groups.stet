@@ -116,35 +116,16 @@ pub proof fn group_slack_is_ignored(
   spec lost = only(group, losses.0)
   spec parts = only(group, caps.0)
   spec later_parts = only(group, caps.1)
-  prove caps.0.size == count and caps.1.size == count and group.size == count
-  prove losses.1.size == count
-  prove is_spread(parts, most.0, claims, only(group, room.0))
-  prove is_spread(later_parts, most.1, claims, only(group, room.1))
-  prove every i in 0..count {
-    0 <= caps.0[i] <= room.0[i] and (group[i] or caps.0[i] == room.0[i])
-  }
-
-  prove every i in 0..count {
-    0 <= caps.1[i] <= room.1[i] and (group[i] or caps.1[i] == room.1[i])
-  }
 
   if lost == parts {
     // The members lost all that they could, so each has the same part again.
     prove is_spread(parts, most.1, claims, only(group, room.0))
     slack_is_ignored(parts, later_parts, most.1, claims, only(group, room.0), only(group, room.1))
-    prove every i in 0..count { losses.0[i] <= caps.1[i] <= caps.0[i] } by {
-      prove lost[i] == parts[i] and later_parts[i] == parts[i]
-    }
-
     slack_is_ignored(losses.0, losses.1, loss, claims, caps.0, caps.1)
   } else {
     // The group's limit had no effect, and each member's new part still covers their loss.
     unreached_limit_is_ignored(losses.0, caps.0, most.0, room.0, loss, group, claims)
     parts_cover_the_losses(losses.0, later_parts, most.1, room.0, room.1, loss, group, claims)
-    prove every i in 0..count { losses.0[i] <= caps.1[i] <= room.0[i] } by {
-      prove lost[i] <= later_parts[i]
-    }
-
     slack_is_ignored(losses.0, losses.1, loss, claims, room.0, caps.1)
   }
 }
@@ -169,11 +150,6 @@ proof fn unreached_limit_is_ignored(
 
   claim is_spread(losses, loss, claims, room)
 
-  prove every i in 0..count {
-    if group[i] { caps[i] == parts[i] and parts[i] <= claims[i] }
-  }
-
-  prove losses.sum() == loss
   prove every stage: Stage {
     every last: Stage {
       if is_at(stage, losses, claims, caps) and is_at(last, parts, claims, only(group, room)) {
@@ -217,7 +193,6 @@ proof fn parts_cover_the_losses(
       }
     }
   } by {
-    prove is_at(stage, lost, claims, only(group, lower))
     if is_no_later(stage, last) {
       losses_rise(stage, last, lost, parts, claims, only(group, lower))
     } else {

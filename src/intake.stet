@@ -95,6 +95,10 @@ pub fn take_in(dossier: Dossier) -> Intake fails Problem {
   property = take_in_property(names_in(dossier), dossier.rules, dossier.division, dossier.surfaced)
   proof rapport_terms_ignore_cash(property.estate, dossier)
   creditors = property.estate.people.map(person => person.owed > 0)
+
+  // Without this step, that those are the creditors is proved only by a much longer search.
+  prove has_the_people(property.estate, dossier)
+
   purses = purses_of(dossier, property.roster, creditors, property.total)
   Intake { estate: property.estate, purses, valuations: property.valuations }
 }

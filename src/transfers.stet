@@ -80,8 +80,9 @@ pub fn net_sent_to(group: [Bool], transfers: [Transfer]) -> List<Euros> {
 
   var totals = List.filled(group.size, Euros(0)), sent = Map<(Int, Int), Euros>()
   for at, transfer in transfers {
+    // The totals are right for the transfers so far, and `sent` adds those up for each pair.
     invariant totals.size == group.size
-    invariant every i, total in totals { total == kept_by_group(i, group, transfers[..at]) }
+      and every i, total in totals { total == kept_by_group(i, group, transfers[..at]) }
     invariant every i in 0..group.size {
       every j in 0..group.size {
         (sent.get((i, j)) else 0) == sent_between(i, j, transfers[..at])

@@ -241,7 +241,6 @@ proof fn the_same_is_missing(
   prove later.sum(each => least_missing_in(each)) == accounts.sum(each => least_missing_in(each))
   if surpluses.sum() + shares.sum() == unpaid_to_heirs(accounts) {
     prove surpluses.sum() + shares.sum() <= later.sum(each => bearable_by(each))
-    prove surpluses.sum() + shares.sum() <= accounts.sum(each => bearable_by(each))
     prove later.sum(each => least_missing_in(each)) <= later.sum(each => most_missing_in(each))
     prove accounts.sum(each => least_missing_in(each))
       <= accounts.sum(each => most_missing_in(each))

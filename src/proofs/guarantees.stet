@@ -395,12 +395,6 @@ pub proof fn dues_follow(
   prove every i, person in settlement.people {
     repayment_to(person, dossier) == repayment_in(outcome.accounts[i])
   }
-
-  prove every i, person in settlement.people {
-    refund_to(person, dossier) == refund_in(outcome.accounts[i])
-  } by {
-    prove terms.paid_to_creditors(person.name, dossier) == outcome.accounts[i].paid_to_creditors
-  }
 }
 
 proof fn set_offs_agree(estate: Estate, dossier: Dossier) {
@@ -467,8 +461,6 @@ proof fn same_accounts_miss_the_same(people: [Statement], accounts: [Account], d
 
   prove accounts.sum(account => bearable_by(account))
     == people.sum(person => due_as_heir(person) - relied_on(person, dossier))
-  prove accounts.sum(account => least_missing_in(account))
-    == people.sum(person => missing_from(person, person.uncollectible, dossier))
   prove accounts.sum(account => most_missing_in(account)) == people.sum(person => {
     missing_from(person, person.uncollectible + relied_on(person, dossier), dossier)
   })
@@ -536,10 +528,6 @@ pub proof fn sparing_follows(
   require spares_the_outsiders(outcome.collection, accounts)
 
   claim spares_outside_creditors(settlement, dossier)
-
-  prove every i, person in settlement.people {
-    terms.is_outside_creditor(person.name, dossier) == accounts[i].is_outside_creditor
-  }
 
   prove outsiders_total(accounts, outcome.collection.shortfalls)
     == settlement.people.sum(person => {
