@@ -1,13 +1,12 @@
 # Notes
 
 ## Open questions
-**Should what an heir has above their protected share be valued at `rapport_date` too?** It limits
-the rapport that they owe. Today it's at `valuation_date`, like the share itself and `received`,
-which keeps rules 3, 4 and 12. Say that two equal children had lots of 200, and Bruno's advance was
-worth 180 and is now worth 1,000. Each part is 500, but he pays Anne only 186.67, which is his 380
-less his protected 193.33. At the new value he'd owe 500, more than he's shown to have received. It
-works the other way too: with lots of 360 and 120, and an advance that fell from 120 to 60, he pays
-30, though his lot and the advance now come to less than his protected 200.
+**Should outside creditors be paired with each other first?** Rule 14 is about their total, and
+payers are still paired with receivers in the order of `people`. Say that Banque owes Caisse 60 to
+share a loss, and Bruno owes Claire 45. If the order is Banque, Bruno, Claire, Caisse, then Banque
+pays Claire 45 and Caisse 15, and Bruno pays Caisse 45. Everyone ends up the same. But if the estate
+is reopened when only Bruno has paid, Banque may no longer pay Claire, and she loses those 45. It
+can't happen if the outside creditors are listed last.
 
 ## Rules that must always hold
 1. Gifts are reduced in the supplied order: none is touched while an earlier one has more to give.
@@ -87,7 +86,8 @@ works the other way too: with lots of 360 and 120, and an advance that fell from
   before any payments. So an heir or a creditor who was paid in full may have to give some back.
 - Creditors share a loss by their repayments. But the outside creditors together lose no more than
   they still have to receive, less any overpayment that they return. The rest of the creditors' loss
-  falls on the other creditors.
+  falls on the other creditors. So does what one of them has no means to bear, which isn't missing
+  even if they hold a surfaced asset.
 - An overpayment that can't be returned falls on the refunds, in proportion to each refund and not
   to all that its owner is due. So does a loss that the creditors can't be made to bear. What's
   beyond the refunds falls on the surpluses, and then on all the rest. That too goes by what each
@@ -103,18 +103,14 @@ works the other way too: with lots of 360 and 120, and an advance that fell from
   at both dates counts at the larger of its two values.
 
 ### Limits
+README.md has those on who bears a loss, and on how much rapport can be owed.
 - **Apart from rapport, there's one valuation date,** even for what someone has "received".
   A donee whose gift was worth 1,000 at the death and 50 today can be asked for 500. An indemnity
   isn't scaled to the gift's value on the day of the division (Code civil, article 924-2).
 - **Rapport covers only the advances that surfaced.** Those under `division` are taken to have been
   allowed for at the settlement, even if that left one child with more than another.
-- **Unpaid rapport can cost a creditor.** It shouldn't, and that's to be mended separately. Say that
-  three equal children had lots of 300, and Bruno's advance of 180 surfaces, with a debt of 60 and an
-  asset of 60 that Anne holds. Neither of them can pay. Without rapport, her 60 is missing, and
-  Claire pays the creditor. With it, her 60 is netted against rapport that never comes. That falls as
-  an unpaid share does, which isn't missing, so the creditor gets nothing and Claire keeps her lot.
 - **Nobody makes up for what's unpaid toward an heir's share.** It's shown as a shortfall. No earlier
-  gift is cut further for it, and nobody gives up more of a lot that they already hold.
+  gift is cut further for it, and nobody gives up more of a lot, except for what's missing.
 - **Heirs owe no debts beyond what they received.** The rest of the debt is shown separately, though
   an heir who accepted outright may owe it in law.
 - **A payment doesn't say what it was for,** so a refund that's partly made looks like a smaller

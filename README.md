@@ -60,7 +60,8 @@ that's written with more than two digits after the point and no exponent, such a
 - If a bequest was already reduced, list its full value, and the reduction in `payments_made`.
 - For money that's still in your own account, list the office among the people, as its holder.
 - To reopen an estate again, keep the dossier, add the payments that were made, and update `can_pay`.
-  If a refund can't be made in full, wait until all the proposed payments are in (see NOTES.md).
+  If a refund can't be made in full, or a creditor has to give some back, wait until all the proposed
+  payments are in (see NOTES.md).
 
 ## How it decides
 1. **Debts** are met from the assets that surfaced, then from the inheritances in proportion to their
@@ -75,10 +76,30 @@ that's written with more than two digits after the point and no exponent, such a
    What someone can't pay is shown as uncollectible, with who goes without it. Debts that exceed the
    estate are shown apart from that.
 6. **Creditors come before the heirs** when the holder of a surfaced asset can't pay what the debts
-   take from it. What's *missing* falls on what people inherit beyond their protected shares, then on
-   the part of each protected share that the heir's own lots make up, and only then on the creditors.
-   It's shown as a shortfall, even for an heir who was due no payment. No bequest or gift is cut
-   further for it, so a creditor can go short while a legatee or a donee keeps the rest of theirs.
+   take from it, even if that's because a share or rapport never comes to the holder. What's *missing*
+   falls on what people inherit beyond their protected shares, then on the part of each protected
+   share that the heir's own lots make up, and only then on the creditors. It's shown as a shortfall,
+   even for an heir who was due no payment. No bequest or gift is cut further for it, so a creditor
+   can go short while a legatee or a donee keeps the rest of theirs.
+7. **Creditors share a loss** by their *repayments*: what the estate should repay each, before their
+   own part of the debts comes off. Only debts that were borne at the settlement are set off.
+8. **Outside creditors** are those who are no heir, and hold no lot, asset, bequest or gift. Together
+   they lose no more than they still have to receive, though one may give some back to share a loss
+   with another. The rest falls on the other creditors, and then as in step 9.
+9. **An overpayment that can't be returned** falls on the *refunds*, then on what's due beyond the
+   protected shares, and then on all else that's still to be received. A refund is only what someone
+   overpaid. It leaves out what they owe for the shares and for rapport, and what they've paid
+   creditors toward their own part of the debts.
+
+### Limits
+A payment doesn't say what it was for, so these rules are kept simple. NOTES.md has further limits.
+- **A lost refund can still reach a creditor who is yet to be paid.**
+- **What's missing doesn't fall on a protected share that's still due.** So an heir can be paid while
+  a creditor goes short, and rapport can add to that loss.
+- **Heirs share a loss by what each is due on balance,** so one who holds a surfaced asset may bear
+  none.
+- **What an heir has above their protected share stays at `valuation_date`,** since nobody returns
+  more than they received. That caps the rapport on an advance that has risen in value.
 
 ## Rapport
 Anne and Bruno had lots of 200,000 each, and an advance of 180,000 to Bruno surfaces. No protected
@@ -179,21 +200,26 @@ is worth today.
 protected share, plus the rapport that they're due, or less what they owe of it, down to 0. Their
 *protected lots* are the part of that share that their own lots make up.
 - **Protected shares come first.** While a shortfall cuts into one, no proposed payment gives anyone
-  a surplus. An heir's shortfall counts first against their own surplus, what they're due as a
-  creditor, and their refund.
+  a surplus. An heir's shortfall counts first against their own surplus, their repayment and their
+  refund.
 - **The heirs bear what's missing** (step 6 of "How it decides"). Their shortfalls cover it, out of
   their surpluses and protected lots, unless each has lost all of those or pays all that they can.
-  This counts a shortfall whatever its cause. Only what's shown as uncollectible from the asset's
-  holder can be missing, so any other loss may reach a creditor while the heirs keep their lots.
-- **Nobody's shortfall is more than they were due** before any earlier payments, plus their refund.
+  This counts a shortfall whatever its cause. A share or rapport that never comes to the holder is
+  missing only as far as what's due to the other heirs can't bear it. Any other loss may reach a
+  creditor while the heirs keep their lots.
+- **Outside creditors, taken together, never give back what they were due.** If any of them has a
+  shortfall, they receive at least as much in all as they pay.
+- **The refunds bear an overpayment that can't be returned,** which here is what someone can't pay
+  beyond all that they owe. Their owners' shortfalls cover it, unless everyone who receives a payment
+  has lost their whole refund or is an outside creditor. This too counts a shortfall whatever its
+  cause.
+- **Nobody's shortfall is more than they were due** as an heir or a creditor, plus what they overpaid.
   Only what's missing can go beyond that, and only onto the surplus and protected lots that they
   already hold.
 
-Those three rules share two gaps:
-- They take someone's *refund* to be all that they've paid, less what they've been paid, even if they
-  rightly owed it. So an heir who has paid their part of a debt can lose that much of their protected
-  share while others are paid. Nor is it proved that a lost refund falls on whoever was due it, and
-  today it can fall on a creditor. REVIEWS.md has a case of each.
+Apart from the one on outside creditors, those rules share two gaps:
+- They judge each person's whole shortfall. That no more of it is lost as a refund than they overpaid
+  is only tested, against a model.
 - They rely on how a balance divides into `for_debts` and `for_shares`, which is only tested.
 
 The proofs start from a `Dossier` and stop at a `Settlement`. They cover calls that return one, so
@@ -210,10 +236,12 @@ they don't say that a dossier is accepted. These are only tested:
 - The proportions in which a shortfall is shared, also against a model. Part of that is proved of
   `collect`, the step that `reopen` calls: what it counts as unpaid to the heirs or to the creditors
   falls on them pro rata, and so does what's missing in its three steps, as far as each can bear it.
+  The creditors go by their repayments, within the outside creditors' limit.
 - That recording just some of the payments changes no shortfall, unless one of them goes to someone
-  who has so far paid more than they've been paid.
+  who has so far paid more than they've been paid, or the outside creditors both pay others and are
+  paid by them.
 - That nothing overflows, up to the largest total.
 
 Overflows are checked at run time, and so are the conditions that the steps rely on, such as that
-the gifts are listed by rank and the shares add up. A fault there would stop the program, and not
-give a wrong figure.
+the gifts are listed by rank, the shares add up, and no outside creditor is due anything as an heir.
+A fault there would stop the program, and not give a wrong figure.

@@ -725,7 +725,7 @@ test "what an heir can't pay of the new rapport is a shortfall" {
   expect settlement.shortfalls() == [30, 0, 0, 0, 0]
 }
 
-// See the open question in NOTES.md.
+// See the limits in README.md.
 test "what an heir has above their protected share stays at the valuation date" {
   risen = reopen(with_revalued([200, 200], 180, 1000))
   expect risen.gains_and_parts() == [(0, 500), (1000, 500)]
@@ -932,4 +932,22 @@ test "only what a creditor has kept counts as paid toward someone's part of the 
   dossier.add_payment("Anne", "Anne", 60)
   dossier.add_payment("Anne", "Denis", 60)
   expect reopen(dossier).shortfalls() == [60, 0, 30, 0, 0]
+}
+
+// See the limits in README.md.
+test "what's missing doesn't fall on a protected share that's still due" {
+  var dossier = with_lots([300, 0])
+  dossier.add_asset("Denis", 300)
+  dossier.add_debt("Banque", 300)
+  dossier.people[3].can_pay = 0
+  expect reopen(dossier).payment_lines() == ["Anne pays Bruno 100.00", "Anne pays Banque 200.00"]
+}
+
+// See the limits in README.md.
+test "an heir who holds a surfaced asset, and is due nothing on balance, bears none of a loss" {
+  var dossier = with_lots([0, 0])
+  dossier.add_asset("Anne", 120)
+  dossier.add_asset("Denis", 120)
+  dossier.people[3].can_pay = 0
+  expect reopen(dossier).shortfalls() == [0, 120, 0, 0, 0]
 }
