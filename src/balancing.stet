@@ -189,6 +189,9 @@ pub proof fn balancing_again_moves_nothing(estate: Estate, purses: [Purse], late
   claim second.collection.uncollectible == first.collection.uncollectible
   claim second.collection.shortfalls == first.collection.shortfalls
 
+  // Both calls of `collect` return, since `balance` made them.
+  prove collect(first.accounts) returns _ and collect(second.accounts) returns _
+
   prove every i in 0..estate.people.size {
     is_account_after(first.collection.transfers[i], first.accounts[i], second.accounts[i])
   }

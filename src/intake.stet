@@ -14,8 +14,8 @@ import ./estate { Estate, Gift, Kind, Parts, Person, Purse }
 import ./money { Amount, Euros }
 import ./roster { Roster }
 import ./terms {
-  has_same_property, has_sound_dates, ids_in_order, is_insider, is_latest_by, rank_of, worth,
-  worth_held,
+  found_by, has_same_property, has_sound_dates, ids_in_order, is_insider, is_latest_by, net_lots,
+  owed_to, rank_of, worth, worth_held,
 }
 import ./transfers { Transfer, net_sent_to }
 
@@ -95,10 +95,6 @@ pub fn take_in(dossier: Dossier) -> Intake fails Problem {
   property = take_in_property(names_in(dossier), dossier.rules, dossier.division, dossier.surfaced)
   proof rapport_terms_ignore_cash(property.estate, dossier)
   creditors = property.estate.people.map(person => person.owed > 0)
-
-  // Without this step, that those are the creditors is proved only by a much longer search.
-  prove has_the_people(property.estate, dossier)
-
   purses = purses_of(dossier, property.roster, creditors, property.total)
   Intake { estate: property.estate, purses, valuations: property.valuations }
 }
@@ -124,6 +120,17 @@ fn take_in_property(
 ) -> Property {
   spec supplied = Dossier { people: [], rules, division, surfaced }
   claim if succeeds { result.roster.names == names }
+  claim if succeeds {
+    result.estate.people.size == names.size and every i, person in result.estate.people {
+      person.name == names[i]
+        and person.inherited == max(net_lots(names[i], supplied), 0)
+        and person.found == found_by(names[i], supplied)
+        and person.owed == owed_to(names[i], supplied)
+        and person.outlay == max(-net_lots(names[i], supplied), 0)
+        and person.is_outside_creditor == (person.owed > 0 and not is_insider(names[i], supplied))
+    }
+  }
+
   claim if succeeds { has_the_shares(result.estate, rules.heirs) }
   claim if succeeds { has_the_net_estate(result.estate, supplied) }
   claim if succeeds { has_the_gifts(result.estate, supplied) }
