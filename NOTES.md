@@ -1,13 +1,5 @@
 # Notes
 
-## Open questions
-**Should outside creditors be paired with each other first?** Rule 14 is about their total, and
-payers are still paired with receivers in the order of `people`. Say that Banque owes Caisse 60 to
-share a loss, and Bruno owes Claire 45. If the order is Banque, Bruno, Claire, Caisse, then Banque
-pays Claire 45 and Caisse 15, and Bruno pays Caisse 45. Everyone ends up the same. But if the estate
-is reopened when only Bruno has paid, Banque may no longer pay Claire, and she loses those 45. It
-can't happen if the outside creditors are listed last.
-
 ## Rules that must always hold
 1. Gifts are reduced in the supplied order: none is touched while an earlier one has more to give.
 2. Gifts are reduced only as far as the protected shares require.
@@ -101,18 +93,3 @@ can't happen if the outside creditors are listed last.
 - A dossier's amounts, with its `payments_made`, may add up to 10^15 euros, and its shares' common
   denominator has to fit in 63 bits. Both limits come from the arithmetic. An advance that's valued
   at both dates counts at the larger of its two values.
-
-### Limits
-README.md has those on who bears a loss, and on how much rapport can be owed.
-- **Apart from rapport, there's one valuation date,** even for what someone has "received".
-  A donee whose gift was worth 1,000 at the death and 50 today can be asked for 500. An indemnity
-  isn't scaled to the gift's value on the day of the division (Code civil, article 924-2).
-- **Rapport covers only the advances that surfaced.** Those under `division` are taken to have been
-  allowed for at the settlement, even if that left one child with more than another.
-- **Nobody makes up for what's unpaid toward an heir's share.** It's shown as a shortfall. No earlier
-  gift is cut further for it, and nobody gives up more of a lot, except for what's missing.
-- **Heirs owe no debts beyond what they received.** The rest of the debt is shown separately, though
-  an heir who accepted outright may owe it in law.
-- **A payment doesn't say what it was for,** so a refund that's partly made looks like a smaller
-  refund. Two people who are each due 50 back from someone who has only 50 get 25 each. But if the
-  estate is reopened when just the first has been paid, they end up with 33.33 and 16.67.

@@ -4,7 +4,7 @@ A library, with a small command, for a French notary who has to revisit a settle
 asset, a debt or an earlier gift has surfaced. It recomputes what could freely be given away, cuts
 back the excess in the order that you supply, and proposes cash payments that restore the protected
 shares. It can also have the heirs share an advance that surfaces (*rapport*). No property changes
-hands. NOTES.md lists where this stops short of the Code civil.
+hands. Read the [limits](#limits) before you rely on an answer.
 
 ## Running it
 
@@ -61,7 +61,7 @@ that's written with more than two digits after the point and no exponent, such a
 - For money that's still in your own account, list the office among the people, as its holder.
 - To reopen an estate again, keep the dossier, add the payments that were made, and update `can_pay`.
   If a refund can't be made in full, or a creditor has to give some back, wait until all the proposed
-  payments are in (see NOTES.md).
+  payments are in (see the [limits](#limits)).
 
 ## How it decides
 1. **Debts** are met from the assets that surfaced, then from the inheritances in proportion to their
@@ -90,16 +90,6 @@ that's written with more than two digits after the point and no exponent, such a
    protected shares, and then on all else that's still to be received. A refund is only what someone
    overpaid. It leaves out what they owe for the shares and for rapport, and what they've paid
    creditors toward their own part of the debts.
-
-### Limits
-A payment doesn't say what it was for, so these rules are kept simple. NOTES.md has further limits.
-- **A lost refund can still reach a creditor who is yet to be paid.**
-- **What's missing doesn't fall on a protected share that's still due.** So an heir can be paid while
-  a creditor goes short, and rapport can add to that loss.
-- **Heirs share a loss by what each is due on balance,** so one who holds a surfaced asset may bear
-  none.
-- **What an heir has above their protected share stays at `valuation_date`,** since nobody returns
-  more than they received. That caps the rapport on an advance that has risen in value.
 
 ## Rapport
 Anne and Bruno had lots of 200,000 each, and an advance of 180,000 to Bruno surfaces. No protected
@@ -159,6 +149,48 @@ he pays Anne 130,000:
 Only when the date is given, the settlement has `rapport_date` and `rapport_valuations`, which lists
 the `id`, `date` and `value` used for each such advance, in the order of reduction. If there's no such
 advance, that list is empty and the report leaves the table out.
+
+## Limits
+The program stops short of the Code civil in places, keeps its rules on losses simple, and trusts the
+dossier. Unless an example says otherwise, the heirs are Anne and Bruno, each with 1/3 protected and
+1/2 inherited.
+
+- **A new debt follows the lots, and not `inherits`.** If Anne's lot was 300 and Bruno's was 100, she
+  bears 60 of a debt of 80, even if his lot was smaller because he'd had an advance.
+- **Heirs owe no debts beyond what they received,** though one who accepted outright may in law. Even
+  what they chose to pay comes back. If each had a lot of 30 and has paid 60 of a debt of 120, the
+  bank is told to refund each 30, and 60 of its debt is shown as beyond the estate.
+- **A legacy that's still to be paid can't be settled here.** A bequest counts as property that its
+  legatee already holds, apart from the lots.
+- **Apart from rapport, there's one valuation date,** even for what someone has received. A donee
+  whose gift was worth 1,000 at the death and 50 today can be asked for 500. An indemnity isn't scaled
+  to the gift's value on the day of the division (Code civil, article 924-2).
+- **What an heir has above their protected share stays at `valuation_date`,** since nobody returns
+  more than they received. That caps the rapport on an advance that has risen in value.
+- **Rapport covers only the advances that surfaced.** Those under `division` are taken to have been
+  allowed for at the settlement, even if that left one child with more than another.
+- **Nobody makes up for what's unpaid toward an heir's share.** It's shown as a shortfall. No earlier
+  gift is cut further for it, and nobody gives up more of a lot, except for what's missing.
+- **Heirs share a loss by what each is due on balance,** so one who holds a surfaced asset may bear
+  none.
+- **What's missing doesn't fall on a protected share that's still due.** So an heir can be paid while
+  a creditor goes short, and rapport can add to that loss.
+- **A lost refund can still reach a creditor who is yet to be paid.**
+- **A lost refund can leave an heir below their protected share while another is paid a surplus.**
+  Say that Anne has 1/2 protected and 3/4 inherited, Bruno has 0 and 1/4, and each has a lot of 100.
+  She has paid Denis 50 that he can't return, and an asset of 40 surfaces in the notary's account.
+  Bruno is paid 10 of it, though Anne ends with 80 of her protected 120.
+- **A payment doesn't say what it was for,** so a refund that's partly made looks like a smaller
+  refund. Two people who are each due 50 back from someone who has only 50 get 25 each. But if the
+  estate is reopened when just the first has been paid, they end up with 33.33 and 16.67.
+- **Payers are paired with receivers in the order of `people`, so list the outside creditors last.**
+  Otherwise a bank that gives some back for another creditor can be named as paying an heir, while a
+  second heir pays that creditor in its place. Everyone ends up the same. But if the estate is
+  reopened before the bank has paid, it may no longer pay the first heir, who then bears that loss.
+- **Recorded payments aren't checked for slips.** One that's listed twice counts twice. One from a
+  person to themselves is accepted, and changes nothing.
+- **Names are matched exactly.** If `people` lists both `"Anne"` and `"Anne "`, with a space, they're
+  two people, and the report may have one pay the other.
 
 ## What's proved, and what's tested
 These are proved of `reopen`, for every dossier that it settles. src/guarantees.stet states them in

@@ -935,7 +935,7 @@ fn expect_same_shortfalls_midway(case: Case, earlier: [(Who, Who, Cents)], made:
   var dossier = with_payments(case, earlier)
   first = reopen(dossier)
 
-  // A dossier doesn't say which payments were refunds. See the limits in NOTES.md.
+  // A dossier doesn't say which payments were refunds. See the limits in README.md.
   if first.people.any(person => person.paid_already < 0 and person.receives > 0) { return }
 
   // Nor does it say that someone paid one outside creditor in another's place.

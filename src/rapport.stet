@@ -97,7 +97,8 @@ pub fn share_advances(estate: Estate, apportionment: Apportionment) -> Rapport {
 
   parts = share_out(max(gains.sum(), 0), estate)
 
-  // A protected share is at the valuation date, so what an heir has above it is too. See NOTES.md.
+  // A protected share is at the valuation date, so what an heir has above it is too. See the limits
+  // in README.md.
   limits = List.filled_by(count, i => {
     inheritance = reduction.needed[i] + reduction.surplus[i]
     min(brought_back[i], inheritance + advanced[i] - reduction.protected[i])

@@ -810,7 +810,8 @@ test "what a bank gives back for another outside creditor doesn't go to a protec
   expect settlement.shortfalls() == [0, 0, 75, 60, 60]
 }
 
-// Banque is listed first, so it pays Claire for Bruno, who pays Denis for it. See NOTES.md.
+// Banque is listed first, so it pays Claire for Bruno, who pays Denis for it. See the limits in
+// README.md.
 test "a loss can move if the estate is reopened before an outside creditor has paid on" {
   var dossier = with_lots([300, 300, 0])
   dossier.add_debt("Banque", 120)
