@@ -71,8 +71,10 @@ that's written with more than two digits after the point and no exponent, such a
    added back. The rest of the mass is disposable.
 3. **What an heir lacks** comes first from what others inherited above their own protected share, and
    then from the bequests and gifts in order. An advance is never cut below its holder's own share.
+   Beyond that, an unequal division isn't evened out.
 4. **Rapport,** if it's on, shares the advances that surfaced among the heirs. See below.
-5. **Payments** settle each person's net balance, so a legatee may pay a creditor in an heir's place.
+5. **Payments** settle each person's net balance, so nobody both pays and receives, and a legatee may
+   pay a creditor in an heir's place. If an earlier payment was too large, the difference is refunded.
    What someone can't pay is shown as uncollectible, with who goes without it. Debts that exceed the
    estate are shown apart from that.
 6. **Creditors come before the heirs** when the holder of a surfaced asset can't pay what the debts
@@ -83,9 +85,9 @@ that's written with more than two digits after the point and no exponent, such a
    can go short while a legatee or a donee keeps the rest of theirs.
 7. **Creditors share a loss** by their *repayments*: what the estate should repay each, before their
    own part of the debts comes off. Only debts that were borne at the settlement are set off.
-8. **Outside creditors** are those who are no heir, and hold no lot, asset, bequest or gift. Together
-   they lose no more than they still have to receive, though one may give some back to share a loss
-   with another. The rest falls on the other creditors, and then as in step 9.
+8. **Outside creditors** are those who are no heir, and hold no lot, asset, bequest or gift, even one
+   that's worth 0. Together they lose no more than they still have to receive, though one may give
+   some back to share a loss with another. The rest falls on the other creditors, and then as in step 9.
 9. **An overpayment that can't be returned** falls on the *refunds*, then on what's due beyond the
    protected shares, and then on all else that's still to be received. A refund is only what someone
    overpaid. It leaves out what they owe for the shares and for rapport, and what they've paid
@@ -144,7 +146,6 @@ he pays Anne 130,000:
   Bruno owes no more than 186,666.67, which is his 380,000 less his protected 193,333.33.
 - The dossier is refused if `rapport_date` is before `valuation_date`, if rapport isn't on, or if such
   an advance has two different values on the day that would be used.
-- Toward the limit on a dossier's total, such an advance counts at the larger of its two values.
 
 Only when the date is given, the settlement has `rapport_date` and `rapport_valuations`, which lists
 the `id`, `date` and `value` used for each such advance, in the order of reduction. If there's no such
@@ -191,6 +192,9 @@ dossier. Unless an example says otherwise, the heirs are Anne and Bruno, each wi
   person to themselves is accepted, and changes nothing.
 - **Names are matched exactly.** If `people` lists both `"Anne"` and `"Anne "`, with a space, they're
   two people, and the report may have one pay the other.
+- **A dossier's amounts may add up to 10^15 euros,** counting its `payments_made`, and its shares'
+  common denominator has to fit in 63 bits. Both limits come from the arithmetic. An advance that's
+  valued at both dates counts at the larger of its two values.
 
 ## What's proved, and what's tested
 These are proved of `reopen`, for every dossier that it settles. src/guarantees.stet states them in
