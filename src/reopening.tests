@@ -1,5 +1,9 @@
 import ./dossier as dossiers
 import ./money { Amount }
+import ./samples {
+  Sample, payment_lines, shortfalls, unpaid, brought_back, for_rapport, gains_and_parts, cuts,
+  valued_for_rapport, day, later, with_advance, with_lots, with_missing_asset, with_revalued,
+}
 
 const martin: [u8] = embed "../examples/martin.json"
 
@@ -173,38 +177,41 @@ test "a mistaken payment that's lost falls on a surplus before a protected share
 // A cousin holds the 30 that should repay the friend, and is 10 short. The friend is already paying
 // all that they can toward the children's shares, so the children lose those 10.
 test "a loss doesn't move to an heir because their payment is the last to be recorded" {
-  var dossier = dossiers.read("""
-    \{
-      "people": [
-        \{"name": "Anne"}, \{"name": "Bruno"},
-        \{"name": "Friend", "can_pay": 30}, \{"name": "Cousin", "can_pay": 20}
-      ],
-      "rules": \{
-        "valuation_date": "2024-01-01",
-        "heirs": [
-          \{"name": "Anne", "protected": "1/3", "inherits": "1/2"},
-          \{"name": "Bruno", "protected": "1/3", "inherits": "1/2"}
+  var sample = Sample {
+    dossier: dossiers.read("""
+      \{
+        "people": [
+          \{"name": "Anne"}, \{"name": "Bruno"},
+          \{"name": "Friend", "can_pay": 30}, \{"name": "Cousin", "can_pay": 20}
         ],
-        "reduction_order": [["boat"]]
-      },
-      "division": \{
-        "bequests": [\{"id": "boat", "to": "Friend", "valuations": [\{"date": "2024-01-01", "value": 90}]}]
-      },
-      "surfaced": \{
-        "assets": [\{"id": "gold", "held_by": "Cousin", "valuations": [\{"date": "2024-01-01", "value": 30}]}],
-        "debts": [\{"id": "loan", "amount": 30, "owed_to": "Friend"}]
+        "rules": \{
+          "valuation_date": "2024-01-01",
+          "heirs": [
+            \{"name": "Anne", "protected": "1/3", "inherits": "1/2"},
+            \{"name": "Bruno", "protected": "1/3", "inherits": "1/2"}
+          ],
+          "reduction_order": [["boat"]]
+        },
+        "division": \{
+          "bequests": [\{"id": "boat", "to": "Friend", "valuations": [\{"date": "2024-01-01", "value": 90}]}]
+        },
+        "surfaced": \{
+          "assets": [\{"id": "gold", "held_by": "Cousin", "valuations": [\{"date": "2024-01-01", "value": 30}]}],
+          "debts": [\{"id": "loan", "amount": 30, "owed_to": "Friend"}]
+        }
       }
-    }
-    """)
-  expect reopen(dossier).payments == [
+      """),
+  }
+
+  expect sample.settle().payments == [
     Payment { from: "Friend", to: "Anne", amount: 25 },
     Payment { from: "Friend", to: "Bruno", amount: 5 },
     Payment { from: "Cousin", to: "Bruno", amount: 20 },
   ]
 
-  dossier.payments_made.push(dossiers.Payment { from: "Cousin", to: "Bruno", amount: 20 })
-  dossier.people[3].can_pay = 0
-  expect reopen(dossier).people.map(person => person.shortfall) == [5, 5, 0, 0]
+  sample.add_payment("Cousin", "Bruno", 20)
+  sample.dossier.people[3].can_pay = 0
+  expect sample.settle().people.map(person => person.shortfall) == [5, 5, 0, 0]
 }
 
 test "an heir who has paid a surfaced debt with all their inheritance is asked for no more" {
@@ -230,725 +237,577 @@ test "an heir who has paid a surfaced debt with all their inheritance is asked f
   expect settlement.payments == [Payment { from: "Bank", to: "Builder", amount: 50 }]
 }
 
-// A debt of 120 has surfaced, and so has an asset of 120 that Denis holds.
-fn with_denis(
-  lots: [Int; 2] = [600, 600],
-  denis_can_pay: Amount = 0,
-  bruno_can_pay: Amount? = none,
-) -> Dossier {
-  var dossier = dossiers.read("""
-    \{
-      "people": [
-        \{"name": "Anne"}, \{"name": "Bruno"}, \{"name": "Claire"}, \{"name": "Denis"}, \{"name": "Banque"}
-      ],
-      "rules": \{
-        "valuation_date": "2024-01-01",
-        "heirs": [
-          \{"name": "Anne", "protected": "1/3", "inherits": "1/2"},
-          \{"name": "Bruno", "protected": "1/3", "inherits": "1/2"}
-        ]
-      },
-      "division": \{
-        "lots": [
-          \{"id": "barn", "held_by": "Anne", "valuations": [\{"date": "2024-01-01", "value": {lots[0]}}]},
-          \{"id": "flat", "held_by": "Bruno", "valuations": [\{"date": "2024-01-01", "value": {lots[1]}}]}
-        ]
-      },
-      "surfaced": \{
-        "assets": [\{"id": "gold", "held_by": "Denis", "valuations": [\{"date": "2024-01-01", "value": 120}]}],
-        "debts": [\{"id": "loan", "amount": 120, "owed_to": "Banque"}]
-      }
-    }
-    """)
-  dossier.people[1].can_pay = bruno_can_pay
-  dossier.people[3].can_pay = denis_can_pay
-  dossier
-}
-
-fn Settlement.payment_lines(self) -> List<Text> {
-  @payments.map(payment => "{payment.from} pays {payment.to} {payment.amount}")
-}
-
-fn Settlement.shortfalls(self) -> List<Euros> { @people.map(person => person.shortfall) }
-fn Settlement.unpaid(self) -> List<Euros> { @people.map(person => person.uncollectible) }
-
 test "the heirs pay the creditor when the holder of a surfaced asset can't" {
-  settlement = reopen(with_denis())
-  expect settlement.payment_lines() == ["Anne pays Banque 60.00", "Bruno pays Banque 60.00"]
-  expect settlement.shortfalls() == [60, 60, 0, 0, 0]
-  expect settlement.unpaid() == [0, 0, 0, 120, 0]
+  settlement = with_missing_asset([600, 600]).settle()
+  expect payment_lines(settlement) == ["Anne pays Banque 60.00", "Bruno pays Banque 60.00"]
+  expect shortfalls(settlement) == [60, 60, 0, 0, 0]
+  expect unpaid(settlement) == [0, 0, 0, 120, 0]
 }
 
 test "a creditor who was paid gives nothing back when an asset surfaces and can't be collected" {
-  var dossier = with_denis()
-  dossier.payments_made = [
-    dossiers.Payment { from: "Anne", to: "Banque", amount: 60 },
-    dossiers.Payment { from: "Bruno", to: "Banque", amount: 60 },
-  ]
-  expect reopen(dossier).payments.is_empty()
-  expect reopen(dossier).shortfalls() == [60, 60, 0, 0, 0]
+  var sample = with_missing_asset([600, 600])
+  sample.add_payment("Anne", "Banque", 60)
+  sample.add_payment("Bruno", "Banque", 60)
+  expect sample.settle().payments.is_empty()
+  expect shortfalls(sample.settle()) == [60, 60, 0, 0, 0]
 
-  dossier.people[3].can_pay = 40
-  expect reopen(dossier).payment_lines() == ["Denis pays Anne 20.00", "Denis pays Bruno 20.00"]
-  expect reopen(dossier).shortfalls() == [40, 40, 0, 0, 0]
+  sample.dossier.people[3].can_pay = 40
+  expect payment_lines(sample.settle()) == ["Denis pays Anne 20.00", "Denis pays Bruno 20.00"]
+  expect shortfalls(sample.settle()) == [40, 40, 0, 0, 0]
 }
 
 test "what's missing falls on the surpluses in proportion" {
-  settlement = reopen(with_denis(lots: [700, 500], denis_can_pay: 20))
-  expect settlement.payment_lines()
+  settlement = with_missing_asset([700, 500], denis_can_pay: 20).settle()
+  expect payment_lines(settlement)
     == ["Anne pays Banque 75.00", "Bruno pays Banque 25.00", "Denis pays Banque 20.00"]
-  expect settlement.shortfalls() == [75, 25, 0, 0, 0]
-  expect settlement.unpaid() == [0, 0, 0, 100, 0]
+  expect shortfalls(settlement) == [75, 25, 0, 0, 0]
+  expect unpaid(settlement) == [0, 0, 0, 100, 0]
 }
 
 test "what one heir can't bear of what's missing passes to the other" {
-  settlement = reopen(with_denis(bruno_can_pay: 10))
-  expect settlement.payment_lines() == ["Anne pays Banque 110.00", "Bruno pays Banque 10.00"]
-  expect settlement.shortfalls() == [110, 10, 0, 0, 0]
-  expect settlement.unpaid() == [0, 0, 0, 120, 0]
+  var sample = with_missing_asset([600, 600])
+  sample.set_can_pay("Bruno", 10)
+
+  settlement = sample.settle()
+  expect payment_lines(settlement) == ["Anne pays Banque 110.00", "Bruno pays Banque 10.00"]
+  expect shortfalls(settlement) == [110, 10, 0, 0, 0]
+  expect unpaid(settlement) == [0, 0, 0, 120, 0]
 }
 
 test "what's missing beyond the surpluses falls on the protected part of the lots" {
-  settlement = reopen(with_denis(lots: [100, 50]))
-  expect settlement.payment_lines() == ["Anne pays Banque 85.00", "Bruno pays Banque 35.00"]
-  expect settlement.shortfalls() == [85, 35, 0, 0, 0]
+  settlement = with_missing_asset([100, 50]).settle()
+  expect payment_lines(settlement) == ["Anne pays Banque 85.00", "Bruno pays Banque 35.00"]
+  expect shortfalls(settlement) == [85, 35, 0, 0, 0]
 }
 
 test "what's missing beyond the lots is the creditor's loss, and no gift is cut for it" {
-  var dossier = with_denis(lots: [30, 30])
-  valuation = dossiers.Valuation { date: dossier.rules.valuation_date, value: 540 }
-  dossier.division.gifts = [
-    dossiers.Liberality { id: "boat", to: "Claire", valuations: [valuation] },
-  ]
-  dossier.rules.reduction_order = [["boat"]]
+  var sample = with_missing_asset([30, 30])
+  sample.add_gift("Claire", 540)
+  sample.move_gifts_to_division()
 
-  settlement = reopen(dossier)
+  settlement = sample.settle()
   expect settlement.gifts.map(gift => (gift.cut_for_debts, gift.cut_for_shares)) == [(0, 340)]
-  expect settlement.payment_lines()
+  expect payment_lines(settlement)
     == ["Claire pays Anne 140.00", "Claire pays Bruno 140.00", "Claire pays Banque 60.00"]
-  expect settlement.shortfalls() == [30, 30, 0, 0, 60]
+  expect shortfalls(settlement) == [30, 30, 0, 0, 60]
 }
 
 test "an heir's own unpaid part of a debt is the creditor's loss" {
-  var dossier = with_denis(bruno_can_pay: 10)
-  dossier.surfaced.assets = []
+  var sample = with_lots([600, 600])
+  sample.add_debt("Banque", 120)
+  sample.set_can_pay("Bruno", 10)
 
-  settlement = reopen(dossier)
-  expect settlement.payment_lines() == ["Anne pays Banque 60.00", "Bruno pays Banque 10.00"]
-  expect settlement.shortfalls() == [0, 0, 0, 0, 50]
-  expect settlement.unpaid() == [0, 50, 0, 0, 0]
+  settlement = sample.settle()
+  expect payment_lines(settlement) == ["Anne pays Banque 60.00", "Bruno pays Banque 10.00"]
+  expect shortfalls(settlement) == [0, 0, 0, 0, 50]
+  expect unpaid(settlement) == [0, 50, 0, 0, 0]
 }
 
 // Bruno owes the asset's 40, and 40 from his lot.
 test "no more is missing than the debts take from the asset" {
-  var dossier = with_denis(bruno_can_pay: 10)
-  dossier.surfaced.assets[0].held_by = "Bruno"
-  dossier.surfaced.assets[0].valuations[0].value = 40
+  var sample = with_lots([600, 600])
+  sample.add_debt("Banque", 120)
+  sample.add_asset("Bruno", 40)
+  sample.set_can_pay("Bruno", 10)
 
-  settlement = reopen(dossier)
-  expect settlement.shortfalls() == [40, 0, 0, 0, 30]
-  expect settlement.unpaid() == [0, 70, 0, 0, 0]
+  settlement = sample.settle()
+  expect shortfalls(settlement) == [40, 0, 0, 0, 30]
+  expect unpaid(settlement) == [0, 70, 0, 0, 0]
 }
 
 test "an odd cent of what's missing falls on the first of two equal heirs" {
-  expect reopen(with_denis(denis_can_pay: 0.01)).shortfalls() == [60, 59.99, 0, 0, 0]
+  expect shortfalls(with_missing_asset([600, 600], denis_can_pay: 0.01).settle())
+    == [60, 59.99, 0, 0, 0]
 }
 
 // Anne paid Claire 100 by mistake, and it's gone. That loss only shrinks what people receive.
 test "a lost overpayment costs the creditor the same as if the asset hadn't surfaced" {
-  var dossier = with_denis()
-  dossier.people[2].can_pay = 0
-  dossier.payments_made = [dossiers.Payment { from: "Anne", to: "Claire", amount: 100 }]
-  expect reopen(dossier).shortfalls() == [100, 60, 0, 0, 60]
+  var sample = with_missing_asset([600, 600])
+  sample.dossier.people[2].can_pay = 0
+  sample.add_payment("Anne", "Claire", 100)
+  expect shortfalls(sample.settle()) == [100, 60, 0, 0, 60]
 
-  dossier.surfaced.assets = []
-  expect reopen(dossier).shortfalls() == [40, 0, 0, 0, 60]
-}
-
-fn Dossier.valued_at(self, value: Amount) -> List<dossiers.Valuation> {
-  [dossiers.Valuation { date: @rules.valuation_date, value }]
-}
-
-// Adds a lifetime gift that has surfaced, and is the first to be reduced.
-fn Dossier.add_gift(edit self, to: Str, value: Amount) {
-  id = "gift to {to}"
-  @surfaced.gifts.push(dossiers.Liberality { id, to, valuations: @valued_at(value) })
-  @rules.reduction_order.insert(0, [id])
-}
-
-fn Dossier.record(edit self, payments: [Payment]) {
-  @payments_made += payments.map(each => dossiers.Payment {
-    from: each.from,
-    to: each.to,
-    amount: each.amount,
-  })
-}
-
-// Each lot is that of one of the equal heirs, and nothing has surfaced.
-fn with_lots(lots: [Amount]) -> Dossier {
-  var dossier = Dossier { ..with_denis(), surfaced: dossiers.Surfaced {} }
-  dossier.people[3].can_pay = none
-  dossier.rules.valuation_date = day("2024-03-15")
-  dossier.rules.heirs = List.filled_by(lots.size, i => dossiers.Heir {
-    name: dossier.people[i].name,
-    protected: dossiers.Fraction { numerator: 1, denominator: lots.size + 1 },
-    inherits: dossiers.Fraction { numerator: 1, denominator: lots.size },
-  })
-
-  dossier.division.lots = List.filled_by(lots.size, i => dossiers.Asset {
-    id: "lot {i}",
-    held_by: dossier.people[i].name,
-    valuations: dossier.valued_at(lots[i]),
-  })
-
-  dossier
-}
-
-// As `with_lots`, but rapport is on, and an advance to Bruno has surfaced.
-fn with_advance(lots: [Amount], advance: Amount) -> Dossier {
-  var dossier = with_lots(lots)
-  dossier.rules.rapport = true
-  dossier.add_gift("Bruno", advance)
-  dossier
-}
-
-fn Dossier.set_quarters_inherited(edit self, quarters: [Int]) {
-  for i, numerator in quarters {
-    @rules.heirs[i].inherits = dossiers.Fraction { numerator, denominator: 4 }
-  }
-}
-
-fn Settlement.brought_back(self) -> List<Euros> { @people.map(person => person.brought_back) }
-fn Settlement.for_rapport(self) -> List<Euros> { @people.map(person => person.for_rapport) }
-
-fn Settlement.gains_and_parts(self) -> List<(Euros, Euros)> {
-  (@rapport else panic("rapport is on")).map(heir => (heir.gain, heir.part))
-}
-
-fn Settlement.cuts(self) -> List<Euros> {
-  @gifts.map(gift => gift.cut_for_debts + gift.cut_for_shares)
+  sample.dossier.surfaced.assets = []
+  expect shortfalls(sample.settle()) == [40, 0, 0, 0, 60]
 }
 
 test "the heirs share an advance that touches no protected share, and only once" {
-  var dossier = with_advance([200, 200], 180)
-  settlement = reopen(dossier)
-  expect settlement.brought_back() == [0, 180, 0, 0, 0]
-  expect settlement.for_rapport() == [90, -90, 0, 0, 0]
-  expect settlement.cuts() == [0]
-  expect settlement.payment_lines() == ["Bruno pays Anne 90.00"]
+  var sample = with_advance([200, 200], 180)
+  settlement = sample.settle()
+  expect brought_back(settlement) == [0, 180, 0, 0, 0]
+  expect for_rapport(settlement) == [90, -90, 0, 0, 0]
+  expect cuts(settlement) == [0]
+  expect payment_lines(settlement) == ["Bruno pays Anne 90.00"]
 
-  dossier.record(settlement.payments)
-  expect reopen(dossier).payments.is_empty()
+  sample.add_payment("Bruno", "Anne", 90)
+  expect sample.settle().payments.is_empty()
 }
 
 test "an odd cent of an advance goes to the first of two equal heirs" {
-  expect reopen(with_advance([200, 200], 180.01)).payment_lines() == ["Bruno pays Anne 90.01"]
+  expect payment_lines(with_advance([200, 200], 180.01).settle()) == ["Bruno pays Anne 90.01"]
 }
 
 test "an advance is shared by what each heir inherits" {
-  var dossier = with_advance([200, 200], 180)
-  dossier.set_quarters_inherited([3, 1])
-  expect reopen(dossier).payment_lines() == ["Bruno pays Anne 135.00"]
+  var sample = with_advance([200, 200], 180)
+  sample.set_inherits("Anne", "3/4")
+  sample.set_inherits("Bruno", "1/4")
+  expect payment_lines(sample.settle()) == ["Bruno pays Anne 135.00"]
 }
 
 type NoRapport = turned_off | not_an_advance | in_the_division | not_a_sharing_heir
 
 test "there's rapport only if it's on, and for a sharing heir's advance that surfaced" {
-  var dossier = with_advance([200, 200], 180)
+  var sample = with_advance([200, 200], 180)
   match each(NoRapport.all) {
-    :turned_off => dossier.rules.rapport = false
-    :not_an_advance => dossier.surfaced.gifts[0].is_advance = false
-    :in_the_division => dossier.division.gifts = replace(edit dossier.surfaced.gifts, [])
-    :not_a_sharing_heir => dossier.set_quarters_inherited([4, 0])
+    :turned_off => sample.dossier.rules.rapport = false
+    :not_an_advance => sample.dossier.surfaced.gifts[0].is_advance = false
+    :in_the_division => sample.move_gifts_to_division()
+    :not_a_sharing_heir => {
+      sample.set_inherits("Anne", "4/4")
+      sample.set_inherits("Bruno", "0/4")
+    }
   }
 
-  settlement = reopen(dossier)
-  expect settlement.brought_back() == [0, 0, 0, 0, 0]
-  expect settlement.for_rapport() == [0, 0, 0, 0, 0]
+  settlement = sample.settle()
+  expect brought_back(settlement) == [0, 0, 0, 0, 0]
+  expect for_rapport(settlement) == [0, 0, 0, 0, 0]
   expect settlement.payments.is_empty()
 }
 
 test "what the reduction takes from an inheritance isn't owed again in rapport" {
-  settlement = reopen(with_advance([100, 100], 400))
+  settlement = with_advance([100, 100], 400).settle()
   expect (settlement.people[0].for_shares, settlement.people[0].for_rapport) == (100, 100)
-  expect settlement.gains_and_parts() == [(100, 200), (300, 200)]
-  expect settlement.payment_lines() == ["Bruno pays Anne 200.00"]
+  expect gains_and_parts(settlement) == [(100, 200), (300, 200)]
+  expect payment_lines(settlement) == ["Bruno pays Anne 200.00"]
 }
 
 test "what's cut from an advance isn't brought back" {
-  settlement = reopen(with_advance([0, 0], 600))
-  expect settlement.cuts() == [200]
-  expect settlement.brought_back() == [0, 400, 0, 0, 0]
-  expect settlement.for_rapport() == [100, -100, 0, 0, 0]
-  expect settlement.payment_lines() == ["Bruno pays Anne 300.00"]
+  settlement = with_advance([0, 0], 600).settle()
+  expect cuts(settlement) == [200]
+  expect brought_back(settlement) == [0, 400, 0, 0, 0]
+  expect for_rapport(settlement) == [100, -100, 0, 0, 0]
+  expect payment_lines(settlement) == ["Bruno pays Anne 300.00"]
 }
 
 fn with_legatee(advance: Amount) -> Settlement {
-  var dossier = with_advance([50, 50], advance)
-  dossier.division.bequests = [
-    dossiers.Liberality { id: "boat", to: "Denis", valuations: dossier.valued_at(200) },
-  ]
-  dossier.rules.reduction_order.insert(0, ["boat"])
-  reopen(dossier)
+  var sample = with_advance([50, 50], advance)
+  sample.add_bequest("Denis", 200)
+  sample.settle()
 }
 
 test "a legatee gains nothing by rapport" {
   large = with_legatee(300)
-  expect large.cuts() == [100, 0] and large.for_rapport() == [50, -50, 0, 0, 0]
-  expect large.payment_lines() == ["Bruno pays Anne 100.00", "Denis pays Anne 100.00"]
+  expect cuts(large) == [100, 0] and for_rapport(large) == [50, -50, 0, 0, 0]
+  expect payment_lines(large) == ["Bruno pays Anne 100.00", "Denis pays Anne 100.00"]
 
   small = with_legatee(150)
-  expect small.cuts() == [50, 0] and small.for_rapport() == [0, 0, 0, 0, 0]
-  expect small.payment_lines() == ["Bruno pays Anne 50.00", "Denis pays Anne 50.00"]
+  expect cuts(small) == [50, 0] and for_rapport(small) == [0, 0, 0, 0, 0]
+  expect payment_lines(small) == ["Bruno pays Anne 50.00", "Denis pays Anne 50.00"]
 }
 
 test "rapport doesn't undo an unequal division" {
-  expect reopen(with_advance([340, 140], 120)).payment_lines() == ["Bruno pays Anne 60.00"]
+  expect payment_lines(with_advance([340, 140], 120).settle()) == ["Bruno pays Anne 60.00"]
 }
 
 test "rapport leaves an heir their protected share" {
-  settlement = reopen(with_advance([360, 120], 120))
-  expect settlement.payment_lines() == ["Bruno pays Anne 40.00"]
+  settlement = with_advance([360, 120], 120).settle()
+  expect payment_lines(settlement) == ["Bruno pays Anne 40.00"]
   expect settlement.people[1].protected_share == 200 and settlement.uncollectible == 0
 }
 
 test "two advances are shared among three heirs" {
-  var dossier = with_advance([300, 300, 300], 150)
-  dossier.add_gift("Claire", 30)
-  expect reopen(dossier).payment_lines() == ["Bruno pays Anne 60.00", "Bruno pays Claire 30.00"]
+  var sample = with_advance([300, 300, 300], 150)
+  sample.add_gift("Claire", 30)
+  expect payment_lines(sample.settle()) == ["Bruno pays Anne 60.00", "Bruno pays Claire 30.00"]
 }
 
 test "unpaid rapport is the heirs' loss, even if that leaves them paying the creditor" {
-  var dossier = with_advance([300, 300, 300], 150)
-  dossier.add_gift("Claire", 30)
-  dossier.surfaced.debts = [dossiers.SurfacedDebt { id: "loan", amount: 90, owed_to: "Banque" }]
-  dossier.people[1].can_pay = 60
+  var sample = with_advance([300, 300, 300], 150)
+  sample.add_gift("Claire", 30)
+  sample.dossier.surfaced.debts = [
+    dossiers.SurfacedDebt { id: "loan", amount: 90, owed_to: "Banque" },
+  ]
+  sample.dossier.people[1].can_pay = 60
 
-  settlement = reopen(dossier)
-  expect settlement.for_rapport() == [60, -90, 30, 0, 0]
-  expect settlement.payment_lines()
+  settlement = sample.settle()
+  expect for_rapport(settlement) == [60, -90, 30, 0, 0]
+  expect payment_lines(settlement)
     == ["Anne pays Banque 10.00", "Bruno pays Banque 60.00", "Claire pays Banque 20.00"]
-  expect settlement.unpaid() == [0, 60, 0, 0, 0]
-  expect settlement.shortfalls() == [40, 0, 20, 0, 0]
+  expect unpaid(settlement) == [0, 60, 0, 0, 0]
+  expect shortfalls(settlement) == [40, 0, 20, 0, 0]
 
-  dossier.record(settlement.payments)
-  dossier.people[1].can_pay = 0
-  expect reopen(dossier).payments.is_empty()
-  expect reopen(dossier).shortfalls() == [40, 0, 20, 0, 0]
+  for paid in settlement.payments { sample.add_payment(paid.from, paid.to, paid.amount) }
+  sample.dossier.people[1].can_pay = 0
+  expect sample.settle().payments.is_empty()
+  expect shortfalls(sample.settle()) == [40, 0, 20, 0, 0]
 }
 
 test "what a donee can't pay falls on the rapport before a protected share" {
-  var dossier = with_advance([300, 0, 240], 480)
-  dossier.add_gift("Denis", 180)
-  dossier.people[3].can_pay = 0
+  var sample = with_advance([300, 0, 240], 480)
+  sample.add_gift("Denis", 180)
+  sample.dossier.people[3].can_pay = 0
 
-  settlement = reopen(dossier)
-  expect settlement.cuts() == [60, 0]
-  expect settlement.gains_and_parts() == [(0, 180), (480, 180), (60, 180)]
-  expect settlement.for_rapport() == [108, -180, 72, 0, 0]
-  expect settlement.payment_lines() == ["Bruno pays Anne 72.00", "Bruno pays Claire 108.00"]
-  expect settlement.unpaid() == [0, 0, 0, 60, 0]
-  expect settlement.shortfalls() == [36, 0, 24, 0, 0]
+  settlement = sample.settle()
+  expect cuts(settlement) == [60, 0]
+  expect gains_and_parts(settlement) == [(0, 180), (480, 180), (60, 180)]
+  expect for_rapport(settlement) == [108, -180, 72, 0, 0]
+  expect payment_lines(settlement) == ["Bruno pays Anne 72.00", "Bruno pays Claire 108.00"]
+  expect unpaid(settlement) == [0, 0, 0, 60, 0]
+  expect shortfalls(settlement) == [36, 0, 24, 0, 0]
 }
 
 test "what's missing falls on the surpluses as rapport leaves them" {
-  var dossier = with_denis()
-  dossier.rules.rapport = true
-  dossier.add_gift("Bruno", 180)
+  var sample = with_missing_asset([600, 600])
+  sample.dossier.rules.rapport = true
+  sample.add_gift("Bruno", 180)
 
-  settlement = reopen(dossier)
-  expect settlement.payment_lines() == ["Bruno pays Anne 30.00", "Bruno pays Banque 120.00"]
-  expect settlement.shortfalls() == [60, 60, 0, 0, 0]
+  settlement = sample.settle()
+  expect payment_lines(settlement) == ["Bruno pays Anne 30.00", "Bruno pays Banque 120.00"]
+  expect shortfalls(settlement) == [60, 60, 0, 0, 0]
 }
 
 // Each heir is due 150 of the asset. Bruno owes 30 in rapport, so his surplus is 60 and not 90. The
 // surpluses and the rapport bear 120, and the other 180 falls on her 120 and his 90. See NOTES.md.
 test "rapport that's owed comes off a surplus that's due, too" {
-  var dossier = with_denis(lots: [0, 0])
-  dossier.rules.rapport = true
-  dossier.surfaced.debts = []
-  dossier.surfaced.assets[0].valuations[0].value = 300
-  dossier.add_gift("Bruno", 60)
+  var sample = with_advance([0, 0], 60)
+  sample.add_asset("Denis", 300)
+  sample.set_can_pay("Denis", 0)
 
-  settlement = reopen(dossier)
-  expect settlement.shortfalls() == [162.86, 137.14, 0, 0, 0]
-  expect settlement.payment_lines() == ["Bruno pays Anne 17.14"]
+  settlement = sample.settle()
+  expect shortfalls(settlement) == [162.86, 137.14, 0, 0, 0]
+  expect payment_lines(settlement) == ["Bruno pays Anne 17.14"]
 }
 
 // Anne holds the asset, and could pay the debt only out of the rapport.
 test "what an asset's holder can't pay for want of rapport is missing" {
-  var dossier = with_advance([300, 300, 300], 180)
-  dossier.add_asset("Anne", 60)
-  dossier.add_debt("Banque", 60)
-  dossier.people[0].can_pay = 0
-  dossier.people[1].can_pay = 0
+  var sample = with_advance([300, 300, 300], 180)
+  sample.add_asset("Anne", 60)
+  sample.add_debt("Banque", 60)
+  sample.dossier.people[0].can_pay = 0
+  sample.dossier.people[1].can_pay = 0
 
-  settlement = reopen(dossier)
-  expect settlement.payment_lines() == ["Claire pays Banque 60.00"]
-  expect settlement.unpaid() == [0, 120, 0, 0, 0]
-  expect settlement.shortfalls() == [0, 0, 120, 0, 0]
+  settlement = sample.settle()
+  expect payment_lines(settlement) == ["Claire pays Banque 60.00"]
+  expect unpaid(settlement) == [0, 120, 0, 0, 0]
+  expect shortfalls(settlement) == [0, 0, 120, 0, 0]
 
-  dossier.rules.rapport = false
-  expect reopen(dossier).payment_lines() == ["Claire pays Banque 60.00"]
+  sample.dossier.rules.rapport = false
+  expect payment_lines(sample.settle()) == ["Claire pays Banque 60.00"]
 }
 
 test "what an asset's holder can't pay for want of a share is missing" {
-  var dossier = with_lots([0, 300])
-  dossier.add_asset("Anne", 60)
-  dossier.add_debt("Banque", 60)
-  dossier.add_gift("Denis", 600)
-  dossier.people[0].can_pay = 0
-  dossier.people[3].can_pay = 0
+  var sample = with_lots([0, 300])
+  sample.add_asset("Anne", 60)
+  sample.add_debt("Banque", 60)
+  sample.add_gift("Denis", 600)
+  sample.dossier.people[0].can_pay = 0
+  sample.dossier.people[3].can_pay = 0
 
-  settlement = reopen(dossier)
-  expect settlement.payment_lines() == ["Bruno pays Banque 60.00"]
-  expect settlement.unpaid() == [0, 0, 0, 300, 0]
-  expect settlement.shortfalls() == [240, 60, 0, 0, 0]
-}
-
-fn day(text: Str) -> Date { Date.read(text) else panic("that's a date") }
-
-fn later(value: Amount) -> dossiers.Valuation {
-  dossiers.Valuation { date: day("2026-11-02"), value }
-}
-
-// As `with_advance`, and by the rapport date the advance is worth `now`.
-fn with_revalued(lots: [Amount], advance: Amount, now: Amount) -> Dossier {
-  var dossier = with_advance(lots, advance)
-  dossier.rules.rapport_date = day("2026-12-01")
-  dossier.surfaced.gifts[0].valuations = dossier.valued_at(advance) + [later(now)]
-  dossier
-}
-
-fn Settlement.valued_for_rapport(self) -> List<Text> {
-  valuations = @rapport_valuations else panic("there's a rapport date")
-  valuations.map(used => "{used.id}: {used.value} on {used.date}")
+  settlement = sample.settle()
+  expect payment_lines(settlement) == ["Bruno pays Banque 60.00"]
+  expect unpaid(settlement) == [0, 0, 0, 300, 0]
+  expect shortfalls(settlement) == [240, 60, 0, 0, 0]
 }
 
 test "an advance is brought back at what it's worth by the rapport date" {
-  settlement = reopen(with_revalued([200, 200], 180, 260))
+  settlement = with_revalued([200, 200], 180, 260).settle()
   expect settlement.mass == 580 and settlement.gifts[0].value == 180
   expect settlement.people.map(person => person.protected_share) == [193.33, 193.33, 0, 0, 0]
   expect settlement.people[1].received == 380
-  expect settlement.brought_back() == [0, 260, 0, 0, 0]
+  expect brought_back(settlement) == [0, 260, 0, 0, 0]
   expect settlement.rapport_date == day("2026-12-01")
-  expect settlement.valued_for_rapport() == ["gift to Bruno: 260.00 on 2026-11-02"]
-  expect settlement.payment_lines() == ["Bruno pays Anne 130.00"]
+  expect valued_for_rapport(settlement) == ["gift to Bruno: 260.00 on 2026-11-02"]
+  expect payment_lines(settlement) == ["Bruno pays Anne 130.00"]
 
-  expect reopen(with_revalued([200, 200], 180, 100)).payment_lines() == ["Bruno pays Anne 50.00"]
+  expect payment_lines(with_revalued([200, 200], 180, 100).settle()) == ["Bruno pays Anne 50.00"]
 }
 
 test "a valuation counts for rapport from its own day" {
-  var dossier = with_revalued([200, 200], 180, 260)
-  dossier.rules.rapport_date = day("2026-11-02")
-  expect reopen(dossier).payment_lines() == ["Bruno pays Anne 130.00"]
+  var sample = with_revalued([200, 200], 180, 260)
+  sample.dossier.rules.rapport_date = day("2026-11-02")
+  expect payment_lines(sample.settle()) == ["Bruno pays Anne 130.00"]
 
-  dossier.rules.rapport_date = day(each("2026-11-01", "2024-03-15"))
-  expect reopen(dossier).payment_lines() == ["Bruno pays Anne 90.00"]
-  expect reopen(dossier).valued_for_rapport() == ["gift to Bruno: 180.00 on 2024-03-15"]
+  sample.dossier.rules.rapport_date = day(each("2026-11-01", "2024-03-15"))
+  expect payment_lines(sample.settle()) == ["Bruno pays Anne 90.00"]
+  expect valued_for_rapport(sample.settle()) == ["gift to Bruno: 180.00 on 2024-03-15"]
 
-  dossier.rules.rapport_date = none
-  expect reopen(dossier).payment_lines() == ["Bruno pays Anne 90.00"]
-  expect reopen(dossier).rapport_date is none and reopen(dossier).rapport_valuations is none
+  sample.dossier.rules.rapport_date = none
+  expect payment_lines(sample.settle()) == ["Bruno pays Anne 90.00"]
+  expect sample.settle().rapport_date is none and sample.settle().rapport_valuations is none
 }
 
 test "rapport that was paid at the old value is topped up or refunded" {
   var risen = with_revalued([200, 200], 180, 260), fallen = with_revalued([200, 200], 180, 100)
-  paid = Payment { from: "Bruno", to: "Anne", amount: 90 }
-  risen.record([paid])
-  expect reopen(risen).payment_lines() == ["Bruno pays Anne 40.00"]
-  risen.record(reopen(risen).payments)
-  expect reopen(risen).payments.is_empty()
+  risen.add_payment("Bruno", "Anne", 90)
+  expect payment_lines(risen.settle()) == ["Bruno pays Anne 40.00"]
+  risen.add_payment("Bruno", "Anne", 40)
+  expect risen.settle().payments.is_empty()
 
-  fallen.record([paid])
-  expect reopen(fallen).payment_lines() == ["Anne pays Bruno 40.00"]
+  fallen.add_payment("Bruno", "Anne", 90)
+  expect payment_lines(fallen.settle()) == ["Anne pays Bruno 40.00"]
 }
 
 test "a cut stays as it was, and comes off the new value" {
-  settlement = reopen(with_revalued([0, 0], 600, 700))
-  expect settlement.cuts() == [200]
-  expect settlement.brought_back() == [0, 500, 0, 0, 0]
-  expect settlement.gains_and_parts() == [(200, 350), (500, 350)]
-  expect settlement.for_rapport() == [150, -150, 0, 0, 0]
-  expect settlement.payment_lines() == ["Bruno pays Anne 350.00"]
+  settlement = with_revalued([0, 0], 600, 700).settle()
+  expect cuts(settlement) == [200]
+  expect brought_back(settlement) == [0, 500, 0, 0, 0]
+  expect gains_and_parts(settlement) == [(200, 350), (500, 350)]
+  expect for_rapport(settlement) == [150, -150, 0, 0, 0]
+  expect payment_lines(settlement) == ["Bruno pays Anne 350.00"]
 }
 
 test "an advance that's now worth less than its cut brings back 0, and takes nothing off another" {
-  var dossier = with_revalued([0, 0], 540, 150)
-  dossier.surfaced.gifts.push(dossiers.Liberality {
-    id: "boat",
-    to: "Bruno",
-    valuations: dossier.valued_at(60),
-  })
+  var sample = with_revalued([0, 0], 540, 150)
+  sample.add_gift("Bruno", 60, what: "boat")
+  sample.dossier.rules.reduction_order = [["gift to Bruno"], ["boat to Bruno"]]
 
-  dossier.rules.reduction_order.push(["boat"])
-
-  settlement = reopen(dossier)
-  expect settlement.cuts() == [200, 0]
-  expect settlement.brought_back() == [0, 60, 0, 0, 0]
-  expect settlement.payment_lines() == ["Bruno pays Anne 200.00"]
+  settlement = sample.settle()
+  expect cuts(settlement) == [200, 0]
+  expect brought_back(settlement) == [0, 60, 0, 0, 0]
+  expect payment_lines(settlement) == ["Bruno pays Anne 200.00"]
 }
 
 test "one advance may fall while another rises" {
-  var dossier = with_revalued([300, 300, 300], 150, 90)
-  dossier.add_gift("Claire", 30)
-  dossier.surfaced.gifts[1].valuations.push(later(120))
+  var sample = with_revalued([300, 300, 300], 150, 90)
+  sample.add_gift("Claire", 30)
+  sample.dossier.surfaced.gifts[1].valuations.push(later(120))
 
-  settlement = reopen(dossier)
-  expect settlement.gains_and_parts() == [(0, 70), (90, 70), (120, 70)]
-  expect settlement.payment_lines() == ["Bruno pays Anne 20.00", "Claire pays Anne 50.00"]
+  settlement = sample.settle()
+  expect gains_and_parts(settlement) == [(0, 70), (90, 70), (120, 70)]
+  expect payment_lines(settlement) == ["Bruno pays Anne 20.00", "Claire pays Anne 50.00"]
 
   // Claire's is listed second in the dossier, but is the first to be reduced.
-  expect settlement.valued_for_rapport()
+  expect valued_for_rapport(settlement)
     == ["gift to Claire: 120.00 on 2026-11-02", "gift to Bruno: 90.00 on 2026-11-02"]
 }
 
 test "neither a lot nor a stranger's gift is valued at the rapport date" {
-  var dossier = with_revalued([200, 200], 180, 260)
-  dossier.division.lots[0].valuations.push(later(900))
-  dossier.add_gift("Denis", 20)
-  dossier.surfaced.gifts[1].valuations.push(later(500))
+  var sample = with_revalued([200, 200], 180, 260)
+  sample.dossier.division.lots[0].valuations.push(later(900))
+  sample.add_gift("Denis", 20)
+  sample.dossier.surfaced.gifts[1].valuations.push(later(500))
 
-  settlement = reopen(dossier)
-  expect settlement.mass == 600 and settlement.cuts() == [0, 0]
-  expect settlement.valued_for_rapport() == ["gift to Bruno: 260.00 on 2026-11-02"]
-  expect settlement.payment_lines() == ["Bruno pays Anne 130.00"]
+  settlement = sample.settle()
+  expect settlement.mass == 600 and cuts(settlement) == [0, 0]
+  expect valued_for_rapport(settlement) == ["gift to Bruno: 260.00 on 2026-11-02"]
+  expect payment_lines(settlement) == ["Bruno pays Anne 130.00"]
 }
 
 test "what an heir can't pay of the new rapport is a shortfall" {
-  var dossier = with_revalued([200, 200], 180, 260)
-  dossier.people[1].can_pay = 100
+  var sample = with_revalued([200, 200], 180, 260)
+  sample.dossier.people[1].can_pay = 100
 
-  settlement = reopen(dossier)
-  expect settlement.payment_lines() == ["Bruno pays Anne 100.00"]
-  expect settlement.unpaid() == [0, 30, 0, 0, 0]
-  expect settlement.shortfalls() == [30, 0, 0, 0, 0]
+  settlement = sample.settle()
+  expect payment_lines(settlement) == ["Bruno pays Anne 100.00"]
+  expect unpaid(settlement) == [0, 30, 0, 0, 0]
+  expect shortfalls(settlement) == [30, 0, 0, 0, 0]
 }
 
 // See the limits in README.md.
 test "what an heir has above their protected share stays at the valuation date" {
-  risen = reopen(with_revalued([200, 200], 180, 1000))
-  expect risen.gains_and_parts() == [(0, 500), (1000, 500)]
-  expect risen.payment_lines() == ["Bruno pays Anne 186.67"] and risen.uncollectible == 0
+  risen = with_revalued([200, 200], 180, 1000).settle()
+  expect gains_and_parts(risen) == [(0, 500), (1000, 500)]
+  expect payment_lines(risen) == ["Bruno pays Anne 186.67"] and risen.uncollectible == 0
 
-  expect reopen(with_revalued([360, 120], 120, 60)).payment_lines() == ["Bruno pays Anne 30.00"]
-}
-
-fn Dossier.add_debt(edit self, owed_to: Str, amount: Amount) {
-  @surfaced.debts.push(dossiers.SurfacedDebt { id: "debt to {owed_to}", amount, owed_to })
-}
-
-fn Dossier.add_asset(edit self, held_by: Str, value: Amount) {
-  @surfaced.assets.push(dossiers.Asset {
-    id: "asset of {held_by}",
-    held_by,
-    valuations: @valued_at(value),
-  })
-}
-
-fn Dossier.add_payment(edit self, from: Str, to: Str, amount: Amount) {
-  @payments_made.push(dossiers.Payment { from, to, amount })
+  expect payment_lines(with_revalued([360, 120], 120, 60).settle()) == ["Bruno pays Anne 30.00"]
 }
 
 test "a bank that was paid in full doesn't pay for rapport that can't be refunded" {
-  var dossier = with_revalued([200, 200], 180, 100)
-  dossier.add_debt("Banque", 120)
-  dossier.people[0].can_pay = 0
+  var sample = with_revalued([200, 200], 180, 100)
+  sample.add_debt("Banque", 120)
+  sample.dossier.people[0].can_pay = 0
   if each(true, false) {
-    dossier.add_payment("Bruno", "Anne", 30)
-    dossier.add_payment("Bruno", "Banque", 120)
+    sample.add_payment("Bruno", "Anne", 30)
+    sample.add_payment("Bruno", "Banque", 120)
   } else {
-    dossier.add_payment("Bruno", "Anne", 90)
-    dossier.add_payment("Bruno", "Banque", 60)
-    dossier.add_payment("Anne", "Banque", 60)
+    sample.add_payment("Bruno", "Anne", 90)
+    sample.add_payment("Bruno", "Banque", 60)
+    sample.add_payment("Anne", "Banque", 60)
   }
 
-  settlement = reopen(dossier)
-  expect settlement.payment_lines() == []
-  expect settlement.unpaid() == [40, 0, 0, 0, 0]
-  expect settlement.shortfalls() == [0, 40, 0, 0, 0]
+  settlement = sample.settle()
+  expect payment_lines(settlement) == []
+  expect unpaid(settlement) == [40, 0, 0, 0, 0]
+  expect shortfalls(settlement) == [0, 40, 0, 0, 0]
 }
 
 test "a bank that was paid in full doesn't pay for a share that can't be refunded" {
-  var dossier = with_lots([500, 100])
-  dossier.add_debt("Banque", 60)
-  dossier.add_gift("Bruno", 150)
-  dossier.add_payment("Anne", "Bruno", 90)
-  dossier.add_payment("Anne", "Banque", 50)
-  dossier.add_payment("Bruno", "Banque", 10)
-  dossier.people[1].can_pay = 0
+  var sample = with_lots([500, 100])
+  sample.add_debt("Banque", 60)
+  sample.add_gift("Bruno", 150)
+  sample.add_payment("Anne", "Bruno", 90)
+  sample.add_payment("Anne", "Banque", 50)
+  sample.add_payment("Bruno", "Banque", 10)
+  sample.dossier.people[1].can_pay = 0
 
-  expect reopen(dossier).payment_lines() == []
-  expect reopen(dossier).shortfalls() == [90, 0, 0, 0, 0]
+  expect payment_lines(sample.settle()) == []
+  expect shortfalls(sample.settle()) == [90, 0, 0, 0, 0]
 }
 
 test "a bank that was paid in full shares a loss with another bank, and not with an heir" {
-  var dossier = with_lots([300, 300])
-  dossier.add_debt("Banque", 120)
-  dossier.add_payment("Bruno", "Banque", 120)
-  dossier.people[0].can_pay = 0
-  expect reopen(dossier).payment_lines() == []
-  expect reopen(dossier).shortfalls() == [0, 60, 0, 0, 0]
+  var sample = with_lots([300, 300])
+  sample.add_debt("Banque", 120)
+  sample.add_payment("Bruno", "Banque", 120)
+  sample.dossier.people[0].can_pay = 0
+  expect payment_lines(sample.settle()) == []
+  expect shortfalls(sample.settle()) == [0, 60, 0, 0, 0]
 
-  dossier.people.push(dossiers.Party { name: "Caisse" })
-  dossier.add_debt("Caisse", 120)
-  expect reopen(dossier).payment_lines() == ["Banque pays Caisse 60.00"]
-  expect reopen(dossier).shortfalls() == [0, 0, 0, 0, 60, 60]
+  sample.dossier.people.push(dossiers.Party { name: "Caisse" })
+  sample.add_debt("Caisse", 120)
+  expect payment_lines(sample.settle()) == ["Banque pays Caisse 60.00"]
+  expect shortfalls(sample.settle()) == [0, 0, 0, 0, 60, 60]
 }
 
 // Denis is an outside creditor too. Anne pays nothing, and keeps 30 that was meant for Claire.
 test "what a bank gives back for another outside creditor doesn't go to a protected share" {
-  var dossier = with_lots([300, 300, 0])
-  dossier.add_debt("Banque", 120)
-  dossier.add_debt("Denis", 120)
-  dossier.add_payment("Bruno", "Banque", 120)
-  dossier.add_payment("Bruno", "Anne", 30)
-  dossier.people[0].can_pay = 0
+  var sample = with_lots([300, 300, 0])
+  sample.add_debt("Banque", 120)
+  sample.add_debt("Denis", 120)
+  sample.add_payment("Bruno", "Banque", 120)
+  sample.add_payment("Bruno", "Anne", 30)
+  sample.dossier.people[0].can_pay = 0
 
-  settlement = reopen(dossier)
-  expect settlement.payment_lines() == ["Bruno pays Claire 15.00", "Banque pays Denis 60.00"]
-  expect settlement.shortfalls() == [0, 0, 75, 60, 60]
+  settlement = sample.settle()
+  expect payment_lines(settlement) == ["Bruno pays Claire 15.00", "Banque pays Denis 60.00"]
+  expect shortfalls(settlement) == [0, 0, 75, 60, 60]
 }
 
 // Banque is listed first, so it pays Claire for Bruno, who pays Denis for it. See the limits in
 // README.md.
 test "a loss can move if the estate is reopened before an outside creditor has paid on" {
-  var dossier = with_lots([300, 300, 0])
-  dossier.add_debt("Banque", 120)
-  dossier.add_debt("Denis", 120)
-  dossier.add_payment("Bruno", "Banque", 120)
-  dossier.people[0].can_pay = 0
-  dossier.people.swap(0, 4)
-  expect reopen(dossier).payment_lines()
+  var sample = with_lots([300, 300, 0])
+  sample.add_debt("Banque", 120)
+  sample.add_debt("Denis", 120)
+  sample.add_payment("Bruno", "Banque", 120)
+  sample.dossier.people[0].can_pay = 0
+  sample.dossier.people.swap(0, 4)
+  expect payment_lines(sample.settle())
     == ["Banque pays Claire 45.00", "Banque pays Denis 15.00", "Bruno pays Denis 45.00"]
-  expect reopen(dossier).shortfalls() == [60, 0, 45, 60, 0]
+  expect shortfalls(sample.settle()) == [60, 0, 45, 60, 0]
 
-  dossier.add_payment("Bruno", "Denis", 45)
-  expect reopen(dossier).shortfalls() == [37.5, 0, 90, 37.5, 0]
+  sample.add_payment("Bruno", "Denis", 45)
+  expect shortfalls(sample.settle()) == [37.5, 0, 90, 37.5, 0]
 }
 
 test "an heir who is a creditor shares a loss with the bank, unless she has paid it in full" {
-  var dossier = with_lots([300, 300])
-  dossier.add_debt("Anne", 120)
-  dossier.add_debt("Banque", 120)
-  dossier.people[1].can_pay = 0
-  expect reopen(dossier).payment_lines() == ["Anne pays Banque 60.00"]
-  expect reopen(dossier).shortfalls() == [60, 0, 0, 0, 60]
+  var sample = with_lots([300, 300])
+  sample.add_debt("Anne", 120)
+  sample.add_debt("Banque", 120)
+  sample.dossier.people[1].can_pay = 0
+  expect payment_lines(sample.settle()) == ["Anne pays Banque 60.00"]
+  expect shortfalls(sample.settle()) == [60, 0, 0, 0, 60]
 
-  dossier.add_payment("Anne", "Banque", 60)
-  expect reopen(dossier).payment_lines() == []
-  expect reopen(dossier).shortfalls() == [60, 0, 0, 0, 60]
+  sample.add_payment("Anne", "Banque", 60)
+  expect payment_lines(sample.settle()) == []
+  expect shortfalls(sample.settle()) == [60, 0, 0, 0, 60]
 
-  dossier.add_payment("Anne", "Banque", 60)
-  expect reopen(dossier).payment_lines() == []
-  expect reopen(dossier).shortfalls() == [120, 0, 0, 0, 0]
+  sample.add_payment("Anne", "Banque", 60)
+  expect payment_lines(sample.settle()) == []
+  expect shortfalls(sample.settle()) == [120, 0, 0, 0, 0]
 }
 
 test "creditors share a loss by what they're owed, before their own part of the debts" {
-  var dossier = with_lots([300, 300, 300])
-  dossier.add_debt("Anne", 180)
-  dossier.add_debt("Banque", 90)
-  dossier.people[2].can_pay = 0
+  var sample = with_lots([300, 300, 300])
+  sample.add_debt("Anne", 180)
+  sample.add_debt("Banque", 90)
+  sample.dossier.people[2].can_pay = 0
 
-  expect reopen(dossier).payment_lines() == ["Bruno pays Anne 30.00", "Bruno pays Banque 60.00"]
-  expect reopen(dossier).shortfalls() == [60, 0, 0, 0, 30]
+  expect payment_lines(sample.settle()) == ["Bruno pays Anne 30.00", "Bruno pays Banque 60.00"]
+  expect shortfalls(sample.settle()) == [60, 0, 0, 0, 30]
 }
 
 test "a creditor who holds a surfaced asset shares a loss, except for a debt that he bore" {
-  var dossier = with_lots([300, 300])
-  dossier.add_asset("Denis", 120)
-  dossier.add_debt("Denis", 120)
-  dossier.add_debt("Banque", 120)
-  dossier.people[1].can_pay = 0
-  expect reopen(dossier).payment_lines() == ["Anne pays Banque 60.00", "Denis pays Banque 30.00"]
-  expect reopen(dossier).shortfalls() == [0, 0, 0, 30, 30]
+  var sample = with_lots([300, 300])
+  sample.add_asset("Denis", 120)
+  sample.add_debt("Denis", 120)
+  sample.add_debt("Banque", 120)
+  sample.dossier.people[1].can_pay = 0
+  expect payment_lines(sample.settle()) == ["Anne pays Banque 60.00", "Denis pays Banque 30.00"]
+  expect shortfalls(sample.settle()) == [0, 0, 0, 30, 30]
 
   (borne, his_loss) = each((Amount(120), Euros(0)), (Amount(60), Euros(20)))
-  dossier.surfaced.debts[0].amount = 120 - borne
-  dossier.division.debts = [dossiers.SettledDebt { id: "roof", amount: borne, borne_by: "Denis" }]
-  expect reopen(dossier).shortfalls() == [0, 0, 0, his_loss, 60 - his_loss]
+  sample.dossier.surfaced.debts[0].amount = 120 - borne
+  sample.add_settled_debt("Denis", borne)
+  expect shortfalls(sample.settle()) == [0, 0, 0, his_loss, 60 - his_loss]
 }
 
 // Claire has paid her part of the debts to Denis by mistake, and it's gone.
 test "creditors share a lost overpayment by what they're owed, too" {
-  var dossier = with_lots([300, 300, 300])
-  dossier.add_debt("Anne", 180)
-  dossier.add_debt("Banque", 90)
-  dossier.add_payment("Claire", "Denis", 90)
-  dossier.people[3].can_pay = 0
-  expect reopen(dossier).shortfalls() == [60, 0, 0, 0, 30]
+  var sample = with_lots([300, 300, 300])
+  sample.add_debt("Anne", 180)
+  sample.add_debt("Banque", 90)
+  sample.add_payment("Claire", "Denis", 90)
+  sample.dossier.people[3].can_pay = 0
+  expect shortfalls(sample.settle()) == [60, 0, 0, 0, 30]
 }
 
 // Denis's bequest was reduced by 300 for Bruno, whose advance of 300 has now surfaced.
 fn with_refund_to_denis(lots: [Amount], anne_paid: Amount, bruno_can_pay: Amount) -> Settlement {
-  var dossier = with_lots(lots)
-  dossier.add_debt("Banque", 120)
-  dossier.add_gift("Bruno", 300)
-  dossier.division.bequests = [
-    dossiers.Liberality { id: "boat", to: "Denis", valuations: dossier.valued_at(600) },
-  ]
-  dossier.rules.reduction_order.insert(0, ["boat"])
-  dossier.add_payment("Denis", "Bruno", 300)
-  dossier.add_payment("Anne", "Banque", anne_paid)
-  dossier.people[1].can_pay = bruno_can_pay
-  reopen(dossier)
+  var sample = with_lots(lots)
+  sample.add_debt("Banque", 120)
+  sample.add_gift("Bruno", 300)
+  sample.add_bequest("Denis", 600)
+  sample.add_payment("Denis", "Bruno", 300)
+  sample.add_payment("Anne", "Banque", anne_paid)
+  sample.dossier.people[1].can_pay = bruno_can_pay
+  sample.settle()
 }
 
 test "an heir who has paid her part of a debt bears none of a legatee's lost refund" {
   two = with_refund_to_denis([300, 0], anne_paid: 120, bruno_can_pay: 180)
-  expect two.payment_lines() == ["Bruno pays Anne 180.00"]
-  expect two.shortfalls() == [0, 0, 0, 60, 0]
+  expect payment_lines(two) == ["Bruno pays Anne 180.00"]
+  expect shortfalls(two) == [0, 0, 0, 60, 0]
 
   three = with_refund_to_denis([300, 0, 300], anne_paid: 60, bruno_can_pay: 210)
-  expect three.payment_lines()
+  expect payment_lines(three)
     == ["Bruno pays Anne 105.00", "Bruno pays Claire 45.00", "Bruno pays Banque 60.00"]
-  expect three.shortfalls() == [0, 0, 0, 45, 0]
+  expect shortfalls(three) == [0, 0, 0, 45, 0]
 }
 
 // Claire has paid Denis 30 by mistake, and it's gone.
-fn Dossier.add_lost_overpayment(edit self) {
-  @add_payment("Claire", "Denis", 30)
-  @people[3].can_pay = 0
+fn add_lost_overpayment(edit sample: Sample) {
+  sample.add_payment("Claire", "Denis", 30)
+  sample.dossier.people[3].can_pay = 0
 }
 
 test "what a creditor has paid for the shares or in rapport isn't a refund" {
-  var dossier = with_advance([100, 100], 400)
-  dossier.add_debt("Bruno", 60)
-  dossier.add_asset("Anne", 60)
-  dossier.add_payment("Bruno", "Anne", 200)
-  dossier.add_lost_overpayment()
-  expect reopen(dossier).shortfalls() == [0, 0, 30, 0, 0]
+  var sample = with_advance([100, 100], 400)
+  sample.add_debt("Bruno", 60)
+  sample.add_asset("Anne", 60)
+  sample.add_payment("Bruno", "Anne", 200)
+  add_lost_overpayment(edit sample)
+  expect shortfalls(sample.settle()) == [0, 0, 30, 0, 0]
 }
 
 // Anne's part of the debts is 120.
 test "only what a creditor has kept counts as paid toward someone's part of the debts" {
-  var dossier = with_lots([300, 300])
-  dossier.add_debt("Anne", 120)
-  dossier.add_debt("Banque", 120)
-  dossier.add_payment("Anne", "Banque", 60)
-  dossier.add_lost_overpayment()
-  expect reopen(dossier).shortfalls() == [0, 0, 30, 0, 0]
+  var sample = with_lots([300, 300])
+  sample.add_debt("Anne", 120)
+  sample.add_debt("Banque", 120)
+  sample.add_payment("Anne", "Banque", 60)
+  add_lost_overpayment(edit sample)
+  expect shortfalls(sample.settle()) == [0, 0, 30, 0, 0]
 
-  dossier.add_payment("Banque", "Anne", 60)
-  dossier.add_payment("Anne", "Anne", 60)
-  dossier.add_payment("Anne", "Denis", 60)
-  expect reopen(dossier).shortfalls() == [60, 0, 30, 0, 0]
+  sample.add_payment("Banque", "Anne", 60)
+  sample.add_payment("Anne", "Anne", 60)
+  sample.add_payment("Anne", "Denis", 60)
+  expect shortfalls(sample.settle()) == [60, 0, 30, 0, 0]
 }
 
 // See the limits in README.md.
 test "what's missing doesn't fall on a protected share that's still due" {
-  var dossier = with_lots([300, 0])
-  dossier.add_asset("Denis", 300)
-  dossier.add_debt("Banque", 300)
-  dossier.people[3].can_pay = 0
-  expect reopen(dossier).payment_lines() == ["Anne pays Bruno 100.00", "Anne pays Banque 200.00"]
+  var sample = with_lots([300, 0])
+  sample.add_asset("Denis", 300)
+  sample.add_debt("Banque", 300)
+  sample.dossier.people[3].can_pay = 0
+  expect payment_lines(sample.settle()) == ["Anne pays Bruno 100.00", "Anne pays Banque 200.00"]
 }
 
 // See the limits in README.md.
 test "an heir who holds a surfaced asset, and is due nothing on balance, bears none of a loss" {
-  var dossier = with_lots([0, 0])
-  dossier.add_asset("Anne", 120)
-  dossier.add_asset("Denis", 120)
-  dossier.people[3].can_pay = 0
-  expect reopen(dossier).shortfalls() == [0, 120, 0, 0, 0]
+  var sample = with_lots([0, 0])
+  sample.add_asset("Anne", 120)
+  sample.add_asset("Denis", 120)
+  sample.dossier.people[3].can_pay = 0
+  expect shortfalls(sample.settle()) == [0, 120, 0, 0, 0]
 }
