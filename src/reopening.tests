@@ -2,7 +2,8 @@ import ./dossier as dossiers
 import ./money { Amount }
 import ./samples {
   Sample, payment_lines, shortfalls, unpaid, brought_back, for_rapport, gains_and_parts, cuts,
-  valued_for_rapport, day, later, with_advance, with_lots, with_missing_asset, with_revalued,
+  valued_for_rapport, day, later, with_advance, with_lots, with_missing_asset, with_only_child,
+  with_people, with_revalued,
 }
 
 const martin: [u8] = embed "../examples/martin.json"
@@ -16,11 +17,11 @@ test "the Martin estate" {
   expect (settlement.mass, settlement.protected, settlement.disposable)
     == (540_000, 360_000, 180_000)
   expect settlement.gifts.map(gift => gift.cut_for_shares) == [10_000, 20_000, 30_000, 0]
-  expect settlement.payments == [
-    Payment { from: "Anne", to: "Banque", amount: 10_000 },
-    Payment { from: "Claire", to: "Banque", amount: 10_000 },
-    Payment { from: "Denis", to: "Banque", amount: 30_000 },
-    Payment { from: "Musée", to: "Banque", amount: 20_000 },
+  expect payment_lines(settlement) == [
+    "Anne pays Banque 10000.00",
+    "Claire pays Banque 10000.00",
+    "Denis pays Banque 30000.00",
+    "Musée pays Banque 20000.00",
   ]
   expect settlement.uncollectible == 0 and settlement.unfunded_debts == 0
 }
@@ -43,171 +44,103 @@ test "debts beyond the estate leave the heirs their share of the lifetime gifts"
 }
 
 test "an asset that surfaces refunds a reduction that's no longer needed" {
-  settlement = reopen(dossiers.read("""
-    \{
-      "people": [\{"name": "Child"}, \{"name": "Friend"}],
-      "rules": \{
-        "valuation_date": "2024-01-01",
-        "heirs": [\{"name": "Child", "protected": "1/2", "inherits": 1}],
-        "reduction_order": [["boat"]]
-      },
-      "division": \{
-        "bequests": [\{"id": "boat", "to": "Friend", "valuations": [\{"date": "2024-01-01", "value": 100}]}]
-      },
-      "payments_made": [\{"from": "Friend", "to": "Child", "amount": 50}],
-      "surfaced": \{
-        "assets": [\{"id": "gold", "held_by": "Child", "valuations": [\{"date": "2024-01-01", "value": 60}]}]
-      }
-    }
-    """))
+  var sample = with_only_child(["Friend"])
+  sample.add_bequest("Friend", 100)
+  sample.add_payment("Friend", "Child", 50)
+  sample.add_asset("Child", 60)
+
+  settlement = sample.settle()
   expect settlement.gifts[0].cut_for_shares == 20
-  expect settlement.payments == [Payment { from: "Child", to: "Friend", amount: 30 }]
+  expect payment_lines(settlement) == ["Child pays Friend 30.00"]
 }
 
 // The bank and the friend paid the child 1 and 100 by mistake, and the child can't give it back.
 test "a creditor who's also due a small refund loses no more than that refund" {
-  settlement = reopen(dossiers.read("""
-    \{
-      "people": [
-        \{"name": "Child", "can_pay": 0}, \{"name": "Office"}, \{"name": "Bank"}, \{"name": "Friend"}
-      ],
-      "rules": \{
-        "valuation_date": "2024-01-01",
-        "heirs": [\{"name": "Child", "protected": "1/2", "inherits": 1}]
-      },
-      "surfaced": \{
-        "assets": [\{"id": "cash", "held_by": "Office", "valuations": [\{"date": "2024-01-01", "value": 900}]}],
-        "debts": [\{"id": "loan", "amount": 900, "owed_to": "Bank"}]
-      },
-      "payments_made": [
-        \{"from": "Bank", "to": "Child", "amount": 1}, \{"from": "Friend", "to": "Child", "amount": 100}
-      ]
-    }
-    """))
+  var sample = with_only_child(["Office", "Bank", "Friend"])
+  sample.add_asset("Office", 900)
+  sample.add_debt("Bank", 900)
+  sample.add_payment("Bank", "Child", 1)
+  sample.add_payment("Friend", "Child", 100)
+  sample.set_can_pay("Child", 0)
+
+  settlement = sample.settle()
   expect settlement.people.map(person => person.shortfall) == [0, 0, 1, 100]
-  expect settlement.payments == [Payment { from: "Office", to: "Bank", amount: 900 }]
+  expect payment_lines(settlement) == ["Office pays Bank 900.00"]
 }
 
 test "a legatee who bore a debt returns only what's left of the bequest" {
-  settlement = reopen(dossiers.read("""
-    \{
-      "people": [\{"name": "Child"}, \{"name": "Friend"}, \{"name": "Bank"}],
-      "rules": \{
-        "valuation_date": "2024-01-01",
-        "heirs": [\{"name": "Child", "protected": "1/2", "inherits": 1}],
-        "reduction_order": [["boat"]]
-      },
-      "division": \{
-        "bequests": [\{"id": "boat", "to": "Friend", "valuations": [\{"date": "2024-01-01", "value": 100}]}],
-        "debts": [\{"id": "mooring", "amount": 40, "borne_by": "Friend"}]
-      },
-      "surfaced": \{"debts": [\{"id": "loan", "amount": 160, "owed_to": "Bank"}]}
-    }
-    """))
-  expect settlement.payments == [Payment { from: "Friend", to: "Bank", amount: 60 }]
+  var sample = with_only_child(["Friend", "Bank"])
+  sample.add_bequest("Friend", 100)
+  sample.add_settled_debt("Friend", 40)
+  sample.add_debt("Bank", 160)
+
+  settlement = sample.settle()
+  expect payment_lines(settlement) == ["Friend pays Bank 60.00"]
   expect settlement.people.map(person => person.received) == [0, 60, 0]
   expect settlement.people.map(person => person.unfunded_debt) == [0, 0, 100]
 }
 
 // The friend has paid the boat's whole value toward a debt, and Anne can't repay it.
 test "a legatee who isn't repaid for a debt doesn't pay an heir from their own pocket" {
-  settlement = reopen(dossiers.read("""
-    \{
-      "people": [\{"name": "Anne", "can_pay": 0}, \{"name": "Bruno"}, \{"name": "Friend"}],
-      "rules": \{
-        "valuation_date": "2024-01-01",
-        "heirs": [
-          \{"name": "Anne", "protected": "1/3", "inherits": "1/2"},
-          \{"name": "Bruno", "protected": "1/3", "inherits": "1/2"}
-        ],
-        "reduction_order": [["boat"]]
-      },
-      "division": \{
-        "lots": [\{"id": "barn", "held_by": "Anne", "valuations": [\{"date": "2024-01-01", "value": 90}]}],
-        "bequests": [\{"id": "boat", "to": "Friend", "valuations": [\{"date": "2024-01-01", "value": 90}]}],
-        "debts": [\{"id": "mooring", "amount": 90, "borne_by": "Friend"}]
-      }
-    }
-    """))
+  var sample = with_people(["Anne", "Bruno", "Friend"])
+  sample.add_heir("Anne", protected: "1/3", inherits: "1/2")
+  sample.add_heir("Bruno", protected: "1/3", inherits: "1/2")
+  sample.add_lot("Anne", 90)
+  sample.add_bequest("Friend", 90)
+  sample.add_settled_debt("Friend", 90)
+  sample.set_can_pay("Anne", 0)
+
+  settlement = sample.settle()
   expect settlement.payments.is_empty()
   expect settlement.people.map(person => person.shortfall) == [0, 30, 30]
 }
 
 // A cousin holds 300 that has surfaced. The child is due 225 of it as a protected share, and the
 // spouse, who has none, is due the other 75.
-fn with_cousin(can_pay: Int, payments_made: Str = "") -> Settlement {
-  reopen(dossiers.read("""
-    \{
-      "people": [
-        \{"name": "Child"}, \{"name": "Spouse"},
-        \{"name": "Cousin", "can_pay": {can_pay}}, \{"name": "Stranger", "can_pay": 0}
-      ],
-      "rules": \{
-        "valuation_date": "2024-01-01",
-        "heirs": [
-          \{"name": "Child", "protected": "1/2", "inherits": "3/4"},
-          \{"name": "Spouse", "protected": 0, "inherits": "1/4"}
-        ]
-      },
-      "division": \{
-        "lots": [\{"id": "flat", "held_by": "Spouse", "valuations": [\{"date": "2024-01-01", "value": 150}]}]
-      },
-      "surfaced": \{
-        "assets": [\{"id": "gold", "held_by": "Cousin", "valuations": [\{"date": "2024-01-01", "value": 300}]}]
-      },
-      "payments_made": [{payments_made}]
-    }
-    """))
+fn with_cousin(can_pay: Amount) -> Sample {
+  var sample = with_people(["Child", "Spouse", "Cousin", "Stranger"])
+  sample.add_heir("Child", protected: "1/2", inherits: "3/4")
+  sample.add_heir("Spouse", protected: "0", inherits: "1/4")
+  sample.add_lot("Spouse", 150)
+  sample.add_asset("Cousin", 300)
+  sample.set_can_pay("Cousin", can_pay)
+  sample.set_can_pay("Stranger", 0)
+  sample
 }
 
 test "what can be collected goes to a protected share before anyone's surplus" {
-  expect with_cousin(240).people.map(person => person.receives) == [225, 15, 0, 0]
-  expect with_cousin(200).people.map(person => person.receives) == [200, 0, 0, 0]
+  expect with_cousin(can_pay: 240).settle().people.map(person => person.receives) == [225, 15, 0, 0]
+  expect with_cousin(can_pay: 200).settle().people.map(person => person.receives) == [200, 0, 0, 0]
 }
 
 test "an heir doesn't give back part of a protected share toward another's surplus" {
-  expect with_cousin(0, `{"from": "Cousin", "to": "Child", "amount": 225}`).payments.is_empty()
+  var sample = with_cousin(can_pay: 0)
+  sample.add_payment("Cousin", "Child", 225)
+  expect sample.settle().payments.is_empty()
 }
 
 test "a mistaken payment that's lost falls on a surplus before a protected share" {
-  settlement = with_cousin(240, `{"from": "Cousin", "to": "Stranger", "amount": 60}`)
+  var sample = with_cousin(can_pay: 240)
+  sample.add_payment("Cousin", "Stranger", 60)
+
+  settlement = sample.settle()
   expect settlement.people.map(person => person.receives) == [225, 15, 0, 0]
 }
 
 // A cousin holds the 30 that should repay the friend, and is 10 short. The friend is already paying
 // all that they can toward the children's shares, so the children lose those 10.
 test "a loss doesn't move to an heir because their payment is the last to be recorded" {
-  var sample = Sample {
-    dossier: dossiers.read("""
-      \{
-        "people": [
-          \{"name": "Anne"}, \{"name": "Bruno"},
-          \{"name": "Friend", "can_pay": 30}, \{"name": "Cousin", "can_pay": 20}
-        ],
-        "rules": \{
-          "valuation_date": "2024-01-01",
-          "heirs": [
-            \{"name": "Anne", "protected": "1/3", "inherits": "1/2"},
-            \{"name": "Bruno", "protected": "1/3", "inherits": "1/2"}
-          ],
-          "reduction_order": [["boat"]]
-        },
-        "division": \{
-          "bequests": [\{"id": "boat", "to": "Friend", "valuations": [\{"date": "2024-01-01", "value": 90}]}]
-        },
-        "surfaced": \{
-          "assets": [\{"id": "gold", "held_by": "Cousin", "valuations": [\{"date": "2024-01-01", "value": 30}]}],
-          "debts": [\{"id": "loan", "amount": 30, "owed_to": "Friend"}]
-        }
-      }
-      """),
-  }
+  var sample = with_people(["Anne", "Bruno", "Friend", "Cousin"])
+  sample.add_heir("Anne", protected: "1/3", inherits: "1/2")
+  sample.add_heir("Bruno", protected: "1/3", inherits: "1/2")
+  sample.add_bequest("Friend", 90)
+  sample.add_asset("Cousin", 30)
+  sample.add_debt("Friend", 30)
+  sample.set_can_pay("Friend", 30)
+  sample.set_can_pay("Cousin", 20)
 
-  expect sample.settle().payments == [
-    Payment { from: "Friend", to: "Anne", amount: 25 },
-    Payment { from: "Friend", to: "Bruno", amount: 5 },
-    Payment { from: "Cousin", to: "Bruno", amount: 20 },
-  ]
+  expect payment_lines(sample.settle())
+    == ["Friend pays Anne 25.00", "Friend pays Bruno 5.00", "Cousin pays Bruno 20.00"]
 
   sample.add_payment("Cousin", "Bruno", 20)
   sample.dossier.people[3].can_pay = 0
@@ -215,26 +148,14 @@ test "a loss doesn't move to an heir because their payment is the last to be rec
 }
 
 test "an heir who has paid a surfaced debt with all their inheritance is asked for no more" {
-  settlement = reopen(dossiers.read("""
-    \{
-      "people": [\{"name": "Child"}, \{"name": "Bank"}, \{"name": "Builder"}],
-      "rules": \{
-        "valuation_date": "2024-01-01",
-        "heirs": [\{"name": "Child", "protected": "1/2", "inherits": 1}]
-      },
-      "division": \{
-        "lots": [\{"id": "barn", "held_by": "Child", "valuations": [\{"date": "2024-01-01", "value": 100}]}]
-      },
-      "surfaced": \{
-        "debts": [
-          \{"id": "loan", "amount": 100, "owed_to": "Bank"},
-          \{"id": "roof", "amount": 100, "owed_to": "Builder"}
-        ]
-      },
-      "payments_made": [\{"from": "Child", "to": "Bank", "amount": 100}]
-    }
-    """))
-  expect settlement.payments == [Payment { from: "Bank", to: "Builder", amount: 50 }]
+  var sample = with_only_child(["Bank", "Builder"])
+  sample.add_lot("Child", 100)
+  sample.add_debt("Bank", 100)
+  sample.add_debt("Builder", 100)
+  sample.add_payment("Child", "Bank", 100)
+
+  settlement = sample.settle()
+  expect payment_lines(settlement) == ["Bank pays Builder 50.00"]
 }
 
 test "the heirs pay the creditor when the holder of a surfaced asset can't" {

@@ -27,6 +27,14 @@ pub fn with_people(names: [Str]) -> Sample {
   Sample { dossier }
 }
 
+// The only heir is Child, who has 1/2 protected and is listed first. There's no property yet.
+pub fn with_only_child(others: [Str]) -> Sample {
+  var sample = with_people(["Child"])
+  sample.add_heir("Child", protected: "1/2", inherits: "1")
+  for name in others { sample.add_person(name) }
+  sample
+}
+
 // The lots are Anne's, Bruno's and, if there's a third, Claire's. They're equal heirs, with 1/3
 // protected if there are two of them, and 1/4 if there are three. Nothing has surfaced.
 pub fn with_lots(lots: [Amount]) -> Sample {
