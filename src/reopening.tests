@@ -1,9 +1,9 @@
 import ./dossier as dossiers
 import ./money { Amount }
 import ./samples {
-  Sample, payment_lines, shortfalls, unpaid, brought_back, for_rapport, gains_and_parts, cuts,
-  valued_for_rapport, day, later, with_advance, with_lots, with_missing_asset, with_only_child,
-  with_people, with_revalued,
+  Sample, brought_back, by_name, cuts, day, for_rapport, gains_and_parts, payment_lines, shortfalls,
+  statement_of, uncollectible, valued_for_rapport, with_advance, with_lots, with_missing_asset,
+  with_only_child, with_people, with_revalued,
 }
 
 const martin: [u8] = embed "../examples/martin.json"
@@ -30,15 +30,16 @@ test "what a donee can't pay isn't taken from an earlier gift" {
   settlement = reopen(dossiers.read(martin.replace(`"can_pay": 30000`, `"can_pay": 20000`)))
   expect settlement.gifts.map(gift => gift.cut_for_shares) == [10_000, 20_000, 30_000, 0]
   expect settlement.uncollectible == 10_000
-  expect settlement.people.map(person => person.shortfall) == [6000, 4000, 0, 0, 0, 0]
-  expect settlement.people[5].receives == 70_000
+  expect shortfalls(settlement) == [("Anne", 6000), ("Bruno", 4000)]
+  expect statement_of("Banque", settlement).receives == 70_000
 }
 
 test "debts beyond the estate leave the heirs their share of the lifetime gifts" {
   settlement =
     reopen(dossiers.read(martin.replace("70000", "500000").replace(`, "can_pay": 30000`, "")))
   expect (settlement.net_estate, settlement.mass) == (-160_000, 270_000)
-  expect settlement.unfunded_debts == 160_000 and settlement.people[5].receives == 340_000
+  expect settlement.unfunded_debts == 160_000
+    and statement_of("Banque", settlement).receives == 340_000
   expect settlement.gifts.map(gift => gift.cut_for_debts) == [10_000, 20_000, 0, 0]
   expect settlement.gifts.map(gift => gift.cut_for_shares) == [0, 0, 120_000, 0]
 }
@@ -64,7 +65,7 @@ test "a creditor who's also due a small refund loses no more than that refund" {
   sample.set_can_pay("Child", 0)
 
   settlement = sample.settle()
-  expect settlement.people.map(person => person.shortfall) == [0, 0, 1, 100]
+  expect shortfalls(settlement) == [("Bank", 1), ("Friend", 100)]
   expect payment_lines(settlement) == ["Office pays Bank 900.00"]
 }
 
@@ -76,8 +77,8 @@ test "a legatee who bore a debt returns only what's left of the bequest" {
 
   settlement = sample.settle()
   expect payment_lines(settlement) == ["Friend pays Bank 60.00"]
-  expect settlement.people.map(person => person.received) == [0, 60, 0]
-  expect settlement.people.map(person => person.unfunded_debt) == [0, 0, 100]
+  expect by_name(settlement, person => person.received) == [("Friend", 60)]
+  expect by_name(settlement, person => person.unfunded_debt) == [("Bank", 100)]
 }
 
 // The friend has paid the boat's whole value toward a debt, and Anne can't repay it.
@@ -92,7 +93,7 @@ test "a legatee who isn't repaid for a debt doesn't pay an heir from their own p
 
   settlement = sample.settle()
   expect settlement.payments.is_empty()
-  expect settlement.people.map(person => person.shortfall) == [0, 30, 30]
+  expect shortfalls(settlement) == [("Bruno", 30), ("Friend", 30)]
 }
 
 // A cousin holds 300 that has surfaced. The child is due 225 of it as a protected share, and the
@@ -109,8 +110,9 @@ fn with_cousin(can_pay: Amount) -> Sample {
 }
 
 test "what can be collected goes to a protected share before anyone's surplus" {
-  expect with_cousin(can_pay: 240).settle().people.map(person => person.receives) == [225, 15, 0, 0]
-  expect with_cousin(can_pay: 200).settle().people.map(person => person.receives) == [200, 0, 0, 0]
+  expect by_name(with_cousin(can_pay: 240).settle(), person => person.receives)
+    == [("Child", 225), ("Spouse", 15)]
+  expect by_name(with_cousin(can_pay: 200).settle(), person => person.receives) == [("Child", 200)]
 }
 
 test "an heir doesn't give back part of a protected share toward another's surplus" {
@@ -124,7 +126,7 @@ test "a mistaken payment that's lost falls on a surplus before a protected share
   sample.add_payment("Cousin", "Stranger", 60)
 
   settlement = sample.settle()
-  expect settlement.people.map(person => person.receives) == [225, 15, 0, 0]
+  expect by_name(settlement, person => person.receives) == [("Child", 225), ("Spouse", 15)]
 }
 
 // A cousin holds the 30 that should repay the friend, and is 10 short. The friend is already paying
@@ -143,8 +145,8 @@ test "a loss doesn't move to an heir because their payment is the last to be rec
     == ["Friend pays Anne 25.00", "Friend pays Bruno 5.00", "Cousin pays Bruno 20.00"]
 
   sample.add_payment("Cousin", "Bruno", 20)
-  sample.dossier.people[3].can_pay = 0
-  expect sample.settle().people.map(person => person.shortfall) == [5, 5, 0, 0]
+  sample.set_can_pay("Cousin", 0)
+  expect shortfalls(sample.settle()) == [("Anne", 5), ("Bruno", 5)]
 }
 
 test "an heir who has paid a surfaced debt with all their inheritance is asked for no more" {
@@ -161,8 +163,8 @@ test "an heir who has paid a surfaced debt with all their inheritance is asked f
 test "the heirs pay the creditor when the holder of a surfaced asset can't" {
   settlement = with_missing_asset([600, 600]).settle()
   expect payment_lines(settlement) == ["Anne pays Banque 60.00", "Bruno pays Banque 60.00"]
-  expect shortfalls(settlement) == [60, 60, 0, 0, 0]
-  expect unpaid(settlement) == [0, 0, 0, 120, 0]
+  expect shortfalls(settlement) == [("Anne", 60), ("Bruno", 60)]
+  expect uncollectible(settlement) == [("Denis", 120)]
 }
 
 test "a creditor who was paid gives nothing back when an asset surfaces and can't be collected" {
@@ -170,19 +172,19 @@ test "a creditor who was paid gives nothing back when an asset surfaces and can'
   sample.add_payment("Anne", "Banque", 60)
   sample.add_payment("Bruno", "Banque", 60)
   expect sample.settle().payments.is_empty()
-  expect shortfalls(sample.settle()) == [60, 60, 0, 0, 0]
+  expect shortfalls(sample.settle()) == [("Anne", 60), ("Bruno", 60)]
 
-  sample.dossier.people[3].can_pay = 40
+  sample.set_can_pay("Denis", 40)
   expect payment_lines(sample.settle()) == ["Denis pays Anne 20.00", "Denis pays Bruno 20.00"]
-  expect shortfalls(sample.settle()) == [40, 40, 0, 0, 0]
+  expect shortfalls(sample.settle()) == [("Anne", 40), ("Bruno", 40)]
 }
 
 test "what's missing falls on the surpluses in proportion" {
   settlement = with_missing_asset([700, 500], denis_can_pay: 20).settle()
   expect payment_lines(settlement)
     == ["Anne pays Banque 75.00", "Bruno pays Banque 25.00", "Denis pays Banque 20.00"]
-  expect shortfalls(settlement) == [75, 25, 0, 0, 0]
-  expect unpaid(settlement) == [0, 0, 0, 100, 0]
+  expect shortfalls(settlement) == [("Anne", 75), ("Bruno", 25)]
+  expect uncollectible(settlement) == [("Denis", 100)]
 }
 
 test "what one heir can't bear of what's missing passes to the other" {
@@ -191,14 +193,14 @@ test "what one heir can't bear of what's missing passes to the other" {
 
   settlement = sample.settle()
   expect payment_lines(settlement) == ["Anne pays Banque 110.00", "Bruno pays Banque 10.00"]
-  expect shortfalls(settlement) == [110, 10, 0, 0, 0]
-  expect unpaid(settlement) == [0, 0, 0, 120, 0]
+  expect shortfalls(settlement) == [("Anne", 110), ("Bruno", 10)]
+  expect uncollectible(settlement) == [("Denis", 120)]
 }
 
 test "what's missing beyond the surpluses falls on the protected part of the lots" {
   settlement = with_missing_asset([100, 50]).settle()
   expect payment_lines(settlement) == ["Anne pays Banque 85.00", "Bruno pays Banque 35.00"]
-  expect shortfalls(settlement) == [85, 35, 0, 0, 0]
+  expect shortfalls(settlement) == [("Anne", 85), ("Bruno", 35)]
 }
 
 test "what's missing beyond the lots is the creditor's loss, and no gift is cut for it" {
@@ -210,7 +212,7 @@ test "what's missing beyond the lots is the creditor's loss, and no gift is cut 
   expect settlement.gifts.map(gift => (gift.cut_for_debts, gift.cut_for_shares)) == [(0, 340)]
   expect payment_lines(settlement)
     == ["Claire pays Anne 140.00", "Claire pays Bruno 140.00", "Claire pays Banque 60.00"]
-  expect shortfalls(settlement) == [30, 30, 0, 0, 60]
+  expect shortfalls(settlement) == [("Anne", 30), ("Bruno", 30), ("Banque", 60)]
 }
 
 test "an heir's own unpaid part of a debt is the creditor's loss" {
@@ -220,8 +222,8 @@ test "an heir's own unpaid part of a debt is the creditor's loss" {
 
   settlement = sample.settle()
   expect payment_lines(settlement) == ["Anne pays Banque 60.00", "Bruno pays Banque 10.00"]
-  expect shortfalls(settlement) == [0, 0, 0, 0, 50]
-  expect unpaid(settlement) == [0, 50, 0, 0, 0]
+  expect shortfalls(settlement) == [("Banque", 50)]
+  expect uncollectible(settlement) == [("Bruno", 50)]
 }
 
 // Bruno owes the asset's 40, and 40 from his lot.
@@ -232,31 +234,31 @@ test "no more is missing than the debts take from the asset" {
   sample.set_can_pay("Bruno", 10)
 
   settlement = sample.settle()
-  expect shortfalls(settlement) == [40, 0, 0, 0, 30]
-  expect unpaid(settlement) == [0, 70, 0, 0, 0]
+  expect shortfalls(settlement) == [("Anne", 40), ("Banque", 30)]
+  expect uncollectible(settlement) == [("Bruno", 70)]
 }
 
 test "an odd cent of what's missing falls on the first of two equal heirs" {
   expect shortfalls(with_missing_asset([600, 600], denis_can_pay: 0.01).settle())
-    == [60, 59.99, 0, 0, 0]
+    == [("Anne", 60), ("Bruno", 59.99)]
 }
 
 // Anne paid Claire 100 by mistake, and it's gone. That loss only shrinks what people receive.
 test "a lost overpayment costs the creditor the same as if the asset hadn't surfaced" {
   var sample = with_missing_asset([600, 600])
-  sample.dossier.people[2].can_pay = 0
+  sample.set_can_pay("Claire", 0)
   sample.add_payment("Anne", "Claire", 100)
-  expect shortfalls(sample.settle()) == [100, 60, 0, 0, 60]
+  expect shortfalls(sample.settle()) == [("Anne", 100), ("Bruno", 60), ("Banque", 60)]
 
   sample.dossier.surfaced.assets = []
-  expect shortfalls(sample.settle()) == [40, 0, 0, 0, 60]
+  expect shortfalls(sample.settle()) == [("Anne", 40), ("Banque", 60)]
 }
 
 test "the heirs share an advance that touches no protected share, and only once" {
   var sample = with_advance([200, 200], 180)
   settlement = sample.settle()
-  expect brought_back(settlement) == [0, 180, 0, 0, 0]
-  expect for_rapport(settlement) == [90, -90, 0, 0, 0]
+  expect brought_back(settlement) == [("Bruno", 180)]
+  expect for_rapport(settlement) == [("Anne", 90), ("Bruno", -90)]
   expect cuts(settlement) == [0]
   expect payment_lines(settlement) == ["Bruno pays Anne 90.00"]
 
@@ -290,23 +292,24 @@ test "there's rapport only if it's on, and for a sharing heir's advance that sur
   }
 
   settlement = sample.settle()
-  expect brought_back(settlement) == [0, 0, 0, 0, 0]
-  expect for_rapport(settlement) == [0, 0, 0, 0, 0]
+  expect brought_back(settlement) == []
+  expect for_rapport(settlement) == []
   expect settlement.payments.is_empty()
 }
 
 test "what the reduction takes from an inheritance isn't owed again in rapport" {
   settlement = with_advance([100, 100], 400).settle()
-  expect (settlement.people[0].for_shares, settlement.people[0].for_rapport) == (100, 100)
-  expect gains_and_parts(settlement) == [(100, 200), (300, 200)]
+  anne = statement_of("Anne", settlement)
+  expect (anne.for_shares, anne.for_rapport) == (100, 100)
+  expect gains_and_parts(settlement) == [("Anne", 100, 200), ("Bruno", 300, 200)]
   expect payment_lines(settlement) == ["Bruno pays Anne 200.00"]
 }
 
 test "what's cut from an advance isn't brought back" {
   settlement = with_advance([0, 0], 600).settle()
   expect cuts(settlement) == [200]
-  expect brought_back(settlement) == [0, 400, 0, 0, 0]
-  expect for_rapport(settlement) == [100, -100, 0, 0, 0]
+  expect brought_back(settlement) == [("Bruno", 400)]
+  expect for_rapport(settlement) == [("Anne", 100), ("Bruno", -100)]
   expect payment_lines(settlement) == ["Bruno pays Anne 300.00"]
 }
 
@@ -318,11 +321,11 @@ fn with_legatee(advance: Amount) -> Settlement {
 
 test "a legatee gains nothing by rapport" {
   large = with_legatee(300)
-  expect cuts(large) == [100, 0] and for_rapport(large) == [50, -50, 0, 0, 0]
+  expect cuts(large) == [100, 0] and for_rapport(large) == [("Anne", 50), ("Bruno", -50)]
   expect payment_lines(large) == ["Bruno pays Anne 100.00", "Denis pays Anne 100.00"]
 
   small = with_legatee(150)
-  expect cuts(small) == [50, 0] and for_rapport(small) == [0, 0, 0, 0, 0]
+  expect cuts(small) == [50, 0] and for_rapport(small) == []
   expect payment_lines(small) == ["Bruno pays Anne 50.00", "Denis pays Anne 50.00"]
 }
 
@@ -333,7 +336,7 @@ test "rapport doesn't undo an unequal division" {
 test "rapport leaves an heir their protected share" {
   settlement = with_advance([360, 120], 120).settle()
   expect payment_lines(settlement) == ["Bruno pays Anne 40.00"]
-  expect settlement.people[1].protected_share == 200 and settlement.uncollectible == 0
+  expect statement_of("Bruno", settlement).protected_share == 200 and settlement.uncollectible == 0
 }
 
 test "two advances are shared among three heirs" {
@@ -348,33 +351,33 @@ test "unpaid rapport is the heirs' loss, even if that leaves them paying the cre
   sample.dossier.surfaced.debts = [
     dossiers.SurfacedDebt { id: "loan", amount: 90, owed_to: "Banque" },
   ]
-  sample.dossier.people[1].can_pay = 60
+  sample.set_can_pay("Bruno", 60)
 
   settlement = sample.settle()
-  expect for_rapport(settlement) == [60, -90, 30, 0, 0]
+  expect for_rapport(settlement) == [("Anne", 60), ("Bruno", -90), ("Claire", 30)]
   expect payment_lines(settlement)
     == ["Anne pays Banque 10.00", "Bruno pays Banque 60.00", "Claire pays Banque 20.00"]
-  expect unpaid(settlement) == [0, 60, 0, 0, 0]
-  expect shortfalls(settlement) == [40, 0, 20, 0, 0]
+  expect uncollectible(settlement) == [("Bruno", 60)]
+  expect shortfalls(settlement) == [("Anne", 40), ("Claire", 20)]
 
   for paid in settlement.payments { sample.add_payment(paid.from, paid.to, paid.amount) }
-  sample.dossier.people[1].can_pay = 0
+  sample.set_can_pay("Bruno", 0)
   expect sample.settle().payments.is_empty()
-  expect shortfalls(sample.settle()) == [40, 0, 20, 0, 0]
+  expect shortfalls(sample.settle()) == [("Anne", 40), ("Claire", 20)]
 }
 
 test "what a donee can't pay falls on the rapport before a protected share" {
   var sample = with_advance([300, 0, 240], 480)
   sample.add_gift("Denis", 180)
-  sample.dossier.people[3].can_pay = 0
+  sample.set_can_pay("Denis", 0)
 
   settlement = sample.settle()
   expect cuts(settlement) == [60, 0]
-  expect gains_and_parts(settlement) == [(0, 180), (480, 180), (60, 180)]
-  expect for_rapport(settlement) == [108, -180, 72, 0, 0]
+  expect gains_and_parts(settlement) == [("Anne", 0, 180), ("Bruno", 480, 180), ("Claire", 60, 180)]
+  expect for_rapport(settlement) == [("Anne", 108), ("Bruno", -180), ("Claire", 72)]
   expect payment_lines(settlement) == ["Bruno pays Anne 72.00", "Bruno pays Claire 108.00"]
-  expect unpaid(settlement) == [0, 0, 0, 60, 0]
-  expect shortfalls(settlement) == [36, 0, 24, 0, 0]
+  expect uncollectible(settlement) == [("Denis", 60)]
+  expect shortfalls(settlement) == [("Anne", 36), ("Claire", 24)]
 }
 
 test "what's missing falls on the surpluses as rapport leaves them" {
@@ -384,7 +387,7 @@ test "what's missing falls on the surpluses as rapport leaves them" {
 
   settlement = sample.settle()
   expect payment_lines(settlement) == ["Bruno pays Anne 30.00", "Bruno pays Banque 120.00"]
-  expect shortfalls(settlement) == [60, 60, 0, 0, 0]
+  expect shortfalls(settlement) == [("Anne", 60), ("Bruno", 60)]
 }
 
 // Each heir is due 150 of the asset. Bruno owes 30 in rapport, so his surplus is 60 and not 90. The
@@ -395,7 +398,7 @@ test "rapport that's owed comes off a surplus that's due, too" {
   sample.set_can_pay("Denis", 0)
 
   settlement = sample.settle()
-  expect shortfalls(settlement) == [162.86, 137.14, 0, 0, 0]
+  expect shortfalls(settlement) == [("Anne", 162.86), ("Bruno", 137.14)]
   expect payment_lines(settlement) == ["Bruno pays Anne 17.14"]
 }
 
@@ -404,13 +407,13 @@ test "what an asset's holder can't pay for want of rapport is missing" {
   var sample = with_advance([300, 300, 300], 180)
   sample.add_asset("Anne", 60)
   sample.add_debt("Banque", 60)
-  sample.dossier.people[0].can_pay = 0
-  sample.dossier.people[1].can_pay = 0
+  sample.set_can_pay("Anne", 0)
+  sample.set_can_pay("Bruno", 0)
 
   settlement = sample.settle()
   expect payment_lines(settlement) == ["Claire pays Banque 60.00"]
-  expect unpaid(settlement) == [0, 120, 0, 0, 0]
-  expect shortfalls(settlement) == [0, 0, 120, 0, 0]
+  expect uncollectible(settlement) == [("Bruno", 120)]
+  expect shortfalls(settlement) == [("Claire", 120)]
 
   sample.dossier.rules.rapport = false
   expect payment_lines(sample.settle()) == ["Claire pays Banque 60.00"]
@@ -421,21 +424,22 @@ test "what an asset's holder can't pay for want of a share is missing" {
   sample.add_asset("Anne", 60)
   sample.add_debt("Banque", 60)
   sample.add_gift("Denis", 600)
-  sample.dossier.people[0].can_pay = 0
-  sample.dossier.people[3].can_pay = 0
+  sample.set_can_pay("Anne", 0)
+  sample.set_can_pay("Denis", 0)
 
   settlement = sample.settle()
   expect payment_lines(settlement) == ["Bruno pays Banque 60.00"]
-  expect unpaid(settlement) == [0, 0, 0, 300, 0]
-  expect shortfalls(settlement) == [240, 60, 0, 0, 0]
+  expect uncollectible(settlement) == [("Denis", 300)]
+  expect shortfalls(settlement) == [("Anne", 240), ("Bruno", 60)]
 }
 
 test "an advance is brought back at what it's worth by the rapport date" {
   settlement = with_revalued([200, 200], 180, 260).settle()
   expect settlement.mass == 580 and settlement.gifts[0].value == 180
-  expect settlement.people.map(person => person.protected_share) == [193.33, 193.33, 0, 0, 0]
-  expect settlement.people[1].received == 380
-  expect brought_back(settlement) == [0, 260, 0, 0, 0]
+  expect by_name(settlement, person => person.protected_share)
+    == [("Anne", 193.33), ("Bruno", 193.33)]
+  expect statement_of("Bruno", settlement).received == 380
+  expect brought_back(settlement) == [("Bruno", 260)]
   expect settlement.rapport_date == day("2026-12-01")
   expect valued_for_rapport(settlement) == ["gift to Bruno: 260.00 on 2026-11-02"]
   expect payment_lines(settlement) == ["Bruno pays Anne 130.00"]
@@ -471,9 +475,9 @@ test "rapport that was paid at the old value is topped up or refunded" {
 test "a cut stays as it was, and comes off the new value" {
   settlement = with_revalued([0, 0], 600, 700).settle()
   expect cuts(settlement) == [200]
-  expect brought_back(settlement) == [0, 500, 0, 0, 0]
-  expect gains_and_parts(settlement) == [(200, 350), (500, 350)]
-  expect for_rapport(settlement) == [150, -150, 0, 0, 0]
+  expect brought_back(settlement) == [("Bruno", 500)]
+  expect gains_and_parts(settlement) == [("Anne", 200, 350), ("Bruno", 500, 350)]
+  expect for_rapport(settlement) == [("Anne", 150), ("Bruno", -150)]
   expect payment_lines(settlement) == ["Bruno pays Anne 350.00"]
 }
 
@@ -484,17 +488,17 @@ test "an advance that's now worth less than its cut brings back 0, and takes not
 
   settlement = sample.settle()
   expect cuts(settlement) == [200, 0]
-  expect brought_back(settlement) == [0, 60, 0, 0, 0]
+  expect brought_back(settlement) == [("Bruno", 60)]
   expect payment_lines(settlement) == ["Bruno pays Anne 200.00"]
 }
 
 test "one advance may fall while another rises" {
   var sample = with_revalued([300, 300, 300], 150, 90)
   sample.add_gift("Claire", 30)
-  sample.dossier.surfaced.gifts[1].valuations.push(later(120))
+  sample.revalue_gift("Claire", 120)
 
   settlement = sample.settle()
-  expect gains_and_parts(settlement) == [(0, 70), (90, 70), (120, 70)]
+  expect gains_and_parts(settlement) == [("Anne", 0, 70), ("Bruno", 90, 70), ("Claire", 120, 70)]
   expect payment_lines(settlement) == ["Bruno pays Anne 20.00", "Claire pays Anne 50.00"]
 
   // Claire's is listed second in the dossier, but is the first to be reduced.
@@ -504,9 +508,9 @@ test "one advance may fall while another rises" {
 
 test "neither a lot nor a stranger's gift is valued at the rapport date" {
   var sample = with_revalued([200, 200], 180, 260)
-  sample.dossier.division.lots[0].valuations.push(later(900))
+  sample.revalue_lot("Anne", 900)
   sample.add_gift("Denis", 20)
-  sample.dossier.surfaced.gifts[1].valuations.push(later(500))
+  sample.revalue_gift("Denis", 500)
 
   settlement = sample.settle()
   expect settlement.mass == 600 and cuts(settlement) == [0, 0]
@@ -516,18 +520,18 @@ test "neither a lot nor a stranger's gift is valued at the rapport date" {
 
 test "what an heir can't pay of the new rapport is a shortfall" {
   var sample = with_revalued([200, 200], 180, 260)
-  sample.dossier.people[1].can_pay = 100
+  sample.set_can_pay("Bruno", 100)
 
   settlement = sample.settle()
   expect payment_lines(settlement) == ["Bruno pays Anne 100.00"]
-  expect unpaid(settlement) == [0, 30, 0, 0, 0]
-  expect shortfalls(settlement) == [30, 0, 0, 0, 0]
+  expect uncollectible(settlement) == [("Bruno", 30)]
+  expect shortfalls(settlement) == [("Anne", 30)]
 }
 
 // See the limits in README.md.
 test "what an heir has above their protected share stays at the valuation date" {
   risen = with_revalued([200, 200], 180, 1000).settle()
-  expect gains_and_parts(risen) == [(0, 500), (1000, 500)]
+  expect gains_and_parts(risen) == [("Anne", 0, 500), ("Bruno", 1000, 500)]
   expect payment_lines(risen) == ["Bruno pays Anne 186.67"] and risen.uncollectible == 0
 
   expect payment_lines(with_revalued([360, 120], 120, 60).settle()) == ["Bruno pays Anne 30.00"]
@@ -536,7 +540,7 @@ test "what an heir has above their protected share stays at the valuation date" 
 test "a bank that was paid in full doesn't pay for rapport that can't be refunded" {
   var sample = with_revalued([200, 200], 180, 100)
   sample.add_debt("Banque", 120)
-  sample.dossier.people[0].can_pay = 0
+  sample.set_can_pay("Anne", 0)
   if each(true, false) {
     sample.add_payment("Bruno", "Anne", 30)
     sample.add_payment("Bruno", "Banque", 120)
@@ -548,8 +552,8 @@ test "a bank that was paid in full doesn't pay for rapport that can't be refunde
 
   settlement = sample.settle()
   expect payment_lines(settlement) == []
-  expect unpaid(settlement) == [40, 0, 0, 0, 0]
-  expect shortfalls(settlement) == [0, 40, 0, 0, 0]
+  expect uncollectible(settlement) == [("Anne", 40)]
+  expect shortfalls(settlement) == [("Bruno", 40)]
 }
 
 test "a bank that was paid in full doesn't pay for a share that can't be refunded" {
@@ -559,24 +563,24 @@ test "a bank that was paid in full doesn't pay for a share that can't be refunde
   sample.add_payment("Anne", "Bruno", 90)
   sample.add_payment("Anne", "Banque", 50)
   sample.add_payment("Bruno", "Banque", 10)
-  sample.dossier.people[1].can_pay = 0
+  sample.set_can_pay("Bruno", 0)
 
   expect payment_lines(sample.settle()) == []
-  expect shortfalls(sample.settle()) == [90, 0, 0, 0, 0]
+  expect shortfalls(sample.settle()) == [("Anne", 90)]
 }
 
 test "a bank that was paid in full shares a loss with another bank, and not with an heir" {
   var sample = with_lots([300, 300])
   sample.add_debt("Banque", 120)
   sample.add_payment("Bruno", "Banque", 120)
-  sample.dossier.people[0].can_pay = 0
+  sample.set_can_pay("Anne", 0)
   expect payment_lines(sample.settle()) == []
-  expect shortfalls(sample.settle()) == [0, 60, 0, 0, 0]
+  expect shortfalls(sample.settle()) == [("Bruno", 60)]
 
-  sample.dossier.people.push(dossiers.Party { name: "Caisse" })
+  sample.add_person("Caisse")
   sample.add_debt("Caisse", 120)
   expect payment_lines(sample.settle()) == ["Banque pays Caisse 60.00"]
-  expect shortfalls(sample.settle()) == [0, 0, 0, 0, 60, 60]
+  expect shortfalls(sample.settle()) == [("Banque", 60), ("Caisse", 60)]
 }
 
 // Denis is an outside creditor too. Anne pays nothing, and keeps 30 that was meant for Claire.
@@ -586,11 +590,11 @@ test "what a bank gives back for another outside creditor doesn't go to a protec
   sample.add_debt("Denis", 120)
   sample.add_payment("Bruno", "Banque", 120)
   sample.add_payment("Bruno", "Anne", 30)
-  sample.dossier.people[0].can_pay = 0
+  sample.set_can_pay("Anne", 0)
 
   settlement = sample.settle()
   expect payment_lines(settlement) == ["Bruno pays Claire 15.00", "Banque pays Denis 60.00"]
-  expect shortfalls(settlement) == [0, 0, 75, 60, 60]
+  expect shortfalls(settlement) == [("Claire", 75), ("Denis", 60), ("Banque", 60)]
 }
 
 // Banque is listed first, so it pays Claire for Bruno, who pays Denis for it. See the limits in
@@ -600,41 +604,41 @@ test "a loss can move if the estate is reopened before an outside creditor has p
   sample.add_debt("Banque", 120)
   sample.add_debt("Denis", 120)
   sample.add_payment("Bruno", "Banque", 120)
-  sample.dossier.people[0].can_pay = 0
-  sample.dossier.people.swap(0, 4)
+  sample.set_can_pay("Anne", 0)
+  sample.swap_people("Anne", "Banque")
   expect payment_lines(sample.settle())
     == ["Banque pays Claire 45.00", "Banque pays Denis 15.00", "Bruno pays Denis 45.00"]
-  expect shortfalls(sample.settle()) == [60, 0, 45, 60, 0]
+  expect shortfalls(sample.settle()) == [("Banque", 60), ("Claire", 45), ("Denis", 60)]
 
   sample.add_payment("Bruno", "Denis", 45)
-  expect shortfalls(sample.settle()) == [37.5, 0, 90, 37.5, 0]
+  expect shortfalls(sample.settle()) == [("Banque", 37.5), ("Claire", 90), ("Denis", 37.5)]
 }
 
 test "an heir who is a creditor shares a loss with the bank, unless she has paid it in full" {
   var sample = with_lots([300, 300])
   sample.add_debt("Anne", 120)
   sample.add_debt("Banque", 120)
-  sample.dossier.people[1].can_pay = 0
+  sample.set_can_pay("Bruno", 0)
   expect payment_lines(sample.settle()) == ["Anne pays Banque 60.00"]
-  expect shortfalls(sample.settle()) == [60, 0, 0, 0, 60]
+  expect shortfalls(sample.settle()) == [("Anne", 60), ("Banque", 60)]
 
   sample.add_payment("Anne", "Banque", 60)
   expect payment_lines(sample.settle()) == []
-  expect shortfalls(sample.settle()) == [60, 0, 0, 0, 60]
+  expect shortfalls(sample.settle()) == [("Anne", 60), ("Banque", 60)]
 
   sample.add_payment("Anne", "Banque", 60)
   expect payment_lines(sample.settle()) == []
-  expect shortfalls(sample.settle()) == [120, 0, 0, 0, 0]
+  expect shortfalls(sample.settle()) == [("Anne", 120)]
 }
 
 test "creditors share a loss by what they're owed, before their own part of the debts" {
   var sample = with_lots([300, 300, 300])
   sample.add_debt("Anne", 180)
   sample.add_debt("Banque", 90)
-  sample.dossier.people[2].can_pay = 0
+  sample.set_can_pay("Claire", 0)
 
   expect payment_lines(sample.settle()) == ["Bruno pays Anne 30.00", "Bruno pays Banque 60.00"]
-  expect shortfalls(sample.settle()) == [60, 0, 0, 0, 30]
+  expect shortfalls(sample.settle()) == [("Anne", 60), ("Banque", 30)]
 }
 
 test "a creditor who holds a surfaced asset shares a loss, except for a debt that he bore" {
@@ -642,14 +646,15 @@ test "a creditor who holds a surfaced asset shares a loss, except for a debt tha
   sample.add_asset("Denis", 120)
   sample.add_debt("Denis", 120)
   sample.add_debt("Banque", 120)
-  sample.dossier.people[1].can_pay = 0
+  sample.set_can_pay("Bruno", 0)
   expect payment_lines(sample.settle()) == ["Anne pays Banque 60.00", "Denis pays Banque 30.00"]
-  expect shortfalls(sample.settle()) == [0, 0, 0, 30, 30]
+  expect shortfalls(sample.settle()) == [("Denis", 30), ("Banque", 30)]
 
-  (borne, his_loss) = each((Amount(120), Euros(0)), (Amount(60), Euros(20)))
+  borne: Amount = each(120, 60)
   sample.dossier.surfaced.debts[0].amount = 120 - borne
   sample.add_settled_debt("Denis", borne)
-  expect shortfalls(sample.settle()) == [0, 0, 0, his_loss, 60 - his_loss]
+  expect shortfalls(sample.settle())
+    == if borne == 120 { [("Banque", 60)] } else { [("Denis", 20), ("Banque", 40)] }
 }
 
 // Claire has paid her part of the debts to Denis by mistake, and it's gone.
@@ -658,8 +663,8 @@ test "creditors share a lost overpayment by what they're owed, too" {
   sample.add_debt("Anne", 180)
   sample.add_debt("Banque", 90)
   sample.add_payment("Claire", "Denis", 90)
-  sample.dossier.people[3].can_pay = 0
-  expect shortfalls(sample.settle()) == [60, 0, 0, 0, 30]
+  sample.set_can_pay("Denis", 0)
+  expect shortfalls(sample.settle()) == [("Anne", 60), ("Banque", 30)]
 }
 
 // Denis's bequest was reduced by 300 for Bruno, whose advance of 300 has now surfaced.
@@ -670,25 +675,25 @@ fn with_refund_to_denis(lots: [Amount], anne_paid: Amount, bruno_can_pay: Amount
   sample.add_bequest("Denis", 600)
   sample.add_payment("Denis", "Bruno", 300)
   sample.add_payment("Anne", "Banque", anne_paid)
-  sample.dossier.people[1].can_pay = bruno_can_pay
+  sample.set_can_pay("Bruno", bruno_can_pay)
   sample.settle()
 }
 
 test "an heir who has paid her part of a debt bears none of a legatee's lost refund" {
   two = with_refund_to_denis([300, 0], anne_paid: 120, bruno_can_pay: 180)
   expect payment_lines(two) == ["Bruno pays Anne 180.00"]
-  expect shortfalls(two) == [0, 0, 0, 60, 0]
+  expect shortfalls(two) == [("Denis", 60)]
 
   three = with_refund_to_denis([300, 0, 300], anne_paid: 60, bruno_can_pay: 210)
   expect payment_lines(three)
     == ["Bruno pays Anne 105.00", "Bruno pays Claire 45.00", "Bruno pays Banque 60.00"]
-  expect shortfalls(three) == [0, 0, 0, 45, 0]
+  expect shortfalls(three) == [("Denis", 45)]
 }
 
 // Claire has paid Denis 30 by mistake, and it's gone.
 fn add_lost_overpayment(edit sample: Sample) {
   sample.add_payment("Claire", "Denis", 30)
-  sample.dossier.people[3].can_pay = 0
+  sample.set_can_pay("Denis", 0)
 }
 
 test "what a creditor has paid for the shares or in rapport isn't a refund" {
@@ -697,7 +702,7 @@ test "what a creditor has paid for the shares or in rapport isn't a refund" {
   sample.add_asset("Anne", 60)
   sample.add_payment("Bruno", "Anne", 200)
   add_lost_overpayment(edit sample)
-  expect shortfalls(sample.settle()) == [0, 0, 30, 0, 0]
+  expect shortfalls(sample.settle()) == [("Claire", 30)]
 }
 
 // Anne's part of the debts is 120.
@@ -707,12 +712,12 @@ test "only what a creditor has kept counts as paid toward someone's part of the 
   sample.add_debt("Banque", 120)
   sample.add_payment("Anne", "Banque", 60)
   add_lost_overpayment(edit sample)
-  expect shortfalls(sample.settle()) == [0, 0, 30, 0, 0]
+  expect shortfalls(sample.settle()) == [("Claire", 30)]
 
   sample.add_payment("Banque", "Anne", 60)
   sample.add_payment("Anne", "Anne", 60)
   sample.add_payment("Anne", "Denis", 60)
-  expect shortfalls(sample.settle()) == [60, 0, 30, 0, 0]
+  expect shortfalls(sample.settle()) == [("Anne", 60), ("Claire", 30)]
 }
 
 // See the limits in README.md.
@@ -720,7 +725,7 @@ test "what's missing doesn't fall on a protected share that's still due" {
   var sample = with_lots([300, 0])
   sample.add_asset("Denis", 300)
   sample.add_debt("Banque", 300)
-  sample.dossier.people[3].can_pay = 0
+  sample.set_can_pay("Denis", 0)
   expect payment_lines(sample.settle()) == ["Anne pays Bruno 100.00", "Anne pays Banque 200.00"]
 }
 
@@ -729,6 +734,6 @@ test "an heir who holds a surfaced asset, and is due nothing on balance, bears n
   var sample = with_lots([0, 0])
   sample.add_asset("Anne", 120)
   sample.add_asset("Denis", 120)
-  sample.dossier.people[3].can_pay = 0
-  expect shortfalls(sample.settle()) == [0, 120, 0, 0, 0]
+  sample.set_can_pay("Denis", 0)
+  expect shortfalls(sample.settle()) == [("Bruno", 120)]
 }

@@ -5,7 +5,7 @@ import ./dossier {
   Valuation,
 }
 import ./money { Amount, Euros }
-import ./reopening { Settlement, reopen }
+import ./reopening { Settlement, Statement, reopen }
 
 // A dossier that a test is building.
 pub data Sample { dossier: Dossier }
@@ -70,12 +70,9 @@ pub fn with_advance(lots: [Amount], advance: Amount) -> Sample {
 pub fn with_revalued(lots: [Amount], advance: Amount, now: Amount) -> Sample {
   var sample = with_advance(lots, advance)
   sample.dossier.rules.rapport_date = day("2026-12-01")
-  sample.dossier.surfaced.gifts[0].valuations.push(later(now))
+  sample.revalue_gift("Bruno", now)
   sample
 }
-
-// A valuation from between the valuation date and that rapport date.
-pub fn later(value: Amount) -> Valuation { Valuation { date: day("2026-11-02"), value } }
 
 // The people and their cash
 
@@ -158,8 +155,25 @@ pub fn Sample.add_debt(edit self, owed_to: Str, amount: Amount) {
   @dossier.surfaced.debts.push(SurfacedDebt { id: "debt to {owed_to}", amount, owed_to })
 }
 
+// Valuations
+
 fn Sample.valued_at(self, value: Amount) -> List<Valuation> {
   [Valuation { date: @dossier.rules.valuation_date, value }]
+}
+
+// This is after the valuation date, and before the rapport date of `with_revalued`.
+fn valued_later(value: Amount) -> Valuation { Valuation { date: day("2026-11-02"), value } }
+
+pub fn Sample.revalue_lot(edit self, held_by: Str, value: Amount) {
+  edit lot = @dossier.division.lots.first_where(each => each.held_by == held_by)
+    else panic("they have a lot")
+  lot.valuations.push(valued_later(value))
+}
+
+pub fn Sample.revalue_gift(edit self, to: Str, value: Amount) {
+  edit gift = @dossier.surfaced.gifts.first_where(each => each.to == to)
+    else panic("a gift to them has surfaced")
+  gift.valuations.push(valued_later(value))
 }
 
 // Reading a settlement
@@ -168,24 +182,37 @@ pub fn payment_lines(settlement: Settlement) -> List<Text> {
   settlement.payments.map(payment => "{payment.from} pays {payment.to} {payment.amount}")
 }
 
-pub fn shortfalls(settlement: Settlement) -> List<Euros> {
-  settlement.people.map(person => person.shortfall)
+pub fn statement_of(name: Str, settlement: Settlement) -> Statement {
+  settlement.people.first_where(person => person.name == name) else panic("they're listed")
 }
 
-pub fn unpaid(settlement: Settlement) -> List<Euros> {
-  settlement.people.map(person => person.uncollectible)
+pub type Named = List<(Text, Euros)>
+
+// One figure from each person's statement. It leaves out just those whose figure is 0.
+pub fn by_name(settlement: Settlement, figure: fn(Statement) -> Euros) -> Named {
+  settlement.people
+    .filter(person => figure(person) != 0)
+    .map(person => (person.name, figure(person)))
 }
 
-pub fn brought_back(settlement: Settlement) -> List<Euros> {
-  settlement.people.map(person => person.brought_back)
+pub fn shortfalls(settlement: Settlement) -> Named {
+  by_name(settlement, person => person.shortfall)
 }
 
-pub fn for_rapport(settlement: Settlement) -> List<Euros> {
-  settlement.people.map(person => person.for_rapport)
+pub fn uncollectible(settlement: Settlement) -> Named {
+  by_name(settlement, person => person.uncollectible)
 }
 
-pub fn gains_and_parts(settlement: Settlement) -> List<(Euros, Euros)> {
-  (settlement.rapport else panic("rapport is on")).map(heir => (heir.gain, heir.part))
+pub fn brought_back(settlement: Settlement) -> Named {
+  by_name(settlement, person => person.brought_back)
+}
+
+pub fn for_rapport(settlement: Settlement) -> Named {
+  by_name(settlement, person => person.for_rapport)
+}
+
+pub fn gains_and_parts(settlement: Settlement) -> List<(Text, Euros, Euros)> {
+  (settlement.rapport else panic("rapport is on")).map(heir => (heir.name, heir.gain, heir.part))
 }
 
 pub fn cuts(settlement: Settlement) -> List<Euros> {
