@@ -305,6 +305,20 @@ test "a bank that was paid in full shares a loss with another bank, and not with
   expect shortfalls(sample.settle()) == [("Banque", 60), ("Caisse", 60)]
 }
 
+test "a bank that was overpaid returns the excess, and shares a loss with another bank" {
+  var sample = with_lots([300, 300])
+  sample.add_person("Caisse")
+  sample.add_debt("Banque", 120)
+  sample.add_debt("Caisse", 120)
+  sample.add_payment("Bruno", "Banque", 150)
+  sample.set_can_pay("Anne", 0)
+
+  settlement = sample.settle()
+  expect payment_lines(settlement) == ["Banque pays Caisse 75.00"]
+  expect uncollectible(settlement) == [("Anne", 120)]
+  expect shortfalls(settlement) == [("Bruno", 30), ("Banque", 45), ("Caisse", 45)]
+}
+
 // Denis is an outside creditor too. Anne pays nothing, and keeps 30 that was meant for Claire.
 test "what a bank gives back for another outside creditor doesn't go to a protected share" {
   var sample = with_lots([300, 300, 0])
