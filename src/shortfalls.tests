@@ -66,9 +66,7 @@ test "an heir doesn't give back part of a protected share toward another's surpl
 test "unpaid rapport is the heirs' loss, even if that leaves them paying the creditor" {
   var sample = with_advance([300, 300, 300], 150)
   sample.add_gift("Claire", 30)
-  sample.dossier.surfaced.debts = [
-    dossiers.SurfacedDebt { id: "loan", amount: 90, owed_to: "Banque" },
-  ]
+  sample.add_debt("Banque", 90)
   sample.set_can_pay("Bruno", 60)
 
   settlement = sample.settle()
