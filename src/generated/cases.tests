@@ -95,8 +95,7 @@ fn valuations_of(worth: Worth, scale: Int) -> List<Valuation> {
 }
 
 pub fn dossier_of(case: Case, scale: Int = 1) -> Dossier {
-  heirs = in_order_of(case.heir_places)
-    .filter(who => case.family.protected[who] + case.family.inherits[who] > 0)
+  heirs = in_order_of(case.heir_places).filter(who => case.is_heir(who))
   var dossier = Dossier {
     people: in_order_of(case.people_places).map(who => Party {
       name: names[who],
@@ -217,9 +216,18 @@ pub fn DebtCase.with_others(self, count: Size) -> (Case, List<(Who, Who, Cents)>
   (case, earlier)
 }
 
+fn Case.is_heir(self, who: Int) -> Bool {
+  who < 3 and @family.protected[who] + @family.inherits[who] > 0
+}
+
+pub fn Case.is_sharing_heir(self, who: Int) -> Bool {
+  @has_rapport and who < 3 and @family.inherits[who] > 0
+}
+
+pub fn is_advance(given: Given, is_bequest: Bool) -> Bool { given.is_advance else (not is_bequest) }
+
 pub fn is_brought_back(given: Given, is_bequest: Bool, case: Case) -> Bool {
-  is_sharing = case.has_rapport and given.to < 3 and case.family.inherits[given.to] > 0
-  is_sharing and given.has_surfaced and (given.is_advance else (not is_bequest))
+  case.is_sharing_heir(given.to) and given.has_surfaced and is_advance(given, is_bequest)
 }
 
 // The date and the cents of an item's latest valuation by the rapport date.
@@ -234,7 +242,7 @@ pub fn valued_for_rapport(worth: Worth, case: Case) -> (Date, Int) {
 
 pub fn is_outside_creditor(name: Str, case: Case) -> Bool {
   who = names.find(name) else panic("they're listed")
-  if who < 3 and case.family.protected[who] + case.family.inherits[who] > 0 { return false }
+  if case.is_heir(who) { return false }
 
   var owed = 0
   for item in case.items {

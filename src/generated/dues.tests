@@ -31,8 +31,7 @@ fn expect_model_dues(case: Case) {
     expect (F64(person.for_rapport.units) - rapport.due).abs() < rounding
 
     lines = (settlement.rapport else []).filter(line => line.name == person.name)
-    is_sharing = case.has_rapport and who < 3 and case.family.inherits[who] > 0
-    expect lines.size == if is_sharing { 1 } else { 0 }
+    expect lines.size == if case.is_sharing_heir(who) { 1 } else { 0 }
     for line in lines {
       expect (line.brought_back, line.for_rapport) == (person.brought_back, person.for_rapport)
       expect (F64(line.gain.units) - rapport.gain).abs() < rounding
@@ -41,7 +40,9 @@ fn expect_model_dues(case: Case) {
   }
 }
 
-test "agrees with a notary's method" (case: Case) { expect_model_dues(case) }
+test "the cuts and the balances agree with a notary's method" (case: Case) {
+  expect_model_dues(case)
+}
 
 test "rapport agrees with a notary's method" (drawn: RapportCase) {
   expect_model_dues(drawn.with_items(each(0, 3, 99)))

@@ -2,7 +2,7 @@
 import ../intake { max_total }
 import ../money { Euros }
 import ../reopening { Settlement, Statement }
-import ./cases { Case, Cents, Who, amount, is_outside_creditor, names }
+import ./cases { Case, Cents, Who, amount, is_advance, is_outside_creditor, names }
 import ./notary_model { covered, model }
 
 // What a loss falls on, in order. From the refunds on, it only shrinks what someone receives.
@@ -169,7 +169,7 @@ fn positive_cents(euros: Euros) -> F64 { F64(max(euros.units, 0)) }
 fn needed_cents(person: Statement, case: Case) -> Int {
   advances = case.items.sum(item => match item {
     :bequest(given) | :gift(given) if names[given.to] == person.name => {
-      if given.is_advance else (item is :gift(_)) { Int(given.worth.cents) } else { 0 }
+      if is_advance(given, item is :bequest(_)) { Int(given.worth.cents) } else { 0 }
     }
     else => 0
   })

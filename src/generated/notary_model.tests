@@ -1,7 +1,9 @@
 // A model of what each person is due, by a notary's method. It shares no code with the library.
-import ./cases { Case, Given, valued_for_rapport }
+import ./cases { Case, Given, is_advance, valued_for_rapport }
 
 pub data ModelGift { id: Text, given: Given, is_bequest: Bool, kept: F64 }
+
+fn ModelGift.is_advance(self) -> Bool { is_advance(@given, @is_bequest) }
 
 // What's left of each gift, and amounts for each person, in cents that aren't rounded.
 pub data Model {
@@ -84,8 +86,7 @@ pub fn model(case: Case) -> Model {
     var charged = List.filled(gifts.size, 0.0)
     for i, gift in reverse gifts {
       if gift.given.rank != rank { continue }
-      is_advance = gift.given.is_advance else (not gift.is_bequest)
-      on_reserve = if is_advance { min(gift.kept, reserve[gift.given.to]) } else { 0.0 }
+      on_reserve = if gift.is_advance() { min(gift.kept, reserve[gift.given.to]) } else { 0.0 }
       reserve[gift.given.to] -= on_reserve
       charged[i] = gift.kept - on_reserve
     }
@@ -119,8 +120,8 @@ fn model_rapport(
   after: [F64],
 ) -> List<ModelRapport> {
   var people = List.filled(5, ModelRapport {})
-  sharing = [0, 1, 2].filter(who => case.has_rapport and case.family.inherits[who] > 0)
-  advances = gifts.filter(gift => gift.given.is_advance else (not gift.is_bequest))
+  sharing = [0, 1, 2].filter(who => case.is_sharing_heir(who))
+  advances = gifts.filter(gift => gift.is_advance())
   for who in sharing {
     surfaced = advances.filter(gift => gift.given.to == who and gift.given.has_surfaced)
     people[who].brought_back = surfaced.sum(gift => {

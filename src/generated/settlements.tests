@@ -90,7 +90,9 @@ test "once the payments are recorded, reopening proposes no more" (
   expect_settled_at_once(case, earlier, can_spend_receipts)
 }
 
-test "nor does it once the creditors have shared a loss" (drawn: DebtCase) {
+test "once the creditors have shared a loss, reopening proposes no more payments" (
+  drawn: DebtCase,
+) {
   (case, earlier) = drawn.with_others(each(0, 1, 3))
   expect_settled_at_once(case, earlier, each(true, false))
 }
@@ -139,7 +141,10 @@ test "who goes short doesn't depend on which of the payments have been made" (
   expect_same_shortfalls_midway(Case { ..case, can_pay }, [earlier].first_items(each(0, 1)), made)
 }
 
-test "nor does which of the creditors goes short" (drawn: DebtCase, made: [Quarters; 4]) {
+test "which creditor goes short doesn't depend on which of the payments have been made" (
+  drawn: DebtCase,
+  made: [Quarters; 4],
+) {
   (case, earlier) = drawn.with_others(each(0, 1, 3))
   expect_same_shortfalls_midway(case, earlier, made)
 }
