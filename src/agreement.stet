@@ -168,7 +168,7 @@ pub spec fn has_the_rapport_terms(estate: Estate, dossier: Dossier) -> Bool {
   opaque
 
   estate.has_rapport == dossier.rules.rapport
-    and are_marked(estate.gifts, dossier)
+    and are_marked_if_surfaced(estate.gifts, dossier)
     and are_valued_for_rapport(estate.gifts, inherited_parts_in(estate), dossier)
 }
 
@@ -198,7 +198,7 @@ pub spec fn is_revalued_from(
   if is_brought_back(gift, inherited) { gift.value_for_rapport() == worth(date, listed.valuations) }
 }
 
-spec fn are_marked(gifts: [Gift], dossier: Dossier) -> Bool {
+spec fn are_marked_if_surfaced(gifts: [Gift], dossier: Dossier) -> Bool {
   every gift in gifts {
     gift.has_surfaced == has_surfaced(gift.id, gift.kind, dossier)
   }
@@ -307,7 +307,7 @@ proof fn ids_pick_the_same_values(
   claim are_valued_for_rapport(gifts, inherited, dossier)
 }
 
-pub proof fn ordering_keeps_the_marks(
+pub proof fn ordering_keeps_the_rapport_terms(
   estate: Estate,
   dossier: Dossier,
   bequests: [Gift],
@@ -333,7 +333,7 @@ pub proof fn ordering_keeps_the_marks(
   // An id is looked up within its kind, so the lifetime gifts are a case of their own.
   ids_pick_the_same_values(lifetime_gifts, :lifetime_gift, dossier, names, inherited)
 
-  prove are_marked(bequests, dossier) by {
+  prove are_marked_if_surfaced(bequests, dossier) by {
     prove every i, bequest in dossier.surfaced.bequests {
       bequest.id == bequests[dossier.division.bequests.size + i].id
     }

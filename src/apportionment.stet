@@ -198,7 +198,7 @@ pub fn apportion(estate: Estate) -> Apportionment {
   netted = List.filled_by(count, i => max(min(funding.repaid[i], taken[i]) - funding.set_off[i], 0))
 
   for_shares = List.filled_by(count, i => {
-    windfall[i] + reduction.missing[i] - found[i] - reduction.from_inherited[i] - cut_for_shares[i]
+    windfall[i] + reduction.lacking[i] - found[i] - reduction.from_inherited[i] - cut_for_shares[i]
   })
 
   spec whole = gifts.map(gift => Euros(gift.value))

@@ -4,7 +4,7 @@ import ./apportionment { Apportionment, apportion, cut_from, property_of }
 import ./collection {
   Account, Collection, balance_of, bounds_the_losses, collect, collecting_again_moves_nothing,
   is_account_after, loses_refunds_first, loses_stakes_first, loses_surpluses_first,
-  spares_the_outsiders,
+  spares_the_outside_creditors,
 }
 import ./estate { Estate, Purse }
 import ./money { Amount, Euros }
@@ -28,7 +28,7 @@ pub fn balance(estate: Estate, purses: [Purse]) -> Outcome {
 
   require purses.size == estate.people.size, purses.sum(purse => purse.paid_already) == 0
 
-  claim result.received.size == people.size and collection.transfers.size == people.size
+  claim result.received.size == people.size and collection.net.size == people.size
   claim collection.uncollectible.size == people.size and collection.shortfalls.size == people.size
   claim result.accounts.size == people.size
 
@@ -48,7 +48,7 @@ pub fn balance(estate: Estate, purses: [Purse]) -> Outcome {
       and result.accounts[i].netted == apportioned.netted[i]
       and result.accounts[i].paid_already == purses[i].paid_already
       and result.accounts[i].paid_to_creditors == purses[i].paid_to_creditors
-      and collection.transfers[i]
+      and collection.net[i]
         == balance_of(result.accounts[i]) + collection.uncollectible[i] - collection.shortfalls[i]
   }
 
@@ -79,22 +79,18 @@ pub fn balance(estate: Estate, purses: [Purse]) -> Outcome {
 
   // The transfers give each person exactly their amount, and what's paid is what's received.
   claim every i in 0..people.size {
-    sent_by(i, result.transfers) == max(-collection.transfers[i], 0)
-      and sent_to(i, result.transfers) == max(collection.transfers[i], 0)
+    sent_by(i, result.transfers) == max(-collection.net[i], 0)
+      and sent_to(i, result.transfers) == max(collection.net[i], 0)
   }
 
   claim every transfer in result.transfers { transfer.amount > 0 }
-  claim collection.transfers.sum() == 0
-  claim result.transfers.sum(transfer => transfer.amount)
-    == collection.transfers.sum(net => max(net, 0))
+  claim collection.net.sum() == 0
+  claim result.transfers.sum(transfer => transfer.amount) == collection.net.sum(net => max(net, 0))
 
   // Everyone ends up with their protected share and what the estate can repay them, apart from a
   // shortfall that's shown.
   claim every i in 0..people.size {
-    property_of(i, estate)
-        + purses[i].paid_already
-        + collection.transfers[i]
-        + collection.shortfalls[i]
+    property_of(i, estate) + purses[i].paid_already + collection.net[i] + collection.shortfalls[i]
       >= apportioned.reduction.protected[i] + apportioned.funding.repaid[i]
   }
 
@@ -112,7 +108,7 @@ pub fn balance(estate: Estate, purses: [Purse]) -> Outcome {
   claim loses_surpluses_first(collection, result.accounts)
   claim loses_stakes_first(collection, result.accounts)
   claim loses_refunds_first(collection, result.accounts)
-  claim spares_the_outsiders(collection, result.accounts)
+  claim spares_the_outside_creditors(collection, result.accounts)
   claim every i in 0..people.size {
     result.accounts[i].limit == limit_of(purses[i], result.received[i])
       and result.accounts[i].is_outside_creditor == people[i].is_outside_creditor
@@ -150,7 +146,7 @@ pub fn balance(estate: Estate, purses: [Purse]) -> Outcome {
     rapport,
     received,
     accounts,
-    transfers: pair_up(collected.transfers),
+    transfers: pair_up(collected.net),
     collection: collected,
   }
 }
@@ -183,7 +179,7 @@ pub proof fn balancing_again_moves_nothing(estate: Estate, purses: [Purse], late
   spec first = balance(estate, purses)
   spec second = balance(estate, later)
 
-  require are_purses_after(first.collection.transfers, purses, later)
+  require are_purses_after(first.collection.net, purses, later)
 
   claim second.transfers.is_empty()
   claim second.collection.uncollectible == first.collection.uncollectible
@@ -193,7 +189,7 @@ pub proof fn balancing_again_moves_nothing(estate: Estate, purses: [Purse], late
   prove collect(first.accounts) returns _ and collect(second.accounts) returns _
 
   prove every i in 0..estate.people.size {
-    is_account_after(first.collection.transfers[i], first.accounts[i], second.accounts[i])
+    is_account_after(first.collection.net[i], first.accounts[i], second.accounts[i])
   }
 
   collecting_again_moves_nothing(first.accounts, second.accounts)

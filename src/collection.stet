@@ -185,22 +185,25 @@ spec fn room_of(accounts: [Account]) -> [Euros] {
   accounts.map(account => max(balance_of(account) + account.limit, 0))
 }
 
-spec fn outsiders_in(accounts: [Account]) -> [Bool] {
+spec fn outside_creditors_in(accounts: [Account]) -> [Bool] {
   accounts.map(account => account.is_outside_creditor)
 }
 
-pub spec fn outsiders_total(accounts: [Account], amounts: [Euros]) -> Euros {
-  only(outsiders_in(accounts), amounts).sum()
+pub spec fn outside_creditors_total(accounts: [Account], amounts: [Euros]) -> Euros {
+  only(outside_creditors_in(accounts), amounts).sum()
 }
 
 // What the outside creditors have still to receive, less any overpayments that they'll return.
-spec fn due_to_outsiders(accounts: [Account]) -> Euros {
-  outsiders_total(accounts, accounts.map(account => balance_of(account) + unpaid_by(account)))
+spec fn due_to_outside_creditors(accounts: [Account]) -> Euros {
+  outside_creditors_total(
+    accounts,
+    accounts.map(account => balance_of(account) + unpaid_by(account)),
+  )
 }
 
 // Each list has an amount for each person.
 pub data Collection {
-  transfers: List<Euros>,      // what they now receive, or pay if it's negative
+  net: List<Euros>,            // what they now receive, or pay if it's negative
   uncollectible: List<Euros>,  // what they owe and can't pay
   shortfalls: List<Euros>,     // what they go without because others can't pay
 
@@ -215,11 +218,11 @@ pub data Collection {
 }
 
 // Whether the outside creditors, if they lose anything, pay out no more than they're paid.
-pub spec fn spares_the_outsiders(collection: Collection, accounts: [Account]) -> Bool {
+pub spec fn spares_the_outside_creditors(collection: Collection, accounts: [Account]) -> Bool {
   collection.shortfalls.size == accounts.size
-    and collection.transfers.size == accounts.size
-    and (outsiders_total(accounts, collection.shortfalls) == 0
-      or outsiders_total(accounts, collection.transfers) >= 0)
+    and collection.net.size == accounts.size
+    and (outside_creditors_total(accounts, collection.shortfalls) == 0
+      or outside_creditors_total(accounts, collection.net) >= 0)
 }
 
 // Whether nobody goes without more than they were due, unless it's to bear what's missing out of a
@@ -238,11 +241,11 @@ pub spec fn bounds_the_losses(collection: Collection, accounts: [Account]) -> Bo
 pub spec fn loses_stakes_first(collection: Collection, accounts: [Account]) -> Bool {
   shortfalls = collection.shortfalls
   shortfalls.size == accounts.size
-    and collection.transfers.size == accounts.size
+    and collection.net.size == accounts.size
     and (range_list(0, accounts.size).sum(i => min(shortfalls[i], stake_in(accounts[i])))
         >= all_missing(accounts)
       or every i, account in accounts {
-        shortfalls[i] >= stake_in(account) or -collection.transfers[i] == account.limit
+        shortfalls[i] >= stake_in(account) or -collection.net[i] == account.limit
       })
 }
 
@@ -251,13 +254,11 @@ pub spec fn loses_stakes_first(collection: Collection, accounts: [Account]) -> B
 pub spec fn loses_refunds_first(collection: Collection, accounts: [Account]) -> Bool {
   shortfalls = collection.shortfalls
   shortfalls.size == accounts.size
-    and collection.transfers.size == accounts.size
+    and collection.net.size == accounts.size
     and (range_list(0, accounts.size).sum(i => min(shortfalls[i], refund_in(accounts[i])))
         >= accounts.sum(account => unreturned_in(account))
       or every i, account in accounts {
-        shortfalls[i] >= refund_in(account)
-          or collection.transfers[i] <= 0
-          or account.is_outside_creditor
+        shortfalls[i] >= refund_in(account) or collection.net[i] <= 0 or account.is_outside_creditor
       })
 }
 
@@ -266,11 +267,11 @@ pub spec fn loses_refunds_first(collection: Collection, accounts: [Account]) -> 
 pub spec fn loses_surpluses_first(collection: Collection, accounts: [Account]) -> Bool {
   shortfalls = collection.shortfalls
   shortfalls.size == accounts.size
-    and collection.transfers.size == accounts.size
+    and collection.net.size == accounts.size
     and every i, heir in accounts {
       unprotected = whole_surplus(heir) + repayment_in(heir) + refund_in(heir)
       every j, other in accounts {
-        if shortfalls[i] > unprotected and collection.transfers[j] > 0 {
+        if shortfalls[i] > unprotected and collection.net[j] > 0 {
           shortfalls[j] >= whole_surplus_due(other)
         }
       }
@@ -291,15 +292,15 @@ pub spec fn loses_surpluses_first(collection: Collection, accounts: [Account]) -
 pub fn collect(accounts: [Account]) -> Collection {
   proved require accounts.sum(account => balance_of(account)) == 0
 
-  claim result.transfers.size == accounts.size and result.uncollectible.size == accounts.size
+  claim result.net.size == accounts.size and result.uncollectible.size == accounts.size
   claim result.shortfalls.size == accounts.size
 
-  claim result.transfers.sum() == 0
-  claim every i in 0..accounts.size { -result.transfers[i] <= accounts[i].limit }
+  claim result.net.sum() == 0
+  claim every i in 0..accounts.size { -result.net[i] <= accounts[i].limit }
 
   // Every cent of a balance is either moved or shown, and nothing is written off that can be paid.
   claim every i in 0..accounts.size {
-    result.transfers[i] == balance_of(accounts[i]) + result.uncollectible[i] - result.shortfalls[i]
+    result.net[i] == balance_of(accounts[i]) + result.uncollectible[i] - result.shortfalls[i]
   }
 
   claim every i in 0..accounts.size {
@@ -315,8 +316,9 @@ pub fn collect(accounts: [Account]) -> Collection {
   claim loses_surpluses_first(result, accounts)
   claim loses_stakes_first(result, accounts)
   claim loses_refunds_first(result, accounts)
-  claim spares_the_outsiders(result, accounts)
-  claim outsiders_total(accounts, result.shortfalls) <= max(due_to_outsiders(accounts), 0)
+  claim spares_the_outside_creditors(result, accounts)
+  claim outside_creditors_total(accounts, result.shortfalls)
+    <= max(due_to_outside_creditors(accounts), 0)
 
   // Unpaid rapport falls pro rata on the rapport that's due. The rest of what's unpaid to the heirs
   // falls on the surpluses, then on the rest of the rapport, and then on the protected shares.
@@ -369,8 +371,8 @@ pub fn collect(accounts: [Account]) -> Collection {
   )
   claim is_room_within(
     result.creditors_room,
-    max(due_to_outsiders(accounts), 0),
-    outsiders_in(accounts),
+    max(due_to_outside_creditors(accounts), 0),
+    outside_creditors_in(accounts),
     creditors_claims(accounts),
     less(less(room_after_shares, left), lots),
   )
@@ -381,12 +383,12 @@ pub fn collect(accounts: [Account]) -> Collection {
       and left[i] >= 0
       and lots[i] >= 0
       and creditors[i] >= 0
-      and (other == 0 or (other > 0 and result.transfers[i] >= 0))
+      and (other == 0 or (other > 0 and result.net[i] >= 0))
   }
 
   // Nobody pays more than they bear and the stake that they hold, less what they've already paid.
   claim every i, account in accounts {
-    max(-result.transfers[i], 0) + result.uncollectible[i] <= max(
+    max(-result.net[i], 0) + result.uncollectible[i] <= max(
       own_part_in(account) + borne_for_heirs(account) + stake_held(account) + account.paid_already,
       0,
     )
@@ -423,15 +425,15 @@ pub fn collect(accounts: [Account]) -> Collection {
   room_left = List.filled_by(count, i => room[i] - on_heirs[i])
 
   // One outside creditor may give some back to share a loss with another, but with nobody else.
-  outsiders = accounts.map(account => account.is_outside_creditor)
+  outside_creditors = accounts.map(account => account.is_outside_creditor)
   owed = accounts.map(account => account.repayment())
-  outsiders_due = members_total(outsiders, due)
-  creditors_room = room_within(max(outsiders_due, 0), outsiders, owed, room_left)
+  outside_creditors_due = members_total(outside_creditors, due)
+  creditors_room = room_within(max(outside_creditors_due, 0), outside_creditors, owed, room_left)
   on_creditors = spread_loss(unpaid.of_either - on_heirs.sum(), owed, creditors_room)
 
   prove due == accounts.map(account => balance_of(account) + unpaid_by(account))
-  prove outsiders == outsiders_in(accounts) and owed == creditors_claims(accounts)
-  prove outsiders_due == due_to_outsiders(accounts)
+  prove outside_creditors == outside_creditors_in(accounts) and owed == creditors_claims(accounts)
+  prove outside_creditors_due == due_to_outside_creditors(accounts)
   prove room == room_of(accounts) and room_for_missing == less(less(room, on_surplus), on_protected)
   prove room_left == less(less(room_for_missing, on_surplus_left), on_lots)
 
@@ -440,7 +442,7 @@ pub fn collect(accounts: [Account]) -> Collection {
   refunds = accounts.map(account => account.refund())
   on_the_rest = spread_the_rest(
     still_due,
-    outsiders,
+    outside_creditors,
     refunds,
     List.filled_by(count, i => {
       max(
@@ -472,12 +474,12 @@ pub fn collect(accounts: [Account]) -> Collection {
   prove uncollectible.sum() == accounts.sum(account => unpaid_by(account))
   prove on_the_rest.sum() >= uncollectible.sum() - unpaid_of_either(accounts)
   prove on_the_rest.sum() >= accounts.sum(account => unreturned_in(account))
-  transfers = List.filled_by(count, i => still_due[i] - on_the_rest[i])
-  proof outsiders_lose_only_their_due(
-    outsiders, due, creditors_room, on_creditors, still_due, on_the_rest, shortfalls, transfers,
+  net = List.filled_by(count, i => still_due[i] - on_the_rest[i])
+  proof outside_creditors_lose_only_their_due(
+    outside_creditors, due, creditors_room, on_creditors, still_due, on_the_rest, shortfalls, net,
   )
   Collection {
-    transfers,
+    net,
     uncollectible,
     shortfalls,
     on_surplus: surplus_losses,
@@ -608,39 +610,46 @@ fn spread_over_heirs(
 // Writes off enough of what's `still_due` to leave as much to receive as to pay. That's mostly an
 // earlier payment that should come back and can't. So it falls on the refunds, then on the
 // surpluses, and only when those are all lost on the `others`. The last two are what people were
-// due before any payments, so it doesn't matter who has been paid first. The `outsiders` together
-// lose no more than they're still due together.
+// due before any payments, so it doesn't matter who has been paid first. The `outside_creditors`
+// together lose no more than they're still due together.
 fn spread_the_rest(
   still_due: [Euros],
-  outsiders: [Bool],
+  outside_creditors: [Bool],
   refunds: [Euros],
   surpluses: [Euros],
   others: [Euros],
 ) -> List<Euros> {
   require refunds.size == still_due.size, surpluses.size == still_due.size
-  require others.size == still_due.size, outsiders.size == still_due.size, still_due.sum() >= 0
+  require others.size == still_due.size,
+    outside_creditors.size == still_due.size,
+    still_due.sum() >= 0
   proved require every i in 0..still_due.size {
     refunds[i] >= 0
       and surpluses[i] >= 0
       and others[i] >= 0
       and still_due[i] <= refunds[i] + surpluses[i] + others[i]
-      and (surpluses[i] == 0 or not outsiders[i])
+      and (surpluses[i] == 0 or not outside_creditors[i])
   }
 
   claim result.size == still_due.size and result.sum() == still_due.sum()
   claim every i in 0..result.size { 0 <= result[i] <= max(still_due[i], 0) }
-  claim only(outsiders, result).sum() <= max(only(outsiders, still_due).sum(), 0)
+  claim only(outside_creditors, result).sum() <= max(only(outside_creditors, still_due).sum(), 0)
   claim range_list(0, result.size).sum(i => min(result[i], refunds[i])) == result.sum()
-    or every i, lost in result { lost >= min(still_due[i], refunds[i]) or outsiders[i] }
+    or every i, lost in result {
+      lost >= min(still_due[i], refunds[i]) or outside_creditors[i]
+    }
+
   claim every i in 0..result.size {
     every j in 0..result.size {
-      if result[i] > refunds[i] and not outsiders[j] { result[j] >= min(still_due[j], refunds[j]) }
+      if result[i] > refunds[i] and not outside_creditors[j] {
+        result[j] >= min(still_due[j], refunds[j])
+      }
     }
   }
 
   claim every i in 0..result.size {
     every j in 0..result.size {
-      if result[i] > refunds[i] + surpluses[i] and not outsiders[j] {
+      if result[i] > refunds[i] + surpluses[i] and not outside_creditors[j] {
         result[j] >= min(still_due[j], refunds[j] + surpluses[j])
       }
     }
@@ -648,35 +657,40 @@ fn spread_the_rest(
 
   count = still_due.size
   loss = still_due.sum()
-  most = max(members_total(outsiders, still_due), 0)
+  most = max(members_total(outside_creditors, still_due), 0)
   as_refund = List.filled_by(count, i => min(max(still_due[i], 0), refunds[i]))
-  on_refunds = take_within(most, outsiders, loss, as_refund)
+  on_refunds = take_within(most, outside_creditors, loss, as_refund)
   room = List.filled_by(count, i => max(still_due[i], 0) - on_refunds[i])
   on_surplus = spread_loss(loss - on_refunds.sum(), surpluses, room)
-  most_left = most - members_total(outsiders, on_refunds)
-  room_left =
-    room_within(most_left, outsiders, others, List.filled_by(count, i => room[i] - on_surplus[i]))
+  most_left = most - members_total(outside_creditors, on_refunds)
+  room_left = room_within(
+    most_left,
+    outside_creditors,
+    others,
+    List.filled_by(count, i => room[i] - on_surplus[i]),
+  )
   on_others = spread_loss(loss - on_refunds.sum() - on_surplus.sum(), others, room_left)
 
   lost = List.filled_by(count, i => on_refunds[i] + on_surplus[i] + on_others[i])
   prove lost.sum() == on_refunds.sum() + on_surplus.sum() + on_others.sum()
-  prove only(outsiders, lost).sum()
-    == only(outsiders, on_refunds).sum() + only(outsiders, on_others).sum()
-  prove 0 <= only(outsiders, on_others).sum() <= only(outsiders, room_left).sum()
-  prove only(outsiders, lost).sum() <= most
+  prove only(outside_creditors, lost).sum()
+    == only(outside_creditors, on_refunds).sum() + only(outside_creditors, on_others).sum()
+  prove 0 <= only(outside_creditors, on_others).sum() <= only(outside_creditors, room_left).sum()
+  prove only(outside_creditors, lost).sum() <= most
   prove on_refunds.sum() < loss or (on_surplus.sum() == 0 and on_others.sum() == 0)
   prove on_refunds.sum() < loss or every i in 0..count { lost[i] <= refunds[i] }
   prove on_others.sum() == 0 or every i in 0..count { on_surplus[i] == min(surpluses[i], room[i]) }
   prove lost.sum() >= loss by {
     if lost.sum() < loss {
       prove every i in 0..count { on_others[i] == min(others[i], room_left[i]) }
-      prove only(outsiders, on_others) == only(outsiders, room_left)
-      prove every i in 0..count { outsiders[i] or lost[i] >= still_due[i] }
-      prove lost.sum() - only(outsiders, lost).sum()
-        >= still_due.sum() - only(outsiders, still_due).sum()
+      prove only(outside_creditors, on_others) == only(outside_creditors, room_left)
+      prove every i in 0..count { outside_creditors[i] or lost[i] >= still_due[i] }
+      prove lost.sum() - only(outside_creditors, lost).sum()
+        >= still_due.sum() - only(outside_creditors, still_due).sum()
 
-      // So the outsiders' limit wasn't reached, and they too have lost all that they were due.
-      prove only(outsiders, lost).sum() < most
+      // So the outside creditors' limit wasn't reached, and they too have lost all that they were
+      // due.
+      prove only(outside_creditors, lost).sum() < most
       prove every i in 0..count { lost[i] >= still_due[i] }
     }
   }

@@ -5,7 +5,7 @@ test "heirs share what a donee can't pay, by what each was due" {
     Account { for_shares: 30, limit: 0 },
   ])
 
-  expect collection.transfers == [-30, 20, 10]
+  expect collection.net == [-30, 20, 10]
   expect collection.uncollectible == [60, 0, 0]
   expect collection.shortfalls == [0, 40, 20]
 }
@@ -17,7 +17,7 @@ test "an heir still pays the creditor when a donee pays nothing" {
     Account { for_debts: 100, limit: 0 },
   ])
 
-  expect collection.transfers == [0, -100, 100]
+  expect collection.net == [0, -100, 100]
   expect collection.shortfalls == [0, 150, 0]
 }
 
@@ -29,7 +29,7 @@ test "an heir's unpaid part of a debt is the creditor's loss, and not the other 
     Account { for_debts: 100, limit: 0 },
   ])
 
-  expect collection.transfers == [-40, -30, 0, 70]
+  expect collection.net == [-40, -30, 0, 70]
   expect collection.shortfalls == [0, 0, 0, 30]
 }
 
@@ -86,7 +86,7 @@ test "a refund that can't be made is lost by whoever was due it" {
     Account { for_debts: 70, limit: 0 },
   ])
 
-  expect collection.transfers == [10, -10, -70, 70]
+  expect collection.net == [10, -10, -70, 70]
   expect collection.shortfalls == [40, 0, 0, 0]
 }
 
@@ -213,12 +213,12 @@ fn is_settled_by_one_collection(drawn: [(Few, Few, Few)]) -> Bool {
   })
 
   first = collect(accounts)
-  for i, amount in first.transfers {
+  for i, amount in first.net {
     accounts[i].paid_already = amount
     accounts[i].limit += min(amount, 0)
   }
 
-  collect(accounts).transfers.all(amount => amount == 0)
+  collect(accounts).net.all(amount => amount == 0)
 }
 
 // Amounts of a few cents make the rounding matter.

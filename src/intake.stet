@@ -4,7 +4,7 @@ import ./agreement {
   are_shares_of, are_the_creditors, are_the_purses, has_the_gift_totals, has_the_gifts,
   has_the_net_estate, has_the_people, has_the_rapport_terms, has_the_shares, have_surfaced_from,
   is_fraction, is_read_from, is_revalued_from, is_transfer_for, names_pick_the_same_creditors,
-  ordering_keeps_the_gifts, ordering_keeps_the_marks, ordering_keeps_the_totals,
+  ordering_keeps_the_gifts, ordering_keeps_the_rapport_terms, ordering_keeps_the_totals,
   rapport_terms_ignore_cash,
 }
 import ./dossier {
@@ -14,8 +14,8 @@ import ./estate { Estate, Gift, Kind, Parts, Person, Purse }
 import ./money { Amount, Euros }
 import ./roster { Roster }
 import ./terms {
-  found_by, has_same_property, has_sound_dates, ids_in_order, is_insider, is_latest_by, net_lots,
-  owed_to, rank_of, worth, worth_held,
+  found_by, has_same_property, has_sound_dates, ids_in_order, is_heir_or_holder, net_lots, owed_to,
+  rank_of, worth, worth_held,
 }
 import ./transfers { Transfer, net_sent_to }
 
@@ -127,7 +127,8 @@ fn take_in_property(
         and person.found == found_by(names[i], supplied)
         and person.owed == owed_to(names[i], supplied)
         and person.outlay == max(-net_lots(names[i], supplied), 0)
-        and person.is_outside_creditor == (person.owed > 0 and not is_insider(names[i], supplied))
+        and person.is_outside_creditor
+          == (person.owed > 0 and not is_heir_or_holder(names[i], supplied))
     }
   }
 
@@ -158,7 +159,7 @@ fn take_in_property(
   lifetime_gifts =
     books.add_gifts(:lifetime_gift, division.gifts, surfaced.gifts, roster, ranks, shares)
 
-  insiders = insiders_of(rules, division, surfaced)
+  heirs_and_holders = heirs_and_holders_of(rules, division, surfaced)
 
   // Someone who bore more in debts than their lots are worth is owed the difference.
   people = List.filled_by(names.size, i => Person {
@@ -169,7 +170,8 @@ fn take_in_property(
     found: found[i],
     owed: max(borne[i] - lots[i], 0) + owed[i],
     outlay: max(borne[i] - lots[i], 0),
-    is_outside_creditor: (borne[i] > lots[i] or owed[i] > 0) and not insiders.has(names[i]),
+    is_outside_creditor: (borne[i] > lots[i] or owed[i] > 0)
+      and not heirs_and_holders.has(names[i]),
   })
 
   prove people.sum(person => person.inherited + person.found - person.owed)
@@ -186,14 +188,14 @@ fn take_in_property(
   prove estate.people.map(person => person.name) == names
   proof ordering_keeps_the_gifts(estate, supplied, listed.0, listed.1)
   proof ordering_keeps_the_totals(estate, supplied, listed.0, listed.1)
-  proof ordering_keeps_the_marks(estate, supplied, listed.0, listed.1)
+  proof ordering_keeps_the_rapport_terms(estate, supplied, listed.0, listed.1)
   Property { roster, estate, valuations: books.valuations, total: books.total }
 }
 
 // The heirs, and all who hold a lot, an asset, a bequest or a gift, whatever it's worth.
-fn insiders_of(rules: Rules, division: Division, surfaced: Surfaced) -> Set<Text> {
+fn heirs_and_holders_of(rules: Rules, division: Division, surfaced: Surfaced) -> Set<Text> {
   spec supplied = Dossier { people: [], rules, division, surfaced }
-  claim every name: Text { result.has(name) == is_insider(name, supplied) }
+  claim every name: Text { result.has(name) == is_heir_or_holder(name, supplied) }
 
   Set.of(
     rules.heirs.map(heir => Text(heir.name))

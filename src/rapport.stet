@@ -92,7 +92,7 @@ pub fn share_advances(estate: Estate, apportionment: Apportionment) -> Rapport {
   brought_back = List.filled_by(count, i => if is_sharing(i, estate) { surfaced[i] } else { 0 })
   gains = List.filled_by(count, i => {
     if not is_sharing(i, estate) { return Euros(0) }
-    brought_back[i] + reduction.missing[i] - reduction.from_inherited[i]
+    brought_back[i] + reduction.lacking[i] - reduction.from_inherited[i]
   })
 
   parts = share_out(max(gains.sum(), 0), estate)

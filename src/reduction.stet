@@ -5,7 +5,7 @@ import ./money { Euros, Source, take_in_order, take_pro_rata }
 pub data Reduction {
   protected: List<Euros>,  // for each person, their protected share
   needed: List<Euros>,  // for each person, what their advances leave of it
-  missing: List<Euros>,  // for each person, the part of it that they lack
+  lacking: List<Euros>,  // for each person, the part of it that they lack
   from_inherited: List<Euros>,  // for each person, what they give up of their inheritance
   surplus: List<Euros>,  // for each person, what they keep of it beyond their protected share
   sheltered: List<Euros>,  // for each gift, the part that makes up its holder's own share
@@ -41,7 +41,7 @@ pub fn reduce(estate: Estate, inherited: [Euros], values: [Euros]) -> Reduction 
   require inherited.size == estate.people.size, every amount in inherited { amount >= 0 }
   require values.size == estate.gifts.size, every value in values { value >= 0 }
 
-  claim result.protected.size == people.size and result.missing.size == people.size
+  claim result.protected.size == people.size and result.lacking.size == people.size
   claim result.from_inherited.size == people.size
   claim result.sheltered.size == gifts.size and result.from_gifts.size == gifts.size
 
@@ -57,10 +57,10 @@ pub fn reduce(estate: Estate, inherited: [Euros], values: [Euros]) -> Reduction 
 
   // Exactly what the heirs lack is taken, and not a cent more.
   claim every i in 0..people.size {
-    result.missing[i] == max(result.protected[i] - inherited[i] - advanced_to(i, gifts, values), 0)
+    result.lacking[i] == max(result.protected[i] - inherited[i] - advanced_to(i, gifts, values), 0)
   }
 
-  claim result.from_inherited.sum() + result.from_gifts.sum() == result.missing.sum()
+  claim result.from_inherited.sum() + result.from_gifts.sum() == result.lacking.sum()
 
   // The gifts lose just their excess over the disposable portion.
   spec disposable = inherited.sum() + values.sum() - result.protected.sum()
@@ -81,12 +81,12 @@ pub fn reduce(estate: Estate, inherited: [Euros], values: [Euros]) -> Reduction 
     inherited[i]
         - result.from_inherited[i]
         + held_by(i, gifts, result.sheltered)
-        + result.missing[i]
+        + result.lacking[i]
       >= result.protected[i]
   }
 
   claim result.surplus.size == people.size and every i, surplus in result.surplus {
-    kept = inherited[i] - result.from_inherited[i] + result.missing[i]
+    kept = inherited[i] - result.from_inherited[i] + result.lacking[i]
     surplus >= 0 and surplus == kept - max(result.protected[i] - advanced_to(i, gifts, values), 0)
   }
 
@@ -121,20 +121,20 @@ pub fn reduce(estate: Estate, inherited: [Euros], values: [Euros]) -> Reduction 
 
   protected = protected_shares(estate, inherited.sum() + values.sum())
   (sheltered, needed) = shelter_advances(estate, values, protected)
-  missing = List.filled_by(needed.size, i => max(needed[i] - inherited[i], 0))
+  lacking = List.filled_by(needed.size, i => max(needed[i] - inherited[i], 0))
   spare = List.filled_by(needed.size, i => max(inherited[i] - needed[i], 0))
   exposed = List.filled_by(values.size, i => Source {
     rank: estate.gifts[i].rank,
     available: values[i] - sheltered[i],
   })
 
-  prove missing.sum() - spare.sum() == needed.sum() - inherited.sum()
+  prove lacking.sum() - spare.sum() == needed.sum() - inherited.sum()
   prove exposed.sum(source => source.available) == values.sum() - sheltered.sum()
 
-  from_inherited = take_pro_rata(missing.sum(), spare)
-  from_gifts = take_in_order(missing.sum() - from_inherited.sum(), exposed)
+  from_inherited = take_pro_rata(lacking.sum(), spare)
+  from_gifts = take_in_order(lacking.sum() - from_inherited.sum(), exposed)
   surplus = List.filled_by(spare.size, i => spare[i] - from_inherited[i])
-  Reduction { protected, needed, missing, from_inherited, surplus, sheltered, from_gifts }
+  Reduction { protected, needed, lacking, from_inherited, surplus, sheltered, from_gifts }
 }
 
 // Rounding down gives equal heirs equal shares, and never cuts a gift for part of a cent.

@@ -29,7 +29,7 @@ test "a gift that just fits the disposable portion is left alone" {
 test "the excess comes from the gifts in order" {
   estate = family([(friend, 0, false), (friend, 1, false), (friend, 2, false)])
   reduction = reduce(estate, [60, 60, 0], [50, 100, 30])
-  expect reduction.missing == [40, 40, 0]
+  expect reduction.lacking == [40, 40, 0]
   expect reduction.from_gifts == [50, 30, 0]
 }
 
@@ -41,7 +41,7 @@ test "an heir's spare inheritance goes before any gift" {
 
 test "an advance is cut only down to its holder's own share" {
   reduction = reduce(family([(anne, 0, true), (friend, 1, false)]), [0, 0, 0], [120, 180])
-  expect reduction.missing == [0, 100, 0]
+  expect reduction.lacking == [0, 100, 0]
   expect reduction.from_gifts == [20, 80]
 }
 
@@ -59,7 +59,7 @@ test "of two advances of one rank, the one that's listed last makes up the share
 
 test "a gift on top of an heir's share doesn't count toward it" {
   reduction = reduce(family([(friend, 0, false), (bruno, 1, false)]), [60, 60, 0], [80, 100])
-  expect reduction.missing == [40, 40, 0]
+  expect reduction.lacking == [40, 40, 0]
   expect reduction.from_gifts == [80, 0]
 }
 

@@ -224,8 +224,8 @@ fn statement(i: Int, estate: Estate, outcome: Outcome) -> Statement {
     for_shares: outcome.accounts[i].for_shares,
     for_rapport: outcome.accounts[i].for_rapport,
     paid_already: outcome.accounts[i].paid_already,
-    pays: max(-outcome.collection.transfers[i], 0),
-    receives: max(outcome.collection.transfers[i], 0),
+    pays: max(-outcome.collection.net[i], 0),
+    receives: max(outcome.collection.net[i], 0),
     uncollectible: outcome.collection.uncollectible[i],
     shortfall: outcome.collection.shortfalls[i],
     unfunded_debt: estate.people[i].owed - outcome.apportionment.funding.repaid[i],

@@ -80,7 +80,7 @@ proof fn purses_are_updated(
   require balance(estate, before) returns _, shows(first, estate, balance(estate, before))
   require has_matching_payments(first), records(later, first, dossier)
 
-  spec net = balance(estate, before).collection.transfers
+  spec net = balance(estate, before).collection.net
   claim are_purses_after(net, before, after)
 
   prove every i, person in first.people {
@@ -100,7 +100,7 @@ proof fn second_adds_nothing(
   require after.size == estate.people.size, after.sum(purse => purse.paid_already) == 0
   require balance(estate, before) returns _, shows(first, estate, balance(estate, before))
   require balance(estate, after) returns _, shows(second, estate, balance(estate, after))
-  require are_purses_after(balance(estate, before).collection.transfers, before, after)
+  require are_purses_after(balance(estate, before).collection.net, before, after)
 
   claim adds_nothing(second, first)
 

@@ -144,7 +144,7 @@ pub spec fn is_sharing_heir(name: Text, rules: Rules) -> Bool {
 }
 
 // Whether this is an heir, or someone who holds a lot, an asset, a bequest or a gift.
-pub spec fn is_insider(name: Text, dossier: Dossier) -> Bool {
+pub spec fn is_heir_or_holder(name: Text, dossier: Dossier) -> Bool {
   dossier.rules.heirs.any(heir => heir.name == name)
     or dossier.division.lots.any(lot => lot.held_by == name)
     or dossier.division.bequests.any(bequest => bequest.to == name)
@@ -157,7 +157,7 @@ pub spec fn is_insider(name: Text, dossier: Dossier) -> Bool {
 pub spec fn is_outside_creditor(name: Text, dossier: Dossier) -> Bool {
   opaque
 
-  owed_to(name, dossier) > 0 and not is_insider(name, dossier)
+  owed_to(name, dossier) > 0 and not is_heir_or_holder(name, dossier)
 }
 
 // What a person has from the estate, other than bequests.

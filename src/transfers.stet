@@ -1,4 +1,6 @@
-// Turns what each person pays or receives into transfers from one person to another.
+// Transfers from one person to another. `pair_up` turns what each person pays or receives into the
+// transfers to propose. `net_sent_to` nets the recorded ones pair by pair, to find what each person
+// has paid the creditors.
 import ./money { Euros }
 
 // `from` and `to` are positions in the list of people.

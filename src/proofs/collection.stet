@@ -23,41 +23,41 @@ proof fn refunds_bear_the_rest(
 }
 
 // The outside creditors lose in two steps, and each takes no more than they have left to receive.
-proof fn outsiders_lose_only_their_due(
-  outsiders: [Bool],
+proof fn outside_creditors_lose_only_their_due(
+  outside_creditors: [Bool],
   due: [Euros],
   room: [Euros],
   first: [Euros],
   still_due: [Euros],
   second: [Euros],
   shortfalls: [Euros],
-  transfers: [Euros],
+  net: [Euros],
 ) {
-  spec count = outsiders.size
+  spec count = outside_creditors.size
 
   require due.size == count, room.size == count, first.size == count, still_due.size == count
-  require second.size == count, shortfalls.size == count, transfers.size == count
+  require second.size == count, shortfalls.size == count, net.size == count
   require every i in 0..count {
-    if outsiders[i] {
+    if outside_creditors[i] {
       0 <= first[i] <= room[i]
         and second[i] >= 0
         and still_due[i] == due[i] - first[i]
         and shortfalls[i] == first[i] + second[i]
-        and transfers[i] == due[i] - shortfalls[i]
+        and net[i] == due[i] - shortfalls[i]
     }
   }
 
-  require only(outsiders, room).sum() <= max(only(outsiders, due).sum(), 0)
-  require only(outsiders, second).sum() <= max(only(outsiders, still_due).sum(), 0)
+  require only(outside_creditors, room).sum() <= max(only(outside_creditors, due).sum(), 0)
+  require only(outside_creditors, second).sum() <= max(only(outside_creditors, still_due).sum(), 0)
 
-  spec lost = only(outsiders, shortfalls).sum()
-  claim 0 <= lost <= max(only(outsiders, due).sum(), 0)
-  claim only(outsiders, transfers).sum() == only(outsiders, due).sum() - lost
+  spec lost = only(outside_creditors, shortfalls).sum()
+  claim 0 <= lost <= max(only(outside_creditors, due).sum(), 0)
+  claim only(outside_creditors, net).sum() == only(outside_creditors, due).sum() - lost
 
-  prove 0 <= only(outsiders, first).sum() <= only(outsiders, room).sum()
-  prove only(outsiders, still_due).sum()
-    == only(outsiders, due).sum() - only(outsiders, first).sum()
-  prove lost == only(outsiders, first).sum() + only(outsiders, second).sum()
+  prove 0 <= only(outside_creditors, first).sum() <= only(outside_creditors, room).sum()
+  prove only(outside_creditors, still_due).sum()
+    == only(outside_creditors, due).sum() - only(outside_creditors, first).sum()
+  prove lost == only(outside_creditors, first).sum() + only(outside_creditors, second).sum()
 }
 
 // All that's taken for what's missing is borne by the stakes, and nothing else exceeds a due.
@@ -105,11 +105,9 @@ pub proof fn collecting_again_moves_nothing(accounts: [Account], later: [Account
   spec first = collect(accounts)
   spec second = collect(later)
 
-  require every i in 0..accounts.size {
-    is_account_after(first.transfers[i], accounts[i], later[i])
-  }
+  require every i in 0..accounts.size { is_account_after(first.net[i], accounts[i], later[i]) }
 
-  claim every amount in second.transfers { amount == 0 }
+  claim every amount in second.net { amount == 0 }
   claim second.uncollectible == first.uncollectible and second.shortfalls == first.shortfalls
 
   prove every i in 0..accounts.size { unpaid_by(later[i]) == unpaid_by(accounts[i]) }
@@ -121,7 +119,7 @@ pub proof fn collecting_again_moves_nothing(accounts: [Account], later: [Account
       <= bearable_by(accounts[i])
   }
 
-  the_same_is_missing(accounts, later, first.transfers, first.on_surplus.in_all, first.on_protected)
+  the_same_is_missing(accounts, later, first.net, first.on_surplus.in_all, first.on_protected)
   prove surplus_claims(later) == surplus_claims(accounts)
   prove protected_claims(later) == protected_claims(accounts)
   prove unpaid_of_rapport(later) == unpaid_of_rapport(accounts)
@@ -189,13 +187,13 @@ pub proof fn collecting_again_moves_nothing(accounts: [Account], later: [Account
     less(later_room, first.on_surplus_left),
   )
 
-  prove outsiders_in(later) == outsiders_in(accounts)
+  prove outside_creditors_in(later) == outside_creditors_in(accounts)
   prove later.map(account => balance_of(account) + unpaid_by(account)) == first.shortfalls
-  members_total_rises(outsiders_in(accounts), first.on_creditors, first.shortfalls)
+  members_total_rises(outside_creditors_in(accounts), first.on_creditors, first.shortfalls)
   group_slack_is_ignored(
     (first.on_creditors, second.on_creditors),
     (first.creditors_room, second.creditors_room),
-    (max(due_to_outsiders(accounts), 0), max(due_to_outsiders(later), 0)),
+    (max(due_to_outside_creditors(accounts), 0), max(due_to_outside_creditors(later), 0)),
     (
       less(less(room, first.on_surplus_left), first.on_lots),
       less(less(later_room, first.on_surplus_left), first.on_lots),
@@ -205,29 +203,26 @@ pub proof fn collecting_again_moves_nothing(accounts: [Account], later: [Account
       - first.on_protected.sum()
       - first.on_surplus_left.sum()
       - first.on_lots.sum(),
-    outsiders_in(accounts),
+    outside_creditors_in(accounts),
     creditors_claims(accounts),
   )
-  prove every i in 0..accounts.size { second.transfers[i] >= 0 }
-  prove every i in 0..accounts.size { second.transfers[i] == 0 }
+  prove every i in 0..accounts.size { second.net[i] >= 0 }
+  prove every i in 0..accounts.size { second.net[i] == 0 }
 }
 
 // Someone who has been paid may have less room, but still has room for the losses that they bore.
 proof fn the_same_is_missing(
   accounts: [Account],
   later: [Account],
-  transfers: [Euros],
+  net: [Euros],
   surpluses: [Euros],
   shares: [Euros],
 ) {
   spec count = accounts.size
 
-  require later.size == count,
-    transfers.size == count,
-    surpluses.size == count,
-    shares.size == count
+  require later.size == count, net.size == count, surpluses.size == count, shares.size == count
   require every i, account in accounts {
-    is_account_after(transfers[i], account, later[i])
+    is_account_after(net[i], account, later[i])
       and unpaid_by(later[i]) == unpaid_by(account)
       and surpluses[i] + shares[i] <= bearable_by(later[i]) <= bearable_by(account)
   }

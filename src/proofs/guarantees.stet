@@ -33,7 +33,7 @@ spec fn shows_the_people(settlement: Settlement, estate: Estate, outcome: Outcom
       and outcome.rapport.brought_back.get(i) == person.brought_back
       and person.for_rapport == account.for_rapport
       and person.paid_already == account.paid_already
-      and outcome.collection.transfers.get(i) is some(net)
+      and outcome.collection.net.get(i) is some(net)
       and person.pays == max(-net, 0)
       and person.receives == max(net, 0)
       and outcome.collection.uncollectible.get(i) == person.uncollectible
@@ -117,7 +117,7 @@ pub proof fn payments_follow(
   claim has_matching_payments(settlement)
   claim shows_every_loss(settlement)
 
-  spec net = outcome.collection.transfers
+  spec net = outcome.collection.net
   gains_less_losses(net)
   prove settlement.people.sum(person => person.uncollectible)
     == outcome.collection.uncollectible.sum()
@@ -525,18 +525,23 @@ pub proof fn sparing_follows(
   spec accounts = outcome.accounts
 
   require shows_the_people(settlement, estate, outcome), has_the_dues(settlement, dossier, accounts)
-  require spares_the_outsiders(outcome.collection, accounts)
+  require spares_the_outside_creditors(outcome.collection, accounts)
 
   claim spares_outside_creditors(settlement, dossier)
 
-  prove outsiders_total(accounts, outcome.collection.shortfalls)
+  prove outside_creditors_total(accounts, outcome.collection.shortfalls)
     == settlement.people.sum(person => {
       if terms.is_outside_creditor(person.name, dossier) { person.shortfall } else { 0 }
     })
 
-  prove outsiders_total(accounts, outcome.collection.transfers) == settlement.people.sum(person => {
-    if terms.is_outside_creditor(person.name, dossier) { person.receives - person.pays } else { 0 }
-  })
+  prove outside_creditors_total(accounts, outcome.collection.net)
+    == settlement.people.sum(person => {
+      if terms.is_outside_creditor(person.name, dossier) {
+        person.receives - person.pays
+      } else {
+        0
+      }
+    })
 }
 
 proof fn lines_are_the_gifts(
