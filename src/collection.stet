@@ -3,11 +3,11 @@ part proofs/collection
 
 import ./money { Amount, Euros }
 import ./spreading {
-  group_slack_is_ignored, is_room_within, is_spread, less, members_total, members_total_rises, only,
-  room_within, slack_is_ignored, spread_loss, take_within,
+  group_ignores_spare_room, is_room_within, is_spread, less, members_total, members_total_rises,
+  only, room_within, spread_ignores_spare_room, spread_loss, take_within,
 }
 import ./surpluses {
-  SurplusLosses, is_spread_over_surpluses, spare_room_is_ignored, spread_over_surpluses,
+  SurplusLosses, is_spread_over_surpluses, surpluses_ignore_spare_room, spread_over_surpluses,
 }
 
 // One person's position. An amount is positive if it goes to them, and negative if it's from them.

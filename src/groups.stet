@@ -26,9 +26,9 @@ pub proof fn members_total_rises(group: [Bool], lower: [Euros], higher: [Euros])
   claim only(group, lower).sum() <= only(group, higher).sum()
 }
 
-// Whether `caps` spreads `most` over the members, and leaves everyone else their room.
+// Whether `cut_room` spreads `most` over the members, and leaves everyone else their room.
 pub spec fn is_room_within(
-  caps: [Euros],
+  cut_room: [Euros],
   most: Euros,
   group: [Bool],
   claims: [Euros],
@@ -36,10 +36,10 @@ pub spec fn is_room_within(
 ) -> Bool {
   opaque
 
-  caps.size == room.size
+  cut_room.size == room.size
     and group.size == room.size
-    and is_spread(only(group, caps), most, claims, only(group, room))
-    and every i, cap in caps { 0 <= cap <= room[i] and (group[i] or cap == room[i]) }
+    and is_spread(only(group, cut_room), most, claims, only(group, room))
+    and every i, amount in cut_room { 0 <= amount <= room[i] and (group[i] or amount == room[i]) }
 }
 
 // Cuts each member's room down to their part of `most`. However large a loss is then spread over
@@ -49,19 +49,19 @@ pub fn room_within(most: Euros, group: [Bool], claims: [Euros], room: [Euros]) -
   require every amount in claims { amount >= 0 }, every amount in room { amount >= 0 }
 
   claim result.size == room.size and only(group, result).sum() <= most
-  claim every i, cap in result { 0 <= cap <= room[i] and (group[i] or cap == room[i]) }
-  claim every i, cap in result {
-    if group[i] { cap <= claims[i] }
+  claim every i, amount in result { 0 <= amount <= room[i] and (group[i] or amount == room[i]) }
+  claim every i, amount in result {
+    if group[i] { amount <= claims[i] }
   }
 
   claim only(group, result).sum() == most
-    or every i, cap in result { cap >= min(claims[i], room[i]) }
+    or every i, amount in result { amount >= min(claims[i], room[i]) }
   claim is_room_within(result, most, group, claims, room)
 
   parts = spread_loss(most, claims, members_amounts(group, room))
-  caps = List.filled_by(room.size, i => if group[i] { parts[i] } else { room[i] })
-  prove only(group, caps) == parts
-  caps
+  cut_room = List.filled_by(room.size, i => if group[i] { parts[i] } else { room[i] })
+  prove only(group, cut_room) == parts
+  cut_room
 }
 
 // As `take_pro_rata`, but the members give no more than `most` together, and the others the rest.
@@ -92,9 +92,9 @@ pub fn take_within(most: Euros, group: [Bool], wanted: Euros, available: [Euros]
 }
 
 // Less room changes nothing, for the group or for anyone, if the losses still fit in it.
-pub proof fn group_slack_is_ignored(
+pub proof fn group_ignores_spare_room(
   losses: ([Euros], [Euros]),
-  caps: ([Euros], [Euros]),
+  cut_room: ([Euros], [Euros]),
   most: (Euros, Euros),
   room: ([Euros], [Euros]),
   loss: Euros,
@@ -105,34 +105,42 @@ pub proof fn group_slack_is_ignored(
 
   require losses.0.size == count, room.0.size == count, room.1.size == count
   require every amount in claims { amount >= 0 }
-  require is_room_within(caps.0, most.0, group, claims, room.0)
-  require is_room_within(caps.1, most.1, group, claims, room.1)
-  require is_spread(losses.0, loss, claims, caps.0), is_spread(losses.1, loss, claims, caps.1)
+  require is_room_within(cut_room.0, most.0, group, claims, room.0)
+  require is_room_within(cut_room.1, most.1, group, claims, room.1)
+  require is_spread(losses.0, loss, claims, cut_room.0),
+    is_spread(losses.1, loss, claims, cut_room.1)
   require every i in 0..count { 0 <= losses.0[i] <= room.1[i] <= room.0[i] }
   require only(group, losses.0).sum() <= most.1 <= most.0
 
   claim losses.1 == losses.0
 
   spec lost = only(group, losses.0)
-  spec parts = only(group, caps.0)
-  spec later_parts = only(group, caps.1)
+  spec parts = only(group, cut_room.0)
+  spec later_parts = only(group, cut_room.1)
 
   if lost == parts {
     // The members lost all that they could, so each has the same part again.
     prove is_spread(parts, most.1, claims, only(group, room.0))
-    slack_is_ignored(parts, later_parts, most.1, claims, only(group, room.0), only(group, room.1))
-    slack_is_ignored(losses.0, losses.1, loss, claims, caps.0, caps.1)
+    spread_ignores_spare_room(
+      parts,
+      later_parts,
+      most.1,
+      claims,
+      only(group, room.0),
+      only(group, room.1),
+    )
+    spread_ignores_spare_room(losses.0, losses.1, loss, claims, cut_room.0, cut_room.1)
   } else {
     // The group's limit had no effect, and each member's new part still covers their loss.
-    unreached_limit_is_ignored(losses.0, caps.0, most.0, room.0, loss, group, claims)
+    unreached_limit_is_ignored(losses.0, cut_room.0, most.0, room.0, loss, group, claims)
     parts_cover_the_losses(losses.0, later_parts, most.1, room.0, room.1, loss, group, claims)
-    slack_is_ignored(losses.0, losses.1, loss, claims, room.0, caps.1)
+    spread_ignores_spare_room(losses.0, losses.1, loss, claims, room.0, cut_room.1)
   }
 }
 
 proof fn unreached_limit_is_ignored(
   losses: [Euros],
-  caps: [Euros],
+  cut_room: [Euros],
   most: Euros,
   room: [Euros],
   loss: Euros,
@@ -140,19 +148,20 @@ proof fn unreached_limit_is_ignored(
   claims: [Euros],
 ) {
   spec count = claims.size
-  spec parts = only(group, caps)
+  spec parts = only(group, cut_room)
 
-  require losses.size == count, caps.size == count, room.size == count, group.size == count
+  require losses.size == count, cut_room.size == count, room.size == count, group.size == count
   require every amount in claims { amount >= 0 }
-  require every i, cap in caps { 0 <= cap <= room[i] and (group[i] or cap == room[i]) }
-  require is_spread(parts, most, claims, only(group, room)), is_spread(losses, loss, claims, caps)
+  require every i, amount in cut_room { 0 <= amount <= room[i] and (group[i] or amount == room[i]) }
+  require is_spread(parts, most, claims, only(group, room)),
+    is_spread(losses, loss, claims, cut_room)
   require only(group, losses) != parts
 
   claim is_spread(losses, loss, claims, room)
 
   prove every stage: Stage {
     every last: Stage {
-      if is_at(stage, losses, claims, caps) and is_at(last, parts, claims, only(group, room)) {
+      if is_at(stage, losses, claims, cut_room) and is_at(last, parts, claims, only(group, room)) {
         is_at(stage, losses, claims, room)
       }
     }

@@ -1,4 +1,5 @@
-// Spreads a loss over claims, in a way that a second reopening will repeat to the cent.
+// Spreads a loss over claims, in a way that a second reopening will repeat to the cent. A person's
+// *room* is the most that they can be made to lose, and what a loss doesn't use of it is *spare*.
 part groups
 
 import ./money { Euros, take_pro_rata }
@@ -17,72 +18,72 @@ spec fn level_of(person: Int, stage: Stage) -> Int {
   if person < stage.ahead { stage.level + 1 } else { stage.level }
 }
 
-// Whether everyone has lost their level's fraction of their claim, or has reached their cap.
-spec fn is_at(stage: Stage, losses: [Euros], claims: [Euros], caps: [Euros]) -> Bool {
+// Whether everyone has lost their level's fraction of their claim, or has no room left.
+spec fn is_at(stage: Stage, losses: [Euros], claims: [Euros], room: [Euros]) -> Bool {
   top = max(claims.sum().units, 1)
-  losses.size == claims.size and caps.size == claims.size and every i in 0..claims.size {
-    losses[i].units == min(caps[i].units, cents_lost(claims[i].units, level_of(i, stage), top))
+  losses.size == claims.size and room.size == claims.size and every i in 0..claims.size {
+    losses[i].units == min(room[i].units, cents_lost(claims[i].units, level_of(i, stage), top))
   }
 }
 
-// Whether `losses` spreads a loss by one common level, as far as the claims and the caps go.
-pub spec fn is_spread(losses: [Euros], loss: Euros, claims: [Euros], caps: [Euros]) -> Bool {
+// Whether `losses` spreads a loss by one common level, as far as the claims and the room go.
+pub spec fn is_spread(losses: [Euros], loss: Euros, claims: [Euros], room: [Euros]) -> Bool {
   opaque
 
   losses.size == claims.size
-    and caps.size == claims.size
+    and room.size == claims.size
     and losses.sum() <= loss
-    and (losses.sum() == loss or every i in 0..claims.size { losses[i] == min(claims[i], caps[i]) })
+    and (losses.sum() == loss or every i in 0..claims.size { losses[i] == min(claims[i], room[i]) })
     and (every i in 0..claims.size { losses[i] <= claims[i] })
-    and any stage: Stage { is_at(stage, losses, claims, caps) }
+    and any stage: Stage { is_at(stage, losses, claims, room) }
 }
 
-// What's left of each claim or cap after a loss.
-pub spec fn less(room: [Euros], lost: [Euros]) -> [Euros] {
-  range_list(0, room.size).map(i => room[i] - (lost.get(i) else 0))
+// What's left of each person's claim or room after a loss.
+pub spec fn less(amounts: [Euros], lost: [Euros]) -> [Euros] {
+  range_list(0, amounts.size).map(i => amounts[i] - (lost.get(i) else 0))
 }
 
 // Spreads as much of a loss as it can in proportion to the claims. Nobody loses more than their
-// claim or their cap.
+// claim or their room.
 //
-// Everyone's loss rises with one common level, so a cap that isn't exceeded has no effect. Sharing
-// by largest remainders would let it move a cent, and a second reopening would then propose a
-// payment of that cent.
-pub fn spread_loss(loss: Euros, claims: [Euros], caps: [Euros]) -> List<Euros> {
-  require loss >= 0, claims.size == caps.size
-  require every amount in claims { amount >= 0 }, every cap in caps { cap >= 0 }
+// Everyone's loss rises with one common level, so spare room has no effect. Sharing by largest
+// remainders would let it move a cent, and a second reopening would then propose a payment of that
+// cent.
+pub fn spread_loss(loss: Euros, claims: [Euros], room: [Euros]) -> List<Euros> {
+  require loss >= 0, claims.size == room.size
+  require every amount in claims { amount >= 0 }, every amount in room { amount >= 0 }
 
   claim result.size == claims.size and result.sum() <= loss
-  claim every i in 0..result.size { 0 <= result[i] <= min(claims[i], caps[i]) }
-  claim is_spread(result, loss, claims, caps)
+  claim every i in 0..result.size { 0 <= result[i] <= min(claims[i], room[i]) }
+  claim is_spread(result, loss, claims, room)
 
   top = max(claims.sum().units, 1)
   prove every amount in claims {
     cents_lost(amount.units, 0, top) == 0 and cents_lost(amount.units, top, top) == amount.units
   }
 
-  var above = losses_at(top, top, claims, caps)
+  var above = losses_at(top, top, claims, room)
   if above.sum() <= loss {
-    prove is_at(Stage { level: top, ahead: 0 }, above, claims, caps)
+    prove is_at(Stage { level: top, ahead: 0 }, above, claims, room)
     return above
   }
 
   var low = 0, high = top, losses = List.filled(claims.size, Euros(0))
   if loss == 0 {
-    prove is_at(Stage { level: 0, ahead: 0 }, losses, claims, caps)
+    prove is_at(Stage { level: 0, ahead: 0 }, losses, claims, room)
     return losses
   }
 
   while high - low > 1 {
     invariant 0 <= low < high <= top and losses.sum() <= loss < above.sum()
-    invariant is_at(Stage { level: low, ahead: 0 }, losses, claims, caps)
-      and is_at(Stage { level: high, ahead: 0 }, above, claims, caps)
+    invariant is_at(Stage { level: low, ahead: 0 }, losses, claims, room)
+      and is_at(Stage { level: high, ahead: 0 }, above, claims, room)
     invariant every i in 0..claims.size {
-      0 <= losses[i] <= min(claims[i], caps[i]) and above[i] <= min(claims[i], caps[i])
+      0 <= losses[i] <= min(claims[i], room[i]) and above[i] <= min(claims[i], room[i])
     }
 
     middle = low + (high - low) / 2
-    tried = losses_at(middle, top, claims, caps)
+    tried = losses_at(middle, top, claims, room)
     if tried.sum() <= loss {
       low = middle
       losses = tried
@@ -112,53 +113,53 @@ pub fn spread_loss(loss: Euros, claims: [Euros], caps: [Euros]) -> List<Euros> {
     ahead += 1
   }
 
-  prove is_at(Stage { level: low, ahead }, losses, claims, caps)
+  prove is_at(Stage { level: low, ahead }, losses, claims, room)
   losses
 }
 
 // What each person loses if `level / top` of every claim is lost.
-fn losses_at(level: Int, top: Int, claims: [Euros], caps: [Euros]) -> List<Euros> {
-  proved require 0 <= level <= top, top > 0, claims.size == caps.size
-  proved require every amount in claims { amount >= 0 }, every cap in caps { cap >= 0 }
+fn losses_at(level: Int, top: Int, claims: [Euros], room: [Euros]) -> List<Euros> {
+  proved require 0 <= level <= top, top > 0, claims.size == room.size
+  proved require every amount in claims { amount >= 0 }, every amount in room { amount >= 0 }
 
   claim result.size == claims.size
-  claim every i in 0..result.size { 0 <= result[i] <= min(claims[i], caps[i]) }
+  claim every i in 0..result.size { 0 <= result[i] <= min(claims[i], room[i]) }
   claim every i in 0..result.size {
-    result[i].units == min(caps[i].units, cents_lost(claims[i].units, level, top))
+    result[i].units == min(room[i].units, cents_lost(claims[i].units, level, top))
   }
 
   List.filled_by(claims.size, i => {
-    min(caps[i], claims[i].mul_div(level, top, :half_up) else panic("the level is at most the top"))
+    min(room[i], claims[i].mul_div(level, top, :half_up) else panic("the level is at most the top"))
   })
 }
 
-// Lowering the caps changes nothing, if nobody's loss is above their new cap.
-pub proof fn slack_is_ignored(
+// Less room changes nothing, if everyone's loss still fits in theirs.
+pub proof fn spread_ignores_spare_room(
   first: [Euros],
   second: [Euros],
   loss: Euros,
   claims: [Euros],
-  caps: [Euros],
+  room: [Euros],
   lower: [Euros],
 ) {
   require first.size == claims.size,
     second.size == claims.size,
-    caps.size == claims.size,
+    room.size == claims.size,
     lower.size == claims.size
   require every amount in claims { amount >= 0 }
-  require is_spread(first, loss, claims, caps), is_spread(second, loss, claims, lower)
-  require every i in 0..claims.size { first[i] <= lower[i] <= caps[i] }
+  require is_spread(first, loss, claims, room), is_spread(second, loss, claims, lower)
+  require every i in 0..claims.size { first[i] <= lower[i] <= room[i] }
 
   claim second == first
 
   prove every stage: Stage {
     every other: Stage {
-      if is_at(stage, first, claims, caps) and is_at(other, second, claims, lower) {
+      if is_at(stage, first, claims, room) and is_at(other, second, claims, lower) {
         second == first
       }
     }
   } by {
-    // Both are stages under the lower caps. One is then nowhere above the other, and their sums
+    // Both are stages with the lower room. One is then nowhere above the other, and their sums
     // agree.
     prove is_at(stage, first, claims, lower)
     if is_no_later(stage, other) {
@@ -179,12 +180,12 @@ proof fn losses_rise(
   less: [Euros],
   more: [Euros],
   claims: [Euros],
-  caps: [Euros],
+  room: [Euros],
 ) {
   require every amount in claims { amount >= 0 }
   require is_no_later(stage, later),
-    is_at(stage, less, claims, caps),
-    is_at(later, more, claims, caps)
+    is_at(stage, less, claims, room),
+    is_at(later, more, claims, room)
 
   claim every i in 0..claims.size { less[i] <= more[i] }
 }

@@ -1,4 +1,4 @@
-test "a loss is spread in full, as far as the claims and caps go" (
+test "a loss is spread in full, as far as the claims and the room go" (
   loss: u8,
   drawn: List<(u8, u8)>,
 ) {

@@ -1,6 +1,6 @@
 // Spreads what's unpaid to the heirs over what they're due beyond their protected shares.
 import ./money { Euros }
-import ./spreading { is_spread, less, slack_is_ignored, spread_loss }
+import ./spreading { is_spread, less, spread_ignores_spare_room, spread_loss }
 
 // Each list has what each person loses.
 pub data SurplusLosses {
@@ -81,7 +81,7 @@ pub fn spread_over_surpluses(
 }
 
 // Less room changes nothing, if everyone's loss still fits in theirs.
-pub proof fn spare_room_is_ignored(
+pub proof fn surpluses_ignore_spare_room(
   first: SurplusLosses,
   second: SurplusLosses,
   loss: Euros,
@@ -104,9 +104,13 @@ pub proof fn spare_room_is_ignored(
   spec room_left = less(room, first.on_rapport)
   spec lower_left = less(lower, first.on_rapport)
   prove adds_up(first, room.size) and adds_up(second, room.size)
-  slack_is_ignored(first.on_rapport, second.on_rapport, unpaid_rapport, rapport, room, lower)
-  slack_is_ignored(first.on_surplus, second.on_surplus, rest, surpluses, room_left, lower_left)
-  slack_is_ignored(
+  spread_ignores_spare_room(
+    first.on_rapport, second.on_rapport, unpaid_rapport, rapport, room, lower,
+  )
+  spread_ignores_spare_room(
+    first.on_surplus, second.on_surplus, rest, surpluses, room_left, lower_left,
+  )
+  spread_ignores_spare_room(
     first.on_rapport_left,
     second.on_rapport_left,
     rest - first.on_surplus.sum(),

@@ -149,7 +149,7 @@ pub proof fn collecting_again_moves_nothing(accounts: [Account], later: [Account
       <= room_of(accounts)[i]
   }
 
-  spare_room_is_ignored(
+  surpluses_ignore_spare_room(
     first.on_surplus,
     second.on_surplus,
     unpaid_to_heirs(accounts),
@@ -159,7 +159,7 @@ pub proof fn collecting_again_moves_nothing(accounts: [Account], later: [Account
     room_of(accounts),
     room_of(later),
   )
-  slack_is_ignored(
+  spread_ignores_spare_room(
     first.on_protected,
     second.on_protected,
     unpaid_to_heirs(accounts) - surpluses.sum(),
@@ -170,7 +170,7 @@ pub proof fn collecting_again_moves_nothing(accounts: [Account], later: [Account
 
   spec room = less(less(room_of(accounts), surpluses), first.on_protected)
   spec later_room = less(less(room_of(later), surpluses), first.on_protected)
-  slack_is_ignored(
+  spread_ignores_spare_room(
     first.on_surplus_left,
     second.on_surplus_left,
     all_missing(accounts),
@@ -178,7 +178,7 @@ pub proof fn collecting_again_moves_nothing(accounts: [Account], later: [Account
     room,
     later_room,
   )
-  slack_is_ignored(
+  spread_ignores_spare_room(
     first.on_lots,
     second.on_lots,
     all_missing(accounts) - first.on_surplus_left.sum(),
@@ -190,7 +190,7 @@ pub proof fn collecting_again_moves_nothing(accounts: [Account], later: [Account
   prove outside_creditors_in(later) == outside_creditors_in(accounts)
   prove later.map(account => balance_of(account) + unpaid_by(account)) == first.shortfalls
   members_total_rises(outside_creditors_in(accounts), first.on_creditors, first.shortfalls)
-  group_slack_is_ignored(
+  group_ignores_spare_room(
     (first.on_creditors, second.on_creditors),
     (first.creditors_room, second.creditors_room),
     (max(due_to_outside_creditors(accounts), 0), max(due_to_outside_creditors(later), 0)),
