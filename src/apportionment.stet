@@ -11,8 +11,9 @@ pub data Apportionment {
   reduction: Reduction,
   protected_lots: List<Euros>,  // the part of each protected share that the heir's own lots make up
 
-  // How much of a creditor's repayment their own part of the debts cancels, beyond any set-off.
-  netted: List<Euros>,
+  // The two sides of `for_debts`, with any set-off taken off both.
+  repayments: List<Euros>,  // what the estate should repay each person
+  own_parts: List<Euros>,   // what the debts take from each person
 
   // These have an amount for each person, which is negative if they have to give it up.
   for_debts: List<Euros>,
@@ -143,10 +144,10 @@ pub fn apportion(estate: Estate) -> Apportionment {
 
   // They give up no more than that even if they lose their repayment, their surplus and their
   // protected lots.
-  claim result.protected_lots.size == people.size and result.netted.size == people.size
+  claim result.protected_lots.size == people.size
+  claim result.repayments.size == people.size and result.own_parts.size == people.size
   claim every i in 0..people.size {
-    max(-result.for_debts[i], 0)
-        + result.netted[i]
+    result.own_parts[i]
         + max(result.reduction.surplus[i] - result.for_shares[i], 0)
         + result.protected_lots[i]
       <= people[i].inherited + people[i].found + cut_from(i, estate, result)
@@ -160,8 +161,8 @@ pub fn apportion(estate: Estate) -> Apportionment {
     needed = max(result.reduction.protected[i] - advanced_to(i, gifts, after_debts), 0)
     result.funding.from_found[i] == min(taken, person.found)
       and result.protected_lots[i] == min(lots_left, needed)
-      and result.netted[i]
-        == max(min(result.funding.repaid[i], taken) - result.funding.set_off[i], 0)
+      and result.own_parts[i] == max(taken - result.funding.set_off[i], 0)
+      and result.repayments[i] - result.own_parts[i] == result.for_debts[i]
   }
 
   // Everyone is left with their protected share, and what the estate can repay them.
@@ -195,7 +196,8 @@ pub fn apportion(estate: Estate) -> Apportionment {
   taken =
     List.filled_by(count, i => funding.from_found[i] + funding.from_inherited[i] + cut_for_debts[i])
   for_debts = List.filled_by(count, i => funding.repaid[i] - taken[i])
-  netted = List.filled_by(count, i => max(min(funding.repaid[i], taken[i]) - funding.set_off[i], 0))
+  own_parts = List.filled_by(count, i => max(taken[i] - funding.set_off[i], 0))
+  repayments = List.filled_by(count, i => funding.repaid[i] - min(funding.set_off[i], taken[i]))
 
   for_shares = List.filled_by(count, i => {
     windfall[i] + reduction.lacking[i] - found[i] - reduction.from_inherited[i] - cut_for_shares[i]
@@ -243,7 +245,8 @@ pub fn apportion(estate: Estate) -> Apportionment {
     mass: inherited.sum() + values.sum(),
     reduction,
     protected_lots,
-    netted,
+    repayments,
+    own_parts,
     for_debts,
     for_shares,
   }

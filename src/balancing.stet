@@ -3,7 +3,7 @@
 import ./apportionment { Apportionment, apportion, cut_from, property_of }
 import ./collection {
   Account, Collection, balance_of, bounds_the_losses, collect, collecting_again_moves_nothing,
-  is_account_after, loses_refunds_first, loses_stakes_first, loses_surpluses_first,
+  for_debts_in, is_account_after, loses_refunds_first, loses_stakes_first, loses_surpluses_first,
   spares_the_outside_creditors,
 }
 import ./estate { Estate, Purse }
@@ -38,14 +38,15 @@ pub fn balance(estate: Estate, purses: [Purse]) -> Outcome {
 
   // What a person pays or receives is their position, apart from what's shown as not collected.
   claim every i in 0..people.size {
-    result.accounts[i].for_debts == apportioned.for_debts[i]
+    for_debts_in(result.accounts[i]) == apportioned.for_debts[i]
       and result.accounts[i].for_shares == apportioned.for_shares[i]
       and result.accounts[i].for_rapport == result.rapport.for_rapport[i]
       and result.accounts[i].surplus
         == max(apportioned.reduction.surplus[i] - max(-result.rapport.for_rapport[i], 0), 0)
       and result.accounts[i].protected_lots == apportioned.protected_lots[i]
       and result.accounts[i].from_found == apportioned.funding.from_found[i]
-      and result.accounts[i].netted == apportioned.netted[i]
+      and result.accounts[i].repayment == apportioned.repayments[i]
+      and result.accounts[i].own_part == apportioned.own_parts[i]
       and result.accounts[i].paid_already == purses[i].paid_already
       and result.accounts[i].paid_to_creditors == purses[i].paid_to_creditors
       and collection.net[i]
@@ -127,13 +128,13 @@ pub fn balance(estate: Estate, purses: [Purse]) -> Outcome {
   })
 
   accounts = List.filled_by(purses.size, i => Account {
-    for_debts: apportionment.for_debts[i],
+    repayment: apportionment.repayments[i],
+    own_part: apportionment.own_parts[i],
     for_shares: apportionment.for_shares[i],
     for_rapport: rapport.for_rapport[i],
     surplus: max(apportionment.reduction.surplus[i] - max(-rapport.for_rapport[i], 0), 0),
     protected_lots: apportionment.protected_lots[i],
     from_found: apportionment.funding.from_found[i],
-    netted: apportionment.netted[i],
     is_outside_creditor: estate.people[i].is_outside_creditor,
     paid_already: purses[i].paid_already,
     paid_to_creditors: purses[i].paid_to_creditors,

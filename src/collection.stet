@@ -10,15 +10,15 @@ import ./surpluses {
   SurplusLosses, is_spread_over_surpluses, surpluses_ignore_spare_room, spread_over_surpluses,
 }
 
-// One person's position. An amount is positive if it goes to them, and negative if it's from them.
+// One person's position. A signed amount is positive if it goes to them.
 pub data Account {
-  for_debts: Euros = 0,
+  repayment: Amount = 0,  // what the estate should repay them as a creditor
+  own_part: Amount = 0,   // their own part of the debts
   for_shares: Euros = 0,
   for_rapport: Euros = 0,
   surplus: Amount = 0,  // what they'd inherit beyond their protected share, less rapport owed
   protected_lots: Amount = 0,  // the part of their protected share that their own lots make up
   from_found: Amount = 0,  // what the debts take from the surfaced assets that they hold
-  netted: Amount = 0,  // what `for_debts` cancels out of both their repayment and their own part
   is_outside_creditor: Bool = false,
   paid_already: Euros = 0,
   paid_to_creditors: Amount = 0,
@@ -27,21 +27,19 @@ pub data Account {
   where not is_outside_creditor
     or (for_shares == 0 and for_rapport == 0 and surplus == 0 and protected_lots == 0)
 
-pub fn Account.balance(self) -> Euros { @for_debts + @for_shares + @for_rapport - @paid_already }
+pub fn Account.for_debts(self) -> Euros { @repayment - @own_part }
+pub fn Account.balance(self) -> Euros { @for_debts() + @for_shares + @for_rapport - @paid_already }
 
 // What they're due as an heir, and could go without and still have their protected share.
 fn Account.surplus_due(self) -> Euros { min(max(@for_shares, 0), @surplus) }
 
-// What they're due as a creditor, before their own part of the debts comes off.
-fn Account.repayment(self) -> Euros { max(@for_debts, 0) + @netted }
-
 // What else they're due as an heir, and all that they're due as a creditor.
-fn Account.other_dues(self) -> Euros { max(@for_shares, 0) - @surplus_due() + @repayment() }
+fn Account.other_dues(self) -> Euros { max(@for_shares, 0) - @surplus_due() + @repayment }
 
 // What they've overpaid. That leaves out what they owe for the shares and for rapport, and what
 // they've paid creditors toward their own part of the debts.
 fn Account.refund(self) -> Euros {
-  toward_debts = min(@paid_to_creditors, @repayment() - @for_debts)
+  toward_debts = min(@paid_to_creditors, @own_part)
   max(-@paid_already - @owed_to_heirs() - toward_debts, 0)
 }
 
@@ -55,34 +53,30 @@ fn Account.relied_on(self) -> Euros { max(@due_as_heir() - max(@balance() + @lim
 
 // The part of what they leave `unpaid` that was for the debts, which they pay first.
 fn Account.of_debts(self, unpaid: Euros) -> Euros {
-  min(max(unpaid - @owed_to_heirs(), 0), max(-@for_debts, 0))
+  min(max(unpaid - @owed_to_heirs(), 0), max(-@for_debts(), 0))
 }
 
 fn Account.missing(self, unpaid: Euros) -> Euros { min(@of_debts(unpaid), @from_found) }
 
+pub spec fn for_debts_in(account: Account) -> Euros { account.repayment - account.own_part }
+
 pub spec fn balance_of(account: Account) -> Euros {
-  account.for_debts + account.for_shares + account.for_rapport - account.paid_already
+  for_debts_in(account) + account.for_shares + account.for_rapport - account.paid_already
 }
 
-pub spec fn repayment_in(account: Account) -> Euros { max(account.for_debts, 0) + account.netted }
-spec fn own_part_in(account: Account) -> Euros { max(-account.for_debts, 0) + account.netted }
-
 pub spec fn refund_in(account: Account) -> Euros {
-  rightly_paid = borne_for_heirs(account) + min(account.paid_to_creditors, own_part_in(account))
+  rightly_paid = borne_for_heirs(account) + min(account.paid_to_creditors, account.own_part)
   max(-account.paid_already - rightly_paid, 0)
 }
 
 // All that a person is due: as a creditor, as an heir, and as a refund.
 pub spec fn due_to(account: Account) -> Euros {
-  repayment_in(account)
-    + max(account.for_shares, 0)
-    + max(account.for_rapport, 0)
-    + refund_in(account)
+  account.repayment + max(account.for_shares, 0) + max(account.for_rapport, 0) + refund_in(account)
 }
 
 // All that a person has to give up, toward the debts and to the heirs.
 pub spec fn borne_by(account: Account) -> Euros {
-  max(-account.for_debts, 0) + borne_for_heirs(account)
+  max(-for_debts_in(account), 0) + borne_for_heirs(account)
 }
 
 spec fn borne_for_heirs(account: Account) -> Euros {
@@ -128,7 +122,7 @@ spec fn unpaid_of_either(accounts: [Account]) -> Euros {
 // their surfaced assets.
 spec fn missing_in(account: Account, unpaid: Euros) -> Euros {
   beyond_heirs = max(unpaid - borne_for_heirs(account), 0)
-  min(min(beyond_heirs, max(-account.for_debts, 0)), account.from_found)
+  min(min(beyond_heirs, max(-for_debts_in(account), 0)), account.from_found)
 }
 
 spec fn heirs_dues(account: Account) -> Euros {
@@ -177,7 +171,7 @@ spec fn lots_claims(accounts: [Account]) -> [Euros] {
 }
 
 spec fn creditors_claims(accounts: [Account]) -> [Euros] {
-  accounts.map(account => repayment_in(account))
+  accounts.map(account => Euros(account.repayment))
 }
 
 // How much each person can lose, before they'd have to pay more than their limit.
@@ -269,7 +263,7 @@ pub spec fn loses_surpluses_first(collection: Collection, accounts: [Account]) -
   shortfalls.size == accounts.size
     and collection.net.size == accounts.size
     and every i, heir in accounts {
-      unprotected = whole_surplus(heir) + repayment_in(heir) + refund_in(heir)
+      unprotected = whole_surplus(heir) + heir.repayment + refund_in(heir)
       every j, other in accounts {
         if shortfalls[i] > unprotected and collection.net[j] > 0 {
           shortfalls[j] >= whole_surplus_due(other)
@@ -389,7 +383,7 @@ pub fn collect(accounts: [Account]) -> Collection {
   // Nobody pays more than they bear and the stake that they hold, less what they've already paid.
   claim every i, account in accounts {
     max(-result.net[i], 0) + result.uncollectible[i] <= max(
-      own_part_in(account) + borne_for_heirs(account) + stake_held(account) + account.paid_already,
+      account.own_part + borne_for_heirs(account) + stake_held(account) + account.paid_already,
       0,
     )
   }
@@ -426,7 +420,7 @@ pub fn collect(accounts: [Account]) -> Collection {
 
   // One outside creditor may give some back to share a loss with another, but with nobody else.
   outside_creditors = accounts.map(account => account.is_outside_creditor)
-  owed = accounts.map(account => account.repayment())
+  owed = accounts.map(account => account.repayment)
   outside_creditors_due = members_total(outside_creditors, due)
   creditors_room = room_within(max(outside_creditors_due, 0), outside_creditors, owed, room_left)
   on_creditors = spread_loss(unpaid.of_either - on_heirs.sum(), owed, creditors_room)

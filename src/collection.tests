@@ -13,8 +13,8 @@ test "heirs share what a donee can't pay, by what each was due" {
 test "an heir still pays the creditor when a donee pays nothing" {
   collection = collect([
     Account { for_shares: -150, limit: 0 },
-    Account { for_debts: -100, for_shares: 150, limit: 100 },
-    Account { for_debts: 100, limit: 0 },
+    Account { own_part: 100, for_shares: 150, limit: 100 },
+    Account { repayment: 100, limit: 0 },
   ])
 
   expect collection.net == [0, -100, 100]
@@ -24,9 +24,9 @@ test "an heir still pays the creditor when a donee pays nothing" {
 test "an heir's unpaid part of a debt is the creditor's loss, and not the other heir's" {
   collection = collect([
     Account { for_shares: -40, limit: 40 },
-    Account { for_debts: -50, for_shares: 20, limit: 50 },
-    Account { for_debts: -50, for_shares: 20, limit: 0 },
-    Account { for_debts: 100, limit: 0 },
+    Account { own_part: 50, for_shares: 20, limit: 50 },
+    Account { own_part: 50, for_shares: 20, limit: 0 },
+    Account { repayment: 100, limit: 0 },
   ])
 
   expect collection.net == [-40, -30, 0, 70]
@@ -41,9 +41,9 @@ test "an heir with no cash bears an equal loss for as long as they can" {
   )
   collection = collect([
     Account { for_shares: -300, limit: pays },
-    Account { for_debts: -100, for_shares: 150, limit: 0 },
+    Account { own_part: 100, for_shares: 150, limit: 0 },
     Account { for_shares: 150, limit: 0 },
-    Account { for_debts: 100, limit: 0 },
+    Account { repayment: 100, limit: 0 },
   ])
 
   expect collection.shortfalls == expected
@@ -52,11 +52,11 @@ test "an heir with no cash bears an equal loss for as long as they can" {
 // The first heir's surplus of 100 is all due, and 60 of it doesn't come. The second holds 120.
 test "what's missing is shared by what the unpaid shares leave of each surplus" {
   collection = collect([
-    Account { for_debts: -80, from_found: 80, limit: 0 },
+    Account { own_part: 80, from_found: 80, limit: 0 },
     Account { for_shares: -100, limit: 40 },
     Account { for_shares: 100, surplus: 100, limit: 0 },
     Account { surplus: 120, limit: 120 },
-    Account { for_debts: 80, limit: 0 },
+    Account { repayment: 80, limit: 0 },
   ])
 
   expect collection.shortfalls == [0, 0, 80, 60, 0]
@@ -70,9 +70,9 @@ test "an unpaid share that an asset's holder can't bear is missing, up to what t
   )
   collection = collect([
     Account { for_shares: -200, limit: 0 },
-    Account { for_debts: -120, from_found, for_shares: 200, limit: 0 },
+    Account { own_part: 120, from_found, for_shares: 200, limit: 0 },
     Account { protected_lots: 200, limit: 200 },
-    Account { for_debts: 120, limit: 0 },
+    Account { repayment: 120, limit: 0 },
   ])
 
   expect collection.shortfalls == expected
@@ -82,8 +82,8 @@ test "a refund that can't be made is lost by whoever was due it" {
   collection = collect([
     Account { paid_already: -50, limit: 0 },
     Account { paid_already: 50, limit: 10 },
-    Account { for_debts: -70, limit: 70 },
-    Account { for_debts: 70, limit: 0 },
+    Account { own_part: 70, limit: 70 },
+    Account { repayment: 70, limit: 0 },
   ])
 
   expect collection.net == [10, -10, -70, 70]
@@ -93,8 +93,8 @@ test "a refund that can't be made is lost by whoever was due it" {
 test "what the refunds can't absorb falls on all who still have something to receive" {
   collection = collect([
     Account { paid_already: 40, limit: 0 },
-    Account { for_debts: -60, for_shares: -30, paid_already: -30, limit: 60 },
-    Account { for_debts: 60, paid_already: -10, limit: 0 },
+    Account { own_part: 60, for_shares: -30, paid_already: -30, limit: 60 },
+    Account { repayment: 60, paid_already: -10, limit: 0 },
     Account { for_shares: 30, limit: 0 },
   ])
 
@@ -103,10 +103,10 @@ test "what the refunds can't absorb falls on all who still have something to rec
 
 test "a creditor who has had part of their due bears such a loss like one who has had none" {
   collection = collect([
-    Account { for_debts: -200, paid_already: -100, limit: 100 },
+    Account { own_part: 200, paid_already: -100, limit: 100 },
     Account { paid_already: 40, limit: 0 },
-    Account { for_debts: 100, paid_already: 60, limit: 0 },
-    Account { for_debts: 100, limit: 0 },
+    Account { repayment: 100, paid_already: 60, limit: 0 },
+    Account { repayment: 100, limit: 0 },
   ])
 
   expect collection.shortfalls == [0, 0, 20, 20]
@@ -119,8 +119,8 @@ test "someone who can't pay everything pays the debts, then the shares, and rapp
     (Euros(20), [Euros(0), 10, 30, 30]),
   )
   collection = collect([
-    Account { for_debts: -30, for_shares: -30, for_rapport: -30, limit: pays },
-    Account { for_debts: 30, limit: 0 },
+    Account { own_part: 30, for_shares: -30, for_rapport: -30, limit: pays },
+    Account { repayment: 30, limit: 0 },
     Account { for_shares: 30, surplus: 30, limit: 0 },
     Account { for_rapport: 30, limit: 0 },
   ])
@@ -132,11 +132,11 @@ test "someone who can't pay everything pays the debts, then the shares, and rapp
 test "unpaid rapport that an heir can't bear falls as an unpaid share does" {
   collection = collect([
     Account { for_rapport: -60, limit: 0 },
-    Account { for_debts: -40, for_rapport: 60, limit: 0 },
+    Account { own_part: 40, for_rapport: 60, limit: 0 },
     Account { for_shares: 30, surplus: 30, limit: 0 },
     Account { for_shares: 30, limit: 0 },
     Account { for_shares: -60, limit: 60 },
-    Account { for_debts: 40, limit: 0 },
+    Account { repayment: 40, limit: 0 },
   ])
 
   expect collection.shortfalls == [0, 20, 30, 10, 0, 0]
@@ -161,11 +161,11 @@ test "an unpaid share falls on the surpluses, then on the rapport, and then on p
 
 test "what's missing is shared by the surpluses and by what's left of the rapport" {
   collection = collect([
-    Account { for_debts: -80, from_found: 80, limit: 0 },
+    Account { own_part: 80, from_found: 80, limit: 0 },
     Account { for_rapport: -100, limit: 40 },
     Account { for_rapport: 100, limit: 0 },
     Account { surplus: 120, limit: 120 },
-    Account { for_debts: 80, limit: 0 },
+    Account { repayment: 80, limit: 0 },
   ])
 
   expect collection.shortfalls == [0, 0, 80, 60, 0]
@@ -201,13 +201,16 @@ type Few = Int where -9 <= it <= 9
 // Each person is drawn as their cents for debts, for shares and as a limit.
 fn is_settled_by_one_collection(drawn: [(Few, Few, Few)]) -> Bool {
   var accounts = drawn.map(((debts, shares, limit)) => Account {
-    for_debts: Euros.units(debts),
+    repayment: Euros.units(max(debts, 0)),
+    own_part: Euros.units(max(-debts, 0)),
     for_shares: Euros.units(shares),
     limit: Euros.units(max(limit, 0)),
   })
 
+  for_debts = -accounts.sum(account => account.for_debts())
   accounts.push(Account {
-    for_debts: -accounts.sum(account => account.for_debts),
+    repayment: max(for_debts, 0),
+    own_part: max(-for_debts, 0),
     for_shares: -accounts.sum(account => account.for_shares),
     limit: 0,
   })

@@ -9,10 +9,10 @@ import ./agreement {
 import ./apportionment { apportion, cut_from, left_of, property_of }
 import ./balancing { Outcome, balance }
 import ./collection {
-  Account, all_missing, bearable_by, bounds_the_losses, collect, due_to, loses_refunds_first,
-  loses_stakes_first, loses_surpluses_first, least_missing_in, most_missing_in,
-  outside_creditors_total, refund_in, repayment_in, spares_the_outside_creditors, stake_in,
-  unpaid_by, unpaid_to_heirs, unreturned_in,
+  Account, all_missing, bearable_by, bounds_the_losses, collect, due_to, for_debts_in,
+  loses_refunds_first, loses_stakes_first, loses_surpluses_first, least_missing_in, most_missing_in,
+  outside_creditors_total, refund_in, spares_the_outside_creditors, stake_in, unpaid_by,
+  unpaid_to_heirs, unreturned_in,
 }
 import ./debts { fund }
 import ./dossier { Dossier, Liberality }

@@ -220,7 +220,7 @@ fn statement(i: Int, estate: Estate, outcome: Outcome) -> Statement {
     received: outcome.received[i],
     protected_share: outcome.apportionment.reduction.protected[i],
     brought_back: outcome.rapport.brought_back[i],
-    for_debts: outcome.accounts[i].for_debts,
+    for_debts: outcome.accounts[i].for_debts(),
     for_shares: outcome.accounts[i].for_shares,
     for_rapport: outcome.accounts[i].for_rapport,
     paid_already: outcome.accounts[i].paid_already,

@@ -84,13 +84,13 @@ proof fn stakes_bear_what_is_taken(
 // Whether `later` is the account once it has received `amount`, or paid it if that's negative. What
 // was paid comes off the limit, and any part of what was received may be added to it.
 pub spec fn is_account_after(amount: Euros, account: Account, later: Account) -> Bool {
-  later.for_debts == account.for_debts
+  later.repayment == account.repayment
+    and later.own_part == account.own_part
     and later.for_shares == account.for_shares
     and later.for_rapport == account.for_rapport
     and later.surplus == account.surplus
     and later.protected_lots == account.protected_lots
     and later.from_found == account.from_found
-    and later.netted == account.netted
     and later.is_outside_creditor == account.is_outside_creditor
     and later.paid_already == account.paid_already + amount
     and min(amount, 0) <= later.limit - account.limit <= amount

@@ -28,7 +28,7 @@ spec fn shows_the_people(settlement: Settlement, estate: Estate, outcome: Outcom
       and outcome.received.get(i) == person.received
       and outcome.apportionment.reduction.protected.get(i) == person.protected_share
       and outcome.accounts.get(i) is some(account)
-      and person.for_debts == account.for_debts
+      and person.for_debts == for_debts_in(account)
       and person.for_shares == account.for_shares
       and outcome.rapport.brought_back.get(i) == person.brought_back
       and person.for_rapport == account.for_rapport
@@ -360,7 +360,7 @@ pub spec fn has_the_dues(settlement: Settlement, dossier: Dossier, accounts: [Ac
   opaque
 
   settlement.people.size == accounts.size and every i, person in settlement.people {
-    repayment_to(person, dossier) == repayment_in(accounts[i])
+    repayment_to(person, dossier) == accounts[i].repayment
       and refund_to(person, dossier) == refund_in(accounts[i])
       and terms.is_outside_creditor(person.name, dossier) == accounts[i].is_outside_creditor
   }
@@ -393,7 +393,7 @@ pub proof fn dues_follow(
   }
 
   prove every i, person in settlement.people {
-    repayment_to(person, dossier) == repayment_in(outcome.accounts[i])
+    repayment_to(person, dossier) == outcome.accounts[i].repayment
   }
 }
 
@@ -436,7 +436,7 @@ pub proof fn what_is_missing_follows(
 spec fn is_account_of(person: Statement, account: Account, dossier: Dossier) -> Bool {
   means = terms.can_pay(person.name, dossier) else person.received
   owed = max(-person.for_debts, 0)
-  account.for_debts == person.for_debts
+  for_debts_in(account) == person.for_debts
     and account.for_shares == person.for_shares
     and account.for_rapport == person.for_rapport
     and account.paid_already == person.paid_already
