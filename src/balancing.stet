@@ -1,10 +1,10 @@
 // Runs an estate through the rules in turn: debts, protected shares, rapport, collection and
 // transfers.
+import ./accounts { Account, balance_of, for_debts_in }
 import ./apportionment { Apportionment, apportion, cut_from, property_of }
 import ./collection {
-  Account, Collection, balance_of, bounds_the_losses, collect, collecting_again_moves_nothing,
-  for_debts_in, is_account_after, loses_refunds_first, loses_stakes_first, loses_surpluses_first,
-  spares_the_outside_creditors,
+  Collection, bounds_the_losses, collect, collecting_again_moves_nothing, is_account_after,
+  loses_refunds_first, loses_stakes_first, loses_surpluses_first, spares_the_outside_creditors,
 }
 import ./estate { Estate, Purse }
 import ./money { Amount, Euros }

@@ -1,3 +1,5 @@
+import ./money { Amount }
+
 test "heirs share what a donee can't pay, by what each was due" {
   collection = collect([
     Account { for_shares: -90, limit: 30 },

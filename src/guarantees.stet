@@ -2,6 +2,10 @@
 // that came out, so it can be judged without reading the code in between.
 part proofs/guarantees
 
+import ./accounts {
+  Account, all_missing, bearable_by, due_to, for_debts_in, most_missing_in, outside_creditors_total,
+  refund_in, stake_in, unpaid_by, unpaid_to_heirs, unreturned_in,
+}
 import ./agreement {
   agrees, has_the_gift_totals, has_the_gifts, has_the_people, has_the_rapport_terms, is_read_from,
   protected_shares_agree, sharing_heirs_agree,
@@ -9,10 +13,8 @@ import ./agreement {
 import ./apportionment { apportion, cut_from, left_of, property_of }
 import ./balancing { Outcome, balance }
 import ./collection {
-  Account, all_missing, bearable_by, bounds_the_losses, collect, due_to, for_debts_in,
-  loses_refunds_first, loses_stakes_first, loses_surpluses_first, least_missing_in, most_missing_in,
-  outside_creditors_total, refund_in, spares_the_outside_creditors, stake_in, unpaid_by,
-  unpaid_to_heirs, unreturned_in,
+  bounds_the_losses, collect, loses_refunds_first, loses_stakes_first, loses_surpluses_first,
+  spares_the_outside_creditors,
 }
 import ./debts { fund }
 import ./dossier { Dossier, Liberality }
