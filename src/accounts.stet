@@ -41,6 +41,9 @@ pub fn Account.unpaid(self) -> Euros { max(-@balance() - @limit, 0) }
 fn Account.due_as_heir(self) -> Euros { max(@for_shares, 0) + @rapport_due() }
 fn Account.owed_to_heirs(self) -> Euros { max(-@for_shares, 0) + max(-@for_rapport, 0) }
 
+// How much they can lose, before they'd have to pay more than their limit.
+pub fn Account.room(self) -> Euros { max(@balance() + @limit, 0) }
+
 // How much of what they're due as an heir they need, in order to pay what they owe.
 fn Account.relied_on(self) -> Euros { max(@due_as_heir() - max(@balance() + @limit, 0), 0) }
 
@@ -55,6 +58,14 @@ pub spec fn for_debts_in(account: Account) -> Euros { account.repayment - accoun
 
 pub spec fn balance_of(account: Account) -> Euros {
   for_debts_in(account) + account.for_shares + account.for_rapport - account.paid_already
+}
+
+pub proof fn balances_add_up(accounts: [Account]) {
+  claim accounts.sum(account => balance_of(account))
+    == accounts.sum(account => for_debts_in(account))
+      + accounts.sum(account => account.for_shares)
+      + accounts.sum(account => account.for_rapport)
+      - accounts.sum(account => account.paid_already)
 }
 
 pub spec fn refund_in(account: Account) -> Euros {
@@ -145,6 +156,7 @@ pub spec fn all_missing(accounts: [Account]) -> Euros {
   )
 }
 
+// These give each person's claim in one turn of a loss.
 pub spec fn rapport_claims(accounts: [Account]) -> [Euros] {
   accounts.map(account => max(account.for_rapport, 0))
 }
@@ -169,9 +181,18 @@ pub spec fn creditors_claims(accounts: [Account]) -> [Euros] {
   accounts.map(account => Euros(account.repayment))
 }
 
+pub spec fn refund_claims(accounts: [Account]) -> [Euros] {
+  accounts.map(account => refund_in(account))
+}
+
 // How much each person can lose, before they'd have to pay more than their limit.
 pub spec fn room_of(accounts: [Account]) -> [Euros] {
   accounts.map(account => max(balance_of(account) + account.limit, 0))
+}
+
+// What each person would receive, or pay if it's negative, if no loss fell on them.
+pub spec fn net_before_losses(accounts: [Account]) -> [Euros] {
+  accounts.map(account => balance_of(account) + unpaid_by(account))
 }
 
 pub spec fn outside_creditors_in(accounts: [Account]) -> [Bool] {
@@ -184,10 +205,7 @@ pub spec fn outside_creditors_total(accounts: [Account], amounts: [Euros]) -> Eu
 
 // What the outside creditors have still to receive, less any overpayments that they'll return.
 pub spec fn due_to_outside_creditors(accounts: [Account]) -> Euros {
-  outside_creditors_total(
-    accounts,
-    accounts.map(account => balance_of(account) + unpaid_by(account)),
-  )
+  outside_creditors_total(accounts, net_before_losses(accounts))
 }
 
 // All that's left unpaid, by what it was meant for.
@@ -197,10 +215,14 @@ pub data Unpaid {
   of_either: Euros = 0,  // those, and what's unpaid of the debts
 }
 
+pub spec fn is_unpaid_in(unpaid: Unpaid, accounts: [Account]) -> Bool {
+  unpaid.of_rapport == unpaid_of_rapport(accounts)
+    and unpaid.to_heirs == unpaid_to_heirs(accounts)
+    and unpaid.of_either == unpaid_of_either(accounts)
+}
+
 pub fn unpaid_in(accounts: [Account]) -> Unpaid {
-  claim result.of_rapport == unpaid_of_rapport(accounts)
-  claim result.to_heirs == unpaid_to_heirs(accounts)
-  claim result.of_either == unpaid_of_either(accounts)
+  claim is_unpaid_in(result, accounts)
 
   var total = Unpaid {}
   for account in accounts {

@@ -1,6 +1,6 @@
 // Runs an estate through the rules in turn: debts, protected shares, rapport, collection and
 // transfers.
-import ./accounts { Account, balance_of, for_debts_in }
+import ./accounts { Account, balance_of, balances_add_up, for_debts_in }
 import ./apportionment { Apportionment, apportion, cut_from, property_of }
 import ./collection {
   Collection, bounds_the_losses, collect, collecting_again_moves_nothing, is_account_after,
@@ -141,6 +141,12 @@ pub fn balance(estate: Estate, purses: [Purse]) -> Outcome {
     limit: limit_of(purses[i], received[i]),
   })
 
+  prove accounts.map(account => for_debts_in(account)) == apportionment.for_debts
+  prove accounts.sum(account => for_debts_in(account)) == 0
+  prove accounts.sum(account => account.for_shares) == 0
+  prove accounts.sum(account => account.for_rapport) == 0
+  prove accounts.sum(account => account.paid_already) == 0
+  proof balances_add_up(accounts)
   collected = collect(accounts)
   Outcome {
     apportionment,

@@ -26,6 +26,13 @@ pub proof fn members_total_rises(group: [Bool], lower: [Euros], higher: [Euros])
   claim only(group, lower).sum() <= only(group, higher).sum()
 }
 
+pub proof fn members_totals_add(group: [Bool], first: [Euros], second: [Euros], both: [Euros]) {
+  require first.size == group.size, second.size == group.size, both.size == group.size
+  require every i in 0..group.size { not group[i] or both[i] == first[i] + second[i] }
+
+  claim only(group, both).sum() == only(group, first).sum() + only(group, second).sum()
+}
+
 // Whether `cut_room` spreads `most` over the members, and leaves everyone else their room.
 pub spec fn is_room_within(
   cut_room: [Euros],
