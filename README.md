@@ -228,7 +228,7 @@ is worth today.
   which differ from their balance only by what's shown as uncollectible or as a shortfall.
 - **The shortfalls add up to what's uncollectible,** and only someone who pays all their `can_pay` has
   an uncollectible amount.
-- **Nobody pays twice** (src/repeating.stet). Record the payments, and take each off its payer's
+- **Nobody pays twice** (src/proofs/repeating.stet). Record the payments, and take each off its payer's
   `can_pay`. Reopening then proposes none, and shows the same cuts and shortfalls. A receiver's
   `can_pay` may rise by up to what they received.
 

@@ -6,7 +6,7 @@ import ./accounts {
   Account, all_missing, bearable_by, due_to, for_debts_in, most_missing_in, outside_creditors_total,
   refund_in, stake_in, unpaid_by, unpaid_to_heirs, unreturned_in,
 }
-import ./agreement {
+import ./proofs/agreement {
   agrees, has_the_gift_totals, has_the_gifts, has_the_people, has_the_rapport_terms, is_read_from,
   protected_shares_agree, sharing_heirs_agree,
 }

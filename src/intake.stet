@@ -1,6 +1,6 @@
 // Checks a dossier, and turns it into the figures that the rules work on.
 import time { Date }
-import ./agreement {
+import ./proofs/agreement {
   are_shares_of, are_the_creditors, are_the_purses, has_the_gift_totals, has_the_gifts,
   has_the_net_estate, has_the_people, has_the_rapport_terms, has_the_shares, have_surfaced_from,
   is_fraction, is_read_from, is_revalued_from, is_transfer_for, names_pick_the_same_creditors,

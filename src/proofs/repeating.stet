@@ -1,12 +1,12 @@
 // Proves that nobody pays twice.
 import ./agreement { agrees }
-import ./balancing { are_purses_after, balance, balancing_again_moves_nothing, is_means_after }
-import ./dossier { Dossier }
-import ./estate { Estate, Purse }
-import ./guarantees { has_matching_payments, shows, total_from, total_to }
-import ./intake { cash_changes_no_estate, take_in }
-import ./reopening { Payment, Settlement, reopen }
-import ./terms { has_same_property, paid_already }
+import ../balancing { are_purses_after, balance, balancing_again_moves_nothing, is_means_after }
+import ../dossier { Dossier }
+import ../estate { Estate, Purse }
+import ../guarantees { has_matching_payments, shows, total_from, total_to }
+import ../intake { cash_changes_no_estate, take_in }
+import ../reopening { Payment, Settlement, reopen }
+import ../terms { has_same_property, paid_already }
 
 // Whether `later` is the dossier once the settlement's payments are recorded in it, in any order or
 // instalments, and each `can_pay` is brought up to date.

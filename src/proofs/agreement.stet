@@ -1,17 +1,17 @@
 // What it means for an estate to agree with the dossier that it came from. Only claims use this.
 import time { Date }
-import ./apportionment { mass_of, net_of }
-import ./dossier { Dossier, Fraction, Heir, Liberality, Payment }
-import ./estate { Estate, Gift, Kind, Parts, Purse, bequeathed_to, held_by }
-import ./money { Euros }
-import ./roster { are_distinct }
-import ./terms {
+import ../apportionment { mass_of, net_of }
+import ../dossier { Dossier, Fraction, Heir, Liberality, Payment }
+import ../estate { Estate, Gift, Kind, Parts, Purse, bequeathed_to, held_by }
+import ../money { Euros }
+import ../roster { are_distinct }
+import ../terms {
   counts_toward_share, found_by, given_to, has_surfaced, ids_in_order, is_advance,
   is_outside_creditor, is_sharing_heir, listed_gifts, mass, net_estate, net_lots, owed_to,
   paid_already, paid_between, paid_to_creditors, protected_cents, rank_of, total_given, worth,
   worth_for_rapport,
 }
-import ./transfers { Transfer, kept_by_group, sent_between }
+import ../transfers { Transfer, kept_by_group, sent_between }
 
 pub spec fn agrees(estate: Estate, purses: [Purse], dossier: Dossier) -> Bool {
   has_the_people(estate, dossier)
