@@ -1,6 +1,6 @@
 // What `reopen` guarantees. Each rule speaks only of the dossier that went in and the settlement
 // that came out, so it can be judged without reading the code in between.
-part proofs/guarantees
+part proofs/guarantees, proofs/shortfalls
 
 import ./accounts {
   Account, all_missing, bearable_by, due_to, for_debts_in, most_missing_in, outside_creditors_total,

@@ -129,16 +129,14 @@ pub fn reopen(dossier: Dossier) -> Settlement fails Problem {
 
   outcome = balance(estate, purses)
   settlement = settlement_of(estate, outcome, dossier.rules, valuations)
+
+  // None of these needs another. src/proofs/guarantees.stet has a map of what each rests on.
   proof guarantees.statements_follow(settlement, dossier, estate, purses)
   proof guarantees.payments_follow(settlement, dossier, estate, purses)
   proof guarantees.cuts_follow(settlement, dossier, estate, purses, outcome)
   proof guarantees.charges_follow(settlement, dossier, estate, purses)
   proof guarantees.rapport_follows(settlement, dossier, estate, purses)
-  proof guarantees.dues_follow(settlement, dossier, estate, purses)
-  proof guarantees.what_is_missing_follows(settlement, dossier, estate, purses)
-  proof guarantees.losses_follow(settlement, dossier, estate, outcome)
-  proof guarantees.refunds_follow(settlement, dossier, estate, outcome)
-  proof guarantees.sparing_follows(settlement, dossier, estate, outcome)
+  proof guarantees.shortfalls_follow(settlement, dossier, estate, purses)
   settlement
 }
 
