@@ -441,7 +441,7 @@ fn take_turn(loss: Euros, claims: [Euros], edit room: List<Euros>) -> List<Euros
   claim result.sum() == loss or every i, lost in result { lost == min(claims[i], (old room)[i]) }
 
   losses = spread_loss(loss, claims, room)
-  room = minus(room, losses)
+  for i, lost in losses { room[i] -= lost }
   losses
 }
 

@@ -62,18 +62,19 @@ pub fn spread_loss(loss: Euros, claims: [Euros], room: [Euros]) -> List<Euros> {
     cents_lost(amount.units, 0, top) == 0 and cents_lost(amount.units, top, top) == amount.units
   }
 
+  var losses = List.filled(claims.size, Euros(0))
+  if loss == 0 {
+    prove is_at(Stage { level: 0, ahead: 0 }, losses, claims, room)
+    return losses
+  }
+
   var above = losses_at(top, top, claims, room)
   if above.sum() <= loss {
     prove is_at(Stage { level: top, ahead: 0 }, above, claims, room)
     return above
   }
 
-  var low = 0, high = top, losses = List.filled(claims.size, Euros(0))
-  if loss == 0 {
-    prove is_at(Stage { level: 0, ahead: 0 }, losses, claims, room)
-    return losses
-  }
-
+  var low = 0, high = top
   while high - low > 1 {
     invariant 0 <= low < high <= top and losses.sum() <= loss < above.sum()
     invariant is_at(Stage { level: low, ahead: 0 }, losses, claims, room)
