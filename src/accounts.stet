@@ -45,7 +45,7 @@ fn Account.owed_to_heirs(self) -> Euros { max(-@for_shares, 0) + max(-@for_rappo
 pub fn Account.room(self) -> Euros { max(@balance() + @limit, 0) }
 
 // How much of what they're due as an heir they need, in order to pay what they owe.
-fn Account.relied_on(self) -> Euros { max(@due_as_heir() - max(@balance() + @limit, 0), 0) }
+fn Account.relied_on(self) -> Euros { max(@due_as_heir() - @room(), 0) }
 
 // The part of what they leave `unpaid` that was for the debts, which they pay first.
 fn Account.of_debts(self, unpaid: Euros) -> Euros {
@@ -131,7 +131,7 @@ spec fn missing_in(account: Account, unpaid: Euros) -> Euros {
   min(min(beyond_heirs, max(-for_debts_in(account), 0)), account.from_found)
 }
 
-pub spec fn heirs_dues(account: Account) -> Euros {
+spec fn heirs_dues(account: Account) -> Euros {
   max(account.for_shares, 0) + max(account.for_rapport, 0)
 }
 

@@ -166,17 +166,17 @@ proof fn unreached_limit_is_ignored(
 
   claim is_spread(losses, loss, claims, room)
 
-  prove every stage: Stage {
-    every last: Stage {
-      if is_at(stage, losses, claims, cut_room) and is_at(last, parts, claims, only(group, room)) {
-        is_at(stage, losses, claims, room)
+  prove every height: Height {
+    every last: Height {
+      if is_at(height, losses, claims, cut_room) and is_at(last, parts, claims, only(group, room)) {
+        is_at(height, losses, claims, room)
       }
     }
   } by {
-    if is_no_later(stage, last) {
-      levels_rise(stage, last, claims)
+    if is_no_later(height, last) {
+      levels_rise(height, last, claims)
     } else {
-      levels_rise(last, stage, claims)
+      levels_rise(last, height, claims)
       prove every i in 0..count { only(group, losses)[i] == parts[i] }
     }
   }
@@ -202,29 +202,29 @@ proof fn parts_cover_the_losses(
 
   claim every i in 0..count { lost[i] <= parts[i] }
 
-  prove every stage: Stage {
-    every last: Stage {
-      if is_at(stage, losses, claims, room) and is_at(last, parts, claims, only(group, lower)) {
+  prove every height: Height {
+    every last: Height {
+      if is_at(height, losses, claims, room) and is_at(last, parts, claims, only(group, lower)) {
         every i in 0..count { lost[i] <= parts[i] }
       }
     }
   } by {
-    if is_no_later(stage, last) {
-      losses_rise(stage, last, lost, parts, claims, only(group, lower))
+    if is_no_later(height, last) {
+      losses_rise(height, last, lost, parts, claims, only(group, lower))
     } else {
-      losses_rise(last, stage, parts, lost, claims, only(group, lower))
+      losses_rise(last, height, parts, lost, claims, only(group, lower))
       prove lost == parts
     }
   }
 }
 
-proof fn levels_rise(stage: Stage, later: Stage, claims: [Euros]) {
+proof fn levels_rise(height: Height, later: Height, claims: [Euros]) {
   spec top = max(claims.sum().units, 1)
 
-  require every amount in claims { amount >= 0 }, is_no_later(stage, later)
+  require every amount in claims { amount >= 0 }, is_no_later(height, later)
 
   claim every i, amount in claims {
-    cents_lost(amount.units, level_of(i, stage), top)
+    cents_lost(amount.units, level_of(i, height), top)
       <= cents_lost(amount.units, level_of(i, later), top)
   }
 }

@@ -12,17 +12,17 @@ spec fn cents_lost(cents: Int, level: Int, top: Int) -> Int {
 }
 
 // How far the losses have risen. The first `ahead` people are one level further on than the rest.
-spec data Stage { level: Int, ahead: Int }
+spec data Height { level: Int, ahead: Int }
 
-spec fn level_of(person: Int, stage: Stage) -> Int {
-  if person < stage.ahead { stage.level + 1 } else { stage.level }
+spec fn level_of(person: Int, height: Height) -> Int {
+  if person < height.ahead { height.level + 1 } else { height.level }
 }
 
 // Whether everyone has lost their level's fraction of their claim, or has no room left.
-spec fn is_at(stage: Stage, losses: [Euros], claims: [Euros], room: [Euros]) -> Bool {
+spec fn is_at(height: Height, losses: [Euros], claims: [Euros], room: [Euros]) -> Bool {
   top = max(claims.sum().units, 1)
   losses.size == claims.size and room.size == claims.size and every i in 0..claims.size {
-    losses[i].units == min(room[i].units, cents_lost(claims[i].units, level_of(i, stage), top))
+    losses[i].units == min(room[i].units, cents_lost(claims[i].units, level_of(i, height), top))
   }
 }
 
@@ -35,7 +35,7 @@ pub spec fn is_spread(losses: [Euros], loss: Euros, claims: [Euros], room: [Euro
     and losses.sum() <= loss
     and (losses.sum() == loss or every i in 0..claims.size { losses[i] == min(claims[i], room[i]) })
     and (every i in 0..claims.size { losses[i] <= claims[i] })
-    and any stage: Stage { is_at(stage, losses, claims, room) }
+    and any height: Height { is_at(height, losses, claims, room) }
 }
 
 // What's left of each person's claim or room after a loss.
@@ -64,21 +64,21 @@ pub fn spread_loss(loss: Euros, claims: [Euros], room: [Euros]) -> List<Euros> {
 
   var losses = List.filled(claims.size, Euros(0))
   if loss == 0 {
-    prove is_at(Stage { level: 0, ahead: 0 }, losses, claims, room)
+    prove is_at(Height { level: 0, ahead: 0 }, losses, claims, room)
     return losses
   }
 
   var above = losses_at(top, top, claims, room)
   if above.sum() <= loss {
-    prove is_at(Stage { level: top, ahead: 0 }, above, claims, room)
+    prove is_at(Height { level: top, ahead: 0 }, above, claims, room)
     return above
   }
 
   var low = 0, high = top
   while high - low > 1 {
     invariant 0 <= low < high <= top and losses.sum() <= loss < above.sum()
-    invariant is_at(Stage { level: low, ahead: 0 }, losses, claims, room)
-      and is_at(Stage { level: high, ahead: 0 }, above, claims, room)
+    invariant is_at(Height { level: low, ahead: 0 }, losses, claims, room)
+      and is_at(Height { level: high, ahead: 0 }, above, claims, room)
     invariant every i in 0..claims.size {
       0 <= losses[i] <= min(claims[i], room[i]) and above[i] <= min(claims[i], room[i])
     }
@@ -114,7 +114,7 @@ pub fn spread_loss(loss: Euros, claims: [Euros], room: [Euros]) -> List<Euros> {
     ahead += 1
   }
 
-  prove is_at(Stage { level: low, ahead }, losses, claims, room)
+  prove is_at(Height { level: low, ahead }, losses, claims, room)
   losses
 }
 
@@ -153,39 +153,39 @@ pub proof fn spread_ignores_spare_room(
 
   claim second == first
 
-  prove every stage: Stage {
-    every other: Stage {
-      if is_at(stage, first, claims, room) and is_at(other, second, claims, lower) {
+  prove every height: Height {
+    every other: Height {
+      if is_at(height, first, claims, room) and is_at(other, second, claims, lower) {
         second == first
       }
     }
   } by {
-    // Both are stages with the lower room. One is then nowhere above the other, and their sums
+    // Both are heights with the lower room. One is then nowhere above the other, and their sums
     // agree.
-    prove is_at(stage, first, claims, lower)
-    if is_no_later(stage, other) {
-      losses_rise(stage, other, first, second, claims, lower)
+    prove is_at(height, first, claims, lower)
+    if is_no_later(height, other) {
+      losses_rise(height, other, first, second, claims, lower)
     } else {
-      losses_rise(other, stage, second, first, claims, lower)
+      losses_rise(other, height, second, first, claims, lower)
     }
   }
 }
 
-spec fn is_no_later(stage: Stage, other: Stage) -> Bool {
-  stage.level < other.level or (stage.level == other.level and stage.ahead <= other.ahead)
+spec fn is_no_later(height: Height, other: Height) -> Bool {
+  height.level < other.level or (height.level == other.level and height.ahead <= other.ahead)
 }
 
 proof fn losses_rise(
-  stage: Stage,
-  later: Stage,
+  height: Height,
+  later: Height,
   less: [Euros],
   more: [Euros],
   claims: [Euros],
   room: [Euros],
 ) {
   require every amount in claims { amount >= 0 }
-  require is_no_later(stage, later),
-    is_at(stage, less, claims, room),
+  require is_no_later(height, later),
+    is_at(height, less, claims, room),
     is_at(later, more, claims, room)
 
   claim every i in 0..claims.size { less[i] <= more[i] }
