@@ -1,35 +1,48 @@
 # An Estate Reopened
 
-A library, with a small command, for a French notary who has to revisit a settled estate because an
-asset, a debt or an earlier gift has surfaced. It recomputes what could freely be given away, cuts
-back the excess in the order that you supply, and proposes cash payments that restore the protected
-shares. It can also have the heirs share an advance that surfaces (*rapport*). No property changes
-hands. Read the [limits](#limits) before you rely on an answer.
+This is a library, with a small command, for a French notary who has to revisit a settled estate
+because an asset, a debt or an earlier gift has surfaced. You describe the estate in a *dossier*. The
+program recomputes what could freely be given away, cuts back the excess in the order that you supply,
+and proposes cash payments that meet the debts and restore the heirs' protected shares. It can also
+have the heirs share an advance that surfaces (*rapport*). No property changes hands.
 
-## Running it
+Read the [limits](#limits) before you rely on an answer.
 
-    stet build                              # writes tmp/main
-    tmp/main examples/martin.json           # prints examples/martin.txt
-    tmp/main --json < examples/martin.json
+## An example
+Monsieur Martin left two children, Anne and Bruno, who each have a protected share of a third. Anne
+took the house, worth 210,000 euros, with its mortgage of 30,000. Bruno took shares worth 120,000, and
+had been given 60,000 years before. The will left Claire a piano worth 10,000, and a museum a painting
+worth 20,000.
 
-It exits with 1 if the dossier is refused, 2 if it can't be read, and 3 if the output is lost. A
-shortfall isn't an error.
+After the estate was closed, three things surfaced. A bank is owed 70,000, Anne has found savings of
+10,000, and Martin had given Denis a studio that was worth 210,000 at his death.
+[examples/martin.json](examples/martin.json) is the dossier. Build the command, and run it from the
+top of the project:
 
-To call the library from another project, run `stet add THIS_FOLDER notary/estate` there:
+    stet build
+    tmp/main examples/martin.json
 
-```stet
-import notary/estate
+It prints the report in [examples/martin.txt](examples/martin.txt), which proposes these payments:
 
-fn print_payments(source: [u8]) {
-  settlement = estate.reopen(estate.read(source))
-  for payment in settlement.payments {
-    Console.print("{payment.from} pays {payment.to} {payment.amount}")
-  }
-}
-```
+    Payments
+      From    To         Amount
+      Anne    Banque  10,000.00
+      Claire  Banque  10,000.00
+      Denis   Banque  30,000.00
+      Musée   Banque  20,000.00
+      Total           70,000.00
 
-You can also build a `Dossier` yourself. estate.stet lists the types, and src/dossier.stet and
-src/reopening.stet describe them.
+    Nothing is uncollectible.
+
+After its debts, and with the lifetime gifts added back, the estate comes to 540,000. So each child
+must have 180,000, and only 180,000 could be given to others. The piano, the painting and the studio
+exceed that by 60,000. The two bequests come first in the order of reduction, so they're cut in full,
+and the studio is cut by 30,000. Their holders keep them, and pay in cash. That money is due to the
+children, but they owe the bank as much, so it goes straight there, and Anne adds the savings.
+
+The command reads standard input if you name no file, and `--json` prints the settlement as JSON. It
+exits with 1 if the dossier is refused, 2 if it can't be read, and 3 if the output is lost. It isn't
+an error if someone can't pay.
 
 ## The dossier
 Start from [examples/martin.json](examples/martin.json). Amounts are in euros, to the cent. One
@@ -38,7 +51,7 @@ that's written with more than two digits after the point and no exponent, such a
 
 | Field | What it holds |
 |-|-|
-| `people` | Everyone who's named, creditors included. `can_pay` is the most that someone can raise now, if there's a limit. |
+| `people` | Everyone who's named, with the outside creditors, such as a bank, last. `can_pay` is the most that someone can raise now, if there's a limit. |
 | `rules.valuation_date` | Usually the date of death. Each item takes its latest valuation dated then or earlier, and the report points out the earlier ones. |
 | `rules.heirs` | Each heir's `protected` share, and `inherits`, their share of an asset that surfaces. The first add up to 1 at most, and the second to exactly 1. |
 | `rules.reduction_order` | The id of every bequest and gift, starting with the first to be reduced. Those in one inner list are reduced pro rata. |
@@ -48,15 +61,14 @@ that's written with more than two digits after the point and no exponent, such a
 | `surfaced` | New `assets` with who holds them, `bequests`, `gifts`, and `debts` with who they're owed to. |
 | `payments_made` | Balancing payments that were made at the settlement or since, each with `from`, `to` and `amount`. |
 
-- A lifetime gift counts toward its holder's protected share, and a bequest comes on top of it. To
-  say otherwise, give it `is_advance`.
+- A lifetime gift is an *advance*, which counts toward its holder's protected share, and a bequest
+  comes on top of that share. To say otherwise, set its `is_advance`.
 - If an heir was bought out (a *soulte*), list the part that they sold as their lot. Leave the price
   out of `payments_made`, or it would be refunded.
 - If someone has already paid a debt that surfaced, list it as owed to the creditor, and what they
   paid in `payments_made`.
-- A bequest counts as property that its legatee already holds, apart from the lots. So a legacy
-  that's still to be paid can't be settled here. A bequest under `surfaced` needs `"delivered": true`
-  to say that the legatee holds it, or the dossier is refused. That field is refused anywhere else.
+- A bequest under `surfaced` needs `"delivered": true` to say that the legatee holds it, or the
+  dossier is refused. That field is refused anywhere else.
 - If a bequest was already reduced, list its full value, and the reduction in `payments_made`.
 - For money that's still in your own account, list the office among the people, as its holder.
 - To reopen an estate again, keep the dossier, add the payments that were made, and update `can_pay`.
@@ -68,30 +80,35 @@ that's written with more than two digits after the point and no exponent, such a
    size, and then from the bequests in order. They never reach a lifetime gift. What remains of the
    new assets is shared among the heirs.
 2. **Protected shares** are fractions of the *mass*, which is what's left with the lifetime gifts
-   added back. The rest of the mass is disposable.
+   added back. Each is rounded down to the cent, and the rest of the mass is disposable.
 3. **What an heir lacks** comes first from what others inherited above their own protected share, and
    then from the bequests and gifts in order. An advance is never cut below its holder's own share.
    Beyond that, an unequal division isn't evened out.
 4. **Rapport,** if it's on, shares the advances that surfaced among the heirs. See below.
 5. **Payments** settle each person's net balance, so nobody both pays and receives, and a legatee may
    pay a creditor in an heir's place. If an earlier payment was too large, the difference is refunded.
-   What someone can't pay is shown as uncollectible, with who goes without it. Debts that exceed the
-   estate are shown apart from that.
-6. **Creditors come before the heirs** when the holder of a surfaced asset can't pay what the debts
-   take from it, even if that's because a share or rapport never comes to the holder. What's *missing*
-   falls on what people inherit beyond their protected shares, then on the part of each protected
-   share that the heir's own lots make up, and only then on the creditors. It's shown as a shortfall,
-   even for an heir who was due no payment. No bequest or gift is cut further for it, so a creditor
-   can go short while a legatee or a donee keeps the rest of theirs.
-7. **Creditors share a loss** by their *repayments*: what the estate should repay each, before their
-   own part of the debts comes off. Only debts that were borne at the settlement are set off.
-8. **Outside creditors** are those who are no heir, and hold no lot, asset, bequest or gift, even one
-   that's worth 0. Together they lose no more than they still have to receive, though one may give
-   some back to share a loss with another. The rest falls on the other creditors, and then as in step 9.
-9. **An overpayment that can't be returned** falls on the *refunds*, then on what's due beyond the
-   protected shares, and then on all else that's still to be received. A refund is only what someone
-   overpaid. It leaves out what they owe for the shares and for rapport, and what they've paid
-   creditors toward their own part of the debts.
+
+### When someone can't pay
+What someone owes beyond their `can_pay` is shown as *uncollectible*, and whoever goes without it has
+a *shortfall*. Debts that exceed the whole estate are shown apart from that. No bequest or gift is cut
+further for a shortfall. In outline, the loss falls as follows, and [NOTES.md](NOTES.md) has the exact
+order.
+
+- **The heirs lose what was meant for them.** They lose any *surplus*, which is an inheritance beyond
+  a protected share, and any rapport, before they lose part of a protected share.
+- **The heirs also bear what's *missing*.** That's what the debts take from a surfaced asset and its
+  holder can't pay, even if that's because a share or rapport never comes to the holder. It falls on
+  the surpluses, and then on the *protected lots*, which are the part of each protected share that the
+  heir's own lots make up, once the debts and their advances are counted.
+- **The creditors lose whatever else is unpaid toward the debts.** They share it by their
+  *repayments*, which are what the estate should repay each, before their own part of the debts comes
+  off. Only debts that were borne at the settlement are set off.
+- ***Outside creditors* together lose no more than they still have to receive,** though one may give
+  some back to share a loss with another. They're the creditors who are no heir, and hold no lot,
+  asset, bequest or gift, even one that's worth 0.
+- **An overpayment that can't be returned falls first on the *refunds*.** A refund is only what
+  someone overpaid. It leaves out what they owe for the shares and for rapport, and what they've paid
+  any creditor toward their own part of the debts, net of what that creditor paid them.
 
 ## Rapport
 Anne and Bruno had lots of 200,000 each, and an advance of 180,000 to Bruno surfaces. No protected
@@ -119,9 +136,7 @@ or can pay.
 
 Odd cents go to the largest remainders, and then to whoever is first in `people`.
 
-Rapport joins each balance, so it's netted, paid and recorded with the rest. Someone who can't pay
-everything pays it last, and what's unpaid falls on the rapport that's due. Rapport also bears other
-losses before a protected share does, in the order that NOTES.md gives.
+Rapport joins each balance, so it's netted, paid and recorded with the rest.
 
 Every statement has `brought_back` and `for_rapport`, which are 0 where rapport doesn't apply. With
 rapport on, the settlement also has the table above, as `rapport`.
@@ -150,6 +165,23 @@ he pays Anne 130,000:
 Only when the date is given, the settlement has `rapport_date` and `rapport_valuations`, which lists
 the `id`, `date` and `value` used for each such advance, in the order of reduction. If there's no such
 advance, that list is empty and the report leaves the table out.
+
+## Calling the library
+To call the library from another project, run `stet add THIS_FOLDER notary/estate` there:
+
+```stet
+import notary/estate
+
+fn print_payments(source: [u8]) {
+  settlement = estate.reopen(estate.read(source))
+  for payment in settlement.payments {
+    Console.print("{payment.from} pays {payment.to} {payment.amount}")
+  }
+}
+```
+
+You can also build a `Dossier` yourself. estate.stet lists the types, and src/dossier.stet and
+src/reopening.stet describe them.
 
 ## Limits
 The program stops short of the Code civil in places, keeps its rules on losses simple, and trusts the
@@ -232,17 +264,15 @@ is worth today.
   `can_pay`. Reopening then proposes none, and shows the same cuts and shortfalls. A receiver's
   `can_pay` may rise by up to what they received.
 
-**Who bears a loss is only partly proved.** Here a *surplus* is what someone inherits beyond their
-protected share, plus the rapport that they're due, or less what they owe of it, down to 0. Their
-*protected lots* are the part of that share that their own lots make up.
+**Who bears a loss is only partly proved.** Here a surplus includes the rapport that someone is due,
+and what they owe of it comes off, down to 0.
 - **Protected shares come first.** While a shortfall cuts into one, no proposed payment gives anyone
   a surplus. An heir's shortfall counts first against their own surplus, their repayment and their
   refund.
-- **The heirs bear what's missing** (step 6 of "How it decides"). Their shortfalls cover it, out of
-  their surpluses and protected lots, unless each has lost all of those or pays all that they can.
-  This counts a shortfall whatever its cause. A share or rapport that never comes to the holder is
-  missing only as far as what's due to the other heirs can't bear it. Any other loss may reach a
-  creditor while the heirs keep their lots.
+- **The heirs bear what's missing.** Their shortfalls cover it, out of their surpluses and protected
+  lots, unless each has lost all of those or pays all that they can. This counts a shortfall whatever
+  its cause. A share or rapport that never comes to the holder is missing only as far as what's due to
+  the other heirs can't bear it. Any other loss may reach a creditor while the heirs keep their lots.
 - **Outside creditors, taken together, never give back what they were due.** If any of them has a
   shortfall, they receive at least as much in all as they pay.
 - **The refunds bear an overpayment that can't be returned,** which here is what someone can't pay
@@ -281,3 +311,20 @@ they don't say that a dossier is accepted. These are only tested:
 Overflows are checked at run time, and so are the conditions that the steps rely on, such as that
 the gifts are listed by rank, the shares add up, and no outside creditor is due anything as an heir.
 A fault there would stop the program, and not give a wrong figure.
+
+## Working on the code
+`reopen`, in src/reopening.stet, is the place to start. It has intake.stet check the dossier, and then
+balancing.stet runs the rules in turn.
+
+| Job | Where it's done, under src/ |
+|-|-|
+| Meeting the debts and the protected shares | apportionment.stet, with debts.stet and reduction.stet |
+| Sharing the advances | rapport.stet |
+| Deciding who bears a loss | collection.stet, with accounts.stet, losses.stet and spreading.stet |
+| Pairing the payers with the receivers | transfers.stet |
+| Proving the guarantees | proofs/, where guarantees.stet begins with a map |
+| Testing worked examples | reopening.tests, shortfalls.tests and limits.tests, with the builders in samples.tests |
+| Testing generated estates against two models | generated/ |
+
+The scripts in test/ run the largest dossiers, and call the library from another project. A change has
+to pass `stet prove --thorough`, and then `stet test --thorough --scripts`.
