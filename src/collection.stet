@@ -58,6 +58,19 @@ pub spec fn spares_the_outside_creditors(collection: Collection, accounts: [Acco
       or outside_creditors_total(accounts, collection.net) >= 0)
 }
 
+// Whether nobody pays more than they bear and the stake that they hold, less what they've already
+// paid.
+pub spec fn asks_no_more_than_is_at_stake(collection: Collection, accounts: [Account]) -> Bool {
+  collection.net.size == accounts.size
+    and collection.uncollectible.size == accounts.size
+    and every i, account in accounts {
+      max(-collection.net[i], 0) + collection.uncollectible[i] <= max(
+        account.own_part + borne_for_heirs(account) + stake_held(account) + account.paid_already,
+        0,
+      )
+    }
+}
+
 // Whether nobody goes without more than they were due, unless it's to bear what's missing out of a
 // stake that they hold.
 pub spec fn bounds_the_losses(collection: Collection, accounts: [Account]) -> Bool {
@@ -135,6 +148,7 @@ pub fn collect(accounts: [Account]) -> Collection {
   // Nobody is made to bear another's default on top of their own.
   claim every i in 0..accounts.size { result.shortfalls[i] == 0 or result.uncollectible[i] == 0 }
 
+  claim asks_no_more_than_is_at_stake(result, accounts)
   claim bounds_the_losses(result, accounts)
   claim loses_surpluses_first(result, accounts)
   claim loses_stakes_first(result, accounts)
@@ -145,14 +159,6 @@ pub fn collect(accounts: [Account]) -> Collection {
 
   // Each loss falls in the order and the proportions that losses.stet spells out.
   claim follows_the_stages(result, accounts)
-
-  // Nobody pays more than they bear and the stake that they hold, less what they've already paid.
-  claim every i, account in accounts {
-    max(-result.net[i], 0) + result.uncollectible[i] <= max(
-      account.own_part + borne_for_heirs(account) + stake_held(account) + account.paid_already,
-      0,
-    )
-  }
 
   unpaid = unpaid_in(accounts)
 

@@ -49,6 +49,13 @@ pub fn spread_unpaid_to_heirs(unpaid: Unpaid, accounts: [Account]) -> DuesLost {
   left -= on_surplus.sum()
   on_rapport_left = take_turn(left, minus(rapport, on_rapport), edit room)
   left -= on_rapport_left.sum()
+
+  // If any of the loss is left, the turns so far have taken all that they could.
+  prove left == 0 or every i in 0..accounts.size {
+    room[i] == 0
+      or (on_surplus[i] == surpluses[i] and on_rapport[i] + on_rapport_left[i] == rapport[i])
+  }
+
   on_protected = take_turn(left, protected, edit room)
 
   unprotected = plus(plus(on_rapport, on_surplus), on_rapport_left)

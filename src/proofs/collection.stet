@@ -8,6 +8,7 @@ proof fn stages_keep_the_rules(collection: Collection, accounts: [Account]) {
 
   claim collection.net.sum() == 0 and collection.shortfalls.sum() == collection.uncollectible.sum()
   claim every i, account in accounts { -collection.net[i] <= account.limit }
+  claim asks_no_more_than_is_at_stake(collection, accounts)
   claim bounds_the_losses(collection, accounts) and loses_stakes_first(collection, accounts)
   claim loses_surpluses_first(collection, accounts)
   claim loses_refunds_first(collection, accounts)
@@ -17,6 +18,7 @@ proof fn stages_keep_the_rules(collection: Collection, accounts: [Account]) {
 
   all_that_is_unpaid_is_lost(collection, accounts)
   losses_fit_the_room(collection, accounts)
+  payments_are_bounded(collection, accounts)
   stakes_are_lost_first(collection, accounts)
   surpluses_are_lost_first(collection, accounts)
   refunds_are_lost_first(collection, accounts)
@@ -54,6 +56,23 @@ proof fn losses_fit_the_room(collection: Collection, accounts: [Account]) {
   }
 
   claim every i, lost in losses.receipts { lost == 0 or (lost > 0 and collection.net[i] >= 0) }
+}
+
+proof fn payments_are_bounded(collection: Collection, accounts: [Account]) {
+  require follows_the_stages(collection, accounts)
+
+  claim asks_no_more_than_is_at_stake(collection, accounts)
+
+  losses_fit_the_room(collection, accounts)
+
+  // This bounds the first three stages, and a payer loses nothing in the last.
+  prove every i, account in accounts {
+    collection.shortfalls[i] - collection.losses.receipts[i]
+      <= account.repayment
+        + max(account.for_shares, 0)
+        + max(account.for_rapport, 0)
+        + stake_held(account)
+  }
 }
 
 proof fn stakes_are_lost_first(collection: Collection, accounts: [Account]) {
