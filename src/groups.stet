@@ -177,7 +177,6 @@ proof fn unreached_limit_is_ignored(
       levels_rise(height, last, claims)
     } else {
       levels_rise(last, height, claims)
-      prove every i in 0..count { only(group, losses)[i] == parts[i] }
     }
   }
 }

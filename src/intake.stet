@@ -93,6 +93,8 @@ pub fn take_in(dossier: Dossier) -> Intake fails Problem {
   }
 
   property = take_in_property(names_in(dossier), dossier.rules, dossier.division, dossier.surfaced)
+
+  // That call's claims speak of a dossier without its people or payments.
   proof rapport_terms_ignore_cash(property.estate, dossier)
   creditors = property.estate.people.map(person => person.owed > 0)
   purses = purses_of(dossier, property.roster, creditors, property.total)

@@ -93,8 +93,6 @@ proof fn accounts_match(settlement: Settlement, dossier: Dossier, estate: Estate
     terms.owed_to(person.name, dossier) - person.unfunded_debt == funding.repaid[i]
       and terms.set_off(person.name, dossier) == funding.set_off[i]
       and terms.is_outside_creditor(person.name, dossier) == accounts[i].is_outside_creditor
-  } by {
-    prove person.name == estate.people[i].name
   }
 
   prove every i, person in settlement.people {
