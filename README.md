@@ -98,8 +98,8 @@ order.
   a protected share, and any rapport, before they lose part of a protected share.
 - **The heirs also bear what's *missing*.** That's what the debts take from a surfaced asset and its
   holder can't pay, even if that's because a share or rapport never comes to the holder. It falls on
-  the surpluses, and then on the *protected lots*, which are the part of each protected share that the
-  heir's own lots make up, once the debts and their advances are counted.
+  the surpluses, even those already held, and then on each heir's *protected lots*. Those are the
+  smaller of what the debts leave of their lots, and what their advances leave of their protected share.
 - **The creditors lose whatever else is unpaid toward the debts.** They share it by their
   *repayments*, which are what the estate should repay each, before their own part of the debts comes
   off. Only debts that were borne at the settlement are set off.
@@ -208,6 +208,8 @@ dossier. Unless an example says otherwise, the heirs are Anne and Bruno, each wi
   none.
 - **What's missing doesn't fall on a protected share that's still due.** So an heir can be paid while
   a creditor goes short, and rapport can add to that loss.
+- **No bequest or gift is cut further for what's missing.** So a creditor can go short while a
+  legatee or a donee keeps the rest of theirs.
 - **A lost refund can still reach a creditor who is yet to be paid.**
 - **A lost refund can leave an heir below their protected share while another is paid a surplus.**
   Say that Anne has 1/2 protected and 3/4 inherited, Bruno has 0 and 1/4, and each has a lot of 100.
